@@ -1,0 +1,139 @@
+// Works out from the drawing what rests on what.
+import ./shape { Shape, footing_reach, grid }
+import ./sketch { Member, Sketch, Version }
+
+// A slope seldom passes right through a point of the grid, so half a step counts as touching.
+const slack = grid / 2
+
+// A member either sits on its support, or is fastened to the side of it.
+pub type Joint = seated | fastened
+
+// `on` is the position in the frame of the part that gives the support.
+pub data Support { on: Size, x: Int, y: Int, joint: Joint }
+
+// A member and its supports, from left to right.
+pub data Part { member: Member, supports: List<Support> }
+
+pub fn Part.is_footing(self) -> Bool { @member.kind() == :footing }
+pub fn Part.rests_on(self, other: Int) -> Bool { @supports.any(support => support.on == other) }
+pub fn Part.support_places(self) -> List<Int> { @supports.map(support => support.x) }
+
+pub type Frame { pub readonly parts: List<Part> }
+  claim every part in @parts { is_sound(part, @parts.size) }
+
+spec fn is_sound(part: Part, part_count: Int) -> Bool {
+  (every support in part.supports { support.on < part_count })
+    and (every i in 1..part.supports.size { part.supports[i - 1].x < part.supports[i].x })
+    and (part.supports.is_empty() or not part.is_footing())
+}
+
+// The parts are in order from the roof down, which is the order that the walk prefers.
+pub fn Frame.new(sketch: Sketch, version: Version) -> Frame {
+  spec chosen = sketch.members.filter(member => member.is_in(version))
+  claim is_permutation(result.parts.map(part => part.member), chosen)
+
+  var members = sketch.members.filter(member => member.is_in(version))
+  members.sort_by(member => (-member.shape.top(), member.shape.left()))
+  Frame { parts: members.map(member => Part { member, supports: supports_of(member, members) }) }
+}
+
+pub fn Frame.position_of(self, id: Int) -> Size? { @parts.find_where(part => part.member.id == id) }
+
+pub fn Frame.entered(self) -> Int { @parts.sum(part => part.member.pounds) }
+
+// Where several things touch a member in one place, the first of these takes its weight.
+table Contact  | joint: Joint {
+  footing      | :seated
+  span_below   | :seated
+  upright_top  | :seated
+  end_on_beam  | :seated
+  upright_side | :fastened
+  end_on_slope | :fastened
+}
+
+data Touch { contact: Contact, x: Int, y: Int }
+
+fn supports_of(member: Member, members: [Member]) -> List<Support> {
+  claim is_sound(Part { member, supports: result }, members.size)
+
+  var supports = List<Support>()
+  if member.kind() == :footing { return supports }
+  for (on, touch) in touches_of(member, members) {
+    if supports.last() is some(last) and last.x >= touch.x { continue }
+    supports.push(Support { on, x: touch.x, y: touch.y, joint: touch.contact.joint })
+  }
+
+  supports
+}
+
+// Everything that could hold a member up, from left to right, with the best at each place first.
+fn touches_of(member: Member, members: [Member]) -> List<(Size, Touch)> {
+  claim every found in result { found.0 < members.size }
+
+  var touches = List<(Size, Touch)>()
+  for position, other in members {
+    if other.id == member.id { continue }
+    for touch in touches_between(member.shape, other.shape) { touches.push((position, touch)) }
+  }
+
+  touches.sort_by(((_, touch)) => (touch.x, Int(touch.contact)))
+  touches
+}
+
+fn touches_between(upper: Shape, lower: Shape) -> List<Touch> {
+  if not upper.kind.is_span() {
+    foot = upper.first()
+    contact = contact_under_foot(upper, lower) else return []
+    return [Touch { contact, x: foot.x, y: foot.y }]
+  }
+
+  if lower.kind.is_span() { return ends_on_span(upper, lower) }
+  touch = touch_under_span(upper, lower) else return []
+  [touch]
+}
+
+fn is_near(height: Int?, y: Int) -> Bool { height is some(known) and (known - y).abs() <= slack }
+
+// What a post, a wall or a heavy thing stands on.
+fn contact_under_foot(upper: Shape, lower: Shape) -> Contact? {
+  foot = upper.first()
+  offset = (foot.x - lower.left()).abs()
+  match lower.kind {
+    :footing if offset <= footing_reach and foot.y == lower.top() => :footing
+    :post | :wall if offset == 0 and foot.y == lower.top() => :upright_top
+    :post | :wall if offset == 0 and lower.bottom() < foot.y < lower.top() => :upright_side
+    :rafter | :rafter_pair | :beam if is_near(lower.height_at(foot.x), foot.y) => :span_below
+    else => none
+  }
+}
+
+// Where a span lies on a footing or an upright. An upright that stands on the span isn't under it.
+fn touch_under_span(span: Shape, lower: Shape) -> Touch? {
+  x = lower.left().clamp(span.left(), span.right())
+  offset = (x - lower.left()).abs()
+  y = try span.height_at(x)
+  contact: Contact = match lower.kind {
+    :footing if offset <= footing_reach and is_near(y, lower.top()) => :footing
+    :post | :wall if offset > 0 or y <= lower.bottom() + slack => return none
+    :post | :wall if is_near(y, lower.top()) => :upright_top
+    :post | :wall if y < lower.top() => :upright_side
+    else => return none
+  }
+
+  Touch { contact, x, y }
+}
+
+// A rafter's end can sit on a beam, and any span's end can hang partway along a rafter. Two spans
+// that only meet end to end hold each other up no more than two halves of a broken plank do.
+fn ends_on_span(span: Shape, lower: Shape) -> List<Touch> {
+  [span.first(), span.last()].filter_map(end => {
+    if not is_near(lower.height_at(end.x), end.y) { return none }
+    if lower.kind == :beam {
+      if span.kind == :beam { return none }
+      return Touch { contact: :end_on_beam, x: end.x, y: end.y }
+    }
+
+    if end.x == lower.left() or end.x == lower.right() { return none }
+    Touch { contact: :end_on_slope, x: end.x, y: end.y }
+  })
+}

@@ -1,0 +1,78 @@
+import ./examples { Row, build }
+
+fn supports_in(sketch: Sketch, name: Str) -> List<Text> {
+  frame = Frame(sketch, :planned)
+  part = frame.parts.first_where(each => each.member.name == name) else panic("no such member")
+  part.supports.map(it => "{it.joint.name} on {frame.parts[it.on].member.name} at {it.x / 12}")
+}
+
+// What holds up the first of the rows.
+fn supports(rows: [Row]) -> List<Text> { supports_in(build("", rows), rows[0].0) }
+
+test "the farmhouse's members rest where they're drawn" {
+  house = examples.farmhouse()
+  expect supports_in(house, "Roof")
+    == ["seated on Upper west wall at 4", "seated on Upper east wall at 28"]
+  expect supports_in(house, "Upper floor")
+    == ["seated on West wall at 4", "seated on Kitchen wall at 19", "seated on East wall at 28"]
+  expect supports_in(house, "Porch roof")
+    == ["fastened on Upper east wall at 28", "seated on Porch post at 37"]
+  expect supports_in(house, "Water tank") == ["seated on Attic floor at 18"]
+  expect supports_in(house, "Upper west wall") == ["seated on Upper floor at 4"]
+  expect supports_in(house, "Cellar post") == ["seated on Cellar footing at 16"]
+}
+
+test "spans that meet end to end don't hold each other up" {
+  expect supports([
+    ("A", :rafter, 0, [(0.0, 8.0), (8.0, 14.0)]),
+    ("B", :rafter, 0, [(8.0, 14.0), (16.0, 8.0)]),
+  ]).is_empty()
+  expect supports([
+    ("A", :beam, 0, [(0.0, 8.0), (8.0, 8.0)]),
+    ("B", :beam, 0, [(8.0, 8.0), (16.0, 8.0)]),
+  ]).is_empty()
+}
+
+test "rafters sit on a tie beam, and a collar hangs from them" {
+  roof = build("", [
+    ("Pair", :rafter_pair, 0, [(0.0, 8.0), (8.0, 16.0), (16.0, 8.0)]),
+    ("Tie", :beam, 0, [(0.0, 8.0), (16.0, 8.0)]),
+    ("Collar", :beam, 0, [(4.0, 12.0), (12.0, 12.0)]),
+  ])
+  expect supports_in(roof, "Pair") == ["seated on Tie at 0", "seated on Tie at 16"]
+  expect supports_in(roof, "Collar") == ["fastened on Pair at 4", "fastened on Pair at 12"]
+  expect supports_in(roof, "Tie").is_empty()
+}
+
+test "a post that stops half a foot short, or stands to one side, holds nothing" {
+  expect supports([
+    ("Beam", :beam, 0, [(0.0, 8.0), (8.0, 8.0)]),
+    ("Short", :post, 0, [(0.0, 0.0), (0.0, 7.5)]),
+    ("Aside", :post, 0, [(8.5, 0.0), (8.5, 8.0)]),
+    ("Above", :post, 0, [(4.0, 8.0), (4.0, 12.0)]),
+  ]).is_empty()
+}
+
+test "a post within three inches of a slope touches it" {
+  expect supports([
+    ("Rafter", :rafter, 0, [(0.0, 8.0), (8.0, 10.0)]),
+    ("Post", :post, 0, [(1.0, 0.0), (1.0, 8.0)]),
+  ]) == ["seated on Post at 1"]
+}
+
+test "a footing catches what's within a foot of its middle, and bare ground catches nothing" {
+  footing: Row = ("Footing", :footing, 0, [(4.0, 0.0)])
+  expect supports([("Post", :post, 0, [(5.0, 0.0), (5.0, 8.0)]), footing])
+    == ["seated on Footing at 5"]
+  expect supports([("Sill", :beam, 0, [(5.0, 0.0), (9.0, 0.0)]), footing])
+    == ["seated on Footing at 5"]
+  expect supports([("Post", :post, 0, [(5.5, 0.0), (5.5, 8.0)]), footing]).is_empty()
+  expect supports([("Post", :post, 0, [(4.0, 0.5), (4.0, 8.0)]), footing]).is_empty()
+}
+
+test "a wall can stand right on another" {
+  expect supports([
+    ("Upper", :wall, 0, [(0.0, 8.0), (0.0, 16.0)]),
+    ("Lower", :wall, 0, [(0.0, 0.0), (0.0, 8.0)]),
+  ]) == ["seated on Lower at 0"]
+}
