@@ -1,0 +1,182 @@
+// Carries a house's weight down to its footings, one member at a time.
+import ./division { Division, Lack, divide, has_enough_supports }
+import ./frame { Frame }
+import ./lever { Load }
+
+// Members are known here by their positions in the frame.
+pub data Step { part: Size, division: Division }
+
+// In a `circle`, members rest on one another, so that none of them can go first.
+pub type Reason = lacks(Lack) | circle
+pub data Halt { part: Size, reason: Reason }
+
+pub type Stage = waiting | worked(turn: Size) | footing
+
+// What the walk knows of one member so far.
+pub data Tally { stage: Stage, own: Int, received: List<Load> }
+
+pub fn Tally.total(self) -> Int { @own + @received.sum(load => load.pounds) }
+
+fn Tally.total_if(self, stage: Stage) -> Int {
+  if @stage == stage { @total() } else { 0 }
+}
+
+spec fn weight_in(tally: Tally, stage: Stage) -> Int {
+  if tally.stage == stage { tally.own + tally.received.sum(load => load.pounds) } else { 0 }
+}
+
+spec fn weight_at(tallies: [Tally], stage: Stage) -> Int {
+  tallies.sum(tally => weight_in(tally, stage))
+}
+
+pub type Walk {
+  pub readonly frame: Frame,
+  pub readonly tallies: List<Tally>,
+  pub readonly steps: List<Step>,
+  pub readonly halt: Halt?,
+}
+  claim @tallies.size == @frame.parts.size
+  claim every i in 0..@tallies.size {
+    (@tallies[i].stage == :footing) == @frame.parts[i].is_footing()
+  }
+  claim every i in 0..@tallies.size { @tallies[i].own == @frame.parts[i].member.pounds }
+  // Weight at the footings plus weight still traveling equals the weight entered.
+  claim weight_at(@tallies, :footing) + weight_at(@tallies, :waiting)
+    == @frame.parts.sum(part => part.member.pounds)
+  // Steps and worked members match one to one, so no member is worked twice.
+  claim every turn in 0..@steps.size {
+    @steps[turn].part < @tallies.size and @tallies[@steps[turn].part].stage == :worked(turn)
+  }
+  claim every i in 0..@tallies.size {
+    if @tallies[i].stage is :worked(turn) { turn < @steps.size and @steps[turn].part == i }
+  }
+  // A member is worked only after everything that rests on it.
+  claim every upper in 0..@tallies.size {
+    every support in @frame.parts[upper].supports {
+      if @tallies[support.on].stage is :worked(later) {
+        @tallies[upper].stage is :worked(earlier) and earlier < later
+      }
+    }
+  }
+  // A member without enough supports is never worked.
+  claim every i in 0..@tallies.size {
+    if @tallies[i].stage is :worked(_) { has_enough_supports(@frame.parts[i]) }
+  }
+
+pub fn Walk.new(take frame: Frame) -> Walk {
+  claim result.frame == frame and result.steps.is_empty() and result.halt is none
+
+  tallies = frame.parts.map(part => {
+    stage: Stage = if part.is_footing() { :footing } else { :waiting }
+    Tally { stage, own: part.member.pounds, received: [] }
+  })
+
+  Walk { frame, tallies, steps: [], halt: none }
+}
+
+pub fn Walk.at_footings(self) -> Int { @tallies.sum(tally => tally.total_if(:footing)) }
+pub fn Walk.traveling(self) -> Int { @tallies.sum(tally => tally.total_if(:waiting)) }
+pub fn Walk.is_finished(self) -> Bool { @tallies.all(tally => tally.stage != :waiting) }
+pub fn Walk.is_over(self) -> Bool { @halt is not none or @is_finished() }
+
+// Finding that it has to halt counts as one of the walk's moves.
+pub fn Walk.moves(self) -> Int {
+  @steps.size + if @halt is none { 0 } else { 1 }
+}
+
+// These are the three figures that the page shows.
+pub proof fn the_books_balance(walk: Walk) {
+  claim walk.at_footings() + walk.traveling() == walk.frame.entered()
+  claim if walk.is_finished() { walk.traveling() == 0 }
+}
+
+// Works the next member, or halts.
+pub fn Walk.advance(edit self) {
+  claim @frame == old @frame
+  claim if old @is_over() { identical(self, old self) } else { @moves() == old @moves() + 1 }
+
+  // It halts only at a member that can't be divided, or when every waiting member has another on
+  // it.
+  claim if old @halt is none and @halt is some(halt) {
+    match halt.reason {
+      :lacks(_) => divide(@frame.parts[halt.part], @tallies[halt.part].received) fails
+      :circle => @first_ready() is none
+    }
+  }
+
+  if @is_over() { return }
+  part = @first_ready() else {
+    @halt = Halt { part: @part_in_circle(), reason: :circle }
+    return
+  }
+
+  division = divide(@frame.parts[part], @tallies[part].received) catch lack {
+    @halt = Halt { part, reason: :lacks(lack) }
+    return
+  }
+
+  @tallies[part].stage = :worked(@steps.size)
+  hand_down(edit @tallies, part, @frame.parts[part].supports, division.shares)
+  @steps.push(Step { part, division })
+}
+
+fn hand_down(edit tallies: List<Tally>, from: Size, supports: [frame.Support], shares: [Int]) {
+  proved require shares.size == supports.size
+  proved require every support in supports {
+    support.on < tallies.size and tallies[support.on].stage is not :worked(_)
+  }
+
+  claim tallies.size == old tallies.size
+  claim every i in 0..tallies.size { tallies[i].stage == (old tallies)[i].stage }
+  claim weight_at(tallies, :footing) + weight_at(tallies, :waiting)
+    == weight_at(old tallies, :footing) + weight_at(old tallies, :waiting) + shares.sum()
+
+  for i, support in supports {
+    tallies[support.on].received.push(Load { pounds: shares[i], x: support.x, source: :part(from) })
+  }
+}
+
+// The highest member whose loads are all known.
+fn Walk.first_ready(self) -> Size? {
+  claim if result is some(part) {
+    part < @tallies.size and @tallies[part].stage == :waiting and @waiting_on(part) is none
+  }
+
+  for part, tally in @tallies {
+    if tally.stage == :waiting and @waiting_on(part) is none { return part }
+  }
+
+  none
+}
+
+// A member that rests on `lower` and hasn't been worked yet.
+fn Walk.waiting_on(self, lower: Size) -> Size? {
+  for upper, tally in @tallies {
+    if tally.stage == :waiting and @frame.parts[upper].rests_on(lower) { return upper }
+  }
+
+  none
+}
+
+// When nothing is ready, every waiting member has another on it. Climbing from one to the next for
+// long enough leaves behind those that are merely under the circle.
+fn Walk.part_in_circle(self) -> Size {
+  var part = @tallies.find_where(tally => tally.stage == :waiting) else panic("nothing is waiting")
+  for _ in @tallies { part = @waiting_on(part) else panic("a member was ready") }
+  part
+}
+
+// The walk after `moves` moves, or at its end if that comes first. Rewinding is walking less far.
+pub fn follow(take frame: Frame, moves: Int) -> Walk {
+  var walk = Walk(frame)
+  while walk.moves() < moves and not walk.is_over() { walk.advance() }
+  walk
+}
+
+pub fn follow_to_end(take frame: Frame) -> Walk {
+  claim result.frame == frame and result.is_over()
+
+  var walk = Walk(frame)
+  while not walk.is_over() { walk.advance() }
+  walk
+}

@@ -1,0 +1,111 @@
+import ./examples { Row, build }
+import ./sketch { Sketch }
+
+fn walked(sketch: Sketch) -> Walk { follow_to_end(Frame(sketch, :planned)) }
+
+fn Walk.name(self, part: Size) -> Text { @frame.parts[part].member.name }
+
+fn halt_of(rows: [Row]) -> (Text, Reason)? {
+  walk = walked(build("", rows))
+  walk.halt.map(halt => (walk.name(halt.part), halt.reason))
+}
+
+fn post_at(x: F64) -> List<Row> {
+  [("Post {x}", :post, 0, [(x, 0.0), (x, 8.0)]), ("Footing {x}", :footing, 0, [(x, 0.0)])]
+}
+
+const beam: Row = ("Beam", :beam, 1000, [(0.0, 8.0), (10.0, 8.0)])
+
+test "the barn comes out as it does by hand" {
+  walk = walked(examples.barn())
+  expect walk.steps.map(step => (walk.name(step.part), step.division.shares)) == [
+    ("West rafter", [600, 600]),
+    ("East rafter", [800, 800]),
+    ("Ridge post", [1600]),
+    ("Loft beam", [800 + 400, 800 + 400 + 1200, 400]),
+    ("West wall", [2300]),
+    ("Stall wall", [2700]),
+    ("East wall", [1700]),
+  ]
+  expect (walk.at_footings(), walk.traveling(), walk.halt) == (6700, 0, none)
+}
+
+test "a wall waits for a porch roof that's lower than its top" {
+  walk = walked(examples.farmhouse())
+  order = walk.steps.map(step => walk.name(step.part))
+  expect order[5..7] == ["Porch roof", "Upper east wall"]
+}
+
+test "a rewound walk is the start of the whole one" {
+  frame = Frame(examples.farmhouse(), :planned)
+  moves = each(0..=16)
+  expect follow(frame, moves).steps == follow_to_end(frame).steps[..moves]
+}
+
+test "a beam needs two supports, even if it would balance on one" {
+  expect halt_of([beam]) == some(("Beam", :lacks(:nothing_under)))
+  expect halt_of([beam] + post_at(5.0)) == some(("Beam", :lacks(:one_support)))
+}
+
+test "a beam that would tip halts the walk, unless something holds its tail down" {
+  overhanging = [beam] + post_at(0.0) + post_at(4.0)
+  expect halt_of(overhanging) == some(("Beam", :lacks(:lifts_off(0))))
+  expect halt_of(overhanging + [("Tank", :heavy_thing, 249, [(0.0, 8.0)])]) is not none
+  expect halt_of(overhanging + [("Tank", :heavy_thing, 250, [(0.0, 8.0)])]) is none
+}
+
+test "a post with no footing halts the walk, and its weight is still traveling" {
+  walk = walked(build("", [beam] + post_at(0.0) + post_at(10.0)[..1]))
+  expect walk.halt?.reason == :lacks(:nothing_under)
+  expect (walk.at_footings(), walk.traveling()) == (500, 500)
+}
+
+test "members that rest on one another halt the walk at one of them" {
+  (name, reason) = halt_of([
+    ("Tall wall", :wall, 10, [(0.0, 0.0), (0.0, 20.0)]),
+    ("Pair", :rafter_pair, 10, [(0.0, 8.0), (8.0, 16.0), (16.0, 8.0)]),
+    ("Collar", :beam, 10, [(4.0, 12.0), (12.0, 12.0)]),
+    ("King post", :post, 10, [(8.0, 12.0), (8.0, 16.0)]),
+  ]) else panic("it should halt")
+  expect reason == :circle and name != "Tall wall"
+}
+
+test "an empty sketch has nothing to walk" { expect walked(Sketch("")).moves() == 0 }
+
+type Feet = Int where 0 <= it <= 24
+type Weight = Int where 0 <= it <= 9000
+data Story { pounds: Weight, posts: List<(Feet, Weight)> } where posts.size <= 4
+
+// Each story is a beam from 0 to 24 feet, on walls at 2 and 22 feet and on any other posts.
+fn tower(stories: [Story]) -> Sketch {
+  var rows = List<Row>()
+  for level, story in stories {
+    (floor, ceiling) = (F64(level) * 8.0, F64(level + 1) * 8.0)
+    rows.push(("Beam", :beam, story.pounds, [(0.0, ceiling), (24.0, ceiling)]))
+    for x in [2.0, 22.0] { rows.push(("Wall", :wall, 100, [(x, floor), (x, ceiling)])) }
+    for (x, pounds) in story.posts {
+      rows.push(("Post", :post, pounds, [(F64(x), floor), (F64(x), ceiling)]))
+    }
+  }
+
+  for x in 0..=24 by 2 { rows.push(("Footing", :footing, 0, [(F64(x), 0.0)])) }
+  build("Tower", rows)
+}
+
+// This is statics, and doesn't use the lever rule: however the weight gets down, the footings have
+// to push back around the same balance point. Each rounding can move half a pound by 24 feet.
+test "the weight reaches the ground with its balance point unmoved" (low: Story, high: Story) {
+  sketch = tower([low, high])
+  walk = walked(sketch)
+  if walk.halt is some(halt) {
+    expect halt.reason is :lacks(:lifts_off(_))
+    return
+  }
+
+  drawn = sketch.members.sum(it => it.pounds * (it.shape.left() + it.shape.right()) / 2)
+  footings = walk.tallies.filter(tally => tally.stage == :footing)
+  arrived = footings.sum(tally => tally.received.sum(load => load.pounds * load.x))
+  roundings = 2 * walk.steps.sum(step => step.division.splits.size)
+  expect (drawn - arrived).abs() <= roundings * 24 * 12 / 2
+  expect walk.at_footings() == sketch.members.sum(member => member.pounds)
+}
