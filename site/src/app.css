@@ -1,0 +1,36 @@
+.page { max-width: 100rem; margin: 0 auto; padding: 0.9rem 1.25rem 4rem }
+
+header {
+  display: flex;
+  flex-wrap: wrap;
+  align-items: center;
+  justify-content: space-between;
+  gap: 0.5rem 1rem;
+  margin-bottom: 0.8rem;
+}
+
+h1 { font-size: 1.6rem; line-height: 1.15 }
+hgroup p { margin: 0; color: var(--muted-foreground) }
+
+.workbench { display: grid; gap: 1rem; grid-template-columns: minmax(0, 1fr) }
+
+.board, .panel {
+  display: flex;
+  flex-direction: column;
+  min-height: 0;
+  overflow: hidden;
+  border: 1px solid var(--border);
+  border-radius: 0.75rem;
+  background: var(--card);
+}
+
+@media (min-width: 60rem) {
+  .workbench {
+    grid-template-columns: minmax(0, 1fr) 25rem;
+    height: clamp(34rem, 100dvh - 6.2rem, 62rem);
+  }
+}
+
+@media (max-width: 40rem) {
+  .page { padding-inline: 0.6rem }
+}

@@ -1,0 +1,92 @@
+// Finds a clear place for each member's label. It goes by the sketch alone, so that labels stay put
+// during a walk.
+import ../rules/shape { Bounds, Point, Shape }
+import ../rules/sketch { Member }
+
+// These match the type sizes in diagram.css.
+const letter_width = 5
+const half_height = 11
+const least_width = 50
+
+pub type Anchor = start | middle | end
+
+// `at` is halfway between the label's two lines.
+pub data Label { member: Member, at: Point, anchor: Anchor }
+
+pub fn place(members: [Member]) -> List<Label> {
+  var taken = members.flat_map(member => covered_by(member.shape))
+  var labels = List<Label>()
+
+  // Those with the fewest places to choose from go first.
+  for member in members.sorted_by(it => (it.status == :removed, choices_for(it).size)) {
+    choices = choices_for(member)
+    best = choices.min_by(label => crowding(label.area(), taken)) else continue
+    taken.push(best.area())
+    labels.push(best)
+  }
+
+  labels
+}
+
+// The places for a member's label, with the best first.
+fn choices_for(member: Member) -> List<Label> {
+  shape = member.shape
+  (x, y) = (shape.left(), shape.bottom())
+  places: List<(Int, Int, Anchor)> = match shape.kind {
+    :footing => [(x, y - 22, :middle), (x, y - 44, :middle)]
+    :heavy_thing => [(x, y + 34, :middle), (x + 14, y + 16, :start), (x - 14, y + 16, :end)]
+    :post | :wall =>
+      [4, 3, 5, 2, 6].flat_map(eighths => beside(x, y + shape.extent() * eighths / 8))
+    else =>
+      [2, 3, 4, 5, 6, 1, 7].flat_map(eighths => along(shape, x + shape.extent() * eighths / 8))
+  }
+
+  places.map(place => Label { member, at: Point { x: place.0, y: place.1 }, anchor: place.2 })
+}
+
+fn beside(x: Int, y: Int) -> List<(Int, Int, Anchor)> {
+  after = (x + 17, y, Anchor.start)
+  before = (x - 17, y, Anchor.end)
+  is_on_west_side = 3 * 12 < x < 15 * 12
+  if is_on_west_side { [before, after] } else { [after, before] }
+}
+
+fn along(span: Shape, x: Int) -> List<(Int, Int, Anchor)> {
+  y = span.height_at(x) else return []
+  [(x, y + 17, :middle), (x, y - 17, :middle), (x - 10, y + 18, :end), (x + 10, y + 18, :start)]
+}
+
+fn Label.area(self) -> Bounds {
+  width = max(letter_width * @member.name.char_count(), least_width)
+  left = match @anchor {
+    :start => @at.x
+    :middle => @at.x - width / 2
+    :end => @at.x - width
+  }
+
+  Bounds { left, right: left + width, bottom: @at.y - half_height, top: @at.y + half_height }
+}
+
+fn covered_by(shape: Shape) -> List<Bounds> {
+  if shape.kind is not :rafter | :rafter_pair { return [around(shape.first(), shape.last())] }
+  var areas = List<Bounds>()
+  for x in shape.left()..=shape.right() by 12 {
+    point = Point { x, y: shape.height_at(x) else continue }
+    areas.push(around(point, point))
+  }
+
+  areas
+}
+
+fn around(low: Point, high: Point) -> Bounds {
+  Bounds { left: low.x - 6, right: high.x + 6, bottom: low.y - 5, top: high.y + 5 }
+}
+
+// How much of an area is already taken, in square inches.
+fn crowding(area: Bounds, taken: [Bounds]) -> Int {
+  taken.sum(other => {
+    across = min(area.right, other.right) - max(area.left, other.left)
+    up = min(area.top, other.top) - max(area.bottom, other.bottom)
+    max(across, 0) * max(up, 0)
+  })
+}

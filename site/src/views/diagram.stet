@@ -1,0 +1,62 @@
+// The layers of the cross section that don't depend on the walk.
+import ../drawing/labels { Label }
+import ../drawing/paper
+import ../rules/shape { Bounds, Shape, footing_reach }
+import ../rules/words
+
+// The backdrop runs far past the view, since the element may be wider or taller than that.
+const far = 3000
+
+pub view Sheet(bounds: Bounds, children: view(), ...svg) {
+  (width, height) = (bounds.right - bounds.left, bounds.top - bounds.bottom)
+  <svg viewBox="{bounds.left} {-bounds.top} {width} {height}" ...>
+    <g aria-hidden="true">
+      <rect class="earth" x={-far} y="0" width={2 * far} height={far}/>
+      for x in paper.ticks(bounds.left - width, bounds.right + width, 12) {
+        <line class="rule" class.major={x % 60 == 0} x1={x} x2={x} y1={-far} y2={far}/>
+      }
+      for y in paper.ticks(bounds.bottom - height, bounds.top + height, 12) {
+        <line class="rule" class.major={y % 60 == 0} x1={-far} x2={far} y1={-y} y2={-y}/>
+      }
+      <line class="ground" x1={-far} x2={far} y1="0" y2="0"/>
+      for x in paper.ticks(bounds.left + 12, bounds.right, 60) {
+        <text class="tick" x={x} y={9 - bounds.top} text-anchor="middle">{words.feet(x)}</text>
+      }
+      for y in paper.ticks(bounds.bottom, bounds.top - 12, 60) {
+        <text class="tick" x={bounds.left + 2} y={-y - 2}>{words.feet(y)}</text>
+      }
+    </g>
+    children()
+  </svg>
+}
+
+// A ghost is the dashed outline of something that isn't in the house.
+pub view Figure(shape: Shape, is_ghost: Bool = false, is_new: Bool = false) {
+  (x, y) = (shape.first().x, -shape.first().y)
+
+  <g class="figure {shape.kind.name}" class.absent={is_ghost} class.fresh={is_new}>
+    match shape.kind {
+      :footing => <rect x={x - footing_reach} y={y} width={2 * footing_reach} height="9" rx="1"/>
+      :heavy_thing => <rect x={x - 8} y={y - 21} width="16" height="18" rx="3"/>
+      else => {
+        points = paper.svg_points(shape.corners)
+        <polyline class="reach" points={points}/>
+        <polyline class="edge" points={points}/>
+        <polyline class="body" points={points}/>
+      }
+    }
+  </g>
+}
+
+// A member's name, with a second line under it.
+pub view Caption(label: Label, children: view()) {
+  <g
+    class="caption"
+    data-name={label.member.name}
+    transform="translate({label.at.x} {-label.at.y})"
+    text-anchor={label.anchor.name}
+  >
+    <text class="name" y="-2">{label.member.name}</text>
+    <text class="reading" y="9">children()</text>
+  </g>
+}
