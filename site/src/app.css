@@ -24,6 +24,15 @@ hgroup p { margin: 0; color: var(--muted-foreground) }
   background: var(--card);
 }
 
+.board footer {
+  display: flex;
+  flex-wrap: wrap;
+  align-items: center;
+  gap: 0.6rem 1.75rem;
+  padding: 0.6rem 0.9rem;
+  border-top: 1px solid var(--border);
+}
+
 @media (min-width: 60rem) {
   .workbench {
     grid-template-columns: minmax(0, 1fr) 25rem;

@@ -1,3 +1,5 @@
+import widgets/tooltips
+import ./views/controls { Ledger, Transport }
 import ./views/stage { Stage }
 
 view Page() {
@@ -12,8 +14,12 @@ view Page() {
     </header>
     <main>
       <div class="workbench">
-        <section class="board" aria-label="Drawing"><Stage/></section>
+        <section class="board" aria-label="Drawing">
+          <Stage/>
+          <footer><Transport/><Ledger/></footer>
+        </section>
       </div>
     </main>
+    <tooltips.Tooltips/>
   </div>
 }

@@ -1,4 +1,5 @@
-import test_tabs { css, open_tab }
+import test_tabs { css, open_tab, wait }
+import ./helpers { ledger, open_barn, reading, step }
 
 with test_tabs
 
@@ -6,5 +7,63 @@ test "the page opens on the farmhouse, drawn to scale" {
   tab = open_tab("/")
   expect tab.count(css("#stage .figure")) == 20
   expect tab.attribute(css("#stage .rafter_pair .body"), "points") == "30,-204 192,-312 354,-204"
-  expect tab.texts(css(`#stage [data-name="Roof"] .reading`)) == ["5,400 lb"]
+  expect reading(tab, "Roof") == "5,400 lb"
+  expect ledger(tab) == ["0 lb", "37,380 lb", "37,380 lb"]
+  expect tab.is_disabled("Back")
+}
+
+test "each step moves weight down, and Back moves it up again" {
+  tab = open_barn()
+  step(tab, 2)
+  expect tab.texts(css("#stage .pile")) == ["600", "1,400", "800"]
+  expect tab.attribute(css(".pile .tag", text: "1,400"), "transform") == "translate(240 -228)"
+  step(tab, 3)
+  expect tab.texts(css("#stage .pile")) == ["1,200", "2,400"]
+  expect ledger(tab) == ["2,300 lb", "4,400 lb", "6,700 lb"]
+  expect reading(tab, "West wall") == "2,300 lb" and reading(tab, "West footing") == "2,300 lb"
+  tab.click("Back")
+  expect ledger(tab) == ["0 lb", "6,700 lb", "6,700 lb"]
+  expect reading(tab, "West wall") == "500 lb" and reading(tab, "West footing") == "0 lb"
+}
+
+test "the walk can be skipped, scrubbed and rewound" {
+  tab = open_barn()
+  tab.click("Skip to the end")
+  expect ledger(tab) == ["6,700 lb", "0 lb", "6,700 lb"] and tab.is_disabled("Next step")
+  tab.click("Back")
+  expect ledger(tab)[0] == "5,000 lb"
+  tab.type("Step", "5")
+  expect ledger(tab)[0] == "2,300 lb" and tab.count(css("#stage .ribbon")) == 5
+  tab.click("Rewind to the start")
+  expect tab.count(css("#stage .ribbon")) == 0
+}
+
+test "a ribbon is as wide as the weight that passes along it" {
+  tab = open_barn()
+  tab.click("Skip to the end")
+  stall = tab.attribute(css("#stage .ribbon[data-name='Stall wall']"), "points") else ""
+  east = tab.attribute(css("#stage .ribbon[data-name='East wall']"), "points") else ""
+  loft = tab.attribute(css("#stage .ribbon[data-name='Loft beam']"), "points") else ""
+
+  // 2,700 lb is 24 inches wide, so 1,700 lb is 15.1, 1,200 lb is 10.7 and 2,000 lb is 17.8.
+  expect stall.starts_with("276,-120 300,-120 ") and east.starts_with("376.4,-120 391.6,-120 ")
+  expect loft.starts_with("96,-125.3 ") and loft.contains(" 288,-128.9 288,-121.8 ")
+}
+
+test "playing goes on until it's paused, stepped by hand or over" {
+  tab = open_barn()
+  tab.click("Play")
+  wait(2s)
+  tab.click("Pause")
+  wait(10s)
+  expect tab.value("Step") == "2"
+  tab.click("Play")
+  tab.click("Back")
+  wait(10s)
+  expect tab.value("Step") == "2"
+  tab.click("Play")
+  wait(20s)
+  expect tab.value("Step") == "7"
+  tab.click("Play")
+  expect tab.value("Step") == "1"
 }

@@ -79,6 +79,10 @@ pub fn Walk.traveling(self) -> Int { @tallies.sum(tally => tally.total_if(:waiti
 pub fn Walk.is_finished(self) -> Bool { @tallies.all(tally => tally.stage != :waiting) }
 pub fn Walk.is_over(self) -> Bool { @halt is not none or @is_finished() }
 
+pub fn Walk.largest_share(self) -> Int {
+  @steps.flat_map(step => step.division.shares).max() else 0
+}
+
 // Finding that it has to halt counts as one of the walk's moves.
 pub fn Walk.moves(self) -> Int {
   @steps.size + if @halt is none { 0 } else { 1 }

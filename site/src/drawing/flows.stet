@@ -1,0 +1,87 @@
+// What a walk looks like: ribbons where weight has passed, and piles where it's waiting.
+import ../rules/frame { Part }
+import ../rules/shape { Point, Shape, grid }
+import ../rules/walk { Step, Tally, Walk }
+
+// The ribbon of the heaviest load is this wide.
+const widest = 24.0
+
+pub data Ribbon { key part: Size, name: Text, outline: Text }
+
+// A ribbon's width is the weight that passes that point, where `heaviest` pounds is the widest.
+pub fn ribbons(walk: Walk, heaviest: Int) -> List<Ribbon> {
+  half_width = widest / 2.0 / F64(max(heaviest, 1))
+  walk.steps.map(step => {
+    part = walk.frame.parts[step.part]
+    tally = walk.tallies[step.part]
+    corners = if part.member.kind().is_span() {
+      along_span(part, tally, step, half_width)
+    } else {
+      down_upright(part.member.shape, F64(tally.total()) * half_width)
+    }
+
+    outline = corners.map(((x, y)) => "{x.round_to(1)},{(0.0 - y).round_to(1)}").join(" ")
+    Ribbon { part: step.part, name: part.member.name, outline }
+  })
+}
+
+// An arrow that points at the member's foot.
+fn down_upright(shape: Shape, half: F64) -> List<(F64, F64)> {
+  (x, foot) = (F64(shape.left()), F64(shape.bottom()))
+  top = if shape.kind == :heavy_thing { foot + 18.0 } else { F64(shape.top()) }
+  neck = min(foot + 2.0 + half / 2.0, top)
+  [(x - half, top), (x + half, top), (x + half, neck), (x, foot), (x - half, neck)]
+}
+
+// A band that swells toward each support, as it gathers the weight that's headed there.
+fn along_span(part: Part, tally: Tally, step: Step, half_width: F64) -> List<(F64, F64)> {
+  shape = part.member.shape
+  var upper = List<(F64, F64)>(), lower = List<(F64, F64)>()
+  for from in shape.left()..shape.right() by grid {
+    var held_up = -tally.received.filter(load => load.x <= from).sum(load => load.pounds)
+    for i, support in part.supports {
+      if support.x <= from { held_up += step.division.shares[i] }
+    }
+
+    for x in [from, from + grid] {
+      spread = F64(tally.own) * F64(x - shape.left()) / F64(shape.extent())
+      half = (F64(held_up) - spread).abs() * half_width
+      y = F64(shape.height_at(x) else panic("a span has a height all along it"))
+      upper.push((F64(x), y + half))
+      lower.push((F64(x), y - half))
+    }
+  }
+
+  upper + lower.reversed()
+}
+
+// Weight that has been handed to a member which is still to be worked.
+pub data Pile { at: Point, pounds: Int }
+
+pub fn piles(walk: Walk) -> List<Pile> {
+  var totals = Map<Point, Int>()
+  for step in walk.steps {
+    for i, support in walk.frame.parts[step.part].supports {
+      if walk.tallies[support.on].stage != :waiting { continue }
+      totals.get_or_insert(Point { x: support.x, y: support.y }, 0) += step.division.shares[i]
+    }
+  }
+
+  totals.map((at, pounds) => Pile { at, pounds })
+}
+
+// One share of the latest step, on its way from the member to a support.
+pub data Handoff { from: Point, to: Pile }
+
+pub fn handoffs(walk: Walk) -> List<Handoff> {
+  if walk.halt is not none { return [] }
+  step = walk.steps.last() else return []
+  part = walk.frame.parts[step.part]
+  shape = part.member.shape
+  x = (shape.left() + shape.right()) / 2
+  from = Point { x, y: shape.height_at(x) else shape.top() }
+  List.filled_by(part.supports.size, i => {
+    at = Point { x: part.supports[i].x, y: part.supports[i].y }
+    Handoff { from, to: Pile { at, pounds: step.division.shares[i] } }
+  })
+}

@@ -1,0 +1,25 @@
+import json
+import test_tabs { BrowserTab, css, open_blank_tab }
+import ./rules/examples
+import ./rules/sketch { Sketch }
+
+pub fn open_with(sketch: Sketch) -> BrowserTab {
+  tab = open_blank_tab()
+  tab.store(:local, "sketch", json.encode(sketch))
+  tab.visit("/")
+  tab
+}
+
+pub fn open_barn() -> BrowserTab { open_with(examples.barn()) }
+
+pub fn step(tab: BrowserTab, count: Int) {
+  for _ in 0..count { tab.click("Next step") }
+}
+
+// The weight at the footings, still traveling and entered.
+pub fn ledger(tab: BrowserTab) -> List<Text> { tab.texts(css(".ledger b")) }
+
+// What the drawing says under a member's name.
+pub fn reading(tab: BrowserTab, name: Str) -> Text {
+  tab.texts(css("#stage [data-name='{name}'] .reading")).join("|")
+}

@@ -1,0 +1,75 @@
+// The buttons that move the walk, and the running account of where the weight is.
+import icons { Icon }
+import ../rules/words
+import ../state/house
+import ../state/playback
+
+pub view Transport() {
+  live moves = playback.current.moves()
+  live is_over = playback.current.is_over()
+
+  <div class="transport" role="group" aria-label="The walk">
+    <button
+      class="icon ghost"
+      aria-label="Rewind to the start"
+      data-tip="Rewind to the start"
+      disabled={@moves == 0}
+      on.click={playback.go_to(0)}
+    >
+      <Icon name={icons.skip_back}/>
+    </button>
+    <button disabled={@moves == 0} on.click={playback.step_by(-1)}>"Back"</button>
+    <button class="primary" disabled={@is_over} on.click={playback.step_by(1)}>"Next step"</button>
+    <PlayButton/>
+    <button
+      class="icon ghost"
+      aria-label="Skip to the end"
+      data-tip="Skip to the end"
+      disabled={@is_over}
+      on.click={playback.go_to_end()}
+    >
+      <Icon name={icons.skip_forward}/>
+    </button>
+    <input
+      type="range"
+      aria-label="Step"
+      min="0"
+      max={house.outcome.moves()}
+      value={@moves}
+      on.input={playback.go_to(value)}
+    />
+  </div>
+}
+
+view PlayButton() {
+  label = if playback.is_playing { "Pause" } else { "Play" }
+
+  <button
+    class="icon ghost"
+    aria-label={label}
+    data-tip={label}
+    disabled={house.outcome.moves() == 0}
+    on.click={if playback.is_playing { playback.pause() } else { playback.play() }}
+  >
+    <Icon name={if playback.is_playing { icons.pause } else { icons.play }}/>
+  </button>
+}
+
+pub view Ledger() {
+  live settled = playback.current.at_footings()
+  live traveling = playback.current.traveling()
+
+  <div class="ledger" role="group" aria-label="Where the weight is">
+    <div class="sum">
+      <p class="settled"><b>{words.pounds(@settled)}</b><small>"at the footings"</small></p>
+      "+"
+      <p class="traveling"><b>{words.pounds(@traveling)}</b><small>"still traveling"</small></p>
+      "="
+      <p><b>{words.pounds(playback.current.frame.entered())}</b><small>"entered"</small></p>
+    </div>
+    <div class="bar">
+      <span class="settled" style.flex-grow={@settled}></span>
+      <span class="traveling" style.flex-grow={@traveling}></span>
+    </div>
+  </div>
+}

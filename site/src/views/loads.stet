@@ -1,0 +1,54 @@
+// The layers of the cross section that show a walk.
+import ../drawing/flows { Pile }
+import ../drawing/labels { Label }
+import ../rules/sketch { Member }
+import ../rules/walk { Walk }
+import ../rules/words
+import ./diagram { Caption }
+
+pub view Loads(walk: Walk, heaviest: Int, labels: [Label]) {
+  <g class="loads">
+    for ribbon in flows.ribbons(walk, heaviest) {
+      <polygon class="ribbon" data-name={ribbon.name} points={ribbon.outline}/>
+    }
+    for label in labels key label.member.id {
+      <Caption label={label}><Reading walk={walk} member={label.member}/></Caption>
+    }
+    for pile in flows.piles(walk) key (pile.at.x, pile.at.y, pile.pounds) {
+      <g class="pile"><Tag pile={pile}/></g>
+    }
+    for i, handoff in flows.handoffs(walk) key (walk.steps.size, i) {
+      <g
+        class="handoff"
+        aria-hidden="true"
+        style.--from-x="{handoff.from.x - handoff.to.at.x}px"
+        style.--from-y="{handoff.to.at.y - handoff.from.y}px"
+      >
+        <Tag pile={handoff.to}/>
+      </g>
+    }
+  </g>
+}
+
+view Reading(walk: Walk, member: Member) {
+  if walk.frame.position_of(member.id) is some(part) {
+    tally = walk.tallies[part]
+    match tally.stage {
+      :waiting => <tspan>{words.pounds(tally.own)}</tspan>
+      :worked(_) => <tspan class="carried">{words.pounds(tally.total())}</tspan>
+      :footing => <tspan class="settled">{words.pounds(tally.total())}</tspan>
+    }
+  } else {
+    <tspan class="gone">"taken out"</tspan>
+  }
+}
+
+view Tag(pile: Pile) {
+  text = words.number(pile.pounds)
+  half = 5 + 2 * text.size
+
+  <g class="tag" transform="translate({pile.at.x} {-pile.at.y})">
+    <rect x={-half} y="-7" width={2 * half} height="14" rx="7"/>
+    <text y="3.2" text-anchor="middle">{text}</text>
+  </g>
+}

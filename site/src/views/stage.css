@@ -1,0 +1,5 @@
+.stage { flex: 1 1 auto; min-height: 0 }
+
+.glow { fill: none; stroke-width: 26; stroke-linecap: round; stroke-linejoin: round; opacity: 0.3 }
+.latest { stroke: var(--traveling) }
+.halted { stroke: var(--halted) }
