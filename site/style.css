@@ -27,3 +27,11 @@
 }
 
 body { background: var(--desk) }
+h2 { font-size: 1.4rem; line-height: 1.2 }
+h3 { margin-top: 0.4rem; font-family: var(--font-sans); font-size: 0.9rem }
+.stack { --gap: 0.7rem }
+
+/* A list with a name on the left of each row, and a figure on the right. */
+.figures { display: grid; gap: 0.35rem; margin: 0; padding: 0; list-style: none }
+.figures > li { display: flex; align-items: center; justify-content: space-between; gap: 0.75rem; margin: 0 }
+.figures b { font-variant-numeric: tabular-nums; white-space: nowrap }

@@ -24,6 +24,8 @@ hgroup p { margin: 0; color: var(--muted-foreground) }
   background: var(--card);
 }
 
+.panel-body { flex: 1; padding: 1rem 1.1rem; overflow-y: auto; overflow-wrap: anywhere }
+
 .board footer {
   display: flex;
   flex-wrap: wrap;

@@ -1,5 +1,6 @@
 import widgets/tooltips
 import ./views/controls { Ledger, Transport }
+import ./views/follow_panel { FollowPanel }
 import ./views/stage { Stage }
 
 view Page() {
@@ -18,6 +19,7 @@ view Page() {
           <Stage/>
           <footer><Transport/><Ledger/></footer>
         </section>
+        <aside class="panel"><div class="panel-body"><FollowPanel/></div></aside>
       </div>
     </main>
     <tooltips.Tooltips/>

@@ -39,6 +39,7 @@ pub fn Frame.new(sketch: Sketch, version: Version) -> Frame {
 
 pub fn Frame.position_of(self, id: Int) -> Size? { @parts.find_where(part => part.member.id == id) }
 
+pub fn Frame.name_of(self, part: Size) -> Str { @parts[part].member.name }
 pub fn Frame.entered(self) -> Int { @parts.sum(part => part.member.pounds) }
 
 // Where several things touch a member in one place, the first of these takes its weight.

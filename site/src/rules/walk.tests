@@ -3,7 +3,7 @@ import ./sketch { Sketch }
 
 fn walked(sketch: Sketch) -> Walk { follow_to_end(Frame(sketch, :planned)) }
 
-fn Walk.name(self, part: Size) -> Text { @frame.parts[part].member.name }
+fn Walk.name(self, part: Size) -> Text { @frame.name_of(part) }
 
 fn halt_of(rows: [Row]) -> (Text, Reason)? {
   walk = walked(build("", rows))

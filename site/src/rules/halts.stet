@@ -1,0 +1,31 @@
+// Says why a walk has halted.
+import ./frame { Frame }
+import ./walk { Halt }
+
+pub fn explain(frame: Frame, halt: Halt) -> Text {
+  part = frame.parts[halt.part]
+  name = part.member.name
+  match halt.reason {
+    :lacks(:nothing_under) => "Nothing in the sketch holds up {name}."
+    :lacks(:one_support) =>
+      "{name} rests only on {frame.name_of(part.supports[0].on)}, and needs a second support."
+    :lacks(:lifts_off(support)) => {
+      lifted = frame.name_of(part.supports[support].on)
+      "{name} has so much weight on an overhang that it would lift off {lifted}."
+    }
+    :circle => "{name} holds up something that holds it up in turn, so neither can be worked first."
+  }
+}
+
+// What to look for in the sketch, since a halt is often only a slip of the pencil.
+pub fn hint(frame: Frame, halt: Halt) -> Str {
+  kind = frame.parts[halt.part].member.kind()
+  match halt.reason {
+    :circle =>
+      "That may be a truss, which is beyond the lever rule. Try drawing it as one rafter pair."
+    :lacks(:lifts_off(_)) => "The walk can go on once something is drawn under the overhang."
+    :lacks(_) if kind == :rafter => "Draw a support under each end. Two rafters that lean on each other are drawn as one rafter pair."
+    :lacks(_) if kind.is_span() => "The walk can go on once two posts or walls reach it."
+    :lacks(_) => "It has to stand on a beam, a wall or a footing. Bare ground doesn’t count."
+  }
+}

@@ -1,0 +1,59 @@
+import test_tabs { css, open_tab }
+import ../helpers { ledger, open_barn, open_with, step }
+import ../rules/examples
+
+with test_tabs
+
+test "a step shows its shares and how each load was divided" {
+  tab = open_barn()
+  step(tab, 4)
+  expect tab.texts(css("#step-count")) == ["Step 4 of 7"]
+  expect tab.texts(css("#step-total"))
+    == ["Its own 2,400 lb and 1,600 lb from above make 4,000 lb to pass down."]
+  expect tab.texts(css("#step-shares li"))
+    == ["To West wall 1,200 lb", "To Stall wall 2,400 lb", "To East wall 400 lb"]
+  expect tab.texts(css(".working .load")) == [
+    "16 ft of its own weight 1,600 lb",
+    "From Ridge post 1,600 lb",
+    "8 ft of its own weight 800 lb",
+  ]
+  expect tab.texts(css(".working .shares span"))[2..]
+    == ["400 to West wall", "1,200 to Stall wall", "400 to Stall wall", "400 to East wall"]
+  expect tab.texts(css(".working:nth-child(2) text")) == ["12 ft away", "4 ft away"]
+  expect tab.attribute(css(".working:nth-child(2) circle"), "cx") == "251"
+}
+
+test "overhangs, and loads right over a support, are explained" {
+  tab = open_tab("/")
+  step(tab, 1)
+  expect tab.texts(css(".working .shares span"))[..2]
+    == ["309 to Upper west wall", "−9 to Upper east wall"]
+  step(tab, 7)
+  expect tab.texts(css(".working small")) == [
+    "Right over West wall, so it all goes there.",
+    "Right over East wall, so it all goes there.",
+  ]
+}
+
+test "the last step lists what each footing has" {
+  tab = open_barn()
+  step(tab, 7)
+  expect tab.texts(css("#arrivals li"))
+    == ["West footing 2,300 lb", "Stall footing 2,700 lb", "East footing 1,700 lb"]
+}
+
+test "a member without enough support halts the walk, which can still be rewound" {
+  var barn = examples.barn()
+  barn.erase(2)
+  tab = open_with(barn)
+  step(tab, 1)
+  expect tab.is_visible("The walk halts at West rafter") and tab.is_disabled("Next step")
+  expect tab.has_text(
+    css(".halt"),
+    "rests only on West wall, and needs a second support. Its 1,200 lb",
+  )
+  expect tab.attribute(css("#stage .halted .glow"), "points") == "96,-120 240,-228 240,-228"
+  expect ledger(tab) == ["0 lb", "6,500 lb", "6,500 lb"]
+  tab.click("Back")
+  expect tab.count(css(".halt")) == 0 and tab.is_enabled("Next step")
+}
