@@ -39,7 +39,7 @@ fn along_span(part: Part, tally: Tally, step: Step, half_width: F64) -> List<(F6
   var upper = List<(F64, F64)>(), lower = List<(F64, F64)>()
   for from in shape.left()..shape.right() by grid {
     var held_up = -tally.received.filter(load => load.x <= from).sum(load => load.pounds)
-    for i, support in part.supports {
+    for i, support in step.division.supports {
       if support.x <= from { held_up += step.division.shares[i] }
     }
 
@@ -61,7 +61,7 @@ pub data Pile { at: Point, pounds: Int }
 pub fn piles(walk: Walk) -> List<Pile> {
   var totals = Map<Point, Int>()
   for step in walk.steps {
-    for i, support in walk.frame.parts[step.part].supports {
+    for i, support in step.division.supports {
       if walk.tallies[support.on].stage != :waiting { continue }
       totals.get_or_insert(Point { x: support.x, y: support.y }, 0) += step.division.shares[i]
     }
@@ -76,12 +76,12 @@ pub data Handoff { from: Point, to: Pile }
 pub fn handoffs(walk: Walk) -> List<Handoff> {
   if walk.halt is not none { return [] }
   step = walk.steps.last() else return []
-  part = walk.frame.parts[step.part]
-  shape = part.member.shape
+  supports = step.division.supports
+  shape = walk.frame.parts[step.part].member.shape
   x = (shape.left() + shape.right()) / 2
   from = Point { x, y: shape.height_at(x) else shape.top() }
-  List.filled_by(part.supports.size, i => {
-    at = Point { x: part.supports[i].x, y: part.supports[i].y }
+  List.filled_by(supports.size, i => {
+    at = Point { x: supports[i].x, y: supports[i].y }
     Handoff { from, to: Pile { at, pounds: step.division.shares[i] } }
   })
 }

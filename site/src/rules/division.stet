@@ -1,24 +1,31 @@
 // Works one member: divides all that it carries between its supports, or says why that can't be
 // done.
-import ./frame { Part }
+import ./frame { Part, Support }
 import ./lever { Load, Split }
 
-// `lifts_off` has the position, among the member's supports, of the one that it would tip away
-// from.
+// `lifts_off` has the position in the frame of the part that the member would tip away from.
 pub type Lack = nothing_under | one_support | lifts_off(Size)
 
-// `shares` has the pounds for each support. `splits` shows the working, and is empty for a member
-// that stands on one foot.
-pub data Division { splits: List<Split>, shares: List<Int> }
+// `shares` has the pounds for each of `supports`, which are those that the member presses on.
+// `splits` shows the working, and is empty for a member that stands on one foot.
+pub data Division { supports: List<Support>, shares: List<Int>, splits: List<Split> }
 
 pub spec fn has_enough_supports(part: Part) -> Bool {
   part.supports.size >= if part.member.kind().is_span() { 2 } else { 1 }
 }
 
+spec fn is_in_order(supports: [Support]) -> Bool {
+  every i in 1..supports.size { supports[i - 1].x < supports[i].x }
+}
+
 pub fn divide(part: Part, received: [Load]) -> Division fails Lack {
-  require lever.is_ascending(part.support_places())
+  proved require is_in_order(part.supports)
   claim if not has_enough_supports(part) { fails }
-  claim if succeeds { result.shares.size == part.supports.size }
+  claim if succeeds { result.shares.size == result.supports.size }
+  claim if succeeds {
+    every support in result.supports { part.supports.has(support) }
+  }
+
   claim if succeeds {
     result.shares.sum() == part.member.pounds + received.sum(load => load.pounds)
   }
@@ -28,27 +35,35 @@ pub fn divide(part: Part, received: [Load]) -> Division fails Lack {
     every share in result.shares { share >= 0 }
   }
 
-  places = part.support_places()
-  if places.is_empty() { fail Lack.nothing_under }
-  if places.size == 1 and part.member.kind().is_span() { fail Lack.one_support }
-  division = if places.size == 1 {
-    Division { splits: [], shares: [part.member.pounds + received.sum(load => load.pounds)] }
-  } else {
-    shape = part.member.shape
-    own = lever.spread(part.member.pounds, shape.left(), shape.right(), places)
-    by_lever(own + received, places)
-  }
+  if part.supports.is_empty() { fail Lack.nothing_under }
+  if part.supports.size == 1 and part.member.kind().is_span() { fail Lack.one_support }
 
-  if division.shares.find_where(share => share < 0) is some(lifted) { fail Lack.lifts_off(lifted) }
-  division
+  // An overhang may pry a span off one support, and leave it resting on two or more others.
+  var supports = part.supports
+  loop {
+    invariant supports.size >= 1 and is_in_order(supports)
+    invariant every support in supports { part.supports.has(support) }
+
+    division = divide_among(supports, part, received)
+    lifted = division.shares.find_where(share => share < 0) else return division
+    if supports.size <= 2 { fail Lack.lifts_off(supports[lifted].on) }
+    _ = supports.remove(lifted)
+  }
 }
 
-fn by_lever(loads: [Load], places: [Int]) -> Division {
-  require places.size >= 2 and lever.is_ascending(places)
-  claim result.splits == loads.map(load => lever.split(load, places))
-  claim result.shares == lever.shares(result.splits, places.size)
-  claim result.shares.sum() == loads.sum(load => load.pounds)
+fn divide_among(supports: [Support], part: Part, received: [Load]) -> Division {
+  proved require supports.size >= 1 and is_in_order(supports)
+  claim result.supports == supports and result.shares.size == supports.size
+  claim result.shares.sum() == part.member.pounds + received.sum(load => load.pounds)
 
+  if supports.size == 1 {
+    total = part.member.pounds + received.sum(load => load.pounds)
+    return Division { supports, shares: [total], splits: [] }
+  }
+
+  places = supports.map(support => support.x)
+  shape = part.member.shape
+  loads = lever.spread(part.member.pounds, shape.left(), shape.right(), places) + received
   splits = loads.map(load => lever.split(load, places))
-  Division { shares: lever.shares(splits, places.size), splits }
+  Division { supports, shares: lever.shares(splits, places.size), splits }
 }

@@ -16,7 +16,6 @@ pub data Part { member: Member, supports: List<Support> }
 
 pub fn Part.is_footing(self) -> Bool { @member.kind() == :footing }
 pub fn Part.rests_on(self, other: Int) -> Bool { @supports.any(support => support.on == other) }
-pub fn Part.support_places(self) -> List<Int> { @supports.map(support => support.x) }
 
 pub type Frame { pub readonly parts: List<Part> }
   claim every part in @parts { is_sound(part, @parts.size) }

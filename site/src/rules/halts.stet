@@ -9,10 +9,8 @@ pub fn explain(frame: Frame, halt: Halt) -> Text {
     :lacks(:nothing_under) => "Nothing in the sketch holds up {name}."
     :lacks(:one_support) =>
       "{name} rests only on {frame.name_of(part.supports[0].on)}, and needs a second support."
-    :lacks(:lifts_off(support)) => {
-      lifted = frame.name_of(part.supports[support].on)
-      "{name} has so much weight on an overhang that it would lift off {lifted}."
-    }
+    :lacks(:lifts_off(lower)) =>
+      "{name} has so much weight on an overhang that it would tip up off {frame.name_of(lower)}."
     :circle => "{name} holds up something that holds it up in turn, so neither can be worked first."
   }
 }

@@ -120,7 +120,7 @@ pub fn Walk.advance(edit self) {
   }
 
   @tallies[part].stage = :worked(@steps.size)
-  hand_down(edit @tallies, part, @frame.parts[part].supports, division.shares)
+  hand_down(edit @tallies, part, division.supports, division.shares)
   @steps.push(Step { part, division })
 }
 

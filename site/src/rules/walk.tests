@@ -49,9 +49,16 @@ test "a beam needs two supports, even if it would balance on one" {
 
 test "a beam that would tip halts the walk, unless something holds its tail down" {
   overhanging = [beam] + post_at(0.0) + post_at(4.0)
-  expect halt_of(overhanging) == some(("Beam", :lacks(:lifts_off(0))))
+  expect halt_of(overhanging) == some(("Beam", :lacks(:lifts_off(1))))
   expect halt_of(overhanging + [("Tank", :heavy_thing, 249, [(0.0, 8.0)])]) is not none
   expect halt_of(overhanging + [("Tank", :heavy_thing, 250, [(0.0, 8.0)])]) is none
+}
+
+test "a beam that's pried off a middle post goes on resting on the other two" {
+  walk = walked(build("", [beam] + post_at(0.0) + post_at(5.5) + post_at(6.0)))
+  division = walk.steps[0].division
+  expect division.supports.map(support => support.x) == [0, 72] and division.shares == [167, 833]
+  expect walk.at_footings() == 1000
 }
 
 test "a post with no footing halts the walk, and its weight is still traveling" {

@@ -59,7 +59,7 @@ view Worked(walk: Walk, step: Step) {
     <b class="carried">{words.pounds(tally.total())}</b>" to pass down."
   </p>
   <ul class="figures" id="step-shares">
-    for i, support in part.supports key i {
+    for i, support in step.division.supports key i {
       <li>
         <span>"To {walk.frame.name_of(support.on)} "</span>
         <b class="pile">{words.pounds(step.division.shares[i])}</b>
@@ -70,7 +70,7 @@ view Worked(walk: Walk, step: Step) {
     <h3>"The lever rule, load by load"</h3>
     <ul class="workings">
       for i, split in step.division.splits.sorted_by(it => it.load.x) key i {
-        <Working frame={walk.frame} part={part} split={split}/>
+        <Working frame={walk.frame} supports={step.division.supports} split={split}/>
       }
     </ul>
   }

@@ -1,12 +1,12 @@
 // Shows the lever rule at work on one load.
-import ../rules/frame { Frame, Part }
+import ../rules/frame { Frame, Support }
 import ../rules/lever { Split }
 import ../rules/words
 
-pub view Working(frame: Frame, part: Part, split: Split) {
+pub view Working(frame: Frame, supports: [Support], split: Split) {
   load = split.load
-  left = part.supports[split.bay]
-  right = part.supports[split.bay + 1]
+  left = supports[split.bay]
+  right = supports[split.bay + 1]
 
   <li class="working">
     <p class="load">
