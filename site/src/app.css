@@ -24,6 +24,7 @@ hgroup p { margin: 0; color: var(--muted-foreground) }
   background: var(--card);
 }
 
+.modes :global([role=tab]) { flex: 1; justify-content: center; min-height: 2.8rem }
 .panel-body { flex: 1; padding: 1rem 1.1rem; overflow-y: auto; overflow-wrap: anywhere }
 
 .board footer {

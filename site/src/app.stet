@@ -1,7 +1,11 @@
+import widgets/tabs
 import widgets/tooltips
+import ./state/desk { Mode }
 import ./views/controls { Ledger, Transport }
 import ./views/follow_panel { FollowPanel }
 import ./views/stage { Stage }
+import ./views/toolbar { Toolbar }
+import ./views/what_if_panel { WhatIfPanel }
 
 view Page() {
   <div class="page">
@@ -12,6 +16,7 @@ view Page() {
           "See where a house’s weight goes. Only an engineer can say whether anything can bear it."
         </p>
       </hgroup>
+      <Toolbar/>
     </header>
     <main>
       <div class="workbench">
@@ -19,9 +24,30 @@ view Page() {
           <Stage/>
           <footer><Transport/><Ledger/></footer>
         </section>
-        <aside class="panel"><div class="panel-body"><FollowPanel/></div></aside>
+        <SidePanel/>
       </div>
     </main>
     <tooltips.Tooltips/>
   </div>
+}
+
+view SidePanel() {
+  <aside class="panel">
+    <tabs.Tabs
+      id="modes"
+      class="modes"
+      aria-label="What to do"
+      items={Mode.all}
+      selected={desk.mode}
+      on.select={desk.switch_to(value)}
+    >
+      view label(mode) { {mode.label} }
+    </tabs.Tabs>
+    <tabs.Panel id="modes" class="panel-body" key={desk.mode.name}>
+      match desk.mode {
+        :follow => <FollowPanel/>
+        :what_if => <WhatIfPanel/>
+      }
+    </tabs.Panel>
+  </aside>
 }

@@ -6,7 +6,7 @@ import ../rules/sketch { Member }
 // These match the type sizes in diagram.css.
 const letter_width = 5
 const half_height = 11
-const least_width = 50
+const least_width = 72
 
 pub type Anchor = start | middle | end
 

@@ -83,6 +83,13 @@ pub fn Walk.largest_share(self) -> Int {
   @steps.flat_map(step => step.division.shares).max() else 0
 }
 
+// All that a member carries, once it has been worked, or a footing once nothing more is to come.
+pub fn Walk.load_on(self, id: Int) -> Int? {
+  part = try @frame.position_of(id)
+  if @tallies[part].stage == :waiting or @waiting_on(part) is not none { return none }
+  @tallies[part].total()
+}
+
 // Finding that it has to halt counts as one of the walk's moves.
 pub fn Walk.moves(self) -> Int {
   @steps.size + if @halt is none { 0 } else { 1 }

@@ -1,15 +1,42 @@
-// The sketch that's being worked on.
+// The sketch that's being worked on, with its history and its walks.
 import storage
+import extra/undo { History }
 import ../rules/examples
 import ../rules/frame { Frame }
+import ../rules/sketch { Id, Member, Sketch }
 import ../rules/walk { follow_to_end }
 
-live saved = storage.slot("sketch", examples.farmhouse())
+var history = History<Sketch>.new(max_steps: 200)
+
+// Undoing past another tab's change would erase that tab's work.
+live saved = storage.slot("sketch", examples.farmhouse(), on.outside_change: @history.clear())
 
 pub live sketch = @saved.value
+pub live can_undo = @history.can_undo()
+pub live can_redo = @history.can_redo()
 
-// The whole walk through the house, with any changes that are being tried.
+// The whole walk through the house as it stands, and with any changes that are being tried.
+pub live today = follow_to_end(Frame(@sketch, :today))
 pub live outcome = follow_to_end(Frame(@sketch, :planned))
 
 // This sets the scale of the drawing's ribbons.
-pub live heaviest = @outcome.largest_share()
+pub live heaviest = max(@today.largest_share(), @outcome.largest_share())
+
+fn change(make_change: fn(edit Sketch)) {
+  var next = copy @saved.value
+  @history.change(edit next, make_change)
+  @saved.set(next)
+}
+
+pub fn update(member: Member) { change(it => it.update(member)) }
+pub fn erase(id: Id) { change(it => it.erase(id)) }
+
+pub fn undo() {
+  var next = copy @saved.value
+  if @history.undo(edit next) { @saved.set(next) }
+}
+
+pub fn redo() {
+  var next = copy @saved.value
+  if @history.redo(edit next) { @saved.set(next) }
+}

@@ -10,10 +10,10 @@ svg { display: block; width: 100%; background: var(--paper); user-select: none }
 .figure.post { --thickness: 4px }
 .figure.wall { --body: var(--plaster); --thickness: 8px }
 .figure.footing, .figure.heavy_thing { --body: var(--stone); --edge: var(--settled) }
-.figure.fresh { --body: var(--fresh); --edge: var(--chosen) }
+.figure.proposed { --body: var(--fresh); --edge: var(--chosen) }
 
 .figure polyline { fill: none }
-.figure:not(.post, .wall, .absent) polyline { stroke-linecap: square }
+.figure:not(.post, .wall, .removed) polyline { stroke-linecap: square }
 .figure rect { fill: var(--body); stroke: var(--edge); stroke-width: 0.8 }
 .edge { stroke: var(--edge); stroke-width: calc(var(--thickness) + 1.5px) }
 .body { stroke: var(--body); stroke-width: var(--thickness) }
@@ -21,9 +21,9 @@ svg { display: block; width: 100%; background: var(--paper); user-select: none }
 /* This is never seen. It makes a thin member easier to point at. */
 .reach { stroke: transparent; stroke-width: 16 }
 
-.absent .edge { stroke: var(--muted-foreground); stroke-dasharray: 1 3; opacity: 0.6 }
-.absent .body { stroke: none }
-.figure.absent rect { fill: transparent; stroke: var(--muted-foreground); stroke-dasharray: 2 2 }
+.removed .edge { stroke: var(--muted-foreground); stroke-dasharray: 1 3; opacity: 0.6 }
+.removed .body { stroke: none }
+.figure.removed rect { fill: transparent; stroke: var(--muted-foreground); stroke-dasharray: 2 2 }
 
 .caption {
   pointer-events: none;

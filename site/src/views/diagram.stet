@@ -2,6 +2,7 @@
 import ../drawing/labels { Label }
 import ../drawing/paper
 import ../rules/shape { Bounds, Shape, footing_reach }
+import ../rules/sketch { Status }
 import ../rules/words
 
 // The backdrop runs far past the view, since the element may be wider or taller than that.
@@ -30,11 +31,10 @@ pub view Sheet(bounds: Bounds, children: view(), ...svg) {
   </svg>
 }
 
-// A ghost is the dashed outline of something that isn't in the house.
-pub view Figure(shape: Shape, is_ghost: Bool = false, is_new: Bool = false) {
+pub view Figure(shape: Shape, status: Status) {
   (x, y) = (shape.first().x, -shape.first().y)
 
-  <g class="figure {shape.kind.name}" class.absent={is_ghost} class.fresh={is_new}>
+  <g class="figure {shape.kind.name} {status.name}">
     match shape.kind {
       :footing => <rect x={x - footing_reach} y={y} width={2 * footing_reach} height="9" rx="1"/>
       :heavy_thing => <rect x={x - 8} y={y - 21} width="16" height="18" rx="3"/>

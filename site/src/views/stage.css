@@ -3,3 +3,8 @@
 .glow { fill: none; stroke-width: 26; stroke-linecap: round; stroke-linejoin: round; opacity: 0.3 }
 .latest { stroke: var(--traveling) }
 .halted { stroke: var(--halted) }
+
+.piece { outline: none }
+.piece[tabindex] { cursor: pointer }
+.piece:not([tabindex]) { pointer-events: none }
+.piece:is(:hover, :focus-visible) { filter: drop-shadow(0 0 2px var(--chosen)) }

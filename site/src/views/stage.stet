@@ -2,6 +2,8 @@
 import ../drawing/labels
 import ../drawing/paper
 import ../rules/shape { Shape }
+import ../rules/sketch { Member }
+import ../state/desk
 import ../state/house
 import ../state/playback
 import ./diagram { Figure, Sheet }
@@ -13,9 +15,31 @@ pub view Stage() {
 
   <Sheet id="stage" class="stage" bounds={@bounds} role="group" aria-label="Cross section">
     <Spotlight/>
-    for member in paper.back_to_front(house.sketch.members) { <Figure shape={member.shape}/> }
-    <Loads walk={playback.current} heaviest={house.heaviest} labels={@captions}/>
+    for member in paper.back_to_front(house.sketch.members) { <Piece member={member}/> }
+    <Loads
+      walk={playback.current}
+      today={house.today}
+      heaviest={house.heaviest}
+      labels={@captions}
+    />
   </Sheet>
+}
+
+view Piece(member: Member) {
+  label = desk.press_label(member)
+
+  <g
+    class="piece"
+    role="button"
+    aria-label={label}
+    aria-hidden={label is none}
+    tabindex={label.map(_ => 0)}
+    on.click={desk.press(member)}
+    on.keydown.enter={desk.press(member)}
+    on.keydown.space.prevent={desk.press(member)}
+  >
+    <Figure shape={member.shape} status={member.status}/>
+  </g>
 }
 
 // Lights up the member that the walk has just worked, or has halted at.

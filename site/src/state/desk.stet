@@ -1,0 +1,56 @@
+// What the person is doing with the house, which decides what pressing a member means.
+import ../rules/comparison
+import ../rules/sketch { Member }
+import ./house
+import ./playback
+
+pub table Mode | label: Str {
+  follow       | "Follow"
+  what_if      | "What if…"
+}
+
+pub var mode = Mode.follow
+
+pub fn switch_to(next: Mode) { @mode = next }
+
+// Returns none for a member that can't be pressed now.
+pub fn press_label(member: Member) -> Text? {
+  match (@mode, member.status) {
+    (:follow, :existing | :proposed) if member.kind() != :footing => "Go to {member.name}"
+    (:what_if, :existing) if member.kind().is_upright() => "Take {member.name} out of the drawing"
+    (:what_if, :removed) => "Put {member.name} back in the drawing"
+    else => none
+  }
+}
+
+pub fn press(member: Member) {
+  if press_label(member) is none { return }
+  match @mode {
+    :follow => go_to_step_of(member)
+    :what_if => toggle_removed(member)
+  }
+}
+
+fn go_to_step_of(member: Member) {
+  part = house.outcome.frame.position_of(member.id) else return
+  match house.outcome.tallies[part].stage {
+    :worked(turn) => playback.go_to(turn + 1)
+    else => playback.go_to_end()
+  }
+}
+
+// The walk goes to its end, so that the effect can be seen at once.
+pub fn toggle_removed(member: Member) {
+  house.update(Member {
+    ..member,
+    status: if member.status == :removed { :existing } else { :removed },
+  })
+
+  playback.go_to_end()
+}
+
+pub fn replay_the_difference() {
+  playback.go_to(comparison.steps_in_common(house.today, house.outcome))
+  playback.play()
+  switch_to(:follow)
+}

@@ -1,0 +1,82 @@
+import test_tabs { css, open_tab }
+import ../helpers { ledger, open_barn, reading }
+
+with test_tabs
+
+// Without the stall wall, the loft's 2,400 lb and the ridge's 1,600 lb go half to each side.
+test "taking out a wall shows where its share goes, and putting it back undoes that" {
+  tab = open_barn()
+  tab.click("What if…")
+  expect tab.texts(css("#candidates .muted")) == ["1,600 lb", "2,300 lb", "2,700 lb", "1,700 lb"]
+  tab.click("Take out Stall wall")
+  expect tab.texts(css("#plan")) == ["Without Stall wall"]
+  expect tab.texts(css("#shifts li")) == [
+    "West wall 2,300 → 3,100 lb +800",
+    "East wall 1,700 → 3,300 lb +1,600",
+    "West footing 2,300 → 3,100 lb +800",
+    "Stall footing 2,700 → 0 lb −2,700",
+    "East footing 1,700 → 3,300 lb +1,600",
+  ]
+  expect tab.has_text(css("#difference"), "weighs 300 lb less")
+  expect ledger(tab) == ["6,400 lb", "0 lb", "6,400 lb"]
+  expect reading(tab, "East wall") == "3,300 lb +1,600"
+    and reading(tab, "Stall wall") == "taken out"
+  tab.click("Put Stall wall back in the drawing")
+  expect reading(tab, "East wall") == "1,700 lb" and tab.count(css("#shifts")) == 0
+}
+
+test "taking out a wall that's needed halts the walk, and no load is made up past it" {
+  tab = open_barn()
+  tab.click("What if…")
+  tab.click("Take Ridge post out of the drawing")
+  expect tab.is_visible("The walk halts at West rafter")
+  expect tab.count(css("#shifts li")) == 0
+  expect ledger(tab) == ["0 lb", "6,500 lb", "6,500 lb"]
+}
+
+test "a replay starts at the first step that differs" {
+  tab = open_barn()
+  tab.click("What if…")
+  tab.click("Take out Stall wall")
+  tab.click("Replay from the change")
+  expect tab.texts(css("#step-count")) == ["Step 4 of 6"]
+  expect tab.texts(css("#step-shares li")) == ["To West wall 2,000 lb", "To East wall 2,000 lb"]
+  expect reading(tab, "East footing") == "0 lb"
+}
+
+test "pressing a member goes to its step, by pointer or by key" {
+  tab = open_barn()
+  tab.click("Go to Stall wall")
+  expect tab.texts(css("#step-count")) == ["Step 6 of 7"]
+  tab.press_in("Go to Ridge post", "enter")
+  expect tab.texts(css("#step-count")) == ["Step 3 of 7"]
+}
+
+test "a change can be undone and redone, and outlasts a reload" {
+  tab = open_barn()
+  tab.click("What if…")
+  tab.click("Take out Stall wall")
+  tab.click("Undo")
+  expect ledger(tab)[2] == "6,700 lb" and tab.is_disabled("Undo")
+  tab.click("Redo")
+  tab.reload()
+  expect ledger(tab)[2] == "6,400 lb"
+}
+
+test "two tabs share the sketch, and neither can undo the other's work" {
+  first = open_barn()
+  second = open_tab("/")
+  for tab in [first, second] { tab.click("What if…") }
+  first.click("Take out Stall wall")
+  second.click("Take out Ridge post")
+  expect ledger(first)[2] == "6,200 lb" and ledger(second)[2] == "6,200 lb"
+  expect first.is_disabled("Undo")
+}
+
+test "the page still works when nothing can be saved" {
+  tab = open_barn()
+  tab.set_storage_full(true)
+  tab.click("What if…")
+  tab.click("Take out Stall wall")
+  expect ledger(tab)[2] == "6,400 lb"
+}
