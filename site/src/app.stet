@@ -1,8 +1,10 @@
 import widgets/tabs
+import widgets/toasts
 import widgets/tooltips
 import ./state/desk { Mode }
 import ./views/controls { Ledger, Transport }
 import ./views/follow_panel { FollowPanel }
+import ./views/sketch_panel { SketchPanel }
 import ./views/stage { Stage }
 import ./views/toolbar { Toolbar }
 import ./views/what_if_panel { WhatIfPanel }
@@ -27,6 +29,7 @@ view Page() {
         <SidePanel/>
       </div>
     </main>
+    <toasts.ToastList/>
     <tooltips.Tooltips/>
   </div>
 }
@@ -45,6 +48,7 @@ view SidePanel() {
     </tabs.Tabs>
     <tabs.Panel id="modes" class="panel-body" key={desk.mode.name}>
       match desk.mode {
+        :sketch => <SketchPanel/>
         :follow => <FollowPanel/>
         :what_if => <WhatIfPanel/>
       }

@@ -23,3 +23,8 @@ pub fn ledger(tab: BrowserTab) -> List<Text> { tab.texts(css(".ledger b")) }
 pub fn reading(tab: BrowserTab, name: Str) -> Text {
   tab.texts(css("#stage [data-name='{name}'] .reading")).join("|")
 }
+
+pub fn enter(tab: BrowserTab, field: Str, text: Str) {
+  tab.type(field, text)
+  tab.press("enter")
+}

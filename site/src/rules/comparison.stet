@@ -18,8 +18,7 @@ pub fn Compared.change(self) -> Int? {
 
 // Every member, from the roof down.
 pub fn compare_all(sketch: Sketch, today: Walk, planned: Walk) -> List<Compared> {
-  members = sketch.members.sorted_by(member => (-member.shape.top(), member.shape.left()))
-  members.map(member => compare(member, today, planned))
+  sketch.top_down().map(member => compare(member, today, planned))
 }
 
 // The walls, posts and footings of the plan whose loads differ from today's.

@@ -68,6 +68,10 @@ pub fn Sketch.new(title: Str) -> Sketch { Sketch { title, members: [] } }
 
 pub fn Sketch.find(self, id: Id) -> Member? { @members.first_where(member => member.id == id) }
 
+pub fn Sketch.top_down(self) -> List<Member> {
+  @members.sorted_by(member => (-member.shape.top(), member.shape.left()))
+}
+
 pub fn Sketch.has_changes(self) -> Bool { @members.any(member => member.status != :existing) }
 
 // Adds a member and returns its id, or none if the sketch is full. Once anything has been taken

@@ -29,6 +29,7 @@ fn change(make_change: fn(edit Sketch)) {
 }
 
 pub fn update(member: Member) { change(it => it.update(member)) }
+pub fn retitle(title: Str) { change(it => it.title = title.trim()) }
 pub fn erase(id: Id) { change(it => it.erase(id)) }
 
 pub fn undo() {

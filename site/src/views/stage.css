@@ -2,6 +2,7 @@
 
 .glow { fill: none; stroke-width: 26; stroke-linecap: round; stroke-linejoin: round; opacity: 0.3 }
 .latest { stroke: var(--traveling) }
+.selected { stroke: var(--chosen) }
 .halted { stroke: var(--halted) }
 
 .piece { outline: none }

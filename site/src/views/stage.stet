@@ -15,6 +15,7 @@ pub view Stage() {
 
   <Sheet id="stage" class="stage" bounds={@bounds} role="group" aria-label="Cross section">
     <Spotlight/>
+    if desk.selected is some(member) { <g class="selected"><Glow shape={member.shape}/></g> }
     for member in paper.back_to_front(house.sketch.members) { <Piece member={member}/> }
     <Loads
       walk={playback.current}

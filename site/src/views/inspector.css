@@ -1,0 +1,6 @@
+.pair, .fields { display: grid; align-items: end; gap: 0.5rem }
+.pair { grid-template-columns: minmax(0, 1fr) 7.5rem }
+.fields { grid-template-columns: repeat(3, minmax(0, 1fr)) }
+.fields.by-twos { grid-template-columns: repeat(2, minmax(0, 1fr)) }
+.fields button { padding-inline: 0.25rem }
+input, select { width: 100%; min-width: 0 }

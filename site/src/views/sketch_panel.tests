@@ -1,0 +1,67 @@
+import test_tabs { BrowserTab, css }
+import ../helpers { enter, ledger, open_barn, reading }
+
+with test_tabs
+
+fn editing(name: Str) -> BrowserTab {
+  tab = open_barn()
+  tab.click("Skip to the end")
+  tab.click("Sketch")
+  tab.click("Edit {name}")
+  tab
+}
+
+test "a weight that's entered goes all the way down" {
+  tab = editing("Ridge post")
+  expect tab.texts(css("#neighbors"))
+    == ["It holds up West rafter and East rafter. It rests on Loft beam at 20 ft."]
+  enter(tab, "Weight in pounds", "1,000")
+  expect ledger(tab) == ["7,500 lb", "0 lb", "7,500 lb"]
+  expect reading(tab, "West footing") == "2,500 lb" and reading(tab, "Stall footing") == "3,300 lb"
+  tab.click("Done")
+  expect tab.texts(css("#members li"))[..3]
+    == ["West rafter 1,200 lb", "East rafter 1,600 lb", "Ridge post 1,000 lb"]
+}
+
+test "a weight that makes no sense changes nothing" {
+  tab = editing("Ridge post")
+  enter(tab, "Weight in pounds", each("", "-5", "heavy", "1000001"))
+  tab.click("Done")
+  expect ledger(tab)[2] == "6,700 lb" and tab.is_disabled("Undo")
+}
+
+test "a weight that's still being typed goes to its own member when another is picked" {
+  tab = editing("Ridge post")
+  tab.type("Weight in pounds", "250")
+  tab.click("Select Stall wall")
+  expect tab.value("Weight in pounds") == "300" and reading(tab, "Ridge post") == "1,650 lb"
+}
+
+test "a weight can be worked out from an area along the slope" {
+  tab = editing("West rafter")
+  tab.click("Work it out from its area")
+  tab.type("Lb per sq ft", "20")
+  expect tab.is_disabled("Use it")
+  tab.type("Depth in feet", "8")
+  tab.click("Use 2,400 lb")
+  expect ledger(tab)[2] == "7,900 lb"
+}
+
+test "a typed place goes to the nearest half foot, and an impossible one is refused" {
+  tab = editing("Stall wall")
+  enter(tab, "Across", "20.1")
+  expect tab.value("Across") == "20" and tab.has_text(css(".unsupported"), "holds up Stall wall")
+  enter(tab, "Top", "-3")
+  expect tab.value("Top") == "10" and tab.has_text(css(".toast"), "can’t be drawn that way")
+}
+
+test "a member can be renamed, but not to nothing, and can be taken out or erased" {
+  tab = editing("Stall wall")
+  enter(tab, "Name", " Cow wall ")
+  enter(tab, "Name", " ")
+  expect tab.value("Name") == "Cow wall"
+  tab.type("In the plan", "Taken out")
+  expect reading(tab, "Cow wall") == "taken out"
+  tab.click("Erase")
+  expect tab.count(css("#members li")) == 9 and reading(tab, "East wall") == "3,300 lb"
+}
