@@ -7,6 +7,7 @@ import ./views/follow_panel { FollowPanel }
 import ./views/sketch_panel { SketchPanel }
 import ./views/stage { Stage }
 import ./views/toolbar { Toolbar }
+import ./views/tools { Tools }
 import ./views/what_if_panel { WhatIfPanel }
 
 view Page() {
@@ -23,6 +24,7 @@ view Page() {
     <main>
       <div class="workbench">
         <section class="board" aria-label="Drawing">
+          if desk.mode == :sketch { <Tools/> }
           <Stage/>
           <footer><Transport/><Ledger/></footer>
         </section>

@@ -1,6 +1,7 @@
 // The part of the sheet that's in view. The drawing's units are inches, with y turned over.
-import ../rules/shape { Bounds, Point }
+import ../rules/shape { Bounds, Point, Shape }
 import ../rules/sketch { Member }
+import ./gesture { Spot }
 
 const least = Bounds { left: -4 * 12, right: 46 * 12, bottom: -10 * 12, top: 28 * 12 }
 
@@ -17,8 +18,25 @@ pub fn bounds_for(members: [Member]) -> Bounds {
   bounds
 }
 
+// The view is as large as fits in its element, and is in the middle of it.
+pub fn spot_under(event: PointerEvent, bounds: Bounds) -> Spot {
+  (width, height) = (F64(bounds.right - bounds.left), F64(bounds.top - bounds.bottom))
+  inches_per_pixel = max(width / event.width, height / event.height)
+  Spot {
+    x: F64(bounds.left) + width / 2.0 + (event.x - event.width / 2.0) * inches_per_pixel,
+    y: F64(bounds.top) - height / 2.0 - (event.y - event.height / 2.0) * inches_per_pixel,
+  }
+}
+
 pub fn svg_points(corners: [Point]) -> Text {
   corners.map(corner => "{corner.x},{-corner.y}").join(" ")
+}
+
+// The corners of a band that runs along both sides of a member.
+pub fn margin_around(shape: Shape) -> List<Point> {
+  (across, up) = if shape.kind.is_upright() { (9, 0) } else { (0, 8) }
+  one_side = shape.corners.map(at => Point { x: at.x + across, y: at.y + up })
+  one_side + shape.corners.reversed().map(at => Point { x: at.x - across, y: at.y - up })
 }
 
 // The multiples of `step` that are clear of both edges.

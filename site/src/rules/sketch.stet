@@ -72,6 +72,7 @@ pub fn Sketch.top_down(self) -> List<Member> {
   @members.sorted_by(member => (-member.shape.top(), member.shape.left()))
 }
 
+pub fn Sketch.has_removals(self) -> Bool { @members.any(member => member.status == :removed) }
 pub fn Sketch.has_changes(self) -> Bool { @members.any(member => member.status != :existing) }
 
 // Adds a member and returns its id, or none if the sketch is full. Once anything has been taken
@@ -79,8 +80,7 @@ pub fn Sketch.has_changes(self) -> Bool { @members.any(member => member.status !
 pub fn Sketch.add(edit self, shape: Shape) -> Id? {
   if @members.size == max_members { return none }
   id = try @unused_id()
-  is_replacement = @members.any(member => member.status == :removed)
-  status: Status = if is_replacement { :proposed } else { :existing }
+  status: Status = if @has_removals() { :proposed } else { :existing }
   name = @unused_name(shape.kind)
   @members.push(Member { id, name, shape, pounds: guess(shape), is_guess: true, status })
   id
@@ -109,6 +109,12 @@ fn Sketch.unused_name(self, kind: Kind) -> Text {
 pub fn Sketch.update(edit self, changed: Member) {
   position = @members.find_where(member => member.id == changed.id) else return
   @members[position] = changed
+}
+
+pub fn Sketch.with_shape(self, id: Id, shape: Shape) -> Sketch {
+  var changed = self
+  if @find(id) is some(member) { changed.update(member.reshaped(shape)) }
+  changed
 }
 
 pub fn Sketch.erase(edit self, id: Id) {

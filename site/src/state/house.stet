@@ -3,6 +3,7 @@ import storage
 import extra/undo { History }
 import ../rules/examples
 import ../rules/frame { Frame }
+import ../rules/shape { Shape }
 import ../rules/sketch { Id, Member, Sketch }
 import ../rules/walk { follow_to_end }
 
@@ -11,7 +12,11 @@ var history = History<Sketch>.new(max_steps: 200)
 // Undoing past another tab's change would erase that tab's work.
 live saved = storage.slot("sketch", examples.farmhouse(), on.outside_change: @history.clear())
 
-pub live sketch = @saved.value
+// A member that's being dragged is walked where it is now, but isn't saved until it's let go.
+var previewed: (Id, Shape)? = none
+
+pub live kept = @saved.value
+pub live sketch = if @previewed is some((id, shape)) { @kept.with_shape(id, shape) } else { @kept }
 pub live can_undo = @history.can_undo()
 pub live can_redo = @history.can_redo()
 
@@ -31,6 +36,19 @@ fn change(make_change: fn(edit Sketch)) {
 pub fn update(member: Member) { change(it => it.update(member)) }
 pub fn retitle(title: Str) { change(it => it.title = title.trim()) }
 pub fn erase(id: Id) { change(it => it.erase(id)) }
+
+pub fn add(shape: Shape) -> Id? {
+  var id: Id? = none
+  change(it => id = it.add(shape))
+  id
+}
+
+pub fn preview(moved: (Id, Shape)?) { @previewed = moved }
+
+pub fn keep_preview() {
+  (id, shape) = @previewed.take() else return
+  change(it => it = it.with_shape(id, shape))
+}
 
 pub fn undo() {
   var next = copy @saved.value

@@ -19,7 +19,7 @@ svg { display: block; width: 100%; background: var(--paper); user-select: none }
 .body { stroke: var(--body); stroke-width: var(--thickness) }
 
 /* This is never seen. It makes a thin member easier to point at. */
-.reach { stroke: transparent; stroke-width: 16 }
+.reach { fill: transparent }
 
 .removed .edge { stroke: var(--muted-foreground); stroke-dasharray: 1 3; opacity: 0.6 }
 .removed .body { stroke: none }

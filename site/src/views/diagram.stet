@@ -40,7 +40,7 @@ pub view Figure(shape: Shape, status: Status) {
       :heavy_thing => <rect x={x - 8} y={y - 21} width="16" height="18" rx="3"/>
       else => {
         points = paper.svg_points(shape.corners)
-        <polyline class="reach" points={points}/>
+        <polygon class="reach" points={paper.svg_points(paper.margin_around(shape))}/>
         <polyline class="edge" points={points}/>
         <polyline class="body" points={points}/>
       }

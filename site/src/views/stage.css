@@ -9,3 +9,8 @@
 .piece[tabindex] { cursor: pointer }
 .piece:not([tabindex]) { pointer-events: none }
 .piece:is(:hover, :focus-visible) { filter: drop-shadow(0 0 2px var(--chosen)) }
+
+.sketching { touch-action: none }
+.sketching .piece { cursor: move }
+.drawing { cursor: crosshair }
+.drawing .piece { pointer-events: none }

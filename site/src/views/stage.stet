@@ -1,19 +1,37 @@
 // The drawing that people work on.
+import ../drawing/gesture { Hold }
 import ../drawing/labels
 import ../drawing/paper
 import ../rules/shape { Shape }
 import ../rules/sketch { Member }
 import ../state/desk
 import ../state/house
+import ../state/pencil
 import ../state/playback
 import ./diagram { Figure, Sheet }
 import ./loads { Loads }
+import ./pencil_marks { PencilMarks }
 
 pub view Stage() {
-  live bounds = paper.bounds_for(house.sketch.members)
+  // The view mustn't grow during a drag, or the sheet would slide under the pointer.
+  live bounds = paper.bounds_for(house.kept.members)
   live captions = labels.place(house.sketch.members)
 
-  <Sheet id="stage" class="stage" bounds={@bounds} role="group" aria-label="Cross section">
+  <Sheet
+    id="stage"
+    class="stage"
+    class.sketching={desk.mode == :sketch}
+    class.drawing={pencil.tool is not none}
+    bounds={@bounds}
+    role="group"
+    aria-label="Cross section"
+    on.pointerdown={
+      if pencil.press(paper.spot_under(event, @bounds), event) { event.stop_propagation() }
+    }
+    on.pointermove={pencil.move(paper.spot_under(event, @bounds), event)}
+    on.pointerup={pencil.lift(paper.spot_under(event, @bounds), event)}
+    on.pointercancel={pencil.cancel()}
+  >
     <Spotlight/>
     if desk.selected is some(member) { <g class="selected"><Glow shape={member.shape}/></g> }
     for member in paper.back_to_front(house.sketch.members) { <Piece member={member}/> }
@@ -23,6 +41,7 @@ pub view Stage() {
       heaviest={house.heaviest}
       labels={@captions}
     />
+    if desk.mode == :sketch { <PencilMarks/> }
   </Sheet>
 }
 
@@ -35,6 +54,8 @@ view Piece(member: Member) {
     aria-label={label}
     aria-hidden={label is none}
     tabindex={label.map(_ => 0)}
+    on.pointerdown={pencil.grab(Hold { member, corner: none })}
+    on.pointermove={}
     on.click={desk.press(member)}
     on.keydown.enter={desk.press(member)}
     on.keydown.space.prevent={desk.press(member)}

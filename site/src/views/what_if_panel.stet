@@ -80,6 +80,9 @@ view Consequences() {
   </p>
   <div class="row">
     <button on.click={desk.replay_the_difference()}>"Replay from the change"</button>
+    if house.sketch.has_removals() {
+      <button on.click={desk.switch_to(:sketch)}>"Draw something in its place"</button>
+    }
   </div>
 }
 

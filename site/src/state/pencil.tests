@@ -1,0 +1,122 @@
+import test_tabs { BrowserTab, css }
+import ../helpers { enter, ledger, open_barn, open_with, reading }
+import ../rules/sketch { Sketch }
+
+with test_tabs
+
+type Feet = (F64, F64)
+
+fn point(tab: BrowserTab, at: Feet) { tab.point_at(css("#stage"), at.0 * 12.0, at.1 * -12.0) }
+
+fn start_drag(tab: BrowserTab, from: Feet, to: Feet) {
+  point(tab, from)
+  tab.pointer_down()
+  point(tab, to)
+}
+
+fn drag(tab: BrowserTab, from: Feet, to: Feet) {
+  start_drag(tab, from, to)
+  tab.pointer_up()
+}
+
+fn click_at(tab: BrowserTab, at: Feet) { drag(tab, at, at) }
+
+fn sketching_barn() -> BrowserTab {
+  tab = open_barn()
+  tab.click("Skip to the end")
+  tab.click("Sketch")
+  tab
+}
+
+test "a shed is drawn from nothing, and its weight is followed down" {
+  tab = open_with(Sketch("Shed"))
+  tab.click("Sketch")
+  tab.click("Beam")
+  drag(tab, (10.1, 8.1), (19.9, 8.6))
+  expect tab.has_text(css(".unsupported"), "Nothing in the sketch holds up Beam 1.")
+  enter(tab, "Weight in pounds", "1000")
+  tab.click("Wall")
+  drag(tab, (10.0, 0.0), (10.0, 8.0))
+  click_at(tab, (20.0, 8.0))
+  click_at(tab, (20.0, 0.0))
+  tab.click("Footing")
+  for x in [10.0, 20.0] { click_at(tab, (x, 0.0)) }
+  tab.click("Heavy thing")
+  click_at(tab, (12.0, 8.0))
+  tab.click("Skip to the end")
+  expect reading(tab, "Footing 1") == "1,540 lb" and reading(tab, "Footing 2") == "1,240 lb"
+  expect ledger(tab) == ["2,780 lb", "0 lb", "2,780 lb"]
+}
+
+test "loads follow a wall as it's dragged, and the whole drag is one step to undo" {
+  tab = sketching_barn()
+  start_drag(tab, (24.0, 5.0), (23.5, 5.0))
+  point(tab, (23.0, 5.1))
+  expect reading(tab, "Stall wall") == "2,780 lb"
+  tab.pointer_up()
+  expect tab.value("Across") == "23"
+  tab.click("Undo")
+  expect reading(tab, "Stall wall") == "2,700 lb" and tab.is_disabled("Undo")
+}
+
+test "a shaky click selects a member without moving it, and a click on the paper lets go" {
+  tab = sketching_barn()
+  drag(tab, (24.2, 5.2), (24.3, 5.3))
+  expect tab.value("Name") == "Stall wall" and tab.is_disabled("Undo")
+  click_at(tab, (40.0, 15.0))
+  expect tab.count(css("#members li")) == 10
+}
+
+test "a dot stretches its member, which keeps a weight that was still being typed" {
+  tab = sketching_barn()
+  tab.click("Edit Loft beam")
+  tab.type("Weight in pounds", "2700")
+  drag(tab, (32.0, 10.0), (35.0, 10.0))
+  expect (tab.value("Left end"), tab.value("Right end")) == ("8", "35")
+  expect ledger(tab)[2] == "7,000 lb"
+}
+
+test "a drag that the browser cuts off changes nothing" {
+  tab = sketching_barn()
+  tab.finger_down(css("#stage"), 288.0, -60.0)
+  tab.finger_move(css("#stage"), 276.0, -60.0)
+  expect reading(tab, "Stall wall") == "2,780 lb"
+  tab.cancel_touch()
+  expect reading(tab, "Stall wall") == "2,700 lb" and tab.is_disabled("Undo")
+}
+
+test "a half-drawn member is dropped on leaving the sketch" {
+  tab = sketching_barn()
+  tab.click("Post")
+  click_at(tab, (14.0, 0.0))
+  point(tab, (14.0, 6.0))
+  expect tab.texts(css(".cursor")) == ["6 ft tall"]
+  tab.click("Follow")
+  tab.click("Sketch")
+  click_at(tab, (14.0, 6.0))
+  expect tab.count(css("#draft")) == 0 and tab.is_disabled("Undo")
+}
+
+test "a post that's drawn in place of a wall is compared with the house as it stands" {
+  tab = open_barn()
+  tab.click("What if…")
+  tab.click("Take out Stall wall")
+  tab.click("Draw something in its place")
+  tab.click("Post")
+  drag(tab, (24.0, 0.0), (24.0, 10.0))
+  tab.click("What if…")
+  expect tab.texts(css("#plan")) == ["Without Stall wall, and with Post 1 added"]
+  expect tab.texts(css("#shifts li"))
+    == ["Post 1 0 → 2,500 lb +2,500", "Stall footing 2,700 → 2,500 lb −200"]
+  tab.click("Erase Post 1")
+  expect tab.texts(css("#plan")) == ["Without Stall wall"]
+}
+
+test "every kind of member can be added without a pointer" {
+  tab = sketching_barn()
+  for kind in Kind.all {
+    tab.click(kind.label)
+    tab.click("Or type where it goes")
+    expect tab.value("Name") == "{kind.label} 1"
+  }
+}
