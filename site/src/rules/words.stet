@@ -32,6 +32,10 @@ pub fn plan(sketch: Sketch) -> Text {
   }
 }
 
+pub fn heading(sketch: Sketch) -> Text {
+  if sketch.title.is_blank() { plan(sketch) } else { "{sketch.title} · {plan(sketch)}" }
+}
+
 expect series(["a"]) == "a" and series(["a", "b", "c"]) == "a, b and c"
 expect pounds(-1200) == "−1,200 lb"
 expect [0, 3, -18, 144].map(feet) == ["0 ft", "0.25 ft", "−1.5 ft", "12 ft"]

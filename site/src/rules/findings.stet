@@ -1,0 +1,162 @@
+// Things about a house that are worth asking about, each as a sentence.
+import ./comparison
+import ./frame { Frame, Part, Support }
+import ./halts
+import ./shape { Kind }
+import ./sketch { Member, Sketch }
+import ./walk { Walk }
+import ./words { feet, pounds }
+
+// An ordinary eave is no longer than this, in inches.
+const usual_overhang = 24
+
+pub fn halted(today: Walk, planned: Walk) -> List<Text> {
+  in_plan = planned.halt.map(halt => halts.explain(planned.frame, halt))
+  as_it_stands = today.halt.map(halt => halts.explain(today.frame, halt))
+  var found = List<Text>()
+  if in_plan is some(why) {
+    found.push("The walk halts with {pounds(planned.traveling())} still traveling. {why}")
+  }
+
+  if as_it_stands is some(why) and as_it_stands != in_plan {
+    found.push("The walk through today’s house halts. {why}")
+  }
+
+  found
+}
+
+pub fn removals(sketch: Sketch, today: Walk) -> List<Text> {
+  sketch.members.filter(member => member.status == :removed).map(member => {
+    load = today.load_on(member.id).map(it => ", which passes down {pounds(it)} today") else ""
+    "We’d like to take out {member.name}{load}."
+  })
+}
+
+pub fn proposals(sketch: Sketch, planned: Walk) -> List<Text> {
+  sketch.members.filter(member => member.status == :proposed).map(member => {
+    load = planned.load_on(member.id).map(it => ", with a load of {pounds(it)}") else ""
+    "We’d add {member.name}{load}."
+  })
+}
+
+fn longest_gap(part: Part) -> Int {
+  var longest = 0
+  for i in 1..part.supports.size {
+    longest = max(longest, part.supports[i].x - part.supports[i - 1].x)
+  }
+
+  longest
+}
+
+pub fn longer_spans(today: Frame, planned: Frame) -> List<Text> {
+  planned.parts.filter_map(part => {
+    before = longest_gap(today.parts[try today.position_of(part.member.id)])
+    after = longest_gap(part)
+    if before == 0 or after <= before { return none }
+    "{part.member.name} would span {feet(after)}, up from {feet(before)}."
+  })
+}
+
+pub fn gains(sketch: Sketch, today: Walk, planned: Walk) -> List<Text> {
+  gainers = comparison.shifts(sketch, today, planned).filter_map(shift => {
+    change = try shift.change()
+    if change < 0 or shift.member.status != :existing { return none }
+    "{shift.member.name} (+{pounds(change)})"
+  })
+
+  if gainers.is_empty() { [] } else { ["More weight would go to {words.series(gainers)}."] }
+}
+
+// One share that the walk has handed down.
+data Bearing { upper: Member, lower: Part, support: Support, share: Int }
+
+fn bearings(walk: Walk) -> List<Bearing> {
+  var found = List<Bearing>()
+  for step in walk.steps {
+    for i, support in step.division.supports {
+      (upper, lower) = (walk.frame.parts[step.part].member, walk.frame.parts[support.on])
+      found.push(Bearing { upper, lower, support, share: step.division.shares[i] })
+    }
+  }
+
+  found
+}
+
+pub fn midspan_loads(walk: Walk) -> List<Text> {
+  bearings(walk).filter_map(it => {
+    is_over_support = it.lower.supports.any(under => under.x == it.support.x)
+    if is_over_support or not it.lower.member.kind().is_span() { return none }
+    "{it.upper.name} puts {pounds(it.share)} on {it.lower.member.name} with nothing right below."
+  })
+}
+
+pub fn fastenings(walk: Walk) -> List<Text> {
+  bearings(walk)
+    .filter(it => it.support.joint == :fastened)
+    .map(it => "{it.upper.name} hangs {pounds(it.share)} on the side of {it.lower.member.name}.")
+}
+
+pub fn lifted(walk: Walk) -> List<Text> {
+  frame = walk.frame
+  walk.steps.flat_map(step => {
+    frame.parts[step.part].supports
+      .filter(support => not step.division.supports.has(support))
+      .map(it => "An overhang pries {frame.name_of(step.part)} up off {frame.name_of(it.on)}.")
+  })
+}
+
+pub fn overhangs(frame: Frame) -> List<Text> {
+  frame.parts.filter(part => part.supports.size >= 2).filter_map(part => {
+    (first, last) = (part.supports[0], part.supports[part.supports.size - 1])
+    reach = max(first.x - part.member.shape.left(), part.member.shape.right() - last.x)
+    if reach <= usual_overhang { return none }
+    "{part.member.name} reaches {feet(reach)} past its last support."
+  })
+}
+
+// Until the walk has finished, there's no telling which load is the largest.
+pub fn heaviest(walk: Walk) -> List<Text> {
+  if not walk.is_finished() { return [] }
+  members = walk.frame.parts.map(part => part.member)
+  leaders = [Kind.wall, :post, :footing].filter_map(kind => {
+    of_kind = members.filter(member => member.kind() == kind)
+    leader = try of_kind.max_by(member => walk.load_on(member.id) else 0)
+    "{leader.name} ({pounds(try walk.load_on(leader.id))})"
+  })
+
+  if leaders.is_empty() { [] } else { ["The most loaded of each kind: {words.series(leaders)}."] }
+}
+
+// One sentence that ends with the names of the parts that pass a test, or nothing if none does.
+fn naming(frame: Frame, opening: Str, applies: fn(Part) -> Bool) -> List<Text> {
+  members = frame.parts.filter(applies).map(part => part.member)
+  if members.is_empty() { [] } else { ["{opening} {words.names(members)}."] }
+}
+
+pub fn thrust(frame: Frame) -> List<Text> {
+  opening = "Rafters can push outward as well as down, and that isn’t counted for"
+  naming(frame, opening, part => part.member.kind() is :rafter | :rafter_pair)
+}
+
+pub fn continuous(frame: Frame) -> List<Text> {
+  opening = "Each gap between supports was worked by itself for"
+  naming(frame, opening, part => part.supports.size > 2)
+}
+
+pub fn unloaded(frame: Frame) -> List<Text> {
+  naming(frame, "The sketch shows nothing resting on", part => {
+    position = frame.position_of(part.member.id) else return false
+    part.member.kind().is_upright() and not frame.parts.any(other => other.rests_on(position))
+  })
+}
+
+pub fn estimates(frame: Frame) -> List<Text> {
+  total: List<Text> = ["The {pounds(frame.entered())} in this sketch is only an estimate."]
+  total
+    + naming(
+      frame,
+      "A stand-in weight is used for",
+      it => it.member.is_guess and not it.is_footing(),
+    )
+    + naming(frame, "No weight is counted for", it => it.member.pounds == 0 and not it.is_footing())
+}

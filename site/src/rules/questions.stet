@@ -1,0 +1,65 @@
+// Turns what the walks found into questions for an engineer. None of them gives a verdict.
+import ./findings
+import ./sketch { Sketch }
+import ./walk { Walk }
+import ./words
+
+pub const caution = "These loads come from rough estimates and a simple rule. Nothing here says that anything is safe to keep, load or remove. Only an engineer who has seen the house can judge that."
+
+// The most pressing come first.
+pub table Topic | ask: Str {
+  halted        | "What holds this up, or what would have to?"
+  removal       | "What has to take its place, and how is the house propped during the work?"
+  longer_span   | "Can it reach that far, or does it need a new beam?"
+  gain          | "Can they take the extra weight, and can the soil under them?"
+  proposal      | "What size and material would be needed, and how would it be fastened?"
+  lifted        | "Does it need to be tied down there?"
+  midspan       | "Can the member underneath take that much in one spot?"
+  thrust        | "What keeps the rafters’ feet from spreading?"
+  fastening     | "How is that joint made, and what can it hold?"
+  overhang      | "Is the overhang too long, and what holds its other end down?"
+  heaviest      | "What state are they in, and how big do the footings need to be on our soil?"
+  continuous    | "If it’s all one piece, how much more do its middle supports really get?"
+  unloaded      | "Could it be bracing the house, or carrying something that we haven’t drawn?"
+  estimates     | "What weights should we be using, with snow, people and storage?"
+  unseen        | "What else matters in this house that a cross section can’t show?"
+}
+
+pub data Question { key topic: Topic, findings: List<Text> }
+
+pub fn to_ask(sketch: Sketch, today: Walk, planned: Walk) -> List<Question> {
+  if sketch.members.is_empty() { return [] }
+  Topic.all
+    .map(topic => Question { topic, findings: findings_on(topic, sketch, today, planned) })
+    .filter(question => not question.findings.is_empty())
+}
+
+fn findings_on(topic: Topic, sketch: Sketch, today: Walk, planned: Walk) -> List<Text> {
+  match topic {
+    :halted => findings.halted(today, planned)
+    :removal => findings.removals(sketch, today)
+    :longer_span => findings.longer_spans(today.frame, planned.frame)
+    :gain => findings.gains(sketch, today, planned)
+    :proposal => findings.proposals(sketch, planned)
+    :lifted => findings.lifted(planned)
+    :midspan => findings.midspan_loads(planned)
+    :thrust => findings.thrust(planned.frame)
+    :fastening => findings.fastenings(planned)
+    :overhang => findings.overhangs(planned.frame)
+    :heaviest => findings.heaviest(planned)
+    :continuous => findings.continuous(planned.frame)
+    :unloaded => findings.unloaded(planned.frame)
+    :estimates => findings.estimates(planned.frame)
+    :unseen => ["This leaves out wind, earthquakes, sagging, rot and the strength of every member."]
+  }
+}
+
+// The questions as plain text, to paste into a message.
+pub fn as_letter(sketch: Sketch, questions: [Question]) -> Text {
+  var letter = "Questions for our engineer\n{words.heading(sketch)}\n\n"
+  for i, question in questions {
+    letter.add("{i + 1}. {question.findings.join(" ")} {question.topic.ask}\n\n")
+  }
+
+  letter + caution
+}

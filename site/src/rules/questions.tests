@@ -1,0 +1,72 @@
+import ./examples { build }
+import ./frame { Frame }
+import ./sketch { Member, Status }
+import ./walk { follow_to_end }
+
+fn asked(sketch: Sketch) -> List<Question> {
+  to_ask(sketch, follow_to_end(Frame(sketch, :today)), follow_to_end(Frame(sketch, :planned)))
+}
+
+fn found(sketch: Sketch, topic: Topic) -> Text {
+  asked(sketch).filter(it => it.topic == topic).flat_map(it => it.findings).join(" ")
+}
+
+fn barn_with(name: Str, status: Status) -> Sketch {
+  var barn = examples.barn()
+  member = barn.members.first_where(it => it.name == name) else panic("no such member")
+  barn.update(Member { ..member, status })
+  barn
+}
+
+test "the farmhouse raises questions even though all its weight gets down" {
+  house = examples.farmhouse()
+  expect asked(house).map(it => it.topic)
+    == [:midspan, :thrust, :fastening, :heaviest, :continuous, :estimates, :unseen]
+  expect asked(house)[0].findings == [
+    "Water tank puts 600 lb on Attic floor with nothing right below.",
+    "Bedroom wall puts 2,600 lb on Upper floor with nothing right below.",
+    "Kitchen wall puts 5,600 lb on Ground floor with nothing right below.",
+  ]
+  expect found(house, :fastening) == "Porch roof hangs 800 lb on the side of Upper east wall."
+  expect found(house, :thrust).ends_with("for Roof and Porch roof.")
+  expect found(house, :continuous).ends_with("for Attic floor, Upper floor and Ground floor.")
+  expect found(house, :heaviest)
+    .ends_with("East cellar wall (14,675 lb), Cellar post (7,860 lb) and East footing (14,675 lb).")
+}
+
+test "taking out a wall asks about its load, the longer span and whatever gains" {
+  barn = barn_with("Stall wall", :removed)
+  expect found(barn, :removal).ends_with("Stall wall, which passes down 2,700 lb today.")
+  expect found(barn, :longer_span) == "Loft beam would span 24 ft, up from 16 ft."
+  expect found(barn, :gain).ends_with(
+    "to West wall (+800 lb), East wall (+1,600 lb), West footing (+800 lb) and East footing (+1,600 lb)."
+  )
+}
+
+test "a halt is the first question, whichever house it's in" {
+  planned = barn_with("Ridge post", :removed)
+  expect asked(planned)[0].topic == :halted and found(planned, :heaviest) == ""
+  expect found(planned, :halted).starts_with("The walk halts with 6,500 lb still traveling. West")
+  today = barn_with("Ridge post", :proposed)
+  expect found(today, :halted).starts_with("The walk through today’s house halts. West rafter")
+  expect found(today, :proposal) == "We’d add Ridge post, with a load of 1,600 lb."
+}
+
+test "overhangs, idle posts and missing weights are asked about" {
+  var deck = build("", [
+    ("Beam", :beam, 1000, [(0.0, 8.0), (10.0, 8.0)]),
+    ("A", :post, 10, [(0.0, 0.0), (0.0, 8.0)]),
+    ("B", :post, 0, [(5.5, 0.0), (5.5, 8.0)]),
+    ("C", :post, 10, [(6.0, 0.0), (6.0, 8.0)]),
+    ("Stub", :post, 10, [(1.0, 0.0), (1.0, 4.0)]),
+    ("Near", :footing, 0, [(0.0, 0.0)]),
+    ("Far", :footing, 0, [(6.0, 0.0)]),
+  ])
+  deck.update(Member { ..deck.members[0], is_guess: true })
+  expect found(deck, :overhang) == "Beam reaches 4 ft past its last support."
+  expect found(deck, :lifted) == "An overhang pries Beam up off B."
+  expect found(deck, :unloaded) == "The sketch shows nothing resting on Stub."
+  expect found(deck, :estimates).ends_with("is used for Beam. No weight is counted for B.")
+}
+
+expect Topic.all.all(topic => topic.ask.ends_with("?"))
