@@ -26,7 +26,10 @@
   --halted: light-dark(#b3123a, #ff8098);
 }
 
-body { background: var(--desk) }
+@media screen {
+  body { background: var(--desk) }
+}
+
 h2 { font-size: 1.4rem; line-height: 1.2 }
 h3 { margin-top: 0.4rem; font-family: var(--font-sans); font-size: 0.9rem }
 .stack { --gap: 0.7rem }

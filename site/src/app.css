@@ -46,3 +46,8 @@ hgroup p { margin: 0; color: var(--muted-foreground) }
 @media (max-width: 40rem) {
   .page { padding-inline: 0.6rem }
 }
+
+@media print {
+  .page { padding: 0 }
+  header, .workbench { display: none }
+}

@@ -2,8 +2,10 @@ import widgets/tabs
 import widgets/toasts
 import widgets/tooltips
 import ./state/desk { Mode }
+import ./state/house
 import ./views/controls { Ledger, Transport }
 import ./views/follow_panel { FollowPanel }
+import ./views/report { Report }
 import ./views/sketch_panel { SketchPanel }
 import ./views/stage { Stage }
 import ./views/toolbar { Toolbar }
@@ -30,6 +32,7 @@ view Page() {
         </section>
         <SidePanel/>
       </div>
+      if not house.sketch.members.is_empty() { <Report/> }
     </main>
     <toasts.ToastList/>
     <tooltips.Tooltips/>

@@ -24,8 +24,8 @@ pub fn compare_all(sketch: Sketch, today: Walk, planned: Walk) -> List<Compared>
 // The walls, posts and footings of the plan whose loads differ from today's.
 pub fn shifts(sketch: Sketch, today: Walk, planned: Walk) -> List<Compared> {
   compare_all(sketch, today, planned).filter(each => {
-    is_receiver = each.member.kind() is :wall | :post | :footing and each.member.is_in(:planned)
-    is_receiver and each.change() is some(change) and change != 0
+    is_listed = each.member.kind().is_receiver() and each.member.is_in(:planned)
+    is_listed and each.change() is some(change) and change != 0
   })
 }
 

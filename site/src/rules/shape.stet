@@ -29,6 +29,9 @@ pub Kind is Json
 pub fn Kind.is_span(self) -> Bool { self is :rafter | :rafter_pair | :beam }
 pub fn Kind.is_upright(self) -> Bool { self is :post | :wall }
 
+// These are the members whose loads are listed for the engineer.
+pub fn Kind.is_receiver(self) -> Bool { self is :post | :wall | :footing }
+
 // A span's corners go from left to right, and an upright's from its foot to its top.
 pub data Shape is Json { kind: Kind, corners: List<Point> } where is_drawable(kind, corners)
 

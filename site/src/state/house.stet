@@ -1,8 +1,10 @@
 // The sketch that's being worked on, with its history and its walks.
 import storage
 import extra/undo { History }
+import ../drawing/labels
 import ../rules/examples
 import ../rules/frame { Frame }
+import ../rules/questions
 import ../rules/shape { Shape }
 import ../rules/sketch { Id, Member, Sketch }
 import ../rules/walk { follow_to_end }
@@ -23,6 +25,9 @@ pub live can_redo = @history.can_redo()
 // The whole walk through the house as it stands, and with any changes that are being tried.
 pub live today = follow_to_end(Frame(@sketch, :today))
 pub live outcome = follow_to_end(Frame(@sketch, :planned))
+
+pub live to_ask = questions.to_ask(@sketch, @today, @outcome)
+pub live captions = labels.place(@sketch.members)
 
 // This sets the scale of the drawing's ribbons.
 pub live heaviest = max(@today.largest_share(), @outcome.largest_share())

@@ -1,20 +1,20 @@
 // The layers of the cross section that show a walk.
 import ../drawing/flows { Pile }
-import ../drawing/labels { Label }
 import ../rules/comparison
 import ../rules/sketch { Member }
 import ../rules/walk { Walk }
 import ../rules/words
+import ../state/house
 import ./diagram { Caption }
 
-// Each load that differs from the one in `today` says by how much.
-pub view Loads(walk: Walk, today: Walk, heaviest: Int, labels: [Label]) {
+// Each load that differs from today's says by how much.
+pub view Loads(walk: Walk) {
   <g class="loads">
-    for ribbon in flows.ribbons(walk, heaviest) {
+    for ribbon in flows.ribbons(walk, house.heaviest) {
       <polygon class="ribbon" data-name={ribbon.name} points={ribbon.outline}/>
     }
-    for label in labels key label.member.id {
-      <Caption label={label}><Reading walk={walk} today={today} member={label.member}/></Caption>
+    for label in house.captions key label.member.id {
+      <Caption label={label}><Reading walk={walk} member={label.member}/></Caption>
     }
     for pile in flows.piles(walk) key (pile.at.x, pile.at.y, pile.pounds) {
       <g class="pile"><Tag pile={pile}/></g>
@@ -32,7 +32,7 @@ pub view Loads(walk: Walk, today: Walk, heaviest: Int, labels: [Label]) {
   </g>
 }
 
-view Reading(walk: Walk, today: Walk, member: Member) {
+view Reading(walk: Walk, member: Member) {
   if walk.frame.position_of(member.id) is some(part) {
     tally = walk.tallies[part]
     match tally.stage {
@@ -40,7 +40,7 @@ view Reading(walk: Walk, today: Walk, member: Member) {
       :worked(_) => <tspan class="carried">{words.pounds(tally.total())}</tspan>
       :footing => <tspan class="settled">{words.pounds(tally.total())}</tspan>
     }
-    if comparison.compare(member, today, walk).change() is some(change) and change != 0 {
+    if comparison.compare(member, house.today, walk).change() is some(change) and change != 0 {
       <tspan class="change" class.more={change > 0}>" {words.signed(change)}"</tspan>
     }
   } else {

@@ -1,9 +1,9 @@
 // The drawing that people work on.
 import ../drawing/gesture { Hold }
-import ../drawing/labels
 import ../drawing/paper
 import ../rules/shape { Shape }
 import ../rules/sketch { Member }
+import ../rules/walk { Walk }
 import ../state/desk
 import ../state/house
 import ../state/pencil
@@ -15,7 +15,6 @@ import ./pencil_marks { PencilMarks }
 pub view Stage() {
   // The view mustn't grow during a drag, or the sheet would slide under the pointer.
   live bounds = paper.bounds_for(house.kept.members)
-  live captions = labels.place(house.sketch.members)
 
   <Sheet
     id="stage"
@@ -32,15 +31,10 @@ pub view Stage() {
     on.pointerup={pencil.lift(paper.spot_under(event, @bounds), event)}
     on.pointercancel={pencil.cancel()}
   >
-    <Spotlight/>
+    <Spotlight walk={playback.current}/>
     if desk.selected is some(member) { <g class="selected"><Glow shape={member.shape}/></g> }
     for member in paper.back_to_front(house.sketch.members) { <Piece member={member}/> }
-    <Loads
-      walk={playback.current}
-      today={house.today}
-      heaviest={house.heaviest}
-      labels={@captions}
-    />
+    <Loads walk={playback.current}/>
     if desk.mode == :sketch { <PencilMarks/> }
   </Sheet>
 }
@@ -65,9 +59,7 @@ view Piece(member: Member) {
 }
 
 // Lights up the member that the walk has just worked, or has halted at.
-view Spotlight() {
-  walk = playback.current
-
+pub view Spotlight(walk: Walk) {
   if walk.halt is some(halt) {
     <g class="halted"><Glow shape={walk.frame.parts[halt.part].member.shape}/></g>
   } else if walk.steps.last() is some(step) and not walk.is_finished() {

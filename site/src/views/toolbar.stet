@@ -22,5 +22,8 @@ pub view Toolbar() {
     >
       <Icon name={icons.redo_2}/>
     </button>
+    if not house.to_ask.is_empty() {
+      <a class="button" href="#report">"{house.to_ask.size} questions to ask"</a>
+    }
   </div>
 }

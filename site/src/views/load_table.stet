@@ -1,0 +1,73 @@
+// The load on each wall, post and footing.
+import fields
+import extra/data_table
+import ../rules/comparison
+import ../rules/sketch { Status }
+import ../rules/words
+import ../state/house
+
+data Line {
+  id: Int,
+  name: Text,
+  status: Status,
+  own: Int,
+  today: Int?,
+  planned: Int?,
+  change: Int?,
+}
+
+pub Line is fields.Fields
+
+live lines = comparison.compare_all(house.sketch, house.today, house.outcome)
+  .filter(each => each.member.kind().is_receiver())
+  .map(each => Line {
+    id: each.member.id,
+    name: each.member.name,
+    status: each.member.status,
+    own: each.member.pounds,
+    today: each.today,
+    planned: each.planned,
+    change: each.change(),
+  })
+
+fn columns_for(has_changes: Bool) -> List<data_table.Column> {
+  var shown: List<data_table.Column> = [
+    data_table.column("name", "Member"),
+    data_table.column("own", "Own weight"),
+    data_table.column("today", "Load today"),
+  ]
+  if has_changes {
+    shown.extend([
+      data_table.column("planned", "As planned"),
+      data_table.column("change", "Change"),
+    ])
+  }
+
+  shown
+}
+
+fn Line.cell(self, field: Str) -> Text {
+  match field {
+    "own" => words.pounds(@own)
+    "today" if @status == :proposed => "not there"
+    "today" => @today.map(it => words.pounds(it)) else "not reached"
+    "planned" if @status == :removed => "taken out"
+    "planned" => @planned.map(it => words.pounds(it)) else "not reached"
+    "change" => @change.map(it => words.signed(it)) else "unknown"
+    else => @name
+  }
+}
+
+pub view LoadTable() {
+  live columns = columns_for(house.sketch.has_changes())
+  live table = data_table.table(@lines, line => "{line.id}", @columns, is_paged: false)
+
+  <data_table.Table
+    table={@table}
+    label="Loads"
+    empty="There are no walls, posts or footings yet."
+    cards={false}
+  >
+    view cell(line, field) { {line.cell(field)} }
+  </data_table.Table>
+}

@@ -1,0 +1,82 @@
+import test_tabs { BrowserTab, css, open_tab }
+import ../helpers { open_barn }
+
+with test_tabs
+
+fn row(tab: BrowserTab, name: Str) -> List<Text> {
+  cells = tab.texts(css("#report td"))
+  start = cells.find(name) else panic("there's no such row")
+  cells[start + 1..start + tab.count(css("#report th"))]
+}
+
+fn barn_without(name: Str) -> BrowserTab {
+  tab = open_barn()
+  tab.click("What if…")
+  tab.click("Take out {name}")
+  tab.click(css("a[href='#report']"))
+  tab
+}
+
+test "the report has the whole walk, before a step has been taken" {
+  tab = open_barn()
+  tab.click("6 questions to ask")
+  expect row(tab, "Stall wall") == ["300 lb", "2,700 lb"]
+  expect tab.texts(css("#final [data-name='West footing'] .reading")) == ["2,300 lb"]
+  expect tab.has_text(
+    css("figcaption"),
+    "6,700 lb at the footings + 0 lb still traveling = 6,700 lb",
+  )
+  expect tab.texts(css("#questions li"))[0].starts_with("Ridge post puts 1,600 lb on Loft beam")
+}
+
+test "the report compares a plan with today" {
+  tab = barn_without("Stall wall")
+  expect row(tab, "East wall") == ["500 lb", "1,700 lb", "3,300 lb", "+1,600"]
+  expect row(tab, "Stall wall") == ["300 lb", "2,700 lb", "taken out", "−2,700"]
+  tab.click("Copy the questions")
+  letter = tab.copied() else ""
+  expect letter.contains(
+    "The small barn · Without Stall wall\n\n1. We’d like to take out Stall wall"
+  )
+  expect letter.ends_with(questions.caution)
+}
+
+test "a halted walk leaves loads unknown" {
+  tab = barn_without("Ridge post")
+  expect row(tab, "East footing") == ["0 lb", "1,700 lb", "not reached", "unknown"]
+  expect tab.has_text(css("figcaption"), "footings + 6,500 lb still traveling = 6,500 lb")
+  expect tab.count(css("#final .halted")) == 1 and tab.count(css("#questions .urgent")) == 1
+}
+
+test "a printout has the report and its caution, and no controls" {
+  tab = open_tab("/")
+  expect tab.is_visible("Next step")
+  tab.set_printing(true)
+  expect tab.is_visible(questions.caution) and not tab.is_visible("Next step")
+  expect row(tab, "East footing") == ["0 lb", "14,675 lb"]
+}
+
+fn expect_no_verdict(tab: BrowserTab) {
+  shown = tab.texts(css("body")).join(" ")
+  expect shown.contains(questions.caution)
+  rest = shown.replace(questions.caution, "").lower_ascii()
+  for verdict in ["safe", "sound", "adequate", "strong enough", "fine", " ok", "stable", "✓"] {
+    expect not rest.contains(verdict)
+  }
+}
+
+test "nothing is called safe, at any step or with any wall taken out" {
+  set_time_limit(120s)
+  tab = open_tab("/")
+  for moves in 0..=16 {
+    tab.type("Step", "{moves}")
+    expect_no_verdict(tab)
+  }
+
+  tab.click("What if…")
+  for name in tab.texts(css("#candidates .name")) {
+    tab.click("Take out {name}")
+    expect_no_verdict(tab)
+    tab.click("Put back {name}")
+  }
+}
