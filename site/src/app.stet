@@ -1,3 +1,4 @@
+import widgets/dialog
 import widgets/tabs
 import widgets/toasts
 import widgets/tooltips
@@ -24,6 +25,11 @@ view Page() {
       <Toolbar/>
     </header>
     <main>
+      if house.is_unreadable {
+        <p class="alert warning" role="alert">
+          "Your saved sketch couldn’t be read, so this is the example."
+        </p>
+      }
       <div class="workbench">
         <section class="board" aria-label="Drawing">
           if desk.mode == :sketch { <Tools/> }
@@ -34,6 +40,7 @@ view Page() {
       </div>
       if not house.sketch.members.is_empty() { <Report/> }
     </main>
+    <dialog.ConfirmDialog/>
     <toasts.ToastList/>
     <tooltips.Tooltips/>
   </div>

@@ -19,6 +19,7 @@ var previewed: (Id, Shape)? = none
 
 pub live kept = @saved.value
 pub live sketch = if @previewed is some((id, shape)) { @kept.with_shape(id, shape) } else { @kept }
+pub live is_unreadable = @saved.is_unreadable
 pub live can_undo = @history.can_undo()
 pub live can_redo = @history.can_redo()
 
@@ -38,6 +39,7 @@ fn change(make_change: fn(edit Sketch)) {
   @saved.set(next)
 }
 
+pub fn replace_with(next: Sketch) { change(it => it = next) }
 pub fn update(member: Member) { change(it => it.update(member)) }
 pub fn retitle(title: Str) { change(it => it.title = title.trim()) }
 pub fn erase(id: Id) { change(it => it.erase(id)) }

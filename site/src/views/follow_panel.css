@@ -12,6 +12,7 @@ hgroup p { margin: 0; color: var(--muted-foreground) }
 }
 
 .key { display: grid; grid-template-columns: auto 1fr; align-items: baseline; gap: 0.55rem 0.8rem }
+.key :is(dt, dd) { margin: 0 }
 .key dt { text-align: center; white-space: nowrap }
 
 .band {

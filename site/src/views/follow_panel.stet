@@ -2,6 +2,8 @@
 import ../rules/halts
 import ../rules/walk { Halt, Step, Walk }
 import ../rules/words
+import ../state/desk
+import ../state/files
 import ../state/playback
 import ./seesaw { Working }
 
@@ -38,6 +40,14 @@ view Welcome() {
     <dt><span class="band"></span></dt><dd>"The path it took. Wider is heavier"</dd>
     <dt class="settled">"9,000 lb"</dt><dd>"Weight that has reached a footing"</dd>
   </dl>
+  if files.is_example {
+    <h3>"Make it your house"</h3>
+    <p>"This one is an example, and its weights are made up."</p>
+    <div class="row">
+      <button on.click={desk.switch_to(:sketch)}>"Change this sketch"</button>
+      <button on.click={files.start_blank()}>"Start a blank sheet"</button>
+    </div>
+  }
 }
 
 view Worked(walk: Walk, step: Step) {
@@ -87,6 +97,10 @@ view Arrived(walk: Walk) {
     }
   </ul>
   <p>"That shows where the weight goes. It doesn’t show that anything on the way can bear it."</p>
+  <div class="row">
+    <button on.click={desk.switch_to(:what_if)}>"Try taking out a wall"</button>
+    <a class="button" href="#report">"See what to ask"</a>
+  </div>
 }
 
 pub view Halted(walk: Walk, halt: Halt) {

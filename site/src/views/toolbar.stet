@@ -1,9 +1,13 @@
 // The buttons at the top of the page, which act on the whole sketch.
 import icons { Icon }
+import uploads
+import widgets/menus
+import ../rules/examples
+import ../state/files
 import ../state/house
 
 pub view Toolbar() {
-  <div class="row">
+  <div class="row" style.gap="0.15rem">
     <button
       class="icon ghost"
       aria-label="Undo"
@@ -21,6 +25,27 @@ pub view Toolbar() {
       on.click={house.redo()}
     >
       <Icon name={icons.redo_2}/>
+    </button>
+    <menus.Menu class="ghost">
+      view label() { "New" }
+      <menus.MenuItem on.click={files.start_blank()}>"A blank sheet"</menus.MenuItem>
+      <menus.MenuItem on.click={files.start_from(examples.farmhouse())}>
+        "The example farmhouse"
+      </menus.MenuItem>
+      <menus.MenuItem on.click={files.start_from(examples.barn())}>
+        "The example barn"
+      </menus.MenuItem>
+    </menus.Menu>
+    <uploads.FileButton
+      class="ghost"
+      accept=".json"
+      multiple={false}
+      on.files={for file in value { files.open(file) }}
+    >
+      "Open"
+    </uploads.FileButton>
+    <button class="ghost" data-tip="Save the sketch to a file" on.click={files.download()}>
+      "Save"
     </button>
     if not house.to_ask.is_empty() {
       <a class="button" href="#report">"{house.to_ask.size} questions to ask"</a>
