@@ -4,6 +4,7 @@ import widgets/toasts
 import widgets/tooltips
 import ./state/desk { Mode }
 import ./state/house
+import ./state/keys
 import ./views/controls { Ledger, Transport }
 import ./views/follow_panel { FollowPanel }
 import ./views/report { Report }
@@ -14,7 +15,7 @@ import ./views/tools { Tools }
 import ./views/what_if_panel { WhatIfPanel }
 
 view Page() {
-  <div class="page">
+  <div class="page" on.keydown={keys.press(event)}>
     <header>
       <hgroup>
         <h1>"Following the Roof’s Weight"</h1>

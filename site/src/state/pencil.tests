@@ -120,3 +120,14 @@ test "every kind of member can be added without a pointer" {
     expect tab.value("Name") == "{kind.label} 1"
   }
 }
+
+test "Escape, Undo or Delete in the middle of a drag ends it" {
+  tab = sketching_barn()
+  for (key, expected) in [("escape", "2,700 lb"), ("ctrl+z", "2,700 lb"), ("delete", "")] {
+    start_drag(tab, (24.0, 5.0), (23.0, 5.0))
+    tab.press(key)
+    point(tab, (22.0, 5.0))
+    tab.pointer_up()
+    expect reading(tab, "Stall wall") == expected
+  }
+}

@@ -2,9 +2,11 @@
 import icons { Icon }
 import uploads
 import widgets/menus
+import widgets/shortcuts
 import ../rules/examples
 import ../state/files
 import ../state/house
+import ../state/keys
 
 pub view Toolbar() {
   <div class="row" style.gap="0.15rem">
@@ -26,6 +28,14 @@ pub view Toolbar() {
     >
       <Icon name={icons.redo_2}/>
     </button>
+    <menus.Popover
+      class="icon ghost wide-only"
+      aria-label="Keyboard shortcuts"
+      popup_label="Shortcuts"
+    >
+      view label() { <Icon name={icons.keyboard}/> }
+      <shortcuts.Sheet commands={keys.commands}/>
+    </menus.Popover>
     <menus.Menu class="ghost">
       view label() { "New" }
       <menus.MenuItem on.click={files.start_blank()}>"A blank sheet"</menus.MenuItem>
