@@ -24,6 +24,8 @@ hgroup p { margin: 0; color: var(--muted-foreground) }
   background: var(--card);
 }
 
+.window { flex: 1 1 auto; min-height: 0; aspect-ratio: 5 / 4; container-type: size; background: var(--paper) }
+
 .modes :global([role=tab]) { flex: 1; justify-content: center; min-height: 2.8rem }
 .panel-body { flex: 1; padding: 1rem 1.1rem; overflow-y: auto; overflow-wrap: anywhere }
 
@@ -45,6 +47,7 @@ hgroup p { margin: 0; color: var(--muted-foreground) }
 
 @media (max-width: 40rem) {
   .page { padding-inline: 0.6rem }
+  .window { aspect-ratio: 1.05 }
 }
 
 @media print {

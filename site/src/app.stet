@@ -1,3 +1,4 @@
+import extra/zoomable { Zoomable }
 import widgets/dialog
 import widgets/tabs
 import widgets/toasts
@@ -34,7 +35,9 @@ view Page() {
       <div class="workbench">
         <section class="board" aria-label="Drawing">
           if desk.mode == :sketch { <Tools/> }
-          <Stage/>
+          <div class="window">
+            <Zoomable label="Drawing" fills={true} most={4.0}><Stage/></Zoomable>
+          </div>
           <footer><Transport/><Ledger/></footer>
         </section>
         <SidePanel/>

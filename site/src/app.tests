@@ -67,3 +67,19 @@ test "playing goes on until it's paused, stepped by hand or over" {
   tab.click("Play")
   expect tab.value("Step") == "1"
 }
+
+test "every panel fits a phone" {
+  tab = open_tab("/")
+  tab.resize(360, 740)
+  for control in ["Next step", "What if…", "Take out Kitchen wall", "Sketch", "Edit Roof"] {
+    tab.click(control)
+    expect not tab.overflows_horizontally(css("html"))
+  }
+}
+
+test "pressing things at random breaks nothing" {
+  set_time_limit(120s)
+  tab = open_barn()
+  tab.click("Sketch")
+  tab.run_random_steps(80)
+}

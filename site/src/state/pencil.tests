@@ -1,4 +1,4 @@
-import test_tabs { BrowserTab, css }
+import test_tabs { BrowserTab, css, wait }
 import ../helpers { enter, ledger, open_barn, open_with, reading }
 import ../rules/sketch { Sketch }
 
@@ -130,4 +130,14 @@ test "Escape, Undo or Delete in the middle of a drag ends it" {
     tab.pointer_up()
     expect reading(tab, "Stall wall") == expected
   }
+}
+
+test "drawing lands under the pointer when zoomed in on a phone" {
+  tab = sketching_barn()
+  tab.resize(390, 800)
+  tab.click("Zoom in")
+  wait(1s)
+  tab.click("Post")
+  drag(tab, (18.0, 2.0), (18.0, 10.0))
+  expect ["Across", "Foot", "Top"].map(field => tab.value(field)) == ["18", "2", "10"]
 }

@@ -35,3 +35,8 @@ svg { display: block; width: 100%; background: var(--paper); user-select: none }
 
 .name { font-size: 9px; fill: var(--ink) }
 .reading { font-size: 9px; fill: var(--muted-foreground) }
+
+@media screen and (max-width: 40rem) {
+  .name { font-size: 10px }
+  .reading { font-size: 11px }
+}

@@ -1,6 +1,6 @@
 hgroup p { margin: 0; color: var(--muted-foreground) }
 
-.carried { color: var(--carried); font-weight: 700 }
+.carried { color: var(--carried); font-weight: 700; white-space: nowrap }
 .settled { color: var(--settled); font-weight: 700 }
 
 .pile {

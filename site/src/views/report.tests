@@ -19,7 +19,7 @@ fn barn_without(name: Str) -> BrowserTab {
 
 test "the report has the whole walk, before a step has been taken" {
   tab = open_barn()
-  tab.click("6 questions to ask")
+  tab.click("6 questions")
   expect row(tab, "Stall wall") == ["300 lb", "2,700 lb"]
   expect tab.texts(css("#final [data-name='West footing'] .reading")) == ["2,300 lb"]
   expect tab.has_text(

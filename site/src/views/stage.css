@@ -1,4 +1,4 @@
-.stage { flex: 1 1 auto; min-height: 0 }
+svg.stage { width: 100cqw; height: 100cqh }
 
 .glow { fill: none; stroke-width: 26; stroke-linecap: round; stroke-linejoin: round; opacity: 0.3 }
 .latest { stroke: var(--traveling) }

@@ -58,7 +58,7 @@ pub view Toolbar() {
       "Save"
     </button>
     if not house.to_ask.is_empty() {
-      <a class="button" href="#report">"{house.to_ask.size} questions to ask"</a>
+      <a class="button" href="#report">"{house.to_ask.size} questions"</a>
     }
   </div>
 }
