@@ -67,6 +67,10 @@ pub fn move(to: Spot, event: PointerEvent) {
   }
 }
 
+pub fn leave() {
+  if @underway is none { @pointer = none }
+}
+
 // A stroke that has no length yet stays open, so that a member can be drawn with two clicks.
 pub fn lift(at: Spot, event: PointerEvent) {
   if @pointer_id != event.id { return }

@@ -101,7 +101,7 @@ test "a post that's drawn in place of a wall is compared with the house as it st
   tab = open_barn()
   tab.click("What if…")
   tab.click("Take out Stall wall")
-  tab.click("Draw something in its place")
+  tab.click("Draw a replacement")
   tab.click("Post")
   drag(tab, (24.0, 0.0), (24.0, 10.0))
   tab.click("What if…")

@@ -1,5 +1,5 @@
 import test_tabs { css, open_tab }
-import ../helpers { ledger, open_barn, open_with, step }
+import ../helpers { ledger, open_barn, open_with, reading, step }
 import ../rules/examples
 
 with test_tabs
@@ -54,6 +54,7 @@ test "a member without enough support halts the walk, which can still be rewound
   )
   expect tab.attribute(css("#stage .halted .glow"), "points") == "96,-120 240,-228 240,-228"
   expect ledger(tab) == ["0 lb", "6,500 lb", "6,500 lb"]
+  expect reading(tab, "West rafter") == "1,200 lb, halts here"
   tab.click("Back")
   expect tab.count(css(".halt")) == 0 and tab.is_enabled("Next step")
 }

@@ -111,7 +111,7 @@ view Neighbors(member: Member) {
   below = frame.parts[position].supports.map(it => "{frame.name_of(it.on)} at {words.feet(it.x)}")
 
   <p id="neighbors">
-    "It holds up {if above.is_empty() { "nothing" } else { words.names(above) }}."
+    "As drawn, it holds up {if above.is_empty() { "nothing" } else { words.names(above) }}."
     if member.kind() != :footing {
       " It rests on {if below.is_empty() { "nothing" } else { words.series(below) }}."
     }

@@ -5,6 +5,7 @@
 .settled { fill: var(--settled); font-weight: 700 }
 .change { fill: var(--ink); font-size: 8px }
 .change.more { fill: var(--halted); font-weight: 700 }
+.halted { fill: var(--halted); font-weight: 700 }
 .gone { font-style: italic }
 
 .tag rect { fill: var(--traveling); stroke: var(--on-traveling); stroke-width: 0.6 }

@@ -36,6 +36,9 @@ view Reading(walk: Walk, member: Member) {
   if walk.frame.position_of(member.id) is some(part) {
     tally = walk.tallies[part]
     match tally.stage {
+      :waiting if walk.halt?.part == part => <tspan class="halted">
+        "{words.pounds(tally.own)}, halts here"
+      </tspan>
       :waiting => <tspan>{words.pounds(tally.own)}</tspan>
       :worked(_) => <tspan class="carried">{words.pounds(tally.total())}</tspan>
       :footing => <tspan class="settled">{words.pounds(tally.total())}</tspan>

@@ -45,7 +45,7 @@ test "a halted walk leaves loads unknown" {
   tab = barn_without("Ridge post")
   expect row(tab, "East footing") == ["0 lb", "1,700 lb", "not reached", "unknown"]
   expect tab.has_text(css("figcaption"), "footings + 6,500 lb still traveling = 6,500 lb")
-  expect tab.count(css("#final .halted")) == 1 and tab.count(css("#questions .urgent")) == 1
+  expect tab.count(css("#final .halted .glow")) == 1 and tab.count(css("#questions .urgent")) == 1
 }
 
 test "a printout has the report and its caution, and no controls" {

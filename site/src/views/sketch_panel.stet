@@ -26,6 +26,11 @@ pub view SketchPanel() {
         for member in house.sketch.top_down() { <Entry member={member}/> }
       </ul>
     }
+    if house.sketch.has_removals() {
+      <small class="muted">
+        "While something is taken out, what you draw is marked as new in the plan."
+      </small>
+    }
     if house.outcome.halt is some(halt) {
       <p class="unsupported">
         <b>"{halts.explain(house.outcome.frame, halt)} "</b>

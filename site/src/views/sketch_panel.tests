@@ -14,7 +14,7 @@ fn editing(name: Str) -> BrowserTab {
 test "a weight that's entered goes all the way down" {
   tab = editing("Ridge post")
   expect tab.texts(css("#neighbors"))
-    == ["It holds up West rafter and East rafter. It rests on Loft beam at 20 ft."]
+    == ["As drawn, it holds up West rafter and East rafter. It rests on Loft beam at 20 ft."]
   enter(tab, "Weight in pounds", "1,000")
   expect ledger(tab) == ["7,500 lb", "0 lb", "7,500 lb"]
   expect reading(tab, "West footing") == "2,500 lb" and reading(tab, "Stall footing") == "3,300 lb"

@@ -29,6 +29,7 @@ pub view Stage() {
     }
     on.pointermove={pencil.move(paper.spot_under(event, @bounds), event)}
     on.pointerup={pencil.lift(paper.spot_under(event, @bounds), event)}
+    on.pointerleave={pencil.leave()}
     on.pointercancel={pencil.cancel()}
   >
     <Spotlight walk={playback.current}/>

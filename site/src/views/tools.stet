@@ -3,11 +3,12 @@ import ../rules/shape { Kind }
 import ../state/pencil
 
 table advice(tool: Kind) -> Str {
-  :rafter or :beam => "Drag from one end to the other, or click each end."
-  :rafter_pair     => "Drag from an eave to the peak, and the other side is drawn to match."
-  :post or :wall   => "Drag from its foot to its top, or click each end."
-  :heavy_thing     => "Click the floor where the tank, stove or piano stands."
-  :footing         => "Click under a wall or a post, at or below the ground."
+  :rafter        => "Drag from one end to the other, or click each end."
+  :beam          => "Drag from end to end. One beam holds up another only through a post."
+  :rafter_pair   => "Drag from an eave to the peak, and the other side is drawn to match."
+  :post or :wall => "Drag from its foot to its top, or click each end."
+  :heavy_thing   => "Click the floor where the tank, stove or piano stands."
+  :footing       => "Click under a wall or a post, at or below the ground."
 }
 
 pub view Tools() {
@@ -27,7 +28,7 @@ pub view Tools() {
         "{advice(kind)} "
         <button class="link" on.click={pencil.add_by_numbers(kind)}>"Or type where it goes"</button>
       } else {
-        "Drag a member to move it, or one of its dots to stretch it."
+        "Drag a member to move it, or one of its dots to stretch it. A ▲ marks where one rests on another."
       }
     </p>
   </div>

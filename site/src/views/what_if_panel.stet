@@ -81,7 +81,7 @@ view Consequences() {
   <div class="row">
     <button on.click={desk.replay_the_difference()}>"Replay from the change"</button>
     if house.sketch.has_removals() {
-      <button on.click={desk.switch_to(:sketch)}>"Draw something in its place"</button>
+      <button on.click={desk.switch_to(:sketch)}>"Draw a replacement"</button>
     }
   </div>
 }
