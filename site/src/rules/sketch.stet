@@ -2,7 +2,7 @@
 import json { Json }
 import ./shape { Kind, Shape }
 
-// The whole walk is redone at each move of a drag, which stays smooth up to about this many.
+// The whole walk is redone at each move of a drag, which gets sluggish at about this many.
 pub const max_members = 100
 
 pub type Pounds = Int where 0 <= it <= 1_000_000, "Enter whole pounds, from 0 to 1,000,000."
@@ -112,7 +112,7 @@ pub fn Sketch.update(edit self, changed: Member) {
 }
 
 pub fn Sketch.with_shape(self, id: Id, shape: Shape) -> Sketch {
-  var changed = self
+  var changed = copy self
   if @find(id) is some(member) { changed.update(member.reshaped(shape)) }
   changed
 }

@@ -101,6 +101,16 @@ pub proof fn the_books_balance(walk: Walk) {
   claim if walk.is_finished() { walk.traveling() == 0 }
 }
 
+// What would mislead a family most is a walk that gets to the ground past something in midair.
+pub proof fn nothing_is_left_in_midair(walk: Walk) {
+  claim if walk.is_over() and walk.halt is none {
+    every i in 0..walk.frame.parts.size {
+      walk.frame.parts[i].is_footing()
+        or (walk.tallies[i].stage is :worked(_) and has_enough_supports(walk.frame.parts[i]))
+    }
+  }
+}
+
 // Works the next member, or halts.
 pub fn Walk.advance(edit self) {
   claim @frame == old @frame
