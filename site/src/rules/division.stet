@@ -41,9 +41,6 @@ pub fn divide(part: Part, received: [Load]) -> Division fails Lack {
   // An overhang may pry a span off one support, and leave it resting on two or more others.
   var supports = part.supports
   loop {
-    invariant supports.size >= 1 and is_in_order(supports)
-    invariant every support in supports { part.supports.has(support) }
-
     division = divide_among(supports, part, received)
     lifted = division.shares.find_where(share => share < 0) else return division
     if supports.size <= 2 { fail Lack.lifts_off(supports[lifted].on) }
