@@ -26,6 +26,10 @@
   --halted: light-dark(#b3123a, #ff8098);
 }
 
+@media print {
+  :root { color-scheme: light }
+}
+
 @media screen {
   body { background: var(--desk) }
 }

@@ -51,6 +51,6 @@ hgroup p { margin: 0; color: var(--muted-foreground) }
 }
 
 @media print {
-  .page { padding: 0 }
+  .page { padding: 0 1rem }
   header, .workbench { display: none }
 }
