@@ -22,6 +22,7 @@ test "each step moves weight down, and Back moves it up again" {
   expect ledger(tab) == ["2,300 lb", "4,400 lb", "6,700 lb"]
   expect reading(tab, "West wall") == "2,300 lb" and reading(tab, "West footing") == "2,300 lb"
   tab.click("Back")
+  expect tab.texts(css("#stage .handoff")) == ["1,200", "2,400", "400"]
   expect ledger(tab) == ["0 lb", "6,700 lb", "6,700 lb"]
   expect reading(tab, "West wall") == "500 lb" and reading(tab, "West footing") == "0 lb"
 }

@@ -65,3 +65,23 @@ test "a member can be renamed, but not to nothing, and can be taken out or erase
   tab.click("Erase")
   expect tab.count(css("#members li")) == 9 and reading(tab, "East wall") == "3,300 lb"
 }
+
+test "a stand-in weight is flagged until one is entered, which then outlasts a change of size" {
+  tab = editing("Ridge post")
+  tab.click("Wall")
+  tab.click("Or type where it goes")
+  enter(tab, "Top", "10")
+  expect tab.value("Weight in pounds") == "800" and tab.has_text(css("aside"), "only a stand-in")
+  enter(tab, "Weight in pounds", "750")
+  enter(tab, "Top", "12")
+  expect tab.value("Weight in pounds") == "750"
+    and not tab.has_text(css("aside"), "only a stand-in")
+}
+
+test "a wedge marks each place where a member rests, and goes when it no longer does" {
+  tab = editing("Stall wall")
+  wedge = css(".wedge[d^='M288 -120 ']")
+  expect tab.count(wedge) == 1
+  enter(tab, "Top", "9.5")
+  expect tab.count(wedge) == 0
+}
