@@ -1,6 +1,6 @@
 // Works one member: divides all that it carries between its supports, or says why that can't be
 // done.
-import ./frame { Part, Support }
+import ./frame { Part, Support, lie_along }
 import ./lever { Load, Split }
 
 // `lifts_off` has the position in the frame of the part that the member would tip away from.
@@ -14,12 +14,8 @@ pub spec fn has_enough_supports(part: Part) -> Bool {
   part.supports.size >= if part.member.kind().is_span() { 2 } else { 1 }
 }
 
-spec fn is_in_order(supports: [Support]) -> Bool {
-  every i in 1..supports.size { supports[i - 1].x < supports[i].x }
-}
-
 pub fn divide(part: Part, received: [Load]) -> Division fails Lack {
-  proved require is_in_order(part.supports)
+  proved require lie_along(part.supports, part.member.shape)
   claim if not has_enough_supports(part) { fails }
   claim if succeeds { result.shares.size == result.supports.size }
   claim if succeeds {
@@ -49,7 +45,7 @@ pub fn divide(part: Part, received: [Load]) -> Division fails Lack {
 }
 
 fn divide_among(supports: [Support], part: Part, received: [Load]) -> Division {
-  proved require supports.size >= 1 and is_in_order(supports)
+  proved require supports.size >= 1 and lie_along(supports, part.member.shape)
   claim result.supports == supports and result.shares.size == supports.size
   claim result.shares.sum() == part.member.pounds + received.sum(load => load.pounds)
 

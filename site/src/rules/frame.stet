@@ -22,8 +22,14 @@ pub type Frame { pub readonly parts: List<Part> }
 
 spec fn is_sound(part: Part, part_count: Int) -> Bool {
   (every support in part.supports { support.on < part_count })
-    and (every i in 1..part.supports.size { part.supports[i - 1].x < part.supports[i].x })
+    and lie_along(part.supports, part.member.shape)
     and (part.supports.is_empty() or not part.is_footing())
+}
+
+// Supports go from left to right between a member's ends, so only a span can have more than one.
+pub spec fn lie_along(supports: [Support], shape: Shape) -> Bool {
+  (every i in 1..supports.size { supports[i - 1].x < supports[i].x })
+    and (every support in supports { shape.left() <= support.x <= shape.right() })
 }
 
 // The parts are in order from the roof down, which is the order that the walk prefers.
@@ -69,6 +75,7 @@ fn supports_of(member: Member, members: [Member]) -> List<Support> {
 // Everything that could hold a member up, from left to right, with the best at each place first.
 fn touches_of(member: Member, members: [Member]) -> List<(Size, Touch)> {
   claim every found in result { found.0 < members.size }
+  claim every found in result { member.shape.left() <= found.1.x <= member.shape.right() }
 
   var touches = List<(Size, Touch)>()
   for position, other in members {
@@ -81,6 +88,8 @@ fn touches_of(member: Member, members: [Member]) -> List<(Size, Touch)> {
 }
 
 fn touches_between(upper: Shape, lower: Shape) -> List<Touch> {
+  claim every touch in result { upper.left() <= touch.x <= upper.right() }
+
   if not upper.kind.is_span() {
     foot = upper.first()
     contact = contact_under_foot(upper, lower) else return []

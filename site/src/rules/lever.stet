@@ -29,20 +29,26 @@ fn bay_of(x: Int, supports: [Int]) -> Size {
   bay
 }
 
+// A load is shared by the two supports on either side of it, or past either end by the two nearest.
+// The right one balances it about the left one, to the nearest pound.
+pub spec fn obeys_lever_rule(each: Split, supports: [Int]) -> Bool {
+  if each.bay + 1 >= supports.size { return false }
+  (load, left, right) = (each.load, supports[each.bay], supports[each.bay + 1])
+  imbalance = each.to_right * (right - left) - load.pounds * (load.x - left)
+  each.to_left + each.to_right == load.pounds
+    and (each.bay == 0 or left < load.x)
+    and (each.bay + 2 == supports.size or load.x <= right)
+    and left - right <= 2 * imbalance <= right - left
+}
+
 // A load on an overhang pries the farther support upward, so that one's share is negative.
 pub fn split(load: Load, supports: [Int]) -> Split {
   require supports.size >= 2 and is_ascending(supports)
   claim result.load == load and result.bay + 1 < supports.size
-  claim result.to_left + result.to_right == load.pounds
+  claim obeys_lever_rule(result, supports)
 
   spec left = supports[result.bay]
   spec right = supports[result.bay + 1]
-  claim result.bay == 0 or left < load.x
-  claim result.bay + 2 == supports.size or load.x <= right
-
-  // The right support balances the load about the left one, to the nearest pound.
-  spec imbalance = result.to_right * (right - left) - load.pounds * (load.x - left)
-  claim left - right <= 2 * imbalance <= right - left
 
   // A load between two supports lifts neither, and one right over a support all goes there.
   claim if load.pounds >= 0 and left <= load.x <= right {
@@ -86,21 +92,75 @@ pub fn shares(splits: [Split], count: Size) -> List<Int> {
   totals
 }
 
+spec fn start_of(load: Load) -> Int {
+  if load.source is :stretch(from, _) { from } else { load.x }
+}
+
+spec fn end_of(load: Load) -> Int {
+  if load.source is :stretch(_, to) { to } else { load.x }
+}
+
+// A stretch crosses no support, acts at its middle, and weighs its part of the whole to within a
+// pound.
+spec fn is_fair_stretch(load: Load, pounds: Int, length: Int, supports: [Int]) -> Bool {
+  (from, to) = (start_of(load), end_of(load))
+  from < to
+    and (every x in supports { x <= from or to <= x })
+    and load.x == (from + to) / 2
+    and load.pounds >= 0
+    and -length < load.pounds * length - pounds * (to - from) < length
+}
+
+// The stretches cover a member from end to end, with no gap or overlap.
+pub spec fn is_spread_evenly(
+  stretches: [Load],
+  pounds: Int,
+  left: Int,
+  right: Int,
+  supports: [Int],
+) -> Bool {
+  stretches.size > 0
+    and start_of(stretches[0]) == left
+    and (every i in 1..stretches.size { end_of(stretches[i - 1]) == start_of(stretches[i]) })
+    and end_of(stretches[stretches.size - 1]) == right
+    and (every load in stretches { is_fair_stretch(load, pounds, right - left, supports) })
+}
+
 // Cuts a weight that's spread evenly from `left` to `right` at each support, and puts each
 // stretch's weight at its middle. The running total is what's rounded, so no pound goes missing.
 pub fn spread(pounds: Int, left: Int, right: Int, supports: [Int]) -> List<Load> {
+  proved require pounds >= 0 and left < right and is_ascending(supports)
   claim result.sum(load => load.pounds) == pounds
+  claim is_spread_evenly(result, pounds, left, right, supports)
 
   var stretches = List<Load>(), from = left, placed = 0
-  for to in supports {
+  for done, to in supports {
     invariant stretches.sum(load => load.pounds) == placed
+    invariant left <= from < right
+    invariant left - right < 2 * (placed * (right - left) - pounds * (from - left)) <= right - left
+    invariant every i in 0..done { supports[i] <= from or right <= supports[i] }
+    invariant if stretches.size == 0 {
+      from == left
+    } else {
+      start_of(stretches[0]) == left and end_of(stretches[stretches.size - 1]) == from
+    }
+
+    invariant every i in 1..stretches.size { end_of(stretches[i - 1]) == start_of(stretches[i]) }
+    invariant every load in stretches { is_fair_stretch(load, pounds, right - left, supports) }
 
     if to <= from or to >= right { continue }
     so_far = divide_to_nearest(pounds * (to - left), right - left)
+    prove pounds * (to - left) >= pounds * (from - left)
+    prove so_far >= placed
+    prove every i in done..supports.size { to <= supports[i] }
+    prove every x in supports { x <= from or to <= x }
+    prove is_fair_stretch(stretch(so_far - placed, from, to), pounds, right - left, supports)
     stretches.push(stretch(so_far - placed, from, to))
     (from, placed) = (to, so_far)
   }
 
+  prove pounds * (right - left) >= pounds * (from - left)
+  prove pounds >= placed
   stretches.push(stretch(pounds - placed, from, right))
   stretches
 }
