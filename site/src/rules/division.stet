@@ -1,7 +1,7 @@
 // Works one member: divides all that it carries between its supports, or says why that can't be
 // done.
 import ./frame { Part, Support, lie_along }
-import ./lever { Load, Split }
+import ./lever { Load, Split, is_spread_evenly, obeys_lever_rule, share_of }
 
 // `lifts_off` has the position in the frame of the part that the member would tip away from.
 pub type Lack = nothing_under | one_support | lifts_off(Size)
@@ -14,8 +14,37 @@ pub spec fn has_enough_supports(part: Part) -> Bool {
   part.supports.size >= if part.member.kind().is_span() { 2 } else { 1 }
 }
 
+spec fn places_of(supports: [Support]) -> List<Int> { supports.map(support => support.x) }
+
+// A member on one foot hands everything to it. Otherwise the loads are its own weight, spread
+// evenly, and all that it has received, where it received it. Each is split by the lever rule, and
+// a support's share is the sum of what the splits give it.
+pub spec fn follows_lever_rule(division: Division, part: Part, received: [Load]) -> Bool {
+  (member, splits, places) = (part.member, division.splits, places_of(division.supports))
+  if places.size == 1 {
+    return splits.is_empty()
+      and division.shares == [member.pounds + received.sum(load => load.pounds)]
+  }
+
+  loads = splits.map(each => each.load)
+  own = loads.size - received.size
+  own > 0
+    and is_spread_evenly(
+      loads[..own],
+      member.pounds,
+      member.shape.left(),
+      member.shape.right(),
+      places,
+    )
+    and loads[own..] == received
+    and (every each in splits { obeys_lever_rule(each, places) })
+    and division.shares.size == places.size
+    and (every i in 0..places.size { division.shares[i] == splits.sum(each => share_of(each, i)) })
+}
+
 pub fn divide(part: Part, received: [Load]) -> Division fails Lack {
   proved require lie_along(part.supports, part.member.shape)
+  proved require every load in received { load.pounds >= 0 }
   claim if not has_enough_supports(part) { fails }
   claim if succeeds { result.shares.size == result.supports.size }
   claim if succeeds {
@@ -24,6 +53,15 @@ pub fn divide(part: Part, received: [Load]) -> Division fails Lack {
 
   claim if succeeds {
     result.shares.sum() == part.member.pounds + received.sum(load => load.pounds)
+  }
+
+  claim if succeeds { follows_lever_rule(result, part, received) }
+
+  // It always presses on its outermost supports.
+  claim if succeeds {
+    lie_along(result.supports, part.member.shape)
+      and result.supports.first() == part.supports.first()
+      and result.supports.last() == part.supports.last()
   }
 
   // No support is ever asked to pull a member down.
@@ -37,6 +75,9 @@ pub fn divide(part: Part, received: [Load]) -> Division fails Lack {
   // An overhang may pry a span off one support, and leave it resting on two or more others.
   var supports = part.supports
   loop {
+    invariant supports.size >= 1 and lie_along(supports, part.member.shape)
+    invariant supports.first() == part.supports.first() and supports.last() == part.supports.last()
+
     division = divide_among(supports, part, received)
     lifted = division.shares.find_where(share => share < 0) else return division
     if supports.size <= 2 { fail Lack.lifts_off(supports[lifted].on) }
@@ -46,8 +87,15 @@ pub fn divide(part: Part, received: [Load]) -> Division fails Lack {
 
 fn divide_among(supports: [Support], part: Part, received: [Load]) -> Division {
   proved require supports.size >= 1 and lie_along(supports, part.member.shape)
+  proved require every load in received { load.pounds >= 0 }
   claim result.supports == supports and result.shares.size == supports.size
   claim result.shares.sum() == part.member.pounds + received.sum(load => load.pounds)
+  claim follows_lever_rule(result, part, received)
+
+  // An overhang pries up the next support in, so it can only lift an outer one when two are left.
+  claim if supports.size != 2 {
+    result.shares[0] >= 0 and result.shares[supports.size - 1] >= 0
+  }
 
   if supports.size == 1 {
     total = part.member.pounds + received.sum(load => load.pounds)
@@ -58,5 +106,14 @@ fn divide_among(supports: [Support], part: Part, received: [Load]) -> Division {
   shape = part.member.shape
   loads = lever.spread(part.member.pounds, shape.left(), shape.right(), places) + received
   splits = loads.map(load => lever.split(load, places))
+  prove splits.map(each => each.load) == loads
+  prove every load in loads { load.pounds >= 0 }
+  prove every each in splits { obeys_lever_rule(each, places) }
+  prove if places.size > 2 {
+    every each in splits {
+      share_of(each, 0) >= 0 and share_of(each, places.size - 1) >= 0
+    }
+  }
+
   Division { supports, shares: lever.shares(splits, places.size), splits }
 }

@@ -50,11 +50,9 @@ pub fn split(load: Load, supports: [Int]) -> Split {
   spec left = supports[result.bay]
   spec right = supports[result.bay + 1]
 
-  // A load between two supports lifts neither, and one right over a support all goes there.
-  claim if load.pounds >= 0 and left <= load.x <= right {
-    result.to_left >= 0 and result.to_right >= 0
-  }
-
+  // Only a load beyond one support lifts the other, and one right over a support all goes there.
+  claim if load.pounds >= 0 and load.x <= right { result.to_left >= 0 }
+  claim if load.pounds >= 0 and load.x >= left { result.to_right >= 0 }
   claim if load.x == left { result.to_right == 0 }
   claim if load.x == right { result.to_left == 0 }
 
@@ -70,8 +68,14 @@ fn divide_to_nearest(amount: Int, divisor: Int) -> Int {
   (2 * amount + divisor).floor_div(2 * divisor)
 }
 
-pub fn Split.share_of(self, support: Int) -> Int {
-  if support == @bay { @to_left } else if support - 1 == @bay { @to_right } else { 0 }
+pub spec fn share_of(each: Split, support: Int) -> Int {
+  if support == each.bay {
+    each.to_left
+  } else if support == each.bay + 1 {
+    each.to_right
+  } else {
+    0
+  }
 }
 
 // Adds up what each of `count` supports gets from all the splits.
@@ -80,7 +84,7 @@ pub fn shares(splits: [Split], count: Size) -> List<Int> {
   claim result.size == count
   claim result.sum() == splits.sum(each => each.to_left + each.to_right)
   claim every support in 0..count {
-    result[support] == splits.sum(each => each.share_of(support))
+    result[support] == splits.sum(each => share_of(each, support))
   }
 
   var totals = List.filled(count, 0)

@@ -40,6 +40,9 @@ pub type Walk {
     (@tallies[i].stage == :footing) == @frame.parts[i].is_footing()
   }
   claim every i in 0..@tallies.size { @tallies[i].own == @frame.parts[i].member.pounds }
+  claim every tally in @tallies {
+    every load in tally.received { load.pounds >= 0 }
+  }
   // Weight at the footings plus weight still traveling equals the weight entered.
   claim weight_at(@tallies, :footing) + weight_at(@tallies, :waiting)
     == @frame.parts.sum(part => part.member.pounds)
