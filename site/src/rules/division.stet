@@ -1,7 +1,9 @@
 // Works one member: divides all that it carries between its supports, or says why that can't be
 // done.
 import ./frame { Part, Support, lie_along }
-import ./lever { Load, Split, is_spread_evenly, obeys_lever_rule, share_of }
+import ./lever { Load, Split, is_spread_evenly, moment_of, obeys_lever_rule, share_of }
+
+part proofs/division
 
 // `lifts_off` has the position in the frame of the part that the member would tip away from.
 pub type Lack = nothing_under | one_support | lifts_off(Size)
@@ -42,6 +44,33 @@ pub spec fn follows_lever_rule(division: Division, part: Part, received: [Load])
     and (every i in 0..places.size { division.shares[i] == splits.sum(each => share_of(each, i)) })
 }
 
+// What follows is plain statics, which doesn't use the lever rule. A member's own weight acts at
+// its middle.
+spec fn moment_carried(part: Part, received: [Load]) -> Int {
+  shape = part.member.shape
+  part.member.pounds * ((shape.left() + shape.right()) / 2) + moment_of(received)
+}
+
+spec fn moment_handed(supports: [Support], shares: [Int]) -> Int {
+  require supports.size <= shares.size
+
+  last = supports.last() else return 0
+  moment_handed(supports[..supports.size - 1], shares) + shares[supports.size - 1] * last.x
+}
+
+// Rounding can do no more than move half a pound from end to end, once for each load and stretch,
+// and once more for the cutting into stretches.
+spec fn rounding(part: Part, received: [Load]) -> Int {
+  shape = part.member.shape
+  (received.size + part.supports.size + 2) * ((shape.right() - shape.left()) / 2)
+}
+
+spec fn keeps_the_balance_point(division: Division, part: Part, received: [Load]) -> Bool {
+  division.shares.size == division.supports.size
+    and (moment_handed(division.supports, division.shares) - moment_carried(part, received)).abs()
+      <= rounding(part, received)
+}
+
 pub fn divide(part: Part, received: [Load]) -> Division fails Lack {
   proved require lie_along(part.supports, part.member.shape)
   proved require every load in received { load.pounds >= 0 }
@@ -56,6 +85,9 @@ pub fn divide(part: Part, received: [Load]) -> Division fails Lack {
   }
 
   claim if succeeds { follows_lever_rule(result, part, received) }
+  claim if succeeds and part.member.kind().is_span() {
+    keeps_the_balance_point(result, part, received)
+  }
 
   // It always presses on its outermost supports.
   claim if succeeds {
@@ -75,7 +107,7 @@ pub fn divide(part: Part, received: [Load]) -> Division fails Lack {
   // An overhang may pry a span off one support, and leave it resting on two or more others.
   var supports = part.supports
   loop {
-    invariant supports.size >= 1 and lie_along(supports, part.member.shape)
+    invariant 1 <= supports.size <= part.supports.size and lie_along(supports, part.member.shape)
     invariant supports.first() == part.supports.first() and supports.last() == part.supports.last()
 
     division = divide_among(supports, part, received)
@@ -86,11 +118,12 @@ pub fn divide(part: Part, received: [Load]) -> Division fails Lack {
 }
 
 fn divide_among(supports: [Support], part: Part, received: [Load]) -> Division {
-  proved require supports.size >= 1 and lie_along(supports, part.member.shape)
+  proved require 1 <= supports.size <= part.supports.size and lie_along(supports, part.member.shape)
   proved require every load in received { load.pounds >= 0 }
   claim result.supports == supports and result.shares.size == supports.size
   claim result.shares.sum() == part.member.pounds + received.sum(load => load.pounds)
   claim follows_lever_rule(result, part, received)
+  claim if supports.size >= 2 { keeps_the_balance_point(result, part, received) }
 
   // An overhang pries up the next support in, so it can only lift an outer one when two are left.
   claim if supports.size != 2 {
@@ -107,6 +140,8 @@ fn divide_among(supports: [Support], part: Part, received: [Load]) -> Division {
   loads = lever.spread(part.member.pounds, shape.left(), shape.right(), places) + received
   splits = loads.map(load => lever.split(load, places))
   prove splits.map(each => each.load) == loads
+  prove splits.sum(each => each.to_left + each.to_right) == splits.sum(each => each.load.pounds)
+  prove splits.sum(each => each.load.pounds) == loads.sum(load => load.pounds)
   prove every load in loads { load.pounds >= 0 }
   prove every each in splits { obeys_lever_rule(each, places) }
   prove if places.size > 2 {
@@ -115,5 +150,12 @@ fn divide_among(supports: [Support], part: Part, received: [Load]) -> Division {
     }
   }
 
-  Division { supports, shares: lever.shares(splits, places.size), splits }
+  division = Division { supports, shares: lever.shares(splits, places.size), splits }
+  proof lever_rule_keeps_the_balance_point(
+    division,
+    part,
+    loads[..loads.size - received.size],
+    received,
+  )
+  division
 }

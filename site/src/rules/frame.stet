@@ -26,10 +26,14 @@ spec fn is_sound(part: Part, part_count: Int) -> Bool {
     and (part.supports.is_empty() or not part.is_footing())
 }
 
+spec fn is_along(x: Int, shape: Shape) -> Bool {
+  shape.left() <= x <= shape.right() and x % grid == 0
+}
+
 // Supports go from left to right between a member's ends, so only a span can have more than one.
 pub spec fn lie_along(supports: [Support], shape: Shape) -> Bool {
   (every i in 1..supports.size { supports[i - 1].x < supports[i].x })
-    and (every support in supports { shape.left() <= support.x <= shape.right() })
+    and (every support in supports { is_along(support.x, shape) })
 }
 
 // The parts are in order from the roof down, which is the order that the walk prefers.
@@ -75,7 +79,7 @@ fn supports_of(member: Member, members: [Member]) -> List<Support> {
 // Everything that could hold a member up, from left to right, with the best at each place first.
 fn touches_of(member: Member, members: [Member]) -> List<(Size, Touch)> {
   claim every found in result { found.0 < members.size }
-  claim every found in result { member.shape.left() <= found.1.x <= member.shape.right() }
+  claim every found in result { is_along(found.1.x, member.shape) }
 
   var touches = List<(Size, Touch)>()
   for position, other in members {
@@ -88,7 +92,7 @@ fn touches_of(member: Member, members: [Member]) -> List<(Size, Touch)> {
 }
 
 fn touches_between(upper: Shape, lower: Shape) -> List<Touch> {
-  claim every touch in result { upper.left() <= touch.x <= upper.right() }
+  claim every touch in result { is_along(touch.x, upper) }
 
   if not upper.kind.is_span() {
     foot = upper.first()

@@ -1,5 +1,6 @@
 // The lever rule: a load between two supports is shared so that the nearer one takes more.
 // Weights are whole pounds, and places are inches across the house.
+part proofs/lever
 
 // A load is either a stretch of a member's own weight, or what another part has handed to it.
 pub type Source = stretch(from: Int, to: Int) | part(Size)
@@ -130,17 +131,32 @@ pub spec fn is_spread_evenly(
     and (every load in stretches { is_fair_stretch(load, pounds, right - left, supports) })
 }
 
+// Pounds times inches, about the sheet's zero.
+pub spec fn moment_of(loads: [Load]) -> Int { loads.sum(load => load.pounds * load.x) }
+
 // Cuts a weight that's spread evenly from `left` to `right` at each support, and puts each
 // stretch's weight at its middle. The running total is what's rounded, so no pound goes missing.
 pub fn spread(pounds: Int, left: Int, right: Int, supports: [Int]) -> List<Load> {
   proved require pounds >= 0 and left < right and is_ascending(supports)
   claim result.sum(load => load.pounds) == pounds
   claim is_spread_evenly(result, pounds, left, right, supports)
+  claim result.size <= supports.size + 1
+
+  // If their middles are whole inches, the stretches balance at the member's middle, but for half a
+  // pound moved from end to end.
+  spec is_on_grid = left % 2 == 0 and right % 2 == 0 and every x in supports { x % 2 == 0 }
+  claim if is_on_grid {
+    (2 * moment_of(result) - pounds * (left + right)).abs() <= right - left
+  }
 
   var stretches = List<Load>(), from = left, placed = 0
   for done, to in supports {
     invariant stretches.sum(load => load.pounds) == placed
-    invariant left <= from < right
+    invariant left <= from < right and stretches.size <= done
+    invariant if is_on_grid {
+      from % 2 == 0 and is_centered(moment_of(stretches), placed, from, pounds, left, right)
+    }
+
     invariant left - right < 2 * (placed * (right - left) - pounds * (from - left)) <= right - left
     invariant every i in 0..done { supports[i] <= from or right <= supports[i] }
     invariant if stretches.size == 0 {
@@ -159,12 +175,20 @@ pub fn spread(pounds: Int, left: Int, right: Int, supports: [Int]) -> List<Load>
     prove every i in done..supports.size { to <= supports[i] }
     prove every x in supports { x <= from or to <= x }
     prove is_fair_stretch(stretch(so_far - placed, from, to), pounds, right - left, supports)
+    proof if is_on_grid {
+      stays_centered(moment_of(stretches), placed, from, so_far, to, pounds, left, right)
+    }
+
     stretches.push(stretch(so_far - placed, from, to))
     (from, placed) = (to, so_far)
   }
 
   prove pounds * (right - left) >= pounds * (from - left)
   prove pounds >= placed
+  proof if is_on_grid {
+    ends_centered(moment_of(stretches), placed, from, pounds, left, right)
+  }
+
   stretches.push(stretch(pounds - placed, from, right))
   stretches
 }

@@ -1,0 +1,97 @@
+// Why shares that follow the lever rule leave a member's balance point where it was.
+part of division
+
+// The moment of what the splits give to the first `count` places.
+spec fn moment_given(splits: [Split], places: [Int], count: Int) -> Int {
+  require 0 <= count <= places.size
+
+  if count == 0 { return 0 }
+  moment_given(splits, places, count - 1)
+    + splits.sum(each => share_of(each, count - 1)) * places[count - 1]
+}
+
+proof fn last_split_adds_its_moment(splits: [Split], places: [Int], count: Int) {
+  require splits.size > 0, 0 <= count <= places.size
+
+  spec last = splits[splits.size - 1]
+  claim moment_given(splits, places, count)
+    == moment_given(splits[..splits.size - 1], places, count)
+      + (if last.bay < count { last.to_left * places[last.bay] } else { 0 })
+      + (if last.bay + 1 < count { last.to_right * places[last.bay + 1] } else { 0 })
+
+  if count > 0 {
+    last_split_adds_its_moment(splits, places, count - 1)
+    prove splits.sum(each => share_of(each, count - 1))
+      == splits[..splits.size - 1].sum(each => share_of(each, count - 1))
+        + share_of(last, count - 1)
+  }
+}
+
+proof fn split_keeps_its_moment(each: Split, places: [Int]) {
+  require obeys_lever_rule(each, places)
+
+  spec left = places[each.bay]
+  spec right = places[each.bay + 1]
+  claim 2 * (each.to_left * left + each.to_right * right - each.load.pounds * each.load.x).abs()
+    <= right - left
+}
+
+proof fn splits_keep_their_moment(splits: [Split], places: [Int], length: Int) {
+  require every each in splits { obeys_lever_rule(each, places) }
+  require every i in 1..places.size { places[i] - places[i - 1] <= length }
+  claim 2
+      * (moment_given(splits, places, places.size) - moment_of(splits.map(each => each.load))).abs()
+    <= length * splits.size
+
+  if splits.last() is some(last) {
+    rest = splits[..splits.size - 1]
+    splits_keep_their_moment(rest, places, length)
+    last_split_adds_its_moment(splits, places, places.size)
+    split_keeps_its_moment(last, places)
+    prove places[last.bay + 1] - places[last.bay] <= length
+    prove moment_of(splits.map(each => each.load))
+      == moment_of(rest.map(each => each.load)) + last.load.pounds * last.load.x
+  } else {
+    prove every count in 0..=places.size { moment_given(splits, places, count) == 0 }
+  }
+}
+
+proof fn shares_have_the_splits_moment(division: Division, count: Int) {
+  require 0 <= count <= division.supports.size, division.shares.size == division.supports.size
+  require every i in 0..division.shares.size {
+    division.shares[i] == division.splits.sum(each => share_of(each, i))
+  }
+
+  claim moment_handed(division.supports[..count], division.shares)
+    == moment_given(division.splits, places_of(division.supports), count)
+
+  if count > 0 { shares_have_the_splits_moment(division, count - 1) }
+}
+
+proof fn lever_rule_keeps_the_balance_point(
+  division: Division,
+  part: Part,
+  stretches: [Load],
+  received: [Load],
+) {
+  spec left = part.member.shape.left()
+  spec right = part.member.shape.right()
+
+  require division.supports.size >= 2, lie_along(division.supports, part.member.shape)
+  require follows_lever_rule(division, part, received)
+  require division.splits.map(each => each.load) == stretches + received
+  require stretches.size <= part.supports.size + 1
+  require (2 * moment_of(stretches) - part.member.pounds * (left + right)).abs() <= right - left
+
+  claim keeps_the_balance_point(division, part, received)
+
+  splits_keep_their_moment(division.splits, places_of(division.supports), right - left)
+  shares_have_the_splits_moment(division, division.supports.size)
+  prove left % 2 == 0 and right % 2 == 0 and left < right
+  prove moment_of(division.splits.map(each => each.load))
+    == moment_of(stretches) + moment_of(received)
+  prove 2 * moment_carried(part, received)
+    == part.member.pounds * (left + right) + 2 * moment_of(received)
+  prove 2 * rounding(part, received) == (received.size + part.supports.size + 2) * (right - left)
+  prove (right - left) * (division.splits.size + 1) <= 2 * rounding(part, received)
+}
