@@ -71,10 +71,53 @@ spec fn keeps_the_balance_point(division: Division, part: Part, received: [Load]
       <= rounding(part, received)
 }
 
+spec fn weight_carried(part: Part, received: [Load]) -> Int {
+  part.member.pounds + received.sum(load => load.pounds)
+}
+
+// How hard a member's loads turn it about x. It's positive if they balance to the right of there.
+spec fn turning_about(x: Int, part: Part, received: [Load]) -> Int {
+  moment_carried(part, received) - weight_carried(part, received) * x
+}
+
+// Its loads balance between its outermost supports, or so near that rounding could hide it.
+pub spec fn stays_down(part: Part, received: [Load]) -> Bool {
+  part.supports.first() is some(first)
+    and part.supports.last() is some(last)
+    and turning_about(first.x, part, received) >= -rounding(part, received)
+    and turning_about(last.x, part, received) <= rounding(part, received)
+}
+
+spec fn has_overhang(supports: [Support], part: Part, received: [Load]) -> Bool {
+  require supports.size > 0
+
+  (first, last, shape) = (supports[0].x, supports[supports.size - 1].x, part.member.shape)
+  shape.left() < first
+    or last < shape.right()
+    or any load in received { load.x < first or last < load.x }
+}
+
+// These are the only grounds for refusing a member. To tip, its loads have to balance beyond an
+// outermost support, or within rounding of it, and it's the other end that lifts.
+pub spec fn really_lacks(lack: Lack, part: Part, received: [Load]) -> Bool {
+  match lack {
+    :nothing_under => part.supports.is_empty()
+    :one_support => part.supports.size == 1 and part.member.kind().is_span()
+    :lifts_off(lower) => {
+      if part.supports.size < 2 or not has_overhang(part.supports, part, received) { return false }
+      (first, last) = (part.supports[0], part.supports[part.supports.size - 1])
+      (lower == first.on and turning_about(last.x, part, received) > -rounding(part, received))
+        or (lower == last.on and turning_about(first.x, part, received) < rounding(part, received))
+    }
+  }
+}
+
 pub fn divide(part: Part, received: [Load]) -> Division fails Lack {
   proved require lie_along(part.supports, part.member.shape)
   proved require every load in received { load.pounds >= 0 }
   claim if not has_enough_supports(part) { fails }
+  claim if part.member.kind().is_span() and not stays_down(part, received) { fails }
+  claim if fails Lack(lack) { really_lacks(lack, part, received) }
   claim if succeeds { result.shares.size == result.supports.size }
   claim if succeeds {
     every support in result.supports { part.supports.has(support) }
@@ -89,7 +132,11 @@ pub fn divide(part: Part, received: [Load]) -> Division fails Lack {
     keeps_the_balance_point(result, part, received)
   }
 
-  // It always presses on its outermost supports.
+  // It always presses on its outermost supports, and only an overhang can pry it off the others.
+  claim if succeeds and not has_overhang(part.supports, part, received) {
+    result.supports == part.supports
+  }
+
   claim if succeeds {
     lie_along(result.supports, part.member.shape)
       and result.supports.first() == part.supports.first()
@@ -109,8 +156,11 @@ pub fn divide(part: Part, received: [Load]) -> Division fails Lack {
   loop {
     invariant 1 <= supports.size <= part.supports.size and lie_along(supports, part.member.shape)
     invariant supports.first() == part.supports.first() and supports.last() == part.supports.last()
+    invariant has_overhang(part.supports, part, received) or supports == part.supports
+    invariant supports.size >= 2 or not part.member.kind().is_span()
 
     division = divide_among(supports, part, received)
+    proof if supports.size >= 2 { shares_show_whether_it_tips(division, part, received) }
     lifted = division.shares.find_where(share => share < 0) else return division
     if supports.size <= 2 { fail Lack.lifts_off(supports[lifted].on) }
     _ = supports.remove(lifted)
@@ -124,6 +174,10 @@ fn divide_among(supports: [Support], part: Part, received: [Load]) -> Division {
   claim result.shares.sum() == part.member.pounds + received.sum(load => load.pounds)
   claim follows_lever_rule(result, part, received)
   claim if supports.size >= 2 { keeps_the_balance_point(result, part, received) }
+
+  claim if not has_overhang(supports, part, received) {
+    every share in result.shares { share >= 0 }
+  }
 
   // An overhang pries up the next support in, so it can only lift an outer one when two are left.
   claim if supports.size != 2 {
@@ -148,6 +202,14 @@ fn divide_among(supports: [Support], part: Part, received: [Load]) -> Division {
     every each in splits {
       share_of(each, 0) >= 0 and share_of(each, places.size - 1) >= 0
     }
+  }
+
+  prove if not has_overhang(supports, part, received) {
+    every load in loads { places[0] <= load.x <= places[places.size - 1] }
+  }
+
+  prove if not has_overhang(supports, part, received) {
+    every each in splits { each.to_left >= 0 and each.to_right >= 0 }
   }
 
   division = Division { supports, shares: lever.shares(splits, places.size), splits }

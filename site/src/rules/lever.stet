@@ -141,6 +141,7 @@ pub fn spread(pounds: Int, left: Int, right: Int, supports: [Int]) -> List<Load>
   claim result.sum(load => load.pounds) == pounds
   claim is_spread_evenly(result, pounds, left, right, supports)
   claim result.size <= supports.size + 1
+  claim every load in result { left <= load.x <= right }
 
   // If their middles are whole inches, the stretches balance at the member's middle, but for half a
   // pound moved from end to end.

@@ -95,3 +95,51 @@ proof fn lever_rule_keeps_the_balance_point(
   prove 2 * rounding(part, received) == (received.size + part.supports.size + 2) * (right - left)
   prove (right - left) * (division.splits.size + 1) <= 2 * rounding(part, received)
 }
+
+// Shares that all press down balance somewhere between the outermost supports.
+proof fn balances_between(supports: [Support], shares: [Int], low: Int, high: Int) {
+  require supports.size <= shares.size
+  require every share in shares { share >= 0 }
+  require every support in supports { low <= support.x <= high }
+
+  spec total = shares[..supports.size].sum()
+  claim total * low <= moment_handed(supports, shares) <= total * high
+
+  if supports.last() is some(last) {
+    share = shares[supports.size - 1]
+    balances_between(supports[..supports.size - 1], shares, low, high)
+    prove total == shares[..supports.size - 1].sum() + share
+    prove share * low <= share * last.x <= share * high
+  }
+}
+
+proof fn shares_show_whether_it_tips(division: Division, part: Part, received: [Load]) {
+  require division.supports.size >= 2, lie_along(division.supports, part.member.shape)
+  require keeps_the_balance_point(division, part, received)
+  require division.shares.sum() == weight_carried(part, received)
+
+  spec first = division.supports[0].x
+  spec last = division.supports[division.supports.size - 1].x
+  spec margin = rounding(part, received)
+  claim if every share in division.shares { share >= 0 } {
+    turning_about(first, part, received) >= -margin
+      and turning_about(last, part, received) <= margin
+  }
+
+  claim if division.shares is [left, right] {
+    (left >= 0 or turning_about(last, part, received) > -margin)
+      and (right >= 0 or turning_about(first, part, received) < margin)
+  }
+
+  prove every i in 0..division.supports.size { first <= division.supports[i].x <= last }
+  if every share in division.shares { share >= 0 } {
+    balances_between(division.supports, division.shares, first, last)
+  }
+
+  if division.shares is [left, right] {
+    prove moment_handed(division.supports, division.shares) == left * first + right * last
+    prove weight_carried(part, received) == left + right
+    prove left >= 0 or left * first > left * last
+    prove right >= 0 or right * first > right * last
+  }
+}
