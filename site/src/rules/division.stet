@@ -21,7 +21,7 @@ spec fn places_of(supports: [Support]) -> List<Int> { supports.map(support => su
 // A member on one foot hands everything to it. Otherwise the loads are its own weight, spread
 // evenly, and all that it has received, where it received it. Each is split by the lever rule, and
 // a support's share is the sum of what the splits give it.
-pub spec fn follows_lever_rule(division: Division, part: Part, received: [Load]) -> Bool {
+spec fn follows_lever_rule(division: Division, part: Part, received: [Load]) -> Bool {
   (member, splits, places) = (part.member, division.splits, places_of(division.supports))
   if places.size == 1 {
     return splits.is_empty()
@@ -81,7 +81,7 @@ spec fn turning_about(x: Int, part: Part, received: [Load]) -> Int {
 }
 
 // Its loads balance between its outermost supports, or so near that rounding could hide it.
-pub spec fn stays_down(part: Part, received: [Load]) -> Bool {
+spec fn stays_down(part: Part, received: [Load]) -> Bool {
   part.supports.first() is some(first)
     and part.supports.last() is some(last)
     and turning_about(first.x, part, received) >= -rounding(part, received)
@@ -100,6 +100,8 @@ spec fn has_overhang(supports: [Support], part: Part, received: [Load]) -> Bool 
 // These are the only grounds for refusing a member. To tip, its loads have to balance beyond an
 // outermost support, or within rounding of it, and it's the other end that lifts.
 pub spec fn really_lacks(lack: Lack, part: Part, received: [Load]) -> Bool {
+  opaque
+
   match lack {
     :nothing_under => part.supports.is_empty()
     :one_support => part.supports.size == 1 and part.member.kind().is_span()
@@ -110,6 +112,26 @@ pub spec fn really_lacks(lack: Lack, part: Part, received: [Load]) -> Bool {
         or (lower == last.on and turning_about(first.x, part, received) < rounding(part, received))
     }
   }
+}
+
+// A member always presses on its outermost supports, and only an overhang pries it off the others.
+spec fn presses_on(supports: [Support], part: Part, received: [Load]) -> Bool {
+  supports.size > 0
+    and (every support in supports { part.supports.has(support) })
+    and lie_along(supports, part.member.shape)
+    and supports.first() == part.supports.first()
+    and supports.last() == part.supports.last()
+    and (supports == part.supports or has_overhang(part.supports, part, received))
+}
+
+// What every step of a walk has to be.
+pub spec fn is_rightly_divided(division: Division, part: Part, received: [Load]) -> Bool {
+  opaque
+
+  presses_on(division.supports, part, received)
+    and follows_lever_rule(division, part, received)
+    and (not part.member.kind().is_span()
+      or (keeps_the_balance_point(division, part, received) and stays_down(part, received)))
 }
 
 pub fn divide(part: Part, received: [Load]) -> Division fails Lack {
@@ -127,21 +149,7 @@ pub fn divide(part: Part, received: [Load]) -> Division fails Lack {
     result.shares.sum() == part.member.pounds + received.sum(load => load.pounds)
   }
 
-  claim if succeeds { follows_lever_rule(result, part, received) }
-  claim if succeeds and part.member.kind().is_span() {
-    keeps_the_balance_point(result, part, received)
-  }
-
-  // It always presses on its outermost supports, and only an overhang can pry it off the others.
-  claim if succeeds and not has_overhang(part.supports, part, received) {
-    result.supports == part.supports
-  }
-
-  claim if succeeds {
-    lie_along(result.supports, part.member.shape)
-      and result.supports.first() == part.supports.first()
-      and result.supports.last() == part.supports.last()
-  }
+  claim if succeeds { is_rightly_divided(result, part, received) }
 
   // No support is ever asked to pull a member down.
   claim if succeeds {

@@ -1,6 +1,6 @@
 // Carries a house's weight down to its footings, one member at a time.
-import ./division { Division, Lack, divide, has_enough_supports }
-import ./frame { Frame }
+import ./division { Division, Lack, divide, has_enough_supports, is_rightly_divided }
+import ./frame { Frame, Support }
 import ./lever { Load }
 
 // Members are known here by their positions in the frame.
@@ -27,6 +27,18 @@ spec fn weight_in(tally: Tally, stage: Stage) -> Int {
 
 spec fn weight_at(tallies: [Tally], stage: Stage) -> Int {
   tallies.sum(tally => weight_in(tally, stage))
+}
+
+// The loads that the member `to` gets when `from` hands these shares to these supports.
+spec fn handed(from: Size, to: Int, supports: [Support], shares: [Int]) -> List<Load> {
+  last = supports.last() else return []
+  earlier = handed(from, to, supports[..supports.size - 1], shares)
+  pounds = shares.get(supports.size - 1) else return earlier
+  if last.on == to { earlier + [Load { pounds, x: last.x, source: :part(from) }] } else { earlier }
+}
+
+spec fn handed_to(member: Int, steps: [Step]) -> List<Load> {
+  steps.flat_map(step => handed(step.part, member, step.division.supports, step.division.shares))
 }
 
 pub type Walk {
@@ -64,6 +76,12 @@ pub type Walk {
   // A member without enough supports is never worked.
   claim every i in 0..@tallies.size {
     if @tallies[i].stage is :worked(_) { has_enough_supports(@frame.parts[i]) }
+  }
+  // A member has received just the shares that the steps show for it, each at the place shown.
+  claim every i in 0..@tallies.size { @tallies[i].received == handed_to(i, @steps) }
+  // Each step divides all that its member ever receives, by the lever rule.
+  claim every step in @steps {
+    is_rightly_divided(step.division, @frame.parts[step.part], @tallies[step.part].received)
   }
 
 pub fn Walk.new(take frame: Frame) -> Walk {
@@ -144,7 +162,7 @@ pub fn Walk.advance(edit self) {
   @steps.push(Step { part, division })
 }
 
-fn hand_down(edit tallies: List<Tally>, from: Size, supports: [frame.Support], shares: [Int]) {
+fn hand_down(edit tallies: List<Tally>, from: Size, supports: [Support], shares: [Int]) {
   proved require shares.size == supports.size
   proved require every support in supports {
     support.on < tallies.size and tallies[support.on].stage is not :worked(_)
@@ -152,6 +170,10 @@ fn hand_down(edit tallies: List<Tally>, from: Size, supports: [frame.Support], s
 
   claim tallies.size == old tallies.size
   claim every i in 0..tallies.size { tallies[i].stage == (old tallies)[i].stage }
+  claim every i in 0..tallies.size {
+    tallies[i].received == (old tallies)[i].received + handed(from, i, supports, shares)
+  }
+
   claim weight_at(tallies, :footing) + weight_at(tallies, :waiting)
     == weight_at(old tallies, :footing) + weight_at(old tallies, :waiting) + shares.sum()
 
