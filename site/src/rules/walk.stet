@@ -1,6 +1,6 @@
 // Carries a house's weight down to its footings, one member at a time.
-import ./division { Division, Lack, divide, has_enough_supports, is_rightly_divided }
-import ./frame { Frame, Support }
+import ./division { Division, Lack, divide, has_enough_supports, is_rightly_divided, really_lacks }
+import ./frame { Frame, Part, Support }
 import ./lever { Load }
 
 // Members are known here by their positions in the frame.
@@ -39,6 +39,34 @@ spec fn handed(from: Size, to: Int, supports: [Support], shares: [Int]) -> List<
 
 spec fn handed_to(member: Int, steps: [Step]) -> List<Load> {
   steps.flat_map(step => handed(step.part, member, step.division.supports, step.division.shares))
+}
+
+// A member is ready if it's waiting, and nothing that rests on it is.
+spec fn is_ready(member: Int, parts: [Part], tallies: [Tally]) -> Bool {
+  require 0 <= member < tallies.size, tallies.size == parts.size
+
+  tallies[member].stage == :waiting and has_all_its_loads(member, parts, tallies)
+}
+
+spec fn has_all_its_loads(member: Int, parts: [Part], tallies: [Tally]) -> Bool {
+  require tallies.size == parts.size
+
+  every upper in 0..parts.size {
+    tallies[upper].stage != :waiting
+      or every support in parts[upper].supports { support.on != member }
+  }
+}
+
+// A walk halts only at a ready member that really lacks support, or when no member is ready.
+spec fn is_called_for(halt: Halt, parts: [Part], tallies: [Tally]) -> Bool {
+  require tallies.size == parts.size
+
+  if halt.part >= tallies.size or tallies[halt.part].stage != :waiting { return false }
+  match halt.reason {
+    :lacks(lack) => is_ready(halt.part, parts, tallies)
+      and really_lacks(lack, parts[halt.part], tallies[halt.part].received)
+    :circle => every member in 0..tallies.size { not is_ready(member, parts, tallies) }
+  }
 }
 
 pub type Walk {
@@ -83,6 +111,7 @@ pub type Walk {
   claim every step in @steps {
     is_rightly_divided(step.division, @frame.parts[step.part], @tallies[step.part].received)
   }
+  claim if @halt is some(halt) { is_called_for(halt, @frame.parts, @tallies) }
 
 pub fn Walk.new(take frame: Frame) -> Walk {
   claim result.frame == frame and result.steps.is_empty() and result.halt is none
@@ -186,6 +215,10 @@ fn hand_down(edit tallies: List<Tally>, from: Size, supports: [Support], shares:
 fn Walk.first_ready(self) -> Size? {
   claim if result is some(part) {
     part < @tallies.size and @tallies[part].stage == :waiting and @waiting_on(part) is none
+  }
+
+  claim every higher in 0..(result else @tallies.size) {
+    not is_ready(higher, @frame.parts, @tallies)
   }
 
   for part, tally in @tallies {
