@@ -3,6 +3,8 @@ import ./division { Division, Lack, divide, has_enough_supports, is_rightly_divi
 import ./frame { Frame, Part, Support }
 import ./lever { Load }
 
+part proofs/walk
+
 // Members are known here by their positions in the frame.
 pub data Step { part: Size, division: Division }
 
@@ -165,6 +167,8 @@ pub proof fn nothing_is_left_in_midair(walk: Walk) {
 pub fn Walk.advance(edit self) {
   claim @frame == old @frame
   claim if old @is_over() { identical(self, old self) } else { @moves() == old @moves() + 1 }
+  claim (old @steps).is_prefix_of(@steps)
+  claim old @is_over() or moves_left(self) < moves_left(old self)
 
   // It halts only at a member that can't be divided, or when every waiting member has another on
   // it.
@@ -247,15 +251,45 @@ fn Walk.part_in_circle(self) -> Size {
 
 // The walk after `moves` moves, or at its end if that comes first. Rewinding is walking less far.
 pub fn follow(take frame: Frame, moves: Int) -> Walk {
+  claim result.frame == frame and is_on_course(result)
+  claim result.moves() == max(moves, 0) or (result.moves() < moves and result.is_over())
+  claim terminates
+
   var walk = Walk(frame)
-  while walk.moves() < moves and not walk.is_over() { walk.advance() }
+  while walk.moves() < moves and not walk.is_over() {
+    invariant is_on_course(walk)
+
+    walk.advance()
+  }
+
   walk
 }
 
 pub fn follow_to_end(take frame: Frame) -> Walk {
-  claim result.frame == frame and result.is_over()
+  claim result.frame == frame and result.is_over() and is_on_course(result)
+  claim terminates
 
   var walk = Walk(frame)
-  while not walk.is_over() { walk.advance() }
+  while not walk.is_over() {
+    invariant is_on_course(walk)
+    decreases moves_left(walk)
+
+    walk.advance()
+  }
+
   walk
+}
+
+// The drawing shows `follow`, and the report shows `follow_to_end`. They tell the same story.
+pub proof fn rewinding_retraces_the_walk(frame: Frame, moves: Int) {
+  claim if follow(frame, moves) returns rewound and follow_to_end(frame) returns whole {
+    rewound.steps.is_prefix_of(whole.steps)
+      and rewound.moves() == moves.clamp(0, whole.moves())
+      and if max(moves, 0) < whole.moves() { not rewound.is_over() } else { rewound == whole }
+  }
+
+  if follow(frame, moves) returns rewound and follow_to_end(frame) returns whole {
+    course_only_grows(frame, rewound.moves(), whole.moves())
+    course_only_grows(frame, whole.moves(), rewound.moves())
+  }
 }
