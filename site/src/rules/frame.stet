@@ -1,5 +1,5 @@
 // Works out from the drawing what rests on what.
-import ./shape { Shape, footing_reach, grid }
+import ./shape { Point, Shape, footing_reach, grid, level_at }
 import ./sketch { Member, Sketch, Version }
 
 // A slope seldom passes right through a point of the grid, so half a step counts as touching.
@@ -36,10 +36,78 @@ pub spec fn lie_along(supports: [Support], shape: Shape) -> Bool {
     and (every support in supports { is_along(support.x, shape) })
 }
 
+// How `lower` could hold up `upper` at x, by the rules in README.md. The inches are written out, so
+// that a change to the code's constants is noticed.
+spec fn contact_at(x: Int, upper: Shape, lower: Shape) -> Contact? {
+  opaque
+
+  if x < upper.left() or upper.right() < x { return none }
+  (y, foot, top) = (level_at(upper, x), lower.first(), lower.last())
+  match lower.kind {
+    :heavy_thing => none
+    :footing => {
+      is_nearest = x == max(upper.left(), min(foot.x, upper.right()))
+      if is_nearest and (x - foot.x).abs() <= 12 and (y - top.y).abs() <= 3 {
+        :footing
+      } else {
+        none
+      }
+    }
+    :post | :wall if x != foot.x or y <= foot.y + 3 or y > top.y + 3 => none
+    :post | :wall => if y >= top.y - 3 { :upright_top } else { :upright_side }
+    _ if x < lower.left() or lower.right() < x or (level_at(lower, x) - y).abs() > 3 => none
+    _ if upper.kind is :post | :wall | :heavy_thing | :footing => :span_below
+    _ if upper.left() < x < upper.right() => none
+    :beam => if upper.kind == :beam { none } else { :end_on_beam }
+    :rafter | :rafter_pair => if lower.left() < x < lower.right() { :end_on_slope } else { none }
+  }
+}
+
+// Another member touches this one just there, and none touches it there in a better way.
+spec fn is_drawn(support: Support, member: Member, members: [Member]) -> Bool {
+  lower = members.get(support.on) else return false
+  contact = contact_at(support.x, member.shape, lower.shape) else return false
+  lower.id != member.id
+    and support.y == level_at(member.shape, support.x)
+    and (support.joint == :fastened) == (contact is :upright_side | :end_on_slope)
+    and every other in members {
+      if other.id != member.id and contact_at(support.x, member.shape, other.shape) is some(rival) {
+        Int(contact) <= Int(rival)
+      }
+    }
+}
+
+// No support is made up, and no place where the member is held is missed.
+spec fn rests_as_drawn(supports: [Support], member: Member, members: [Member]) -> Bool {
+  opaque
+
+  (every support in supports { is_drawn(support, member, members) }) and every other in members {
+    every x: Int {
+      if other.id != member.id and contact_at(x, member.shape, other.shape) is not none {
+        any support in supports { support.x == x }
+      }
+    }
+  }
+}
+
+spec fn is_true_of(touch: Touch, upper: Shape, lower: Shape) -> Bool {
+  contact_at(touch.x, upper, lower) == touch.contact and touch.y == level_at(upper, touch.x)
+}
+
+spec fn are_the_touches(touches: [Touch], upper: Shape, lower: Shape) -> Bool {
+  (every touch in touches { is_true_of(touch, upper, lower) }) and every x: Int {
+    contact_at(x, upper, lower) is none or any touch in touches { touch.x == x }
+  }
+}
+
 // The parts are in order from the roof down, which is the order that the walk prefers.
 pub fn Frame.new(sketch: Sketch, version: Version) -> Frame {
   spec chosen = sketch.members.filter(member => member.is_in(version))
   claim is_permutation(result.parts.map(part => part.member), chosen)
+  claim every part in result.parts {
+    part.is_footing()
+      or rests_as_drawn(part.supports, part.member, result.parts.map(each => each.member))
+  }
 
   var members = sketch.members.filter(member => member.is_in(version))
   members.sort_by(member => (-member.shape.top(), member.shape.left()))
@@ -65,11 +133,25 @@ data Touch { contact: Contact, x: Int, y: Int }
 
 fn supports_of(member: Member, members: [Member]) -> List<Support> {
   claim is_sound(Part { member, supports: result }, members.size)
+  claim member.kind() == :footing or rests_as_drawn(result, member, members)
 
   var supports = List<Support>()
   if member.kind() == :footing { return supports }
-  for (on, touch) in touches_of(member, members) {
+  touches = touches_of(member, members)
+  for done, (on, touch) in touches {
+    invariant every support in supports { is_drawn(support, member, members) }
+    invariant every i in 0..done {
+      any support in supports { support.x == touches[i].1.x }
+    }
+
+    invariant every i in 0..done { supports.last() is some(last) and touches[i].1.x <= last.x }
+    invariant if supports.last() is some(last) { done > 0 and last.x == touches[done - 1].1.x }
+
     if supports.last() is some(last) and last.x >= touch.x { continue }
+    prove every found in touches {
+      found.1.x != touch.x or Int(touch.contact) <= Int(found.1.contact)
+    }
+
     supports.push(Support { on, x: touch.x, y: touch.y, joint: touch.contact.joint })
   }
 
@@ -80,6 +162,24 @@ fn supports_of(member: Member, members: [Member]) -> List<Support> {
 fn touches_of(member: Member, members: [Member]) -> List<(Size, Touch)> {
   claim every found in result { found.0 < members.size }
   claim every found in result { is_along(found.1.x, member.shape) }
+  claim every found in result {
+    members[found.0].id != member.id and is_true_of(found.1, member.shape, members[found.0].shape)
+  }
+
+  claim every other in members {
+    every x: Int {
+      if other.id != member.id and contact_at(x, member.shape, other.shape) is some(contact) {
+        any found in result { found.1.x == x and found.1.contact == contact }
+      }
+    }
+  }
+
+  claim every later in 0..result.size {
+    every earlier in 0..later {
+      (result[earlier].1.x, Int(result[earlier].1.contact))
+        <= (result[later].1.x, Int(result[later].1.contact))
+    }
+  }
 
   var touches = List<(Size, Touch)>()
   for position, other in members {
@@ -93,6 +193,7 @@ fn touches_of(member: Member, members: [Member]) -> List<(Size, Touch)> {
 
 fn touches_between(upper: Shape, lower: Shape) -> List<Touch> {
   claim every touch in result { is_along(touch.x, upper) }
+  claim are_the_touches(result, upper, lower)
 
   if not upper.kind.is_span() {
     foot = upper.first()
@@ -100,7 +201,10 @@ fn touches_between(upper: Shape, lower: Shape) -> List<Touch> {
     return [Touch { contact, x: foot.x, y: foot.y }]
   }
 
-  if lower.kind.is_span() { return ends_on_span(upper, lower) }
+  if lower.kind.is_span() {
+    return [upper.first(), upper.last()].filter_map(end => end_on_span(end, upper, lower))
+  }
+
   touch = touch_under_span(upper, lower) else return []
   [touch]
 }
@@ -138,15 +242,19 @@ fn touch_under_span(span: Shape, lower: Shape) -> Touch? {
 
 // A rafter's end can sit on a beam, and any span's end can hang partway along a rafter. Two spans
 // that only meet end to end hold each other up no more than two halves of a broken plank do.
-fn ends_on_span(span: Shape, lower: Shape) -> List<Touch> {
-  [span.first(), span.last()].filter_map(end => {
-    if not is_near(lower.height_at(end.x), end.y) { return none }
-    if lower.kind == :beam {
-      if span.kind == :beam { return none }
-      return Touch { contact: :end_on_beam, x: end.x, y: end.y }
-    }
+fn end_on_span(end: Point, span: Shape, lower: Shape) -> Touch? {
+  proved require span.kind.is_span() and lower.kind.is_span()
+  proved require end == span.first() or end == span.last()
+  claim result?.contact == contact_at(end.x, span, lower)
+  claim if result is some(touch) { touch.x == end.x and touch.y == level_at(span, end.x) }
 
-    if end.x == lower.left() or end.x == lower.right() { return none }
-    Touch { contact: :end_on_slope, x: end.x, y: end.y }
-  })
+  prove level_at(span, end.x) == end.y
+  if not is_near(lower.height_at(end.x), end.y) { return none }
+  if lower.kind == :beam {
+    if span.kind == :beam { return none }
+    return Touch { contact: :end_on_beam, x: end.x, y: end.y }
+  }
+
+  if end.x == lower.left() or end.x == lower.right() { return none }
+  Touch { contact: :end_on_slope, x: end.x, y: end.y }
 }

@@ -105,8 +105,27 @@ pub fn Shape.extent(self) -> Int {
   if @kind.is_span() { @right() - @left() } else { @top() - @bottom() }
 }
 
+// The height at which a member would rest on something at x: its foot, or a point on its slope.
+pub spec fn level_at(shape: Shape, x: Int) -> Int {
+  corners = shape.corners
+  match shape.kind {
+    :rafter_pair if x > corners[1].x => level_between(corners[1], corners[2], x)
+    :rafter_pair | :rafter => level_between(corners[0], corners[1], x)
+    else => corners[0].y
+  }
+}
+
+spec fn level_between(from: Point, to: Point, x: Int) -> Int {
+  require from.x < to.x
+
+  from.y + ((to.y - from.y) * (x - from.x)).floor_div(to.x - from.x)
+}
+
 // The height of a span where it passes x, rounded down to an inch.
 pub fn Shape.height_at(self, x: Int) -> Int? {
+  claim result
+    == if @kind.is_span() and @left() <= x <= @right() { some(level_at(self, x)) } else { none }
+
   for i in 1..@corners.size {
     (a, b) = (@corners[i - 1], @corners[i])
     if a.x <= x <= b.x and a.x < b.x {
