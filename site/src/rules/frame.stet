@@ -114,7 +114,15 @@ pub fn Frame.new(sketch: Sketch, version: Version) -> Frame {
   Frame { parts: members.map(member => Part { member, supports: supports_of(member, members) }) }
 }
 
-pub fn Frame.position_of(self, id: Int) -> Size? { @parts.find_where(part => part.member.id == id) }
+pub fn Frame.position_of(self, id: Int) -> Size? {
+  claim if result is some(position) {
+    @parts.get(position)?.member.id == id
+  } else {
+    every part in @parts { part.member.id != id }
+  }
+
+  @parts.find_where(part => part.member.id == id)
+}
 
 pub fn Frame.name_of(self, part: Size) -> Str { @parts[part].member.name }
 pub fn Frame.entered(self) -> Int { @parts.sum(part => part.member.pounds) }

@@ -49,6 +49,10 @@ fn guess(shape: Shape) -> Pounds {
 pub type Version = today | planned
 
 pub fn Member.is_in(self, version: Version) -> Bool {
+  claim if @status == :existing { result }
+  claim if @status == :removed { result == (version == :today) }
+  claim if @status == :proposed { result == (version == :planned) }
+
   match version {
     :today => @status != :proposed
     :planned => @status != :removed
@@ -78,6 +82,17 @@ pub fn Sketch.has_changes(self) -> Bool { @members.any(member => member.status !
 // Adds a member and returns its id, or none if the sketch is full. Once anything has been taken
 // out, what's drawn is meant to stand in for it, and so isn't part of today's house.
 pub fn Sketch.add(edit self, shape: Shape) -> Id? {
+  spec is_replacement = any member in old @members { member.status == :removed }
+  claim if result is none { @members == old @members }
+  claim if result is some(id) {
+    @members.last() is some(added)
+      and @members == old @members + [added]
+      and added.id == id
+      and added.shape == shape
+      and added.is_guess
+      and added.status == if is_replacement { :proposed } else { :existing }
+  }
+
   if @members.size == max_members { return none }
   id = try @unused_id()
   status: Status = if @has_removals() { :proposed } else { :existing }
@@ -107,6 +122,9 @@ fn Sketch.unused_name(self, kind: Kind) -> Text {
 
 // Puts `changed` in place of the member that has its id.
 pub fn Sketch.update(edit self, changed: Member) {
+  claim @members
+    == (old @members).map(member => if member.id == changed.id { changed } else { member })
+
   position = @members.find_where(member => member.id == changed.id) else return
   @members[position] = changed
 }
@@ -118,6 +136,9 @@ pub fn Sketch.with_shape(self, id: Id, shape: Shape) -> Sketch {
 }
 
 pub fn Sketch.erase(edit self, id: Id) {
+  claim every member in @members { member.id != id and (old @members).has(member) }
+  claim every member in old @members { member.id == id or @members.has(member) }
+
   position = @members.find_where(member => member.id == id) else return
   _ = @members.remove(position)
 }

@@ -135,8 +135,25 @@ pub fn Walk.largest_share(self) -> Int {
   @steps.flat_map(step => step.division.shares).max() else 0
 }
 
+spec fn Walk.is_settled(self, member: Int) -> Bool {
+  require 0 <= member < @tallies.size
+
+  @tallies[member].stage != :waiting and has_all_its_loads(member, @frame.parts, @tallies)
+}
+
 // All that a member carries, once it has been worked, or a footing once nothing more is to come.
 pub fn Walk.load_on(self, id: Int) -> Int? {
+  // A load that's only partly known is never given, since it would be too low.
+  claim if result is some(pounds) {
+    any i in 0..@tallies.size {
+      @frame.parts[i].member.id == id
+        and @is_settled(i)
+        and pounds == @frame.parts[i].member.pounds + handed_to(i, @steps).sum(load => load.pounds)
+    }
+  }
+
+  claim if @frame.position_of(id) is some(i) and @is_settled(i) { result is not none }
+
   part = try @frame.position_of(id)
   if @tallies[part].stage == :waiting or @waiting_on(part) is not none { return none }
   @tallies[part].total()
