@@ -1,4 +1,5 @@
 import ./examples { Row, build }
+import ./houses { Seat }
 
 fn supports_in(sketch: Sketch, name: Str) -> List<Text> {
   frame = Frame(sketch, :planned)
@@ -75,4 +76,64 @@ test "a wall can stand right on another" {
     ("Upper", :wall, 0, [(0.0, 8.0), (0.0, 16.0)]),
     ("Lower", :wall, 0, [(0.0, 0.0), (0.0, 8.0)]),
   ]) == ["seated on Lower at 0"]
+}
+
+test "every member of a generated house rests where its builder meant it to" (seed: u16) {
+  house = houses.built(seed)
+  for (version, absent) in [(Version.today, sketch.Status.proposed), (:planned, :removed)] {
+    frame = Frame(house.sketch, version)
+    present =
+      house.sketch.members.filter(member => member.status != absent).map(member => member.id)
+    expect frame.parts.map(part => part.member.id).sorted() == present
+    for part in frame.parts {
+      var meant = List<Seat>()
+      for seat in house.seats[part.member.id] {
+        if present.has(seat.on) and meant.last()?.x != seat.x { meant.push(seat) }
+      }
+
+      expect part.supports.map(it => Seat { x: it.x, on: frame.parts[it.on].member.id }) == meant
+    }
+  }
+}
+
+// Where each member is held, and how, with x measured by `place`.
+fn joints(sketch: Sketch, place: fn(Int) -> Int) -> List<(Int, Int, Int, Bool)> {
+  Frame(sketch, :planned).parts
+    .flat_map(
+      part => part.supports.map(
+        it => (Int(part.member.id), place(it.x), it.y, it.joint == :fastened)
+      )
+    )
+    .sorted()
+}
+
+test "a house that's seen from behind is held in the same places" (seed: u16) {
+  front = houses.scribbled(seed)
+  var back = copy front
+  for member in front.members {
+    corners = member.shape.corners.map(at => Point { ..at, x: 720 - at.x }).sorted_by(at => at.x)
+    back.update(Member { ..member, shape: Shape { kind: member.kind(), corners } })
+  }
+
+  expect joints(back, x => 720 - x) == joints(front, x => x)
+}
+
+// The claims take this order from the same table as the code does.
+test "where several things touch a member in one place, it rests on the best of them" {
+  under_post: List<Row> = [
+    ("Footing", :footing, 0, [(4.0, 0.0)]),
+    ("Sill", :beam, 0, [(0.0, 0.0), (8.0, 0.0)]),
+    ("Pier", :post, 0, [(4.0, -4.0), (4.0, 0.0)]),
+    ("Tall wall", :wall, 0, [(4.0, -4.0), (4.0, 12.0)]),
+  ]
+  slope: Row = ("Slope", :rafter, 0, [(2.0, 2.0), (6.0, -2.0)])
+  under_rafter: List<Row> = [under_post[0], under_post[2], under_post[1], under_post[3], slope]
+  post: Row = ("Post", :post, 0, [(4.0, 0.0), (4.0, 8.0)])
+  rafter: Row = ("Rafter", :rafter, 0, [(4.0, 0.0), (12.0, 8.0)])
+  for (upper, best_first) in [(post, under_post), (rafter, under_rafter)] {
+    for i, best in best_first {
+      joint = if i < 3 { "seated" } else { "fastened" }
+      expect supports([upper] + best_first[i..].reversed()) == ["{joint} on {best.0} at 4"]
+    }
+  }
 }

@@ -1,4 +1,6 @@
 import ./examples { Row, build }
+import ./houses
+import ./shape { Kind }
 import ./sketch { Sketch }
 
 fn walked(sketch: Sketch) -> Walk { follow_to_end(Frame(sketch, :planned)) }
@@ -115,4 +117,43 @@ test "the weight reaches the ground with its balance point unmoved" (low: Story,
   roundings = 2 * walk.steps.sum(step => step.division.splits.size)
   expect (drawn - arrived).abs() <= roundings * 24 * 12 / 2
   expect walk.at_footings() == sketch.members.sum(member => member.pounds)
+}
+
+// The tests that take a seed would pass on houses that were all alike, or that all halted at once.
+test "the generated houses have every kind of member, plan and ending" {
+  var seen = Map<Text, Int>()
+  for seed in 0..200 {
+    sketch = houses.scribbled(u16(seed))
+    walk = walked(sketch)
+    var features: List<Text> = [
+      match walk.halt?.reason {
+        none => "finished"
+        some(:circle) => "circle"
+        some(:lacks(:nothing_under)) => "nothing under"
+        some(:lacks(:one_support)) => "one support"
+        some(:lacks(:lifts_off(_))) => "tips"
+      },
+    ]
+    if walk.is_finished() {
+      features += sketch.members.flat_map(member => [
+        "{member.kind().name}",
+        "{member.status.name}",
+      ])
+    }
+
+    for step in walk.steps {
+      supports = step.division.supports
+      if supports != walk.frame.parts[step.part].supports { features.push("pried") }
+      if supports.any(support => support.joint == :fastened) { features.push("fastened") }
+    }
+
+    for feature in Set.of(features) { seen.get_or_insert(feature, 0) += 1 }
+  }
+
+  endings: List<Text> = ["finished", "circle", "nothing under", "one support", "tips"]
+  for feature in endings
+      + ["removed", "proposed", "pried", "fastened"]
+      + Kind.all.map(kind => kind.name) {
+    expect (seen.get(feature) else 0) >= 5
+  }
 }
