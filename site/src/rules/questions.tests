@@ -1,5 +1,6 @@
 import ./examples { build }
 import ./frame { Frame }
+import ./houses
 import ./sketch { Member, Status }
 import ./walk { follow_to_end }
 
@@ -67,6 +68,36 @@ test "overhangs, idle posts and missing weights are asked about" {
   expect found(deck, :lifted) == "An overhang pries Beam up off B."
   expect found(deck, :unloaded) == "The sketch shows nothing resting on Stub."
   expect found(deck, :estimates).ends_with("is used for Beam. No weight is counted for B.")
+}
+
+// A generated name ends in a number, so "Beam 1" mustn't be found in "Beam 12".
+fn names(text: Str, member: Member) -> Bool {
+  [" ", ",", "."].any(after => text.contains("{member.name}{after}"))
+}
+
+test "whatever the walk leaves out or changes is asked about, and nothing else is" (seed: u16) {
+  sketch = houses.scribbled(seed)
+  walk = follow_to_end(Frame(sketch, :planned))
+  said = Map.of(asked(sketch), it => (it.topic, it.findings.join(" ")))
+  for member in sketch.members {
+    part = walk.frame.parts.first_where(it => it.member == member)
+    for (topic, applies) in [
+      (Topic.removal, member.status == :removed),
+      (Topic.proposal, member.status == :proposed),
+      (Topic.thrust, part is not none and member.kind() is :rafter | :rafter_pair),
+      (Topic.continuous, part is some(it) and it.supports.size >= 3),
+    ] {
+      expect names(said.get(topic) else "", member) == applies
+    }
+  }
+
+  for step in walk.steps {
+    is_asked = (said.get(:fastening) else "").contains("{walk.frame.name_of(step.part)} hangs")
+    expect is_asked == step.division.supports.any(support => support.joint == :fastened)
+  }
+
+  is_halted = walk.halt is not none or follow_to_end(Frame(sketch, :today)).halt is not none
+  expect (said.keys()[0] == :halted) == is_halted
 }
 
 expect Topic.all.all(topic => topic.ask.ends_with("?"))

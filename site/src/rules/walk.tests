@@ -119,6 +119,69 @@ test "the weight reaches the ground with its balance point unmoved" (low: Story,
   expect walk.at_footings() == sketch.members.sum(member => member.pounds)
 }
 
+// What a support at x would carry if it joined a step's, with the member weighed an inch at a time.
+// Its part of a load falls off in a straight line to each neighbor, and goes on past an outer one.
+fn Walk.share_if_held_at(self, step: Step, x: Int) -> F64 {
+  places = step.division.supports.map(support => support.x)
+  member = @frame.parts[step.part].member
+  var loads = @tallies[step.part].received.map(load => (F64(load.pounds), F64(load.x)))
+  for inch in member.shape.left()..member.shape.right() {
+    loads.push((F64(member.pounds) / F64(member.shape.extent()), F64(inch) + 0.5))
+  }
+
+  var share = 0.0
+  for (pounds, at) in loads {
+    side = places.filter(place => (place < x) == (at < F64(x)))
+    neighbor = side.min_by(place => (place - x).abs()) else panic("an outer support was let go")
+    part = (at - F64(neighbor)) / F64(x - neighbor)
+    if part > 0.0 or side.size == 1 { share += pounds * part }
+  }
+
+  share
+}
+
+test "a span lets go of a middle support only if that would have to pull it down" (seed: u16) {
+  walk = walked(houses.scribbled(seed))
+  for step in walk.steps {
+    supports = walk.frame.parts[step.part].supports
+    rounding = F64(supports.size + walk.tallies[step.part].received.size + 2) / 2.0
+    for support in supports.filter(it => not step.division.supports.has(it)) {
+      expect walk.share_if_held_at(step, support.x) < rounding
+    }
+  }
+}
+
+test "a halt for a circle names a member whose weight would come back to it" (seed: u16) {
+  walk = walked(houses.scribbled(seed))
+  some(Halt { part, reason: :circle }) = walk.halt else return
+  var reached = walk.frame.parts[part].supports.map(support => support.on), next = 0
+  while next < reached.size {
+    for support in walk.frame.parts[reached[next]].supports {
+      if not reached.has(support.on) { reached.push(support.on) }
+    }
+
+    next += 1
+  }
+
+  expect reached.has(part)
+}
+
+// The proofs leave out panics, such as an overflow, so this has the most members, the heaviest
+// weights and the longest levers that a sketch allows.
+test "the largest sketch is walked to the ground" {
+  var rows: List<Row> = [("Footing", :footing, 1_000_000, [(30.0, -12.0)])]
+  for level in 0..33 {
+    (floor, ceiling) = (F64(level) - 12.0, F64(level) - 11.0)
+    rows.push(("Beam", :beam, 1_000_000, [(-40.0, ceiling), (100.0, ceiling)]))
+    for x in [29.5, 30.5] {
+      rows.push(("Post", :post, 1_000_000, [(x, floor), (x, ceiling)]))
+    }
+  }
+
+  walk = walked(build("", rows))
+  expect (walk.at_footings(), walk.steps.size) == (100_000_000, 99)
+}
+
 // The tests that take a seed would pass on houses that were all alike, or that all halted at once.
 test "the generated houses have every kind of member, plan and ending" {
   var seen = Map<Text, Int>()
