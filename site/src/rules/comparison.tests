@@ -1,3 +1,4 @@
+import ./examples
 import ./frame { Frame }
 import ./houses
 import ./sketch { Status, Version }
@@ -31,12 +32,29 @@ test "a plan is compared with today as if each had been drawn by itself" (seed: 
   }
 }
 
-test "the footings' gains and losses add up to what's new less what's taken out" (seed: u16) {
-  sketch = houses.scribbled(seed)
+fn expect_changes_add_up(sketch: Sketch) {
   (today, planned) = (walked(sketch, :today), walked(sketch, :planned))
   if not today.is_finished() or not planned.is_finished() { return }
-  footings = shifts(sketch, today, planned).filter(each => each.member.kind() == :footing)
+  footings = compare_all(sketch, today, planned).filter(each => each.member.kind() == :footing)
   added = sketch.members.filter(it => it.status == :proposed).sum(it => it.pounds)
   taken_out = sketch.members.filter(it => it.status == :removed).sum(it => it.pounds)
   expect footings.filter_map(each => each.change()).sum() == added - taken_out
+
+  // The shifts are of what's in the plan, so only the table has a footing that's taken out.
+  expect shifts(sketch, today, planned).filter(each => each.member.kind() == :footing)
+    == footings.filter(each => each.member.status != :removed and each.change() != 0)
+}
+
+test "the footings' gains and losses add up to what's new less what's taken out" (seed: u16) {
+  expect_changes_add_up(houses.scribbled(seed))
+}
+
+test "they add up when a footing is taken out with its wall" {
+  var barn = examples.barn()
+  for member in barn.members.filter(it => it.name.starts_with("Stall")) {
+    barn.update(Member { ..member, status: :removed })
+  }
+
+  expect walked(barn, :planned).is_finished()
+  expect_changes_add_up(barn)
 }

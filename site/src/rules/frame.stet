@@ -18,9 +18,9 @@ pub fn Part.is_footing(self) -> Bool { @member.kind() == :footing }
 pub fn Part.rests_on(self, other: Int) -> Bool { @supports.any(support => support.on == other) }
 
 pub type Frame { pub readonly parts: List<Part> }
-  claim every part in @parts { is_sound(part, @parts.size) }
+  claim every part in @parts { is_well_formed(part, @parts.size) }
 
-spec fn is_sound(part: Part, part_count: Int) -> Bool {
+spec fn is_well_formed(part: Part, part_count: Int) -> Bool {
   (every support in part.supports { support.on < part_count })
     and lie_along(part.supports, part.member.shape)
     and (part.supports.is_empty() or not part.is_footing())
@@ -140,7 +140,7 @@ table Contact  | joint: Joint {
 data Touch { contact: Contact, x: Int, y: Int }
 
 fn supports_of(member: Member, members: [Member]) -> List<Support> {
-  claim is_sound(Part { member, supports: result }, members.size)
+  claim is_well_formed(Part { member, supports: result }, members.size)
   claim member.kind() == :footing or rests_as_drawn(result, member, members)
 
   var supports = List<Support>()

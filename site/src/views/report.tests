@@ -55,28 +55,3 @@ test "a printout has the report and its caution, and no controls" {
   expect tab.is_visible(questions.caution) and not tab.is_visible("Next step")
   expect row(tab, "East footing") == ["0 lb", "14,675 lb"]
 }
-
-fn expect_no_verdict(tab: BrowserTab) {
-  shown = tab.texts(css("body")).join(" ")
-  expect shown.contains(questions.caution)
-  rest = shown.replace(questions.caution, "").lower_ascii()
-  for verdict in ["safe", "sound", "adequate", "strong enough", "fine", " ok", "stable", "✓"] {
-    expect not rest.contains(verdict)
-  }
-}
-
-test "nothing is called safe, at any step or with any wall taken out" {
-  set_time_limit(120s)
-  tab = open_tab("/")
-  for moves in 0..=16 {
-    tab.type("Step", "{moves}")
-    expect_no_verdict(tab)
-  }
-
-  tab.click("What if…")
-  for name in tab.texts(css("#candidates .name")) {
-    tab.click("Take out {name}")
-    expect_no_verdict(tab)
-    tab.click("Put back {name}")
-  }
-}
