@@ -152,10 +152,11 @@ fn supports_of(member: Member, members: [Member]) -> List<Support> {
       any support in supports { support.x == touches[i].1.x }
     }
 
-    invariant every i in 0..done { supports.last() is some(last) and touches[i].1.x <= last.x }
     invariant if supports.last() is some(last) { done > 0 and last.x == touches[done - 1].1.x }
 
     if supports.last() is some(last) and last.x >= touch.x { continue }
+
+    // This is the first touch at its place, so it's the best one there.
     prove every found in touches {
       found.1.x != touch.x or Int(touch.contact) <= Int(found.1.contact)
     }

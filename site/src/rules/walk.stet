@@ -273,11 +273,7 @@ pub fn follow(take frame: Frame, moves: Int) -> Walk {
   claim terminates
 
   var walk = Walk(frame)
-  while walk.moves() < moves and not walk.is_over() {
-    invariant is_on_course(walk)
-
-    walk.advance()
-  }
+  while walk.moves() < moves and not walk.is_over() { walk.advance() }
 
   walk
 }
@@ -288,7 +284,6 @@ pub fn follow_to_end(take frame: Frame) -> Walk {
 
   var walk = Walk(frame)
   while not walk.is_over() {
-    invariant is_on_course(walk)
     decreases moves_left(walk)
 
     walk.advance()

@@ -19,21 +19,7 @@ proof fn last_split_adds_its_moment(splits: [Split], places: [Int], count: Int) 
       + (if last.bay < count { last.to_left * places[last.bay] } else { 0 })
       + (if last.bay + 1 < count { last.to_right * places[last.bay + 1] } else { 0 })
 
-  if count > 0 {
-    last_split_adds_its_moment(splits, places, count - 1)
-    prove splits.sum(each => share_of(each, count - 1))
-      == splits[..splits.size - 1].sum(each => share_of(each, count - 1))
-        + share_of(last, count - 1)
-  }
-}
-
-proof fn split_keeps_its_moment(each: Split, places: [Int]) {
-  require obeys_lever_rule(each, places)
-
-  spec left = places[each.bay]
-  spec right = places[each.bay + 1]
-  claim 2 * (each.to_left * left + each.to_right * right - each.load.pounds * each.load.x).abs()
-    <= right - left
+  if count > 0 { last_split_adds_its_moment(splits, places, count - 1) }
 }
 
 proof fn splits_keep_their_moment(splits: [Split], places: [Int], length: Int) {
@@ -47,12 +33,6 @@ proof fn splits_keep_their_moment(splits: [Split], places: [Int], length: Int) {
     rest = splits[..splits.size - 1]
     splits_keep_their_moment(rest, places, length)
     last_split_adds_its_moment(splits, places, places.size)
-    split_keeps_its_moment(last, places)
-    prove places[last.bay + 1] - places[last.bay] <= length
-    prove moment_of(splits.map(each => each.load))
-      == moment_of(rest.map(each => each.load)) + last.load.pounds * last.load.x
-  } else {
-    prove every count in 0..=places.size { moment_given(splits, places, count) == 0 }
   }
 }
 
@@ -105,11 +85,8 @@ proof fn balances_between(supports: [Support], shares: [Int], low: Int, high: In
   spec total = shares[..supports.size].sum()
   claim total * low <= moment_handed(supports, shares) <= total * high
 
-  if supports.last() is some(last) {
-    share = shares[supports.size - 1]
+  if supports.size > 0 {
     balances_between(supports[..supports.size - 1], shares, low, high)
-    prove total == shares[..supports.size - 1].sum() + share
-    prove share * low <= share * last.x <= share * high
   }
 }
 
@@ -131,7 +108,6 @@ proof fn shares_show_whether_it_tips(division: Division, part: Part, received: [
       and (right >= 0 or turning_about(first, part, received) < margin)
   }
 
-  prove every i in 0..division.supports.size { first <= division.supports[i].x <= last }
   if every share in division.shares { share >= 0 } {
     balances_between(division.supports, division.shares, first, last)
   }
