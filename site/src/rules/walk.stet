@@ -167,6 +167,8 @@ pub fn Walk.moves(self) -> Int {
 // These are the three figures that the page shows.
 pub proof fn the_books_balance(walk: Walk) {
   claim walk.at_footings() + walk.traveling() == walk.frame.entered()
+  claim walk.at_footings() == weight_at(walk.tallies, :footing)
+  claim walk.traveling() == weight_at(walk.tallies, :waiting)
   claim if walk.is_finished() { walk.traveling() == 0 }
 }
 
