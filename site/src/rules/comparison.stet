@@ -11,6 +11,14 @@ pub fn compare(member: Member, today: Walk, planned: Walk) -> Compared {
 
 // How much more a member carries in the plan. One that isn't there carries nothing.
 pub fn Compared.change(self) -> Int? {
+  // A load that a walk hasn't reached is never taken for nothing.
+  claim result == match (@member.status, @today, @planned) {
+    (:existing, some(was), some(now)) => some(now - was)
+    (:removed, some(was), _) => some(-was)
+    (:proposed, _, some(now)) => some(now)
+    else => none
+  }
+
   before = if @member.is_in(:today) { try @today } else { 0 }
   after = if @member.is_in(:planned) { try @planned } else { 0 }
   after - before

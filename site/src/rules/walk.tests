@@ -79,6 +79,19 @@ test "members that rest on one another halt the walk at one of them" {
   expect reason == :circle and name != "Tall wall"
 }
 
+test "a halt for a circle passes over a taller member that's several members under it" {
+  (name, reason) = halt_of([
+    ("Tall wall", :wall, 10, [(-4.0, 0.0), (-4.0, 20.0)]),
+    ("Ledge", :beam, 10, [(-4.0, 2.0), (2.0, 2.0)]),
+    ("Lower post", :post, 10, [(0.0, 2.0), (0.0, 5.0)]),
+    ("Upper post", :post, 10, [(0.0, 5.0), (0.0, 8.0)]),
+    ("Pair", :rafter_pair, 10, [(0.0, 8.0), (8.0, 16.0), (16.0, 8.0)]),
+    ("Collar", :beam, 10, [(4.0, 12.0), (12.0, 12.0)]),
+    ("King post", :post, 10, [(8.0, 12.0), (8.0, 16.0)]),
+  ]) else panic("it should halt")
+  expect reason == :circle and name is "Pair" | "Collar" | "King post"
+}
+
 test "an empty sketch has nothing to walk" { expect walked(Sketch("")).moves() == 0 }
 
 type Feet = Int where 0 <= it <= 24

@@ -48,6 +48,18 @@ test "a halted walk leaves loads unknown" {
   expect tab.count(css("#final .halted .glow")) == 1 and tab.count(css("#questions .urgent")) == 1
 }
 
+test "a halt in today's house leaves the changes unknown, though the plan's weight gets down" {
+  tab = open_barn()
+  for control in ["Sketch", "Edit Ridge post"] { tab.click(control) }
+  tab.type("In the plan", "New")
+  tab.click("What if…")
+  expect tab.has_text(css("aside"), "Today’s walk halts at West rafter")
+  expect tab.texts(css("#shifts li")) == ["Ridge post 0 → 1,600 lb +1,600"]
+  tab.click(css("a[href='#report']"))
+  expect row(tab, "East footing") == ["0 lb", "not reached", "1,700 lb", "unknown"]
+  expect row(tab, "Ridge post") == ["200 lb", "not there", "1,600 lb", "+1,600"]
+}
+
 test "a printout has the report and its caution, and no controls" {
   tab = open_tab("/")
   expect tab.is_visible("Next step")
