@@ -201,9 +201,13 @@ fn divide_among(supports: [Support], part: Part, received: [Load]) -> Division {
   shape = part.member.shape
   loads = lever.spread(part.member.pounds, shape.left(), shape.right(), places) + received
   splits = loads.map(load => lever.split(load, places))
+
+  // The splits hand on every pound.
   prove splits.map(each => each.load) == loads
   prove splits.sum(each => each.to_left + each.to_right) == splits.sum(each => each.load.pounds)
   prove splits.sum(each => each.load.pounds) == loads.sum(load => load.pounds)
+
+  // Only a load on an overhang makes a negative share, and that's the farther support's.
   prove every load in loads { load.pounds >= 0 }
   prove every each in splits { obeys_lever_rule(each, places) }
   prove if places.size > 2 {

@@ -171,6 +171,8 @@ pub fn spread(pounds: Int, left: Int, right: Int, supports: [Int]) -> List<Load>
 
     if to <= from or to >= right { continue }
     so_far = divide_to_nearest(pounds * (to - left), right - left)
+
+    // The running total never falls, and no support has been passed over.
     prove pounds * (to - left) >= pounds * (from - left)
     prove so_far >= placed
     prove every i in done..supports.size { to <= supports[i] }
