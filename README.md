@@ -20,27 +20,39 @@ The browser keeps one sketch. Save and Open keep others as files.
 
 ## The rules it keeps
 
-These are **proved** for every sketch, at every step (site/src/rules, mainly walk.stet):
+These are **proved** for every sketch, at every step. The files are in site/src/rules.
 
-- Weight at the footings plus weight still traveling equals the weight entered, to the pound.
-- No member is worked twice, or before everything that was found to rest on it. A walk that ends without halting has worked every member but the footings, which only receive.
-- A beam or a rafter with fewer than two supports, or anything else with none, is never worked, so the walk can only end by halting. No support is given a negative share.
-- One load is split between its two neighboring supports so that it balances, to the nearest pound.
+- **What rests on what** (frame.stet). Each support is a place where the drawing has another member holding it up, by the rules under Choices below, and no such place is missed. Today’s house leaves out just what’s new, and the plan just what’s taken out.
+- **The account** (walk.stet). Weight at the footings plus weight still traveling equals the weight entered, to the pound.
+- **The order** (walk.stet). No member is worked twice, or before everything that rests on it. No walk goes on forever, and one that ends without halting has worked every member but the footings, which only receive.
+- **The lever rule** (lever.stet, division.stet). A step divides a member’s own weight, spread evenly, and all that it ever receives. Each load is split between its two neighboring supports so that it balances, to the nearest pound. A support’s share is the sum of those splits, and is never negative. A span’s shares balance where its loads do, but for rounding.
+- **Handing down** (walk.stet). Each support receives just the shares that the steps show for it, at the places that they show.
+- **Halting** (division.stet, walk.stet). A beam or a rafter with fewer than two supports, one that would tip, or anything else with no support is never worked, so the walk can only end by halting. It halts only for one of those reasons, and gives the true one, or else because every member that’s left has another waiting on it. Only an overhang lifts a span off a support, and a span that’s worked presses on both of its outermost ones.
+- **Rewinding** (walk.stet). A walk that’s taken to any step is the start of the whole walk, and one that’s taken to its end is the walk in the report.
+- **The table’s loads** (walk.stet, comparison.stet). A load is given only once all of it is known, and a change only once it’s known in each house that has the member.
+- **Editing** (sketch.stet). Adding, changing or erasing a member leaves the others as they were.
 
-The proofs don’t cover a panic, or show that a walk ends. These are **only tested**:
+**Where the proofs stop:**
 
-- Finding, from the drawing, what rests on what.
-- That a member’s own weight is placed correctly along it, and that each share goes to the right support. Houses worked by hand check that, and so do generated ones, whose balance point mustn’t move on the way down.
-- That a member which would tip halts the walk, and that one with enough support doesn’t.
-- That the page gives no verdict. A test looks for such words at each step of the example, and with each of its walls and posts taken out.
-- Rewinding, the comparison with today, the questions, saving, and all that’s drawn or shown.
+- “But for rounding” allows half a pound moved from one end of the span to the other, once for each load on it and each support, and twice more. A span with an overhang that’s this close to tipping may be worked or may halt.
+- They don’t rule out a panic, such as an overflow. A test walks a sketch with the most members and the heaviest weights.
+- They’re about the rules’ values, and not about what the page passes to the rules or shows of their answers.
+
+These are **only tested**, by houses worked by hand, and most of them by generated houses too (rules/houses.tests):
+
+- Which member takes the weight where several touch in one place. The proof takes that ranking from the code.
+- Which middle supports an overhang pries a span off, and that a halt for a circle names a member of the circle.
+- That the page gives no verdict. verdicts.tests looks for a list of such words in every panel, at each kind of halt, in plans with members taken out and added, in the copied questions, and in the source of app.stet and the four folders beside it. A verdict in other words would get past it.
+- The buttons and keys that step and rewind, which gains and losses are listed, the questions, saving, and all that’s drawn or shown.
+
+These are **checked at run time**: a weight or a place as it’s entered, and a sketch as it’s read from the browser or a file. One that breaks the limits below is refused.
 
 ## Choices where the brief was silent
 
 - Weights are whole pounds, up to a million each. Places are on a grid of half feet, and a sketch has up to 100 members. Dragging is sluggish near that limit.
-- A member’s weight is spread evenly along it. Use a *heavy thing* for weight in one spot. A new member has a stand-in weight, which is flagged until it’s replaced.
+- A member’s weight is spread evenly along it, measured on the level. So a lopsided rafter pair’s weight acts midway between its eaves, though its steep side has more roof for each foot across. Use a *heavy thing* for weight in one spot. A new member has a stand-in weight, which is flagged until it’s replaced.
 - Footings are drawn, at or below the ground. A post on bare ground halts the walk.
-- Members touch if they’re within three inches in height, and a footing reaches a foot to each side. A beam or rafter may be fastened to the side of a wall or post, or partway along a rafter, which raises a question. One beam holds up another only through a post.
+- Members touch if they’re within three inches in height, with a slope’s height rounded down to an inch, and a footing reaches a foot to each side. A beam or rafter may be fastened to the side of a wall or post, or partway along a rafter, which raises a question. One beam holds up another only through a post.
 - Two rafters that lean on each other are drawn as one *rafter pair*. Their outward push isn’t worked out, and is always asked about.
 - With three or more supports, each gap is worked by itself. A one-piece beam usually puts more on its middle supports than that, which is asked about too.
 - A span halts the walk if it has one support, even one that it would balance on, or if it would tip. If an overhang only pries it off a middle support, it rests on the others. Members that rest on one another in a circle halt it as well.
@@ -48,6 +60,6 @@ The proofs don’t cover a panic, or show that a walk ends. These are **only tes
 
 ## The code
 
-In site/src, rules/ has the arithmetic and the questions, drawing/ has the picture’s geometry, state/ has the vars, and views/ has the markup. The first two have no vars or views.
+In site/src, rules/ has the arithmetic and the questions, drawing/ has the picture’s geometry, state/ has the vars, and views/ has the markup. The first two have no vars or views. The claims stand beside the code that they’re about, and their lemmas are in rules/proofs.
 
 The page uses Stet’s look, tabs, menus, dialog, toasts, tooltips, shortcuts, icons, uploads, undo, data_table and zoomable. It leaves out extra/panes, because the side panel has one useful width, and has to drop below the drawing and grow with its text on a phone.
