@@ -56,6 +56,12 @@ test "a beam that would tip halts the walk, unless something holds its tail down
   expect halt_of(overhanging + [("Tank", :heavy_thing, 250, [(0.0, 8.0)])]) is none
 }
 
+test "a floor that's left balancing on its middle post halts the walk, whichever end is free" {
+  floor: Row = ("Floor", :beam, each(7200, 1002), [(0.0, 8.0), (24.0, 8.0)])
+  expect halt_of([floor] + post_at(12.0) + post_at(each(0.0, 24.0)))
+    is some(("Floor", :lacks(:lifts_off(_))))
+}
+
 test "a beam that's pried off a middle post goes on resting on the other two" {
   walk = walked(build("", [beam] + post_at(0.0) + post_at(5.5) + post_at(6.0)))
   division = walk.steps[0].division
