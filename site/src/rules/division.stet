@@ -88,6 +88,20 @@ spec fn stays_down(part: Part, received: [Load]) -> Bool {
     and turning_about(last.x, part, received) <= rounding(part, received)
 }
 
+// If any weight hangs past an outermost support, the loads balance on the near side of it, and not
+// right over it. This allows nothing for rounding.
+spec fn is_counterweighted(part: Part, received: [Load]) -> Bool {
+  if part.supports.is_empty() { return false }
+  (first, last) = (part.supports[0].x, part.supports[part.supports.size - 1].x)
+  (shape, has_weight) = (part.member.shape, part.member.pounds > 0)
+  hangs_left = (has_weight and shape.left() < first)
+    or any load in received { load.pounds > 0 and load.x < first }
+  hangs_right = (has_weight and last < shape.right())
+    or any load in received { load.pounds > 0 and last < load.x }
+  (not hangs_left or turning_about(first, part, received) > 0)
+    and (not hangs_right or turning_about(last, part, received) < 0)
+}
+
 spec fn has_overhang(supports: [Support], part: Part, received: [Load]) -> Bool {
   require supports.size > 0
 
@@ -131,7 +145,9 @@ pub spec fn is_rightly_divided(division: Division, part: Part, received: [Load])
   presses_on(division.supports, part, received)
     and follows_lever_rule(division, part, received)
     and (not part.member.kind().is_span()
-      or (keeps_the_balance_point(division, part, received) and stays_down(part, received)))
+      or (keeps_the_balance_point(division, part, received)
+        and stays_down(part, received)
+        and is_counterweighted(part, received)))
 }
 
 pub fn divide(part: Part, received: [Load]) -> Division fails Lack {
@@ -139,6 +155,7 @@ pub fn divide(part: Part, received: [Load]) -> Division fails Lack {
   proved require every load in received { load.pounds >= 0 }
   claim if not has_enough_supports(part) { fails }
   claim if part.member.kind().is_span() and not stays_down(part, received) { fails }
+  claim if part.member.kind().is_span() and not is_counterweighted(part, received) { fails }
   claim if fails Lack(lack) { really_lacks(lack, part, received) }
   claim if succeeds { result.shares.size == result.supports.size }
   claim if succeeds {
