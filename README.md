@@ -27,14 +27,14 @@ These are **proved** for every sketch, at every step. The files are in site/src/
 - **The order** (walk.stet). No member is worked twice, or before everything that rests on it. No walk goes on forever, and one that ends without halting has worked every member but the footings, which only receive.
 - **The lever rule** (lever.stet, division.stet). A step divides a member’s own weight, spread evenly, and all that it ever receives. Each load is split between its two neighboring supports so that it balances, to the nearest pound. A support’s share is the sum of those splits, and is never negative. A span’s shares balance where its loads do, but for rounding.
 - **Handing down** (walk.stet). Each support receives just the shares that the steps show for it, at the places that they show.
-- **Halting** (division.stet, walk.stet). A beam or a rafter with fewer than two supports, one that would tip, or anything else with no support is never worked, so the walk can only end by halting. It halts only for one of those reasons, and gives the true one, or else because every member that’s left has another waiting on it. Only an overhang lifts a span off a support, and a span that’s worked presses on both of its outermost ones.
+- **Halting** (division.stet, walk.stet). A beam or a rafter with fewer than two supports, one that would tip, or anything else with no support is never worked, so the walk can only end by halting. It halts only for one of those reasons, and gives the true one, or else because every member that’s left has another waiting on it. Only an overhang lifts a span off a support, and a span that’s worked stays on both of its outermost ones, though a share may be 0 lb.
 - **Rewinding** (walk.stet). A walk that’s taken to any step is the start of the whole walk, and one that’s taken to its end is the walk in the report.
 - **The table’s loads** (walk.stet, comparison.stet). A load is given only once all of it is known, and a change only once it’s known in each house that has the member.
 - **Editing** (sketch.stet). Adding, changing or erasing a member leaves the others as they were.
 
 **Where the proofs stop:**
 
-- “But for rounding” allows half a pound moved from one end of the span to the other, once for each load on it and each support, and twice more. A span with an overhang that’s this close to tipping may be worked or may halt.
+- “But for rounding” allows half a pound moved from one end of the span to the other, once for each load on it and each support, and twice more. A span with an overhang that’s this close to tipping may halt though it wouldn’t quite tip. One that would is never worked.
 - They don’t rule out a panic, such as an overflow. A test walks a sketch with the most members and the heaviest weights.
 - They’re about the rules’ values, and not about what the page passes to the rules or shows of their answers.
 
@@ -55,7 +55,7 @@ These are **checked at run time**: a weight or a place as it’s entered, and a 
 - Members touch if they’re within three inches in height, with a slope’s height rounded down to an inch, and a footing reaches a foot to each side. A beam or rafter may be fastened to the side of a wall or post, or partway along a rafter, which raises a question. One beam holds up another only through a post.
 - Two rafters that lean on each other are drawn as one *rafter pair*. Their outward push isn’t worked out, and is always asked about.
 - With three or more supports, each gap is worked by itself. A one-piece beam usually puts more on its middle supports than that, which is asked about too.
-- A span halts the walk if it has one support, even one that it would balance on, or if it would tip. If an overhang only pries it off a middle support, it rests on the others. Members that rest on one another in a circle halt it as well.
+- A span halts the walk if it has one support, even one that it would balance on, or if it would tip. One whose overhang just balances the rest counts as tipping. If an overhang only pries it off a middle support, it rests on the others. Members that rest on one another in a circle halt it as well.
 - A wall that’s taken out takes its own weight out of the total. While anything is taken out, whatever is drawn counts as new, and not as part of today’s house.
 
 ## The code

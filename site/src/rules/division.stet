@@ -175,6 +175,9 @@ pub fn divide(part: Part, received: [Load]) -> Division fails Lack {
 
   if part.supports.is_empty() { fail Lack.nothing_under }
   if part.supports.size == 1 and part.member.kind().is_span() { fail Lack.one_support }
+  if part.member.kind().is_span() and end_that_lifts(part, received) is some(support) {
+    fail Lack.lifts_off(support.on)
+  }
 
   // An overhang may pry a span off one support, and leave it resting on two or more others.
   var supports = part.supports
@@ -190,6 +193,26 @@ pub fn divide(part: Part, received: [Load]) -> Division fails Lack {
     if supports.size <= 2 { fail Lack.lifts_off(supports[lifted].on) }
     _ = supports.remove(lifted)
   }
+}
+
+// The support that a span would tip up off, if only at a touch. The shares can't tell this, since
+// they're rounded, and since a span that just balances has none that's negative.
+fn end_that_lifts(part: Part, received: [Load]) -> Support? {
+  proved require part.supports.size >= 2 and lie_along(part.supports, part.member.shape)
+  claim (result is none) == is_counterweighted(part, received)
+  claim if result is some(support) { really_lacks(:lifts_off(support.on), part, received) }
+
+  (own, shape) = (part.member.pounds, part.member.shape)
+  (first, last) = (part.supports[0], part.supports[part.supports.size - 1])
+  weight = own + received.sum(load => load.pounds)
+  moment = own * ((shape.left() + shape.right()) / 2) + received.sum(load => load.pounds * load.x)
+  hangs_left = (own > 0 and shape.left() < first.x)
+    or received.any(load => load.pounds > 0 and load.x < first.x)
+  hangs_right = (own > 0 and last.x < shape.right())
+    or received.any(load => load.pounds > 0 and last.x < load.x)
+  if hangs_left and moment <= weight * first.x { return last }
+  if hangs_right and moment >= weight * last.x { return first }
+  none
 }
 
 fn divide_among(supports: [Support], part: Part, received: [Load]) -> Division {

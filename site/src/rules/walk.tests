@@ -53,13 +53,20 @@ test "a beam that would tip halts the walk, unless something holds its tail down
   overhanging = [beam] + post_at(0.0) + post_at(4.0)
   expect halt_of(overhanging) == some(("Beam", :lacks(:lifts_off(1))))
   expect halt_of(overhanging + [("Tank", :heavy_thing, 249, [(0.0, 8.0)])]) is not none
-  expect halt_of(overhanging + [("Tank", :heavy_thing, 250, [(0.0, 8.0)])]) is none
+  expect halt_of(overhanging + [("Tank", :heavy_thing, 250, [(0.0, 8.0)])]) is not none
+  expect halt_of(overhanging + [("Tank", :heavy_thing, 251, [(0.0, 8.0)])]) is none
 }
 
 test "a floor that's left balancing on its middle post halts the walk, whichever end is free" {
   floor: Row = ("Floor", :beam, each(7200, 1002), [(0.0, 8.0), (24.0, 8.0)])
   expect halt_of([floor] + post_at(12.0) + post_at(each(0.0, 24.0)))
     is some(("Floor", :lacks(:lifts_off(_))))
+}
+
+test "a weightless overhang doesn't tip a beam whose only load is right over a post" {
+  plank: Row = ("Plank", :beam, 0, [(0.0, 8.0), (10.0, 8.0)])
+  tank: Row = ("Tank", :heavy_thing, 500, [(each(2.0, 8.0), 8.0)])
+  expect halt_of([plank, tank] + post_at(2.0) + post_at(8.0)) is none
 }
 
 test "a beam that's pried off a middle post goes on resting on the other two" {
