@@ -71,6 +71,14 @@ test "a footing catches what's within a foot of its middle, and bare ground catc
   expect supports([("Post", :post, 0, [(4.0, 0.5), (4.0, 8.0)]), footing]).is_empty()
 }
 
+test "a post rests on its own footing, though another is within reach" {
+  expect supports([
+    ("Post", :post, 0, [(5.0, 0.0), (5.0, 8.0)]),
+    ("Old footing", :footing, 0, [(each(4.0, 6.0), 0.0)]),
+    ("Its footing", :footing, 0, [(5.0, 0.0)]),
+  ]) == ["seated on Its footing at 5"]
+}
+
 test "a wall can stand right on another" {
   expect supports([
     ("Upper", :wall, 0, [(0.0, 8.0), (0.0, 16.0)]),
