@@ -63,7 +63,8 @@ spec fn contact_at(x: Int, upper: Shape, lower: Shape) -> Contact? {
   }
 }
 
-// Another member touches this one just there, and none touches it there in a better way.
+// Another member touches this one just there, and none touches it there in a better way. If it's a
+// footing, no other that touches there is nearer.
 spec fn is_drawn(support: Support, member: Member, members: [Member]) -> Bool {
   lower = members.get(support.on) else return false
   contact = contact_at(support.x, member.shape, lower.shape) else return false
@@ -73,6 +74,8 @@ spec fn is_drawn(support: Support, member: Member, members: [Member]) -> Bool {
     and every other in members {
       if other.id != member.id and contact_at(support.x, member.shape, other.shape) is some(rival) {
         Int(contact) <= Int(rival)
+          and (rival != :footing
+            or (lower.shape.left() - support.x).abs() <= (other.shape.left() - support.x).abs())
       }
     }
 }
