@@ -94,7 +94,9 @@ spec fn rests_as_drawn(supports: [Support], member: Member, members: [Member]) -
 }
 
 spec fn is_true_of(touch: Touch, upper: Shape, lower: Shape) -> Bool {
-  contact_at(touch.x, upper, lower) == touch.contact and touch.y == level_at(upper, touch.x)
+  contact_at(touch.x, upper, lower) == touch.contact
+    and touch.y == level_at(upper, touch.x)
+    and (touch.contact != :footing or touch.off_center == (lower.left() - touch.x).abs())
 }
 
 spec fn are_the_touches(touches: [Touch], upper: Shape, lower: Shape) -> Bool {
@@ -140,7 +142,11 @@ table Contact  | joint: Joint {
   end_on_slope | :fastened
 }
 
-data Touch { contact: Contact, x: Int, y: Int }
+// `off_center` is how far a touch is from the middle of its footing.
+data Touch { contact: Contact, x: Int, y: Int, off_center: Int = 0 }
+
+// Of the touches in one place, the least takes the weight.
+fn Touch.rank(self) -> (Int, Int) { (Int(@contact), @off_center) }
 
 fn supports_of(member: Member, members: [Member]) -> List<Support> {
   claim is_well_formed(Part { member, supports: result }, members.size)
@@ -160,9 +166,7 @@ fn supports_of(member: Member, members: [Member]) -> List<Support> {
     if supports.last() is some(last) and last.x >= touch.x { continue }
 
     // This is the first touch at its place, so it's the best one there.
-    prove every found in touches {
-      found.1.x != touch.x or Int(touch.contact) <= Int(found.1.contact)
-    }
+    prove every found in touches { found.1.x != touch.x or touch.rank() <= found.1.rank() }
 
     supports.push(Support { on, x: touch.x, y: touch.y, joint: touch.contact.joint })
   }
@@ -180,16 +184,17 @@ fn touches_of(member: Member, members: [Member]) -> List<(Size, Touch)> {
 
   claim every other in members {
     every x: Int {
-      if other.id != member.id and contact_at(x, member.shape, other.shape) is some(contact) {
-        any found in result { found.1.x == x and found.1.contact == contact }
+      if other.id != member.id and contact_at(x, member.shape, other.shape) is not none {
+        any found in result {
+          found.1.x == x and is_true_of(found.1, member.shape, other.shape)
+        }
       }
     }
   }
 
   claim every later in 0..result.size {
     every earlier in 0..later {
-      (result[earlier].1.x, Int(result[earlier].1.contact))
-        <= (result[later].1.x, Int(result[later].1.contact))
+      (result[earlier].1.x, result[earlier].1.rank()) <= (result[later].1.x, result[later].1.rank())
     }
   }
 
@@ -199,7 +204,7 @@ fn touches_of(member: Member, members: [Member]) -> List<(Size, Touch)> {
     for touch in touches_between(member.shape, other.shape) { touches.push((position, touch)) }
   }
 
-  touches.sort_by(((_, touch)) => (touch.x, Int(touch.contact)))
+  touches.sort_by(((_, touch)) => (touch.x, touch.rank()))
   touches
 }
 
@@ -207,6 +212,7 @@ fn touches_between(upper: Shape, lower: Shape) -> List<Touch> {
   claim every touch in result { is_along(touch.x, upper) }
   claim are_the_touches(result, upper, lower)
 
+  if lower.kind == :footing { return [touch_on_footing(upper, lower) else return []] }
   if not upper.kind.is_span() {
     foot = upper.first()
     contact = contact_under_foot(upper, lower) else return []
@@ -223,12 +229,20 @@ fn touches_between(upper: Shape, lower: Shape) -> List<Touch> {
 
 fn is_near(height: Int?, y: Int) -> Bool { height is some(known) and (known - y).abs() <= slack }
 
+// A member touches a footing where it comes nearest to the footing's middle.
+fn touch_on_footing(upper: Shape, footing: Shape) -> Touch? {
+  x = footing.left().clamp(upper.left(), upper.right())
+  y = if upper.kind.is_span() { try upper.height_at(x) } else { upper.bottom() }
+  off_center = (x - footing.left()).abs()
+  if off_center > footing_reach or not is_near(y, footing.top()) { return none }
+  Touch { contact: :footing, x, y, off_center }
+}
+
 // What a post, a wall or a heavy thing stands on.
 fn contact_under_foot(upper: Shape, lower: Shape) -> Contact? {
   foot = upper.first()
   offset = (foot.x - lower.left()).abs()
   match lower.kind {
-    :footing if offset <= footing_reach and foot.y == lower.top() => :footing
     :post | :wall if offset == 0 and foot.y == lower.top() => :upright_top
     :post | :wall if offset == 0 and lower.bottom() < foot.y < lower.top() => :upright_side
     :rafter | :rafter_pair | :beam if is_near(lower.height_at(foot.x), foot.y) => :span_below
@@ -236,13 +250,12 @@ fn contact_under_foot(upper: Shape, lower: Shape) -> Contact? {
   }
 }
 
-// Where a span lies on a footing or an upright. An upright that stands on the span isn't under it.
+// Where a span lies on an upright. An upright that stands on the span isn't under it.
 fn touch_under_span(span: Shape, lower: Shape) -> Touch? {
   x = lower.left().clamp(span.left(), span.right())
   offset = (x - lower.left()).abs()
   y = try span.height_at(x)
   contact: Contact = match lower.kind {
-    :footing if offset <= footing_reach and is_near(y, lower.top()) => :footing
     :post | :wall if offset > 0 or y <= lower.bottom() + slack => return none
     :post | :wall if is_near(y, lower.top()) => :upright_top
     :post | :wall if y < lower.top() => :upright_side
