@@ -86,6 +86,15 @@ test "a wall can stand right on another" {
   ]) == ["seated on Lower at 0"]
 }
 
+test "a wall stands on what's below it, and not on a porch roof that ends at its foot" {
+  wall: Row = ("Wall", :wall, 0, [(0.0, 8.0), (0.0, 16.0)])
+  porch: Row = ("Porch roof", :rafter, 0, [(-6.0, 6.0), (0.0, 8.0)])
+  floor: Row = ("Floor", :beam, 0, [(0.0, 8.0), (10.0, 8.0)])
+  lower_wall: Row = ("Lower wall", :wall, 0, [(0.0, 0.0), (0.0, 8.0)])
+  expect supports([wall, porch, floor]) == ["seated on Floor at 0"]
+  expect supports([wall, porch, lower_wall]) == ["seated on Lower wall at 0"]
+}
+
 test "every member of a generated house rests where its builder meant it to" (seed: u16) {
   house = houses.built(seed)
   for (version, absent) in [(Version.today, sketch.Status.proposed), (:planned, :removed)] {
