@@ -68,12 +68,18 @@ fn Builder.add_upright(edit self, seat: Seat, foot: Int, top: Int) -> List<Seat>
   })
 }
 
-// A porch roof is fastened to the side of the west wall.
-fn Builder.add_porch(edit self, on_wall: [Seat]) {
+// A porch roof is fastened to the side of the west wall, or ends at the ceiling, where it touches
+// whatever stands nearby on the floor above.
+fn Builder.add_porch(edit self, on_wall: [Seat], beam: Id, ceiling: Int) {
   x = @west - @between(48, 120)
   footing = @add(:footing, [(x, 0)], [])
   on_post = @add_upright(Seat { x, on: footing }, 0, 60)
-  _ = @add(:rafter, [(x, 60), (@west, 78)], on_post + on_wall)
+  if @rng.chance(0.5) {
+    _ = @add(:rafter, [(x, 60), (@west, 78)], on_post + on_wall)
+  } else {
+    on_beam = Seat { x: @west, on: beam }
+    _ = @add(:rafter, [(x, 60), (@west, ceiling)], on_post + on_wall + [on_beam])
+  }
 }
 
 // An eave sits on its wall, or on the beam if the wall isn't there.
@@ -150,7 +156,7 @@ pub fn built(seed: u16) -> House {
     }
 
     if story == 1 and site.rng.chance(0.3) {
-      site.add_porch(on_uprights.filter(seat => seat.x == west))
+      site.add_porch(on_uprights.filter(seat => seat.x == west), beam, ceiling)
     }
 
     if story == stories { site.add_roof(beam, on_uprights, ceiling) }
