@@ -53,6 +53,7 @@ These are **checked at run time**: a weight or a place as it’s entered, and a 
 - A member’s weight is spread evenly along it, measured on the level. So a lopsided rafter pair’s weight acts midway between its eaves, though its steep side has more roof for each foot across. Use a *heavy thing* for weight in one spot. A new member has a stand-in weight, which is flagged until it’s replaced.
 - Footings are drawn, at or below the ground. A post on bare ground halts the walk.
 - Members touch if they’re within three inches in height, with a slope’s height rounded down to an inch, and a footing reaches a foot to each side. Where two are in reach, the nearer takes the weight. A beam or rafter may be fastened to the side of a wall or post, or partway along a rafter, which raises a question. One beam holds up another only through a post.
+- Where several members touch in one place, one takes all the weight. A wall, a post or a heavy thing stands on a footing if it can, and otherwise on a beam, the top of a wall or post, or a slope, in that order. Anything is fastened only where it has no seat.
 - Two rafters that lean on each other are drawn as one *rafter pair*. Their outward push isn’t worked out, and is always asked about.
 - With three or more supports, each gap is worked by itself. A one-piece beam usually puts more on its middle supports than that, which is asked about too.
 - A span halts the walk if it has one support, even one that it would balance on, or if it would tip. One whose overhang just balances the rest counts as tipping. If an overhang only pries it off a middle support, it rests on the others. Members that rest on one another in a circle halt it as well.

@@ -56,7 +56,8 @@ spec fn contact_at(x: Int, upper: Shape, lower: Shape) -> Contact? {
     :post | :wall if x != foot.x or y <= foot.y + 3 or y > top.y + 3 => none
     :post | :wall => if y >= top.y - 3 { :upright_top } else { :upright_side }
     _ if x < lower.left() or lower.right() < x or (level_at(lower, x) - y).abs() > 3 => none
-    _ if upper.kind is :post | :wall | :heavy_thing | :footing => :span_below
+    :beam if upper.kind is :post | :wall | :heavy_thing | :footing => :beam_below
+    _ if upper.kind is :post | :wall | :heavy_thing | :footing => :slope_below
     _ if upper.left() < x < upper.right() => none
     :beam => if upper.kind == :beam { none } else { :end_on_beam }
     :rafter | :rafter_pair => if lower.left() < x < lower.right() { :end_on_slope } else { none }
@@ -135,8 +136,9 @@ pub fn Frame.entered(self) -> Int { @parts.sum(part => part.member.pounds) }
 // Where several things touch a member in one place, the first of these takes its weight.
 table Contact  | joint: Joint {
   footing      | :seated
-  span_below   | :seated
+  beam_below   | :seated
   upright_top  | :seated
+  slope_below  | :seated
   end_on_beam  | :seated
   upright_side | :fastened
   end_on_slope | :fastened
@@ -245,7 +247,8 @@ fn contact_under_foot(upper: Shape, lower: Shape) -> Contact? {
   match lower.kind {
     :post | :wall if offset == 0 and foot.y == lower.top() => :upright_top
     :post | :wall if offset == 0 and lower.bottom() < foot.y < lower.top() => :upright_side
-    :rafter | :rafter_pair | :beam if is_near(lower.height_at(foot.x), foot.y) => :span_below
+    :beam if is_near(lower.height_at(foot.x), foot.y) => :beam_below
+    :rafter | :rafter_pair if is_near(lower.height_at(foot.x), foot.y) => :slope_below
     else => none
   }
 }

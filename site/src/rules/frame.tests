@@ -141,15 +141,15 @@ test "where several things touch a member in one place, it rests on the best of 
     ("Footing", :footing, 0, [(4.0, 0.0)]),
     ("Sill", :beam, 0, [(0.0, 0.0), (8.0, 0.0)]),
     ("Pier", :post, 0, [(4.0, -4.0), (4.0, 0.0)]),
+    ("Slope", :rafter, 0, [(2.0, 2.0), (6.0, -2.0)]),
     ("Tall wall", :wall, 0, [(4.0, -4.0), (4.0, 12.0)]),
   ]
-  slope: Row = ("Slope", :rafter, 0, [(2.0, 2.0), (6.0, -2.0)])
-  under_rafter: List<Row> = [under_post[0], under_post[2], under_post[1], under_post[3], slope]
+  under_rafter = [0, 2, 1, 4, 3].map(i => under_post[i])
   post: Row = ("Post", :post, 0, [(4.0, 0.0), (4.0, 8.0)])
   rafter: Row = ("Rafter", :rafter, 0, [(4.0, 0.0), (12.0, 8.0)])
-  for (upper, best_first) in [(post, under_post), (rafter, under_rafter)] {
+  for (upper, best_first, seats) in [(post, under_post, 4), (rafter, under_rafter, 3)] {
     for i, best in best_first {
-      joint = if i < 3 { "seated" } else { "fastened" }
+      joint = if i < seats { "seated" } else { "fastened" }
       expect supports([upper] + best_first[i..].reversed()) == ["{joint} on {best.0} at 4"]
     }
   }
