@@ -48,6 +48,16 @@ test "a halted walk leaves loads unknown" {
   expect tab.count(css("#final .halted .glow")) == 1 and tab.count(css("#questions .urgent")) == 1
 }
 
+test "the diagram doesn't pass off part of a load as all of it" {
+  tab = open_tab("/")
+  for control in ["What if…", "Take out Cellar post", "Take out West cellar wall"] {
+    tab.click(control)
+  }
+
+  expect tab.texts(css("#final [data-name='East footing'] .reading")) == ["0 lb so far"]
+  expect tab.texts(css("#final [data-name='Ground floor'] .reading")) == ["28,240 lb, halts here"]
+}
+
 test "a halt in today's house leaves the changes unknown, though the plan's weight gets down" {
   tab = open_barn()
   for control in ["Sketch", "Edit Ridge post"] { tab.click(control) }
