@@ -1,5 +1,8 @@
 import test_tabs { BrowserTab, css, open_tab }
-import ../helpers { open_barn }
+import ../helpers { open_barn, open_with }
+import ../rules/frame { Frame }
+import ../rules/houses
+import ../rules/walk { follow_to_end }
 
 with test_tabs
 
@@ -56,6 +59,26 @@ test "the diagram doesn't pass off part of a load as all of it" {
 
   expect tab.texts(css("#final [data-name='East footing'] .reading")) == ["0 lb so far"]
   expect tab.texts(css("#final [data-name='Ground floor'] .reading")) == ["28,240 lb, halts here"]
+}
+
+test "a generated house's diagram has a bold figure for each whole load, and for nothing else" {
+  set_time_limit(120s)
+  var halts = 0
+  for seed in 0..12 {
+    sketch = houses.scribbled(u16(seed))
+    walk = follow_to_end(Frame(sketch, :planned))
+    if walk.halt is not none { halts += 1 }
+    tab = open_with(sketch)
+    for member in sketch.members {
+      bold = tab.texts(css("#final [data-name='{member.name}'] :is(.carried, .settled, .halted)"))
+      expect bold.first_where(text => text.contains(" lb"))
+        == walk.load_on(member.id).map(it => words.pounds(it))
+    }
+
+    tab.close()
+  }
+
+  expect halts >= 3
 }
 
 test "a halt in today's house leaves the changes unknown, though the plan's weight gets down" {
