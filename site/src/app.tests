@@ -24,7 +24,7 @@ test "each step moves weight down, and Back moves it up again" {
   tab.click("Back")
   expect tab.texts(css("#stage .handoff")) == ["1,200", "2,400", "400"]
   expect ledger(tab) == ["0 lb", "6,700 lb", "6,700 lb"]
-  expect reading(tab, "West wall") == "500 lb" and reading(tab, "West footing") == "0 lb"
+  expect reading(tab, "West wall") == "500 lb" and reading(tab, "West footing") == "0 lb so far"
 }
 
 test "the walk can be skipped, scrubbed and rewound" {

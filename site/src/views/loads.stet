@@ -32,16 +32,20 @@ pub view Loads(walk: Walk) {
   </g>
 }
 
+// Only a load that's all known is bold, as the report's caption says.
 view Reading(walk: Walk, member: Member) {
   if walk.frame.position_of(member.id) is some(part) {
     tally = walk.tallies[part]
-    match tally.stage {
-      :waiting if walk.halt?.part == part => <tspan class="halted">
-        "{words.pounds(tally.own)}, halts here"
+    if walk.load_on(member.id) is some(load) {
+      <tspan class={if tally.stage == :footing { "settled" } else { "carried" }}>
+        {words.pounds(load)}
       </tspan>
-      :waiting => <tspan>{words.pounds(tally.own)}</tspan>
-      :worked(_) => <tspan class="carried">{words.pounds(tally.total())}</tspan>
-      :footing => <tspan class="settled">{words.pounds(tally.total())}</tspan>
+    } else if tally.stage == :footing {
+      <tspan>"{words.pounds(tally.total())} so far"</tspan>
+    } else if walk.halt?.part == part {
+      <tspan>"{words.pounds(tally.total())}, "</tspan><tspan class="halted">"halts here"</tspan>
+    } else {
+      <tspan>{words.pounds(tally.own)}</tspan>
     }
     if comparison.compare(member, house.today, walk).change() is some(change) and change != 0 {
       <tspan class="change" class.more={change > 0}>" {words.signed(change)}"</tspan>

@@ -71,7 +71,11 @@ view FinalDiagram() {
     <figcaption>
       "{words.pounds(walk.at_footings())} at the footings + {words.pounds(walk.traveling())} "
       "still traveling = {words.pounds(walk.frame.entered())} entered. "
-      "A bold figure is all that a member carries, with its own weight. Wider bands are heavier."
+      "A bold figure under a name is all that the member carries, with its own weight. "
+      if walk.halt is not none {
+        "A plain one may be only part of that, since the walk halts. "
+      }
+      "Wider bands are heavier."
     </figcaption>
   </figure>
 }

@@ -41,7 +41,7 @@ test "a replay starts at the first step that differs" {
   tab.click("Replay from the change")
   expect tab.texts(css("#step-count")) == ["Step 4 of 6"]
   expect tab.texts(css("#step-shares li")) == ["To West wall 2,000 lb", "To East wall 2,000 lb"]
-  expect reading(tab, "East footing") == "0 lb"
+  expect reading(tab, "East footing") == "0 lb so far"
 }
 
 test "pressing a member goes to its step, by pointer or by key" {
