@@ -76,6 +76,14 @@ test "a dot stretches its member, which keeps a weight that was still being type
   expect ledger(tab)[2] == "7,000 lb"
 }
 
+test "a weight that's still being typed is kept when a finger picks the next member" {
+  tab = sketching_barn()
+  tab.click("Edit Ridge post")
+  tab.type("Weight in pounds", "250")
+  tab.tap("Select Stall wall")
+  expect tab.value("Name") == "Stall wall" and ledger(tab)[2] == "6,750 lb"
+}
+
 test "a drag that the browser cuts off changes nothing" {
   tab = sketching_barn()
   tab.finger_down(css("#stage"), 288.0, -60.0)
