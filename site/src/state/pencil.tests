@@ -84,6 +84,38 @@ test "a weight that's still being typed is kept when a finger picks the next mem
   expect tab.value("Name") == "Stall wall" and ledger(tab)[2] == "6,750 lb"
 }
 
+fn swipe(tab: BrowserTab, from: Feet, to: Feet) {
+  tab.finger_down(css("#stage"), from.0 * 12.0, from.1 * -12.0)
+  if to != from { tab.finger_move(css("#stage"), to.0 * 12.0, to.1 * -12.0) }
+  tab.finger_up()
+}
+
+test "whatever a finger does to the drawing, a typed entry is kept as if Enter had come first" {
+  set_time_limit(120s)
+  (field, typed) = each(("Name", "Cow wall"), ("Weight in pounds", "250"), ("Foot", "1"))
+  strokes: List<(Feet, Feet)> = [
+    ((40.0, 15.0), (40.0, 15.0)),  // The paper.
+    ((8.0, 5.0), (9.0, 5.0)),      // Another member.
+    ((24.0, 5.0), (23.0, 5.0)),    // The same member.
+    ((24.0, 10.0), (24.0, 8.0)),   // One of its dots.
+  ]
+  tab = sketching_barn()
+  barn = tab.stored(:local, "sketch")
+  for (from, to) in strokes {
+    var saved = List<Text?>()
+    for presses_enter in [true, false] {
+      tab.store(:local, "sketch", barn)
+      tab.press_in("Select Stall wall", "enter")
+      tab.type(field, typed)
+      if presses_enter { tab.press("enter") }
+      swipe(tab, from, to)
+      saved.push(tab.stored(:local, "sketch"))
+    }
+
+    expect saved[0] != barn and saved[1] == saved[0]
+  }
+}
+
 test "a drag that the browser cuts off changes nothing" {
   tab = sketching_barn()
   tab.finger_down(css("#stage"), 288.0, -60.0)
