@@ -1,4 +1,5 @@
 // Drawing and dragging on the sheet.
+import browser
 import widgets/toasts
 import ../drawing/gesture { Gesture, Hold, Spot }
 import ../rules/shape { Kind, Point, Shape }
@@ -39,6 +40,12 @@ task put_down_between_modes {
   restart on desk.mode
 
   pick(none)
+}
+
+// A finger's press doesn't end a field's entry, as a mouse's does, and it may take the field away.
+// So the entry is ended as the finger arrives, which is just before that.
+pub fn arrive(event: PointerEvent) {
+  if (event.touch or event.pen) and document.active_element is some(field) { field.blur() }
 }
 
 pub fn grab(hold: Hold) { @grabbed = hold }

@@ -110,6 +110,7 @@ test "whatever a finger does to the drawing, a typed entry is kept as if Enter h
       if presses_enter { tab.press("enter") }
       swipe(tab, from, to)
       saved.push(tab.stored(:local, "sketch"))
+      wait(1s)  // Two quick taps would zoom in.
     }
 
     expect saved[0] != barn and saved[1] == saved[0]

@@ -24,6 +24,7 @@ pub view Stage() {
     bounds={@bounds}
     role="group"
     aria-label="Cross section"
+    on.pointerenter={pencil.arrive(event)}
     on.pointerdown={
       if pencil.press(paper.spot_under(event, @bounds), event) { event.stop_propagation() }
     }
