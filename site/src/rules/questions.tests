@@ -44,6 +44,24 @@ test "taking out a wall asks about its load, the longer span and whatever gains"
   )
 }
 
+// A 40 ft floor on walls at these many feet across.
+fn floor_on(walls: [(Int, Status)]) -> Sketch {
+  var rows: List<examples.Row> = [("Floor", :beam, 4000, [(0.0, 8.0), (40.0, 8.0)])]
+  for (x, _) in walls {
+    rows.push(("Wall {x}", :wall, 100, [(F64(x), 0.0), (F64(x), 8.0)]))
+  }
+
+  var sketch = build("", rows)
+  for i, (_, status) in walls { sketch.update(Member { ..sketch.members[i + 1], status }) }
+  sketch
+}
+
+test "a span that doubles is asked about, though the floor has a longer one elsewhere" {
+  hall = floor_on([(0, :existing), (20, :existing), (30, :removed), (40, :existing)])
+  expect found(hall, :longer_span)
+    == "Floor would span 20 ft between Wall 20 and Wall 40, up from 10 ft."
+}
+
 test "a halt is the first question, whichever house it's in" {
   planned = barn_with("Ridge post", :removed)
   expect asked(planned)[0].topic == :halted and found(planned, :heaviest) == ""
