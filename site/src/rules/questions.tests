@@ -1,3 +1,4 @@
+import random
 import ./examples { build }
 import ./frame { Frame }
 import ./houses
@@ -60,6 +61,32 @@ test "a span that doubles is asked about, though the floor has a longer one else
   hall = floor_on([(0, :existing), (20, :existing), (30, :removed), (40, :existing)])
   expect found(hall, :longer_span)
     == "Floor would span 20 ft between Wall 20 and Wall 40, up from 10 ft."
+}
+
+test "a gap is asked about just if some foot of it is in a shorter gap today" (seed: u16) {
+  var rng = random.new(seed), walls = List<(Int, Status)>()
+  for x in 0..=40 {
+    if rng.chance(0.2) { walls.push((x, Status.all[rng.below(3)])) }
+  }
+
+  today = walls.filter(wall => wall.1 != :proposed).map(wall => wall.0)
+  planned = walls.filter(wall => wall.1 != :removed).map(wall => wall.0)
+  var grown = Map<(Int, Int), Int>()
+  for foot in 0..40 {
+    was = walls_around(foot, today) else continue
+    now = walls_around(foot, planned) else continue
+    if was.1 - was.0 < now.1 - now.0 { grown[now] = max(grown.get(now) else 0, was.1 - was.0) }
+  }
+
+  expected = grown.map((gap, was) => {
+    "Floor would span {gap.1 - gap.0} ft between Wall {gap.0} and Wall {gap.1}, up from {was} ft."
+  })
+
+  expect found(floor_on(walls), :longer_span) == expected.join(" ")
+}
+
+fn walls_around(foot: Int, walls: [Int]) -> (Int, Int)? {
+  (try walls.last_where(x => x <= foot), try walls.first_where(x => foot < x))
 }
 
 test "a halt is the first question, whichever house it's in" {
