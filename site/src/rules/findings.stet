@@ -39,22 +39,38 @@ pub fn proposals(sketch: Sketch, planned: Walk) -> List<Text> {
   })
 }
 
-fn longest_gap(part: Part) -> Int {
-  var longest = 0
+// The stretch of a member between one support and the next.
+data Gap { left: Support, right: Support }
+
+fn Gap.length(self) -> Int { @right.x - @left.x }
+fn Gap.overlaps(self, other: Gap) -> Bool { @left.x < other.right.x and other.left.x < @right.x }
+
+fn gaps_of(part: Part) -> List<Gap> {
+  var gaps = List<Gap>()
   for i in 1..part.supports.size {
-    longest = max(longest, part.supports[i].x - part.supports[i - 1].x)
+    gaps.push(Gap { left: part.supports[i - 1], right: part.supports[i] })
   }
 
-  longest
+  gaps
 }
 
+// Each gap is compared with those that are in its place today.
 pub fn longer_spans(today: Frame, planned: Frame) -> List<Text> {
-  planned.parts.filter_map(part => {
-    before = longest_gap(today.parts[try today.position_of(part.member.id)])
-    after = longest_gap(part)
-    if before == 0 or after <= before { return none }
-    "{part.member.name} would span {feet(after)}, up from {feet(before)}."
-  })
+  var found = List<Text>()
+  for part in planned.parts {
+    position = today.position_of(part.member.id) else continue
+    gaps_today = gaps_of(today.parts[position])
+    for gap in gaps_of(part) {
+      outgrown = gaps_today.filter(it => it.overlaps(gap) and it.length() < gap.length())
+      before = outgrown.map(it => it.length()).max() else continue
+      ends = "between {planned.name_of(gap.left.on)} and {planned.name_of(gap.right.on)}"
+      found.push(
+        "{part.member.name} would span {feet(gap.length())} {ends}, up from {feet(before)}."
+      )
+    }
+  }
+
+  found
 }
 
 pub fn gains(sketch: Sketch, today: Walk, planned: Walk) -> List<Text> {

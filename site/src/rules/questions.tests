@@ -39,7 +39,8 @@ test "the farmhouse raises questions even though all its weight gets down" {
 test "taking out a wall asks about its load, the longer span and whatever gains" {
   barn = barn_with("Stall wall", :removed)
   expect found(barn, :removal).ends_with("Stall wall, which passes down 2,700 lb today.")
-  expect found(barn, :longer_span) == "Loft beam would span 24 ft, up from 16 ft."
+  expect found(barn, :longer_span)
+    == "Loft beam would span 24 ft between West wall and East wall, up from 16 ft."
   expect found(barn, :gain).ends_with(
     "to West wall (+800 lb), East wall (+1,600 lb), West footing (+800 lb) and East footing (+1,600 lb)."
   )
