@@ -1,0 +1,26 @@
+// The proofs don't rule out a panic, and the generated houses are mostly well built.
+import random
+import ./drawing/flows
+import ./drawing/labels
+import ./rules/frame { Frame }
+import ./rules/questions
+import ./rules/shape { Kind, Point, Shape }
+import ./rules/sketch { Sketch }
+import ./rules/walk { follow_to_end }
+
+test "a tangle of strokes is walked, drawn and asked about" (seed: u16) {
+  var rng = random.new(seed), sketch = Sketch("Tangle")
+  for _ in 0..rng.below(40) {
+    from = Point { x: 6 * rng.below(6), y: 6 * rng.below(5) }
+    to = Point { x: 6 * rng.below(6), y: 6 * rng.below(5) }
+    _ = sketch.add(Shape.stroked(Kind.all[rng.below(Kind.all.size)], from, to) else continue)
+  }
+
+  walk = follow_to_end(Frame(sketch, :planned))
+  waiting = walk.tallies.filter(tally => tally.stage == :waiting)
+  expect flows.piles(walk).sum(it => it.pounds) + waiting.sum(it => it.own) == walk.traveling()
+  expect flows.ribbons(walk, walk.largest_share()).size == walk.steps.size
+  expect labels.place(sketch.members).size == sketch.members.size
+  first_question = questions.to_ask(sketch, walk, walk).first()
+  expect (first_question?.topic == :halted) == (walk.halt is not none)
+}
