@@ -9,6 +9,17 @@ It’s written in Stet, whose pages are experimental, and it has only been tried
     stet prove          # proves the claims
     stet release        # writes the site to site/dist
 
+## Questions for the owner
+
+The brief doesn’t settle these. The first three can make a house look better off than it is.
+
+1. **Should a rafter pair halt when one side has nothing under it?** A pair is worked as one stiff piece. So a saltbox roof on a ridge post goes on when the wall under its short side is taken out, and only its overhang is asked about. Drawn as two rafters, it halts. Halting would refuse a real truss that overhangs.
+2. **Should a pair’s weight be spread along its slopes?** It’s spread on the level, which suits snow but not roofing. A 6,000 lb pair that rises 12 ft, over runs of 5 ft and 16 ft, gives each wall 3,000 lb. Along its slopes, the steep side’s wall would get about 3,470 lb.
+3. **Should a span halt when it’s close to tipping?** One that has a pound to spare is worked, and its overhang is asked about if it’s over 2 ft. Any margin would be an engineer’s judgment.
+4. **Should a rafter sit on a beam’s end partway along its slope?** The beam is always taken to hang from the rafter, as a collar does. So a roof with eaves halts on a tie beam whose walls are set in from its ends. The sketch would need a way to say which is meant.
+5. **Should two members in one place share a load?** One takes it all, so a new post that’s drawn inside a wall may carry nothing, or leave the wall with nothing.
+6. **Should the sketch outlast a crash of the browser?** A crash can lose the last minute’s changes. Stet’s `:unsent` storage would keep them, but the sketches that people have now would have to be moved there. A reload also loses an entry that’s still being typed.
+
 ## Using it
 
 - **Sketch.** Pick a kind of member and draw it on the grid, or type where it goes. Enter its weight, or work that out from its area. Drag a wall after a walk, and the loads follow it.
@@ -22,26 +33,28 @@ The browser keeps one sketch. Save and Open keep others as files.
 
 These are **proved** for every sketch, at every step. The files are in site/src/rules.
 
-- **What rests on what** (frame.stet). Each support is a place where the drawing has another member holding it up, by the rules under Choices below, and no such place is missed. Today’s house leaves out just what’s new, and the plan just what’s taken out.
+- **What rests on what** (frame.stet). Each support is a place where the drawing has another member holding it up, by the rules under Choices below, and no such place is missed. Of the footings in reach there, it’s the nearest. Today’s house leaves out just what’s new, and the plan just what’s taken out.
 - **The account** (walk.stet). Weight at the footings plus weight still traveling equals the weight entered, to the pound.
 - **The order** (walk.stet). No member is worked twice, or before everything that rests on it. No walk goes on forever, and one that ends without halting has worked every member but the footings, which only receive.
 - **The lever rule** (lever.stet, division.stet). A step divides a member’s own weight, spread evenly, and all that it ever receives. Each load is split between its two neighboring supports so that it balances, to the nearest pound. A support’s share is the sum of those splits, and is never negative. A span’s shares balance where its loads do, but for rounding.
 - **Handing down** (walk.stet). Each support receives just the shares that the steps show for it, at the places that they show.
-- **Halting** (division.stet, walk.stet). A beam or a rafter with fewer than two supports, one that would tip, or anything else with no support is never worked, so the walk can only end by halting. It halts only for one of those reasons, and gives the true one, or else because every member that’s left has another waiting on it. Only an overhang lifts a span off a support, and a span that’s worked stays on both of its outermost ones, though a share may be 0 lb.
+- **Halting** (division.stet, walk.stet). A beam or a rafter with fewer than two supports, one that would tip or that just balances on an outermost support, or anything else with no support is never worked, so the walk can only end by halting. It halts only for one of those reasons, and gives the true one, or else because every member that’s left has another waiting on it. Only an overhang lifts a span off a support, and a span that’s worked stays on both of its outermost ones, though a share may be 0 lb.
 - **Rewinding** (walk.stet). A walk that’s taken to any step is the start of the whole walk, and one that’s taken to its end is the walk in the report.
 - **The table’s loads** (walk.stet, comparison.stet). A load is given only once all of it is known, and a change only once it’s known in each house that has the member.
 - **Editing** (sketch.stet). Adding, changing or erasing a member leaves the others as they were.
 
 **Where the proofs stop:**
 
-- “But for rounding” allows half a pound moved from one end of the span to the other, once for each load on it and each support, and twice more. A span with an overhang that’s this close to tipping may halt though it wouldn’t quite tip. One that would is never worked.
-- They don’t rule out a panic, such as an overflow. A test walks a sketch with the most members and the heaviest weights.
+- “But for rounding” allows half a pound moved from one end of the span to the other, once for each load on it and each support, and twice more. A span with an overhang that’s this close to tipping may halt though it wouldn’t quite tip. One that would tip under the loads that it’s handed is never worked. Those are rounded already, and a long overhang multiplies the difference.
+- They don’t rule out a panic, such as an overflow. Tests walk a sketch with the most members and the heaviest weights, and tangles of random strokes.
 - They’re about the rules’ values, and not about what the page passes to the rules or shows of their answers.
 
 These are **only tested**, by houses worked by hand, and most of them by generated houses too (rules/houses.tests):
 
-- Which member takes the weight where several touch in one place. The proof takes that ranking from the code.
+- Which kind of member takes the weight where several touch in one place. The proof takes that ranking from the code.
 - Which middle supports an overhang pries a span off, and that a halt for a circle names a member of the circle.
+- That a member can be added until the sketch is full.
+- That a figure in the diagram is bold only once the load is all known.
 - That the page gives no verdict. verdicts.tests looks for a list of such words in every panel, at each kind of halt, in plans with members taken out and added, in the copied questions, and in the source of app.stet and the four folders beside it. A verdict in other words would get past it.
 - The buttons and keys that step and rewind, which gains and losses are listed, the questions, saving, and all that’s drawn or shown.
 
