@@ -1,5 +1,7 @@
 // Generates houses for the other tests. Places are in inches.
 import random { Rng }
+import ./examples { Row, build }
+import ./measures
 import ./shape { Kind, Point, Shape }
 import ./sketch { Id, Member, Sketch, Status }
 
@@ -207,5 +209,26 @@ pub fn scribbled(seed: u16) -> Sketch {
     sketch.update(Member { ..member, status: Status.all[rng.below(3)] })
   }
 
+  sketch
+}
+
+// A wall or a post, this many feet across.
+pub type Prop = (Text, Kind, F64, Status)
+
+// A span on weightless walls and posts, drawn in the order given. Each rises to it from a footing.
+pub fn propped(span: Row, props: [Prop]) -> Sketch {
+  shape = build("", [span]).members[0].shape
+  var rows: List<Row> = [span]
+  for (name, kind, x, _) in props {
+    height = shape.height_at(measures.snap(x * 12.0)) else panic("a prop isn't under its span")
+    rows.push((name, kind, 0, [(x, 0.0), (x, F64(measures.snap(F64(height))) / 12.0)]))
+  }
+
+  for inches in Set.of(props.map(prop => measures.snap(prop.2 * 12.0))) {
+    rows.push(("Footing", :footing, 0, [(F64(inches) / 12.0, 0.0)]))
+  }
+
+  var sketch = build("", rows)
+  for i, prop in props { sketch.update(Member { ..sketch.members[i + 1], status: prop.3 }) }
   sketch
 }

@@ -1,0 +1,47 @@
+// Rafter pairs, from the sketch to the questions.
+import ./examples { Row }
+import ./frame { Frame }
+import ./halts
+import ./houses { propped }
+import ./questions
+import ./sketch { Sketch }
+import ./walk { Walk, follow_to_end }
+
+const saltbox: Row = ("Roof", :rafter_pair, 6600, [(0.0, 8.0), (5.0, 20.0), (21.0, 8.0)])
+const mirrored_saltbox: Row = ("Roof", :rafter_pair, 6600, [(0.0, 8.0), (16.0, 20.0), (21.0, 8.0)])
+const gable: Row = ("Roof", :rafter_pair, 4800, [(0.0, 8.0), (12.0, 20.0), (24.0, 8.0)])
+
+fn today(sketch: Sketch) -> Walk { follow_to_end(Frame(sketch, :today)) }
+fn planned(sketch: Sketch) -> Walk { follow_to_end(Frame(sketch, :planned)) }
+
+fn why_halted(walk: Walk) -> Text? { walk.halt.map(halt => halts.explain(walk.frame, halt)) }
+
+fn findings(sketch: Sketch) -> List<Text> {
+  questions.to_ask(sketch, today(sketch), planned(sketch)).flat_map(it => it.findings)
+}
+
+test "taking out the only wall under a pair's west side halts the plan" {
+  house = propped(saltbox, [
+    ("West wall", :wall, 0.0, :removed),
+    ("Post", :post, each(5.0, 7.0), :existing),
+    ("East wall", :wall, 21.0, :existing),
+  ])
+  (plan, why) = (planned(house), "Roof has nothing under its west side.")
+  expect why_halted(plan) == why and today(house).is_finished()
+  expect (plan.at_footings(), plan.traveling()) == (0, 6600)
+  expect findings(house)[0] == "The walk halts with 6,600 lb still traveling. {why}"
+}
+
+test "a pair with nothing east of its peak halts, and names that side" {
+  plan = planned(propped(mirrored_saltbox, [
+    ("Wall", :wall, 0.0, :existing), ("Post", :post, 16.0, :existing),
+  ]))
+  expect why_halted(plan) == "Roof has nothing under its east side."
+  expect (plan.at_footings(), plan.traveling()) == (0, 6600)
+}
+
+test "a post partway up a side is enough, and the overhang is asked about" {
+  house = propped(gable, [("Post", :post, 4.0, :existing), ("Wall", :wall, 24.0, :existing)])
+  expect planned(house).is_finished() and planned(house).steps[0].division.shares == [2880, 1920]
+  expect findings(house).has("Roof reaches 4 ft past its last support.")
+}
