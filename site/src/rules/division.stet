@@ -12,7 +12,14 @@ pub type Lack = nothing_under | one_support | lifts_off(Size)
 // `splits` shows the working, and is empty for a member that stands on one foot.
 pub data Division { supports: List<Support>, shares: List<Int>, splits: List<Split> }
 
+// A rafter pair needs a support on each side of its peak. One right under the peak is on neither.
 pub spec fn has_enough_supports(part: Part) -> Bool {
+  if part.member.kind() == :rafter_pair {
+    peak = part.member.shape.corners[1].x
+    if every support in part.supports { support.x >= peak } { return false }
+    if every support in part.supports { support.x <= peak } { return false }
+  }
+
   part.supports.size >= if part.member.kind().is_span() { 2 } else { 1 }
 }
 
@@ -120,7 +127,7 @@ pub spec fn really_lacks(lack: Lack, part: Part, received: [Load]) -> Bool {
     :nothing_under => part.supports.is_empty()
     :one_support => part.supports.size == 1 and part.member.kind().is_span()
     :lifts_off(lower) => {
-      if part.supports.size < 2 or not has_overhang(part.supports, part, received) { return false }
+      if not has_enough_supports(part) or not has_overhang(part.supports, part, received) { return false }
       (first, last) = (part.supports[0], part.supports[part.supports.size - 1])
       (lower == first.on and turning_about(last.x, part, received) > -rounding(part, received))
         or (lower == last.on and turning_about(first.x, part, received) < rounding(part, received))

@@ -1,5 +1,5 @@
 // Rafter pairs, from the sketch to the questions.
-import ./examples { Row }
+import ./examples { Row, build }
 import ./frame { Frame }
 import ./halts
 import ./houses { propped }
@@ -44,4 +44,32 @@ test "a post partway up a side is enough, and the overhang is asked about" {
   house = propped(gable, [("Post", :post, 4.0, :existing), ("Wall", :wall, 24.0, :existing)])
   expect planned(house).is_finished() and planned(house).steps[0].division.shares == [2880, 1920]
   expect findings(house).has("Roof reaches 4 ft past its last support.")
+}
+
+// Each of five places has nothing, a post that the pair sits on, or a wall that it's fastened to.
+test "a pair's halt gives the first reason that's true, however it's held" {
+  for choice in 0..243 {
+    var rows: List<Row> = [gable], held = List<Int>()
+    for i, x in [0, 8, 12, 16, 24] {
+      seat = F64(20 - (x - 12).abs())
+      match choice / 3.pow(i) % 3 {
+        0 => continue
+        1 => rows.push(("Prop", :post, 0, [(F64(x), 0.0), (F64(x), seat)]))
+        else => rows.push(("Prop", :wall, 0, [(F64(x), 0.0), (F64(x), seat + 1.0)]))
+      }
+
+      rows.push(("Footing", :footing, 0, [(F64(x), 0.0)]))
+      held.push(x)
+    }
+
+    expected: Text? = match held {
+      [] => "Nothing in the sketch holds up Roof."
+      [_] => "Roof rests only on Prop, and needs a second support."
+      _ if held.all(x => x >= 12) => "Roof has nothing under its west side."
+      _ if held.all(x => x <= 12) => "Roof has nothing under its east side."
+      else => none
+    }
+
+    expect why_halted(planned(build("", rows))) == expected
+  }
 }
