@@ -11,14 +11,13 @@ It’s written in Stet, whose pages are experimental, and it has only been tried
 
 ## Questions for the owner
 
-The brief doesn’t settle these. The first three can make a house look better off than it is.
+The brief doesn’t settle these.
 
-1. **Should a rafter pair halt when one side has nothing under it?** A pair is worked as one stiff piece. So a saltbox roof on a ridge post goes on when the wall under its short side is taken out, and only its overhang is asked about. Drawn as two rafters, it halts. Halting would refuse a real truss that overhangs.
-2. **Should a pair’s weight be spread along its slopes?** It’s spread on the level, which suits snow but not roofing. A 6,000 lb pair that rises 12 ft, over runs of 5 ft and 16 ft, gives each wall 3,000 lb. Along its slopes, the steep side’s wall would get about 3,470 lb.
-3. **Should a span halt when it’s close to tipping?** One that has a pound to spare is worked, and its overhang is asked about if it’s over 2 ft. Any margin would be an engineer’s judgment.
-4. **Should a rafter sit on a beam’s end partway along its slope?** The beam is always taken to hang from the rafter, as a collar does. So a roof with eaves halts on a tie beam whose walls are set in from its ends. The sketch would need a way to say which is meant.
-5. **Should two members in one place share a load?** One takes it all, so a new post that’s drawn inside a wall may carry nothing, or leave the wall with nothing.
-6. **Should the sketch outlast a crash of the browser?** A crash can lose the last minute’s changes. Stet’s `:unsent` storage would keep them, but the sketches that people have now would have to be moved there. A reload also loses an entry that’s still being typed.
+- **Should a pair’s weight be spread along its slopes?** It’s spread on the level, which suits snow but not roofing. A 6,000 lb pair that rises 12 ft, over runs of 5 ft and 16 ft, gives each wall 3,000 lb. Along its slopes, the steep side’s wall would get about 3,470 lb.
+- **Should a span halt when it’s close to tipping?** One that has a pound to spare is worked, and its overhang is asked about if it’s over 2 ft. Any margin would be an engineer’s judgment.
+- **Should a rafter sit on a beam’s end partway along its slope?** The beam is always taken to hang from the rafter, as a collar does. So a roof with eaves halts on a tie beam whose walls are set in from its ends. The sketch would need a way to say which is meant.
+- **Should two members in one place share a load?** One takes it all, so a new post that’s drawn inside a wall may carry nothing, or leave the wall with nothing.
+- **Should the sketch outlast a crash of the browser?** A crash can lose the last minute’s changes. Stet’s `:unsent` storage would keep them, but the sketches that people have now would have to be moved there. A reload also loses an entry that’s still being typed.
 
 ## Using it
 
@@ -38,7 +37,7 @@ These are **proved** for every sketch, at every step. The files are in site/src/
 - **The order** (walk.stet). No member is worked twice, or before everything that rests on it. No walk goes on forever, and one that ends without halting has worked every member but the footings, which only receive.
 - **The lever rule** (lever.stet, division.stet). A step divides a member’s own weight, spread evenly, and all that it ever receives. Each load is split between its two neighboring supports so that it balances, to the nearest pound. A support’s share is the sum of those splits, and is never negative. A span’s shares balance where its loads do, but for rounding.
 - **Handing down** (walk.stet). Each support receives just the shares that the steps show for it, at the places that they show.
-- **Halting** (division.stet, walk.stet). A beam or a rafter with fewer than two supports, one that would tip or that just balances on an outermost support, or anything else with no support is never worked, so the walk can only end by halting. It halts only for one of those reasons, and gives the true one, or else because every member that’s left has another waiting on it. Only an overhang lifts a span off a support, and a span that’s worked stays on both of its outermost ones, though a share may be 0 lb.
+- **Halting** (division.stet, walk.stet). A beam or a rafter with fewer than two supports, one that would tip or that just balances on an outermost support, a rafter pair without a support on each side of its peak, or anything else with no support is never worked, so the walk can only end by halting. It halts only for one of those reasons, and gives the true one, or else because every member that’s left has another waiting on it. Only an overhang lifts a span off a support, and a span that’s worked stays on both of its outermost ones, though a share may be 0 lb.
 - **Rewinding** (walk.stet). A walk that’s taken to any step is the start of the whole walk, and one that’s taken to its end is the walk in the report.
 - **The table’s loads** (walk.stet, comparison.stet). A load is given only once all of it is known, and a change only once it’s known in each house that has the member.
 - **Editing** (sketch.stet). Adding, changing or erasing a member leaves the others as they were.
@@ -68,6 +67,7 @@ These are **checked at run time**: a weight or a place as it’s entered, and a 
 - Members touch if they’re within three inches in height, with a slope’s height rounded down to an inch, and a footing reaches a foot to each side. Where two are in reach, the nearer takes the weight. A beam or rafter may be fastened to the side of a wall or post, or partway along a rafter, which raises a question. One beam holds up another only through a post.
 - Where several members touch in one place, one takes all the weight. A wall, a post or a heavy thing stands on a footing if it can, and otherwise on a beam, the top of a wall or post, or a slope, in that order. Anything is fastened only where it has no seat.
 - Two rafters that lean on each other are drawn as one *rafter pair*. Their outward push isn’t worked out, and is always asked about.
+- A rafter pair needs a support west of its peak and another east of it, where west is to the left. A fastened one counts. One right under the peak takes its share, but counts for neither side. So a real truss that overhangs to its peak is refused. The halt names the bare side, even if the pair would also tip, unless the pair has fewer than two supports.
 - With three or more supports, each gap is worked by itself. A one-piece beam usually puts more on its middle supports than that, which is asked about too.
 - A span halts the walk if it has one support, even one that it would balance on, or if it would tip. One whose overhang just balances the rest counts as tipping. If an overhang only pries it off a middle support, it rests on the others. Members that rest on one another in a circle halt it as well.
 - A wall that’s taken out takes its own weight out of the total. While anything is taken out, whatever is drawn counts as new, and not as part of today’s house.

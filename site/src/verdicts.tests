@@ -137,12 +137,15 @@ const truss: List<Row> = [
   ("King post", :post, 10, [(8.0, 12.0), (8.0, 16.0)]),
 ]
 
+const ridge_post: Row = ("Ridge post", :post, 0, [(8.0, 0.0), (8.0, 16.0)])
+
 test "nothing is called safe at any kind of halt" with test_tabs {
   set_time_limit(120s)
   (sketch, why) = each(
     (build("", [beam]), "Nothing in the sketch holds up Beam."),
     (build("", [beam, post_at(5.0)]), "Beam rests only on Post"),
     (build("", [beam, post_at(0.0), post_at(4.0)]), "it would tip up off Post"),
+    (build("", [truss[0], post_at(0.0), ridge_post]), "Pair has nothing under its east side."),
     (build("", truss), "holds up something that holds it up in turn"),
   )
   tab = open_with(sketch)

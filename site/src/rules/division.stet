@@ -2,11 +2,12 @@
 // done.
 import ./frame { Part, Support, lie_along }
 import ./lever { Load, Split, is_spread_evenly, moment_of, obeys_lever_rule, share_of }
+import ./shape { Side }
 
 part proofs/division
 
 // `lifts_off` has the position in the frame of the part that the member would tip away from.
-pub type Lack = nothing_under | one_support | lifts_off(Size)
+pub type Lack = nothing_under | one_support | bare_side(Side) | lifts_off(Size)
 
 // `shares` has the pounds for each of `supports`, which are those that the member presses on.
 // `splits` shows the working, and is empty for a member that stands on one foot.
@@ -126,6 +127,11 @@ pub spec fn really_lacks(lack: Lack, part: Part, received: [Load]) -> Bool {
   match lack {
     :nothing_under => part.supports.is_empty()
     :one_support => part.supports.size == 1 and part.member.kind().is_span()
+    :bare_side(side) => {
+      if part.member.kind() != :rafter_pair or part.supports.size < 2 { return false }
+      peak = part.member.shape.corners[1].x
+      every support in part.supports { if side == :west { support.x >= peak } else { support.x <= peak } }
+    }
     :lifts_off(lower) => {
       if not has_enough_supports(part) or not has_overhang(part.supports, part, received) { return false }
       (first, last) = (part.supports[0], part.supports[part.supports.size - 1])
@@ -182,6 +188,11 @@ pub fn divide(part: Part, received: [Load]) -> Division fails Lack {
 
   if part.supports.is_empty() { fail Lack.nothing_under }
   if part.supports.size == 1 and part.member.kind().is_span() { fail Lack.one_support }
+  if part.member.shape.peak() is some(peak) {
+    if not part.supports.any(support => support.x < peak.x) { fail Lack.bare_side(:west) }
+    if not part.supports.any(support => support.x > peak.x) { fail Lack.bare_side(:east) }
+  }
+
   if part.member.kind().is_span() and end_that_lifts(part, received) is some(support) {
     fail Lack.lifts_off(support.on)
   }
@@ -206,6 +217,7 @@ pub fn divide(part: Part, received: [Load]) -> Division fails Lack {
 // they're rounded, and since a span that just balances has none that's negative.
 fn end_that_lifts(part: Part, received: [Load]) -> Support? {
   proved require part.supports.size >= 2 and lie_along(part.supports, part.member.shape)
+  proved require has_enough_supports(part)
   claim (result is none) == is_counterweighted(part, received)
   claim if result is some(support) { really_lacks(:lifts_off(support.on), part, received) }
 

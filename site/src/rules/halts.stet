@@ -9,6 +9,7 @@ pub fn explain(frame: Frame, halt: Halt) -> Text {
     :lacks(:nothing_under) => "Nothing in the sketch holds up {name}."
     :lacks(:one_support) =>
       "{name} rests only on {frame.name_of(part.supports[0].on)}, and needs a second support."
+    :lacks(:bare_side(side)) => "{name} has nothing under its {side.name} side."
     :lacks(:lifts_off(lower)) =>
       "{name} has so much weight on an overhang that it would tip up off {frame.name_of(lower)}."
     :circle => "{name} holds up something that holds it up in turn, so neither can be worked first."
@@ -22,6 +23,7 @@ pub fn hint(frame: Frame, halt: Halt) -> Str {
     :circle =>
       "That may be a truss, which is beyond the lever rule. Try drawing it as one rafter pair."
     :lacks(:lifts_off(_)) => "The walk can go on once something is drawn under the overhang."
+    :lacks(:bare_side(_)) => "A rafter pair needs a support on each side of its peak. One right under the peak counts for neither."
     :lacks(_) if kind == :rafter => "Draw a support under each end. Two rafters that lean on each other are drawn as one rafter pair."
     :lacks(_) if kind.is_span() => "The walk can go on once two posts or walls reach it."
     :lacks(_) => "It has to stand on a beam, a wall or a footing. Bare ground doesn’t count."

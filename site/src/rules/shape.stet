@@ -13,6 +13,9 @@ pub const sheet = Bounds { left: -40 * 12, right: 100 * 12, bottom: -12 * 12, to
 pub data Point is Json { x: Int, y: Int }
 pub data Bounds { left: Int, right: Int, bottom: Int, top: Int }
 
+// The sides of a rafter pair's peak. West is to the left.
+pub type Side = west | east
+
 pub table Kind | label: Str    | corner_count: Size {
   rafter       | "Rafter"      | 2
   rafter_pair  | "Rafter pair" | 3
@@ -99,6 +102,10 @@ pub fn Shape.left(self) -> Int { @first().x }
 pub fn Shape.right(self) -> Int { @last().x }
 pub fn Shape.bottom(self) -> Int { min(@first().y, @last().y) }
 pub fn Shape.top(self) -> Int { max(@first().y, @corners[@corners.size / 2].y) }
+
+pub fn Shape.peak(self) -> Point? {
+  if @kind == :rafter_pair { @corners[1] } else { none }
+}
 
 // How far a span reaches on the level, or how tall an upright is.
 pub fn Shape.extent(self) -> Int {

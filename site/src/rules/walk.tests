@@ -220,6 +220,7 @@ test "the generated houses have every kind of member, plan and ending" {
         some(:circle) => "circle"
         some(:lacks(:nothing_under)) => "nothing under"
         some(:lacks(:one_support)) => "one support"
+        some(:lacks(:bare_side(_))) => "bare side"
         some(:lacks(:lifts_off(_))) => "tips"
       },
     ]
