@@ -16,6 +16,11 @@ fn planned(sketch: Sketch) -> Walk { follow_to_end(Frame(sketch, :planned)) }
 
 fn why_halted(walk: Walk) -> Text? { walk.halt.map(halt => halts.explain(walk.frame, halt)) }
 
+fn roof_shares(walk: Walk) -> List<Int> {
+  expect walk.is_finished()
+  walk.steps[0].division.shares
+}
+
 fn findings(sketch: Sketch) -> List<Text> {
   questions.to_ask(sketch, today(sketch), planned(sketch)).flat_map(it => it.findings)
 }
@@ -42,7 +47,7 @@ test "a pair with nothing east of its peak halts, and names that side" {
 
 test "a post partway up a side is enough, and the overhang is asked about" {
   house = propped(gable, [("Post", :post, 4.0, :existing), ("Wall", :wall, 24.0, :existing)])
-  expect planned(house).is_finished() and planned(house).steps[0].division.shares == [2880, 1920]
+  expect roof_shares(planned(house)) == [2880, 1920]
   expect findings(house).has("Roof reaches 4 ft past its last support.")
 }
 
@@ -72,4 +77,21 @@ test "a pair's halt gives the first reason that's true, however it's held" {
 
     expect why_halted(planned(build("", rows))) == expected
   }
+}
+
+test "a saltbox's sides of 13 ft and 20 ft weigh 2,600 lb and 4,000 lb" {
+  house = propped(saltbox, [
+    ("West wall", :wall, 0.0, :existing),
+    ("Post", :post, 5.0, :removed),
+    ("East wall", :wall, 21.0, :existing),
+  ])
+  expect roof_shares(today(house)) == [1300, 3300, 2000]
+  expect roof_shares(planned(house)) == [3814, 2786]
+}
+
+test "the wall under a pair's steep side gets more than half" {
+  roof: Row = ("Roof", :rafter_pair, 6000, [(0.0, 8.0), (6.0, 16.0), (24.0, 8.0)])
+  house = propped(roof, [("West", :wall, 0.0, :existing), ("East", :wall, 24.0, :existing)])
+  shares = roof_shares(planned(house))
+  expect (shares[0] - 3260).abs() <= 2 and shares.sum() == 6000
 }
