@@ -19,3 +19,18 @@ test "the piles on the drawing are the weight that's waiting, where it was hande
 
   expect ribbons(walk, walk.largest_share()).map(it => it.part) == walk.steps.map(it => it.part)
 }
+
+test "a rafter pair's ribbon is as wide as the weight that passes each point" (seed: u16) {
+  var walk = Walk(Frame(houses.lopsided(seed), :planned))
+  walk.advance()
+  step = walk.steps.first() else return
+  (part, division) = (walk.frame.parts[step.part], step.division)
+  outline = along_span(part, walk.tallies[step.part], step, 1.0)
+  for i in 0..outline.size / 2 by 2 {
+    x = part.member.shape.left() + grid * i / 2
+    held_up = division.shares[..division.supports.count(support => support.x <= x)].sum()
+    passing = (F64(held_up) - houses.weight_west_of(x, part.member)).abs()
+    height = part.member.shape.height_at(x) else panic("the ribbon has left its span")
+    expect (outline[i].1 - F64(height) - passing).abs() <= 1.0
+  }
+}

@@ -232,3 +232,43 @@ pub fn propped(span: Row, props: [Prop]) -> Sketch {
   for i, prop in props { sketch.update(Member { ..sketch.members[i + 1], status: prop.3 }) }
   sketch
 }
+
+// A rafter pair of any size and pitches, with a post somewhere under each side, and maybe more.
+pub fn lopsided(seed: u16) -> Sketch {
+  var rng = random.new(seed)
+  most = [2, 20, 48][rng.below(3)]
+  (west, east) = (1 + rng.below(most), 1 + rng.below(4 * most))
+  corners: List<(F64, F64)> = [
+    (F64(-west) / 2.0, F64(49 - rng.below(most)) / 2.0),
+    (0.0, 25.0),
+    (F64(east) / 2.0, F64(49 - rng.below(most)) / 2.0),
+  ]
+  var places: List<Int> = [-1 - rng.below(west), 1 + rng.below(east)]
+  for _ in 0..rng.below(3) { places.push(rng.below(west + east + 1) - west) }
+  pounds = rng.below([10, 9001, 1_000_001][rng.below(3)])
+  propped(
+    ("Roof", :rafter_pair, pounds, corners),
+    places.map(x => ("Post", Kind.post, F64(x) / 2.0, Status.existing)),
+  )
+}
+
+// How much of a span's weight lies west of x, if each inch along its slopes weighs the same.
+pub fn weight_west_of(x: Int, span: Member) -> F64 {
+  var west = 0.0, whole = 0.0
+  for i in 1..span.shape.corners.size {
+    (a, b) = (span.shape.corners[i - 1], span.shape.corners[i])
+    length = F64(b.x - a.x).hypot(F64(b.y - a.y))
+    west += length * F64(x.clamp(a.x, b.x) - a.x) / F64(b.x - a.x)
+    whole += length
+  }
+
+  F64(span.pounds) * west / whole
+}
+
+// A span's weight an inch at a time, as pounds and where they act.
+pub fn by_the_inch(span: Member) -> List<(F64, F64)> {
+  List.filled_by(span.shape.extent(), i => {
+    x = span.shape.left() + i
+    (weight_west_of(x + 1, span) - weight_west_of(x, span), F64(x) + 0.5)
+  })
+}

@@ -95,3 +95,55 @@ test "the wall under a pair's steep side gets more than half" {
   shares = roof_shares(planned(house))
   expect (shares[0] - 3260).abs() <= 2 and shares.sum() == 6000
 }
+
+test "each load in a pair's step weighs what that stretch of its slopes does" (seed: u16) {
+  house = houses.lopsided(seed)
+  (walk, roof) = (planned(house), house.members[0])
+  step = walk.steps.first() else return
+  var so_far = 0
+  for split in step.division.splits {
+    :stretch(from, to) = split.load.source else panic("nothing rests on the roof")
+    so_far += split.load.pounds
+    expect (F64(so_far) - houses.weight_west_of(to, roof)).abs() <= 1.0
+    expect 2 * split.load.x == from + to and not (from < roof.shape.corners[1].x < to)
+  }
+
+  expect so_far == roof.pounds
+}
+
+// This is statics, and doesn't use the lever rule.
+test "a pair's shares balance where its weight lies, and it tips if that's past a post" (
+  seed: u16,
+) {
+  walk = planned(houses.lopsided(seed))
+  (roof, supports) = (walk.frame.parts[0].member, walk.frame.parts[0].supports)
+  moment = houses.by_the_inch(roof).sum(((pounds, x)) => pounds * x)
+  to_spare = min(
+    moment - F64(roof.pounds * supports[0].x),
+    F64(roof.pounds * supports[supports.size - 1].x) - moment,
+  )
+  rounding = F64((supports.size + 3) * roof.shape.extent()) / 2.0
+  if walk.halt is some(halt) {
+    expect halt.reason is :lacks(:lifts_off(_)) and to_spare < rounding
+    return
+  }
+
+  division = walk.steps[0].division
+  handed = List.filled_by(division.shares.size, i => division.shares[i] * division.supports[i].x)
+  expect (F64(handed.sum()) - moment).abs() <= rounding and to_spare >= 0.0
+}
+
+// The odd pound can't be shared between the two sides, which mustn't decide whether it tips.
+test "a pair that just balances halts, and one with a pound to spare is worked" {
+  (eave, near, far) = each((0.0, 6.0, 18.0), (24.0, 18.0, 6.0))
+  (tank, tips) = each((4801, true), (4799, false))
+  var rows: List<Row> = [
+    ("Roof", :rafter_pair, 4801, gable.3),
+    ("Tank", :heavy_thing, tank, [(eave, 8.0)]),
+  ]
+  for x in [near, far] {
+    rows.extend([("Post", :post, 0, [(x, 0.0), (x, 14.0)]), ("Footing", :footing, 0, [(x, 0.0)])])
+  }
+
+  expect (planned(build("", rows)).halt is not none) == tips
+}

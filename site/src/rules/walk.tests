@@ -150,13 +150,9 @@ test "the weight reaches the ground with its balance point unmoved" (low: Story,
 fn Walk.share_if_held_at(self, step: Step, x: Int) -> F64 {
   places = step.division.supports.map(support => support.x)
   member = @frame.parts[step.part].member
-  var loads = @tallies[step.part].received.map(load => (F64(load.pounds), F64(load.x)))
-  for inch in member.shape.left()..member.shape.right() {
-    loads.push((F64(member.pounds) / F64(member.shape.extent()), F64(inch) + 0.5))
-  }
-
+  received = @tallies[step.part].received.map(load => (F64(load.pounds), F64(load.x)))
   var share = 0.0
-  for (pounds, at) in loads {
+  for (pounds, at) in received + houses.by_the_inch(member) {
     side = places.filter(place => (place < x) == (at < F64(x)))
     neighbor = side.min_by(place => (place - x).abs()) else panic("an outer support was let go")
     part = (at - F64(neighbor)) / F64(x - neighbor)
