@@ -13,7 +13,6 @@ It’s written in Stet, whose pages are experimental, and it has only been tried
 
 The brief doesn’t settle these.
 
-- **Should a pair’s weight be spread along its slopes?** It’s spread on the level, which suits snow but not roofing. A 6,000 lb pair that rises 12 ft, over runs of 5 ft and 16 ft, gives each wall 3,000 lb. Along its slopes, the steep side’s wall would get about 3,470 lb.
 - **Should a span halt when it’s close to tipping?** One that has a pound to spare is worked, and its overhang is asked about if it’s over 2 ft. Any margin would be an engineer’s judgment.
 - **Should a rafter sit on a beam’s end partway along its slope?** The beam is always taken to hang from the rafter, as a collar does. So a roof with eaves halts on a tie beam whose walls are set in from its ends. The sketch would need a way to say which is meant.
 - **Should two members in one place share a load?** One takes it all, so a new post that’s drawn inside a wall may carry nothing, or leave the wall with nothing.
@@ -36,6 +35,7 @@ These are **proved** for every sketch, at every step. The files are in site/src/
 - **The account** (walk.stet). Weight at the footings plus weight still traveling equals the weight entered, to the pound.
 - **The order** (walk.stet). No member is worked twice, or before everything that rests on it. No walk goes on forever, and one that ends without halting has worked every member but the footings, which only receive.
 - **The lever rule** (lever.stet, division.stet). A step divides a member’s own weight, spread evenly, and all that it ever receives. Each load is split between its two neighboring supports so that it balances, to the nearest pound. A support’s share is the sum of those splits, and is never negative. A span’s shares balance where its loads do, but for rounding.
+- **A rafter pair’s weight** (own_weight.stet, division.stet). Each side has a part in proportion to its sloped length, to the nearest pound, and the two add up to the weight entered. Each part is spread evenly along its side, and the pair’s shares balance where those parts and its other loads do, but for rounding. The test of whether it tips or just balances uses the parts before they’re rounded.
 - **Handing down** (walk.stet). Each support receives just the shares that the steps show for it, at the places that they show.
 - **Halting** (division.stet, walk.stet). A beam or a rafter with fewer than two supports, one that would tip or that just balances on an outermost support, a rafter pair without a support on each side of its peak, or anything else with no support is never worked, so the walk can only end by halting. It halts only for one of those reasons, and gives the true one, or else because every member that’s left has another waiting on it. Only an overhang lifts a span off a support, and a span that’s worked stays on both of its outermost ones, though a share may be 0 lb.
 - **Rewinding** (walk.stet). A walk that’s taken to any step is the start of the whole walk, and one that’s taken to its end is the walk in the report.
@@ -44,7 +44,7 @@ These are **proved** for every sketch, at every step. The files are in site/src/
 
 **Where the proofs stop:**
 
-- “But for rounding” allows half a pound moved from one end of the span to the other, once for each load on it and each support, and twice more. A span with an overhang that’s this close to tipping may halt though it wouldn’t quite tip. One that would tip under the loads that it’s handed is never worked. Those are rounded already, and a long overhang multiplies the difference.
+- “But for rounding” allows half a pound moved from one end of the span to the other, once for each load on it and each support, and twice more, or three times for a rafter pair. A span with an overhang that’s this close to tipping may halt though it wouldn’t quite tip. One that would tip under the loads that it’s handed is never worked. Those are rounded already, and a long overhang multiplies the difference.
 - They don’t rule out a panic, such as an overflow. Tests walk a sketch with the most members and the heaviest weights, and tangles of random strokes.
 - They’re about the rules’ values, and not about what the page passes to the rules or shows of their answers.
 
@@ -62,7 +62,7 @@ These are **checked at run time**: a weight or a place as it’s entered, and a 
 ## Choices where the brief was silent
 
 - Weights are whole pounds, up to a million each. Places are on a grid of half feet, and a sketch has up to 100 members. Dragging is sluggish near that limit.
-- A member’s weight is spread evenly along it, measured on the level. So a lopsided rafter pair’s weight acts midway between its eaves, though its steep side has more roof for each foot across. Use a *heavy thing* for weight in one spot. A new member has a stand-in weight, which is flagged until it’s replaced.
+- A member’s weight is spread evenly along it, and a rafter pair’s along its slopes. That suits roofing better than snow, which lies by the foot across. Use a *heavy thing* for weight in one spot. A new member has a stand-in weight, which is flagged until it’s replaced.
 - Footings are drawn, at or below the ground. A post on bare ground halts the walk.
 - Members touch if they’re within three inches in height, with a slope’s height rounded down to an inch, and a footing reaches a foot to each side. Where two are in reach, the nearer takes the weight. A beam or rafter may be fastened to the side of a wall or post, or partway along a rafter, which raises a question. One beam holds up another only through a post.
 - Where several members touch in one place, one takes all the weight. A wall, a post or a heavy thing stands on a footing if it can, and otherwise on a beam, the top of a wall or post, or a slope, in that order. Anything is fastened only where it has no seat.

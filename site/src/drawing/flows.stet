@@ -1,5 +1,6 @@
 // What a walk looks like: ribbons where weight has passed, and piles where it's waiting.
 import ../rules/frame { Part }
+import ../rules/lever { Load }
 import ../rules/shape { Point, Shape, grid }
 import ../rules/walk { Step, Tally, Walk }
 
@@ -44,7 +45,7 @@ fn along_span(part: Part, tally: Tally, step: Step, half_width: F64) -> List<(F6
     }
 
     for x in [from, from + grid] {
-      spread = F64(tally.own) * F64(x - shape.left()) / F64(shape.extent())
+      spread = step.division.splits.sum(each => own_weight_before(x, each.load))
       half = (F64(held_up) - spread).abs() * half_width
       y = F64(shape.height_at(x) else panic("a span has a height all along it"))
       upper.push((F64(x), y + half))
@@ -53,6 +54,11 @@ fn along_span(part: Part, tally: Tally, step: Step, half_width: F64) -> List<(F6
   }
 
   upper + lower.reversed()
+}
+
+fn own_weight_before(x: Int, load: Load) -> F64 {
+  :stretch(from, to) = load.source else return 0.0
+  F64(load.pounds) * F64(x.clamp(from, to) - from) / F64(to - from)
 }
 
 // Weight that has been handed to a member which is still to be worked.

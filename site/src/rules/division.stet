@@ -1,7 +1,8 @@
 // Works one member: divides all that it carries between its supports, or says why that can't be
 // done.
 import ./frame { Part, Support, lie_along }
-import ./lever { Load, Split, is_spread_evenly, moment_of, obeys_lever_rule, share_of }
+import ./lever { Load, Split, moment_of, obeys_lever_rule, share_of }
+import ./own_weight { is_own_weight, lean_about, leaning, own_moment }
 import ./shape { Side }
 
 part proofs/division
@@ -39,24 +40,16 @@ spec fn follows_lever_rule(division: Division, part: Part, received: [Load]) -> 
   loads = splits.map(each => each.load)
   own = loads.size - received.size
   own > 0
-    and is_spread_evenly(
-      loads[..own],
-      member.pounds,
-      member.shape.left(),
-      member.shape.right(),
-      places,
-    )
+    and is_own_weight(loads[..own], member, places)
     and loads[own..] == received
     and (every each in splits { obeys_lever_rule(each, places) })
     and division.shares.size == places.size
     and (every i in 0..places.size { division.shares[i] == splits.sum(each => share_of(each, i)) })
 }
 
-// What follows is plain statics, which doesn't use the lever rule. A member's own weight acts at
-// its middle.
+// What follows is plain statics, which doesn't use the lever rule.
 spec fn moment_carried(part: Part, received: [Load]) -> Int {
-  shape = part.member.shape
-  part.member.pounds * ((shape.left() + shape.right()) / 2) + moment_of(received)
+  own_moment(part.member) + moment_of(received)
 }
 
 spec fn moment_handed(supports: [Support], shares: [Int]) -> Int {
@@ -67,10 +60,10 @@ spec fn moment_handed(supports: [Support], shares: [Int]) -> Int {
 }
 
 // Rounding can do no more than move half a pound from end to end, once for each load and stretch,
-// and once more for the cutting into stretches.
+// and once more for the cutting into stretches. A peak makes one more stretch.
 spec fn rounding(part: Part, received: [Load]) -> Int {
   shape = part.member.shape
-  (received.size + part.supports.size + 2) * ((shape.right() - shape.left()) / 2)
+  (received.size + part.supports.size + shape.corners.size) * ((shape.right() - shape.left()) / 2)
 }
 
 spec fn keeps_the_balance_point(division: Division, part: Part, received: [Load]) -> Bool {
@@ -106,8 +99,8 @@ spec fn is_counterweighted(part: Part, received: [Load]) -> Bool {
     or any load in received { load.pounds > 0 and load.x < first }
   hangs_right = (has_weight and last < shape.right())
     or any load in received { load.pounds > 0 and last < load.x }
-  (not hangs_left or turning_about(first, part, received) > 0)
-    and (not hangs_right or turning_about(last, part, received) < 0)
+  (not hangs_left or leaning(first, part.member, received) > 0)
+    and (not hangs_right or leaning(last, part.member, received) < 0)
 }
 
 spec fn has_overhang(supports: [Support], part: Part, received: [Load]) -> Bool {
@@ -130,13 +123,21 @@ pub spec fn really_lacks(lack: Lack, part: Part, received: [Load]) -> Bool {
     :bare_side(side) => {
       if part.member.kind() != :rafter_pair or part.supports.size < 2 { return false }
       peak = part.member.shape.corners[1].x
-      every support in part.supports { if side == :west { support.x >= peak } else { support.x <= peak } }
+      every support in part.supports {
+        if side == :west { support.x >= peak } else { support.x <= peak }
+      }
     }
     :lifts_off(lower) => {
-      if not has_enough_supports(part) or not has_overhang(part.supports, part, received) { return false }
+      if not has_enough_supports(part) or not has_overhang(part.supports, part, received) {
+        return false
+      }
+
       (first, last) = (part.supports[0], part.supports[part.supports.size - 1])
-      (lower == first.on and turning_about(last.x, part, received) > -rounding(part, received))
-        or (lower == last.on and turning_about(first.x, part, received) < rounding(part, received))
+      tips_left = leaning(first.x, part.member, received) <= 0
+        or turning_about(first.x, part, received) < rounding(part, received)
+      tips_right = leaning(last.x, part.member, received) >= 0
+        or turning_about(last.x, part, received) > -rounding(part, received)
+      (lower == last.on and tips_left) or (lower == first.on and tips_right)
     }
   }
 }
@@ -223,14 +224,12 @@ fn end_that_lifts(part: Part, received: [Load]) -> Support? {
 
   (own, shape) = (part.member.pounds, part.member.shape)
   (first, last) = (part.supports[0], part.supports[part.supports.size - 1])
-  weight = own + received.sum(load => load.pounds)
-  moment = own * ((shape.left() + shape.right()) / 2) + received.sum(load => load.pounds * load.x)
   hangs_left = (own > 0 and shape.left() < first.x)
     or received.any(load => load.pounds > 0 and load.x < first.x)
   hangs_right = (own > 0 and last.x < shape.right())
     or received.any(load => load.pounds > 0 and last.x < load.x)
-  if hangs_left and moment <= weight * first.x { return last }
-  if hangs_right and moment >= weight * last.x { return first }
+  if hangs_left and lean_about(first.x, part.member, received) <= 0 { return last }
+  if hangs_right and lean_about(last.x, part.member, received) >= 0 { return first }
   none
 }
 
@@ -257,8 +256,7 @@ fn divide_among(supports: [Support], part: Part, received: [Load]) -> Division {
   }
 
   places = supports.map(support => support.x)
-  shape = part.member.shape
-  loads = lever.spread(part.member.pounds, shape.left(), shape.right(), places) + received
+  loads = own_weight.stretches(part.member, places) + received
   splits = loads.map(load => lever.split(load, places))
 
   // The splits hand on every pound.

@@ -229,7 +229,10 @@ pub fn propped(span: Row, props: [Prop]) -> Sketch {
   }
 
   var sketch = build("", rows)
-  for i, prop in props { sketch.update(Member { ..sketch.members[i + 1], status: prop.3 }) }
+  for i, prop in props {
+    sketch.update(Member { ..sketch.members[i + 1], status: prop.3 })
+  }
+
   sketch
 }
 

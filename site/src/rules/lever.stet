@@ -140,7 +140,7 @@ pub fn spread(pounds: Int, left: Int, right: Int, supports: [Int]) -> List<Load>
   proved require pounds >= 0 and left < right and is_ascending(supports)
   claim result.sum(load => load.pounds) == pounds
   claim is_spread_evenly(result, pounds, left, right, supports)
-  claim result.size <= supports.size + 1
+  claim result.size <= supports.count(x => left < x < right) + 1
   claim every load in result { left <= load.x <= right }
 
   // If their middles are whole inches, the stretches balance at the member's middle, but for half a
@@ -153,7 +153,8 @@ pub fn spread(pounds: Int, left: Int, right: Int, supports: [Int]) -> List<Load>
   var stretches = List<Load>(), from = left, placed = 0
   for done, to in supports {
     invariant stretches.sum(load => load.pounds) == placed
-    invariant left <= from < right and stretches.size <= done
+    invariant left <= from < right
+    invariant stretches.size <= supports[..done].count(x => left < x < right)
     invariant if is_on_grid {
       from % 2 == 0 and is_centered(moment_of(stretches), placed, from, pounds, left, right)
     }

@@ -56,12 +56,13 @@ proof fn lever_rule_keeps_the_balance_point(
 ) {
   spec left = part.member.shape.left()
   spec right = part.member.shape.right()
+  spec corners = part.member.shape.corners.size
 
   require division.supports.size >= 2, lie_along(division.supports, part.member.shape)
   require follows_lever_rule(division, part, received)
   require division.splits.map(each => each.load) == stretches + received
-  require stretches.size <= part.supports.size + 1
-  require (2 * moment_of(stretches) - part.member.pounds * (left + right)).abs() <= right - left
+  require stretches.size <= part.supports.size + corners - 1
+  require 2 * (moment_of(stretches) - own_moment(part.member)).abs() <= right - left
 
   claim keeps_the_balance_point(division, part, received)
 
@@ -70,9 +71,8 @@ proof fn lever_rule_keeps_the_balance_point(
   prove left % 2 == 0 and right % 2 == 0 and left < right
   prove moment_of(division.splits.map(each => each.load))
     == moment_of(stretches) + moment_of(received)
-  prove 2 * moment_carried(part, received)
-    == part.member.pounds * (left + right) + 2 * moment_of(received)
-  prove 2 * rounding(part, received) == (received.size + part.supports.size + 2) * (right - left)
+  prove 2 * rounding(part, received)
+    == (received.size + part.supports.size + corners) * (right - left)
   prove (right - left) * (division.splits.size + 1) <= 2 * rounding(part, received)
 }
 
