@@ -53,6 +53,14 @@ pub fn length_in_feet(shape: Shape) -> F64 {
   (inches / 12.0).round_to(1)
 }
 
+// The length along a rafter pair's slope of a stretch that's all on one side of its peak.
+pub fn feet_of_slope(shape: Shape, from: Int, to: Int) -> F64? {
+  peak = try shape.peak()
+  eave = if to <= peak.x { shape.first() } else { shape.last() }
+  pitch = F64(peak.y - eave.y) / F64(peak.x - eave.x)
+  (F64(to - from) * pitch.hypot(1.0) / 12.0).round_to(1)
+}
+
 // The weight of a strip of roof, floor or wall that reaches `depth` feet into the house.
 pub fn estimate(shape: Shape, per_square_foot: F64, depth: F64) -> Pounds? {
   if per_square_foot < 0.0 or depth < 0.0 { return none }

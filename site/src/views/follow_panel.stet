@@ -80,7 +80,12 @@ view Worked(walk: Walk, step: Step) {
     <h3>"The lever rule, load by load"</h3>
     <ul class="workings">
       for i, split in step.division.splits.sorted_by(it => it.load.x) key i {
-        <Working frame={walk.frame} supports={step.division.supports} split={split}/>
+        <Working
+          frame={walk.frame}
+          shape={part.member.shape}
+          supports={step.division.supports}
+          split={split}
+        />
       }
     </ul>
   }

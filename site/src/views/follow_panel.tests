@@ -1,6 +1,7 @@
 import test_tabs { css, open_tab }
 import ../helpers { ledger, open_barn, open_with, reading, step }
 import ../rules/examples
+import ../rules/houses
 
 with test_tabs
 
@@ -32,6 +33,22 @@ test "overhangs, and loads right over a support, are explained" {
   expect tab.texts(css(".working small")) == [
     "Right over West wall, so it all goes there.",
     "Right over East wall, so it all goes there.",
+  ]
+}
+
+test "a rafter pair's step shows what each side weighs, and how long its slope is" {
+  roof: examples.Row = ("Roof", :rafter_pair, 6600, [(0.0, 8.0), (5.0, 20.0), (21.0, 8.0)])
+  tab = open_with(houses.propped(roof, [
+    ("West wall", :wall, 0.0, :existing),
+    ("Post", :post, 5.0, :existing),
+    ("East wall", :wall, 21.0, :existing),
+  ]))
+  step(tab, 1)
+  expect tab.texts(css("#step-shares li"))
+    == ["To West wall 1,300 lb", "To Post 3,300 lb", "To East wall 2,000 lb"]
+  expect tab.texts(css(".working .load")) == [
+    "5 ft of its own weight (13 ft of slope) 2,600 lb",
+    "16 ft of its own weight (20 ft of slope) 4,000 lb",
   ]
 }
 

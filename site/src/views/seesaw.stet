@@ -1,9 +1,11 @@
 // Shows the lever rule at work on one load.
 import ../rules/frame { Frame, Support }
 import ../rules/lever { Split }
+import ../rules/measures
+import ../rules/shape { Shape }
 import ../rules/words
 
-pub view Working(frame: Frame, supports: [Support], split: Split) {
+pub view Working(frame: Frame, shape: Shape, supports: [Support], split: Split) {
   load = split.load
   left = supports[split.bay]
   right = supports[split.bay + 1]
@@ -12,7 +14,10 @@ pub view Working(frame: Frame, supports: [Support], split: Split) {
     <p class="load">
       <span>
         match load.source {
-          :stretch(from, to) => "{words.feet(to - from)} of its own weight "
+          :stretch(from, to) => {
+            "{words.feet(to - from)} of its own weight "
+            if measures.feet_of_slope(shape, from, to) is some(feet) { "({feet} ft of slope) " }
+          }
           :part(upper) => "From {frame.name_of(upper)} "
         }
       </span>
