@@ -65,7 +65,8 @@ spec fn contact_at(x: Int, upper: Shape, lower: Shape) -> Contact? {
 }
 
 // Another member touches this one just there, and none touches it there in a better way. If it's a
-// footing, no other that touches there is nearer.
+// footing, no other that touches there is nearer. If it's a wall or a post that's there today, no
+// new one touches there as well as it does.
 spec fn is_drawn(support: Support, member: Member, members: [Member]) -> Bool {
   lower = members.get(support.on) else return false
   contact = contact_at(support.x, member.shape, lower.shape) else return false
@@ -77,6 +78,9 @@ spec fn is_drawn(support: Support, member: Member, members: [Member]) -> Bool {
         Int(contact) <= Int(rival)
           and (rival != :footing
             or (lower.shape.left() - support.x).abs() <= (other.shape.left() - support.x).abs())
+          and if rival == contact and other.kind() is :post | :wall and other.status == :proposed {
+            lower.status == :proposed
+          }
       }
     }
 }

@@ -3,8 +3,10 @@ import ./examples { Row }
 import ./frame { Frame }
 import ./houses { Prop, propped }
 import ./questions
-import ./sketch { Sketch, Version }
+import ./shape { Kind }
+import ./sketch { Member, Sketch, Status, Version }
 import ./walk { follow_to_end }
+import ./words
 
 const beam: Row = ("Beam", :beam, 2400, [(0.0, 8.0), (24.0, 8.0)])
 
@@ -58,4 +60,80 @@ test "a wall that's drawn around a post isn't said to have nothing resting on it
     examples.build("", [("", :wall, 0, [(6.0, 0.0), (6.0, 5.0)]), ("", :footing, 0, [(6.0, 0.0)])])
   for member in stub.members { _ = with_stub.add(member.shape) }
   expect letter(with_stub).contains("The sketch shows nothing resting on Wall 1.")
+}
+
+type HalfFeet = Int where 15 <= it <= 19
+data Upright { is_wall: Bool, top: HalfFeet, status: Status }
+type Uprights = List<Upright> where it.size <= 6
+
+test "any walls and posts in one place are chosen from, and asked about" (uprights: Uprights) {
+  uppers: List<(Row, Int)> = [
+    (("Upper", :beam, 0, [(0.0, 8.0), (9.0, 8.0)]), 96),
+    (("Upper", :rafter, 0, [(-1.0, 8.0), (1.0, 8.5)]), 99),
+    (("Upper", :rafter_pair, 0, [(-4.0, 4.0), (0.0, 8.0), (4.0, 4.0)]), 96),
+    (("Upper", :wall, 0, [(0.0, 8.0), (0.0, 16.0)]), 96),
+    (("Upper", :heavy_thing, 0, [(0.0, 8.0)]), 96),
+  ]
+  drawn = List.filled_by(uprights.size, i => i)
+  for (upper, height) in uppers {
+    var sketch = examples.build(
+      "",
+      [upper] + drawn.map(i => {
+        kind: Kind = if uprights[i].is_wall { :wall } else { :post }
+        row: Row = ("U{i}", kind, 0, [(0.0, 0.0), (0.0, F64(uprights[i].top) / 2.0)])
+        row
+      }),
+    )
+    for i in drawn {
+      sketch.update(Member { ..sketch.members[i + 1], status: uprights[i].status })
+    }
+
+    present =
+      drawn.filter(i => uprights[i].status != :removed).sorted_by(i => (-uprights[i].top, i))
+    seats = present.filter(i => (6 * uprights[i].top - height).abs() <= 3)
+    holders = if seats.is_empty() {
+      present.filter(i => 6 * uprights[i].top > height)
+    } else {
+      seats
+    }
+
+    taker = holders.min_by(i => (uprights[i].status != :proposed, -uprights[i].top, i))
+
+    frame = Frame(sketch, :planned)
+    part = frame.parts.first_where(it => it.member.name == "Upper") else panic("it's in the plan")
+    expect part.supports.first().map(it => "{frame.name_of(it.on)}") == taker.map(i => "U{i}")
+
+    said = letter(sketch)
+    if holders.size > 1 and taker is some(first) {
+      names = words.series(([first] + holders.filter(i => i != first)).map(i => "U{i}"))
+      expect said.contains(
+        ". {names} could each hold up Upper at 0 ft. All the weight there is given to U{first}. How"
+      )
+    } else {
+      expect not said.contains("could each hold")
+    }
+
+    var idle = present.filter(i => not holders.has(i)).map(i => "U{i}")
+    if upper.1 == :wall { idle.insert(0, "Upper") }
+    expect said.contains("nothing resting on") == not idle.is_empty()
+    expect idle.is_empty() or said.contains("nothing resting on {words.series(idle)}.")
+  }
+}
+
+test "a beam or a footing isn't preferred for being new" {
+  (kind, corners): (Kind, List<(F64, F64)>) = if each(true, false) {
+    (:beam, [(0.0, 0.0), (9.0, 0.0)])
+  } else {
+    (:footing, [(0.0, 0.0)])
+  }
+
+  var sketch = examples.build("", [
+    ("Post", :post, 0, [(0.0, 0.0), (0.0, 8.0)]),
+    ("Old", kind, 0, corners),
+    ("New", kind, 0, corners),
+  ])
+  sketch.update(Member { ..sketch.members[2], status: :proposed })
+  frame = Frame(sketch, :planned)
+  expect frame.name_of(frame.parts[0].supports[0].on) == "Old"
+  expect not letter(sketch).contains("could each hold")
 }
