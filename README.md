@@ -15,7 +15,6 @@ The brief doesn’t settle these.
 
 - **Should a span halt when it’s close to tipping?** One that has a pound to spare is worked, and its overhang is asked about if it’s over 2 ft. Any margin would be an engineer’s judgment.
 - **Should a rafter sit on a beam’s end partway along its slope?** The beam is always taken to hang from the rafter, as a collar does. So a roof with eaves halts on a tie beam whose walls are set in from its ends. The sketch would need a way to say which is meant.
-- **Should two members in one place share a load?** One takes it all, so a new post that’s drawn inside a wall may carry nothing, or leave the wall with nothing.
 - **Should the sketch outlast a crash of the browser?** A crash can lose the last minute’s changes. Stet’s `:unsent` storage would keep them, but the sketches that people have now would have to be moved there. A reload also loses an entry that’s still being typed.
 
 ## Using it
@@ -31,7 +30,7 @@ The browser keeps one sketch. Save and Open keep others as files.
 
 These are **proved** for every sketch, at every step. The files are in site/src/rules.
 
-- **What rests on what** (frame.stet). Each support is a place where the drawing has another member holding it up, by the rules under Choices below, and no such place is missed. Of the footings in reach there, it’s the nearest. Today’s house leaves out just what’s new, and the plan just what’s taken out.
+- **What rests on what** (frame.stet). Each support is a place where the drawing has another member holding it up, by the rules under Choices below, and no such place is missed. Of the footings in reach there, it’s the nearest, and of walls and posts that could hold it equally well, it’s a new one if any is. Today’s house leaves out just what’s new, and the plan just what’s taken out.
 - **The account** (walk.stet). Weight at the footings plus weight still traveling equals the weight entered, to the pound.
 - **The order** (walk.stet). No member is worked twice, or before everything that rests on it. No walk goes on forever, and one that ends without halting has worked every member but the footings, which only receive.
 - **The lever rule** (lever.stet, division.stet). A step divides a member’s own weight, spread evenly, and all that it ever receives. Each load is split between its two neighboring supports so that it balances, to the nearest pound. A support’s share is the sum of those splits, and is never negative. A span’s shares balance where its loads do, but for rounding.
@@ -50,7 +49,7 @@ These are **proved** for every sketch, at every step. The files are in site/src/
 
 These are **only tested**, by houses worked by hand, and most of them by generated houses too (rules/houses.tests):
 
-- Which kind of member takes the weight where several touch in one place. The proof takes that ranking from the code.
+- Which kind of member takes the weight where several touch in one place. The proof takes that ranking from the code. Also the choice between walls and posts that are all new, or all there today.
 - Which middle supports an overhang pries a span off, and that a halt for a circle names a member of the circle.
 - That a member can be added until the sketch is full.
 - That a figure in the diagram is bold only once the load is all known.
@@ -66,6 +65,7 @@ These are **checked at run time**: a weight or a place as it’s entered, and a 
 - Footings are drawn, at or below the ground. A post on bare ground halts the walk.
 - Members touch if they’re within three inches in height, with a slope’s height rounded down to an inch, and a footing reaches a foot to each side. Where two are in reach, the nearer takes the weight. A beam or rafter may be fastened to the side of a wall or post, or partway along a rafter, which raises a question. One beam holds up another only through a post.
 - Where several members touch in one place, one takes all the weight. A wall, a post or a heavy thing stands on a footing if it can, and otherwise on a beam, the top of a wall or post, or a slope, in that order. Anything is fastened only where it has no seat.
+- Walls and posts hold a member equally well if it sits on all of them at one place, or is fastened to all of them there. A new one takes the weight ahead of one that’s there today, then the one whose top is highest, and then the one that was drawn first. A question names them all, and none is said to have nothing resting on it. That question is about the plan, where one that’s taken out doesn’t count.
 - Two rafters that lean on each other are drawn as one *rafter pair*. Their outward push isn’t worked out, and is always asked about.
 - A rafter pair needs a support west of its peak and another east of it, where west is to the left. A fastened one counts. One right under the peak takes its share, but counts for neither side. So a real truss that overhangs to its peak is refused. The halt names the bare side, even if the pair would also tip, unless the pair has fewer than two supports.
 - With three or more supports, each gap is worked by itself. A one-piece beam usually puts more on its middle supports than that, which is asked about too.

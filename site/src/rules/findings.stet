@@ -112,6 +112,17 @@ pub fn fastenings(walk: Walk) -> List<Text> {
     .map(it => "{it.upper.name} hangs {pounds(it.share)} on the side of {it.lower.member.name}.")
 }
 
+pub fn overlaps(frame: Frame) -> List<Text> {
+  frame.parts.flat_map(part => part.supports.filter_map(support => {
+    rivals = frame.parts.filter(other => frame.is_rival(other.member, part.member.shape, support))
+    if rivals.is_empty() { return none }
+    taker = frame.parts[support.on].member
+    holders = words.names([taker] + rivals.map(rival => rival.member))
+    held = "{part.member.name} at {feet(support.x)}"
+    "{holders} could each hold up {held}. All the weight there is given to {taker.name}."
+  }))
+}
+
 pub fn lifted(walk: Walk) -> List<Text> {
   frame = walk.frame
   walk.steps.flat_map(step => {
@@ -162,7 +173,9 @@ pub fn continuous(frame: Frame) -> List<Text> {
 pub fn unloaded(frame: Frame) -> List<Text> {
   naming(frame, "The sketch shows nothing resting on", part => {
     position = frame.position_of(part.member.id) else return false
-    part.member.kind().is_upright() and not frame.parts.any(other => other.rests_on(position))
+    part.member.kind().is_upright()
+      and not frame.parts.any(other => other.rests_on(position))
+      and frame.passing_over(part.member).is_empty()
   })
 }
 

@@ -137,6 +137,32 @@ pub fn Frame.position_of(self, id: Int) -> Size? {
 pub fn Frame.name_of(self, part: Size) -> Str { @parts[part].member.name }
 pub fn Frame.entered(self) -> Int { @parts.sum(part => part.member.pounds) }
 
+// Whether `other` is a wall or a post that could hold `upper` just as well as this support does.
+pub fn Frame.is_rival(self, other: Member, upper: Shape, support: Support) -> Bool {
+  require support.on < @parts.size
+
+  spec chosen = @parts[support.on].member
+  spec contact = contact_at(support.x, upper, chosen.shape)
+  claim if contact is not none {
+    result
+      == (other.id != chosen.id
+        and other.kind() is :post | :wall
+        and contact_at(support.x, upper, other.shape) == contact)
+  }
+
+  if not other.kind().is_upright() or other.shape.left() != support.x { return false }
+  taker = @parts[support.on].member
+  other.id != taker.id
+    and touches_between(upper, other.shape) == touches_between(upper, taker.shape)
+}
+
+// The members that `lower` could hold up, but whose weight there is given to another wall or post.
+pub fn Frame.passing_over(self, lower: Member) -> List<Member> {
+  @parts
+    .filter(part => part.supports.any(it => @is_rival(lower, part.member.shape, it)))
+    .map(part => part.member)
+}
+
 // Where several things touch a member in one place, the first of these takes its weight.
 table Contact  | joint: Joint {
   footing      | :seated
@@ -151,8 +177,11 @@ table Contact  | joint: Joint {
 // `off_center` is how far a touch is from the middle of its footing.
 data Touch { contact: Contact, x: Int, y: Int, off_center: Int = 0 }
 
-// Of the touches in one place, the least takes the weight.
-fn Touch.rank(self) -> (Int, Int) { (Int(@contact), @off_center) }
+// Of the touches in one place, the least takes the weight. A new wall or post is there to carry it.
+fn Touch.rank(self, lower: Member) -> (Int, Int, Int) {
+  is_new_upright = lower.kind().is_upright() and lower.status == :proposed
+  (Int(@contact), if is_new_upright { 0 } else { 1 }, @off_center)
+}
 
 fn supports_of(member: Member, members: [Member]) -> List<Support> {
   claim is_well_formed(Part { member, supports: result }, members.size)
@@ -172,7 +201,9 @@ fn supports_of(member: Member, members: [Member]) -> List<Support> {
     if supports.last() is some(last) and last.x >= touch.x { continue }
 
     // This is the first touch at its place, so it's the best one there.
-    prove every found in touches { found.1.x != touch.x or touch.rank() <= found.1.rank() }
+    prove every found in touches {
+      found.1.x != touch.x or touch.rank(members[on]) <= found.1.rank(members[found.0])
+    }
 
     supports.push(Support { on, x: touch.x, y: touch.y, joint: touch.contact.joint })
   }
@@ -191,16 +222,15 @@ fn touches_of(member: Member, members: [Member]) -> List<(Size, Touch)> {
   claim every other in members {
     every x: Int {
       if other.id != member.id and contact_at(x, member.shape, other.shape) is not none {
-        any found in result {
-          found.1.x == x and is_true_of(found.1, member.shape, other.shape)
-        }
+        any found in result { found.1.x == x and members[found.0] == other }
       }
     }
   }
 
   claim every later in 0..result.size {
     every earlier in 0..later {
-      (result[earlier].1.x, result[earlier].1.rank()) <= (result[later].1.x, result[later].1.rank())
+      (result[earlier].1.x, result[earlier].1.rank(members[result[earlier].0]))
+        <= (result[later].1.x, result[later].1.rank(members[result[later].0]))
     }
   }
 
@@ -210,7 +240,7 @@ fn touches_of(member: Member, members: [Member]) -> List<(Size, Touch)> {
     for touch in touches_between(member.shape, other.shape) { touches.push((position, touch)) }
   }
 
-  touches.sort_by(((_, touch)) => (touch.x, touch.rank()))
+  touches.sort_by(((on, touch)) => (touch.x, touch.rank(members[on])))
   touches
 }
 

@@ -13,6 +13,7 @@ pub table Topic | ask: Str {
   longer_span   | "Can it reach that far, or does it need a new beam?"
   gain          | "Can they take the extra weight, and can the soil under them?"
   proposal      | "What size and material would be needed, and how would it be fastened?"
+  overlap       | "How would they really share it?"
   lifted        | "Does it need to be tied down there?"
   midspan       | "Can the member underneath take that much in one spot?"
   thrust        | "What keeps the rafters’ feet from spreading?"
@@ -41,6 +42,7 @@ fn findings_on(topic: Topic, sketch: Sketch, today: Walk, planned: Walk) -> List
     :longer_span => findings.longer_spans(today.frame, planned.frame)
     :gain => findings.gains(sketch, today, planned)
     :proposal => findings.proposals(sketch, planned)
+    :overlap => findings.overlaps(planned.frame)
     :lifted => findings.lifted(planned)
     :midspan => findings.midspan_loads(planned)
     :thrust => findings.thrust(planned.frame)

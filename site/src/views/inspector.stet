@@ -108,10 +108,18 @@ view Neighbors(member: Member) {
   frame = house.outcome.frame
   position = frame.position_of(member.id) else return
   above = frame.parts.filter(part => part.rests_on(position)).map(part => part.member)
+  passing_over = frame.passing_over(member)
   below = frame.parts[position].supports.map(it => "{frame.name_of(it.on)} at {words.feet(it.x)}")
 
   <p id="neighbors">
-    "As drawn, it holds up {if above.is_empty() { "nothing" } else { words.names(above) }}."
+    if passing_over.is_empty() {
+      "As drawn, it holds up {if above.is_empty() { "nothing" } else { words.names(above) }}."
+    } else {
+      "As drawn, it "
+      if not above.is_empty() { "holds up {words.names(above)}, and " }
+      "could hold up {words.names(passing_over)}, but another wall or post in the same place is "
+      "given that weight."
+    }
     if member.kind() != :footing {
       " It rests on {if below.is_empty() { "nothing" } else { words.series(below) }}."
     }

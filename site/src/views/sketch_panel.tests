@@ -1,5 +1,7 @@
 import test_tabs { BrowserTab, css }
 import ../helpers { enter, ledger, open_barn, reading }
+import ../rules/examples
+import ../rules/houses
 
 with test_tabs
 
@@ -84,4 +86,20 @@ test "a wedge marks each place where a member rests, and goes when it no longer 
   expect tab.count(wedge) == 1
   enter(tab, "Top", "9.5")
   expect tab.count(wedge) == 0
+}
+
+test "a wall with a new post inside it isn't said to hold up nothing" {
+  floor: examples.Row = ("Floor", :beam, 2400, [(0.0, 8.0), (24.0, 8.0)])
+  tab = helpers.open_with(houses.propped(floor, [
+    ("West wall", :wall, 0.0, :existing),
+    ("East wall", :wall, 24.0, :existing),
+    ("Post", :post, 24.0, :proposed),
+  ]))
+  for control in ["Sketch", "Edit East wall"] { tab.click(control) }
+  expect tab.texts(css("#neighbors")) == [
+    "As drawn, it could hold up Floor, but another wall or post in the same place is given that weight. It rests on Footing at 24 ft.",
+  ]
+  expect tab.texts(css("#questions li")).has(
+    "Post and East wall could each hold up Floor at 24 ft. All the weight there is given to Post. How would they really share it?"
+  )
 }
