@@ -147,3 +147,29 @@ test "a pair that just balances halts, and one with a pound to spare is worked" 
 
   expect (planned(build("", rows)).halt is not none) == tips
 }
+
+fn advice(walk: Walk) -> Text {
+  walk.halt.map(halt => "{halts.hint(walk.frame, halt)}") else ""
+}
+
+const tie_on_walls: List<Row> = [
+  ("Tie", :beam, 2400, [(0.0, 8.0), (24.0, 8.0)]),
+  ("West wall", :wall, 0, [(1.0, 0.0), (1.0, 8.0)]),
+  ("East wall", :wall, 0, [(23.0, 0.0), (23.0, 8.0)]),
+  ("West footing", :footing, 0, [(1.0, 0.0)]),
+  ("East footing", :footing, 0, [(23.0, 0.0)]),
+]
+
+test "a roof whose eaves pass over a tie beam halts, and the advice says why" {
+  roof: Row = ("Roof", :rafter_pair, 5200, [(-1.0, 7.0), (12.0, 20.0), (25.0, 7.0)])
+  walk = planned(build("", tie_on_walls + [roof]))
+  expect why_halted(walk) == "Nothing in the sketch holds up Roof."
+  expect advice(walk).starts_with(
+    "Tie is taken to hang from Roof, as a collar does. If Roof really sits on Tie, redraw Roof to end on that beam."
+  )
+}
+
+test "a roof that's redrawn to end on its tie beam is walked to the ground" {
+  walk = planned(build("", tie_on_walls + [("Roof", :rafter_pair, 5200, gable.3)]))
+  expect walk.is_finished() and walk.load_on(1) == 3800 and walk.load_on(2) == 3800
+}
