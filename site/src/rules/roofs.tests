@@ -173,3 +173,46 @@ test "a roof that's redrawn to end on its tie beam is walked to the ground" {
   walk = planned(build("", tie_on_walls + [("Roof", :rafter_pair, 5200, gable.3)]))
   expect walk.is_finished() and walk.load_on(1) == 3800 and walk.load_on(2) == 3800
 }
+
+// A beam or a rafter, with a post this many feet across so that the walk gets past it.
+fn with_post(span: Row, x: F64) -> List<Row> {
+  [span, ("Post", :post, 0, [(x, 0.0), (x, span.3[0].1)])]
+}
+
+test "advice for a roof that lacks a support names just the beams that hang from it" {
+  rafter: Row = ("Roof", :rafter, 4800, gable.3[..2])
+  (roof, posts, why): (Row, List<F64>, Str) = each(
+    (rafter, [], "Nothing in the sketch holds up Roof"),
+    (rafter, [12.0], "Roof rests only on"),
+    (rafter, [0.0, 0.5], "Roof has so much weight on an overhang"),
+    (gable, [], "Nothing in the sketch holds up Roof"),
+    (gable, [0.0], "Roof rests only on"),
+    (gable, [0.0, 12.0], "Roof has nothing under its east"),
+    (gable, [12.0, 24.0], "Roof has nothing under its west"),
+  )
+  (has_tie, has_collar) = (each(false, true), each(false, true))
+  var rows = [roof]
+    + with_post(("Dormer", :rafter, 0, [(-3.0, 13.0), (7.0, 15.0)]), -3.0)
+    + with_post(("Shelf", :beam, 0, [(9.0, 5.0), (11.0, 5.0)]), 9.0)
+  for x in posts {
+    rows.push(("Post", :post, 0, [(x, 0.0), (x, 20.0 - (x - 12.0).abs())]))
+  }
+
+  if has_tie {
+    rows += with_post(("Tie", :beam, 0, [(1.0, 9.0), (23.0, 9.0)]), 22.0)
+  }
+
+  if has_collar {
+    rows += with_post(("Collar", :beam, 0, [(6.0, 14.0), (18.0, 14.0)]), 17.0)
+  }
+
+  walk = planned(build("", rows))
+  expect (why_halted(walk) else "").starts_with(why)
+  (said, tips) = (advice(walk), why.contains("overhang"))
+  expect said.contains("Tie") == (has_tie and not tips)
+  expect said.contains("Collar") == (has_collar and not tips)
+  expect not said.contains("Dormer") and not said.contains("Shelf")
+  for phrase in ["taken to hang from Roof", "redraw Roof to end on that beam"] {
+    expect said.contains(phrase) == ((has_tie or has_collar) and not tips)
+  }
+}
