@@ -14,7 +14,6 @@ It’s written in Stet, whose pages are experimental, and it has only been tried
 The brief doesn’t settle these.
 
 - **Should a span halt when it’s close to tipping?** One that has a pound to spare is worked, and its overhang is asked about if it’s over 2 ft. Any margin would be an engineer’s judgment.
-- **Should a rafter sit on a beam’s end partway along its slope?** The beam is always taken to hang from the rafter, as a collar does. So a roof with eaves halts on a tie beam whose walls are set in from its ends. The sketch would need a way to say which is meant.
 - **Should the sketch outlast a crash of the browser?** A crash can lose the last minute’s changes. Stet’s `:unsent` storage would keep them, but the sketches that people have now would have to be moved there. A reload also loses an entry that’s still being typed.
 
 ## Using it
@@ -64,6 +63,7 @@ These are **checked at run time**: a weight or a place as it’s entered, and a 
 - A member’s weight is spread evenly along it, and a rafter pair’s along its slopes. That suits roofing better than snow, which lies by the foot across. Use a *heavy thing* for weight in one spot. A new member has a stand-in weight, which is flagged until it’s replaced.
 - Footings are drawn, at or below the ground. A post on bare ground halts the walk.
 - Members touch if they’re within three inches in height, with a slope’s height rounded down to an inch, and a footing reaches a foot to each side. Where two are in reach, the nearer takes the weight. A beam or rafter may be fastened to the side of a wall or post, or partway along a rafter, which raises a question. One beam holds up another only through a post.
+- The sketch can’t tell a tie from a collar, so a beam that ends partway along a rafter never holds it up, and is taken to hang from it unless something else holds that end. So a roof whose eaves pass over a tie beam’s ends halts the walk, unless walls or posts reach the roof itself. When a rafter or a pair halts for too few supports or a bare side, the advice names each beam that hangs from it, and says to end the rafter on the beam if it really sits there.
 - Where several members touch in one place, one takes all the weight. A wall, a post or a heavy thing stands on a footing if it can, and otherwise on a beam, the top of a wall or post, or a slope, in that order. Anything is fastened only where it has no seat.
 - Walls and posts hold a member equally well if it sits on all of them at one place, or is fastened to all of them there. A new one takes the weight ahead of one that’s there today, then the one whose top is highest, and then the one that was drawn first. A question names them all, and none is said to have nothing resting on it. That question is about the plan, where one that’s taken out doesn’t count.
 - Two rafters that lean on each other are drawn as one *rafter pair*. Their outward push isn’t worked out, and is always asked about.

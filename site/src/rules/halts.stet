@@ -1,6 +1,7 @@
 // Says why a walk has halted.
 import ./frame { Frame }
 import ./walk { Halt }
+import ./words
 
 pub fn explain(frame: Frame, halt: Halt) -> Text {
   part = frame.parts[halt.part]
@@ -17,7 +18,29 @@ pub fn explain(frame: Frame, halt: Halt) -> Text {
 }
 
 // What to look for in the sketch, since a halt is often only a slip of the pencil.
-pub fn hint(frame: Frame, halt: Halt) -> Str {
+pub fn hint(frame: Frame, halt: Halt) -> Text {
+  usual = usual_hint(frame, halt)
+  if hanging_beams(frame, halt) is some(first) { "{first} {usual}" } else { usual }
+}
+
+// The sketch can't tell a tie from a collar, so a rafter may seem to sit on a beam and yet halt.
+fn hanging_beams(frame: Frame, halt: Halt) -> Text? {
+  member = frame.parts[halt.part].member
+  lacks_support = halt.reason is :lacks(:nothing_under | :one_support | :bare_side(_))
+  if not lacks_support or member.kind() is not :rafter | :rafter_pair { return none }
+  beams = frame.parts
+    .filter(part => part.member.kind() == :beam and part.rests_on(halt.part))
+    .map(part => part.member)
+  if beams.is_empty() { return none }
+
+  (name, hanging) = (member.name, words.names(beams))
+  verb = if beams.size == 1 { "is" } else { "are" }
+  seat = if beams.size == 1 { hanging } else { "one of them" }
+  "{hanging} {verb} taken to hang from {name}, as a collar does. "
+    + "If {name} really sits on {seat}, redraw {name} to end on that beam."
+}
+
+fn usual_hint(frame: Frame, halt: Halt) -> Str {
   kind = frame.parts[halt.part].member.kind()
   match halt.reason {
     :circle =>

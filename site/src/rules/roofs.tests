@@ -148,9 +148,7 @@ test "a pair that just balances halts, and one with a pound to spare is worked" 
   expect (planned(build("", rows)).halt is not none) == tips
 }
 
-fn advice(walk: Walk) -> Text {
-  walk.halt.map(halt => "{halts.hint(walk.frame, halt)}") else ""
-}
+fn advice(walk: Walk) -> Text { walk.halt.map(halt => halts.hint(walk.frame, halt)) else "" }
 
 const tie_on_walls: List<Row> = [
   ("Tie", :beam, 2400, [(0.0, 8.0), (24.0, 8.0)]),
@@ -174,9 +172,15 @@ test "a roof that's redrawn to end on its tie beam is walked to the ground" {
   expect walk.is_finished() and walk.load_on(1) == 3800 and walk.load_on(2) == 3800
 }
 
+test "a beam isn't said to hang from a wall that halts" {
+  walk = planned(build("", tie_on_walls[..3]))
+  expect advice(walk)
+    == "It has to stand on a beam, a wall or a footing. Bare ground doesn’t count."
+}
+
 // A beam or a rafter, with a post this many feet across so that the walk gets past it.
 fn with_post(span: Row, x: F64) -> List<Row> {
-  [span, ("Post", :post, 0, [(x, 0.0), (x, span.3[0].1)])]
+  [span, ("Post", :post, 0, [(x, 0.0), (x, span.3[0].1)]), ("Footing", :footing, 0, [(x, 0.0)])]
 }
 
 test "advice for a roof that lacks a support names just the beams that hang from it" {

@@ -75,3 +75,14 @@ test "a member without enough support halts the walk, which can still be rewound
   tab.click("Back")
   expect tab.count(css(".halt")) == 0 and tab.is_enabled("Next step")
 }
+
+test "the advice beside a halt names a beam that hangs from the roof" {
+  tab = open_with(examples.build("", [
+    ("Roof", :rafter_pair, 5200, [(-1.0, 7.0), (12.0, 20.0), (25.0, 7.0)]),
+    ("Tie", :beam, 2400, [(0.0, 8.0), (24.0, 8.0)]),
+  ]))
+  step(tab, 2)
+  expect tab.has_text(css(".halt"), "Tie is taken to hang from Roof")
+  tab.click("Sketch")
+  expect tab.has_text(css(".unsupported"), "Tie is taken to hang from Roof")
+}
