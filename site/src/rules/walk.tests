@@ -204,6 +204,20 @@ test "the largest sketch is walked to the ground" {
   expect (walk.at_footings(), walk.steps.size) == (100_000_000, 99)
 }
 
+// Whether a pair tips is found from squares, which are the largest numbers in any walk.
+test "the largest rafter pair is worked under the most weight that a sketch can put on it" {
+  var rows: List<Row> = [
+    ("Roof", :rafter_pair, 1_000_000, [(-40.0, -12.0), (-39.5, 50.0), (100.0, -12.0)]),
+    ("Footing", :footing, 0, [(-40.0, -12.0)]),
+    ("Footing", :footing, 0, [(100.0, -12.0)]),
+  ]
+  for _ in 0..97 {
+    rows.push(("Tank", :heavy_thing, 1_000_000, [(-39.5, 50.0)]))
+  }
+
+  expect walked(build("", rows)).at_footings() == 98_000_000
+}
+
 // The tests that take a seed would pass on houses that were all alike, or that all halted at once.
 test "the generated houses have every kind of member, plan and ending" {
   var seen = Map<Text, Int>()
