@@ -1,6 +1,7 @@
 // What a walk looks like: ribbons where weight has passed, and piles where it's waiting.
 import ../rules/frame { Part }
 import ../rules/lever { Load }
+import ../rules/own_weight
 import ../rules/shape { Point, Shape, grid }
 import ../rules/walk { Step, Tally, Walk }
 
@@ -36,7 +37,10 @@ fn down_upright(shape: Shape, half: F64) -> List<(F64, F64)> {
 
 // A band that swells toward each support, as it gathers the weight that's headed there.
 fn along_span(part: Part, tally: Tally, step: Step, half_width: F64) -> List<(F64, F64)> {
+  proved require part.member.kind().is_span()
+
   shape = part.member.shape
+  pieces = own_weight.stretches(part.member, [])
   var upper = List<(F64, F64)>(), lower = List<(F64, F64)>()
   for from in shape.left()..shape.right() by grid {
     var held_up = -tally.received.filter(load => load.x <= from).sum(load => load.pounds)
@@ -45,7 +49,7 @@ fn along_span(part: Part, tally: Tally, step: Step, half_width: F64) -> List<(F6
     }
 
     for x in [from, from + grid] {
-      spread = step.division.splits.sum(each => own_weight_before(x, each.load))
+      spread = pieces.sum(piece => weight_before(x, piece))
       half = (F64(held_up) - spread).abs() * half_width
       y = F64(shape.height_at(x) else panic("a span has a height all along it"))
       upper.push((F64(x), y + half))
@@ -56,8 +60,8 @@ fn along_span(part: Part, tally: Tally, step: Step, half_width: F64) -> List<(F6
   upper + lower.reversed()
 }
 
-fn own_weight_before(x: Int, load: Load) -> F64 {
-  :stretch(from, to) = load.source else return 0.0
+fn weight_before(x: Int, load: Load) -> F64 {
+  :stretch(from, to) = load.source else panic("own weight is all in stretches")
   F64(load.pounds) * F64(x.clamp(from, to) - from) / F64(to - from)
 }
 

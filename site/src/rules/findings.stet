@@ -113,11 +113,17 @@ pub fn fastenings(walk: Walk) -> List<Text> {
 }
 
 pub fn overlaps(frame: Frame) -> List<Text> {
+  var uprights_at = Map<Int, List<Member>>()
+  for part in frame.parts.filter(it => it.member.kind().is_upright()) {
+    uprights_at.get_or_insert(part.member.shape.left(), []).push(part.member)
+  }
+
   frame.parts.flat_map(part => part.supports.filter_map(support => {
-    rivals = frame.parts.filter(other => frame.is_rival(other.member, part.member.shape, support))
+    in_line = try uprights_at.get(support.x)
+    rivals = in_line.filter(other => frame.is_rival(other, part.member.shape, support))
     if rivals.is_empty() { return none }
     taker = frame.parts[support.on].member
-    holders = words.names([taker] + rivals.map(rival => rival.member))
+    holders = words.names([taker] + rivals)
     held = "{part.member.name} at {feet(support.x)}"
     "{holders} could each hold up {held}. All the weight there is given to {taker.name}."
   }))
