@@ -128,9 +128,8 @@ pub spec fn really_lacks(lack: Lack, part: Part, received: [Load]) -> Bool {
       }
     }
     :lifts_off(lower) => {
-      if not has_enough_supports(part) or not has_overhang(part.supports, part, received) {
-        return false
-      }
+      if part.supports.size < 2 or not has_enough_supports(part) { return false }
+      if not has_overhang(part.supports, part, received) { return false }
 
       (first, last) = (part.supports[0], part.supports[part.supports.size - 1])
       tips_left = leaning(first.x, part.member, received) <= 0
