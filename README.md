@@ -9,13 +9,6 @@ It’s written in Stet, whose pages are experimental, and it has only been tried
     stet prove          # proves the claims
     stet release        # writes the site to site/dist
 
-## Questions for the owner
-
-The brief doesn’t settle these.
-
-- **Should a span halt when it’s close to tipping?** One that has a pound to spare is worked, and its overhang is asked about if it’s over 2 ft. Any margin would be an engineer’s judgment.
-- **Should the sketch outlast a crash of the browser?** A crash can lose the last minute’s changes. Stet’s `:unsent` storage would keep them, but the sketches that people have now would have to be moved there. A reload also loses an entry that’s still being typed.
-
 ## Using it
 
 - **Sketch.** Pick a kind of member and draw it on the grid, or type where it goes. Enter its weight, or work that out from its area. Drag a wall after a walk, and the loads follow it.
@@ -23,7 +16,7 @@ The brief doesn’t settle these.
 - **What if…** Take out a wall or a post and see what gains and loses. Draw a replacement, and it’s compared with today’s house too.
 - **For our engineer,** lower on the page, has the diagram, a table of loads and the questions, to print or copy.
 
-The browser keeps one sketch. Save and Open keep others as files.
+The browser keeps one sketch. Save and Open keep others as files. A crash of the browser can lose the last minute’s changes, and a reload loses an entry that’s still being typed.
 
 ## The rules it keeps
 
@@ -48,28 +41,29 @@ These are **proved** for every sketch, at every step. The files are in site/src/
 
 These are **only tested**, by houses worked by hand, and most of them by generated houses too (rules/houses.tests):
 
-- Which kind of member takes the weight where several touch in one place. The proof takes that ranking from the code. Also the choice between walls and posts that are all new, or all there today.
+- Which kind of member takes the weight where several touch in one place. The proof takes that ranking from the code.
+- Which of several new walls and posts takes the weight, or of several that are there today, and that all of them are asked about.
 - Which middle supports an overhang pries a span off, and that a halt for a circle names a member of the circle.
 - That a member can be added until the sketch is full.
 - That a figure in the diagram is bold only once the load is all known.
 - That the page gives no verdict. verdicts.tests looks for a list of such words in every panel, at each kind of halt, in plans with members taken out and added, in the copied questions, and in the source of app.stet and the four folders beside it. A verdict in other words would get past it.
-- The buttons and keys that step and rewind, which gains and losses are listed, the questions, saving, and all that’s drawn or shown.
+- The buttons and keys that step and rewind, which gains and losses are listed, the questions, the advice beside a halt, saving, and all that’s drawn or shown.
 
 These are **checked at run time**: a weight or a place as it’s entered, and a sketch as it’s read from the browser or a file. One that breaks the limits below is refused.
 
-## Choices where the brief was silent
+## Choices and limits
 
 - Weights are whole pounds, up to a million each. Places are on a grid of half feet, and a sketch has up to 100 members. Dragging is sluggish near that limit.
 - A member’s weight is spread evenly along it, and a rafter pair’s along its slopes. That suits roofing better than snow, which lies by the foot across. Use a *heavy thing* for weight in one spot. A new member has a stand-in weight, which is flagged until it’s replaced.
 - Footings are drawn, at or below the ground. A post on bare ground halts the walk.
 - Members touch if they’re within three inches in height, with a slope’s height rounded down to an inch, and a footing reaches a foot to each side. Where two are in reach, the nearer takes the weight. A beam or rafter may be fastened to the side of a wall or post, or partway along a rafter, which raises a question. One beam holds up another only through a post.
-- The sketch can’t tell a tie from a collar, so a beam that ends partway along a rafter never holds it up, and is taken to hang from it unless something else holds that end. So a roof whose eaves pass over a tie beam’s ends halts the walk, unless walls or posts reach the roof itself. When a rafter or a pair halts for too few supports or a bare side, the advice names each beam that hangs from it, and says to end the rafter on the beam if it really sits there.
+- The sketch can’t tell a tie from a collar, so a beam that ends partway along a rafter doesn’t hold it up there, and is taken to hang from it unless something else holds that end. A roof whose eaves pass over a tie beam’s ends therefore halts the walk, unless walls or posts reach the roof itself. When a rafter or a pair halts for too few supports or a bare side, the advice names each beam that hangs from it, and says to end the rafter on the beam if it really sits there. A pair that ends on the beam at one side and passes over it at the other halts as a circle.
 - Where several members touch in one place, one takes all the weight. A wall, a post or a heavy thing stands on a footing if it can, and otherwise on a beam, the top of a wall or post, or a slope, in that order. Anything is fastened only where it has no seat.
 - Walls and posts hold a member equally well if it sits on all of them at one place, or is fastened to all of them there. A new one takes the weight ahead of one that’s there today, then the one whose top is highest, and then the one that was drawn first. A question names them all, and none is said to have nothing resting on it. That question is about the plan, where one that’s taken out doesn’t count.
 - Two rafters that lean on each other are drawn as one *rafter pair*. Their outward push isn’t worked out, and is always asked about.
 - A rafter pair needs a support west of its peak and another east of it, where west is to the left. A fastened one counts. One right under the peak takes its share, but counts for neither side. So a real truss that overhangs to its peak is refused. The halt names the bare side, even if the pair would also tip, unless the pair has fewer than two supports.
 - With three or more supports, each gap is worked by itself. A one-piece beam usually puts more on its middle supports than that, which is asked about too.
-- A span halts the walk if it has one support, even one that it would balance on, or if it would tip. One whose overhang just balances the rest counts as tipping. If an overhang only pries it off a middle support, it rests on the others. Members that rest on one another in a circle halt it as well.
+- A span halts the walk if it has one support, even one that it would balance on, or if it would tip. One whose overhang just balances the rest counts as tipping. There’s no margin: one with a pound to spare is worked, and its overhang is asked about if it’s over 2 ft. If an overhang only pries it off a middle support, it rests on the others. Members that rest on one another in a circle halt it as well.
 - A wall that’s taken out takes its own weight out of the total. While anything is taken out, whatever is drawn counts as new, and not as part of today’s house.
 
 ## The code
