@@ -6,13 +6,14 @@ import ./walk { follow_to_end }
 
 fn walked(sketch: Sketch, version: Version) -> Walk { follow_to_end(Frame(sketch, version)) }
 
-// A sketch with no plan, in which the members that are `absent` were never drawn.
+// A sketch in which the members that are `absent` were never drawn. Only a wall or a post stays
+// new, since that puts it ahead of another in the same place.
 fn drawn_without(sketch: Sketch, absent: Status) -> Sketch {
   var plain = copy sketch
   for member in sketch.members {
     if member.status == absent {
       plain.erase(member.id)
-    } else {
+    } else if member.status != :proposed or not member.kind().is_upright() {
       plain.update(Member { ..member, status: :existing })
     }
   }
@@ -20,16 +21,23 @@ fn drawn_without(sketch: Sketch, absent: Status) -> Sketch {
   plain
 }
 
-test "a plan is compared with today as if each had been drawn by itself" (seed: u16) {
-  sketch = houses.scribbled(seed)
+fn expect_compared_as_if_drawn_apart(sketch: Sketch) {
   before = walked(drawn_without(sketch, :proposed), :today)
-  after = walked(drawn_without(sketch, :removed), :today)
+  after = walked(drawn_without(sketch, :removed), :planned)
   compared = compare_all(sketch, walked(sketch, :today), walked(sketch, :planned))
   expect compared.map(each => each.member).sorted_by(member => member.id) == sketch.members
   for each in compared {
     expect each.today == before.load_on(each.member.id)
     expect each.planned == after.load_on(each.member.id)
   }
+}
+
+test "a plan is compared with today as if each had been drawn by itself" (seed: u16) {
+  expect_compared_as_if_drawn_apart(houses.scribbled(seed))
+}
+
+test "so is a plan with a new post inside an old one" {
+  expect_compared_as_if_drawn_apart(houses.scribbled(62779))
 }
 
 fn expect_changes_add_up(sketch: Sketch) {
