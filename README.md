@@ -13,7 +13,7 @@ It’s written in Stet, whose pages are experimental, and it has only been tried
 
 - **Sketch.** Pick a kind of member and draw it on the grid, or type where it goes. Enter its weight, or work that out from its area. Drag a wall after a walk, and the loads follow it.
 - **Follow.** Step, play, scrub or rewind. Each step shows the lever rule load by load, and leaves a band as wide as the weight that passed.
-- **What if…** Take out a wall or a post and see what gains and loses. Draw a replacement, and it’s compared with today’s house too.
+- **What if…** Take out a wall, a post or a girder and see what gains and loses. Draw a replacement, and it’s compared with today’s house too.
 - **For our engineer,** lower on the page, has the diagram, a table of loads and the questions, to print or copy.
 
 The browser keeps one sketch. Save and Open keep others as files. A crash of the browser can lose the last minute’s changes, and a reload loses an entry that’s still being typed.
@@ -59,12 +59,25 @@ These are **checked at run time**: a weight or a place as it’s entered, and a 
 - Members touch if they’re within three inches in height, with a slope’s height rounded down to an inch, and a footing reaches a foot to each side. Where two are in reach, the nearer takes the weight. A beam or rafter may be fastened to the side of a wall or post, or partway along a rafter, which raises a question. One beam holds up another only through a post.
 - The sketch can’t tell a tie from a collar, so a beam that ends partway along a rafter doesn’t hold it up there, and is taken to hang from it unless something else holds that end. A roof whose eaves pass over a tie beam’s ends therefore halts the walk, unless walls or posts reach the roof itself. When a rafter or a pair halts for too few supports or a bare side, the advice names each beam that hangs from it, and says to end the rafter on the beam if it really sits there. A pair that ends on the beam at one side and passes over it at the other halts as a circle.
 - Where several members touch in one place, one takes all the weight. A wall, a post or a heavy thing stands on a footing if it can, and otherwise on a beam, the top of a wall or post, or a slope, in that order. Anything is fastened only where it has no seat.
-- Walls and posts hold a member equally well if it sits on all of them at one place, or is fastened to all of them there. A new one takes the weight ahead of one that’s there today, then the one whose top is highest, and then the one that was drawn first. A question names them all, and none is said to have nothing resting on it. That question is about the plan, where one that’s taken out doesn’t count.
+- Walls and posts hold a member equally well if it sits on all of them at one place, or is fastened to all of them there. A new one takes the weight ahead of one that’s there today, then the one whose top is highest, and then the one that was drawn first. A question names them all, and none is said to have nothing resting on it. That question is about the plan, and is also asked of today’s house when one of them is taken out.
 - Two rafters that lean on each other are drawn as one *rafter pair*. Their outward push isn’t worked out, and is always asked about.
 - A rafter pair needs a support west of its peak and another east of it, where west is to the left. A fastened one counts. One right under the peak takes its share, but counts for neither side. So a real truss that overhangs to its peak is refused. The halt names the bare side, even if the pair would also tip, unless the pair has fewer than two supports.
 - With three or more supports, each gap is worked by itself. A one-piece beam usually puts more on its middle supports than that, which is asked about too.
 - A span halts the walk if it has one support, even one that it would balance on, or if it would tip. One whose overhang just balances the rest counts as tipping. There’s no margin: one with a pound to spare is worked, and its overhang is asked about if it’s over 2 ft. If an overhang only pries it off a middle support, it rests on the others. Members that rest on one another in a circle halt it as well.
 - A wall that’s taken out takes its own weight out of the total. While anything is taken out, whatever is drawn counts as new, and not as part of today’s house.
+
+## Girders
+
+A girder carries a floor, as in place of a wall. It’s level, and is drawn, held up, worked and halted as a beam is. Its stand-in weight is 30 lb a foot. In its fields, a beam can be made a girder and back, keeping its name, place, status and entered weight. **A girder that runs front to back is drawn as the post under it.**
+
+- A beam lies on a girder if they’re at the same height and share a stretch of half a foot or more. It rests on the girder at every half foot of that stretch, ends included, and each of those places is a support for sharing, tipping and prying.
+- Nothing else holds the beam in that stretch. A wall, post or footing there holds up the girder.
+- Anything else rests on a girder as on a beam. Where it touches both, it rests on the beam. One girder holds up another only through a post.
+- Where several girders are under one place, a new one takes the weight there, then the one drawn first. If they overlap there, one question names them all, and it’s also asked of today’s house when one of them is taken out. Meeting end to end raises no question.
+- Steps, fields, halts and questions name a stretch once, with its ends and, where it’s known, its total. The girder’s step shows how that total divides between its supports. A stretch isn’t called a load in one spot, its half feet aren’t called spans, and it counts as one support in the question about one-piece beams.
+- Girders are in the table, in the gains and losses, and in What if. For each one in the plan, a question gives what rests on it, its load if that’s known, and its longest gap. One with nothing on it is listed as having nothing resting on it, unless another girder was given that weight.
+- When two plain beams share a stretch, neither holds the other. A question says so, and their fields say to make the lower one a girder.
+- The drawing shows a girder just under the height that it’s given, so that it and its beam can both be seen and picked.
 
 ## The code
 
