@@ -37,7 +37,12 @@ test "a plan is compared with today as if each had been drawn by itself" (seed: 
 }
 
 test "so is a plan with a new post inside an old one" {
-  expect_compared_as_if_drawn_apart(houses.scribbled(62779))
+  floor: examples.Row = ("Floor", :beam, 2400, [(0.0, 8.0), (24.0, 8.0)])
+  expect_compared_as_if_drawn_apart(houses.propped(floor, [
+    ("Wall", :wall, 0.0, :existing),
+    ("Old post", :post, 24.0, :existing),
+    ("New post", :post, 24.0, :proposed),
+  ]))
 }
 
 fn expect_changes_add_up(sketch: Sketch) {

@@ -57,9 +57,12 @@ spec fn contact_at(x: Int, upper: Shape, lower: Shape) -> Contact? {
     :post | :wall => if y >= top.y - 3 { :upright_top } else { :upright_side }
     _ if x < lower.left() or lower.right() < x or (level_at(lower, x) - y).abs() > 3 => none
     :beam if upper.kind is :post | :wall | :heavy_thing | :footing => :beam_below
+    :girder if upper.kind is :post | :wall | :heavy_thing | :footing => :girder_below
     _ if upper.kind is :post | :wall | :heavy_thing | :footing => :slope_below
     _ if upper.left() < x < upper.right() => none
-    :beam => if upper.kind == :beam { none } else { :end_on_beam }
+    :beam | :girder if upper.kind is :beam | :girder => none
+    :beam => :end_on_beam
+    :girder => :end_on_girder
     :rafter | :rafter_pair => if lower.left() < x < lower.right() { :end_on_slope } else { none }
   }
 }
@@ -164,14 +167,16 @@ pub fn Frame.passing_over(self, lower: Member) -> List<Member> {
 }
 
 // Where several things touch a member in one place, the first of these takes its weight.
-table Contact  | joint: Joint {
-  footing      | :seated
-  beam_below   | :seated
-  upright_top  | :seated
-  slope_below  | :seated
-  end_on_beam  | :seated
-  upright_side | :fastened
-  end_on_slope | :fastened
+table Contact   | joint: Joint {
+  footing       | :seated
+  beam_below    | :seated
+  girder_below  | :seated
+  upright_top   | :seated
+  slope_below   | :seated
+  end_on_beam   | :seated
+  end_on_girder | :seated
+  upright_side  | :fastened
+  end_on_slope  | :fastened
 }
 
 // `off_center` is how far a touch is from the middle of its footing.
@@ -282,6 +287,7 @@ fn contact_under_foot(upper: Shape, lower: Shape) -> Contact? {
     :post | :wall if offset == 0 and foot.y == lower.top() => :upright_top
     :post | :wall if offset == 0 and lower.bottom() < foot.y < lower.top() => :upright_side
     :beam if is_near(lower.height_at(foot.x), foot.y) => :beam_below
+    :girder if is_near(lower.height_at(foot.x), foot.y) => :girder_below
     :rafter | :rafter_pair if is_near(lower.height_at(foot.x), foot.y) => :slope_below
     else => none
   }
@@ -302,8 +308,9 @@ fn touch_under_span(span: Shape, lower: Shape) -> Touch? {
   Touch { contact, x, y }
 }
 
-// A rafter's end can sit on a beam, and any span's end can hang partway along a rafter. Two spans
-// that only meet end to end hold each other up no more than two halves of a broken plank do.
+// A rafter's end can sit on a beam or a girder, and any span's end can hang partway along a rafter.
+// Two spans that only meet end to end hold each other up no more than two halves of a broken plank
+// do.
 fn end_on_span(end: Point, span: Shape, lower: Shape) -> Touch? {
   proved require span.kind.is_span() and lower.kind.is_span()
   proved require end == span.first() or end == span.last()
@@ -312,9 +319,10 @@ fn end_on_span(end: Point, span: Shape, lower: Shape) -> Touch? {
 
   prove level_at(span, end.x) == end.y
   if not is_near(lower.height_at(end.x), end.y) { return none }
-  if lower.kind == :beam {
-    if span.kind == :beam { return none }
-    return Touch { contact: :end_on_beam, x: end.x, y: end.y }
+  if lower.kind.is_level() {
+    if span.kind.is_level() { return none }
+    contact: Contact = if lower.kind == :beam { :end_on_beam } else { :end_on_girder }
+    return Touch { contact, x: end.x, y: end.y }
   }
 
   if end.x == lower.left() or end.x == lower.right() { return none }

@@ -140,17 +140,31 @@ test "where several things touch a member in one place, it rests on the best of 
   under_post: List<Row> = [
     ("Footing", :footing, 0, [(4.0, 0.0)]),
     ("Sill", :beam, 0, [(0.0, 0.0), (8.0, 0.0)]),
+    ("Girder", :girder, 0, [(0.0, 0.0), (8.0, 0.0)]),
     ("Pier", :post, 0, [(4.0, -4.0), (4.0, 0.0)]),
     ("Slope", :rafter, 0, [(2.0, 2.0), (6.0, -2.0)]),
     ("Tall wall", :wall, 0, [(4.0, -4.0), (4.0, 12.0)]),
   ]
-  under_rafter = [0, 2, 1, 4, 3].map(i => under_post[i])
+  under_rafter = [0, 3, 1, 2, 5, 4].map(i => under_post[i])
   post: Row = ("Post", :post, 0, [(4.0, 0.0), (4.0, 8.0)])
   rafter: Row = ("Rafter", :rafter, 0, [(4.0, 0.0), (12.0, 8.0)])
-  for (upper, best_first, seats) in [(post, under_post, 4), (rafter, under_rafter, 3)] {
+  for (upper, best_first, seats) in [(post, under_post, 5), (rafter, under_rafter, 4)] {
     for i, best in best_first {
       joint = if i < seats { "seated" } else { "fastened" }
       expect supports([upper] + best_first[i..].reversed()) == ["{joint} on {best.0} at 4"]
     }
   }
+}
+
+test "a girder is held up by another, or by a beam, only through a post" {
+  kind = each(shape.Kind.girder, shape.Kind.beam)
+  girder: Row = ("Girder", :girder, 0, [(2.0, 8.0), (6.0, 8.0)])
+  expect supports([girder, ("Lower", kind, 0, [(0.0, 8.0), (8.0, 8.0)])]).is_empty()
+  stacked = build("", [
+    girder,
+    ("Post", :post, 0, [(4.0, 6.0), (4.0, 8.0)]),
+    ("Lower", kind, 0, [(0.0, 6.0), (8.0, 6.0)]),
+  ])
+  expect supports_in(stacked, "Girder") == ["seated on Post at 4"]
+  expect supports_in(stacked, "Post") == ["seated on Lower at 4"]
 }

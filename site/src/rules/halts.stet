@@ -29,15 +29,16 @@ fn hanging_beams(frame: Frame, halt: Halt) -> Text? {
   lacks_support = halt.reason is :lacks(:nothing_under | :one_support | :bare_side(_))
   if not lacks_support or member.kind() is not :rafter | :rafter_pair { return none }
   beams = frame.parts
-    .filter(part => part.member.kind() == :beam and part.rests_on(halt.part))
+    .filter(part => part.member.kind().is_level() and part.rests_on(halt.part))
     .map(part => part.member)
   if beams.is_empty() { return none }
 
   (name, hanging) = (member.name, words.names(beams))
   verb = if beams.size == 1 { "is" } else { "are" }
   seat = if beams.size == 1 { hanging } else { "one of them" }
+  noun = if beams.all(it => it.kind() == :girder) { "girder" } else { "beam" }
   "{hanging} {verb} taken to hang from {name}, as a collar does. "
-    + "If {name} really sits on {seat}, redraw {name} to end on that beam."
+    + "If {name} really sits on {seat}, redraw {name} to end on that {noun}."
 }
 
 fn usual_hint(frame: Frame, halt: Halt) -> Str {

@@ -146,7 +146,8 @@ pub fn built(seed: u16) -> House {
     on_uprights = seats.flat_map(seat => site.add_upright(seat, floor, ceiling))
     left = west - site.one_of([0, 0, 18, 72])
     right = east + site.one_of([0, 0, 18, 72])
-    beam = site.add(:beam, [(left, ceiling), (right, ceiling)], on_uprights)
+    kind: Kind = if site.rng.chance(0.1) { :girder } else { :beam }
+    beam = site.add(kind, [(left, ceiling), (right, ceiling)], on_uprights)
     for _ in 0..site.rng.below(3) {
       x = if story == stories {
         site.between(west + margin, east - margin)

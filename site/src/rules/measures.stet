@@ -7,7 +7,7 @@ pub data Measure { key label: Text, corner: Size, axis: Axis }
 
 pub fn for_kind(kind: Kind) -> List<Measure> {
   rows: List<(Str, Size, Axis)> = match kind {
-    :beam => [("Left end", 0, :across), ("Right end", 1, :across), ("Height", 0, :up)]
+    :beam | :girder => [("Left end", 0, :across), ("Right end", 1, :across), ("Height", 0, :up)]
     :post | :wall => [("Across", 0, :across), ("Foot", 0, :up), ("Top", 1, :up)]
     :heavy_thing | :footing => [("Across", 0, :across), ("Height", 0, :up)]
     :rafter => [

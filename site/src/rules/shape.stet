@@ -20,6 +20,7 @@ pub table Kind | label: Str    | corner_count: Size {
   rafter       | "Rafter"      | 2
   rafter_pair  | "Rafter pair" | 3
   beam         | "Beam"        | 2
+  girder       | "Girder"      | 2
   post         | "Post"        | 2
   wall         | "Wall"        | 2
   heavy_thing  | "Heavy thing" | 1
@@ -29,7 +30,8 @@ pub table Kind | label: Str    | corner_count: Size {
 pub Kind is Json
 
 // A span reaches across from one support to another, so it needs at least two.
-pub fn Kind.is_span(self) -> Bool { self is :rafter | :rafter_pair | :beam }
+pub fn Kind.is_span(self) -> Bool { self is :rafter | :rafter_pair | :beam | :girder }
+pub fn Kind.is_level(self) -> Bool { self is :beam | :girder }
 pub fn Kind.is_upright(self) -> Bool { self is :post | :wall }
 
 // These are the members whose loads are listed for the engineer.
@@ -52,7 +54,7 @@ pub fn is_drawable(kind: Kind, corners: [Point]) -> Bool {
   match kind {
     :rafter => first.x < last.x
     :rafter_pair => first.x < corners[1].x < last.x and corners[1].y > max(first.y, last.y)
-    :beam => first.x < last.x and first.y == last.y
+    :beam | :girder => first.x < last.x and first.y == last.y
     :post | :wall => first.x == last.x and first.y < last.y
     :heavy_thing => true
     :footing => first.y <= 0
@@ -71,7 +73,7 @@ pub fn Shape.stroked(kind: Kind, from: Point, to: Point) -> Shape? {
   var corners: List<Point> = match kind {
     :rafter => [from, to]
     :rafter_pair => [low, high, Point { x: 2 * high.x - low.x, y: low.y }]
-    :beam => [from, Point { x: to.x, y: from.y }]
+    :beam | :girder => [from, Point { x: to.x, y: from.y }]
     :post | :wall => [from, Point { x: from.x, y: to.y }]
     :heavy_thing => [to]
     :footing => [Point { x: to.x, y: min(to.y, 0) }]
@@ -90,7 +92,7 @@ pub fn Shape.with_corner(self, position: Size, to: Point) -> Shape? {
   var corners = copy @corners
   for i, edit corner in corners {
     if i == position or @kind.is_upright() { corner.x = to.x }
-    if i == position or @kind == :beam { corner.y = to.y }
+    if i == position or @kind.is_level() { corner.y = to.y }
   }
 
   Shape.through(@kind, corners)

@@ -34,10 +34,21 @@ pub fn Member.reshaped(self, shape: Shape) -> Member {
   Member { ..self, shape, pounds: if @is_guess { guess(shape) } else { @pounds } }
 }
 
+// Makes a beam a girder, or a girder a beam.
+pub fn Member.remade_as(self, kind: Kind) -> Member {
+  require @kind().is_level() and kind.is_level()
+  claim result.kind() == kind and result.shape.corners == @shape.corners
+  claim result == Member { ..self, shape: result.shape, pounds: result.pounds }
+  claim @is_guess or result.pounds == @pounds
+
+  @reshaped(Shape { kind, corners: @shape.corners })
+}
+
 // Stand-in weights, so that a new member has something to pass down.
 fn guess(shape: Shape) -> Pounds {
   match shape.kind {
     :rafter | :rafter_pair | :beam => 300 * shape.extent() / 12
+    :girder => 30 * shape.extent() / 12
     :wall => 80 * shape.extent() / 12
     :post => 10 * shape.extent() / 12
     :heavy_thing => 500

@@ -1,6 +1,7 @@
 // The fields of the selected member.
 import widgets/toasts
 import ../rules/measures { Measure }
+import ../rules/shape { Kind }
 import ../rules/sketch { Member, Pounds, Status }
 import ../rules/words
 import ../state/desk
@@ -27,6 +28,10 @@ pub view Inspector(member: Member) {
     <Neighbors member={member}/>
     <div class="row">
       <button on.click={desk.select(none)}>"Done"</button>
+      if member.kind().is_level() {
+        other: Kind = if member.kind() == :beam { :girder } else { :beam }
+        <button on.click={house.update(member.remade_as(other))}>"Make it a {other.name}"</button>
+      }
       <button class="ghost danger end" on.click={desk.erase_selected()}>"Erase"</button>
     </div>
   </div>

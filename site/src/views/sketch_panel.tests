@@ -103,3 +103,32 @@ test "a wall with a new post inside it isn't said to hold up nothing" {
     "Post and East wall could each hold up Floor at 24 ft. All the weight there is given to Post. How would they really share it?"
   )
 }
+
+test "a beam is made a girder and back, and keeps its name, place, status and weight" {
+  tab = editing("Loft beam")
+  tab.type("In the plan", "New")
+  as_beam = tab.stored(:local, "sketch") else ""
+  tab.click("Make it a girder")
+  expect tab.stored(:local, "sketch") == as_beam.replace(`"beam"`, `"girder"`)
+  expect tab.count(css("#stage .girder")) == 1
+    and reading(tab, "Stall wall").starts_with("2,700 lb")
+  tab.click("Make it a beam")
+  expect tab.stored(:local, "sketch") == as_beam
+}
+
+test "a weight that's still being typed is kept when a beam is made a girder" {
+  tab = editing("Loft beam")
+  tab.type("Weight in pounds", "250")
+  tab.click("Make it a girder")
+  expect reading(tab, "Loft beam") == "1,850 lb" and tab.is_visible("Make it a beam")
+}
+
+test "a girder's stand-in weight is 30 lb a foot" {
+  tab = editing("Ridge post")
+  expect not tab.is_visible("Make it a girder")
+  for control in ["Girder", "Or type where it goes"] { tab.click(control) }
+  enter(tab, "Right end", "10.5")
+  expect tab.value("Name") == "Girder 1" and tab.value("Weight in pounds") == "315"
+  tab.click("Make it a beam")
+  expect tab.value("Weight in pounds") == "3150" and tab.has_text(css("aside"), "only a stand-in")
+}

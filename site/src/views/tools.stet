@@ -5,6 +5,7 @@ import ../state/pencil
 table advice(tool: Kind) -> Str {
   :rafter        => "Drag from one end to the other, or click each end."
   :beam          => "Drag from end to end. One beam holds up another only through a post."
+  :girder        => "Drag from end to end, at the height of the beam that it carries."
   :rafter_pair   => "Drag from an eave to the peak, and the other side is drawn to match."
   :post or :wall => "Drag from its foot to its top, or click each end."
   :heavy_thing   => "Click the floor where the tank, stove or piano stands."
