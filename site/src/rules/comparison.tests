@@ -6,14 +6,14 @@ import ./walk { follow_to_end }
 
 fn walked(sketch: Sketch, version: Version) -> Walk { follow_to_end(Frame(sketch, version)) }
 
-// A sketch in which the members that are `absent` were never drawn. Only a wall or a post stays
+// A sketch in which the members that are `absent` were never drawn. Only a carrier stays
 // new, since that puts it ahead of another in the same place.
 fn drawn_without(sketch: Sketch, absent: Status) -> Sketch {
   var plain = copy sketch
   for member in sketch.members {
     if member.status == absent {
       plain.erase(member.id)
-    } else if member.status != :proposed or not member.kind().is_upright() {
+    } else if member.status != :proposed or not member.kind().is_carrier() {
       plain.update(Member { ..member, status: :existing })
     }
   }

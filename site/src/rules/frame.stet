@@ -5,8 +5,9 @@ import ./sketch { Member, Sketch, Version }
 // A slope seldom passes right through a point of the grid, so half a step counts as touching.
 const slack = grid / 2
 
-// A member either sits on its support, or is fastened to the side of it.
-pub type Joint = seated | fastened
+// A member sits on its support, or is fastened to the side of it. A beam that's lying on a girder
+// has a support at every half foot of the stretch that they share.
+pub type Joint = seated | fastened | lying
 
 // `on` is the position in the frame of the part that gives the support.
 pub data Support { on: Size, x: Int, y: Int, joint: Joint }
@@ -36,6 +37,17 @@ pub spec fn lie_along(supports: [Support], shape: Shape) -> Bool {
     and (every support in supports { is_along(support.x, shape) })
 }
 
+// `upper` is a beam that lies on the girder `lower`, and x is in the stretch that they share.
+pub spec fn is_in_stretch(x: Int, upper: Shape, lower: Shape) -> Bool {
+  (from, to) = (max(upper.left(), lower.left()), min(upper.right(), lower.right()))
+  upper.kind == :beam
+    and lower.kind == :girder
+    and upper.first().y == lower.first().y
+    and to - from >= 6
+    and from <= x <= to
+    and x % 6 == 0
+}
+
 // How `lower` could hold up `upper` at x, by the rules in README.md. The inches are written out, so
 // that a change to the code's constants is noticed.
 spec fn contact_at(x: Int, upper: Shape, lower: Shape) -> Contact? {
@@ -59,6 +71,7 @@ spec fn contact_at(x: Int, upper: Shape, lower: Shape) -> Contact? {
     :beam if upper.kind is :post | :wall | :heavy_thing | :footing => :beam_below
     :girder if upper.kind is :post | :wall | :heavy_thing | :footing => :girder_below
     _ if upper.kind is :post | :wall | :heavy_thing | :footing => :slope_below
+    :girder if is_in_stretch(x, upper, lower) => :along_girder
     _ if upper.left() < x < upper.right() => none
     :beam | :girder if upper.kind is :beam | :girder => none
     :beam => :end_on_beam
@@ -68,8 +81,8 @@ spec fn contact_at(x: Int, upper: Shape, lower: Shape) -> Contact? {
 }
 
 // Another member touches this one just there, and none touches it there in a better way. If it's a
-// footing, no other that touches there is nearer. If it's a wall or a post that's there today, no
-// new one touches there as well as it does.
+// footing, no other that touches there is nearer. If it's a wall, a post or a girder that's there
+// today, no new one touches there as well as it does.
 spec fn is_drawn(support: Support, member: Member, members: [Member]) -> Bool {
   lower = members.get(support.on) else return false
   contact = contact_at(support.x, member.shape, lower.shape) else return false
@@ -81,9 +94,11 @@ spec fn is_drawn(support: Support, member: Member, members: [Member]) -> Bool {
         Int(contact) <= Int(rival)
           and (rival != :footing
             or (lower.shape.left() - support.x).abs() <= (other.shape.left() - support.x).abs())
-          and if rival == contact and other.kind() is :post | :wall and other.status == :proposed {
-            lower.status == :proposed
-          }
+          and if rival == contact
+              and other.kind() is :post | :wall | :girder
+              and other.status == :proposed {
+                lower.status == :proposed
+              }
       }
     }
 }
@@ -123,8 +138,13 @@ pub fn Frame.new(sketch: Sketch, version: Version) -> Frame {
   }
 
   var members = sketch.members.filter(member => member.is_in(version))
-  members.sort_by(member => (-member.shape.top(), member.shape.left()))
+  members.sort_by(member => place_in_order(member.shape))
   Frame { parts: members.map(member => Part { member, supports: supports_of(member, members) }) }
+}
+
+// Girders at one height stay in the order that they were drawn, which decides between them.
+fn place_in_order(shape: Shape) -> (Int, Int) {
+  (-shape.top(), if shape.kind == :girder { Int.min_value() } else { shape.left() })
 }
 
 pub fn Frame.position_of(self, id: Int) -> Size? {
@@ -168,6 +188,7 @@ pub fn Frame.passing_over(self, lower: Member) -> List<Member> {
 
 // Where several things touch a member in one place, the first of these takes its weight.
 table Contact   | joint: Joint {
+  along_girder  | :lying
   footing       | :seated
   beam_below    | :seated
   girder_below  | :seated
@@ -182,10 +203,10 @@ table Contact   | joint: Joint {
 // `off_center` is how far a touch is from the middle of its footing.
 data Touch { contact: Contact, x: Int, y: Int, off_center: Int = 0 }
 
-// Of the touches in one place, the least takes the weight. A new wall or post is there to carry it.
+// Of the touches in one place, the least takes the weight. A new carrier is there to carry it.
 fn Touch.rank(self, lower: Member) -> (Int, Int, Int) {
-  is_new_upright = lower.kind().is_upright() and lower.status == :proposed
-  (Int(@contact), if is_new_upright { 0 } else { 1 }, @off_center)
+  is_new_carrier = lower.kind().is_carrier() and lower.status == :proposed
+  (Int(@contact), if is_new_carrier { 0 } else { 1 }, @off_center)
 }
 
 fn supports_of(member: Member, members: [Member]) -> List<Support> {
@@ -260,12 +281,20 @@ fn touches_between(upper: Shape, lower: Shape) -> List<Touch> {
     return [Touch { contact, x: foot.x, y: foot.y }]
   }
 
+  if upper.lies_on(lower) { return touches_along(upper, lower) }
   if lower.kind.is_span() {
     return [upper.first(), upper.last()].filter_map(end => end_on_span(end, upper, lower))
   }
 
   touch = touch_under_span(upper, lower) else return []
   [touch]
+}
+
+fn touches_along(beam: Shape, girder: Shape) -> List<Touch> {
+  (from, to) = beam.stretch_shared_with(girder) else return []
+  List.filled_by((to - from) / grid + 1, i => {
+    Touch { contact: :along_girder, x: from + i * grid, y: beam.top() }
+  })
 }
 
 fn is_near(height: Int?, y: Int) -> Bool { height is some(known) and (known - y).abs() <= slack }

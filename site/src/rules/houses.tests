@@ -70,6 +70,24 @@ fn Builder.add_upright(edit self, seat: Seat, foot: Int, top: Int) -> List<Seat>
   })
 }
 
+// Some floors are girders, and some lie on one or two that each run from an upright to another.
+fn Builder.add_floor(edit self, left: Int, right: Int, y: Int, on_uprights: [Seat]) -> Id {
+  if @rng.chance(0.1) { return @add(:girder, [(left, y), (right, y)], on_uprights) }
+  places = on_uprights.map(seat => seat.x)
+  var on_new = List<Seat>(), on_old = List<Seat>()
+  for _ in 0..@one_of([0, 0, 0, 1, 2]) {
+    ends = [@one_of(places), @one_of(places)].sorted()
+    if ends[0] == ends[1] { continue }
+    status = Status.all[@rng.below(3)]
+    under = on_uprights.filter(seat => ends[0] <= seat.x <= ends[1])
+    girder = @add(:girder, ends.map(x => (x, y)), under, status)
+    edit seats = if status == :proposed { on_new } else { on_old }
+    for x in ends[0]..=ends[1] by 6 { seats.push(Seat { x, on: girder }) }
+  }
+
+  @add(:beam, [(left, y), (right, y)], (on_new + on_old + on_uprights).sorted_by(seat => seat.x))
+}
+
 // A porch roof is fastened to the side of the west wall, or ends at the ceiling, where it touches
 // whatever stands nearby on the floor above.
 fn Builder.add_porch(edit self, on_wall: [Seat], beam: Id, ceiling: Int) {
@@ -146,8 +164,7 @@ pub fn built(seed: u16) -> House {
     on_uprights = seats.flat_map(seat => site.add_upright(seat, floor, ceiling))
     left = west - site.one_of([0, 0, 18, 72])
     right = east + site.one_of([0, 0, 18, 72])
-    kind: Kind = if site.rng.chance(0.1) { :girder } else { :beam }
-    beam = site.add(kind, [(left, ceiling), (right, ceiling)], on_uprights)
+    beam = site.add_floor(left, right, ceiling, on_uprights)
     for _ in 0..site.rng.below(3) {
       x = if story == stories {
         site.between(west + margin, east - margin)

@@ -34,6 +34,9 @@ pub fn Kind.is_span(self) -> Bool { self is :rafter | :rafter_pair | :beam | :gi
 pub fn Kind.is_level(self) -> Bool { self is :beam | :girder }
 pub fn Kind.is_upright(self) -> Bool { self is :post | :wall }
 
+// These are there to hold others up, so they're what a family takes out or puts in.
+pub fn Kind.is_carrier(self) -> Bool { self is :post | :wall | :girder }
+
 // These are the members whose loads are listed for the engineer.
 pub fn Kind.is_receiver(self) -> Bool { self is :post | :wall | :footing }
 
@@ -112,6 +115,17 @@ pub fn Shape.peak(self) -> Point? {
 // How far a span reaches on the level, or how tall an upright is.
 pub fn Shape.extent(self) -> Int {
   if @kind.is_span() { @right() - @left() } else { @top() - @bottom() }
+}
+
+// The ends of the stretch that two level members share, if it's half a foot or more.
+pub fn Shape.stretch_shared_with(self, other: Shape) -> (Int, Int)? {
+  if not @kind.is_level() or not other.kind.is_level() or @top() != other.top() { return none }
+  (from, to) = (max(@left(), other.left()), min(@right(), other.right()))
+  if from < to { (from, to) } else { none }
+}
+
+pub fn Shape.lies_on(self, lower: Shape) -> Bool {
+  @kind == :beam and lower.kind == :girder and @stretch_shared_with(lower) is not none
 }
 
 // The height at which a member would rest on something at x: its foot, or a point on its slope.
