@@ -12,11 +12,20 @@ pub type Joint = seated | fastened | lying
 // `on` is the position in the frame of the part that gives the support.
 pub data Support { on: Size, x: Int, y: Int, joint: Joint }
 
+// Whether a beam has girder under it all the way from one of its supports to the next.
+pub fn are_along_girders(left: Support, right: Support) -> Bool {
+  left.joint == :lying and right.joint == :lying and (left.on == right.on or right.x - left.x == grid)
+}
+
 // A member and its supports, from left to right.
 pub data Part { member: Member, supports: List<Support> }
 
 pub fn Part.is_footing(self) -> Bool { @member.kind() == :footing }
 pub fn Part.rests_on(self, other: Int) -> Bool { @supports.any(support => support.on == other) }
+
+pub fn Part.places_on(self, other: Int) -> List<Int> {
+  @supports.filter(support => support.on == other).map(support => support.x)
+}
 
 pub type Frame { pub readonly parts: List<Part> }
   claim every part in @parts { is_well_formed(part, @parts.size) }

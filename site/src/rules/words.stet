@@ -8,9 +8,11 @@ pub fn signed(amount: Int) -> Text {
   if amount > 0 { "+{number(amount)}" } else { number(amount) }
 }
 
-pub fn feet(inches: Int) -> Text {
+pub fn feet(inches: Int) -> Text { "{in_feet(inches)} ft" }
+
+pub fn in_feet(inches: Int) -> Text {
   amount = if inches % 12 == 0 { "{inches / 12}" } else { "{(F64(inches) / 12.0).round_to(2)}" }
-  "{amount.replace("-", "−")} ft"
+  amount.replace("-", "−")
 }
 
 pub fn series(items: [Text]) -> Text {

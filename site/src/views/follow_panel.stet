@@ -1,11 +1,13 @@
 // Tells the story of the step that the walk is on.
+import ../rules/bearings
 import ../rules/halts
 import ../rules/walk { Halt, Step, Walk }
 import ../rules/words
+import ../rules/workings
 import ../state/desk
 import ../state/files
 import ../state/playback
-import ./seesaw { Working }
+import ./seesaw { StretchWorking, Working }
 
 pub view FollowPanel() {
   walk = playback.current
@@ -69,23 +71,27 @@ view Worked(walk: Walk, step: Step) {
     <b class="carried">{words.pounds(tally.total())}</b>" to pass down."
   </p>
   <ul class="figures" id="step-shares">
-    for i, support in step.division.supports key i {
+    for i, share in bearings.shares(walk.frame, step) key i {
       <li>
-        <span>"To {walk.frame.name_of(support.on)} "</span>
-        <b class="pile">{words.pounds(step.division.shares[i])}</b>
+        <span>"To {share.bearing.with_ends(walk.frame.name_of(share.bearing.on))} "</span>
+        <b class="pile">{words.pounds(share.pounds)}</b>
       </li>
     }
   </ul>
   if not step.division.splits.is_empty() {
     <h3>"The lever rule, load by load"</h3>
     <ul class="workings">
-      for i, split in step.division.splits.sorted_by(it => it.load.x) key i {
-        <Working
-          frame={walk.frame}
-          shape={part.member.shape}
-          supports={step.division.supports}
-          split={split}
-        />
+      for i, working in workings.of(walk.frame, step) key i {
+        if working.is_stretch {
+          <StretchWorking frame={walk.frame} step={step} working={working}/>
+        } else {
+          <Working
+            frame={walk.frame}
+            shape={part.member.shape}
+            supports={step.division.supports}
+            split={working.splits[0]}
+          />
+        }
       }
     </ul>
   }

@@ -1,6 +1,7 @@
 import test_tabs { css, open_tab }
 import ../helpers { ledger, open_barn, open_with, reading, step }
 import ../rules/examples
+import ../rules/floors
 import ../rules/houses
 
 with test_tabs
@@ -85,4 +86,39 @@ test "the advice beside a halt names a beam that hangs from the roof" {
   expect tab.has_text(css(".halt"), "Tie is taken to hang from Roof")
   tab.click("Sketch")
   expect tab.has_text(css(".unsupported"), "Tie is taken to hang from Roof")
+}
+
+test "a floor's step hands its girder one total, and the girder's step divides that" {
+  tab = open_with(floors.open_kitchen(:girder))
+  tab.press_in("Go to Upper floor", "enter")
+  expect tab.texts(css("#step-shares li"))
+    == ["To West wall 5,735 lb", "To Beam 1 from 14 to 24 ft 7,440 lb", "To East wall 6,025 lb"]
+  tab.press_in("Go to Beam 1", "enter")
+  expect tab.texts(css(".working .load"))
+    == ["From Upper floor, from 14 to 24 ft 7,440 lb", "10 ft of its own weight 300 lb"]
+  expect tab.texts(css(".working .shares span"))
+    == ["5,335 to Post 1", "2,105 to Post 2", "150 to Post 1", "150 to Post 2"]
+}
+
+test "a floor's own weight along a girder is one load, even where it's pried off" {
+  tab = open_with(floors.overhanging())
+  step(tab, 1)
+  expect tab.texts(css("#step-shares li")) == ["To Girder from 0 to 20 ft 4,800 lb"]
+  expect tab.texts(css(".working .load"))
+    == ["20 ft of its own weight 4,000 lb", "4 ft of its own weight 800 lb"]
+  expect tab.texts(css(".working :is(.shares span, small)"))
+    == ["4,000 to Girder", "Its two nearest supports are both on Girder, so it all goes there."]
+  step(tab, 1)
+  expect tab.texts(css(".stretch .load")) == ["From Floor, from 0 to 20 ft 4,800 lb"]
+  expect tab.texts(css(".stretch .shares span"))
+    == ["1,000 to Post 0", "1,840 to Post 10", "1,960 to Post 20"]
+}
+
+test "a floor on two girders hands each one total" {
+  tab = open_with(floors.old_and_new())
+  step(tab, 1)
+  expect tab.texts(css("#step-shares li"))[1..3]
+    == ["To Old from 6 to 11.5 ft 1,750 lb", "To New from 12 to 18 ft 1,850 lb"]
+  expect tab.texts(css(".working .load b")) == ["1,200 lb", "2,400 lb", "1,200 lb"]
+  expect tab.texts(css(".stretch .shares span")) == ["1,150 to Old", "1,250 to New"]
 }

@@ -4,6 +4,7 @@ b { white-space: nowrap }
 small { color: var(--muted-foreground) }
 
 .shares { font-size: 0.82rem }
+.stretch .shares { flex-wrap: wrap; row-gap: 0 }
 .shares b { color: var(--carried) }
 .shares span:last-child { text-align: end }
 

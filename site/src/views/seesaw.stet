@@ -1,9 +1,12 @@
 // Shows the lever rule at work on one load.
+import ../rules/bearings
 import ../rules/frame { Frame, Support }
 import ../rules/lever { Split }
 import ../rules/measures
 import ../rules/shape { Shape }
+import ../rules/walk { Step }
 import ../rules/words
+import ../rules/workings
 
 pub view Working(frame: Frame, shape: Shape, supports: [Support], split: Split) {
   load = split.load
@@ -26,6 +29,8 @@ pub view Working(frame: Frame, shape: Shape, supports: [Support], split: Split) 
     if load.x == left.x or load.x == right.x {
       below = if load.x == left.x { left.on } else { right.on }
       <small>"Right over {frame.name_of(below)}, so it all goes there."</small>
+    } else if left.joint == :lying and left.on == right.on {
+      <small>"Its two nearest supports are both on {frame.name_of(left.on)}, so it all goes there."</small>
     } else {
       <Seesaw left={left.x} load={load.x} right={right.x}/>
       <p class="shares">
@@ -35,6 +40,32 @@ pub view Working(frame: Frame, shape: Shape, supports: [Support], split: Split) 
       if split.to_left < 0 or split.to_right < 0 {
         <small>"It’s on an overhang, so it pries weight off the farther support."</small>
       }
+    }
+  </li>
+}
+
+pub view StretchWorking(frame: Frame, step: Step, working: workings.Working) {
+  supports = step.division.supports
+  (first, last) = (working.splits[0], working.splits[working.splits.size - 1])
+
+  <li class="working stretch">
+    <p class="load">
+      <span>
+        if first.load.source is :part(upper) {
+          "From {frame.name_of(upper)}, {bearings.location(frame.parts[upper].places_on(step.part))} "
+        } else {
+          "{words.feet(supports[last.bay + 1].x - supports[first.bay].x)} of its own weight "
+        }
+      </span>
+      <b>{words.pounds(working.pounds())}</b>
+    </p>
+    <p class="shares">
+      for i, share in working.shares(supports) key i {
+        <span><b>{words.number(share.pounds)}</b>" to {frame.name_of(share.bearing.on)}"</span>
+      }
+    </p>
+    if working.splits.any(it => workings.is_on_overhang(it, supports)) {
+      <small>"What’s on an overhang pries weight off the farther support."</small>
     }
   </li>
 }

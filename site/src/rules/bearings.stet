@@ -1,0 +1,78 @@
+// Where one member rests on another, as people are told of it. The walk has a support at every half
+// foot where a beam lies on a girder, and here those are gathered into one stretch.
+import ./frame { Frame, Joint, Support }
+import ./shape { grid }
+import ./walk { Step }
+import ./words { feet }
+
+// `places` go from left to right, and only a stretch has more than one.
+pub data Bearing { on: Size, joint: Joint, y: Int, places: List<Int> }
+
+pub fn Bearing.is_stretch(self) -> Bool { @joint == :lying }
+
+pub fn gather(supports: [Support]) -> List<Bearing> {
+  totals(supports, List.filled(supports.size, 0)).map(share => share.bearing)
+}
+
+pub data Share { bearing: Bearing, pounds: Int }
+
+// Adds up the pounds that each bearing gets, given those for each support.
+pub fn totals(supports: [Support], pounds: [Int]) -> List<Share> {
+  require pounds.size == supports.size
+  claim result.sum(share => share.pounds) == pounds.sum()
+
+  var found = List<Share>()
+  for i, support in supports {
+    if support.joint == :lying
+        and found.find_last_where(it => it.bearing.on == support.on) is some(at) {
+      found[at].bearing.places.push(support.x)
+      found[at].pounds += pounds[i]
+    } else {
+      bearing = Bearing { on: support.on, joint: support.joint, y: support.y, places: [support.x] }
+      found.push(Share { bearing, pounds: pounds[i] })
+    }
+  }
+
+  found
+}
+
+// What a step hands down. A stretch keeps its ends though the beam is pried off some of it.
+pub fn shares(frame: Frame, step: Step) -> List<Share> {
+  var found = totals(step.division.supports, step.division.shares)
+  for edit share in found {
+    if not share.bearing.is_stretch() { continue }
+    share.bearing.places = frame.parts[step.part].places_on(share.bearing.on)
+  }
+
+  found
+}
+
+// Half feet that follow one another.
+pub data Run { from: Int, to: Int }
+
+pub fn runs_of(places: [Int]) -> List<Run> {
+  var runs = List<Run>()
+  for x in places {
+    if runs.last() is some(last) and last.to + grid == x {
+      runs[runs.size - 1].to = x
+    } else {
+      runs.push(Run { from: x, to: x })
+    }
+  }
+
+  runs
+}
+
+pub fn Run.location(self) -> Text {
+  if @from == @to { "at {feet(@from)}" } else { "from {words.in_feet(@from)} to {feet(@to)}" }
+}
+
+// A stretch is in pieces if another girder is given the weight in the middle of it.
+pub fn location(places: [Int]) -> Text { words.series(runs_of(places).map(run => run.location())) }
+
+// The name of either member of a bearing, followed by a stretch's ends.
+pub fn Bearing.with_ends(self, name: Str) -> Text {
+  if @is_stretch() { "{name} {location(@places)}" } else { name }
+}
+
+expect location([-6, 0, 6, 18, 36, 42]) == "from −0.5 to 0.5 ft, at 1.5 ft and from 3 to 3.5 ft"
