@@ -2,7 +2,7 @@
 // foot where a beam lies on a girder, and here those are gathered into one stretch.
 import ./frame { Frame, Joint, Support }
 import ./shape { grid }
-import ./walk { Step }
+import ./walk { Step, Walk }
 import ./words { feet }
 
 // `places` go from left to right, and only a stretch has more than one.
@@ -73,6 +73,44 @@ pub fn location(places: [Int]) -> Text { words.series(runs_of(places).map(run =>
 // The name of either member of a bearing, followed by a stretch's ends.
 pub fn Bearing.with_ends(self, name: Str) -> Text {
   if @is_stretch() { "{name} {location(@places)}" } else { name }
+}
+
+// What a member has handed to some of its supports, or none if it hasn't been worked.
+pub fn handed(walk: Walk, upper: Size, is_counted: fn(Support) -> Bool) -> Int? {
+  :worked(turn) = walk.tallies[upper].stage else return none
+  division = walk.steps[turn].division
+  var total = 0
+  for i, support in division.supports {
+    if is_counted(support) { total += division.shares[i] }
+  }
+
+  total
+}
+
+// Where a beam lies on a girder, and its total if that's known: "from 6 to 18 ft (4,800 lb)".
+pub fn stretch(walk: Walk, beam: Size, girder: Size) -> Text {
+  total = handed(walk, beam, it => it.on == girder).map(it => " ({words.pounds(it)})") else ""
+  "{location(walk.frame.parts[beam].places_on(girder))}{total}"
+}
+
+// Names each member that rests on this one.
+pub fn above(walk: Walk, lower: Size) -> List<Text> {
+  var found = List<Text>()
+  for upper, part in walk.frame.parts {
+    support = part.supports.first_where(it => it.on == lower) else continue
+    along = if support.joint == :lying { " {stretch(walk, upper, lower)}" } else { "" }
+    found.push("{part.member.name}{along}")
+  }
+
+  found
+}
+
+// Names each place or stretch where this member rests.
+pub fn below(walk: Walk, upper: Size) -> List<Text> {
+  gather(walk.frame.parts[upper].supports).map(it => {
+    place = if it.is_stretch() { stretch(walk, upper, it.on) } else { location(it.places) }
+    "{walk.frame.name_of(it.on)} {place}"
+  })
 }
 
 expect location([-6, 0, 6, 18, 36, 42]) == "from −0.5 to 0.5 ft, at 1.5 ft and from 3 to 3.5 ft"

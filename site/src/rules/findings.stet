@@ -1,8 +1,9 @@
 // Things about a house that are worth asking about, each as a sentence.
+import ./bearings { Bearing }
 import ./comparison
-import ./frame { Frame, Part, Support }
+import ./frame { Frame, Part, Support, are_along_girders }
 import ./halts
-import ./shape { Kind }
+import ./shape { Kind, grid }
 import ./sketch { Member, Sketch }
 import ./walk { Walk }
 import ./words { feet, pounds }
@@ -39,34 +40,45 @@ pub fn proposals(sketch: Sketch, planned: Walk) -> List<Text> {
   })
 }
 
-// The stretch of a member between one support and the next.
+// The open length of a member between one support and the next.
 data Gap { left: Support, right: Support }
 
 fn Gap.length(self) -> Int { @right.x - @left.x }
 fn Gap.overlaps(self, other: Gap) -> Bool { @left.x < other.right.x and other.left.x < @right.x }
 
+fn Gap.ends(self, frame: Frame) -> Text {
+  "between {frame.name_of(@left.on)} and {frame.name_of(@right.on)}"
+}
+
 fn gaps_of(part: Part) -> List<Gap> {
   var gaps = List<Gap>()
   for i in 1..part.supports.size {
-    gaps.push(Gap { left: part.supports[i - 1], right: part.supports[i] })
+    (left, right) = (part.supports[i - 1], part.supports[i])
+    if not are_along_girders(left, right) { gaps.push(Gap { left, right }) }
   }
 
   gaps
 }
 
-// Each gap is compared with those that are in its place today.
-pub fn longer_spans(today: Frame, planned: Frame) -> List<Text> {
+// Each gap is compared with the gaps and the girders that are in its place today.
+pub fn longer_spans(today: Walk, planned: Frame) -> List<Text> {
   var found = List<Text>()
   for part in planned.parts {
-    position = today.position_of(part.member.id) else continue
-    gaps_today = gaps_of(today.parts[position])
+    position = today.frame.position_of(part.member.id) else continue
+    gaps_today = gaps_of(today.frame.parts[position])
+    lying_today = today.frame.parts[position].supports.filter(it => it.joint == :lying)
     for gap in gaps_of(part) {
       outgrown = gaps_today.filter(it => it.overlaps(gap) and it.length() < gap.length())
-      before = outgrown.map(it => it.length()).max() else continue
-      ends = "between {planned.name_of(gap.left.on)} and {planned.name_of(gap.right.on)}"
-      found.push(
-        "{part.member.name} would span {feet(gap.length())} {ends}, up from {feet(before)}."
-      )
+      before = if outgrown.map(it => it.length()).max() is some(length) {
+        "up from {feet(length)}"
+      } else {
+        lost = bearings.gather(lying_today.filter(it => gap.left.x < it.x < gap.right.x))
+          .map(it => "{today.frame.name_of(it.on)} {bearings.stretch(today, position, it.on)}")
+        if lost.is_empty() { continue }
+        "where today it lies on {words.series(lost)}"
+      }
+
+      found.push("{part.member.name} would span {feet(gap.length())} {gap.ends(planned)}, {before}.")
     }
   }
 
@@ -83,15 +95,16 @@ pub fn gains(sketch: Sketch, today: Walk, planned: Walk) -> List<Text> {
   if gainers.is_empty() { [] } else { ["More weight would go to {words.series(gainers)}."] }
 }
 
-// One share that the walk has handed down.
-data Bearing { upper: Member, lower: Part, support: Support, share: Int }
+// One share that the walk has handed down in one spot, and not along a stretch.
+data SpotLoad { upper: Member, lower: Part, support: Support, share: Int }
 
-fn bearings(walk: Walk) -> List<Bearing> {
-  var found = List<Bearing>()
+fn spot_loads(walk: Walk) -> List<SpotLoad> {
+  var found = List<SpotLoad>()
   for step in walk.steps {
     for i, support in step.division.supports {
+      if support.joint == :lying { continue }
       (upper, lower) = (walk.frame.parts[step.part].member, walk.frame.parts[support.on])
-      found.push(Bearing { upper, lower, support, share: step.division.shares[i] })
+      found.push(SpotLoad { upper, lower, support, share: step.division.shares[i] })
     }
   }
 
@@ -99,7 +112,7 @@ fn bearings(walk: Walk) -> List<Bearing> {
 }
 
 pub fn midspan_loads(walk: Walk) -> List<Text> {
-  bearings(walk).filter_map(it => {
+  spot_loads(walk).filter_map(it => {
     is_over_support = it.lower.supports.any(under => under.x == it.support.x)
     if is_over_support or not it.lower.member.kind().is_span() { return none }
     "{it.upper.name} puts {pounds(it.share)} on {it.lower.member.name} with nothing right below."
@@ -107,7 +120,7 @@ pub fn midspan_loads(walk: Walk) -> List<Text> {
 }
 
 pub fn fastenings(walk: Walk) -> List<Text> {
-  bearings(walk)
+  spot_loads(walk)
     .filter(it => it.support.joint == :fastened)
     .map(it => "{it.upper.name} hangs {pounds(it.share)} on the side of {it.lower.member.name}.")
 }
@@ -130,12 +143,24 @@ pub fn overlaps(frame: Frame) -> List<Text> {
 }
 
 pub fn lifted(walk: Walk) -> List<Text> {
-  frame = walk.frame
   walk.steps.flat_map(step => {
-    frame.parts[step.part].supports
-      .filter(support => not step.division.supports.has(support))
-      .map(it => "An overhang pries {frame.name_of(step.part)} up off {frame.name_of(it.on)}.")
+    part = walk.frame.parts[step.part]
+    if step.division.supports.size == part.supports.size { return [] }
+    bearings.gather(part.supports.filter(it => not step.division.supports.has(it))).map(pried => {
+      along = if pried.is_stretch() { " {pried_between(pried, part)}" } else { "" }
+      "An overhang pries {part.member.name} up off {walk.frame.name_of(pried.on)}{along}."
+    })
   })
+}
+
+// A beam is off its girder as far as the next place where it presses, or the end of the stretch.
+fn pried_between(pried: Bearing, beam: Part) -> Text {
+  places = beam.places_on(pried.on)
+  words.series(bearings.runs_of(pried.places).map(run => {
+    from = if places.has(run.from - grid) { run.from - grid } else { run.from }
+    to = if places.has(run.to + grid) { run.to + grid } else { run.to }
+    if from == to { run.location() } else { "between {words.in_feet(from)} and {feet(to)}" }
+  }))
 }
 
 pub fn overhangs(frame: Frame) -> List<Text> {
@@ -173,7 +198,7 @@ pub fn thrust(frame: Frame) -> List<Text> {
 
 pub fn continuous(frame: Frame) -> List<Text> {
   opening = "Each gap between supports was worked by itself for"
-  naming(frame, opening, part => part.supports.size > 2)
+  naming(frame, opening, part => bearings.gather(part.supports).size > 2)
 }
 
 pub fn unloaded(frame: Frame) -> List<Text> {

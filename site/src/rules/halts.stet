@@ -1,4 +1,5 @@
 // Says why a walk has halted.
+import ./bearings
 import ./frame { Frame }
 import ./walk { Halt }
 import ./words
@@ -11,8 +12,14 @@ pub fn explain(frame: Frame, halt: Halt) -> Text {
     :lacks(:one_support) =>
       "{name} rests only on {frame.name_of(part.supports[0].on)}, and needs a second support."
     :lacks(:bare_side(side)) => "{name} has nothing under its {side.name} side."
-    :lacks(:lifts_off(lower)) =>
-      "{name} has so much weight on an overhang that it would tip up off {frame.name_of(lower)}."
+    :lacks(:lifts_off(lower)) => {
+      var under: Text = frame.name_of(lower)
+      if part.member.shape.lies_on(frame.parts[lower].member.shape) {
+        under += ", which it lies on {bearings.location(part.places_on(lower))}"
+      }
+
+      "{name} has so much weight on an overhang that it would tip up off {under}."
+    }
     :circle => "{name} holds up something that holds it up in turn, so neither can be worked first."
   }
 }

@@ -39,7 +39,7 @@ fn findings_on(topic: Topic, sketch: Sketch, today: Walk, planned: Walk) -> List
   match topic {
     :halted => findings.halted(today, planned)
     :removal => findings.removals(sketch, today)
-    :longer_span => findings.longer_spans(today.frame, planned.frame)
+    :longer_span => findings.longer_spans(today, planned.frame)
     :gain => findings.gains(sketch, today, planned)
     :proposal => findings.proposals(sketch, planned)
     :overlap => findings.overlaps(planned.frame)

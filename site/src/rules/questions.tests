@@ -1,6 +1,7 @@
 import random
 import ./examples { build }
-import ./frame { Frame }
+import ./floors { girder, marking, posts, under_a_tank }
+import ./frame { Frame, Part }
 import ./houses
 import ./sketch { Member, Status }
 import ./walk { follow_to_end }
@@ -121,6 +122,15 @@ fn names(text: Str, member: Member) -> Bool {
   [" ", ",", "."].any(after => text.contains("{member.name}{after}"))
 }
 
+// All of a beam's places on one girder count as one.
+fn count_supports(part: Part, frame: Frame) -> Int {
+  on_girders = part.supports.map(it => it.on).filter(on => {
+    part.member.kind() == :beam and frame.parts[on].member.kind() == :girder
+  })
+
+  part.supports.size - on_girders.size + Set.of(on_girders).size
+}
+
 test "whatever the walk leaves out or changes is asked about, and nothing else is" (seed: u16) {
   sketch = houses.scribbled(seed)
   walk = follow_to_end(Frame(sketch, :planned))
@@ -131,7 +141,7 @@ test "whatever the walk leaves out or changes is asked about, and nothing else i
       (Topic.removal, member.status == :removed),
       (Topic.proposal, member.status == :proposed),
       (Topic.thrust, part is not none and member.kind() is :rafter | :rafter_pair),
-      (Topic.continuous, part is some(it) and it.supports.size >= 3),
+      (Topic.continuous, part is some(it) and count_supports(it, walk.frame) >= 3),
     ] {
       expect names(said.get(topic) else "", member) == applies
     }
@@ -144,6 +154,45 @@ test "whatever the walk leaves out or changes is asked about, and nothing else i
 
   is_halted = walk.halt is not none or follow_to_end(Frame(sketch, :today)).halt is not none
   expect (said.keys()[0] == :halted) == is_halted
+}
+
+test "a stretch isn't a load in one spot, and counts as one support" {
+  expect found(floors.open_kitchen(:girder), :midspan)
+    == [
+      "Water tank puts 600 lb on Attic floor with nothing right below.",
+      "Bedroom wall puts 2,600 lb on Upper floor with nothing right below.",
+      "Post 1 puts 5,575 lb on Ground floor with nothing right below.",
+      "Post 2 puts 2,345 lb on Ground floor with nothing right below.",
+    ].join(" ")
+  expect found(floors.overhanging(), :continuous).ends_with("itself for Girder.")
+  expect found(under_a_tank([8, 16]), :continuous).ends_with("itself for Floor.")
+}
+
+test "taking out a girder asks about the spans that it leaves, and not about its half feet" {
+  expect found(marking(under_a_tank([8, 16]), "Girder", :removed), :longer_span)
+    == [
+      "Floor would span 8 ft between West wall and Post 8, up from 6 ft.",
+      "Floor would span 8 ft between Post 8 and Post 16, where today it lies on Girder from 6 to 18 ft (4,800 lb).",
+      "Floor would span 8 ft between Post 16 and East wall, up from 6 ft.",
+    ].join(" ")
+  expect found(marking(floors.end_to_end(), "Second", :removed), :longer_span)
+    == "Floor would span 6 ft between Post 6 and First, where today it lies on Second from 6 to 11.5 ft (1,750 lb)."
+}
+
+test "a floor that's pried off a girder is said to be once, at either end or both" {
+  pried = "An overhang pries Floor up off Girder between"
+  expect found(floors.overhanging(), :lifted) == "{pried} 16 and 20 ft."
+  expect found(floors.floor_on(posts([4, 24]), [girder(4.0, 24.0)]), :lifted)
+    == "{pried} 4 and 8 ft."
+  expect found(floors.floor_on(posts([4, 20]), [girder(4.0, 20.0)]), :lifted)
+    == "{pried} 4 and 8 ft and between 16 and 20 ft."
+  expect found(floors.floor_on(posts([0, 18, 20]), [girder(0.0, 18.0)]), :lifted)
+    == "{pried} 16 and 18 ft."
+}
+
+test "a halt names the stretch that a floor would tip up off" {
+  expect found(floors.floor_on(posts([0, 10]), [girder(0.0, 10.0)]), :halted)
+    .ends_with("it would tip up off Girder, which it lies on from 0 to 10 ft.")
 }
 
 expect Topic.all.all(topic => topic.ask.ends_with("?"))

@@ -1,5 +1,6 @@
 // The fields of the selected member.
 import widgets/toasts
+import ../rules/bearings
 import ../rules/measures { Measure }
 import ../rules/shape { Kind }
 import ../rules/sketch { Member, Pounds, Status }
@@ -112,16 +113,16 @@ view Position(member: Member) {
 view Neighbors(member: Member) {
   frame = house.outcome.frame
   position = frame.position_of(member.id) else return
-  above = frame.parts.filter(part => part.rests_on(position)).map(part => part.member)
+  above = bearings.above(house.outcome, position)
   passing_over = frame.passing_over(member)
-  below = frame.parts[position].supports.map(it => "{frame.name_of(it.on)} at {words.feet(it.x)}")
+  below = bearings.below(house.outcome, position)
 
   <p id="neighbors">
     if passing_over.is_empty() {
-      "As drawn, it holds up {if above.is_empty() { "nothing" } else { words.names(above) }}."
+      "As drawn, it holds up {if above.is_empty() { "nothing" } else { words.series(above) }}."
     } else {
       "As drawn, it "
-      if not above.is_empty() { "holds up {words.names(above)}, and " }
+      if not above.is_empty() { "holds up {words.series(above)}, and " }
       "could hold up {words.names(passing_over)}, but another wall or post in the same place is "
       "given that weight."
     }

@@ -1,6 +1,7 @@
 import test_tabs { BrowserTab, css }
 import ../helpers { enter, ledger, open_barn, reading }
 import ../rules/examples
+import ../rules/floors
 import ../rules/houses
 
 with test_tabs
@@ -131,4 +132,24 @@ test "a girder's stand-in weight is 30 lb a foot" {
   expect tab.value("Name") == "Girder 1" and tab.value("Weight in pounds") == "315"
   tab.click("Make it a beam")
   expect tab.value("Weight in pounds") == "3150" and tab.has_text(css("aside"), "only a stand-in")
+}
+
+fn neighbors(tab: BrowserTab, name: Str) -> Text {
+  for control in ["Sketch", "Edit {name}"] { tab.click(control) }
+  said = tab.texts(css("#neighbors")).join("|")
+  tab.click("Done")
+  said
+}
+
+test "the fields of a floor and of its girder name their stretch once" {
+  tab = helpers.open_with(floors.under_a_tank([8, 16]))
+  expect neighbors(tab, "Floor")
+    == "As drawn, it holds up Tank. It rests on West wall at 0 ft, Girder from 6 to 18 ft (4,800 lb) and East wall at 24 ft."
+  expect neighbors(tab, "Girder")
+    == "As drawn, it holds up Floor from 6 to 18 ft (4,800 lb). It rests on Post 8 at 8 ft and Post 16 at 16 ft."
+}
+
+test "a stretch has no total in the fields until its floor has been worked" {
+  tab = helpers.open_with(floors.floor_on(floors.posts([0, 10]), [floors.girder(0.0, 10.0)]))
+  expect neighbors(tab, "Floor").ends_with("It rests on Girder from 0 to 10 ft.")
 }
