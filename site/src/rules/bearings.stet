@@ -2,6 +2,7 @@
 // foot where a beam lies on a girder, and here those are gathered into one stretch.
 import ./frame { Frame, Joint, Support }
 import ./shape { grid }
+import ./sketch { Member }
 import ./walk { Step, Walk }
 import ./words { feet }
 
@@ -11,13 +12,13 @@ pub data Bearing { on: Size, joint: Joint, y: Int, places: List<Int> }
 pub fn Bearing.is_stretch(self) -> Bool { @joint == :lying }
 
 pub fn gather(supports: [Support]) -> List<Bearing> {
-  totals(supports, List.filled(supports.size, 0)).map(share => share.bearing)
+  add_up(supports, List.filled(supports.size, 0)).map(share => share.bearing)
 }
 
 pub data Share { bearing: Bearing, pounds: Int }
 
 // Adds up the pounds that each bearing gets, given those for each support.
-pub fn totals(supports: [Support], pounds: [Int]) -> List<Share> {
+pub fn add_up(supports: [Support], pounds: [Int]) -> List<Share> {
   require pounds.size == supports.size
   claim result.sum(share => share.pounds) == pounds.sum()
 
@@ -38,7 +39,7 @@ pub fn totals(supports: [Support], pounds: [Int]) -> List<Share> {
 
 // What a step hands down. A stretch keeps its ends though the beam is pried off some of it.
 pub fn shares(frame: Frame, step: Step) -> List<Share> {
-  var found = totals(step.division.supports, step.division.shares)
+  var found = add_up(step.division.supports, step.division.shares)
   for edit share in found {
     if not share.bearing.is_stretch() { continue }
     share.bearing.places = frame.parts[step.part].places_on(share.bearing.on)
@@ -75,22 +76,21 @@ pub fn Bearing.with_ends(self, name: Str) -> Text {
   if @is_stretch() { "{name} {location(@places)}" } else { name }
 }
 
-// What a member has handed to some of its supports, or none if it hasn't been worked.
-pub fn handed(walk: Walk, upper: Size, is_counted: fn(Support) -> Bool) -> Int? {
-  :worked(turn) = walk.tallies[upper].stage else return none
+// What a member has handed to some of its supports, in parentheses, or nothing until it's worked.
+pub fn total(walk: Walk, upper: Size, is_counted: fn(Support) -> Bool) -> Text {
+  :worked(turn) = walk.tallies[upper].stage else return ""
   division = walk.steps[turn].division
-  var total = 0
+  var pounds = 0
   for i, support in division.supports {
-    if is_counted(support) { total += division.shares[i] }
+    if is_counted(support) { pounds += division.shares[i] }
   }
 
-  total
+  " ({words.pounds(pounds)})"
 }
 
-// Where a beam lies on a girder, and its total if that's known: "from 6 to 18 ft (4,800 lb)".
+// Where a beam lies on a girder, as in "from 6 to 18 ft (4,800 lb)".
 pub fn stretch(walk: Walk, beam: Size, girder: Size) -> Text {
-  total = handed(walk, beam, it => it.on == girder).map(it => " ({words.pounds(it)})") else ""
-  "{location(walk.frame.parts[beam].places_on(girder))}{total}"
+  location(walk.frame.parts[beam].places_on(girder)) + total(walk, beam, it => it.on == girder)
 }
 
 // Names each member that rests on this one.
@@ -103,6 +103,16 @@ pub fn above(walk: Walk, lower: Size) -> List<Text> {
   }
 
   found
+}
+
+// Names each member that this one could hold up, but whose weight there is given to another.
+pub fn passing_over(frame: Frame, lower: Member) -> List<Text> {
+  frame.parts.filter_map(part => {
+    given_away = part.supports.filter(it => frame.is_rival(lower, part.member.shape, it))
+    first = try given_away.first()
+    along = if first.joint == :lying { " {location(given_away.map(it => it.x))}" } else { "" }
+    "{part.member.name}{along}"
+  })
 }
 
 // Names each place or stretch where this member rests.

@@ -3,6 +3,7 @@ import ./bearings { Bearing }
 import ./comparison
 import ./frame { Frame, Part, Support, are_along_girders }
 import ./halts
+import ./rivals { Overlap }
 import ./shape { Kind, grid }
 import ./sketch { Member, Sketch }
 import ./walk { Walk }
@@ -125,21 +126,25 @@ pub fn fastenings(walk: Walk) -> List<Text> {
     .map(it => "{it.upper.name} hangs {pounds(it.share)} on the side of {it.lower.member.name}.")
 }
 
-pub fn overlaps(frame: Frame) -> List<Text> {
-  var uprights_at = Map<Int, List<Member>>()
-  for part in frame.parts.filter(it => it.member.kind().is_upright()) {
-    uprights_at.get_or_insert(part.member.shape.left(), []).push(part.member)
-  }
+// Today's house is asked about where something is taken out, to explain what that passes down today.
+pub fn overlaps(today: Walk, planned: Walk) -> List<Text> {
+  in_plan = rivals.overlaps(planned.frame).map(it => sharing(it, planned))
+  if today.frame.parts.all(part => part.member.status != :removed) { return in_plan }
+  as_it_stands = rivals.overlaps(today.frame)
+    .filter(it => it.holders.any(holder => today.frame.parts[holder].member.status == :removed))
+    .map(it => "Today, {sharing(it, today)}")
+  as_it_stands + in_plan
+}
 
-  frame.parts.flat_map(part => part.supports.filter_map(support => {
-    in_line = try uprights_at.get(support.x)
-    rivals = in_line.filter(other => frame.is_rival(other, part.member.shape, support))
-    if rivals.is_empty() { return none }
-    taker = frame.parts[support.on].member
-    holders = words.names([taker] + rivals)
-    held = "{part.member.name} at {feet(support.x)}"
-    "{holders} could each hold up {held}. All the weight there is given to {taker.name}."
-  }))
+fn sharing(overlap: Overlap, walk: Walk) -> Text {
+  (frame, run) = (walk.frame, overlap.run)
+  takers: List<Text> = overlap.takers.map(it => frame.name_of(it))
+  others: List<Text> = overlap.holders.filter(it => not overlap.takers.has(it)).map(it => frame.name_of(it))
+  var held = "{frame.name_of(overlap.upper)} {run.location()}"
+  if not overlap.is_even { held = "some of {held}" }
+  if overlap.is_stretch { held += bearings.total(walk, overlap.upper, it => run.from <= it.x <= run.to) }
+  "{words.series(takers + others)} could each hold up {held}. "
+    + "All the weight there is given to {words.series(takers)}."
 }
 
 pub fn lifted(walk: Walk) -> List<Text> {
@@ -204,9 +209,9 @@ pub fn continuous(frame: Frame) -> List<Text> {
 pub fn unloaded(frame: Frame) -> List<Text> {
   naming(frame, "The sketch shows nothing resting on", part => {
     position = frame.position_of(part.member.id) else return false
-    part.member.kind().is_upright()
+    part.member.kind().is_carrier()
       and not frame.parts.any(other => other.rests_on(position))
-      and frame.passing_over(part.member).is_empty()
+      and not frame.is_passed_over(part.member)
   })
 }
 

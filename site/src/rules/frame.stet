@@ -169,7 +169,7 @@ pub fn Frame.position_of(self, id: Int) -> Size? {
 pub fn Frame.name_of(self, part: Size) -> Str { @parts[part].member.name }
 pub fn Frame.entered(self) -> Int { @parts.sum(part => part.member.pounds) }
 
-// Whether `other` is a wall or a post that could hold `upper` just as well as this support does.
+// Whether `other` is a wall, a post or a girder that could hold `upper` as well as this support.
 pub fn Frame.is_rival(self, other: Member, upper: Shape, support: Support) -> Bool {
   require support.on < @parts.size
 
@@ -178,21 +178,29 @@ pub fn Frame.is_rival(self, other: Member, upper: Shape, support: Support) -> Bo
   claim if contact is not none {
     result
       == (other.id != chosen.id
-        and other.kind() is :post | :wall
+        and other.kind() is :post | :wall | :girder
         and contact_at(support.x, upper, other.shape) == contact)
   }
 
-  if not other.kind().is_upright() or other.shape.left() != support.x { return false }
+  lower = other.shape
+  if not lower.kind.is_carrier() or support.x < lower.left() or lower.right() < support.x {
+    return false
+  }
+
   taker = @parts[support.on].member
-  other.id != taker.id
-    and touches_between(upper, other.shape) == touches_between(upper, taker.shape)
+  if other.id == taker.id { return false }
+  if lower.kind == :girder {
+    return taker.kind() == :girder
+      and lower.top() == taker.shape.top()
+      and (upper.kind != :beam or upper.lies_on(lower))
+  }
+
+  taker.kind().is_upright() and touches_between(upper, lower) == touches_between(upper, taker.shape)
 }
 
-// The members that `lower` could hold up, but whose weight there is given to another wall or post.
-pub fn Frame.passing_over(self, lower: Member) -> List<Member> {
-  @parts
-    .filter(part => part.supports.any(it => @is_rival(lower, part.member.shape, it)))
-    .map(part => part.member)
+// Whether `lower` could hold something up whose weight there is given to another.
+pub fn Frame.is_passed_over(self, lower: Member) -> Bool {
+  @parts.any(part => part.supports.any(it => @is_rival(lower, part.member.shape, it)))
 }
 
 // Where several things touch a member in one place, the first of these takes its weight.

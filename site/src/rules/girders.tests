@@ -1,8 +1,10 @@
 // What a girder holds, and the loads that come of it. Each half foot's load is split to the nearest
 // pound, with a half going east, which is the few pounds that are added or taken away below.
 import ./examples { Row, build }
+import ./findings
 import ./floors { adding, floor_on, girder, marking, named, posts, under_a_tank, walked }
 import ./frame { Frame }
+import ./rivals
 import ./sketch { Sketch, Status, Version }
 import ./walk { Reason }
 
@@ -123,5 +125,26 @@ test "of any girders under a place, a new one takes the weight, then the first" 
     part = frame.parts.first_where(it => it.member.name == "Upper") else panic("it's in the plan")
     expect part.supports.map(it => (it.x / 6, "{frame.name_of(it.on)}"))
       == places.filter_map(x => (x, "G{try under(x, upper, crowd).first()}"))
+  }
+}
+
+fn overlap(a: Drawn, b: Drawn) -> Bool { a.left < b.right() and b.left < a.right() }
+
+test "girders are asked about just where they overlap under something" (crowd: Crowd) {
+  for (upper, places) in uppers {
+    frame = Frame(over_crowd(upper, crowd), :planned)
+    for x in places {
+      here = under(x, upper, crowd)
+      overlapping = here.filter(i => here.any(j => i != j and overlap(crowd[i], crowd[j])))
+      asked = rivals.overlaps(frame).filter(it => it.run.from <= 6 * x <= it.run.to)
+      expect asked.size == min(overlapping.size, 1)
+      expect overlapping.all(i => asked[0].holders.any(it => frame.name_of(it) == "G{i}"))
+    }
+
+    said = findings.unloaded(frame).join("")
+    for i, it in crowd {
+      is_idle = it.status != :removed and places.all(x => not under(x, upper, crowd).has(i))
+      expect said.contains("G{i}") == is_idle
+    }
   }
 }

@@ -1,5 +1,6 @@
-// Walls and posts that stand in one place, from the sketch to the questions.
+// Walls, posts and girders that are in one place, from the sketch to the questions.
 import ./examples { Row }
+import ./floors { floor_on, girder, marking, posts }
 import ./frame { Frame }
 import ./houses { Prop, propped }
 import ./questions
@@ -66,6 +67,19 @@ type HalfFeet = Int where 15 <= it <= 19
 data Upright { is_wall: Bool, top: HalfFeet, status: Status }
 type Uprights = List<Upright> where it.size <= 6
 
+// Those of the uprights that could hold something at this height, with the one that's chosen first.
+fn holders_among(uprights: Uprights, present: [Int], height: Int) -> List<Int> {
+  seats = present.filter(i => (6 * uprights[i].top - height).abs() <= 3)
+  holders = if seats.is_empty() { present.filter(i => 6 * uprights[i].top > height) } else { seats }
+  taker = holders.min_by(i => (uprights[i].status != :proposed, -uprights[i].top, i)) else return []
+  [taker] + holders.filter(i => i != taker).sorted_by(i => (-uprights[i].top, i))
+}
+
+fn asking(holders: [Int]) -> Text {
+  names = words.series(holders.map(i => "U{i}"))
+  "{names} could each hold up Upper at 0 ft. All the weight there is given to U{holders[0]}."
+}
+
 test "any walls and posts in one place are chosen from, and asked about" (uprights: Uprights) {
   uppers: List<(Row, Int)> = [
     (("Upper", :beam, 0, [(0.0, 8.0), (9.0, 8.0)]), 96),
@@ -90,28 +104,23 @@ test "any walls and posts in one place are chosen from, and asked about" (uprigh
 
     present =
       drawn.filter(i => uprights[i].status != :removed).sorted_by(i => (-uprights[i].top, i))
-    seats = present.filter(i => (6 * uprights[i].top - height).abs() <= 3)
-    holders = if seats.is_empty() {
-      present.filter(i => 6 * uprights[i].top > height)
-    } else {
-      seats
-    }
-
-    taker = holders.min_by(i => (uprights[i].status != :proposed, -uprights[i].top, i))
+    holders = holders_among(uprights, present, height)
+    today = holders_among(uprights, drawn.filter(i => uprights[i].status != :proposed), height)
 
     frame = Frame(sketch, :planned)
     part = frame.parts.first_where(it => it.member.name == "Upper") else panic("it's in the plan")
-    expect part.supports.first().map(it => "{frame.name_of(it.on)}") == taker.map(i => "U{i}")
+    expect part.supports.first().map(it => "{frame.name_of(it.on)}")
+      == holders.first().map(i => "U{i}")
 
     said = letter(sketch)
-    if holders.size > 1 and taker is some(first) {
-      names = words.series(([first] + holders.filter(i => i != first)).map(i => "U{i}"))
-      expect said.contains(
-        ". {names} could each hold up Upper at 0 ft. All the weight there is given to U{first}. How"
-      )
-    } else {
-      expect not said.contains("could each hold")
+    var asked = List<Text>()
+    if today.size > 1 and today.any(i => uprights[i].status == :removed) {
+      asked.push("Today, {asking(today)}")
     }
+
+    if holders.size > 1 { asked.push(asking(holders)) }
+    expect said.split_text("could each hold").list().size - 1 == asked.size
+    expect asked.is_empty() or said.contains(". {asked.join(" ")} How")
 
     var idle = present.filter(i => not holders.has(i)).map(i => "U{i}")
     if upper.1 == :wall { idle.insert(0, "Upper") }
@@ -136,4 +145,46 @@ test "a beam or a footing isn't preferred for being new" {
   frame = Frame(sketch, :planned)
   expect frame.name_of(frame.parts[0].supports[0].on) == "Old"
   expect not letter(sketch).contains("could each hold")
+}
+
+test "a wall that passes down nothing today is explained when it's taken out" {
+  house = floor_on(
+    outer_walls + [("Post", :post, 12.0, :existing), ("Middle wall", :wall, 12.0, :existing)],
+    [],
+  )
+  asked = "Today, Post and Middle wall could each hold up Floor at 12 ft. All the weight there is given to Post. How"
+  without_wall = letter(marking(house, "Middle wall", :removed))
+  expect without_wall.contains("take out Middle wall, which passes down 0 lb today.")
+  expect without_wall.contains(asked) and letter(marking(house, "Post", :removed)).contains(asked)
+  expect not letter(marking(house, "East wall", :removed)).contains("Today, ")
+}
+
+test "girders that overlap are asked about once, and those that meet end to end aren't" {
+  expect letter(floors.old_and_new()).contains(
+    ". New and Old could each hold up Floor from 12 to 18 ft (1,850 lb). All the weight there is given to New. How"
+  )
+  expect letter(floors.old_and_new()).split_text("could each").list().size == 2
+  expect not letter(floors.end_to_end()).contains("really share")
+}
+
+test "one question names all the girders of a lapped joint" {
+  lapped = [girder(12.0, 18.0, "First"), girder(6.0, 12.0, "Second"), girder(10.0, 14.0, "Lap")]
+  expect letter(floor_on(outer_walls + posts([6, 10, 12, 14, 18]), lapped)).contains(
+    ". Second, First and Lap could each hold up some of Floor from 10 to 14 ft (900 lb). All the weight there is given to Second and First. How"
+  )
+}
+
+test "a girder that passes down nothing today is explained when it's taken out" {
+  house = floor_on(outer_walls + posts([6, 18]), [girder(6.0, 18.0), girder(6.0, 18.0, "Twin")])
+  expect not letter(house).contains("nothing resting on")
+  said = letter(marking(house, "Twin", :removed))
+  expect said.contains("take out Twin, which passes down 0 lb today.")
+  expect said.contains(
+    "Today, Girder and Twin could each hold up Floor from 6 to 18 ft (3,600 lb). All the weight there is given to Girder. How"
+  )
+}
+
+test "a girder that doesn't reach its floor has nothing resting on it" {
+  expect letter(each(floors.too_low(), floors.past_the_end()))
+    .contains("nothing resting on Girder.")
 }

@@ -42,7 +42,7 @@ fn findings_on(topic: Topic, sketch: Sketch, today: Walk, planned: Walk) -> List
     :longer_span => findings.longer_spans(today, planned.frame)
     :gain => findings.gains(sketch, today, planned)
     :proposal => findings.proposals(sketch, planned)
-    :overlap => findings.overlaps(planned.frame)
+    :overlap => findings.overlaps(today, planned)
     :lifted => findings.lifted(planned)
     :midspan => findings.midspan_loads(planned)
     :thrust => findings.thrust(planned.frame)

@@ -46,5 +46,5 @@ pub fn Working.pounds(self) -> Int { @splits.sum(split => split.load.pounds) }
 
 // What each bearing gets of it, leaving out those that get nothing.
 pub fn Working.shares(self, supports: [Support]) -> List<Share> {
-  bearings.totals(supports, lever.shares(@splits, supports.size)).filter(it => it.pounds != 0)
+  bearings.add_up(supports, lever.shares(@splits, supports.size)).filter(it => it.pounds != 0)
 }

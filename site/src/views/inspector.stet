@@ -114,7 +114,7 @@ view Neighbors(member: Member) {
   frame = house.outcome.frame
   position = frame.position_of(member.id) else return
   above = bearings.above(house.outcome, position)
-  passing_over = frame.passing_over(member)
+  passing_over = bearings.passing_over(frame, member)
   below = bearings.below(house.outcome, position)
 
   <p id="neighbors">
@@ -123,7 +123,8 @@ view Neighbors(member: Member) {
     } else {
       "As drawn, it "
       if not above.is_empty() { "holds up {words.series(above)}, and " }
-      "could hold up {words.names(passing_over)}, but another wall or post in the same place is "
+      rival = if member.kind() == :girder { "girder" } else { "wall or post" }
+      "could hold up {words.series(passing_over)}, but another {rival} in the same place is "
       "given that weight."
     }
     if member.kind() != :footing {

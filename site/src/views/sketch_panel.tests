@@ -153,3 +153,9 @@ test "a stretch has no total in the fields until its floor has been worked" {
   tab = helpers.open_with(floors.floor_on(floors.posts([0, 10]), [floors.girder(0.0, 10.0)]))
   expect neighbors(tab, "Floor").ends_with("It rests on Girder from 0 to 10 ft.")
 }
+
+test "a girder's fields say where another is given its floor's weight" {
+  expect neighbors(helpers.open_with(floors.old_and_new()), "Old").starts_with(
+    "As drawn, it holds up Floor from 6 to 11.5 ft (1,750 lb), and could hold up Floor from 12 to 18 ft, but another girder in the same place is given that weight."
+  )
+}

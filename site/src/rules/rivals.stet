@@ -1,0 +1,68 @@
+// Finds where several walls, posts or girders could each hold a member up.
+import ./bearings { Run }
+import ./frame { Frame, Support }
+import ./shape { Shape, grid }
+
+// A place, or a stretch of a beam, that's over several `holders`. The `takers` are those that are
+// given its weight. Unless it's `even`, some holders are under only part of it.
+pub data Overlap {
+  upper: Size,
+  run: Run,
+  is_stretch: Bool,
+  takers: List<Size>,
+  holders: List<Size>,
+  is_even: Bool = true,
+}
+
+pub fn overlaps(frame: Frame) -> List<Overlap> {
+  var carriers_at = Map<Int, List<Size>>()
+  for position, part in frame.parts {
+    if not part.member.kind().is_carrier() { continue }
+    for x in part.member.shape.left()..=part.member.shape.right() by grid {
+      carriers_at.get_or_insert(x, []).push(position)
+    }
+  }
+
+  var found = List<Overlap>()
+  for upper, part in frame.parts {
+    for support in part.supports {
+      in_line = carriers_at.get(support.x) else continue
+      holders = holders_at(frame, part.member.shape, support, in_line)
+      if holders.size < 2 { continue }
+      (run, is_stretch) = (Run { from: support.x, to: support.x }, support.joint == :lying)
+      next = Overlap { upper, run, is_stretch, takers: [support.on], holders }
+      if found.last() is some(last) and last.runs_into(next) {
+        found[found.size - 1].take_in(next)
+      } else {
+        found.push(next)
+      }
+    }
+  }
+
+  found
+}
+
+// The member that gives a support, and then its rivals, but for a girder that overlaps none of them.
+fn holders_at(frame: Frame, upper: Shape, support: Support, in_line: [Size]) -> List<Size> {
+  rivals = in_line.filter(other => frame.is_rival(frame.parts[other].member, upper, support))
+  all = [support.on] + rivals
+  [support.on] + rivals.filter(rival => {
+    shape = frame.parts[rival].member.shape
+    shape.kind != :girder or all.any(other => {
+      other != rival and shape.stretch_shared_with(frame.parts[other].member.shape) is not none
+    })
+  })
+}
+
+fn Overlap.runs_into(self, next: Overlap) -> Bool {
+  @upper == next.upper and @is_stretch and next.is_stretch and @run.to + grid == next.run.from
+}
+
+fn Overlap.take_in(edit self, next: Overlap) {
+  @run.to = next.run.to
+  @takers += next.takers.filter(it => not @takers.has(it))
+  if next.holders != @holders {
+    @is_even = false
+    @holders += next.holders.filter(it => not @holders.has(it))
+  }
+}
