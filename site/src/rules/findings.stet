@@ -86,6 +86,47 @@ pub fn longer_spans(today: Walk, planned: Frame) -> List<Text> {
   found
 }
 
+pub fn girders(walk: Walk) -> List<Text> {
+  var found = List<Text>()
+  for position, part in walk.frame.parts {
+    if part.member.kind() != :girder { continue }
+    above = bearings.above(walk, position)
+    held: Text = if not above.is_empty() {
+      words.series(above)
+    } else if walk.frame.is_passed_over(part.member) {
+      "only itself, since another girder in the same place is given the weight above it"
+    } else {
+      "nothing"
+    }
+
+    var said = "{part.member.name} holds up {held}."
+    if walk.load_on(part.member.id) is some(load) {
+      said += " With its own weight, its load is {pounds(load)}."
+    }
+
+    if gaps_of(part).max_by(gap => gap.length()) is some(gap) {
+      said += " Its longest gap is {feet(gap.length())}, {gap.ends(walk.frame)}."
+    }
+
+    found.push(said)
+  }
+
+  found
+}
+
+pub fn doubled_beams(frame: Frame) -> List<Text> {
+  var found = List<Text>()
+  for position, part in frame.parts {
+    for (other, run) in rivals.beams_along(frame, position) {
+      if other < position { continue }
+      both = "{part.member.name} and {frame.name_of(other)}"
+      found.push("{both} are beams that share a stretch {run.location()}, and neither holds up the other.")
+    }
+  }
+
+  found
+}
+
 pub fn gains(sketch: Sketch, today: Walk, planned: Walk) -> List<Text> {
   gainers = comparison.shifts(sketch, today, planned).filter_map(shift => {
     change = try shift.change()

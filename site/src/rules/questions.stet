@@ -10,9 +10,11 @@ pub const caution = "These loads come from rough estimates and a simple rule. No
 pub table Topic | ask: Str {
   halted        | "What holds this up, or what would have to?"
   removal       | "What has to take its place, and how is the house propped during the work?"
+  doubled_beams | "Is one of them meant to be a girder that carries the other?"
   longer_span   | "Can it reach that far, or does it need a new beam?"
   gain          | "Can they take the extra weight, and can the soil under them?"
   proposal      | "What size and material would be needed, and how would it be fastened?"
+  girder        | "What size does each girder need to be, and how should it sit on its supports?"
   overlap       | "How would they really share it?"
   lifted        | "Does it need to be tied down there?"
   midspan       | "Can the member underneath take that much in one spot?"
@@ -39,9 +41,11 @@ fn findings_on(topic: Topic, sketch: Sketch, today: Walk, planned: Walk) -> List
   match topic {
     :halted => findings.halted(today, planned)
     :removal => findings.removals(sketch, today)
+    :doubled_beams => findings.doubled_beams(planned.frame)
     :longer_span => findings.longer_spans(today, planned.frame)
     :gain => findings.gains(sketch, today, planned)
     :proposal => findings.proposals(sketch, planned)
+    :girder => findings.girders(planned)
     :overlap => findings.overlaps(today, planned)
     :lifted => findings.lifted(planned)
     :midspan => findings.midspan_loads(planned)

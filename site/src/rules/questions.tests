@@ -145,6 +145,9 @@ test "whatever the walk leaves out or changes is asked about, and nothing else i
     ] {
       expect names(said.get(topic) else "", member) == applies
     }
+
+    expect (said.get(:girder) else "").contains("{member.name} holds up")
+      == (part is not none and member.kind() == :girder)
   }
 
   for step in walk.steps {
@@ -193,6 +196,32 @@ test "a floor that's pried off a girder is said to be once, at either end or bot
 test "a halt names the stretch that a floor would tip up off" {
   expect found(floors.floor_on(posts([0, 10]), [girder(0.0, 10.0)]), :halted)
     .ends_with("it would tip up off Girder, which it lies on from 0 to 10 ft.")
+}
+
+test "a beam under a floor is asked about until it's made a girder" {
+  expect found(floors.open_kitchen(:beam), :doubled_beams)
+    == "Upper floor and Beam 1 are beams that share a stretch from 14 to 24 ft, and neither holds up the other."
+  expect found(floors.open_kitchen(:beam), :girder) == ""
+  expect found(floors.open_kitchen(:girder), :doubled_beams) == ""
+  expect found(floors.open_kitchen(:girder), :girder)
+    == "Beam 1 holds up Upper floor from 14 to 24 ft (7,440 lb). With its own weight, its load is 7,740 lb. Its longest gap is 10 ft, between Post 1 and Post 2."
+}
+
+test "two beams are asked about only if they share half a foot at one height" {
+  (left, y, is_asked) = each((23.5, 8.0, true), (24.0, 8.0, false), (6.0, 7.5, false))
+  house = floors.floor_on([], [("Other", :beam, 0, [(left, y), (30.0, y)])])
+  expect found(house, :doubled_beams).contains("Floor and Other") == is_asked
+}
+
+test "a girder's question gives just what's known" {
+  expect found(under_a_tank([13, 14, 17, 18]), :girder)
+    == "Girder holds up Floor from 6 to 18 ft (4,800 lb). Its longest gap is 3 ft, between Post 14 and Post 17."
+  expect found(under_a_tank([8]), :girder) == "Girder holds up Floor from 6 to 18 ft (4,800 lb)."
+  expect found(floors.past_the_end(), :girder)
+    == "Girder holds up nothing. With its own weight, its load is 0 lb. Its longest gap is 6 ft, between East wall and Post 30."
+  expect found(floors.adding(under_a_tank([6, 18]), [girder(6.0, 18.0, "Twin")]), :girder)
+    .contains("Twin holds up only itself, since another girder in the same place is given")
+  expect found(marking(under_a_tank([8]), "Girder", :removed), :girder) == ""
 }
 
 expect Topic.all.all(topic => topic.ask.ends_with("?"))

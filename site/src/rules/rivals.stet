@@ -1,4 +1,5 @@
-// Finds where several walls, posts or girders could each hold a member up.
+// Finds members that are drawn in one place: walls, posts or girders that could each hold something
+// up, and beams that run along one another.
 import ./bearings { Run }
 import ./frame { Frame, Support }
 import ./shape { Shape, grid }
@@ -65,4 +66,18 @@ fn Overlap.take_in(edit self, next: Overlap) {
     @is_even = false
     @holders += next.holders.filter(it => not @holders.has(it))
   }
+}
+
+// If this is a plain beam, the other plain beams that share a stretch with it.
+pub fn beams_along(frame: Frame, position: Size) -> List<(Size, Run)> {
+  var found = List<(Size, Run)>()
+  shape = frame.parts[position].member.shape
+  if shape.kind != :beam { return found }
+  for other, part in frame.parts {
+    if other == position or part.member.kind() != :beam { continue }
+    (from, to) = shape.stretch_shared_with(part.member.shape) else continue
+    found.push((other, Run { from, to }))
+  }
+
+  found
 }

@@ -2,6 +2,7 @@
 import widgets/toasts
 import ../rules/bearings
 import ../rules/measures { Measure }
+import ../rules/rivals
 import ../rules/shape { Kind }
 import ../rules/sketch { Member, Pounds, Status }
 import ../rules/words
@@ -116,6 +117,8 @@ view Neighbors(member: Member) {
   above = bearings.above(house.outcome, position)
   passing_over = bearings.passing_over(frame, member)
   below = bearings.below(house.outcome, position)
+  alongside = rivals.beams_along(frame, position)
+    .map(((other, run)) => "{frame.name_of(other)} {run.location()}")
 
   <p id="neighbors">
     if passing_over.is_empty() {
@@ -131,4 +134,10 @@ view Neighbors(member: Member) {
       " It rests on {if below.is_empty() { "nothing" } else { words.series(below) }}."
     }
   </p>
+  if not alongside.is_empty() {
+    <p id="alongside">
+      "It shares a stretch with {words.series(alongside)}, and neither beam holds up the other. "
+      <b>"If one carries the other, make the lower one a girder."</b>
+    </p>
+  }
 }

@@ -159,3 +159,17 @@ test "a girder's fields say where another is given its floor's weight" {
     "As drawn, it holds up Floor from 6 to 11.5 ft (1,750 lb), and could hold up Floor from 12 to 18 ft, but another girder in the same place is given that weight."
   )
 }
+
+test "the fields of two beams that share a stretch say to make the lower one a girder" {
+  tab = helpers.open_with(floors.open_kitchen(:beam))
+  tab.click("Sketch")
+  for (name, other) in [("Upper floor", "Beam 1"), ("Beam 1", "Upper floor")] {
+    tab.press_in("Select {name}", "enter")
+    expect tab.texts(css("#alongside")) == [
+      "It shares a stretch with {other} from 14 to 24 ft, and neither beam holds up the other. If one carries the other, make the lower one a girder.",
+    ]
+  }
+
+  tab.click("Make it a girder")
+  expect tab.count(css("#alongside")) == 0
+}
