@@ -29,7 +29,7 @@ pub fn compare_all(sketch: Sketch, today: Walk, planned: Walk) -> List<Compared>
   sketch.top_down().map(member => compare(member, today, planned))
 }
 
-// The walls, posts and footings of the plan whose loads differ from today's.
+// The walls, posts, girders and footings of the plan whose loads differ from today's.
 pub fn shifts(sketch: Sketch, today: Walk, planned: Walk) -> List<Compared> {
   compare_all(sketch, today, planned).filter(each => {
     is_listed = each.member.kind().is_receiver() and each.member.is_in(:planned)

@@ -38,7 +38,7 @@ pub fn Kind.is_upright(self) -> Bool { self is :post | :wall }
 pub fn Kind.is_carrier(self) -> Bool { self is :post | :wall | :girder }
 
 // These are the members whose loads are listed for the engineer.
-pub fn Kind.is_receiver(self) -> Bool { self is :post | :wall | :footing }
+pub fn Kind.is_receiver(self) -> Bool { @is_carrier() or self == :footing }
 
 // A span's corners go from left to right, and an upright's from its foot to its top.
 pub data Shape is Json { kind: Kind, corners: List<Point> } where is_drawable(kind, corners)

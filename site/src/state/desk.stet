@@ -32,7 +32,7 @@ pub fn press_label(member: Member) -> Text? {
   match (@mode, member.status) {
     (:sketch, _) => "Select {member.name}"
     (:follow, :existing | :proposed) if member.kind() != :footing => "Go to {member.name}"
-    (:what_if, :existing) if member.kind().is_upright() => "Take {member.name} out of the drawing"
+    (:what_if, :existing) if member.kind().is_carrier() => "Take {member.name} out of the drawing"
     (:what_if, :removed) => "Put {member.name} back in the drawing"
     else => none
   }

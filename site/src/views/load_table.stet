@@ -1,4 +1,4 @@
-// The load on each wall, post and footing.
+// The load on each wall, post, girder and footing.
 import fields
 import extra/data_table
 import ../rules/comparison
@@ -65,7 +65,7 @@ pub view LoadTable() {
   <data_table.Table
     table={@table}
     label="Loads"
-    empty="There are no walls, posts or footings yet."
+    empty="There are no walls, posts, girders or footings yet."
     cards={false}
   >
     view cell(line, field) { {line.cell(field)} }

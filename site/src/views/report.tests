@@ -1,5 +1,6 @@
 import test_tabs { BrowserTab, css, open_tab }
 import ../helpers { open_barn, open_with }
+import ../rules/floors
 import ../rules/frame { Frame }
 import ../rules/houses
 import ../rules/walk { follow_to_end }
@@ -99,4 +100,11 @@ test "a printout has the report and its caution, and no controls" {
   tab.set_printing(true)
   expect tab.is_visible(questions.caution) and not tab.is_visible("Next step")
   expect row(tab, "East footing") == ["0 lb", "14,675 lb"]
+}
+
+test "girders are in the table" {
+  tab = open_with(floors.old_and_new())
+  tab.click(css("a[href='#report']"))
+  expect row(tab, "Old") == ["0 lb", "3,600 lb", "1,750 lb", "−1,850"]
+  expect row(tab, "New") == ["0 lb", "not there", "1,850 lb", "+1,850"]
 }

@@ -8,7 +8,7 @@ import ./follow_panel { Halted }
 
 pub view WhatIfPanel() {
   live candidates = comparison.compare_all(house.sketch, house.today, house.outcome)
-    .filter(each => each.member.kind().is_upright() or each.member.status != :existing)
+    .filter(each => each.member.kind().is_carrier() or each.member.status != :existing)
 
   <div class="stack">
     <div class="stack" aria-live="polite">
@@ -16,10 +16,12 @@ pub view WhatIfPanel() {
         <Consequences/>
       } else {
         <h2>"What if a wall weren’t there?"</h2>
-        <p>"Pick a wall or a post, here or in the drawing, and see where its share goes."</p>
+        <p>
+          "Pick a wall, a post or a girder, here or in the drawing, and see where its share goes."
+        </p>
       }
     </div>
-    <h3>"Walls and posts, and what they carry today"</h3>
+    <h3>"Walls, posts and girders, and what they carry today"</h3>
     if @candidates.is_empty() { <p class="muted">"There are none in the sketch yet."</p> }
     <ul class="figures" id="candidates">
       for each in @candidates key each.member.id {

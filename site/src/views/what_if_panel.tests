@@ -1,5 +1,6 @@
 import test_tabs { css, open_tab }
-import ../helpers { ledger, open_barn, reading }
+import ../helpers { ledger, open_barn, open_with, reading }
+import ../rules/floors
 
 with test_tabs
 
@@ -79,4 +80,23 @@ test "the page still works when nothing can be saved" {
   tab.click("What if…")
   tab.click("Take out Stall wall")
   expect ledger(tab)[2] == "6,400 lb"
+}
+
+test "a girder is taken out and put back like a wall" {
+  tab = open_with(floors.under_a_tank([8, 16]))
+  tab.click("What if…")
+  tab.click("Take out Girder")
+  expect tab.texts(css("#shifts li"))[..2]
+    == ["West wall 600 → 800 lb +200", "Post 8 2,846 → 2,650 lb −196"]
+  tab.click("Put back Girder")
+  tab.click("Take out Post 16")
+  expect tab.is_visible("The walk halts at Girder")
+  tab.press_in("Take Girder out of the drawing", "enter")
+  expect reading(tab, "Girder") == "taken out"
+}
+
+test "girders are among the gains and losses" {
+  tab = open_with(floors.old_and_new())
+  tab.click("What if…")
+  expect tab.texts(css("#shifts li")) == ["Old 3,600 → 1,750 lb −1,850", "New 0 → 1,850 lb +1,850"]
 }
