@@ -13,6 +13,7 @@
   --ink: light-dark(#362d24, #ece3d4);
   --timber: light-dark(#e6c795, #8d7148);
   --timber-edge: light-dark(#7d6038, #c4a673);
+  --heartwood: light-dark(#cfa564, #6f5532);
   --plaster: light-dark(#f4eddf, #4c4439);
   --stone: light-dark(#c5ccd2, #4a5661);
   --fresh: light-dark(#cfdefa, #2f4775);

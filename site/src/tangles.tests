@@ -2,6 +2,7 @@
 import random
 import ./drawing/flows
 import ./drawing/labels
+import ./rules/bearings
 import ./rules/frame { Frame }
 import ./rules/questions
 import ./rules/shape { Kind, Point, Shape }
@@ -19,7 +20,7 @@ test "a tangle of strokes is walked, drawn and asked about" (seed: u16) {
   walk = follow_to_end(Frame(sketch, :planned))
   waiting = walk.tallies.filter(tally => tally.stage == :waiting)
   expect flows.piles(walk).sum(it => it.pounds) + waiting.sum(it => it.own) == walk.traveling()
-  expect flows.ribbons(walk, walk.largest_share()).size == walk.steps.size
+  expect flows.ribbons(walk, bearings.largest_share(walk)).size == walk.steps.size
   expect labels.place(sketch.members).size == sketch.members.size
   first_question = questions.to_ask(sketch, walk, walk).first()
   expect (first_question?.topic == :halted) == (walk.halt is not none)

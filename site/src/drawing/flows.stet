@@ -1,9 +1,11 @@
 // What a walk looks like: ribbons where weight has passed, and piles where it's waiting.
+import ../rules/bearings { Share }
 import ../rules/frame { Part }
 import ../rules/lever { Load }
 import ../rules/own_weight
 import ../rules/shape { Point, Shape, grid }
 import ../rules/walk { Step, Tally, Walk }
+import ./paper
 
 // The ribbon of the heaviest load is this wide.
 const widest = 24.0
@@ -51,7 +53,13 @@ fn along_span(part: Part, tally: Tally, step: Step, half_width: F64) -> List<(F6
     for x in [from, from + grid] {
       spread = pieces.sum(piece => weight_before(x, piece))
       half = (F64(held_up) - spread).abs() * half_width
-      y = F64(shape.height_at(x) else panic("a span has a height all along it"))
+      var y = F64(shape.height_at(x) else panic("a span has a height all along it"))
+
+      // A girder's band swells downward rather than over its beam.
+      if shape.kind == :girder {
+        y -= max(F64(paper.drop(:girder)), F64(paper.beam_underside) + half)
+      }
+
       upper.push((F64(x), y + half))
       lower.push((F64(x), y - half))
     }
@@ -68,12 +76,18 @@ fn weight_before(x: Int, load: Load) -> F64 {
 // Weight that has been handed to a member which is still to be worked.
 pub data Pile { at: Point, pounds: Int }
 
+// A stretch has one pile, at its middle.
+fn pile_of(share: Share) -> Pile {
+  places = share.bearing.places
+  Pile { at: Point { x: places[places.size / 2], y: share.bearing.y }, pounds: share.pounds }
+}
+
 pub fn piles(walk: Walk) -> List<Pile> {
   var totals = Map<Point, Int>()
   for step in walk.steps {
-    for i, support in step.division.supports {
-      if walk.tallies[support.on].stage != :waiting { continue }
-      totals.get_or_insert(Point { x: support.x, y: support.y }, 0) += step.division.shares[i]
+    for share in bearings.shares(walk.frame, step) {
+      if walk.tallies[share.bearing.on].stage != :waiting { continue }
+      totals.get_or_insert(pile_of(share).at, 0) += share.pounds
     }
   }
 
@@ -86,12 +100,8 @@ pub data Handoff { from: Point, to: Pile }
 pub fn handoffs(walk: Walk) -> List<Handoff> {
   if walk.halt is not none { return [] }
   step = walk.steps.last() else return []
-  supports = step.division.supports
   shape = walk.frame.parts[step.part].member.shape
   x = (shape.left() + shape.right()) / 2
   from = Point { x, y: shape.height_at(x) else shape.top() }
-  List.filled_by(supports.size, i => {
-    at = Point { x: supports[i].x, y: supports[i].y }
-    Handoff { from, to: Pile { at, pounds: step.division.shares[i] } }
-  })
+  bearings.shares(walk.frame, step).map(share => Handoff { from, to: pile_of(share) })
 }

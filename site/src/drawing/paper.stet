@@ -1,5 +1,5 @@
 // The part of the sheet that's in view. The drawing's units are inches, with y turned over.
-import ../rules/shape { Bounds, Point, Shape }
+import ../rules/shape { Bounds, Kind, Point, Shape }
 import ../rules/sketch { Member }
 import ./gesture { Spot }
 
@@ -32,11 +32,27 @@ pub fn svg_points(corners: [Point]) -> Text {
   corners.map(corner => "{corner.x},{-corner.y}").join(" ")
 }
 
-// The corners of a band that runs along both sides of a member.
-pub fn margin_around(shape: Shape) -> List<Point> {
-  (across, up) = if shape.kind.is_upright() { (9, 0) } else { (0, 8) }
-  one_side = shape.corners.map(at => Point { x: at.x + across, y: at.y + up })
-  one_side + shape.corners.reversed().map(at => Point { x: at.x - across, y: at.y - up })
+// A girder is drawn with its top at its height, so that it shows under its beam. This is half of
+// its thickness in diagram.css.
+pub fn drop(kind: Kind) -> Int {
+  if kind == :girder { 6 } else { 0 }
+}
+
+pub fn center_line(shape: Shape) -> List<Point> {
+  shape.corners.map(at => Point { ..at, y: at.y - drop(shape.kind) })
+}
+
+// How far a beam is drawn below its height.
+pub const beam_underside = 3
+
+// The corners of a band that runs along both sides of a member, but not over a girder under it.
+pub fn margin_around(shape: Shape, is_on_girder: Bool) -> List<Point> {
+  (across, reach) = if shape.kind.is_upright() { (9, 0) } else { (0, 8) }
+  up = if shape.kind == :girder { drop(:girder) } else { reach }
+  down = if is_on_girder { beam_underside } else { reach }
+  corners = center_line(shape)
+  one_side = corners.map(at => Point { x: at.x + across, y: at.y + up })
+  one_side + corners.reversed().map(at => Point { x: at.x - across, y: at.y - down })
 }
 
 // The multiples of `step` that are clear of both edges.
@@ -48,7 +64,8 @@ pub fn ticks(from: Int, to: Int, step: Int) -> List<Int> {
 
 expect ticks(-70, 120, 60) == [0, 60]
 
-// Spans are drawn over the ends of posts and walls, and what's taken out goes behind everything.
+// Spans are drawn over the ends of posts and walls and the tops of girders, and what's taken out
+// goes behind everything.
 pub fn back_to_front(members: [Member]) -> List<Member> {
-  members.sorted_by(member => (member.status != :removed, not member.kind().is_upright()))
+  members.sorted_by(it => (it.status != :removed, not it.kind().is_upright(), it.kind() != :girder))
 }

@@ -15,6 +15,18 @@ pub fn gather(supports: [Support]) -> List<Bearing> {
   add_up(supports, List.filled(supports.size, 0)).map(share => share.bearing)
 }
 
+// Leaves out the supports that are in the middle of a stretch.
+pub fn ends(supports: [Support]) -> List<Support> {
+  var found = List<Support>()
+  for i, support in supports {
+    is_inside =
+      support.joint == :lying and [i - 1, i + 1].all(next => supports.get(next)?.on == support.on)
+    if not is_inside { found.push(support) }
+  }
+
+  found
+}
+
 pub data Share { bearing: Bearing, pounds: Int }
 
 // Adds up the pounds that each bearing gets, given those for each support.
@@ -46,6 +58,10 @@ pub fn shares(frame: Frame, step: Step) -> List<Share> {
   }
 
   found
+}
+
+pub fn largest_share(walk: Walk) -> Int {
+  walk.steps.flat_map(step => shares(walk.frame, step)).map(share => share.pounds).max() else 0
 }
 
 // Half feet that follow one another.

@@ -79,7 +79,9 @@ pub fn longer_spans(today: Walk, planned: Frame) -> List<Text> {
         "where today it lies on {words.series(lost)}"
       }
 
-      found.push("{part.member.name} would span {feet(gap.length())} {gap.ends(planned)}, {before}.")
+      found.push(
+        "{part.member.name} would span {feet(gap.length())} {gap.ends(planned)}, {before}."
+      )
     }
   }
 
@@ -120,7 +122,9 @@ pub fn doubled_beams(frame: Frame) -> List<Text> {
     for (other, run) in rivals.beams_along(frame, position) {
       if other < position { continue }
       both = "{part.member.name} and {frame.name_of(other)}"
-      found.push("{both} are beams that share a stretch {run.location()}, and neither holds up the other.")
+      found.push(
+        "{both} are beams that share a stretch {run.location()}, and neither holds up the other."
+      )
     }
   }
 
@@ -167,7 +171,8 @@ pub fn fastenings(walk: Walk) -> List<Text> {
     .map(it => "{it.upper.name} hangs {pounds(it.share)} on the side of {it.lower.member.name}.")
 }
 
-// Today's house is asked about where something is taken out, to explain what that passes down today.
+// Today's house is asked about where something is taken out, to explain what that passes down
+// today.
 pub fn overlaps(today: Walk, planned: Walk) -> List<Text> {
   in_plan = rivals.overlaps(planned.frame).map(it => sharing(it, planned))
   if today.frame.parts.all(part => part.member.status != :removed) { return in_plan }
@@ -180,10 +185,14 @@ pub fn overlaps(today: Walk, planned: Walk) -> List<Text> {
 fn sharing(overlap: Overlap, walk: Walk) -> Text {
   (frame, run) = (walk.frame, overlap.run)
   takers: List<Text> = overlap.takers.map(it => frame.name_of(it))
-  others: List<Text> = overlap.holders.filter(it => not overlap.takers.has(it)).map(it => frame.name_of(it))
+  others: List<Text> =
+    overlap.holders.filter(it => not overlap.takers.has(it)).map(it => frame.name_of(it))
   var held = "{frame.name_of(overlap.upper)} {run.location()}"
   if not overlap.is_even { held = "some of {held}" }
-  if overlap.is_stretch { held += bearings.total(walk, overlap.upper, it => run.from <= it.x <= run.to) }
+  if overlap.is_stretch {
+    held += bearings.total(walk, overlap.upper, it => run.from <= it.x <= run.to)
+  }
+
   "{words.series(takers + others)} could each hold up {held}. "
     + "All the weight there is given to {words.series(takers)}."
 }

@@ -14,7 +14,9 @@ pub data Support { on: Size, x: Int, y: Int, joint: Joint }
 
 // Whether a beam has girder under it all the way from one of its supports to the next.
 pub fn are_along_girders(left: Support, right: Support) -> Bool {
-  left.joint == :lying and right.joint == :lying and (left.on == right.on or right.x - left.x == grid)
+  left.joint == :lying
+    and right.joint == :lying
+    and (left.on == right.on or right.x - left.x == grid)
 }
 
 // A member and its supports, from left to right.

@@ -43,7 +43,8 @@ pub fn overlaps(frame: Frame) -> List<Overlap> {
   found
 }
 
-// The member that gives a support, and then its rivals, but for a girder that overlaps none of them.
+// The member that gives a support, and then its rivals, but for a girder that overlaps none of
+// them.
 fn holders_at(frame: Frame, upper: Shape, support: Support, in_line: [Size]) -> List<Size> {
   rivals = in_line.filter(other => frame.is_rival(frame.parts[other].member, upper, support))
   all = [support.on] + rivals

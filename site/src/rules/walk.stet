@@ -131,10 +131,6 @@ pub fn Walk.traveling(self) -> Int { @tallies.sum(tally => tally.total_if(:waiti
 pub fn Walk.is_finished(self) -> Bool { @tallies.all(tally => tally.stage != :waiting) }
 pub fn Walk.is_over(self) -> Bool { @halt is not none or @is_finished() }
 
-pub fn Walk.largest_share(self) -> Int {
-  @steps.flat_map(step => step.division.shares).max() else 0
-}
-
 spec fn Walk.is_settled(self, member: Int) -> Bool {
   require 0 <= member < @tallies.size
 

@@ -20,8 +20,16 @@ pub fn of(frame: Frame, step: Step) -> List<Working> {
       :stretch(_, _) => own_stretch(split, supports)
     }
 
-    position = if stretch is some(it) { positions.get_or_insert(it, found.size) } else { found.size }
-    if position == found.size { found.push(Working { splits: [], is_stretch: stretch is not none }) }
+    position = if stretch is some(it) {
+      positions.get_or_insert(it, found.size)
+    } else {
+      found.size
+    }
+
+    if position == found.size {
+      found.push(Working { splits: [], is_stretch: stretch is not none })
+    }
+
     found[position].splits.push(split)
   }
 

@@ -2,6 +2,7 @@
 import storage
 import extra/undo { History }
 import ../drawing/labels
+import ../rules/bearings
 import ../rules/examples
 import ../rules/frame { Frame }
 import ../rules/questions
@@ -31,7 +32,7 @@ pub live to_ask = questions.to_ask(@sketch, @today, @outcome)
 pub live captions = labels.place(@sketch.members)
 
 // This sets the scale of the drawing's ribbons.
-pub live heaviest = max(@today.largest_share(), @outcome.largest_share())
+pub live heaviest = max(bearings.largest_share(@today), bearings.largest_share(@outcome))
 
 fn change(make_change: fn(edit Sketch)) {
   var next = copy @saved.value

@@ -1,5 +1,6 @@
 import test_tabs { BrowserTab, css, wait }
 import ../helpers { enter, ledger, open_barn, open_with, reading }
+import ../rules/floors
 import ../rules/sketch { Sketch }
 
 with test_tabs
@@ -181,4 +182,16 @@ test "drawing lands under the pointer when zoomed in on a phone" {
   tab.click("Post")
   drag(tab, (18.0, 2.0), (18.0, 10.0))
   expect ["Across", "Foot", "Top"].map(field => tab.value(field)) == ["18", "2", "10"]
+}
+
+test "a girder and its beam can each be picked, even if one is taken out" {
+  set_time_limit(120s)
+  tab = open_with(
+    floors.marking(floors.under_a_tank([8, 16]), each("Tank", "Girder", "Floor"), :removed)
+  )
+  tab.click("Sketch")
+  for (height, name) in [(7.6, "Girder"), (8.1, "Floor"), (7.2, "Girder"), (8.2, "Floor")] {
+    click_at(tab, (13.0, height))
+    expect tab.value("Name") == name
+  }
 }

@@ -7,13 +7,14 @@ svg { display: block; width: 100%; background: var(--paper); user-select: none }
 .tick { font-size: 7px; fill: var(--muted-foreground) }
 
 .figure { --body: var(--timber); --edge: var(--timber-edge); --thickness: 5px }
+.figure.girder { --body: var(--heartwood); --thickness: 10.5px }
 .figure.post { --thickness: 4px }
 .figure.wall { --body: var(--plaster); --thickness: 8px }
 .figure.footing, .figure.heavy_thing { --body: var(--stone); --edge: var(--settled) }
 .figure.proposed { --body: var(--fresh); --edge: var(--chosen) }
 
 .figure polyline { fill: none }
-.figure:not(.post, .wall, .removed) polyline { stroke-linecap: square }
+.figure:not(.post, .wall, .girder, .removed) polyline { stroke-linecap: square }
 .figure rect { fill: var(--body); stroke: var(--edge); stroke-width: 0.8 }
 .edge { stroke: var(--edge); stroke-width: calc(var(--thickness) + 1.5px) }
 .body { stroke: var(--body); stroke-width: var(--thickness) }

@@ -31,7 +31,7 @@ pub view Sheet(bounds: Bounds, children: view(), ...svg) {
   </svg>
 }
 
-pub view Figure(shape: Shape, status: Status) {
+pub view Figure(shape: Shape, status: Status, is_on_girder: Bool = false) {
   (x, y) = (shape.first().x, -shape.first().y)
 
   <g class="figure {shape.kind.name} {status.name}">
@@ -39,8 +39,8 @@ pub view Figure(shape: Shape, status: Status) {
       :footing => <rect x={x - footing_reach} y={y} width={2 * footing_reach} height="9" rx="1"/>
       :heavy_thing => <rect x={x - 8} y={y - 21} width="16" height="18" rx="3"/>
       else => {
-        points = paper.svg_points(shape.corners)
-        <polygon class="reach" points={paper.svg_points(paper.margin_around(shape))}/>
+        points = paper.svg_points(paper.center_line(shape))
+        <polygon class="reach" points={paper.svg_points(paper.margin_around(shape, is_on_girder))}/>
         <polyline class="edge" points={points}/>
         <polyline class="body" points={points}/>
       }

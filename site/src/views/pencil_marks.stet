@@ -1,5 +1,7 @@
 // What's drawn over the house while it's being sketched.
 import ../drawing/gesture { Hold }
+import ../drawing/paper
+import ../rules/bearings
 import ../rules/words
 import ../state/desk
 import ../state/house
@@ -8,10 +10,14 @@ import ./diagram { Figure }
 
 pub view PencilMarks() {
   <g class="marks">
-    // A wedge under a member shows that the page counts it as resting there.
+    // A wedge under a member shows that the page counts it as resting there. A stretch has one at
+    // each end.
     for part in house.outcome.frame.parts key part.member.id {
-      for support in part.supports key support.x {
-        <path class="wedge" d="M{support.x} {-support.y} l3.5 6 h-7 z"/>
+      for support in bearings.ends(part.supports) key support.x {
+        <path
+          class="wedge"
+          d="M{support.x} {paper.drop(part.member.kind()) - support.y} l3.5 6 h-7 z"
+        />
       }
     }
     if pencil.draft is some(shape) {
@@ -20,7 +26,7 @@ pub view PencilMarks() {
     if pencil.tool is not none { <Cursor/> }
   </g>
   if pencil.tool is none and desk.selected is some(member) and member.shape.corners.size > 1 {
-    for corner, at in member.shape.corners key corner {
+    for corner, at in paper.center_line(member.shape) key corner {
       <g
         class="handle"
         transform="translate({at.x} {-at.y})"

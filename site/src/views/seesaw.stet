@@ -30,7 +30,9 @@ pub view Working(frame: Frame, shape: Shape, supports: [Support], split: Split) 
       below = if load.x == left.x { left.on } else { right.on }
       <small>"Right over {frame.name_of(below)}, so it all goes there."</small>
     } else if left.joint == :lying and left.on == right.on {
-      <small>"Its two nearest supports are both on {frame.name_of(left.on)}, so it all goes there."</small>
+      <small>
+        "Its two nearest supports are both on {frame.name_of(left.on)}, so it all goes there."
+      </small>
     } else {
       <Seesaw left={left.x} load={load.x} right={right.x}/>
       <p class="shares">

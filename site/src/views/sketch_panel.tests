@@ -173,3 +173,9 @@ test "the fields of two beams that share a stretch say to make the lower one a g
   tab.click("Make it a girder")
   expect tab.count(css("#alongside")) == 0
 }
+
+test "a stretch has a wedge at each end, and none between" {
+  tab = helpers.open_with(floors.overhanging())
+  tab.click("Sketch")
+  expect tab.count(css(".wedge[d*=' -96 ']")) == 2 and tab.count(css(".wedge[d*=' -90 ']")) == 3
+}

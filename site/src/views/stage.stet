@@ -43,6 +43,7 @@ pub view Stage() {
 
 view Piece(member: Member) {
   label = desk.press_label(member)
+  is_on_girder = house.sketch.members.any(other => member.shape.lies_on(other.shape))
 
   <g
     class="piece"
@@ -56,7 +57,7 @@ view Piece(member: Member) {
     on.keydown.enter={desk.press(member)}
     on.keydown.space.prevent={desk.press(member)}
   >
-    <Figure shape={member.shape} status={member.status}/>
+    <Figure shape={member.shape} status={member.status} is_on_girder={is_on_girder}/>
   </g>
 }
 
@@ -71,5 +72,7 @@ pub view Spotlight(walk: Walk) {
 
 // The last corner is repeated, so that a shape with only one still makes a dot.
 view Glow(shape: Shape) {
-  <polyline class="glow" points={paper.svg_points(shape.corners + [shape.last()])}/>
+  corners = paper.center_line(shape)
+
+  <polyline class="glow" points={paper.svg_points(corners + [corners[corners.size - 1]])}/>
 }
