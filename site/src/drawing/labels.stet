@@ -2,16 +2,31 @@
 // during a walk.
 import ../rules/shape { Bounds, Point, Shape }
 import ../rules/sketch { Member }
+import ./paper
 
 // These match the type sizes in diagram.css.
 const letter_width = 5
-const half_height = 11
+pub const line_height = 11
 const least_width = 72
+const narrow_width = 44
 
 pub type Anchor = start | middle | end
 
-// `at` is halfway between the label's two lines.
-pub data Label { member: Member, at: Point, anchor: Anchor }
+// `at` is halfway up the label. A narrow one has a line for each word of a long name, and one for
+// whatever follows the load.
+pub data Label { member: Member, at: Point, anchor: Anchor, is_narrow: Bool = false }
+
+pub fn Label.name_lines(self) -> List<Text> {
+  if not @is_narrow or letter_width * @member.name.char_count() <= narrow_width {
+    return [@member.name]
+  }
+
+  @member.name.words().list().map(word => "{word}")
+}
+
+pub fn Label.half_height(self) -> Int {
+  line_height * (if @is_narrow { @name_lines().size + 2 } else { 2 }) / 2
+}
 
 pub fn place(members: [Member]) -> List<Label> {
   var taken = members.flat_map(member => covered_by(member.shape))
@@ -20,7 +35,11 @@ pub fn place(members: [Member]) -> List<Label> {
   // Those with the fewest places to choose from go first.
   for member in members.sorted_by(it => (it.status == :removed, choices_for(it).size)) {
     choices = choices_for(member)
-    best = choices.min_by(label => crowding(label.area(), taken)) else continue
+    var best = choices.min_by(label => crowding(label.area(), taken)) else continue
+    if not is_clear(best.area(), taken) {
+      best = narrow_choices_for(member).first_where(it => is_clear(it.area(), taken)) else best
+    }
+
     taken.push(best.area())
     labels.push(best)
   }
@@ -37,11 +56,26 @@ fn choices_for(member: Member) -> List<Label> {
     :heavy_thing => [(x, y + 34, :middle), (x + 14, y + 16, :start), (x - 14, y + 16, :end)]
     :post | :wall =>
       [4, 3, 5, 2, 6].flat_map(eighths => beside(x, y + shape.extent() * eighths / 8))
+    :girder => [-25, 20, 42].flat_map(up => {
+      [4, 3, 5, 2, 6].map(eighths => (x + shape.extent() * eighths / 8, y + up, Anchor.middle))
+    })
     else =>
       [2, 3, 4, 5, 6, 1, 7].flat_map(eighths => along(shape, x + shape.extent() * eighths / 8))
   }
 
   places.map(place => Label { member, at: Point { x: place.0, y: place.1 }, anchor: place.2 })
+}
+
+// These fit between walls and posts that stand too close together for the usual label.
+fn narrow_choices_for(member: Member) -> List<Label> {
+  if not member.kind().is_upright() { return [] }
+  shape = member.shape
+  [4, 3, 5].flat_map(eighths => {
+    y = shape.bottom() + shape.extent() * eighths / 8
+    [(9, Anchor.start), (-9, Anchor.end)].map(((across, anchor)) => {
+      Label { member, at: Point { x: shape.left() + across, y }, anchor, is_narrow: true }
+    })
+  })
 }
 
 fn beside(x: Int, y: Int) -> List<(Int, Int, Anchor)> {
@@ -57,7 +91,13 @@ fn along(span: Shape, x: Int) -> List<(Int, Int, Anchor)> {
 }
 
 fn Label.area(self) -> Bounds {
-  width = max(letter_width * @member.name.char_count(), least_width)
+  half_height = @half_height()
+  width = if @is_narrow {
+    max(letter_width * (@name_lines().map(line => line.char_count()).max() else 0), narrow_width)
+  } else {
+    max(letter_width * @member.name.char_count(), least_width)
+  }
+
   left = match @anchor {
     :start => @at.x
     :middle => @at.x - width / 2
@@ -68,7 +108,11 @@ fn Label.area(self) -> Bounds {
 }
 
 fn covered_by(shape: Shape) -> List<Bounds> {
-  if shape.kind is not :rafter | :rafter_pair { return [around(shape.first(), shape.last())] }
+  if shape.kind is not :rafter | :rafter_pair {
+    corners = paper.center_line(shape)
+    return [around(corners[0], corners[corners.size - 1])]
+  }
+
   var areas = List<Bounds>()
   for x in shape.left()..=shape.right() by 12 {
     point = Point { x, y: shape.height_at(x) else continue }
@@ -83,10 +127,11 @@ fn around(low: Point, high: Point) -> Bounds {
 }
 
 // How much of an area is already taken, in square inches.
-fn crowding(area: Bounds, taken: [Bounds]) -> Int {
-  taken.sum(other => {
-    across = min(area.right, other.right) - max(area.left, other.left)
-    up = min(area.top, other.top) - max(area.bottom, other.bottom)
-    max(across, 0) * max(up, 0)
-  })
+fn crowding(area: Bounds, taken: [Bounds]) -> Int { taken.sum(other => overlap(area, other)) }
+fn is_clear(area: Bounds, taken: [Bounds]) -> Bool { taken.all(other => overlap(area, other) == 0) }
+
+fn overlap(area: Bounds, other: Bounds) -> Int {
+  across = min(area.right, other.right) - max(area.left, other.left)
+  up = min(area.top, other.top) - max(area.bottom, other.bottom)
+  max(across, 0) * max(up, 0)
 }

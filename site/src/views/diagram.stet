@@ -1,5 +1,5 @@
 // The layers of the cross section that don't depend on the walk.
-import ../drawing/labels { Label }
+import ../drawing/labels { Label, line_height }
 import ../drawing/paper
 import ../rules/shape { Bounds, Shape, footing_reach }
 import ../rules/sketch { Status }
@@ -48,15 +48,18 @@ pub view Figure(shape: Shape, status: Status, is_on_girder: Bool = false) {
   </g>
 }
 
-// A member's name, with a second line under it.
+// A member's name, with its load under it.
 pub view Caption(label: Label, children: view()) {
+  lines = label.name_lines()
+  baseline = line_height - 2 - label.half_height()
+
   <g
     class="caption"
     data-name={label.member.name}
     transform="translate({label.at.x} {-label.at.y})"
     text-anchor={label.anchor.name}
   >
-    <text class="name" y="-2">{label.member.name}</text>
-    <text class="reading" y="9">children()</text>
+    for i, line in lines key i { <text class="name" y={baseline + i * line_height}>"{line} "</text> }
+    <text class="reading" y={baseline + lines.size * line_height}>children()</text>
   </g>
 }

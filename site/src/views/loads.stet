@@ -1,7 +1,7 @@
 // The layers of the cross section that show a walk.
 import ../drawing/flows { Pile }
+import ../drawing/labels { Label, line_height }
 import ../rules/comparison
-import ../rules/sketch { Member }
 import ../rules/walk { Walk }
 import ../rules/words
 import ../state/house
@@ -14,7 +14,7 @@ pub view Loads(walk: Walk) {
       <polygon class="ribbon" data-name={ribbon.name} points={ribbon.outline}/>
     }
     for label in house.captions key label.member.id {
-      <Caption label={label}><Reading walk={walk} member={label.member}/></Caption>
+      <Caption label={label}><Reading walk={walk} label={label}/></Caption>
     }
     for pile in flows.piles(walk) key (pile.at.x, pile.at.y, pile.pounds) {
       <g class="pile"><Tag pile={pile}/></g>
@@ -33,7 +33,12 @@ pub view Loads(walk: Walk) {
 }
 
 // Only a load that's all known is bold, as the report's caption says.
-view Reading(walk: Walk, member: Member) {
+view Reading(walk: Walk, label: Label) {
+  member = label.member
+
+  // In a narrow label, what follows the load starts a new line.
+  (x, dy): (Int?, Int?) = if label.is_narrow { (0, line_height) } else { (none, none) }
+
   if walk.frame.position_of(member.id) is some(part) {
     tally = walk.tallies[part]
     if walk.load_on(member.id) is some(load) {
@@ -43,12 +48,12 @@ view Reading(walk: Walk, member: Member) {
     } else if tally.stage == :footing {
       <tspan>"{words.pounds(tally.total())} so far"</tspan>
     } else if walk.halt?.part == part {
-      <tspan>"{words.pounds(tally.total())}, "</tspan><tspan class="halted">"halts here"</tspan>
+      <tspan>"{words.pounds(tally.total())}, "</tspan><tspan class="halted" x={x} dy={dy}>"halts here"</tspan>
     } else {
       <tspan>{words.pounds(tally.own)}</tspan>
     }
     if comparison.compare(member, house.today, walk).change() is some(change) and change != 0 {
-      <tspan class="change" class.more={change > 0}>" {words.signed(change)}"</tspan>
+      <tspan class="change" class.more={change > 0} x={x} dy={dy}>" {words.signed(change)}"</tspan>
     }
   } else {
     <tspan class="gone">"taken out"</tspan>
