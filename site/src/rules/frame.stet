@@ -31,6 +31,24 @@ pub fn Part.places_on(self, other: Int) -> List<Int> {
 
 pub type Frame { pub readonly parts: List<Part> }
   claim every part in @parts { is_well_formed(part, @parts.size) }
+  claim every part in @parts {
+    skips_no_girder(part.supports, part.member, @parts.map(each => each.member))
+  }
+
+// Within a girder's stretch, only a girder that's right there holds the beam. Unlike `is_drawn`,
+// this doesn't go by the code's ranking of contacts.
+pub spec fn skips_no_girder(supports: [Support], member: Member, members: [Member]) -> Bool {
+  opaque
+
+  every support in supports {
+    every girder in members {
+      if girder.id != member.id and is_in_stretch(support.x, member.shape, girder.shape) {
+        members.get(support.on) is some(lower)
+          and is_in_stretch(support.x, member.shape, lower.shape)
+      }
+    }
+  }
+}
 
 spec fn is_well_formed(part: Part, part_count: Int) -> Bool {
   (every support in part.supports { support.on < part_count })
@@ -100,10 +118,12 @@ spec fn is_drawn(support: Support, member: Member, members: [Member]) -> Bool {
   lower.id != member.id
     and support.y == level_at(member.shape, support.x)
     and (support.joint == :fastened) == (contact is :upright_side | :end_on_slope)
+    and (support.joint == :lying) == (contact == :along_girder)
     and every other in members {
       if other.id != member.id and contact_at(support.x, member.shape, other.shape) is some(rival) {
         Int(contact) <= Int(rival)
           and (rival != :footing
+            or contact == :along_girder
             or (lower.shape.left() - support.x).abs() <= (other.shape.left() - support.x).abs())
           and if rival == contact
               and other.kind() is :post | :wall | :girder
@@ -192,12 +212,29 @@ pub fn Frame.is_rival(self, other: Member, upper: Shape, support: Support) -> Bo
   taker = @parts[support.on].member
   if other.id == taker.id { return false }
   if lower.kind == :girder {
+    proof girders_touch_alike(support.x, upper, taker.shape, lower)
     return taker.kind() == :girder
       and lower.top() == taker.shape.top()
       and (upper.kind != :beam or upper.lies_on(lower))
   }
 
   taker.kind().is_upright() and touches_between(upper, lower) == touches_between(upper, taker.shape)
+}
+
+proof fn girders_touch_alike(x: Int, upper: Shape, taker: Shape, girder: Shape) {
+  require girder.kind == :girder, girder.left() <= x <= girder.right()
+  claim if contact_at(x, upper, taker) is not none {
+    (contact_at(x, upper, girder) == contact_at(x, upper, taker))
+      == (taker.kind == :girder
+        and girder.top() == taker.top()
+        and (upper.kind != :beam or upper.lies_on(girder)))
+  }
+
+  // Ends are on the grid, so girders that are within three inches of one are at the same height.
+  prove level_at(upper, upper.left()) == upper.first().y
+  prove if upper.kind.is_span() { level_at(upper, upper.right()) == upper.last().y }
+  prove if contact_at(x, upper, girder) is not none { level_at(upper, x) % grid == 0 }
+  prove if contact_at(x, upper, girder) is not none { girder.top() == level_at(upper, x) }
 }
 
 // Whether `lower` could hold something up whose weight there is given to another.
@@ -231,6 +268,7 @@ fn Touch.rank(self, lower: Member) -> (Int, Int, Int) {
 fn supports_of(member: Member, members: [Member]) -> List<Support> {
   claim is_well_formed(Part { member, supports: result }, members.size)
   claim member.kind() == :footing or rests_as_drawn(result, member, members)
+  claim skips_no_girder(result, member, members)
 
   var supports = List<Support>()
   if member.kind() == :footing { return supports }
@@ -310,10 +348,22 @@ fn touches_between(upper: Shape, lower: Shape) -> List<Touch> {
 }
 
 fn touches_along(beam: Shape, girder: Shape) -> List<Touch> {
-  (from, to) = beam.stretch_shared_with(girder) else return []
-  List.filled_by((to - from) / grid + 1, i => {
-    Touch { contact: :along_girder, x: from + i * grid, y: beam.top() }
-  })
+  proved require beam.lies_on(girder)
+  claim every touch in result { is_along(touch.x, beam) }
+  claim are_the_touches(result, beam, girder)
+
+  (from, to) = beam.stretch_shared_with(girder) else panic("the beam lies on the girder")
+  var touches = List<Touch>()
+  for at in from..=to by grid {
+    invariant every touch in touches { is_along(touch.x, beam) and is_true_of(touch, beam, girder) }
+    invariant every x in from..at {
+      x % grid != 0 or any touch in touches { touch.x == x }
+    }
+
+    touches.push(Touch { contact: :along_girder, x: at, y: beam.top() })
+  }
+
+  touches
 }
 
 fn is_near(height: Int?, y: Int) -> Bool { height is some(known) and (known - y).abs() <= slack }
@@ -360,7 +410,7 @@ fn touch_under_span(span: Shape, lower: Shape) -> Touch? {
 // Two spans that only meet end to end hold each other up no more than two halves of a broken plank
 // do.
 fn end_on_span(end: Point, span: Shape, lower: Shape) -> Touch? {
-  proved require span.kind.is_span() and lower.kind.is_span()
+  proved require span.kind.is_span() and lower.kind.is_span() and not span.lies_on(lower)
   proved require end == span.first() or end == span.last()
   claim result?.contact == contact_at(end.x, span, lower)
   claim if result is some(touch) { touch.x == end.x and touch.y == level_at(span, end.x) }

@@ -1,7 +1,8 @@
 // Carries a house's weight down to its footings, one member at a time.
 import ./division { Division, Lack, divide, has_enough_supports, is_rightly_divided, really_lacks }
-import ./frame { Frame, Part, Support }
+import ./frame { Frame, Part, Support, skips_no_girder }
 import ./lever { Load }
+import ./sketch { Member }
 
 part proofs/walk
 
@@ -175,6 +176,27 @@ pub proof fn nothing_is_left_in_midair(walk: Walk) {
       walk.frame.parts[i].is_footing()
         or (walk.tallies[i].stage is :worked(_) and has_enough_supports(walk.frame.parts[i]))
     }
+  }
+}
+
+// Weight that went straight to a post would leave the engineer with too light a load for its
+// girder.
+pub proof fn no_weight_skips_a_girder(walk: Walk, turn: Size) {
+  claim if walk.steps.get(turn) is some(step) {
+    skips_no_girder(
+      step.division.supports,
+      walk.frame.parts[step.part].member,
+      walk.frame.parts.map(part => part.member),
+    )
+  }
+
+  if walk.steps.get(turn) is some(step) {
+    pressing_skips_no_girder(
+      step.division,
+      walk.frame.parts[step.part],
+      walk.tallies[step.part].received,
+      walk.frame.parts.map(part => part.member),
+    )
   }
 }
 

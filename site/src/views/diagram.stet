@@ -59,7 +59,9 @@ pub view Caption(label: Label, children: view()) {
     transform="translate({label.at.x} {-label.at.y})"
     text-anchor={label.anchor.name}
   >
-    for i, line in lines key i { <text class="name" y={baseline + i * line_height}>"{line} "</text> }
+    for i, line in lines key i {
+      <text class="name" y={baseline + i * line_height}>"{line} "</text>
+    }
     <text class="reading" y={baseline + lines.size * line_height}>children()</text>
   </g>
 }

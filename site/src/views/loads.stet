@@ -48,7 +48,8 @@ view Reading(walk: Walk, label: Label) {
     } else if tally.stage == :footing {
       <tspan>"{words.pounds(tally.total())} so far"</tspan>
     } else if walk.halt?.part == part {
-      <tspan>"{words.pounds(tally.total())}, "</tspan><tspan class="halted" x={x} dy={dy}>"halts here"</tspan>
+      <tspan>"{words.pounds(tally.total())}, "</tspan>
+      <tspan class="halted" x={x} dy={dy}>"halts here"</tspan>
     } else {
       <tspan>{words.pounds(tally.own)}</tspan>
     }

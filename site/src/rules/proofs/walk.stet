@@ -1,4 +1,4 @@
-// A frame has only one walk, and it comes to an end.
+// A frame has only one walk, which comes to an end and skips no girder.
 part of walk
 
 // The most moves that a walk could still make.
@@ -30,4 +30,17 @@ proof fn course_only_grows(frame: Frame, fewer: Int, more: Int) {
   }
 
   if 0 <= fewer < more { course_only_grows(frame, fewer, more - 1) }
+}
+
+proof fn pressing_skips_no_girder(
+  division: Division,
+  part: Part,
+  received: [Load],
+  members: [Member],
+) {
+  require is_rightly_divided(division, part, received)
+  require skips_no_girder(part.supports, part.member, members)
+  claim skips_no_girder(division.supports, part.member, members)
+
+  prove every support in division.supports { part.supports.has(support) }
 }
