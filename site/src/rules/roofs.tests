@@ -167,6 +167,14 @@ test "a roof whose eaves pass over a tie beam halts, and the advice says why" {
   )
 }
 
+test "a girder is taken to hang from a roof just as a beam is" {
+  tie: Row = ("Tie", :girder, 0, tie_on_walls[0].3)
+  roof: Row = ("Roof", :rafter_pair, 5200, [(-1.0, 7.0), (12.0, 20.0), (25.0, 7.0)])
+  expect advice(planned(build("", [tie, roof] + tie_on_walls[1..]))).starts_with(
+    "Tie is taken to hang from Roof, as a collar does. If Roof really sits on Tie, redraw Roof to end on that girder."
+  )
+}
+
 test "a roof that's redrawn to end on its tie beam is walked to the ground" {
   walk = planned(build("", tie_on_walls + [("Roof", :rafter_pair, 5200, gable.3)]))
   expect walk.is_finished() and walk.load_on(1) == 3800 and walk.load_on(2) == 3800

@@ -218,6 +218,20 @@ test "the largest rafter pair is worked under the most weight that a sketch can 
   expect walked(build("", rows)).at_footings() == 98_000_000
 }
 
+test "the longest girder is worked under the most beams" {
+  var rows: List<Row> = [
+    ("Girder", :girder, 1_000_000, [(-40.0, 0.0), (100.0, 0.0)]),
+    ("Footing", :footing, 0, [(-40.0, 0.0)]),
+    ("Footing", :footing, 0, [(100.0, 0.0)]),
+  ]
+  for _ in 0..97 {
+    rows.push(("Beam", :beam, 1_000_000, [(-40.0, 0.0), (100.0, 0.0)]))
+  }
+
+  walk = walked(build("", rows))
+  expect walk.load_on(0) == 98_000_000 and walk.at_footings() == 98_000_000
+}
+
 // The tests that take a seed would pass on houses that were all alike, or that all halted at once.
 test "the generated houses have every kind of member, plan and ending" {
   var seen = Map<Text, Int>()

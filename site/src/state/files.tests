@@ -47,3 +47,20 @@ test "the page says so if the saved sketch can't be read" {
   tab.visit("/")
   expect tab.has_text(css(".alert"), "couldn’t be read") and ledger(tab)[2] == "37,380 lb"
 }
+
+test "a sketch that was saved before there were girders opens with the same loads" {
+  tab = open_blank_tab()
+  members = [
+    `{"id":0,"name":"Floor","shape":{"kind":"beam","corners":[{"x":0,"y":96},{"x":120,"y":96}]},"pounds":1000`,
+    `{"id":1,"name":"Beam","shape":{"kind":"beam","corners":[{"x":0,"y":96},{"x":120,"y":96}]},"pounds":300`,
+    `{"id":2,"name":"Post","shape":{"kind":"post","corners":[{"x":0,"y":0},{"x":0,"y":96}]},"pounds":80`,
+    `{"id":3,"name":"Wall","shape":{"kind":"wall","corners":[{"x":120,"y":0},{"x":120,"y":96}]},"pounds":640`,
+    `{"id":4,"name":"West","shape":{"kind":"footing","corners":[{"x":0,"y":0}]},"pounds":0`,
+    `{"id":5,"name":"East","shape":{"kind":"footing","corners":[{"x":120,"y":0}]},"pounds":0`,
+  ].map(start => start + `,"is_guess":false,"status":"existing"}`)
+  tab.store(:local, "sketch", `{"title":"Shed","members":[` + members.join(",") + "]}")
+  tab.visit("/")
+  tab.click("Skip to the end")
+  expect ["Beam", "West", "East"].map(name => helpers.reading(tab, name))
+    == ["300 lb", "730 lb", "1,290 lb"]
+}
