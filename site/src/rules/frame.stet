@@ -233,8 +233,6 @@ proof fn girders_touch_alike(x: Int, upper: Shape, taker: Shape, girder: Shape) 
   // Ends are on the grid, so girders that are within three inches of one are at the same height.
   prove level_at(upper, upper.left()) == upper.first().y
   prove if upper.kind.is_span() { level_at(upper, upper.right()) == upper.last().y }
-  prove if contact_at(x, upper, girder) is not none { level_at(upper, x) % grid == 0 }
-  prove if contact_at(x, upper, girder) is not none { girder.top() == level_at(upper, x) }
 }
 
 // Whether `lower` could hold something up whose weight there is given to another.

@@ -41,6 +41,4 @@ proof fn pressing_skips_no_girder(
   require is_rightly_divided(division, part, received)
   require skips_no_girder(part.supports, part.member, members)
   claim skips_no_girder(division.supports, part.member, members)
-
-  prove every support in division.supports { part.supports.has(support) }
 }
