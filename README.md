@@ -22,16 +22,17 @@ The browser keeps one sketch. Save and Open keep others as files. A crash of the
 
 These are **proved** for every sketch, at every step. The files are in site/src/rules.
 
-- **What rests on what** (frame.stet). Each support is a place where the drawing has another member holding it up, by the rules under Choices below, and no such place is missed. Of the footings in reach there, it’s the nearest, and of walls and posts that could hold it equally well, it’s a new one if any is. Today’s house leaves out just what’s new, and the plan just what’s taken out.
+- **What rests on what** (frame.stet). Each support is a place where the drawing has another member holding it up, by the rules under Choices and Girders below, and no such place is missed. Of the footings in reach there, it’s the nearest, and of walls, posts or girders that could hold it equally well, it’s a new one if any is. Today’s house leaves out just what’s new, and the plan just what’s taken out.
 - **The account** (walk.stet). Weight at the footings plus weight still traveling equals the weight entered, to the pound.
 - **The order** (walk.stet). No member is worked twice, or before everything that rests on it. No walk goes on forever, and one that ends without halting has worked every member but the footings, which only receive.
 - **The lever rule** (lever.stet, division.stet). A step divides a member’s own weight, spread evenly, and all that it ever receives. Each load is split between its two neighboring supports so that it balances, to the nearest pound. A support’s share is the sum of those splits, and is never negative. A span’s shares balance where its loads do, but for rounding.
 - **A rafter pair’s weight** (own_weight.stet, division.stet). Each side has a part in proportion to its sloped length, to the nearest pound, and the two add up to the weight entered. Each part is spread evenly along its side, and the pair’s shares balance where those parts and its other loads do, but for rounding. The test of whether it tips or just balances uses the parts before they’re rounded.
 - **Handing down** (walk.stet). Each support receives just the shares that the steps show for it, at the places that they show.
-- **Halting** (division.stet, walk.stet). A beam or a rafter with fewer than two supports, one that would tip or that just balances on an outermost support, a rafter pair without a support on each side of its peak, or anything else with no support is never worked, so the walk can only end by halting. It halts only for one of those reasons, and gives the true one, or else because every member that’s left has another waiting on it. Only an overhang lifts a span off a support, and a span that’s worked stays on both of its outermost ones, though a share may be 0 lb.
+- **No weight skips a girder** (frame.stet, walk.stet). All that a beam hands down within a girder’s stretch goes to a girder that it lies on at that place, and none to a wall, post or footing.
+- **Halting** (division.stet, walk.stet). A beam, a girder or a rafter with fewer than two supports, one that would tip or that just balances on an outermost support, a rafter pair without a support on each side of its peak, or anything else with no support is never worked, so the walk can only end by halting. It halts only for one of those reasons, and gives the true one, or else because every member that’s left has another waiting on it. Only an overhang lifts a span off a support, and a span that’s worked stays on both of its outermost ones, though a share may be 0 lb.
 - **Rewinding** (walk.stet). A walk that’s taken to any step is the start of the whole walk, and one that’s taken to its end is the walk in the report.
 - **The table’s loads** (walk.stet, comparison.stet). A load is given only once all of it is known, and a change only once it’s known in each house that has the member.
-- **Editing** (sketch.stet). Adding, changing or erasing a member leaves the others as they were.
+- **Editing** (sketch.stet). Adding, changing or erasing a member leaves the others as they were. Making a beam a girder, or back, keeps its name, place, status and entered weight.
 
 **Where the proofs stop:**
 
@@ -41,8 +42,9 @@ These are **proved** for every sketch, at every step. The files are in site/src/
 
 These are **only tested**, by houses worked by hand, and most of them by generated houses too (rules/houses.tests):
 
-- Which kind of member takes the weight where several touch in one place. The proof takes that ranking from the code.
-- Which of several new walls and posts takes the weight, or of several that are there today, and that all of them are asked about.
+- Which kind of member takes the weight where several touch in one place. The proof takes that ranking from the code, except that a girder comes first under a beam.
+- Which of several new walls, posts or girders takes the weight, or of several that are there today, and that all of them are asked about.
+- The ends and the total that are shown for a stretch, and how a girder’s step shows it divided. It’s proved only that gathering half feet into stretches loses no pound.
 - Which middle supports an overhang pries a span off, and that a halt for a circle names a member of the circle.
 - That a member can be added until the sketch is full.
 - That a figure in the diagram is bold only once the load is all known.
@@ -53,12 +55,12 @@ These are **checked at run time**: a weight or a place as it’s entered, and a 
 
 ## Choices and limits
 
-- Weights are whole pounds, up to a million each. Places are on a grid of half feet, and a sketch has up to 100 members. Dragging is sluggish near that limit.
+- Weights are whole pounds, up to a million each. Places are on a grid of half feet, and a sketch has up to 100 members. Dragging is sluggish near that limit, and with that many long beams and girders in one place a change takes about a second and a half.
 - A member’s weight is spread evenly along it, and a rafter pair’s along its slopes. That suits roofing better than snow, which lies by the foot across. Use a *heavy thing* for weight in one spot. A new member has a stand-in weight, which is flagged until it’s replaced.
 - Footings are drawn, at or below the ground. A post on bare ground halts the walk.
 - Members touch if they’re within three inches in height, with a slope’s height rounded down to an inch, and a footing reaches a foot to each side. Where two are in reach, the nearer takes the weight. A beam or rafter may be fastened to the side of a wall or post, or partway along a rafter, which raises a question. One beam holds up another only through a post.
 - The sketch can’t tell a tie from a collar, so a beam that ends partway along a rafter doesn’t hold it up there, and is taken to hang from it unless something else holds that end. A roof whose eaves pass over a tie beam’s ends therefore halts the walk, unless walls or posts reach the roof itself. When a rafter or a pair halts for too few supports or a bare side, the advice names each beam that hangs from it, and says to end the rafter on the beam if it really sits there. A pair that ends on the beam at one side and passes over it at the other halts as a circle.
-- Where several members touch in one place, one takes all the weight. A wall, a post or a heavy thing stands on a footing if it can, and otherwise on a beam, the top of a wall or post, or a slope, in that order. Anything is fastened only where it has no seat.
+- Where several members touch in one place, one takes all the weight. A wall, a post or a heavy thing stands on a footing if it can, and otherwise on a beam, a girder, the top of a wall or post, or a slope, in that order. Anything is fastened only where it has no seat.
 - Walls and posts hold a member equally well if it sits on all of them at one place, or is fastened to all of them there. A new one takes the weight ahead of one that’s there today, then the one whose top is highest, and then the one that was drawn first. A question names them all, and none is said to have nothing resting on it. That question is about the plan, and is also asked of today’s house when one of them is taken out.
 - Two rafters that lean on each other are drawn as one *rafter pair*. Their outward push isn’t worked out, and is always asked about.
 - A rafter pair needs a support west of its peak and another east of it, where west is to the left. A fastened one counts. One right under the peak takes its share, but counts for neither side. So a real truss that overhangs to its peak is refused. The halt names the bare side, even if the pair would also tip, unless the pair has fewer than two supports.
@@ -73,11 +75,13 @@ A girder carries a floor, as in place of a wall. It’s level, and is drawn, hel
 - A beam lies on a girder if they’re at the same height and share a stretch of half a foot or more. It rests on the girder at every half foot of that stretch, ends included, and each of those places is a support for sharing, tipping and prying.
 - Nothing else holds the beam in that stretch. A wall, post or footing there holds up the girder.
 - Anything else rests on a girder as on a beam. Where it touches both, it rests on the beam. One girder holds up another only through a post.
-- Where several girders are under one place, a new one takes the weight there, then the one drawn first. If they overlap there, one question names them all, and it’s also asked of today’s house when one of them is taken out. Meeting end to end raises no question.
+- Where several girders are under one place, a new one takes the weight there, then the one drawn first. If they overlap there, one question names them all, and it’s also asked of today’s house when one of them is taken out. Meeting end to end raises no question. Each girder’s stretch is named by the places whose weight it’s given, so one that loses its last place to a neighbor reads “from 6 to 11.5 ft”.
 - Steps, fields, halts and questions name a stretch once, with its ends and, where it’s known, its total. The girder’s step shows how that total divides between its supports. A stretch isn’t called a load in one spot, its half feet aren’t called spans, and it counts as one support in the question about one-piece beams.
-- Girders are in the table, in the gains and losses, and in What if. For each one in the plan, a question gives what rests on it, its load if that’s known, and its longest gap. One with nothing on it is listed as having nothing resting on it, unless another girder was given that weight.
+- Girders are in the table, in the gains and losses, and in What if. For each one in the plan, a question gives what rests on it, its load if that’s known, and its longest gap between the supports that are drawn. One with nothing on it is listed as having nothing resting on it, unless another girder was given that weight.
+- Each half foot’s load is divided to the nearest pound, with a half going east. So loads below a girder can be a few pounds off, though they add up exactly.
+- A span that would open where a beam lies on a girder today is asked about, like any span that grows.
 - When two plain beams share a stretch, neither holds the other. A question says so, and their fields say to make the lower one a girder.
-- The drawing shows a girder just under the height that it’s given, so that it and its beam can both be seen and picked.
+- The drawing shows a girder just under the height that it’s given, so that it and its beam can both be seen and picked. A stretch has one pile of waiting weight, at its middle, and a ▲ at each end.
 
 ## The code
 
