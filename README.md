@@ -15,6 +15,7 @@ It’s written in Stet, whose pages are experimental, and it has only been tried
 - **Follow.** Step, play, scrub or rewind. Each step shows the lever rule load by load, and leaves a band as wide as the weight that passed.
 - **What if…** Take out a wall, a post or a girder and see what gains and loses. Draw a replacement, and it’s compared with today’s house too.
 - **For our engineer,** lower on the page, has the diagram, a table of loads and the questions, to print or copy.
+- **Round figures** is a switch that shows weights to the nearest 100 lb. It has its own section below.
 
 The browser keeps one sketch. Save and Open keep others as files. A crash of the browser can lose the last minute’s changes, and a reload loses an entry that’s still being typed.
 
@@ -82,6 +83,16 @@ A girder carries a floor, as in place of a wall. It’s level, and is drawn, hel
 - A span that would open where a beam lies on a girder today is asked about, like any span that grows.
 - When two plain beams share a stretch, neither holds the other. A question says so, and their fields say to make the lower one a girder.
 - The drawing shows a girder just under the height that it’s given, so that it and its beam can both be seen and picked. A stretch has one pile of waiting weight, at its middle, and a ▲ at each end.
+
+## Round figures
+
+The weights are guesses, and “13,164 lb” looks measured. With this switch on, it reads “13,200 lb”. The switch is in reach in Sketch, Follow and What if, and is off at first. The browser remembers it for all its tabs, but it isn’t part of the sketch, so Undo, New, Save and Open leave it as it is. Flipping it keeps the walk at its step.
+
+- Weights are shown to the nearest 100 lb, and 50 goes away from zero. One under 100 lb, whichever its sign, is shown as it is, so a weight that isn’t zero never reads as 0 lb.
+- That goes for both diagrams and the figures under each, the What if panel, the table of loads and the questions, whether on the screen, printed or copied. The engineer’s part of the page and the copied questions each say once that the figures are rounded.
+- The Sketch and Follow panels stay to the pound. Lengths, and numbers in names, never change.
+- Everything is still worked out to the pound, and each figure is then rounded by itself, a gain or a loss too. So a post can read 2,500 lb both today and as planned, and be listed as gaining 30. Where the three figures under a diagram don’t add up as shown, they’re joined by ≈ in place of =.
+- Only how weights read changes. The saved sketch, the steps, the halts, which gains and losses are listed and which questions are asked are the same. So are the bands’ widths and the order of a sorted table.
 
 ## The code
 
