@@ -10,6 +10,7 @@ header {
 }
 
 h1 { font-size: 1.6rem; line-height: 1.15 }
+hgroup { flex: 1 1 22rem }
 hgroup p { margin: 0; color: var(--muted-foreground) }
 
 .workbench { display: grid; gap: 1rem; grid-template-columns: minmax(0, 1fr) }

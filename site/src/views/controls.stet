@@ -1,6 +1,6 @@
 // The buttons that move the walk, and the running account of where the weight is.
 import icons { Icon }
-import ../rules/words
+import ../state/display
 import ../state/house
 import ../state/playback
 
@@ -58,14 +58,15 @@ view PlayButton() {
 pub view Ledger() {
   live settled = playback.current.at_footings()
   live traveling = playback.current.traveling()
+  precision = display.precision
 
   <div class="ledger" role="group" aria-label="Where the weight is">
     <div class="sum">
-      <p class="settled"><b>{words.pounds(@settled)}</b><small>"at the footings"</small></p>
+      <p class="settled"><b>{precision.pounds(@settled)}</b><small>"at the footings"</small></p>
       "+"
-      <p class="traveling"><b>{words.pounds(@traveling)}</b><small>"still traveling"</small></p>
+      <p class="traveling"><b>{precision.pounds(@traveling)}</b><small>"still traveling"</small></p>
       "="
-      <p><b>{words.pounds(playback.current.frame.entered())}</b><small>"entered"</small></p>
+      <p><b>{precision.pounds(playback.current.frame.entered())}</b><small>"entered"</small></p>
     </div>
     <div class="bar">
       <span class="settled" style.flex-grow={@settled}></span>

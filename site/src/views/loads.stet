@@ -3,7 +3,7 @@ import ../drawing/flows { Pile }
 import ../drawing/labels { Label, line_height }
 import ../rules/comparison
 import ../rules/walk { Walk }
-import ../rules/words
+import ../state/display
 import ../state/house
 import ./diagram { Caption }
 
@@ -43,18 +43,18 @@ view Reading(walk: Walk, label: Label) {
     tally = walk.tallies[part]
     if walk.load_on(member.id) is some(load) {
       <tspan class={if tally.stage == :footing { "settled" } else { "carried" }}>
-        {words.pounds(load)}
+        {display.precision.pounds(load)}
       </tspan>
     } else if tally.stage == :footing {
-      <tspan>"{words.pounds(tally.total())} so far"</tspan>
+      <tspan>"{display.precision.pounds(tally.total())} so far"</tspan>
     } else if walk.halt?.part == part {
-      <tspan>"{words.pounds(tally.total())}, "</tspan>
+      <tspan>"{display.precision.pounds(tally.total())}, "</tspan>
       <tspan class="halted" x={x} dy={dy}>"halts here"</tspan>
     } else {
-      <tspan>{words.pounds(tally.own)}</tspan>
+      <tspan>{display.precision.pounds(tally.own)}</tspan>
     }
     if comparison.compare(member, house.today, walk).change() is some(change) and change != 0 {
-      <tspan class="change" class.more={change > 0} x={x} dy={dy}>" {words.signed(change)}"</tspan>
+      <tspan class="change" class.more={change > 0} x={x} dy={dy}>" {display.precision.signed(change)}"</tspan>
     }
   } else {
     <tspan class="gone">"taken out"</tspan>
@@ -62,7 +62,7 @@ view Reading(walk: Walk, label: Label) {
 }
 
 view Tag(pile: Pile) {
-  text = words.number(pile.pounds)
+  text = display.precision.number(pile.pounds)
   half = 5 + 2 * text.size
 
   <g class="tag" transform="translate({pile.at.x} {-pile.at.y})">

@@ -4,6 +4,7 @@ import widgets/toasts
 import ../drawing/paper
 import ../rules/questions
 import ../rules/words
+import ../state/display
 import ../state/house
 import ./diagram { Figure, Sheet }
 import ./load_table { LoadTable }
@@ -53,7 +54,7 @@ pub view Report() {
 }
 
 view FinalDiagram() {
-  walk = house.outcome
+  (walk, precision) = (house.outcome, display.precision)
 
   <figure>
     <Sheet
@@ -69,8 +70,8 @@ view FinalDiagram() {
       <Loads walk={walk}/>
     </Sheet>
     <figcaption>
-      "{words.pounds(walk.at_footings())} at the footings + {words.pounds(walk.traveling())} "
-      "still traveling = {words.pounds(walk.frame.entered())} entered. "
+      "{precision.pounds(walk.at_footings())} at the footings + {precision.pounds(walk.traveling())} "
+      "still traveling = {precision.pounds(walk.frame.entered())} entered. "
       "A bold figure under a name is all that the member carries, with its own weight. "
       if walk.halt is not none {
         "A plain one may be only part of that, since the walk halts. "

@@ -1,9 +1,10 @@
-// The buttons at the top of the page, which act on the whole sketch.
+// The buttons at the top of the page, which act on the whole sketch or on how it reads.
 import icons { Icon }
 import uploads
 import widgets/menus
 import widgets/shortcuts
 import ../rules/examples
+import ../state/display
 import ../state/files
 import ../state/house
 import ../state/keys
@@ -60,5 +61,14 @@ pub view Toolbar() {
     if not house.to_ask.is_empty() {
       <a class="button" href="#report">"{house.to_ask.size} questions"</a>
     }
+    <label class="rounding">
+      <input
+        type="checkbox"
+        role="switch"
+        checked={display.precision == :rounded}
+        on.change={display.set_rounded(checked)}
+      />
+      "Round figures"
+    </label>
   </div>
 }

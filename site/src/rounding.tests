@@ -1,0 +1,137 @@
+// A family turns on Round figures.
+import test_tabs { BrowserTab, css, open_tab, wait }
+import ./helpers { enter, ledger, open_with, reading, step }
+import ./rules/examples { build }
+import ./rules/sketch { Sketch }
+
+with test_tabs
+
+const switch = "Round figures"
+
+fn shed() -> Sketch {
+  build("Shed", [
+    ("Floor", :beam, 4840, [(0.0, 8.0), (24.0, 8.0)]),
+    ("West wall", :wall, 402, [(0.0, 0.0), (0.0, 8.0)]),
+    ("Post", :post, 60, [(12.0, 0.0), (12.0, 8.0)]),
+    ("East wall", :wall, 402, [(24.0, 0.0), (24.0, 8.0)]),
+    ("West footing", :footing, 0, [(0.0, 0.0)]),
+    ("Post footing", :footing, 0, [(12.0, 0.0)]),
+    ("East footing", :footing, 0, [(24.0, 0.0)]),
+  ])
+}
+
+fn open_rounded(sketch: Sketch) -> BrowserTab {
+  tab = open_with(sketch)
+  tab.click(switch)
+  tab
+}
+
+fn text_of(tab: BrowserTab, selector: Str) -> Text { tab.texts(css(selector)).join("\n") }
+
+// What both diagrams say under a member's name.
+fn readings(tab: BrowserTab, name: Str) -> List<Text> {
+  tab.texts(css("[data-name='{name}'] .reading"))
+}
+
+test "both diagrams and the figures under them are rounded, until the switch is turned off" {
+  tab = open_with(shed())
+  tab.click("Skip to the end")
+  expect not tab.is_checked(switch)
+  expect ["West wall", "Post", "East wall"].map(name => reading(tab, name))
+    == ["1,612 lb", "2,480 lb", "1,612 lb"]
+  at_first = text_of(tab, "main")
+
+  tab.click(switch)
+  for (names, load) in [
+    (["Floor"][..], "4,800 lb"),
+    (["West wall", "West footing", "East wall", "East footing"], "1,600 lb"),
+    (["Post", "Post footing"], "2,500 lb"),
+  ] {
+    for name in names { expect readings(tab, name) == [load, load] }
+  }
+
+  expect ledger(tab) == ["5,700 lb", "0 lb", "5,700 lb"]
+  expect text_of(tab, "figcaption")
+    .starts_with("5,700 lb at the footings + 0 lb still traveling = 5,700 lb entered.")
+  tab.click(switch)
+  expect text_of(tab, "main") == at_first
+}
+
+test "the piles are rounded, the Follow and Sketch panels aren't, and the walk keeps its step" {
+  tab = open_rounded(shed())
+  step(tab, 1)
+  expect tab.texts(css("#stage .pile")) == ["1,200", "2,400", "1,200"]
+  expect tab.texts(css("#stage .handoff")) == ["1,200", "2,400", "1,200"]
+  expect tab.texts(css("#step-shares b")) == ["1,210 lb", "2,420 lb", "1,210 lb"]
+  expect reading(tab, "West wall") == "400 lb" and reading(tab, "Post") == "60 lb"
+  expect ledger(tab) == ["0 lb", "5,700 lb", "5,700 lb"]
+  for _ in 0..2 {
+    tab.click(switch)
+    expect tab.value("Step") == "1"
+  }
+
+  tab.click("Sketch")
+  expect text_of(tab, "#members").contains("Floor 4,840 lb")
+  tab.click("Edit Floor")
+  expect tab.value("Weight in pounds") == "4840"
+}
+
+test "a walk that's playing plays on, and the keys still work from the switch" {
+  tab = open_with(shed())
+  tab.click("Play")
+  tab.click(switch)
+  wait(2s)
+  expect tab.value("Step") == "2"
+  tab.press_in(switch, "b")
+  expect tab.value("Step") == "1"
+  tab.press_in(switch, "space")
+  expect not tab.is_checked(switch)
+}
+
+test "the switch is remembered, and is no part of the sketch" {
+  tab = open_rounded(shed())
+  expect tab.is_disabled("Undo")
+  for control in ["Save", switch, "Save", switch] { tab.click(control) }
+  files = tab.downloads()
+  expect files.size == 2 and files[0].body == files[1].body
+
+  tab.reload()
+  expect tab.is_checked(switch) and ledger(tab)[2] == "5,700 lb"
+  for control in ["Sketch", "Edit Floor"] { tab.click(control) }
+  enter(tab, "Weight in pounds", "1000")
+  expect ledger(tab)[2] == "1,900 lb"
+  tab.click("Undo")
+  expect tab.is_checked(switch) and ledger(tab)[2] == "5,700 lb"
+
+  tab.add_file(files[1].name, "application/json", files[1].body)
+  tab.type(css("input[type=file]"), files[1].name)
+  tab.click("Replace")
+  expect tab.is_checked(switch) and ledger(tab)[2] == "5,700 lb"
+  for control in ["New", "A blank sheet", "Replace"] { tab.click(control) }
+  expect tab.is_checked(switch) and ledger(tab)[2] == "0 lb"
+}
+
+test "another tab follows the switch and keeps its Undo, and another browser doesn't follow it" {
+  tab = open_with(shed())
+  for control in ["What if…", "Take out Post"] { tab.click(control) }
+  open_tab("/").click(switch)
+  expect tab.is_checked(switch) and ledger(tab)[2] == "5,600 lb"
+  tab.click("Undo")
+  expect ledger(tab)[2] == "5,700 lb"
+  expect not open_tab("/", browser: "phone").is_checked(switch)
+}
+
+test "the switch is in reach in every panel, on a phone too" {
+  tab = open_with(shed())
+  width = each(1280, 360)
+  tab.resize(width, 740)
+  for (panel, entered) in [
+    ("Sketch", "5,700 lb"), ("Follow", "5,704 lb"), ("What if…", "5,700 lb"),
+  ] {
+    tab.click(panel)
+    tab.click(switch)
+    box = tab.bounding_box(switch)
+    expect box.x >= 0.0 and box.x + box.width <= F64(width) and ledger(tab)[2] == entered
+    expect not tab.overflows_horizontally(css("html"))
+  }
+}
