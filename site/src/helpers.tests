@@ -24,6 +24,13 @@ pub fn reading(tab: BrowserTab, name: Str) -> Text {
   tab.texts(css("#stage [data-name='{name}'] .reading")).join("|")
 }
 
+// What the table of loads says after a member's name.
+pub fn row(tab: BrowserTab, name: Str) -> List<Text> {
+  cells = tab.texts(css("#report td"))
+  start = cells.find(name) else panic("there's no such row")
+  cells[start + 1..start + tab.count(css("#report th"))]
+}
+
 pub fn enter(tab: BrowserTab, field: Str, text: Str) {
   tab.type(field, text)
   tab.press("enter")

@@ -1,7 +1,8 @@
 // A family turns on Round figures.
 import test_tabs { BrowserTab, css, open_tab, wait }
-import ./helpers { enter, ledger, open_with, reading, step }
+import ./helpers { enter, ledger, open_with, reading, row, step }
 import ./rules/examples { build }
+import ./rules/floors { adding, marking }
 import ./rules/sketch { Sketch }
 
 with test_tabs
@@ -33,7 +34,7 @@ fn readings(tab: BrowserTab, name: Str) -> List<Text> {
   tab.texts(css("[data-name='{name}'] .reading"))
 }
 
-test "both diagrams and the figures under them are rounded, until the switch is turned off" {
+test "the diagrams, the figures under them and the table are rounded, until the switch is turned off" {
   tab = open_with(shed())
   tab.click("Skip to the end")
   expect not tab.is_checked(switch)
@@ -53,6 +54,8 @@ test "both diagrams and the figures under them are rounded, until the switch is 
   expect ledger(tab) == ["5,700 lb", "0 lb", "5,700 lb"]
   expect text_of(tab, "figcaption")
     .starts_with("5,700 lb at the footings + 0 lb still traveling = 5,700 lb entered.")
+  expect row(tab, "West wall") == ["400 lb", "1,600 lb"]
+    and row(tab, "Post") == ["60 lb", "2,500 lb"]
   tab.click(switch)
   expect text_of(tab, "main") == at_first
 }
@@ -134,4 +137,65 @@ test "the switch is in reach in every panel, on a phone too" {
     expect box.x >= 0.0 and box.x + box.width <= F64(width) and ledger(tab)[2] == entered
     expect not tab.overflows_horizontally(css("html"))
   }
+}
+
+test "What if rounds the loads and the gains of taking out the post" {
+  tab = open_rounded(shed())
+  for control in ["What if…", "Take out Post"] { tab.click(control) }
+  expect tab.texts(css("#shifts li")) == [
+    "West wall 1,600 → 2,800 lb +1,200",
+    "East wall 1,600 → 2,800 lb +1,200",
+    "West footing 1,600 → 2,800 lb +1,200",
+    "Post footing 2,500 → 0 lb −2,500",
+    "East footing 1,600 → 2,800 lb +1,200",
+  ]
+  expect text_of(tab, "#difference").starts_with("The house itself weighs 60 lb less.")
+  expect tab.texts(css("#candidates .muted")) == ["1,600 lb", "2,500 lb", "1,600 lb"]
+  expect readings(tab, "West wall") == ["2,800 lb +1,200", "2,800 lb +1,200"]
+  expect row(tab, "Post") == ["60 lb", "2,500 lb", "taken out", "−2,500"]
+}
+
+test "a halt is rounded in What if, and is to the pound in the Follow panel" {
+  tab = open_rounded(shed())
+  for control in ["What if…", "Take out Post", "Take out East wall"] { tab.click(control) }
+  expect text_of(tab, ".halt h2") == "The walk halts at Floor"
+  expect text_of(tab, ".halt b") == "Its 4,800 lb can’t be followed any further."
+  expect text_of(tab, "#difference") == "The house itself weighs 500 lb less."
+  expect readings(tab, "Floor") == ["4,800 lb, halts here", "4,800 lb, halts here"]
+  tab.click("Follow")
+  expect text_of(tab, ".halt b") == "Its 4,840 lb can’t be followed any further."
+}
+
+test "a gain is worked out to the pound, so one that's too small to move a load is still listed" {
+  tab = open_rounded(adding(shed(), [("Box 1,234 lb", :heavy_thing, 30, [(12.0, 8.0)])], :proposed))
+  tab.click("What if…")
+  expect tab.texts(css("#shifts li"))
+    == ["Post 2,500 → 2,500 lb +30", "Post footing 2,500 → 2,500 lb +30"]
+  expect row(tab, "Post") == ["60 lb", "2,500 lb", "2,500 lb", "+30"]
+  expect text_of(tab, "#plan") == "With Box 1,234 lb added"
+}
+
+test "the table rounds a footing's load, unless it's under 100 lb" {
+  set_time_limit(120s)
+  tab = open_rounded(build("", [
+    ("Tank", :heavy_thing, 5, [(0.0, 0.0)]),
+    ("Footing", :footing, 0, [(0.0, 0.0)]),
+  ]))
+  for control in ["Sketch", "Edit Tank"] { tab.click(control) }
+  loads = [0, 1, 99, 100, 149, 150, 1249, 1250, 999_950].map(weight => {
+    enter(tab, "Weight in pounds", "{weight}")
+    row(tab, "Footing")[1]
+  })
+
+  expect loads
+    == ["0", "1", "99", "100", "100", "200", "1,200", "1,300", "1,000,000"].map(it => "{it} lb")
+}
+
+test "a loss of 250 lb goes away from zero" {
+  post = build("", [
+    ("Post", :post, 250, [(0.0, 0.0), (0.0, 8.0)]),
+    ("Footing", :footing, 0, [(0.0, 0.0)]),
+  ])
+  tab = open_rounded(marking(post, "Post", :removed))
+  expect row(tab, "Footing") == ["0 lb", "300 lb", "0 lb", "−300"]
 }

@@ -1,6 +1,7 @@
 // Tells the story of the step that the walk is on.
 import ../rules/bearings
 import ../rules/halts
+import ../rules/precision { Precision }
 import ../rules/walk { Halt, Step, Walk }
 import ../rules/words
 import ../rules/workings
@@ -14,7 +15,7 @@ pub view FollowPanel() {
 
   <div class="stack" aria-live="polite">
     if walk.halt is some(halt) {
-      <Halted walk={walk} halt={halt}/>
+      <Halted walk={walk} halt={halt} precision={:exact}/>
     } else if walk.steps.last() is some(step) {
       <Worked walk={walk} step={step}/>
       if walk.is_finished() { <Arrived walk={walk}/> }
@@ -114,12 +115,12 @@ view Arrived(walk: Walk) {
   </div>
 }
 
-pub view Halted(walk: Walk, halt: Halt) {
+pub view Halted(walk: Walk, halt: Halt, precision: Precision) {
   <div class="halt stack">
     <h2>"The walk halts at {walk.frame.name_of(halt.part)}"</h2>
     <p>
       "{halts.explain(walk.frame, halt)} "
-      <b>"Its {words.pounds(walk.tallies[halt.part].total())} can’t be followed any further."</b>
+      <b>"Its {precision.pounds(walk.tallies[halt.part].total())} can’t be followed any further."</b>
     </p>
     <p class="muted">{halts.hint(walk.frame, halt)}</p>
   </div>

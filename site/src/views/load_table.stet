@@ -2,8 +2,9 @@
 import fields
 import extra/data_table
 import ../rules/comparison
+import ../rules/precision { Precision }
 import ../rules/sketch { Status }
-import ../rules/words
+import ../state/display
 import ../state/house
 
 data Line {
@@ -46,14 +47,14 @@ fn columns_for(has_changes: Bool) -> List<data_table.Column> {
   shown
 }
 
-fn Line.cell(self, field: Str) -> Text {
+fn Line.cell(self, field: Str, precision: Precision) -> Text {
   match field {
-    "own" => words.pounds(@own)
+    "own" => precision.pounds(@own)
     "today" if @status == :proposed => "not there"
-    "today" => @today.map(it => words.pounds(it)) else "not reached"
+    "today" => @today.map(it => precision.pounds(it)) else "not reached"
     "planned" if @status == :removed => "taken out"
-    "planned" => @planned.map(it => words.pounds(it)) else "not reached"
-    "change" => @change.map(it => words.signed(it)) else "unknown"
+    "planned" => @planned.map(it => precision.pounds(it)) else "not reached"
+    "change" => @change.map(it => precision.signed(it)) else "unknown"
     else => @name
   }
 }
@@ -68,6 +69,6 @@ pub view LoadTable() {
     empty="There are no walls, posts, girders or footings yet."
     cards={false}
   >
-    view cell(line, field) { {line.cell(field)} }
+    view cell(line, field) { {line.cell(field, display.precision)} }
   </data_table.Table>
 }

@@ -1,17 +1,11 @@
 import test_tabs { BrowserTab, css, open_tab }
-import ../helpers { open_barn, open_with }
+import ../helpers { open_barn, open_with, row }
 import ../rules/floors
 import ../rules/frame { Frame }
 import ../rules/houses
 import ../rules/walk { follow_to_end }
 
 with test_tabs
-
-fn row(tab: BrowserTab, name: Str) -> List<Text> {
-  cells = tab.texts(css("#report td"))
-  start = cells.find(name) else panic("there's no such row")
-  cells[start + 1..start + tab.count(css("#report th"))]
-}
 
 fn barn_without(name: Str) -> BrowserTab {
   tab = open_barn()

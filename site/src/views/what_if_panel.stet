@@ -3,6 +3,7 @@ import ../rules/comparison { Compared }
 import ../rules/sketch { Member }
 import ../rules/words
 import ../state/desk
+import ../state/display
 import ../state/house
 import ./follow_panel { Halted }
 
@@ -40,7 +41,7 @@ view Candidate(member: Member, load: Int?) {
 
   <li>
     <span class="name" class.gone={member.status == :removed}>"{member.name} "</span>
-    if load is some(pounds) { <span class="muted">{words.pounds(pounds)}</span> }
+    if load is some(pounds) { <span class="muted">{display.precision.pounds(pounds)}</span> }
     <button
       class="small"
       aria-label="{verb} {member.name}"
@@ -63,7 +64,7 @@ view Consequences() {
 
   <h2 id="plan">{words.plan(house.sketch)}</h2>
   if house.outcome.halt is some(halt) {
-    <Halted walk={house.outcome} halt={halt}/>
+    <Halted walk={house.outcome} halt={halt} precision={display.precision}/>
   } else if house.today.halt is some(halt) {
     <p>
       "Today’s walk halts at {house.today.frame.name_of(halt.part)}, so not everything can be compared."
@@ -74,7 +75,8 @@ view Consequences() {
   </ul>
   <p class="muted" id="difference">
     if @difference != 0 {
-      "The house itself weighs {words.pounds(@difference.abs())} {if @difference < 0 { "less" } else { "more" }}. "
+      amount = display.precision.pounds(@difference.abs())
+      "The house itself weighs {amount} {if @difference < 0 { "less" } else { "more" }}. "
     }
     if house.outcome.halt is none {
       "A path down on paper doesn’t mean that the house can bear it."
@@ -91,10 +93,11 @@ view Consequences() {
 view Shift(shift: Compared) {
   change = shift.change() else return
   planned = shift.planned else return
+  precision = display.precision
 
   <li>
     <span class="name">"{shift.member.name} "</span>
-    <span class="muted">"{words.number(planned - change)} → {words.pounds(planned)} "</span>
-    <b class="change" class.more={change > 0}>{words.signed(change)}</b>
+    <span class="muted">"{precision.number(planned - change)} → {precision.pounds(planned)} "</span>
+    <b class="change" class.more={change > 0}>{precision.signed(change)}</b>
   </li>
 }
