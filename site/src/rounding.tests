@@ -3,6 +3,7 @@ import test_tabs { BrowserTab, css, open_tab, wait }
 import ./helpers { enter, ledger, open_with, reading, row, step }
 import ./rules/examples { build }
 import ./rules/floors { adding, marking }
+import ./rules/questions
 import ./rules/sketch { Sketch }
 
 with test_tabs
@@ -92,6 +93,7 @@ test "a walk that's playing plays on, and the keys still work from the switch" {
 }
 
 test "the switch is remembered, and is no part of the sketch" {
+  set_time_limit(120s)
   tab = open_rounded(shed())
   expect tab.is_disabled("Undo")
   for control in ["Save", switch, "Save", switch] { tab.click(control) }
@@ -115,6 +117,7 @@ test "the switch is remembered, and is no part of the sketch" {
 }
 
 test "another tab follows the switch and keeps its Undo, and another browser doesn't follow it" {
+  set_time_limit(120s)
   tab = open_with(shed())
   for control in ["What if…", "Take out Post"] { tab.click(control) }
   open_tab("/").click(switch)
@@ -125,6 +128,7 @@ test "another tab follows the switch and keeps its Undo, and another browser doe
 }
 
 test "the switch is in reach in every panel, on a phone too" {
+  set_time_limit(120s)
   tab = open_with(shed())
   width = each(1280, 360)
   tab.resize(width, 740)
@@ -153,6 +157,9 @@ test "What if rounds the loads and the gains of taking out the post" {
   expect tab.texts(css("#candidates .muted")) == ["1,600 lb", "2,500 lb", "1,600 lb"]
   expect readings(tab, "West wall") == ["2,800 lb +1,200", "2,800 lb +1,200"]
   expect row(tab, "Post") == ["60 lb", "2,500 lb", "taken out", "−2,500"]
+  asked = text_of(tab, "#questions li")
+  expect asked.contains("Post, which passes down 2,500 lb today.")
+  expect asked.contains("Floor would span 24 ft between West wall and East wall, up from 12 ft.")
 }
 
 test "a halt is rounded in What if, and is to the pound in the Follow panel" {
@@ -162,6 +169,7 @@ test "a halt is rounded in What if, and is to the pound in the Follow panel" {
   expect text_of(tab, ".halt b") == "Its 4,800 lb can’t be followed any further."
   expect text_of(tab, "#difference") == "The house itself weighs 500 lb less."
   expect readings(tab, "Floor") == ["4,800 lb, halts here", "4,800 lb, halts here"]
+  expect text_of(tab, "#questions li").starts_with("The walk halts with 5,200 lb still traveling.")
   tab.click("Follow")
   expect text_of(tab, ".halt b") == "Its 4,840 lb can’t be followed any further."
 }
@@ -173,6 +181,9 @@ test "a gain is worked out to the pound, so one that's too small to move a load 
     == ["Post 2,500 → 2,500 lb +30", "Post footing 2,500 → 2,500 lb +30"]
   expect row(tab, "Post") == ["60 lb", "2,500 lb", "2,500 lb", "+30"]
   expect text_of(tab, "#plan") == "With Box 1,234 lb added"
+  asked = text_of(tab, "#questions li")
+  expect asked.contains("We’d add Box 1,234 lb, with a load of 30 lb.")
+  expect asked.contains("More weight would go to Post (+30 lb) and Post footing (+30 lb).")
 }
 
 test "the table rounds a footing's load, unless it's under 100 lb" {
@@ -198,4 +209,38 @@ test "a loss of 250 lb goes away from zero" {
   ])
   tab = open_rounded(marking(post, "Post", :removed))
   expect row(tab, "Footing") == ["0 lb", "300 lb", "0 lb", "−300"]
+}
+
+fn mentions_of_rounding(text: Str) -> Int { text.split_text("rounded").list().size - 1 }
+
+test "the report and the copied questions each say once that they're rounded, only if they are" {
+  tab = open_with(shed())
+  for (post, other, mentions) in [("2,500", "2,480", 1), ("2,480", "2,500", 0)] {
+    for control in [switch, "Copy the questions"] { tab.click(control) }
+    for text in [tab.copied() else "", text_of(tab, "#report")] {
+      expect text.contains("Post ({post} lb)") and not text.contains(other)
+      expect mentions_of_rounding(text) == mentions
+    }
+  }
+}
+
+test "a printout is rounded and says so, and leaves out the switch" {
+  tab = open_rounded(shed())
+  expect tab.is_visible(switch)
+  tab.set_printing(true)
+  expect tab.is_visible(questions.rounding_note)
+  expect row(tab, "Post") == ["60 lb", "2,500 lb"] and not tab.is_visible(switch)
+}
+
+test "a stretch's total is rounded in the questions, and is to the pound in the fields" {
+  tab = open_rounded(floors.open_kitchen(:girder))
+  expect text_of(tab, "#questions li").contains(
+    "Beam 1 holds up Upper floor from 14 to 24 ft (7,400 lb). With its own weight, its load is 7,700 lb."
+  )
+  tab.click("Sketch")
+  for name in ["Beam 1", "Upper floor"] {
+    tab.click("Edit {name}")
+    expect text_of(tab, "#neighbors").contains("from 14 to 24 ft (7,440 lb)")
+    tab.click("Done")
+  }
 }

@@ -22,6 +22,6 @@ test "a tangle of strokes is walked, drawn and asked about" (seed: u16) {
   expect flows.piles(walk).sum(it => it.pounds) + waiting.sum(it => it.own) == walk.traveling()
   expect flows.ribbons(walk, bearings.largest_share(walk)).size == walk.steps.size
   expect labels.place(sketch.members).size == sketch.members.size
-  first_question = questions.to_ask(sketch, walk, walk).first()
+  first_question = questions.to_ask(sketch, walk, walk, :exact).first()
   expect (first_question?.topic == :halted) == (walk.halt is not none)
 }

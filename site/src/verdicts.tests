@@ -5,6 +5,7 @@ import ./rules/examples { Row, build }
 import ./rules/frame { Frame }
 import ./rules/halts
 import ./rules/houses
+import ./rules/precision { Precision }
 import ./rules/questions { Topic, caution }
 import ./rules/shape { Kind }
 import ./rules/sketch { Sketch }
@@ -42,12 +43,13 @@ test "no verdict is written anywhere in the page's source, outside its comments"
 }
 
 test "nothing is called safe in the questions or the hints for any generated house" {
+  precision = each(Precision.exact, Precision.rounded)
   var topics = Set<Topic>()
   for seed in 0..200 {
     sketch = houses.scribbled(u16(seed))
     planned = follow_to_end(Frame(sketch, :planned))
-    asked = questions.to_ask(sketch, follow_to_end(Frame(sketch, :today)), planned)
-    expect_only_caution(questions.as_letter(sketch, asked))
+    asked = questions.to_ask(sketch, follow_to_end(Frame(sketch, :today)), planned, precision)
+    expect_only_caution(questions.as_letter(sketch, asked, precision))
     if planned.halt is some(halt) { expect verdicts_in(halts.hint(planned.frame, halt)) == [] }
     for question in asked { _ = topics.add(question.topic) }
   }

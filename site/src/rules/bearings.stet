@@ -1,6 +1,7 @@
 // Where one member rests on another, as people are told of it. The walk has a support at every half
 // foot where a beam lies on a girder, and here those are gathered into one stretch.
 import ./frame { Frame, Joint, Support }
+import ./precision { Precision }
 import ./shape { grid }
 import ./sketch { Member }
 import ./walk { Step, Walk }
@@ -93,7 +94,12 @@ pub fn Bearing.with_ends(self, name: Str) -> Text {
 }
 
 // What a member has handed to some of its supports, in parentheses, or nothing until it's worked.
-pub fn total(walk: Walk, upper: Size, is_counted: fn(Support) -> Bool) -> Text {
+pub fn total(
+  walk: Walk,
+  upper: Size,
+  precision: Precision,
+  is_counted: fn(Support) -> Bool,
+) -> Text {
   :worked(turn) = walk.tallies[upper].stage else return ""
   division = walk.steps[turn].division
   var pounds = 0
@@ -101,20 +107,21 @@ pub fn total(walk: Walk, upper: Size, is_counted: fn(Support) -> Bool) -> Text {
     if is_counted(support) { pounds += division.shares[i] }
   }
 
-  " ({words.pounds(pounds)})"
+  " ({precision.pounds(pounds)})"
 }
 
 // Where a beam lies on a girder, as in "from 6 to 18 ft (4,800 lb)".
-pub fn stretch(walk: Walk, beam: Size, girder: Size) -> Text {
-  location(walk.frame.parts[beam].places_on(girder)) + total(walk, beam, it => it.on == girder)
+pub fn stretch(walk: Walk, beam: Size, girder: Size, precision: Precision) -> Text {
+  location(walk.frame.parts[beam].places_on(girder))
+    + total(walk, beam, precision, it => it.on == girder)
 }
 
 // Names each member that rests on this one.
-pub fn above(walk: Walk, lower: Size) -> List<Text> {
+pub fn above(walk: Walk, lower: Size, precision: Precision) -> List<Text> {
   var found = List<Text>()
   for upper, part in walk.frame.parts {
     support = part.supports.first_where(it => it.on == lower) else continue
-    along = if support.joint == :lying { " {stretch(walk, upper, lower)}" } else { "" }
+    along = if support.joint == :lying { " {stretch(walk, upper, lower, precision)}" } else { "" }
     found.push("{part.member.name}{along}")
   }
 
@@ -132,9 +139,14 @@ pub fn passing_over(frame: Frame, lower: Member) -> List<Text> {
 }
 
 // Names each place or stretch where this member rests.
-pub fn below(walk: Walk, upper: Size) -> List<Text> {
+pub fn below(walk: Walk, upper: Size, precision: Precision) -> List<Text> {
   gather(walk.frame.parts[upper].supports).map(it => {
-    place = if it.is_stretch() { stretch(walk, upper, it.on) } else { location(it.places) }
+    place = if it.is_stretch() {
+      stretch(walk, upper, it.on, precision)
+    } else {
+      location(it.places)
+    }
+
     "{walk.frame.name_of(it.on)} {place}"
   })
 }

@@ -3,21 +3,22 @@ import ./bearings { Bearing }
 import ./comparison
 import ./frame { Frame, Part, Support, are_along_girders }
 import ./halts
+import ./precision { Precision }
 import ./rivals { Overlap }
 import ./shape { Kind, grid }
 import ./sketch { Member, Sketch }
 import ./walk { Walk }
-import ./words { feet, pounds }
+import ./words { feet }
 
 // An ordinary eave is no longer than this, in inches.
 const usual_overhang = 24
 
-pub fn halted(today: Walk, planned: Walk) -> List<Text> {
+pub fn halted(today: Walk, planned: Walk, precision: Precision) -> List<Text> {
   in_plan = planned.halt.map(halt => halts.explain(planned.frame, halt))
   as_it_stands = today.halt.map(halt => halts.explain(today.frame, halt))
   var found = List<Text>()
   if in_plan is some(why) {
-    found.push("The walk halts with {pounds(planned.traveling())} still traveling. {why}")
+    found.push("The walk halts with {precision.pounds(planned.traveling())} still traveling. {why}")
   }
 
   if as_it_stands is some(why) and as_it_stands != in_plan {
@@ -27,16 +28,17 @@ pub fn halted(today: Walk, planned: Walk) -> List<Text> {
   found
 }
 
-pub fn removals(sketch: Sketch, today: Walk) -> List<Text> {
+pub fn removals(sketch: Sketch, today: Walk, precision: Precision) -> List<Text> {
   sketch.members.filter(member => member.status == :removed).map(member => {
-    load = today.load_on(member.id).map(it => ", which passes down {pounds(it)} today") else ""
+    load =
+      today.load_on(member.id).map(it => ", which passes down {precision.pounds(it)} today") else ""
     "We’d like to take out {member.name}{load}."
   })
 }
 
-pub fn proposals(sketch: Sketch, planned: Walk) -> List<Text> {
+pub fn proposals(sketch: Sketch, planned: Walk, precision: Precision) -> List<Text> {
   sketch.members.filter(member => member.status == :proposed).map(member => {
-    load = planned.load_on(member.id).map(it => ", with a load of {pounds(it)}") else ""
+    load = planned.load_on(member.id).map(it => ", with a load of {precision.pounds(it)}") else ""
     "We’d add {member.name}{load}."
   })
 }
@@ -62,7 +64,7 @@ fn gaps_of(part: Part) -> List<Gap> {
 }
 
 // Each gap is compared with the gaps and the girders that are in its place today.
-pub fn longer_spans(today: Walk, planned: Frame) -> List<Text> {
+pub fn longer_spans(today: Walk, planned: Frame, precision: Precision) -> List<Text> {
   var found = List<Text>()
   for part in planned.parts {
     position = today.frame.position_of(part.member.id) else continue
@@ -74,7 +76,10 @@ pub fn longer_spans(today: Walk, planned: Frame) -> List<Text> {
         "up from {feet(length)}"
       } else {
         lost = bearings.gather(lying_today.filter(it => gap.left.x < it.x < gap.right.x))
-          .map(it => "{today.frame.name_of(it.on)} {bearings.stretch(today, position, it.on)}")
+          .map(it => {
+            "{today.frame.name_of(it.on)} {bearings.stretch(today, position, it.on, precision)}"
+          })
+
         if lost.is_empty() { continue }
         "where today it lies on {words.series(lost)}"
       }
@@ -88,11 +93,11 @@ pub fn longer_spans(today: Walk, planned: Frame) -> List<Text> {
   found
 }
 
-pub fn girders(walk: Walk) -> List<Text> {
+pub fn girders(walk: Walk, precision: Precision) -> List<Text> {
   var found = List<Text>()
   for position, part in walk.frame.parts {
     if part.member.kind() != :girder { continue }
-    above = bearings.above(walk, position)
+    above = bearings.above(walk, position, precision)
     held: Text = if not above.is_empty() {
       words.series(above)
     } else if walk.frame.is_passed_over(part.member) {
@@ -103,7 +108,7 @@ pub fn girders(walk: Walk) -> List<Text> {
 
     var said = "{part.member.name} holds up {held}."
     if walk.load_on(part.member.id) is some(load) {
-      said += " With its own weight, its load is {pounds(load)}."
+      said += " With its own weight, its load is {precision.pounds(load)}."
     }
 
     if gaps_of(part).max_by(gap => gap.length()) is some(gap) {
@@ -131,11 +136,11 @@ pub fn doubled_beams(frame: Frame) -> List<Text> {
   found
 }
 
-pub fn gains(sketch: Sketch, today: Walk, planned: Walk) -> List<Text> {
+pub fn gains(sketch: Sketch, today: Walk, planned: Walk, precision: Precision) -> List<Text> {
   gainers = comparison.shifts(sketch, today, planned).filter_map(shift => {
     change = try shift.change()
     if change < 0 or shift.member.status != :existing { return none }
-    "{shift.member.name} (+{pounds(change)})"
+    "{shift.member.name} (+{precision.pounds(change)})"
   })
 
   if gainers.is_empty() { [] } else { ["More weight would go to {words.series(gainers)}."] }
@@ -157,32 +162,33 @@ fn spot_loads(walk: Walk) -> List<SpotLoad> {
   found
 }
 
-pub fn midspan_loads(walk: Walk) -> List<Text> {
+pub fn midspan_loads(walk: Walk, precision: Precision) -> List<Text> {
   spot_loads(walk).filter_map(it => {
     is_over_support = it.lower.supports.any(under => under.x == it.support.x)
     if is_over_support or not it.lower.member.kind().is_span() { return none }
-    "{it.upper.name} puts {pounds(it.share)} on {it.lower.member.name} with nothing right below."
+    share = precision.pounds(it.share)
+    "{it.upper.name} puts {share} on {it.lower.member.name} with nothing right below."
   })
 }
 
-pub fn fastenings(walk: Walk) -> List<Text> {
-  spot_loads(walk)
-    .filter(it => it.support.joint == :fastened)
-    .map(it => "{it.upper.name} hangs {pounds(it.share)} on the side of {it.lower.member.name}.")
+pub fn fastenings(walk: Walk, precision: Precision) -> List<Text> {
+  spot_loads(walk).filter(it => it.support.joint == :fastened).map(it => {
+    "{it.upper.name} hangs {precision.pounds(it.share)} on the side of {it.lower.member.name}."
+  })
 }
 
 // Today's house is asked about where something is taken out, to explain what that passes down
 // today.
-pub fn overlaps(today: Walk, planned: Walk) -> List<Text> {
-  in_plan = rivals.overlaps(planned.frame).map(it => sharing(it, planned))
+pub fn overlaps(today: Walk, planned: Walk, precision: Precision) -> List<Text> {
+  in_plan = rivals.overlaps(planned.frame).map(it => sharing(it, planned, precision))
   if today.frame.parts.all(part => part.member.status != :removed) { return in_plan }
   as_it_stands = rivals.overlaps(today.frame)
     .filter(it => it.holders.any(holder => today.frame.parts[holder].member.status == :removed))
-    .map(it => "Today, {sharing(it, today)}")
+    .map(it => "Today, {sharing(it, today, precision)}")
   as_it_stands + in_plan
 }
 
-fn sharing(overlap: Overlap, walk: Walk) -> Text {
+fn sharing(overlap: Overlap, walk: Walk, precision: Precision) -> Text {
   (frame, run) = (walk.frame, overlap.run)
   takers: List<Text> = overlap.takers.map(it => frame.name_of(it))
   others: List<Text> =
@@ -190,7 +196,7 @@ fn sharing(overlap: Overlap, walk: Walk) -> Text {
   var held = "{frame.name_of(overlap.upper)} {run.location()}"
   if not overlap.is_even { held = "some of {held}" }
   if overlap.is_stretch {
-    held += bearings.total(walk, overlap.upper, it => run.from <= it.x <= run.to)
+    held += bearings.total(walk, overlap.upper, precision, it => run.from <= it.x <= run.to)
   }
 
   "{words.series(takers + others)} could each hold up {held}. "
@@ -228,13 +234,13 @@ pub fn overhangs(frame: Frame) -> List<Text> {
 }
 
 // Until the walk has finished, there's no telling which load is the largest.
-pub fn heaviest(walk: Walk) -> List<Text> {
+pub fn heaviest(walk: Walk, precision: Precision) -> List<Text> {
   if not walk.is_finished() { return [] }
   members = walk.frame.parts.map(part => part.member)
   leaders = [Kind.wall, :post, :footing].filter_map(kind => {
     of_kind = members.filter(member => member.kind() == kind)
     leader = try of_kind.max_by(member => walk.load_on(member.id) else 0)
-    "{leader.name} ({pounds(try walk.load_on(leader.id))})"
+    "{leader.name} ({precision.pounds(try walk.load_on(leader.id))})"
   })
 
   if leaders.is_empty() { [] } else { ["The most loaded of each kind: {words.series(leaders)}."] }
@@ -265,8 +271,10 @@ pub fn unloaded(frame: Frame) -> List<Text> {
   })
 }
 
-pub fn estimates(frame: Frame) -> List<Text> {
-  total: List<Text> = ["The {pounds(frame.entered())} in this sketch is only an estimate."]
+pub fn estimates(frame: Frame, precision: Precision) -> List<Text> {
+  total: List<Text> = [
+    "The {precision.pounds(frame.entered())} in this sketch is only an estimate.",
+  ]
   total
     + naming(
       frame,

@@ -24,7 +24,7 @@ fn loads(sketch: Sketch, version: Version, names: [Text]) -> List<Int> {
 
 fn letter(sketch: Sketch) -> Text {
   (today, planned) = (follow_to_end(Frame(sketch, :today)), follow_to_end(Frame(sketch, :planned)))
-  questions.as_letter(sketch, questions.to_ask(sketch, today, planned))
+  questions.as_letter(sketch, questions.to_ask(sketch, today, planned, :exact), :exact)
 }
 
 test "a new post inside a wall takes the weight, and the two are asked about" {

@@ -1,10 +1,13 @@
 // Turns what the walks found into questions for an engineer. None of them gives a verdict.
 import ./findings
+import ./precision { Precision }
 import ./sketch { Sketch }
 import ./walk { Walk }
 import ./words
 
 pub const caution = "These loads come from rough estimates and a simple rule. Nothing here says that anything is safe to keep, load or remove. Only an engineer who has seen the house can judge that."
+
+pub const rounding_note = "The figures are rounded to the nearest 100 lb, except those under 100 lb, so they may not add up exactly."
 
 // The most pressing come first.
 pub table Topic | ask: Str {
@@ -30,39 +33,49 @@ pub table Topic | ask: Str {
 
 pub data Question { key topic: Topic, findings: List<Text> }
 
-pub fn to_ask(sketch: Sketch, today: Walk, planned: Walk) -> List<Question> {
+pub fn to_ask(sketch: Sketch, today: Walk, planned: Walk, precision: Precision) -> List<Question> {
   if sketch.members.is_empty() { return [] }
   Topic.all
-    .map(topic => Question { topic, findings: findings_on(topic, sketch, today, planned) })
+    .map(topic => Question {
+      topic,
+      findings: findings_on(topic, sketch, today, planned, precision),
+    })
     .filter(question => not question.findings.is_empty())
 }
 
-fn findings_on(topic: Topic, sketch: Sketch, today: Walk, planned: Walk) -> List<Text> {
+fn findings_on(
+  topic: Topic,
+  sketch: Sketch,
+  today: Walk,
+  planned: Walk,
+  precision: Precision,
+) -> List<Text> {
   match topic {
-    :halted => findings.halted(today, planned)
-    :removal => findings.removals(sketch, today)
+    :halted => findings.halted(today, planned, precision)
+    :removal => findings.removals(sketch, today, precision)
     :doubled_beams => findings.doubled_beams(planned.frame)
-    :longer_span => findings.longer_spans(today, planned.frame)
-    :gain => findings.gains(sketch, today, planned)
-    :proposal => findings.proposals(sketch, planned)
-    :girder => findings.girders(planned)
-    :overlap => findings.overlaps(today, planned)
+    :longer_span => findings.longer_spans(today, planned.frame, precision)
+    :gain => findings.gains(sketch, today, planned, precision)
+    :proposal => findings.proposals(sketch, planned, precision)
+    :girder => findings.girders(planned, precision)
+    :overlap => findings.overlaps(today, planned, precision)
     :lifted => findings.lifted(planned)
-    :midspan => findings.midspan_loads(planned)
+    :midspan => findings.midspan_loads(planned, precision)
     :thrust => findings.thrust(planned.frame)
-    :fastening => findings.fastenings(planned)
+    :fastening => findings.fastenings(planned, precision)
     :overhang => findings.overhangs(planned.frame)
-    :heaviest => findings.heaviest(planned)
+    :heaviest => findings.heaviest(planned, precision)
     :continuous => findings.continuous(planned.frame)
     :unloaded => findings.unloaded(planned.frame)
-    :estimates => findings.estimates(planned.frame)
+    :estimates => findings.estimates(planned.frame, precision)
     :unseen => ["This leaves out wind, earthquakes, sagging, rot and the strength of every member."]
   }
 }
 
 // The questions as plain text, to paste into a message.
-pub fn as_letter(sketch: Sketch, questions: [Question]) -> Text {
+pub fn as_letter(sketch: Sketch, questions: [Question], precision: Precision) -> Text {
   var letter = "Questions for our engineer\n{words.heading(sketch)}\n\n"
+  if precision == :rounded { letter.add("{rounding_note}\n\n") }
   for i, question in questions {
     letter.add("{i + 1}. {question.findings.join(" ")} {question.topic.ask}\n\n")
   }

@@ -6,8 +6,9 @@ import ./houses
 import ./sketch { Member, Status }
 import ./walk { follow_to_end }
 
-fn asked(sketch: Sketch) -> List<Question> {
-  to_ask(sketch, follow_to_end(Frame(sketch, :today)), follow_to_end(Frame(sketch, :planned)))
+fn asked(sketch: Sketch, precision: Precision = :exact) -> List<Question> {
+  (today, planned) = (follow_to_end(Frame(sketch, :today)), follow_to_end(Frame(sketch, :planned)))
+  to_ask(sketch, today, planned, precision)
 }
 
 fn found(sketch: Sketch, topic: Topic) -> Text {
@@ -222,6 +223,46 @@ test "a girder's question gives just what's known" {
   expect found(floors.adding(under_a_tank([6, 18]), [girder(6.0, 18.0, "Twin")]), :girder)
     .contains("Twin holds up only itself, since another girder in the same place is given")
   expect found(marking(under_a_tank([8]), "Girder", :removed), :girder) == ""
+}
+
+// Rounds each number that comes before "lb", going by its last two digits.
+fn rounded_by_hand(sentence: Str) -> Text {
+  var pieces = sentence.split(' ').list().map(piece => "{piece}")
+  for i in 1..pieces.size {
+    if not pieces[i].starts_with("lb") { continue }
+    written = pieces[i - 1].replace("(", "").replace("+", "")
+    digits = written.replace(",", "")
+    if digits.size <= 2 { continue }
+    var hundreds = digits[..digits.size - 2].to_int() else panic("that isn't a weight")
+    if digits[digits.size - 2] >= '5' { hundreds += 1 }
+    pieces[i - 1] = pieces[i - 1].replace(written, (hundreds * 100).with_commas())
+  }
+
+  pieces.join(" ")
+}
+
+expect rounded_by_hand("Post 150 (+1,250 lb), 149 lb and 99 lb.")
+  == "Post 150 (+1,300 lb), 100 lb and 99 lb."
+
+test "round figures change the weights in the questions, and nothing else" {
+  set_time_limit(120s)
+  sketches = List.filled_by(200, seed => houses.scribbled(u16(seed)))
+    + [floors.old_and_new(), marking(floors.end_to_end(), "Second", :removed)]
+  var changed = Set<Topic>()
+  for sketch in sketches {
+    (exact, rounded) = (asked(sketch), asked(sketch, precision: :rounded))
+    expect rounded == exact.map(it => Question {
+      ..it,
+      findings: it.findings.map(said => rounded_by_hand(said)),
+    })
+
+    for question in exact.filter(it => not rounded.has(it)) { _ = changed.add(question.topic) }
+  }
+
+  expect Topic.all.filter(topic => changed.has(topic)) == [
+    :halted, :removal, :longer_span, :gain, :proposal, :girder, :overlap, :midspan, :fastening,
+    :heaviest, :estimates,
+  ]
 }
 
 expect Topic.all.all(topic => topic.ask.ends_with("?"))

@@ -22,7 +22,7 @@ fn roof_shares(walk: Walk) -> List<Int> {
 }
 
 fn findings(sketch: Sketch) -> List<Text> {
-  questions.to_ask(sketch, today(sketch), planned(sketch)).flat_map(it => it.findings)
+  questions.to_ask(sketch, today(sketch), planned(sketch), :exact).flat_map(it => it.findings)
 }
 
 test "taking out the only wall under a pair's west side halts the plan" {

@@ -9,6 +9,7 @@ import ../rules/questions
 import ../rules/shape { Shape }
 import ../rules/sketch { Id, Member, Sketch }
 import ../rules/walk { follow_to_end }
+import ./display
 
 var history = History<Sketch>.new(max_steps: 200)
 
@@ -28,7 +29,7 @@ pub live can_redo = @history.can_redo()
 pub live today = follow_to_end(Frame(@sketch, :today))
 pub live outcome = follow_to_end(Frame(@sketch, :planned))
 
-pub live to_ask = questions.to_ask(@sketch, @today, @outcome)
+pub live to_ask = questions.to_ask(@sketch, @today, @outcome, display.precision)
 pub live captions = labels.place(@sketch.members)
 
 // This sets the scale of the drawing's ribbons.

@@ -120,7 +120,9 @@ pub view Halted(walk: Walk, halt: Halt, precision: Precision) {
     <h2>"The walk halts at {walk.frame.name_of(halt.part)}"</h2>
     <p>
       "{halts.explain(walk.frame, halt)} "
-      <b>"Its {precision.pounds(walk.tallies[halt.part].total())} can’t be followed any further."</b>
+      <b>
+        "Its {precision.pounds(walk.tallies[halt.part].total())} can’t be followed any further."
+      </b>
     </p>
     <p class="muted">{halts.hint(walk.frame, halt)}</p>
   </div>

@@ -114,9 +114,9 @@ view Position(member: Member) {
 view Neighbors(member: Member) {
   frame = house.outcome.frame
   position = frame.position_of(member.id) else return
-  above = bearings.above(house.outcome, position)
+  above = bearings.above(house.outcome, position, :exact)
   passing_over = bearings.passing_over(frame, member)
-  below = bearings.below(house.outcome, position)
+  below = bearings.below(house.outcome, position, :exact)
   alongside = rivals.beams_along(frame, position)
     .map(((other, run)) => "{frame.name_of(other)} {run.location()}")
 

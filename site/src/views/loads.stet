@@ -54,7 +54,9 @@ view Reading(walk: Walk, label: Label) {
       <tspan>{display.precision.pounds(tally.own)}</tspan>
     }
     if comparison.compare(member, house.today, walk).change() is some(change) and change != 0 {
-      <tspan class="change" class.more={change > 0} x={x} dy={dy}>" {display.precision.signed(change)}"</tspan>
+      <tspan class="change" class.more={change > 0} x={x} dy={dy}>
+        " {display.precision.signed(change)}"
+      </tspan>
     }
   } else {
     <tspan class="gone">"taken out"</tspan>

@@ -10,6 +10,7 @@ header { display: flex; flex-wrap: wrap; align-items: center; justify-content: s
 h2 { font-family: var(--font-heading); font-size: 1.8rem }
 hgroup p { margin: 0; color: var(--muted-foreground); overflow-wrap: anywhere }
 .caution { margin: 1rem 0 1.25rem; padding: 0.7rem 0.9rem; border-radius: 0.5rem; background: color-mix(in srgb, var(--traveling) 18%, transparent) }
+.note { margin: -0.5rem 0 1.25rem; color: var(--muted-foreground) }
 
 figure { margin: 0; break-inside: avoid }
 figcaption { margin-top: 0.4rem; color: var(--muted-foreground); font-size: 0.82rem }

@@ -14,7 +14,7 @@ import ./stage { Spotlight }
 action copy_questions() {
   skip if running
 
-  if await Clipboard.write(questions.as_letter(house.sketch, house.to_ask)) {
+  if await Clipboard.write(questions.as_letter(house.sketch, house.to_ask, display.precision)) {
     toasts.show("The questions are copied.")
   } else {
     toasts.show("This browser wouldn’t copy them.", kind: :error)
@@ -36,6 +36,7 @@ pub view Report() {
       </div>
     </header>
     <p class="caution">{questions.caution}</p>
+    if display.precision == :rounded { <p class="note">{questions.rounding_note}</p> }
     <div class="halves">
       <div class="stack"><FinalDiagram/><LoadTable/></div>
       <div>

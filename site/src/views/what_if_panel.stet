@@ -41,7 +41,9 @@ view Candidate(member: Member, load: Int?) {
 
   <li>
     <span class="name" class.gone={member.status == :removed}>"{member.name} "</span>
-    if load is some(pounds) { <span class="muted">{display.precision.pounds(pounds)}</span> }
+    if load is some(pounds) {
+      <span class="muted">{display.precision.pounds(pounds)}</span>
+    }
     <button
       class="small"
       aria-label="{verb} {member.name}"
