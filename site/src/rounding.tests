@@ -244,3 +244,29 @@ test "a stretch's total is rounded in the questions, and is to the pound in the 
     tab.click("Done")
   }
 }
+
+test "figures that don't add up as shown aren't said to be equal" {
+  tab = open_with(build("", [
+    ("Tank", :heavy_thing, 150, [(6.0, -2.0)]),
+    ("Stove", :heavy_thing, 150, [(0.0, 0.0)]),
+    ("Footing", :footing, 0, [(0.0, 0.0)]),
+  ]))
+  tab.click("Skip to the end")
+  for (half, sign) in [("150 lb", "="), ("200 lb", "≈")] {
+    expect ledger(tab) == [half, half, "300 lb"] and text_of(tab, ".ledger").contains(sign)
+    expect text_of(tab, "figcaption")
+      .starts_with("{half} at the footings + {half} still traveling {sign} 300 lb entered.")
+    tab.click(switch)
+  }
+}
+
+test "what has reached a footing so far is rounded, as is the running account" {
+  tab = open_rounded(build("", [
+    ("Tank", :heavy_thing, 1250, [(0.0, 0.0)]),
+    ("Stove", :heavy_thing, 349, [(0.0, 0.0)]),
+    ("Footing", :footing, 0, [(0.0, 0.0)]),
+  ]))
+  step(tab, 1)
+  expect reading(tab, "Footing") == "1,300 lb so far"
+  expect ledger(tab) == ["1,300 lb", "300 lb", "1,600 lb"] and text_of(tab, ".ledger").contains("=")
+}

@@ -25,6 +25,12 @@ claim every precision: Precision, lighter: Int, heavier: Int {
   if lighter <= heavier { precision.figure(lighter) <= precision.figure(heavier) }
 }
 
+// What stands between two weights and their total. Each is rounded by itself, so the figures may
+// not add up though the weights do.
+pub fn Precision.equals_sign(self, first: Int, second: Int) -> Str {
+  if @figure(first) + @figure(second) == @figure(first + second) { "=" } else { "≈" }
+}
+
 pub fn Precision.number(self, weight: Int) -> Text { words.number(@figure(weight)) }
 pub fn Precision.pounds(self, weight: Int) -> Text { words.pounds(@figure(weight)) }
 pub fn Precision.signed(self, change: Int) -> Text { words.signed(@figure(change)) }

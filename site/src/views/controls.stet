@@ -65,7 +65,7 @@ pub view Ledger() {
       <p class="settled"><b>{precision.pounds(@settled)}</b><small>"at the footings"</small></p>
       "+"
       <p class="traveling"><b>{precision.pounds(@traveling)}</b><small>"still traveling"</small></p>
-      "="
+      {precision.equals_sign(@settled, @traveling)}
       <p><b>{precision.pounds(playback.current.frame.entered())}</b><small>"entered"</small></p>
     </div>
     <div class="bar">

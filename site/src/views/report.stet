@@ -56,6 +56,7 @@ pub view Report() {
 
 view FinalDiagram() {
   (walk, precision) = (house.outcome, display.precision)
+  (settled, traveling) = (walk.at_footings(), walk.traveling())
 
   <figure>
     <Sheet
@@ -71,8 +72,8 @@ view FinalDiagram() {
       <Loads walk={walk}/>
     </Sheet>
     <figcaption>
-      "{precision.pounds(walk.at_footings())} at the footings + {precision.pounds(walk.traveling())} "
-      "still traveling = {precision.pounds(walk.frame.entered())} entered. "
+      "{precision.pounds(settled)} at the footings + {precision.pounds(traveling)} still traveling "
+      "{precision.equals_sign(settled, traveling)} {precision.pounds(walk.frame.entered())} entered. "
       "A bold figure under a name is all that the member carries, with its own weight. "
       if walk.halt is not none {
         "A plain one may be only part of that, since the walk halts. "
