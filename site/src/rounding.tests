@@ -3,6 +3,7 @@ import test_tabs { BrowserTab, css, open_tab, wait }
 import ./helpers { enter, ledger, open_with, reading, row, step }
 import ./rules/examples { build }
 import ./rules/floors { adding, marking }
+import ./rules/houses
 import ./rules/questions
 import ./rules/sketch { Sketch }
 
@@ -269,4 +270,36 @@ test "what has reached a footing so far is rounded, as is the running account" {
   step(tab, 1)
   expect reading(tab, "Footing") == "1,300 lb so far"
   expect ledger(tab) == ["1,300 lb", "300 lb", "1,600 lb"] and text_of(tab, ".ledger").contains("=")
+}
+
+// The numbers in a text that are over 100, and aren't whole hundreds.
+fn unrounded_in(text: Str) -> List<Int> {
+  var plain: Text = text
+  for mark in [",", "(", "+", "−"] { plain = plain.replace(mark, "") }
+  plain.words().list().filter_map(word => word.to_int()).filter(it => it > 100 and it % 100 != 0)
+}
+
+// What the switch must leave alone, apart from the open panel.
+fn unmoved(tab: BrowserTab) -> List<Text> {
+  shown = [".halt h2", "#shifts .name", "#questions strong", "#report td:first-child"].map(
+    selector => text_of(tab, selector)
+  )
+  shown + [tab.value("Step"), tab.stored(:local, "sketch") else panic("no sketch is saved")]
+}
+
+test "in a generated house, the switch rounds every weight that it should, and nothing else" {
+  set_time_limit(120s)
+  tab = open_with(houses.scribbled(u16(each(0..4))))
+  tab.type("Step", "2")
+  for panel in ["Follow", "Sketch", "What if…"] {
+    tab.click(panel)
+    var to_round = "#stage text, .ledger b, #final text, figcaption, #report td, #questions li"
+    if panel == "What if…" { to_round += ", aside p, aside li" }
+    (before, in_panel) = (unmoved(tab), text_of(tab, "aside"))
+    expect not unrounded_in(text_of(tab, to_round)).is_empty()
+    tab.click(switch)
+    expect unrounded_in(text_of(tab, to_round)) == [] and unmoved(tab) == before
+    expect panel == "What if…" or text_of(tab, "aside") == in_panel
+    tab.click(switch)
+  }
 }
