@@ -34,6 +34,7 @@ These are **proved** for every sketch, at every step. The files are in site/src/
 - **Rewinding** (walk.stet). A walk that’s taken to any step is the start of the whole walk, and one that’s taken to its end is the walk in the report.
 - **The table’s loads** (walk.stet, comparison.stet). A load is given only once all of it is known, and a change only once it’s known in each house that has the member.
 - **Editing** (sketch.stet). Adding, changing or erasing a member leaves the others as they were. Making a beam a girder, or back, keeps its name, place, status and entered weight.
+- **A round figure** (precision.stet). Rounding gives the nearest 100 lb, with 50 going away from zero, and leaves a weight under 100 lb as it is. It never makes a weight 0 that isn’t, turns a gain into a loss or back, or puts a lighter load above a heavier one.
 
 **Where the proofs stop:**
 
@@ -49,6 +50,7 @@ These are **only tested**, by houses worked by hand, and most of them by generat
 - Which middle supports an overhang pries a span off, and that a halt for a circle names a member of the circle.
 - That a member can be added until the sketch is full.
 - That a figure in the diagram is bold only once the load is all known.
+- Which figures the Round figures switch rounds, that it changes nothing else, and that the browser remembers it.
 - That the page gives no verdict. verdicts.tests looks for a list of such words in every panel, at each kind of halt, in plans with members taken out and added, in the copied questions, and in the source of app.stet and the four folders beside it. A verdict in other words would get past it.
 - The buttons and keys that step and rewind, which gains and losses are listed, the questions, the advice beside a halt, saving, and all that’s drawn or shown.
 
@@ -91,7 +93,7 @@ The weights are guesses, and “13,164 lb” looks measured. With this switch on
 - Weights are shown to the nearest 100 lb, and 50 goes away from zero. One under 100 lb, whichever its sign, is shown as it is, so a weight that isn’t zero never reads as 0 lb.
 - That goes for both diagrams and the figures under each, the What if panel, the table of loads and the questions, whether on the screen, printed or copied. The engineer’s part of the page and the copied questions each say once that the figures are rounded.
 - The Sketch and Follow panels stay to the pound. Lengths, and numbers in names, never change.
-- Everything is still worked out to the pound, and each figure is then rounded by itself, a gain or a loss too. So a post can read 2,500 lb both today and as planned, and be listed as gaining 30. Where the three figures under a diagram don’t add up as shown, they’re joined by ≈ in place of =.
+- Everything is still worked out to the pound, and each figure is then rounded by itself, a gain or a loss too. So a post can read 2,500 lb both today and as planned, and be listed as gaining 30. Where the three figures under a diagram don’t add up as shown, ≈ stands in place of =.
 - Only how weights read changes. The saved sketch, the steps, the halts, which gains and losses are listed and which questions are asked are the same. So are the bands’ widths and the order of a sorted table.
 
 ## The code
