@@ -21,33 +21,41 @@ The browser keeps one sketch. Save and Open keep others as files. A crash of the
 
 ## The rules it keeps
 
-These are **proved** for every sketch, at every step. The files are in site/src/rules.
+These are **proved** for every sketch, at every step. The files are in site/src/rules. A *span* is a beam, a girder, a rafter or a rafter pair.
 
-- **What rests on what** (frame.stet). Each support is a place where the drawing has another member holding it up, by the rules under Choices and Girders below, and no such place is missed. Of the footings in reach there, it’s the nearest, and of walls, posts or girders that could hold it equally well, it’s a new one if any is. Today’s house leaves out just what’s new, and the plan just what’s taken out.
+- **What rests on what** (frame.stet). A member is supported at just those places where the drawing has another holding it up, by the rules under Choices and Girders below. Where several footings are in reach, the nearest takes the weight. Where several walls, posts or girders could take it equally well, a new one does, if there is one. Today’s house leaves out just what’s new, and the plan just what’s taken out.
 - **The account** (walk.stet). Weight at the footings plus weight still traveling equals the weight entered, to the pound.
 - **The order** (walk.stet). No member is worked twice, or before everything that rests on it. No walk goes on forever, and one that ends without halting has worked every member but the footings, which only receive.
-- **The lever rule** (lever.stet, division.stet). A step divides a member’s own weight, spread evenly, and all that it ever receives. Each load is split between its two neighboring supports so that it balances, to the nearest pound. A support’s share is the sum of those splits, and is never negative. A span’s shares balance where its loads do, but for rounding.
+- **The lever rule** (lever.stet, division.stet). A step divides a member’s own weight, spread evenly, and all that it ever receives. Each load is split so that it balances, to the nearest pound, between the two neighboring supports that the span presses on. A support’s share is the sum of those splits, and is never negative. A span’s shares balance where its loads do, but for rounding.
+- **Which supports a span presses on** (division.stet). With no overhang, it presses on all of them. With one, even an ordinary eave, it’s proved only to press on the outermost two, whose share may be 0 lb. That it leaves a middle support only when it’s pried off is tested.
 - **A rafter pair’s weight** (own_weight.stet, division.stet). Each side has a part in proportion to its sloped length, to the nearest pound, and the two add up to the weight entered. Each part is spread evenly along its side, and the pair’s shares balance where those parts and its other loads do, but for rounding. The test of whether it tips or just balances uses the parts before they’re rounded.
 - **Handing down** (walk.stet). Each support receives just the shares that the steps show for it, at the places that they show.
 - **No weight skips a girder** (frame.stet, walk.stet). All that a beam hands down within a girder’s stretch goes to a girder that it lies on at that place, and none to a wall, post or footing.
-- **Halting** (division.stet, walk.stet). A beam, a girder or a rafter with fewer than two supports, one that would tip or that just balances on an outermost support, a rafter pair without a support on each side of its peak, or anything else with no support is never worked, so the walk can only end by halting. It halts only for one of those reasons, and gives the true one, or else because every member that’s left has another waiting on it. Only an overhang lifts a span off a support, and a span that’s worked stays on both of its outermost ones, though a share may be 0 lb.
+- **Halting** (division.stet, walk.stet). These are never worked, so a walk that has one ends by halting:
+  - a member with no support, or a span with only one;
+  - a span whose overhang would tip it, or just balances the rest;
+  - a rafter pair without a support on each side of its peak.
+
+  A walk halts only at one of those, and gives the true reason, or else because every member that’s left has another waiting on it.
 - **Rewinding** (walk.stet). A walk that’s taken to any step is the start of the whole walk, and one that’s taken to its end is the walk in the report.
-- **The table’s loads** (walk.stet, comparison.stet). A load is given only once all of it is known, and a change only once it’s known in each house that has the member.
-- **Editing** (sketch.stet). Adding, changing or erasing a member leaves the others as they were. Making a beam a girder, or back, keeps its name, place, status and entered weight.
+- **The table’s loads** (walk.stet, comparison.stet). A load is given only once all of it is known. A change is the planned load less today’s, and is given only once the load is known in each house that has the member. That today’s loads and the plan’s aren’t mixed up is only tested.
+- **Editing** (sketch.stet). Adding, changing or erasing a member leaves the others as they were. Making a beam a girder, or back, keeps its name, place, status and entered weight. Moving and stretching are only tested. A typed weight that’s the same as the stand-in doesn’t count as entered, and so isn’t kept, which is a bug (REVIEWS.md).
 - **A round figure** (precision.stet). Rounding gives the nearest 100 lb, with 50 going away from zero, and leaves a weight under 100 lb as it is. It never makes a weight 0 that isn’t, turns a gain into a loss or back, or puts a lighter load above a heavier one.
 
 **Where the proofs stop:**
 
-- “But for rounding” allows half a pound moved from one end of the span to the other, once for each load on it and each support, and twice more, or three times for a rafter pair. A span with an overhang that’s this close to tipping may halt though it wouldn’t quite tip. One that would tip under the loads that it’s handed is never worked. Those are rounded already, and a long overhang multiplies the difference.
-- They don’t rule out a panic, such as an overflow. Tests walk a sketch with the most members and the heaviest weights, and tangles of random strokes.
-- They’re about the rules’ values, and not about what the page passes to the rules or shows of their answers.
+- “But for rounding” allows half a pound to be moved from one end of the span to the other, several times over: once for each load, once for each support, and twice more (three times for a rafter pair).
+- A span with an overhang that’s within that allowance of tipping may halt though it wouldn’t quite tip. Tipping is judged by the loads that the span is handed. Those are rounded already, and a long overhang multiplies the difference.
+- The rule that no weight skips a girder is about what a beam hands down. Something that’s drawn on the beam may rest elsewhere, as a wall at ground level does on a footing within a foot of it.
+- The proofs don’t rule out a panic, such as an overflow. Tests walk a sketch with the most members and the heaviest weights, and tangles of random strokes.
+- They’re about the arithmetic, and not about how the page reads what’s entered or shows the answers.
 
 These are **only tested**, by houses worked by hand, and most of them by generated houses too (rules/houses.tests):
 
 - Which kind of member takes the weight where several touch in one place. The proof takes that ranking from the code, except that a girder comes first under a beam.
 - Which of several new walls, posts or girders takes the weight, or of several that are there today, and that all of them are asked about.
 - The ends and the total that are shown for a stretch, and how a girder’s step shows it divided. It’s proved only that gathering half feet into stretches loses no pound.
-- Which middle supports an overhang pries a span off, and that a halt for a circle names a member of the circle.
+- That a halt for a circle names a member of the circle.
 - That a member can be added until the sketch is full.
 - That a figure in the diagram is bold only once the load is all known.
 - Which figures the Round figures switch rounds, that it changes nothing else, and that the browser remembers it.
