@@ -39,3 +39,45 @@ These follow README.md, or it's silent on them, but each could mislead a family.
 5. **A new footing in an old one's place gets no load.** Replace the shed's Post with a new post on a new footing, and leave the old footing in. The questions ask what size is needed for "New footing, with a load of 0 lb".
 6. **A span is worked with a pound to spare.** A 24 ft, 4,800 lb floor on posts at 0 and 12 is walked to the ground once a 1 lb box sits at 0. Its overhang is asked about, but nothing says that it all but tips.
 7. **Two ways to lose work.** A reload drops a weight that's still being typed. A stored sketch that can't be read is announced, but the first change to the example then replaces it without asking.
+
+## 2027-01-08, a second review, at 5d95010
+
+Three more bugs were found, and none is fixed. The code is the same as above, so those two are still open. The *farmhouse* is the example that the page opens on.
+
+### What was tried
+
+All of it was on the released site in Chromium, with touch emulated.
+
+- Printing to PDF, on Letter and A4 and from dark mode. A table of 98 rows printed to its end. Sorting the table, and putting a wall back while it's sorted by the change.
+- 150 generated two-story houses, each against its mirror image west of 0 with its members shuffled. They raised the same kinds of question, and no figure in the table differed by more than 20 lb. None of them halted.
+- Taking out each wall and post of the farmhouse, replacing its Kitchen wall down to new footings, and reading the questions for plans with overhangs and girders.
+- Two fingers on a phone, double clicks, odd entries under Work it out from its area, and keys while a dialog is open.
+- Leaving the page, changing the sketch in another tab, and coming back with Back. Nothing was lost, and nothing panicked in any of this.
+
+### Bugs, worst first
+
+**1. Pinching to zoom in Sketch moves a wall, and saves the move.**
+
+- Input: the farmhouse on a 390 by 844 phone, in Sketch, with Select. Put one finger on Kitchen wall at (19, 5) and another at (24, 5). Spread them sideways by 20 pixels each, and lift both.
+- Right: the house stays as it is. The same pinch zooms in Follow and What if, and a pinch on bare paper zooms in Sketch too.
+- Seen: there's no zoom, and **Kitchen wall goes from 19 to 16.5 ft**, where it still is after a reload. Nothing halts or warns, and the table gives Cellar post **9,326 lb** today, where it was 7,860. Undo mends it, if it's noticed before a reload.
+- The first finger needn't be right on the wall: it happens from (17, 5) too. With Wall or Heavy thing picked, a pinch on bare paper adds one of those.
+
+**2. A new overhang isn't asked about if the span has a longer one at its other end.**
+
+- Input: the shed, with Floor's right end at 30, and Post and its footing at 5. Take out West wall.
+- Right: a question says that Floor now reaches 5 ft past Post. README.md says that an overhang is asked about if it's over 2 ft, and this one is what the plan makes. With the right end at 24, it's asked about.
+- Seen: the question is the same before and after, "Floor reaches **6 ft** past its last support", which is the east end and doesn't say so. No question mentions the 5 ft at the west.
+
+**3. The engineer's diagram loses loads off its bottom and its top.** Bug 1 of the first review is the same at the sides.
+
+- Input: in the farmhouse, take out Kitchen wall and press Draw a replacement. Draw posts from (19, 1) to (19, 10) and from (19, −6) to (19, 1), and a footing at (19, −6).
+- Right: under For our engineer, Footing 1 reads "7,120 lb +7,120", which is its load in the table.
+- Seen: only the tips of the digits show, on the screen and in the PDF, so **the new footing's load can't be read**. The figure that's nearest to it is Cellar footing's 2,310 lb.
+- At the top, put a heavy thing on the farmhouse's peak, at (16, 26). Neither its name nor its weight is in the diagram.
+
+### For the owner to decide
+
+1. **A stand-in weight isn't flagged in the report once its member is taken out.** Draw a wall from (10, 1) to (10, 10) in the farmhouse, and a question flags its stand-in. Take it out, and the flag goes, though the table still gives it 720 lb of its own, and that's part of the 4,703 lb that it "passes down today". Should the question cover today's house too?
+2. **A floor that's replaced isn't compared with the old one.** In the shed, take out Floor and Post, and draw a new floor in Floor's place. The engineer is asked to size it, but no question says that it spans 24 ft, where the old one spanned 12. Should a new beam's longest gap be given, as a girder's is?
+3. **A double click draws two heavy things in one spot.** They look like one box with two labels, and both weights count. Should the second be refused, or asked about?
