@@ -1,4 +1,4 @@
-import extra/zoomable { Zoomable }
+import extra/zoomable { Zoom, Zoomable }
 import widgets/dialog
 import widgets/tabs
 import widgets/toasts
@@ -6,6 +6,7 @@ import widgets/tooltips
 import ./state/desk { Mode }
 import ./state/house
 import ./state/keys
+import ./state/pinch
 import ./views/controls { Ledger, Transport }
 import ./views/follow_panel { FollowPanel }
 import ./views/report { Report }
@@ -16,6 +17,8 @@ import ./views/tools { Tools }
 import ./views/what_if_panel { WhatIfPanel }
 
 view Page() {
+  var zoom = Zoom.new()
+
   <div class="page" on.keydown={keys.press(event)}>
     <header>
       <hgroup>
@@ -36,7 +39,9 @@ view Page() {
         <section class="board" aria-label="Drawing">
           if desk.mode == :sketch { <Tools/> }
           <div class="window">
-            <Zoomable label="Drawing" fills={true} most={4.0}><Stage/></Zoomable>
+            <Zoomable label="Drawing" fills={true} most={pinch.most_zoom} zoom={edit @zoom}>
+              <Stage zoom={edit @zoom}/>
+            </Zoomable>
           </div>
           <footer><Transport/><Ledger/></footer>
         </section>

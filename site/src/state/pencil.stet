@@ -16,8 +16,11 @@ var underway: Gesture? = none
 // A member hears a press just before the sheet does, and only the sheet knows where it was.
 var grabbed: Hold? = none
 
-// The pointer that's down. Any other is a stray finger.
+// The pointer that's down. Any other is a stray.
 var pointer_id: Int? = none
+
+// Once a second finger has landed, none of them is the pencil until all have lifted.
+pub var is_pinching = false
 
 // The member that's being drawn, as far as it has got.
 pub live draft = if @underway is some(stroke) and stroke.aim is :draw(_) and @pointer is some(to) {
@@ -34,6 +37,14 @@ pub fn pick(kind: Kind?) {
 pub fn cancel() {
   (@underway, @grabbed, @pointer_id) = (none, none, none)
   house.preview(none)
+}
+
+pub fn set_pinching(is_on: Bool) {
+  @is_pinching = is_on
+  if is_on {
+    cancel()
+    @pointer = none
+  }
 }
 
 task put_down_between_modes {
@@ -53,7 +64,7 @@ pub fn grab(hold: Hold) { @grabbed = hold }
 // Returns whether the press is part of a gesture.
 pub fn press(at: Spot, event: PointerEvent) -> Bool {
   hold = @grabbed.take()
-  if desk.mode != :sketch or event.button != 0 { return false }
+  if desk.mode != :sketch or event.button != 0 or (event.touch and @is_pinching) { return false }
   if @pointer_id is some(id) and id != event.id { return true }
   if @tool is some(kind) {
     if @underway is none { @underway = Gesture { aim: :draw(kind), from: at } }
@@ -67,6 +78,7 @@ pub fn press(at: Spot, event: PointerEvent) -> Bool {
 }
 
 pub fn move(to: Spot, event: PointerEvent) {
+  if event.touch and @is_pinching { return }
   if @pointer_id is some(id) and id != event.id { return }
   @pointer = to
   if @underway is some(drag) and drag.aim is :move(hold) and drag.shape_at(to) is some(shape) {

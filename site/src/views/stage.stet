@@ -1,4 +1,5 @@
 // The drawing that people work on.
+import extra/zoomable { Zoom }
 import ../drawing/gesture { Hold }
 import ../drawing/paper
 import ../rules/shape { Shape }
@@ -7,12 +8,13 @@ import ../rules/walk { Walk }
 import ../state/desk
 import ../state/house
 import ../state/pencil
+import ../state/pinch
 import ../state/playback
 import ./diagram { Figure, Sheet }
 import ./loads { Loads }
 import ./pencil_marks { PencilMarks }
 
-pub view Stage() {
+pub view Stage(edit zoom: Zoom) {
   // The view mustn't grow during a drag, or the sheet would slide under the pointer.
   live bounds = paper.bounds_for(house.kept.members)
 
@@ -25,13 +27,20 @@ pub view Stage() {
     role="group"
     aria-label="Cross section"
     on.pointerenter={pencil.arrive(event)}
-    on.pointerdown={
-      if pencil.press(paper.spot_under(event, @bounds), event) { event.stop_propagation() }
+    on.pointerdown={pinch.press(event, pencil.press(paper.spot_under(event, @bounds), event))}
+    on.pointermove={
+      pencil.move(paper.spot_under(event, @bounds), event)
+      if pinch.move(event, @zoom) is some(zoomed) { @zoom = zoomed }
     }
-    on.pointermove={pencil.move(paper.spot_under(event, @bounds), event)}
-    on.pointerup={pencil.lift(paper.spot_under(event, @bounds), event)}
+    on.pointerup={
+      pencil.lift(paper.spot_under(event, @bounds), event)
+      pinch.lift(event)
+    }
     on.pointerleave={pencil.leave()}
-    on.pointercancel={pencil.cancel()}
+    on.pointercancel={
+      pencil.cancel()
+      pinch.lift(event)
+    }
   >
     <Spotlight walk={playback.current}/>
     if desk.selected is some(member) { <g class="selected"><Glow shape={member.shape}/></g> }
