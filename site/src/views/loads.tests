@@ -1,8 +1,12 @@
+import random
 import test_tabs { BrowserTab, css }
-import ../helpers { open_with }
+import ../helpers { open_with, row }
 import ../rules/examples
 import ../rules/floors { adding, marking }
+import ../rules/houses
+import ../rules/shape { Point, Shape }
 import ../rules/sheds { shed }
+import ../rules/sketch { Member, Sketch }
 
 with test_tabs
 
@@ -68,4 +72,99 @@ test "a new cellar footing's load shows whole, and so does a heavy thing on the 
   tab.click("Skip to the end")
   expect caption(tab, name) == "{name} {figures}"
   expect cut_off_anywhere(tab) == []
+}
+
+// Each is as long as the field allows, with the member's number, or is made of many words.
+const names = [
+  "Wall",
+  "WWWWWWWWWWWWWWWWWWWWWWWWWWW",
+  "mmmmmmmmmmmmmmmmmmmmmmmmmmm",
+  "OLD GOODS ROOM AND COOKHOUSE",
+  "ЖШЩЮЖШЩЮЖШЩЮЖШЩЮЖШЩЮЖШЩЮЖШЩ",
+  "🏠🏠🏠🏠🏠🏠🏠🏠🏠🏠🏠🏠🏠",
+  "a b c d e f g h i j k l m n",
+]
+
+// A generated house that's sunk in the ground and off to the east or west, with its footings
+// doubled and something on its roof. So there are labels at every edge. Some are long or heavy.
+fn at_the_edges(seed: u16) -> Sketch {
+  var sketch = houses.scribbled(seed), rng = random.stream(seed, 2)
+  for footing in sketch.members.filter(it => it.kind() == :footing) {
+    _ = sketch.add(footing.shape)
+  }
+
+  (across, name) = (360 * rng.below(2), names[Int(seed) % names.size])
+  for member in copy sketch.members {
+    shape = member.shape.moved(across, -96) else panic("there's room on the sheet")
+    pounds = if seed % 3 == 0 and member.kind() != :footing { 1_000_000 } else { member.pounds }
+    sketch.update(Member { ..member, shape, pounds, name: "{name} {member.id}" })
+  }
+
+  high = Point { x: sketch.top_down()[0].shape.right(), y: 360 }
+  if rng.chance(0.3) {
+    _ = sketch.add(Shape { kind: :heavy_thing, corners: [high] })
+  }
+
+  sketch
+}
+
+test "all through a generated house's walk, the view holds still and every label is inside it" {
+  set_time_limit(240s)
+  for seed in 0..2 * names.size {
+    sketch = at_the_edges(u16(seed))
+    tab = open_with(sketch)
+    if seed % 2 == 1 { tab.click("Round figures") }
+    view = tab.attribute(css("#stage"), "viewBox")
+    last = (tab.attribute("Step", "max") else "").to_int() else panic("the slider has an end")
+    for moves in [0, last * 9 / 10, last] {
+      tab.type("Step", "{moves}")
+      expect tab.attribute(css("#stage"), "viewBox") == view
+      expect cut_off_anywhere(tab) == []
+    }
+
+    tab.close()
+  }
+}
+
+test "each whole load and change in a generated house's diagram is the one in the table" {
+  set_time_limit(120s)
+  var changes = 0
+  for seed in 0..6 {
+    sketch = houses.built(u16(seed)).sketch
+    tab = open_with(sketch)
+    if seed % 2 == 1 { tab.click("Round figures") }
+    for member in sketch.members.filter(it => it.kind().is_receiver() and it.is_in(:planned)) {
+      (cells, label) = (row(tab, member.name), "#final .caption[data-name='{member.name}']")
+      (load, change) = if sketch.has_changes() { (cells[2], cells[3]) } else { (cells[1], "0") }
+      expect tab.texts(css("{label} :is(.carried, .settled)"))
+        == if load == "not reached" { [] } else { [load] }
+      shown = tab.texts(css("{label} .change"))
+      expect shown == if change == "0" or change == "unknown" { [] } else { [change] }
+      changes += shown.size
+    }
+
+    tab.close()
+  }
+
+  expect changes >= 10
+}
+
+test "a member that's dragged to any edge keeps its label in view, and the view holds still" {
+  set_time_limit(120s)
+  tab = open_with(marking(shed(post: 6.0), "Post", :removed))
+  tab.resize(390, 844)
+  for control in ["Skip to the end", "Sketch"] { tab.click(control) }
+  view = tab.attribute(css("#stage"), "viewBox")
+  for (x, y) in [(0.0, -48.0), (180.0, -96.0), (288.0, 4.0)] {
+    tab.point_at(css("#stage"), x, y)
+    tab.pointer_down()
+    for (across, down) in [(8.0, 150.0), (360.0, 150.0), (180.0, 4.0), (180.0, 345.0)] {
+      tab.point_at(css(".window"), across, down)
+      expect tab.attribute(css("#stage"), "viewBox") == view
+      expect cut_off(tab, "#stage") + cut_off(tab, "#final") == []
+    }
+
+    tab.press("escape")
+    tab.pointer_up()
+  }
 }
