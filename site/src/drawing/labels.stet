@@ -91,13 +91,18 @@ fn along(span: Shape, x: Int) -> List<(Int, Int, Anchor)> {
 }
 
 fn Label.area(self) -> Bounds {
-  half_height = @half_height()
   width = if @is_narrow {
     max(letter_width * (@name_lines().map(line => line.char_count()).max() else 0), narrow_width)
   } else {
     max(letter_width * @member.name.char_count(), least_width)
   }
 
+  @area_if(width)
+}
+
+// The area that the label covers if its text is this wide.
+pub fn Label.area_if(self, width: Int) -> Bounds {
+  half_height = @half_height()
   left = match @anchor {
     :start => @at.x
     :middle => @at.x - width / 2

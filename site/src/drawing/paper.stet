@@ -5,7 +5,7 @@ import ./gesture { Spot }
 
 const least = Bounds { left: -4 * 12, right: 46 * 12, bottom: -10 * 12, top: 28 * 12 }
 
-// The view grows with the house, leaving room round it for labels and for drawing more.
+// The view grows with the house, leaving room round it for drawing more.
 pub fn bounds_for(members: [Member]) -> Bounds {
   var bounds = least
   for member in members {
@@ -55,14 +55,20 @@ pub fn margin_around(shape: Shape, is_on_girder: Bool) -> List<Point> {
   one_side + corners.reversed().map(at => Point { x: at.x - across, y: at.y - down })
 }
 
-// The multiples of `step` that are clear of both edges.
+// The backdrop runs far past the view, since the element may be wider or taller than that.
+pub const far = 3000
+
+// The multiples of `step` that are clear of both edges. A name from a file can make the view any
+// width, so they stop where the backdrop does.
 pub fn ticks(from: Int, to: Int, step: Int) -> List<Int> {
   var marks = List<Int>()
-  for count in (from + 12).ceil_div(step)..=(to - 12).floor_div(step) { marks.push(count * step) }
+  (first, last) = (max(from + 12, -far), min(to - 12, far))
+  for count in first.ceil_div(step)..=last.floor_div(step) { marks.push(count * step) }
   marks
 }
 
 expect ticks(-70, 120, 60) == [0, 60]
+expect ticks(-1_000_000, 1_000_000, 60).size == 101
 
 // Spans are drawn over the ends of posts and walls and the tops of girders, and what's taken out
 // goes behind everything.

@@ -2,11 +2,13 @@
 import storage
 import extra/undo { History }
 import ../drawing/labels
+import ../drawing/margins
+import ../drawing/paper
 import ../rules/bearings
 import ../rules/examples
 import ../rules/frame { Frame }
 import ../rules/questions
-import ../rules/shape { Shape }
+import ../rules/shape { Bounds, Shape }
 import ../rules/sketch { Id, Member, Sketch }
 import ../rules/walk { follow_to_end }
 import ./display
@@ -16,11 +18,20 @@ var history = History<Sketch>.new(max_steps: 200)
 // Undoing past another tab's change would erase that tab's work.
 live saved = storage.slot("sketch", examples.farmhouse(), on.outside_change: @history.clear())
 
-// A member that's being dragged is walked where it is now, but isn't saved until it's let go.
-var previewed: (Id, Shape)? = none
+// A member that's being dragged is walked where it is now, but isn't saved until it's let go. The
+// view stays as it was, or the sheet would slide under the pointer.
+data Drag { id: Id, shape: Shape, view: Bounds }
+
+var previewed: Drag? = none
 
 pub live kept = @saved.value
-pub live sketch = if @previewed is some((id, shape)) { @kept.with_shape(id, shape) } else { @kept }
+
+pub live sketch = if @previewed is some(drag) {
+  @kept.with_shape(drag.id, drag.shape)
+} else {
+  @kept
+}
+
 pub live is_unreadable = @saved.is_unreadable
 pub live can_undo = @history.can_undo()
 pub live can_redo = @history.can_redo()
@@ -30,7 +41,10 @@ pub live today = follow_to_end(Frame(@sketch, :today))
 pub live outcome = follow_to_end(Frame(@sketch, :planned))
 
 pub live to_ask = questions.to_ask(@sketch, @today, @outcome, display.precision)
-pub live captions = labels.place(@sketch.members)
+
+live measured = margins.measure(labels.place(@sketch.members), @sketch, @outcome)
+pub live bounds = @previewed?.view else margins.widen(paper.bounds_for(@sketch.members), @measured)
+pub live captions = @measured.map(each => each.kept_inside(@bounds))
 
 // This sets the scale of the drawing's ribbons.
 pub live heaviest = max(bearings.largest_share(@today), bearings.largest_share(@outcome))
@@ -52,11 +66,13 @@ pub fn add(shape: Shape) -> Id? {
   id
 }
 
-pub fn preview(moved: (Id, Shape)?) { @previewed = moved }
+pub fn preview(moved: (Id, Shape)?) {
+  @previewed = moved.map(((id, shape)) => Drag { id, shape, view: @bounds })
+}
 
 pub fn keep_preview() {
-  (id, shape) = @previewed.take() else return
-  change(it => it = it.with_shape(id, shape))
+  drag = @previewed.take() else return
+  change(it => it = it.with_shape(drag.id, drag.shape))
 }
 
 pub fn undo() {

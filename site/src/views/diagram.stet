@@ -1,12 +1,9 @@
 // The layers of the cross section that don't depend on the walk.
 import ../drawing/labels { Label, line_height }
-import ../drawing/paper
+import ../drawing/paper { far }
 import ../rules/shape { Bounds, Shape, footing_reach }
 import ../rules/sketch { Status }
 import ../rules/words
-
-// The backdrop runs far past the view, since the element may be wider or taller than that.
-const far = 3000
 
 pub view Sheet(bounds: Bounds, children: view(), ...svg) {
   (width, height) = (bounds.right - bounds.left, bounds.top - bounds.bottom)

@@ -32,7 +32,8 @@ pub view Loads(walk: Walk) {
   </g>
 }
 
-// Only a load that's all known is bold, as the report's caption says.
+// Only a load that's all known is bold, as the report's caption says. drawing/margins.stet leaves
+// room for the longest of these.
 view Reading(walk: Walk, label: Label) {
   member = label.member
 

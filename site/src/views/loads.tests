@@ -168,3 +168,25 @@ test "a member that's dragged to any edge keeps its label in view, and the view 
     tab.pointer_up()
   }
 }
+
+test "the view stays put when an inner wall is moved, weighed, taken out or rounded" {
+  tab = open_with(examples.farmhouse())
+  view = tab.attribute(css("#stage"), "viewBox")
+  for control in ["Sketch", "Edit Kitchen wall", "Round figures"] { tab.click(control) }
+  for (field, text) in [
+    ("Across", "17"), ("Weight in pounds", "9000"), ("In the plan", "Taken out"),
+  ] {
+    tab.type(field, text)
+    tab.focus("Name")
+    expect tab.attribute(css("#stage"), "viewBox") == view
+  }
+
+  expect caption(tab, "Kitchen wall") == "Kitchen wall taken out"
+}
+
+test "a tall house's printed diagram fits on one sheet" {
+  tab = open_with(adding(shed(), [("Vane", :heavy_thing, 500, [(12.0, 50.0)])]))
+  tab.resize(980, 740)  // A letter sheet, on its side.
+  tab.set_printing(true)
+  expect tab.bounding_box(css("figure")).height < 740.0 and cut_off(tab, "#final") == []
+}

@@ -33,6 +33,9 @@ li strong { display: block; margin-top: 0.15rem; font-family: var(--font-heading
 @media print {
   section { margin: 0; padding: 0; border: 0 }
   .buttons { display: none }
+
+  /* A tall house's diagram would otherwise be cut in two by the end of the sheet. */
+  figure :global(svg) { max-height: 85vh }
   h3 { margin-top: 1.5rem; break-after: avoid }
 
   /* This leaves room to write the answers. */

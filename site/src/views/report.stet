@@ -59,12 +59,7 @@ view FinalDiagram() {
   (settled, traveling) = (walk.at_footings(), walk.traveling())
 
   <figure>
-    <Sheet
-      id="final"
-      bounds={paper.bounds_for(house.kept.members)}
-      role="img"
-      aria-label="Diagram of loads"
-    >
+    <Sheet id="final" bounds={house.bounds} role="img" aria-label="Diagram of loads">
       <Spotlight walk={walk}/>
       for member in paper.back_to_front(house.sketch.members) {
         <Figure shape={member.shape} status={member.status}/>

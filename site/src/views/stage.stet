@@ -15,25 +15,22 @@ import ./loads { Loads }
 import ./pencil_marks { PencilMarks }
 
 pub view Stage(edit zoom: Zoom) {
-  // The view mustn't grow during a drag, or the sheet would slide under the pointer.
-  live bounds = paper.bounds_for(house.kept.members)
-
   <Sheet
     id="stage"
     class="stage"
     class.sketching={desk.mode == :sketch}
     class.drawing={pencil.tool is not none}
-    bounds={@bounds}
+    bounds={house.bounds}
     role="group"
     aria-label="Cross section"
     on.pointerenter={pencil.arrive(event)}
-    on.pointerdown={pinch.press(event, pencil.press(paper.spot_under(event, @bounds), event))}
+    on.pointerdown={pinch.press(event, pencil.press(paper.spot_under(event, house.bounds), event))}
     on.pointermove={
-      pencil.move(paper.spot_under(event, @bounds), event)
+      pencil.move(paper.spot_under(event, house.bounds), event)
       if pinch.move(event, @zoom) is some(zoomed) { @zoom = zoomed }
     }
     on.pointerup={
-      pencil.lift(paper.spot_under(event, @bounds), event)
+      pencil.lift(paper.spot_under(event, house.bounds), event)
       pinch.lift(event)
     }
     on.pointerleave={pencil.leave()}

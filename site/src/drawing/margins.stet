@@ -1,0 +1,73 @@
+// Keeps every label inside the view. A label is given room for the most that it could say at any
+// step, with round figures or without, so that the view needn't change as it's read.
+import ../rules/precision { Precision }
+import ../rules/shape { Bounds, Point }
+import ../rules/sketch { Sketch }
+import ../rules/walk { Walk }
+import ./labels { Label }
+
+// The largest type sizes in diagram.css and loads.css.
+const name_size = 10
+const reading_size = 11
+const change_size = 8
+
+// This is left clear at the edges, where the scales are written.
+const gutter = 12
+
+// There's always room for this many pounds, so that entering a weight seldom moves the view.
+const usual_most = 99_000
+
+// A label, and the area that its text stays within.
+pub data Measured { label: Label, area: Bounds }
+
+// No load or change is more than all the members weigh. The words are those in views/loads.stet.
+pub fn measure(placed: [Label], sketch: Sketch, outcome: Walk) -> List<Measured> {
+  most = max(sketch.members.sum(member => member.pounds), usual_most)
+  load = Precision.rounded.pounds(most)
+  change = " {Precision.rounded.signed(most)}"
+  halted = outcome.halt.map(halt => outcome.frame.parts[halt.part].member.id)
+  placed.map(label => {
+    var widths = label.name_lines().map(line => width_of(line, name_size))
+    widths.push(width_of(load, reading_size) + width_of(change, change_size))
+    widths.push(width_of("{load} so far", reading_size))
+    if label.member.id == halted { widths.push(width_of("{load}, halts here", reading_size)) }
+    Measured { label, area: label.area_if(widths.max() else panic("a label has a name")) }
+  })
+}
+
+fn width_of(text: Str, size: Int) -> Int {
+  var tenths = 0
+  for letter in text.chars { tenths += tenths_of_an_em(letter) }
+  (tenths * size).ceil_div(10)
+}
+
+// The font is the device's own, so these are on the wide side.
+fn tenths_of_an_em(letter: Char) -> Int {
+  match letter {
+    ' ' | ',' | '.' | 'f' | 'i' | 'j' | 'l' | 'r' | 't' => 4
+    'm' | 'w' | 'M' | 'W' | '%' | '@' => 10
+    'a'..='z' => 6
+    '0'..='9' => 7
+    '!'..='~' => 8
+    else => 13
+  }
+}
+
+pub fn widen(view: Bounds, measured: [Measured]) -> Bounds {
+  var wider = view
+  for each in measured {
+    wider.left = min(wider.left, each.area.left - gutter)
+    wider.right = max(wider.right, each.area.right + gutter)
+    wider.bottom = min(wider.bottom, each.area.bottom - gutter)
+    wider.top = max(wider.top, each.area.top + gutter)
+  }
+
+  wider
+}
+
+// The view can't widen during a drag, so then a label stops at its edge.
+pub fn Measured.kept_inside(self, view: Bounds) -> Label {
+  across = max(view.left + gutter - @area.left, 0) + min(view.right - gutter - @area.right, 0)
+  up = max(view.bottom + gutter - @area.bottom, 0) + min(view.top - gutter - @area.top, 0)
+  Label { ..@label, at: Point { x: @label.at.x + across, y: @label.at.y + up } }
+}
