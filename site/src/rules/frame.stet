@@ -34,6 +34,9 @@ pub type Frame { pub readonly parts: List<Part> }
   claim every part in @parts {
     skips_no_girder(part.supports, part.member, @parts.map(each => each.member))
   }
+  claim every part in @parts {
+    skips_no_top(part.supports, part.member, @parts.map(each => each.member))
+  }
 
 // Within a girder's stretch, only a girder that's right there holds the beam. Unlike `is_drawn`,
 // this doesn't go by the code's ranking of contacts.
@@ -48,6 +51,27 @@ pub spec fn skips_no_girder(supports: [Support], member: Member, members: [Membe
       }
     }
   }
+}
+
+// Weight never goes sideways to a footing from a place that has the top of a wall or a post right
+// under it. This doesn't go by the code's ranking of contacts either.
+spec fn skips_no_top(supports: [Support], member: Member, members: [Member]) -> Bool {
+  opaque
+
+  every support in supports {
+    every upright in members {
+      if upright.id != member.id and has_top_at(support.x, support.y, upright.shape) {
+        members.get(support.on) is some(lower)
+          and (lower.kind() != :footing or lower.shape.left() == support.x)
+      }
+    }
+  }
+}
+
+// One whose foot touches the place too is standing on it.
+spec fn has_top_at(x: Int, y: Int, upright: Shape) -> Bool {
+  (foot, top) = (upright.first(), upright.last())
+  upright.kind is :post | :wall and top.x == x and (top.y - y).abs() <= 3 and foot.y + 3 < y
 }
 
 spec fn is_well_formed(part: Part, part_count: Int) -> Bool {
@@ -267,6 +291,7 @@ fn supports_of(member: Member, members: [Member]) -> List<Support> {
   claim is_well_formed(Part { member, supports: result }, members.size)
   claim member.kind() == :footing or rests_as_drawn(result, member, members)
   claim skips_no_girder(result, member, members)
+  claim skips_no_top(result, member, members)
 
   var supports = List<Support>()
   if member.kind() == :footing { return supports }
