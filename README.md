@@ -24,6 +24,7 @@ The browser keeps one sketch. Save and Open keep others as files. A crash of the
 These are **proved** for every sketch, at every step. The files are in site/src/rules. A *span* is a beam, a girder, a rafter or a rafter pair.
 
 - **What rests on what** (frame.stet). A member is supported at just those places where the drawing has another holding it up, by the rules under Choices and Girders below. Where several footings are in reach, the nearest takes the weight. Where several walls, posts or girders could take it equally well, a new one does, if there is one. Today’s house leaves out just what’s new, and the plan just what’s taken out.
+- **No weight goes sideways from a wall’s top** (frame.stet, walk.stet). Where the top of a wall or post is right under a place, no footing that’s off to one side takes weight there. Today’s house and the plan are each judged by their own members.
 - **The account** (walk.stet). Weight at the footings plus weight still traveling equals the weight entered, to the pound.
 - **The order** (walk.stet). No member is worked twice, or before everything that rests on it. No walk goes on forever, and one that ends without halting has worked every member but the footings, which only receive.
 - **The lever rule** (lever.stet, division.stet). A step divides a member’s own weight, spread evenly, and all that it ever receives. Each load is split so that it balances, to the nearest pound, between the two neighboring supports that the span presses on. A support’s share is the sum of those splits, and is never negative. A span’s shares balance where its loads do, but for rounding.
@@ -52,7 +53,7 @@ These are **proved** for every sketch, at every step. The files are in site/src/
 
 These are **only tested**, by houses worked by hand, and most of them by generated houses too (rules/houses.tests):
 
-- Which kind of member takes the weight where several touch in one place. The proof takes that ranking from the code, except that a girder comes first under a beam.
+- Which kind of member takes the weight where several touch in one place. The proof takes that ranking from the code, except that a girder comes first under a beam, and that a footing to one side doesn’t count over the top of a wall or post.
 - Which of several new walls, posts or girders takes the weight, or of several that are there today, and that all of them are asked about.
 - The ends and the total that are shown for a stretch, and how a girder’s step shows it divided. It’s proved only that gathering half feet into stretches loses no pound.
 - That a halt for a circle names a member of the circle.
@@ -76,6 +77,7 @@ These are **checked at run time**: a weight or a place as it’s entered, and a 
 - Members touch if they’re within three inches in height, with a slope’s height rounded down to an inch, and a footing reaches a foot to each side. Where two are in reach, the nearer takes the weight. A beam or rafter may be fastened to the side of a wall or post, or partway along a rafter, which raises a question. One beam holds up another only through a post.
 - The sketch can’t tell a tie from a collar, so a beam that ends partway along a rafter doesn’t hold it up there, and is taken to hang from it unless something else holds that end. A roof whose eaves pass over a tie beam’s ends therefore halts the walk, unless walls or posts reach the roof itself. When a rafter or a pair halts for too few supports or a bare side, the advice names each beam that hangs from it, and says to end the rafter on the beam if it really sits there. A pair that ends on the beam at one side and passes over it at the other halts as a circle.
 - Where several members touch in one place, one takes all the weight. A wall, a post or a heavy thing stands on a footing if it can, and otherwise on a beam, a girder, the top of a wall or post, or a slope, in that order. Anything is fastened only where it has no seat.
+- A footing that’s off to one side of a place takes no weight there if the top of a wall or post is right under that place. The weight goes by the order above, as though that footing were out of reach. A footing that’s right under the place still comes first.
 - Walls and posts hold a member equally well if it sits on all of them at one place, or is fastened to all of them there. A new one takes the weight ahead of one that’s there today, then the one whose top is highest, and then the one that was drawn first. A question names them all, and none is said to have nothing resting on it. That question is about the plan, and is also asked of today’s house when one of them is taken out.
 - Two rafters that lean on each other are drawn as one *rafter pair*. Their outward push isn’t worked out, and is always asked about.
 - A rafter pair needs a support west of its peak and another east of it, where west is to the left. A fastened one counts. One right under the peak takes its share, but counts for neither side. So a real truss that overhangs to its peak is refused. The halt names the bare side, even if the pair would also tip, unless the pair has fewer than two supports.

@@ -133,18 +133,34 @@ spec fn contact_at(x: Int, upper: Shape, lower: Shape) -> Contact? {
   }
 }
 
+// A footing that's off to one side of x is out of reach if a wall's or a post's top is right there.
+spec fn is_ruled_out(lower: Shape, x: Int, member: Member, members: [Member]) -> Bool {
+  lower.kind == :footing and lower.left() != x and has_top_under(member, x, members)
+}
+
+spec fn has_top_under(member: Member, x: Int, members: [Member]) -> Bool {
+  opaque
+
+  any other in members {
+    other.id != member.id and contact_at(x, member.shape, other.shape) == :upright_top
+  }
+}
+
 // Another member touches this one just there, and none touches it there in a better way. If it's a
 // footing, no other that touches there is nearer. If it's a wall, a post or a girder that's there
-// today, no new one touches there as well as it does.
+// today, no new one touches there as well as it does. A footing that's ruled out doesn't count.
 spec fn is_drawn(support: Support, member: Member, members: [Member]) -> Bool {
   lower = members.get(support.on) else return false
   contact = contact_at(support.x, member.shape, lower.shape) else return false
   lower.id != member.id
+    and not is_ruled_out(lower.shape, support.x, member, members)
     and support.y == level_at(member.shape, support.x)
     and (support.joint == :fastened) == (contact is :upright_side | :end_on_slope)
     and (support.joint == :lying) == (contact == :along_girder)
     and every other in members {
-      if other.id != member.id and contact_at(support.x, member.shape, other.shape) is some(rival) {
+      if other.id != member.id
+          and not is_ruled_out(other.shape, support.x, member, members)
+          and contact_at(support.x, member.shape, other.shape) is some(rival) {
         Int(contact) <= Int(rival)
           and (rival != :footing
             or contact == :along_girder
@@ -314,6 +330,14 @@ fn supports_of(member: Member, members: [Member]) -> List<Support> {
     supports.push(Support { on, x: touch.x, y: touch.y, joint: touch.contact.joint })
   }
 
+  prove every support in supports {
+    every upright in members {
+      if has_top_at(support.x, support.y, upright.shape) {
+        contact_at(support.x, member.shape, upright.shape) == :upright_top
+      }
+    }
+  }
+
   supports
 }
 
@@ -325,9 +349,15 @@ fn touches_of(member: Member, members: [Member]) -> List<(Size, Touch)> {
     members[found.0].id != member.id and is_true_of(found.1, member.shape, members[found.0].shape)
   }
 
+  claim every found in result {
+    not is_ruled_out(members[found.0].shape, found.1.x, member, members)
+  }
+
   claim every other in members {
     every x: Int {
-      if other.id != member.id and contact_at(x, member.shape, other.shape) is not none {
+      if other.id != member.id
+          and contact_at(x, member.shape, other.shape) is not none
+          and not is_ruled_out(other.shape, x, member, members) {
         any found in result { found.1.x == x and members[found.0] == other }
       }
     }
@@ -343,11 +373,43 @@ fn touches_of(member: Member, members: [Member]) -> List<(Size, Touch)> {
   var touches = List<(Size, Touch)>()
   for position, other in members {
     if other.id == member.id { continue }
-    for touch in touches_between(member.shape, other.shape) { touches.push((position, touch)) }
+    for touch in touches_on(other.shape, member, members) { touches.push((position, touch)) }
   }
 
   touches.sort_by(((on, touch)) => (touch.x, touch.rank(members[on])))
   touches
+}
+
+// Weight doesn't go sideways to a footing where it can go straight down a wall or a post.
+fn touches_on(lower: Shape, member: Member, members: [Member]) -> List<Touch> {
+  claim every touch in result {
+    is_along(touch.x, member.shape)
+      and is_true_of(touch, member.shape, lower)
+      and not is_ruled_out(lower, touch.x, member, members)
+  }
+
+  claim every x: Int {
+    if contact_at(x, member.shape, lower) is not none
+        and not is_ruled_out(lower, x, member, members) {
+      any touch in result { touch.x == x }
+    }
+  }
+
+  touches = touches_between(member.shape, lower)
+  if lower.kind != :footing { return touches }
+  touches.filter(touch => touch.x == lower.left() or not is_on_a_top(member, touch.x, members))
+}
+
+// Whether the top of a wall or a post is right under a member at x.
+fn is_on_a_top(member: Member, x: Int, members: [Member]) -> Bool {
+  claim result == has_top_under(member, x, members)
+
+  members.any(other => {
+    other.id != member.id
+      and other.kind().is_upright()
+      and other.shape.left() == x
+      and touches_between(member.shape, other.shape).any(touch => touch.contact == :upright_top)
+  })
 }
 
 fn touches_between(upper: Shape, lower: Shape) -> List<Touch> {

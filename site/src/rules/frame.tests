@@ -1,5 +1,6 @@
 import ./examples { Row, build }
 import ./houses { Seat }
+import ./shape { Kind }
 
 fn supports_in(sketch: Sketch, name: Str) -> List<Text> {
   frame = Frame(sketch, :planned)
@@ -153,6 +154,28 @@ test "where several things touch a member in one place, it rests on the best of 
       joint = if i < seats { "seated" } else { "fastened" }
       expect supports([upper] + best_first[i..].reversed()) == ["{joint} on {best.0} at 4"]
     }
+  }
+}
+
+test "over the top of a wall or post, it's as though a footing to one side weren't there" {
+  upper: Row = each(
+    ("Post", Kind.post, 0, [(4.0, 0.0), (4.0, 8.0)]),
+    ("Tank", Kind.heavy_thing, 0, [(4.0, 0.0)]),
+    ("Rafter", Kind.rafter, 0, [(4.0, 0.0), (12.0, 8.0)]),
+    ("Floor", Kind.beam, 0, [(4.0, 0.0), (12.0, 0.0)]),
+    ("Lintel", Kind.girder, 0, [(4.0, 0.0), (12.0, 0.0)]),
+  )
+  aside: Row = ("Footing", :footing, 0, [(each(3.0, 3.5), 0.0)])
+  pier: Row = ("Pier", each(Kind.post, Kind.wall), 0, [(4.0, -4.0), (4.0, 0.0)])
+  others: List<Row> = [
+    ("Sill", :beam, 0, [(0.0, 0.0), (4.0, 0.0)]),
+    ("Girder", :girder, 0, [(0.0, 0.0), (4.0, 0.0)]),
+    ("Slope", :rafter, 0, [(2.0, 2.0), (6.0, -2.0)]),
+    ("Tall wall", :wall, 0, [(4.0, -4.0), (4.0, 12.0)]),
+  ]
+  for i in 0..=others.size {
+    expect supports([upper, aside, pier] + others[i..]) == supports([upper, pier] + others[i..])
+    expect supports([upper, aside] + others[i..]) == ["seated on Footing at 4"]
   }
 }
 

@@ -2,7 +2,7 @@
 import ./findings
 import ./floors { marking, named, walked }
 import ./sheds { cellar_house }
-import ./sketch { Sketch, Version }
+import ./sketch { Sketch, Status, Version }
 
 // The loads on Floor, the west and east cellar walls, and Stoop.
 fn loads(sketch: Sketch, version: Version = :planned) -> List<Int?> {
@@ -21,8 +21,8 @@ test "a stoop's footing doesn't take the house off its cellar wall" {
 
 test "a stoop's footing takes the weight in whichever house has no cellar wall there" {
   (status, with_wall, without) = each(
-    (sketch.Status.removed, Version.today, Version.planned),
-    (sketch.Status.proposed, Version.planned, Version.today),
+    (Status.removed, Version.today, Version.planned),
+    (Status.proposed, Version.planned, Version.today),
   )
   house = marking(cellar_house(), "East cellar wall", status)
   expect loads(house, version: with_wall) == [14_000, 10_000, 10_000, 0]
