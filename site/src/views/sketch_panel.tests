@@ -3,6 +3,7 @@ import ../helpers { enter, ledger, open_barn, reading }
 import ../rules/examples
 import ../rules/floors
 import ../rules/houses
+import ../rules/sketch { Sketch }
 
 with test_tabs
 
@@ -178,4 +179,31 @@ test "a stretch has a wedge at each end, and none between" {
   tab = helpers.open_with(floors.overhanging())
   tab.click("Sketch")
   expect tab.count(css(".wedge[d*=' -96 ']")) == 2 and tab.count(css(".wedge[d*=' -90 ']")) == 3
+}
+
+// Whether the selected member's fields, and then the questions, call a weight a stand-in.
+fn flags(tab: BrowserTab) -> (Bool, Bool) {
+  (tab.has_text(css("aside"), "only a stand-in"), tab.has_text(css("#questions"), "A stand-in"))
+}
+
+test "a typed weight is entered though it's the same as the stand-in" {
+  tab = helpers.open_with(Sketch("Blank"))
+  for control in ["Sketch", "Beam", "Or type where it goes"] { tab.click(control) }
+  for (field, feet) in [("Right end", "10"), ("Height", "8")] { enter(tab, field, feet) }
+  tab.focus("In the plan")
+  tab.press("tab")
+  expect tab.is_focused("Weight in pounds") and tab.value("Weight in pounds") == "3000"
+  tab.press("tab")
+  expect flags(tab) == (true, true)
+  enter(tab, "Weight in pounds", "3000")
+  expect flags(tab) == (false, false)
+  tab.click("Make it a girder")
+  expect tab.value("Weight in pounds") == "3000"
+  enter(tab, "Right end", "20")
+  expect tab.value("Weight in pounds") == "3000"
+  for control in ["Heavy thing", "Or type where it goes"] { tab.click(control) }
+  expect flags(tab) == (true, true)
+  tab.type("Weight in pounds", "500")
+  tab.click("Name")
+  expect flags(tab) == (false, false)
 }
