@@ -40,7 +40,7 @@ These are **proved** for every sketch, at every step. The files are in site/src/
   A walk halts only at one of those, and gives the true reason, or else because every member that’s left has another waiting on it.
 - **Rewinding** (walk.stet). A walk that’s taken to any step is the start of the whole walk, and one that’s taken to its end is the walk in the report.
 - **The table’s loads** (walk.stet, comparison.stet). A load is given only once all of it is known. A change is the planned load less today’s, and is given only once the load is known in each house that has the member. That today’s loads and the plan’s aren’t mixed up is only tested.
-- **Editing** (sketch.stet). Adding, changing or erasing a member leaves the others as they were. Making a beam a girder, or back, keeps its name, place, status and entered weight. Moving and stretching are only tested. A typed weight that’s the same as the stand-in doesn’t count as entered, and so isn’t kept, which is a bug (REVIEWS.md).
+- **Editing** (sketch.stet). Adding, changing or erasing a member leaves the others as they were. Making a beam a girder, or back, keeps its name, place, status and entered weight. Moving, stretching and which weights count as entered are only tested.
 - **A round figure** (precision.stet). Rounding gives the nearest 100 lb, with 50 going away from zero, and leaves a weight under 100 lb as it is. It never makes a weight 0 that isn’t, turns a gain into a loss or back, or puts a lighter load above a heavier one.
 
 **Where the proofs stop:**
@@ -72,7 +72,7 @@ These are **checked at run time**: a weight or a place as it’s entered, and a 
 - Weights are whole pounds, up to a million each. Places are on a grid of half feet, and a sketch has up to 100 members. Dragging is sluggish near that limit, and with that many long beams and girders in one place a change takes about a second and a half.
 - A pinch never changes the sketch. When a second finger lands anywhere on the page, a drag or a half-drawn member is dropped, and no finger moves, stretches or adds anything until all have lifted. A pinch zooms in Sketch as it does in Follow, but not if a finger is off the drawing or on one of its zoom buttons.
 - Every name, load and change lies wholly inside the engineer’s diagram, on the screen and printed, and inside the top drawing when that isn’t zoomed. The view makes room for them, and holds its scale and place through a walk or a drag. So a dragged member’s label stops at the edge until it’s let go. In a crowded sketch, labels can still lie on one another, and the table has each load by itself.
-- A member’s weight is spread evenly along it, and a rafter pair’s along its slopes. That suits roofing better than snow, which lies by the foot across. Use a *heavy thing* for weight in one spot. A new member has a stand-in weight, which is flagged until it’s replaced.
+- A member’s weight is spread evenly along it, and a rafter pair’s along its slopes. That suits roofing better than snow, which lies by the foot across. Use a *heavy thing* for weight in one spot. A new member has a stand-in weight, which is flagged until one is entered. A weight that’s typed counts as entered, whatever its value, on Enter or on leaving the field. Passing through the field without typing enters nothing.
 - Footings are drawn, at or below the ground. A post on bare ground halts the walk.
 - Members touch if they’re within three inches in height, with a slope’s height rounded down to an inch, and a footing reaches a foot to each side. Where two are in reach, the nearer takes the weight. A beam or rafter may be fastened to the side of a wall or post, or partway along a rafter, which raises a question. One beam holds up another only through a post.
 - The sketch can’t tell a tie from a collar, so a beam that ends partway along a rafter doesn’t hold it up there, and is taken to hang from it unless something else holds that end. A roof whose eaves pass over a tie beam’s ends therefore halts the walk, unless walls or posts reach the roof itself. When a rafter or a pair halts for too few supports or a bare side, the advice names each beam that hangs from it, and says to end the rafter on the beam if it really sits there. A pair that ends on the beam at one side and passes over it at the other halts as a circle.

@@ -1,6 +1,6 @@
 import json
 import test_tabs { BrowserTab, css, wait }
-import ../helpers { open_with }
+import ../helpers { enter, open_with }
 import ../rules/examples
 import ../rules/floors { named }
 import ../rules/sketch { Member, Sketch }
@@ -16,6 +16,7 @@ const exits: List<Exit> = [
   :key("enter"),
   :key("tab"),
   :click("Name"),
+  :click("Left end"),
   :click("Done"),
   :click("Follow"),
   :click("Make it a girder"),
@@ -94,5 +95,17 @@ test "entering a weight is one step to undo, and leaving the field doesn't enter
   tab.click("Undo")
   tab.press_in(field, "enter")
   tab.press("tab")
-  expect entered(tab) is none and tab.value(field) == "7200" and tab.is_disabled("Undo")
+  expect entered(tab) is none
+    and tab.value(field).replace(",", "") == "7200"
+    and tab.is_disabled("Undo")
+}
+
+test "a stand-in that has followed its member's size is entered, and the size is kept" {
+  tab = open_with(guessed_barn())
+  for control in ["Sketch", "Edit Loft beam"] { tab.click(control) }
+  enter(tab, "Right end", "33")
+  tab.type(field, "7500")
+  tab.click("Select Stall wall")
+  tab.press_in("Select Loft beam", "enter")
+  expect entered(tab) == 7500 and tab.value("Right end") == "33"
 }
