@@ -3,6 +3,7 @@ import ./examples { build }
 import ./floors { girder, marking, posts, under_a_tank }
 import ./frame { Frame, Part }
 import ./houses
+import ./sheds { shed }
 import ./sketch { Member, Status }
 import ./walk { follow_to_end }
 
@@ -116,6 +117,27 @@ test "overhangs, idle posts and missing weights are asked about" {
   expect found(deck, :lifted) == "An overhang pries Beam up off B."
   expect found(deck, :unloaded) == "The sketch shows nothing resting on Stub."
   expect found(deck, :estimates).ends_with("is used for Beam. No weight is counted for B.")
+}
+
+test "each end that overhangs by more than 2 ft is asked about, west first" {
+  east = "Floor reaches 6 ft past East wall at its east end."
+  expect found(shed(post: 5.0, end: 30.0), :overhang) == east
+  expect found(marking(shed(post: 5.0, end: 30.0), "West wall", :removed), :overhang)
+    == "Floor reaches 5 ft past Post at its west end. {east}"
+  expect found(marking(shed(post: 2.0, end: 30.0), "West wall", :removed), :overhang) == east
+}
+
+test "a load in one spot, and a fastening, give their places" {
+  roof: examples.Row = ("Roof", :rafter_pair, 5200, [(0.0, 8.0), (12.0, 20.0), (24.0, 8.0)])
+  tie = houses.propped(("Tie", :beam, 0, [(0.0, 8.0), (24.0, 8.0)]), [
+    ("West wall", :wall, 1.0, :existing),
+    ("East wall", :wall, 23.0, :existing),
+  ])
+  expect found(floors.adding(tie, [roof]), :midspan)
+    == "Roof puts 2,600 lb on Tie at 0 ft with nothing right below. Roof puts 2,600 lb on Tie at 24 ft with nothing right below."
+  collar: examples.Row = ("Collar", :beam, 200, [(6.0, 14.0), (18.0, 14.0)])
+  expect found(floors.adding(houses.propped(roof, floors.walls), [collar]), :fastening)
+    == "Collar hangs 100 lb on the side of Roof at 6 ft. Collar hangs 100 lb on the side of Roof at 18 ft."
 }
 
 // A generated name ends in a number, so "Beam 1" mustn't be found in "Beam 12".
