@@ -182,6 +182,52 @@ test "whatever the walk leaves out or changes is asked about, and nothing else i
   expect (said.keys()[0] == :halted) == is_halted
 }
 
+// The sentences on a topic that begin with these words.
+fn starting(questions: [Question], topic: Topic, opening: Str) -> List<Text> {
+  findings = questions.filter(it => it.topic == topic).flat_map(it => it.findings)
+  findings.filter(it => it.starts_with(opening))
+}
+
+test "every long overhang, load in one spot and fastening has a sentence that says where" (
+  seed: u16,
+) {
+  sketch = houses.scribbled(seed)
+  (walk, questions) = (floors.walked(sketch), asked(sketch))
+  parts = walk.frame.parts
+  for part in parts.filter(it => it.supports.size >= 2) {
+    (name, shape) = (part.member.name, part.member.shape)
+    ends = [("west", shape.left()), ("east", shape.right())].filter_map(((side, end)) => {
+      nearest = try part.supports.min_by(it => (it.x - end).abs())
+      feet = F64((nearest.x - end).abs()) / 12.0
+      if feet <= 2.0 { return none }
+      "{name} reaches {feet} ft past {parts[nearest.on].member.name} at its {side} end."
+    })
+
+    expect starting(questions, :overhang, "{name} reaches") == ends
+  }
+
+  for step in walk.steps {
+    (name, spots) = (parts[step.part].member.name, step.division.supports)
+    in_gaps = spots.filter(spot => {
+      lower = parts[spot.on]
+      spot.joint != :lying
+        and lower.member.kind().is_span()
+        and lower.supports.all(it => it.x != spot.x)
+    })
+
+    for (topic, verb, meant) in [
+      (Topic.midspan, "puts", in_gaps),
+      (Topic.fastening, "hangs", spots.filter(it => it.joint == :fastened)),
+    ] {
+      said = starting(questions, topic, "{name} {verb}")
+      expect said.size == meant.size
+      for i, spot in meant {
+        expect said[i].contains("{parts[spot.on].member.name} at {words.feet(spot.x)}")
+      }
+    }
+  }
+}
+
 test "a stretch isn't a load in one spot, and counts as one support" {
   expect found(floors.open_kitchen(:girder), :midspan)
     == [
