@@ -82,7 +82,8 @@ These are **checked at run time**: a weight or a place as it’s entered, and a 
 - Two rafters that lean on each other are drawn as one *rafter pair*. Their outward push isn’t worked out, and is always asked about.
 - A rafter pair needs a support west of its peak and another east of it, where west is to the left. A fastened one counts. One right under the peak takes its share, but counts for neither side. So a real truss that overhangs to its peak is refused. The halt names the bare side, even if the pair would also tip, unless the pair has fewer than two supports.
 - With three or more supports, each gap is worked by itself. A one-piece beam usually puts more on its middle supports than that, which is asked about too.
-- A span halts the walk if it has one support, even one that it would balance on, or if it would tip. One whose overhang just balances the rest counts as tipping. There’s no margin: one with a pound to spare is worked, and its overhang is asked about if it’s over 2 ft. If an overhang only pries it off a middle support, it rests on the others. Members that rest on one another in a circle halt it as well.
+- A span halts the walk if it has one support, even one that it would balance on, or if it would tip. One whose overhang just balances the rest counts as tipping. There’s no margin: one with a pound to spare is worked, and no question says that it all but tips. If an overhang only pries it off a middle support, it rests on the others. Members that rest on one another in a circle halt it as well.
+- On a span with two supports or more, each end that overhangs by more than 2 ft gets its own sentence in the questions, west first, which names the support that it passes. A sentence about a load in one spot, or about a fastening, gives its place across.
 - A wall that’s taken out takes its own weight out of the total. While anything is taken out, whatever is drawn counts as new, and not as part of today’s house.
 
 ## Girders

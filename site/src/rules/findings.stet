@@ -5,7 +5,7 @@ import ./frame { Frame, Part, Support, are_along_girders }
 import ./halts
 import ./precision { Precision }
 import ./rivals { Overlap }
-import ./shape { Kind, grid }
+import ./shape { Kind, Side, grid }
 import ./sketch { Member, Sketch }
 import ./walk { Walk }
 import ./words { feet }
@@ -149,6 +149,8 @@ pub fn gains(sketch: Sketch, today: Walk, planned: Walk, precision: Precision) -
 // One share that the walk has handed down in one spot, and not along a stretch.
 data SpotLoad { upper: Member, lower: Part, support: Support, share: Int }
 
+fn SpotLoad.place(self) -> Text { "{@lower.member.name} at {feet(@support.x)}" }
+
 fn spot_loads(walk: Walk) -> List<SpotLoad> {
   var found = List<SpotLoad>()
   for step in walk.steps {
@@ -167,13 +169,13 @@ pub fn midspan_loads(walk: Walk, precision: Precision) -> List<Text> {
     is_over_support = it.lower.supports.any(under => under.x == it.support.x)
     if is_over_support or not it.lower.member.kind().is_span() { return none }
     share = precision.pounds(it.share)
-    "{it.upper.name} puts {share} on {it.lower.member.name} with nothing right below."
+    "{it.upper.name} puts {share} on {it.place()} with nothing right below."
   })
 }
 
 pub fn fastenings(walk: Walk, precision: Precision) -> List<Text> {
   spot_loads(walk).filter(it => it.support.joint == :fastened).map(it => {
-    "{it.upper.name} hangs {precision.pounds(it.share)} on the side of {it.lower.member.name}."
+    "{it.upper.name} hangs {precision.pounds(it.share)} on the side of {it.place()}."
   })
 }
 
@@ -225,11 +227,14 @@ fn pried_between(pried: Bearing, beam: Part) -> Text {
 }
 
 pub fn overhangs(frame: Frame) -> List<Text> {
-  frame.parts.filter(part => part.supports.size >= 2).filter_map(part => {
+  frame.parts.filter(part => part.supports.size >= 2).flat_map(part => {
     (first, last) = (part.supports[0], part.supports[part.supports.size - 1])
-    reach = max(first.x - part.member.shape.left(), part.member.shape.right() - last.x)
-    if reach <= usual_overhang { return none }
-    "{part.member.name} reaches {feet(reach)} past its last support."
+    (name, shape) = (part.member.name, part.member.shape)
+    ends = [(Side.west, first, first.x - shape.left()), (Side.east, last, shape.right() - last.x)]
+    ends.filter_map(((side, support, reach)) => {
+      if reach <= usual_overhang { return none }
+      "{name} reaches {feet(reach)} past {frame.name_of(support.on)} at its {side.name} end."
+    })
   })
 }
 

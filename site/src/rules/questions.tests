@@ -28,11 +28,12 @@ test "the farmhouse raises questions even though all its weight gets down" {
   expect asked(house).map(it => it.topic)
     == [:midspan, :thrust, :fastening, :heaviest, :continuous, :estimates, :unseen]
   expect asked(house)[0].findings == [
-    "Water tank puts 600 lb on Attic floor with nothing right below.",
-    "Bedroom wall puts 2,600 lb on Upper floor with nothing right below.",
-    "Kitchen wall puts 5,600 lb on Ground floor with nothing right below.",
+    "Water tank puts 600 lb on Attic floor at 18 ft with nothing right below.",
+    "Bedroom wall puts 2,600 lb on Upper floor at 13 ft with nothing right below.",
+    "Kitchen wall puts 5,600 lb on Ground floor at 19 ft with nothing right below.",
   ]
-  expect found(house, :fastening) == "Porch roof hangs 800 lb on the side of Upper east wall."
+  expect found(house, :fastening)
+    == "Porch roof hangs 800 lb on the side of Upper east wall at 28 ft."
   expect found(house, :thrust).ends_with("for Roof and Porch roof.")
   expect found(house, :continuous).ends_with("for Attic floor, Upper floor and Ground floor.")
   expect found(house, :heaviest)
@@ -113,7 +114,7 @@ test "overhangs, idle posts and missing weights are asked about" {
     ("Far", :footing, 0, [(6.0, 0.0)]),
   ])
   deck.update(Member { ..deck.members[0], is_guess: true })
-  expect found(deck, :overhang) == "Beam reaches 4 ft past its last support."
+  expect found(deck, :overhang) == "Beam reaches 4 ft past C at its east end."
   expect found(deck, :lifted) == "An overhang pries Beam up off B."
   expect found(deck, :unloaded) == "The sketch shows nothing resting on Stub."
   expect found(deck, :estimates).ends_with("is used for Beam. No weight is counted for B.")
@@ -231,10 +232,10 @@ test "every long overhang, load in one spot and fastening has a sentence that sa
 test "a stretch isn't a load in one spot, and counts as one support" {
   expect found(floors.open_kitchen(:girder), :midspan)
     == [
-      "Water tank puts 600 lb on Attic floor with nothing right below.",
-      "Bedroom wall puts 2,600 lb on Upper floor with nothing right below.",
-      "Post 1 puts 5,575 lb on Ground floor with nothing right below.",
-      "Post 2 puts 2,345 lb on Ground floor with nothing right below.",
+      "Water tank puts 600 lb on Attic floor at 18 ft with nothing right below.",
+      "Bedroom wall puts 2,600 lb on Upper floor at 13 ft with nothing right below.",
+      "Post 1 puts 5,575 lb on Ground floor at 14 ft with nothing right below.",
+      "Post 2 puts 2,345 lb on Ground floor at 24 ft with nothing right below.",
     ].join(" ")
   expect found(floors.overhanging(), :continuous).ends_with("itself for Girder.")
   expect found(under_a_tank([8, 16]), :continuous).ends_with("itself for Floor.")

@@ -48,7 +48,7 @@ test "a pair with nothing east of its peak halts, and names that side" {
 test "a post partway up a side is enough, and the overhang is asked about" {
   house = propped(gable, [("Post", :post, 4.0, :existing), ("Wall", :wall, 24.0, :existing)])
   expect roof_shares(planned(house)) == [2880, 1920]
-  expect findings(house).has("Roof reaches 4 ft past its last support.")
+  expect findings(house).has("Roof reaches 4 ft past Post at its west end.")
 }
 
 // Each of five places has nothing, a post that the pair sits on, or a wall that it's fastened to.
