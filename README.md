@@ -17,7 +17,7 @@ It’s written in Stet, whose pages are experimental, and it has only been tried
 - **For our engineer,** lower on the page, has the diagram, a table of loads and the questions, to print or copy.
 - **Round figures** is a switch that shows weights to the nearest 100 lb. It has its own section below.
 
-The browser keeps one sketch. Save and Open keep others as files. A crash of the browser can lose the last minute’s changes, and a reload loses an entry that’s still being typed.
+The browser keeps one sketch. Save and Open keep others as files. A crash of the browser can lose the last minute’s changes, and a reload loses an entry that’s still being typed. A stored sketch that can’t be read is announced, but the first change to the example then replaces it without asking.
 
 ## The rules it keeps
 
@@ -85,6 +85,16 @@ These are **checked at run time**: a weight or a place as it’s entered, and a 
 - A span halts the walk if it has one support, even one that it would balance on, or if it would tip. One whose overhang just balances the rest counts as tipping. There’s no margin: one with a pound to spare is worked, and no question says that it all but tips. If an overhang only pries it off a middle support, it rests on the others. Members that rest on one another in a circle halt it as well.
 - On a span with two supports or more, each end that overhangs by more than 2 ft gets its own sentence in the questions, west first, which names the support that it passes. A sentence about a load in one spot, or about a fastening, gives its place across.
 - A wall that’s taken out takes its own weight out of the total. While anything is taken out, whatever is drawn counts as new, and not as part of today’s house.
+
+These limits could mislead, and the page doesn’t point them out:
+
+- A load in one spot on a floor isn’t asked about where the floor lies on a girder, and is only counted in that stretch’s total.
+- Moving a member that stays, while planning, moves it in today’s house too.
+- A tall wall that’s drawn around a post gets none of the floor that sits on the post, and can be listed as having nothing resting on it.
+- A new footing in an old one’s place gets no load while the old one is left in.
+- A stand-in weight isn’t flagged in the questions once its member is taken out, though it still counts in today’s loads.
+- A floor that’s replaced isn’t compared with the old one, so a longer span in the new one isn’t asked about.
+- A double click with Heavy thing picked draws two in one spot, and both weights count.
 
 ## Girders
 

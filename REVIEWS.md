@@ -1,5 +1,7 @@
 # Reviews
 
+Each review describes the page as it was then. All five bugs below have since been fixed, as has the first case for the owner. README.md gives the other cases as limits.
+
 ## 2027-01-08, at 83acdda
 
 Two bugs were found, and neither is fixed. Places are (across, height) in feet. The *shed* has Floor, a 4,840 lb beam from (0, 8) to (24, 8), on 402 lb walls at 0 and 24 and a 60 lb Post at 12. Each of those rises from its own footing at height 0.
