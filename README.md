@@ -70,7 +70,7 @@ These are **checked at run time**: a weight or a place as it’s entered, and a 
 ## Choices and limits
 
 - Weights are whole pounds, up to a million each. Places are on a grid of half feet, and a sketch has up to 100 members. Dragging is sluggish near that limit, and with that many long beams and girders in one place a change takes about a second and a half.
-- A pinch never changes the sketch. When a second finger lands anywhere on the page, a drag or a half-drawn member is dropped, and no finger moves, stretches or adds anything until all have lifted. A pinch zooms in Sketch as it does in Follow, but not if a finger is off the drawing or on one of its zoom buttons.
+- A pinch never changes the sketch. When a second finger lands anywhere on the page, a drag or a half-drawn member is dropped, and no finger moves, stretches or adds anything until all have lifted. A pinch zooms in Sketch as it does in Follow, anywhere on the drawing. It can’t be relied on to zoom if a finger is off the drawing or on one of its zoom buttons.
 - Every name, load and change lies wholly inside the engineer’s diagram, on the screen and printed, and inside the top drawing when that isn’t zoomed. The view makes room for them, and holds its scale and place through a walk or a drag. So a dragged member’s label stops at the edge until it’s let go. In a crowded sketch, labels can still lie on one another, and the table has each load by itself.
 - A member’s weight is spread evenly along it, and a rafter pair’s along its slopes. That suits roofing better than snow, which lies by the foot across. Use a *heavy thing* for weight in one spot. A new member has a stand-in weight, which is flagged until one is entered. A weight that’s typed counts as entered, whatever its value, on Enter or on leaving the field. Passing through the field without typing enters nothing.
 - Footings are drawn, at or below the ground. A post on bare ground halts the walk.
