@@ -1,10 +1,11 @@
 import json
-import test_tabs { BrowserTab, css, open_blank_tab }
+import test_tabs { BoundingBox, BrowserTab, css, open_blank_tab }
 import ./rules/examples
 import ./rules/sketch { Sketch }
 
-pub fn open_with(sketch: Sketch) -> BrowserTab {
+pub fn open_with(sketch: Sketch, has_touch_screen: Bool = false) -> BrowserTab {
   tab = open_blank_tab()
+  if has_touch_screen { tab.add_touch_screen() }
   tab.store(:local, "sketch", json.encode(sketch))
   tab.visit("/")
   tab
@@ -34,4 +35,14 @@ pub fn row(tab: BrowserTab, name: Str) -> List<Text> {
 pub fn enter(tab: BrowserTab, field: Str, text: Str) {
   tab.type(field, text)
   tab.press("enter")
+}
+
+// Browsers round to a fraction of a pixel, so an edge may be out by that much.
+pub fn fits_across(inner: BoundingBox, outer: BoundingBox) -> Bool {
+  outer.x - 0.5 <= inner.x and inner.x + inner.width <= outer.x + outer.width + 0.5
+}
+
+pub fn fits_inside(inner: BoundingBox, outer: BoundingBox) -> Bool {
+  fits_down = outer.y - 0.5 <= inner.y and inner.y + inner.height <= outer.y + outer.height + 0.5
+  fits_down and fits_across(inner, outer)
 }

@@ -69,6 +69,6 @@ pub view LoadTable() {
     empty="There are no walls, posts, girders or footings yet."
     cards={false}
   >
-    view cell(line, field) { {line.cell(field, display.precision)} }
+    view cell(line, field) { <span>{line.cell(field, display.precision)}</span> }
   </data_table.Table>
 }

@@ -1,0 +1,136 @@
+import test_tabs { BrowserTab, css }
+import ../helpers { fits_across, fits_inside, open_with, row }
+import ../rules/examples
+import ../rules/floors { marking, named }
+import ../rules/sheds { shed }
+import ../rules/sketch { Member, Sketch }
+
+with test_tabs
+
+const headings: List<Text> = ["Member", "Own weight", "Load today", "As planned", "Change"]
+const widest_name = "W".repeat(30)
+
+// In pixels. A line of text is at most this tall, and a heading on a card needs this much room.
+const line_height = 24.0
+const heading_width = 90.0
+const heading_height = 14.0
+
+fn has_columns(tab: BrowserTab) -> Bool { tab.is_visible(css("#report th button")) }
+
+// All that keeps someone from reading the table as the browser has laid it out.
+fn faults(tab: BrowserTab) -> List<Text> {
+  var found = List<Text>()
+  for part in ["html", "#report [role=region]"] {
+    if tab.overflows_horizontally(css(part)) { found.push("{part} is too narrow") }
+  }
+
+  if has_columns(tab) and tab.overflows_horizontally(css("#report th span")) {
+    found.push("a heading is cut")
+  }
+
+  (frame, count) = (tab.bounding_box(css("#report")), tab.count(css("#report th")))
+  columns = if has_columns(tab) { tab.bounding_boxes(css("#report th")) } else { [] }
+  (cells, texts) = (tab.bounding_boxes(css("#report td")), tab.texts(css("#report td")))
+  for i, box in tab.bounding_boxes(css("#report td > span")) {
+    (cell, column) = (cells[i], i % count)
+    if not fits_inside(box, cell) or not fits_across(box, frame) { found.push("{texts[i]} is cut") }
+    if column == 0 { continue }
+    if box.height > line_height { found.push("{texts[i]} is broken") }
+
+    // On a card, a figure's heading is drawn in its own cell, before it or above it.
+    has_heading = if columns.is_empty() {
+      box.x - cell.x >= heading_width or box.y - cell.y >= heading_height
+    } else {
+      fits_across(box, columns[column])
+    }
+
+    if not has_heading { found.push("{texts[i]} has no heading") }
+  }
+
+  found
+}
+
+fn show_table(tab: BrowserTab, width: Int) {
+  tab.resize(width, 844)
+  tab.focus(css("#report [role=region]"))
+}
+
+fn renaming(sketch: Sketch, name: Str, new_name: Str) -> Sketch {
+  var changed = copy sketch
+  changed.update(Member { ..named(sketch, name), name: new_name })
+  changed
+}
+
+fn open_kitchen() -> Sketch { marking(examples.farmhouse(), "Kitchen wall", :removed) }
+
+fn with_long_names() -> Sketch {
+  west = renaming(open_kitchen(), "West wall", "Downstairs outside wall, west")
+  renaming(west, "East wall", "Downstairs outside wall, east")
+}
+
+fn first_name(tab: BrowserTab) -> Text { tab.texts(css("#report td"))[0] }
+
+test "a phone shows each member with all of its figures" {
+  tab = open_with(open_kitchen(), has_touch_screen: true)
+  show_table(tab, each(320, 360, 390))
+  expect row(tab, "East wall") == ["700 lb", "7,475 lb", "10,700 lb", "+3,225"]
+  expect row(tab, "Kitchen wall") == ["440 lb", "5,600 lb", "taken out", "−5,600"]
+  expect row(tab, "West cellar wall") == ["4,000 lb", "13,765 lb", "15,700 lb", "+1,935"]
+  for i, heading in headings {
+    expect tab.count(css("#report td:nth-child({i + 1})[data-label='{heading}']")) == 14
+  }
+
+  expect faults(tab) == []
+  tab.click("Round figures")
+  expect row(tab, "East wall") == ["700 lb", "7,500 lb", "10,700 lb", "+3,200"]
+  expect faults(tab) == []
+}
+
+test "long names show whole, with their changes in sight" {
+  tab = open_with(with_long_names())
+  for width in [390, 768, 1024, 1360] {
+    show_table(tab, width)
+    expect row(tab, "Downstairs outside wall, west")[3] == "+1,935"
+    expect row(tab, "Downstairs outside wall, east")[3] == "+3,225"
+    expect faults(tab) == [] and has_columns(tab) == (width > 390)
+  }
+}
+
+test "a column's heading sorts by it" {
+  tab = open_with(with_long_names())
+  show_table(tab, 1360)
+  tab.click(css("#report th button", text: "Change"))
+  expect first_name(tab) == "Kitchen wall"
+  tab.click(css("#report th button", text: "Change"))
+  expect first_name(tab) == "Downstairs outside wall, east"
+}
+
+test "the printed table has five columns, from a phone or from a wide window" {
+  width = each(390, 1360)
+  tab = open_with(with_long_names(), has_touch_screen: width == 390)
+  show_table(tab, width)
+  tab.set_printing(true)
+  expect tab.texts(css("#report th")) == headings and not tab.is_visible(css("#report select"))
+  columns = tab.bounding_boxes(css("#report th"))
+  expect columns.all(column => column.y == columns[0].y)
+  for i, cell in tab.bounding_boxes(css("#report td")) { expect fits_across(cell, columns[i % 5]) }
+}
+
+test "the widest name shows whole beside loads of a million pounds" {
+  heavy = marking(shed(floor: 1_000_000, wall: 1_000_000), "Post", :removed)
+  tab = open_with(renaming(heavy, "West wall", widest_name), has_touch_screen: each(false, true))
+  for width in [320, 1024] {
+    show_table(tab, width)
+    expect row(tab, widest_name) == ["1,000,000 lb", "1,250,000 lb", "1,500,000 lb", "+250,000"]
+    expect faults(tab) == []
+  }
+}
+
+test "a phone shows what a halt leaves unknown, and only today's figures without a plan" {
+  tab = open_with(marking(examples.barn(), "Ridge post", :removed), has_touch_screen: true)
+  show_table(tab, 360)
+  expect row(tab, "East footing") == ["0 lb", "1,700 lb", "not reached", "unknown"]
+  expect faults(tab) == []
+  for control in ["What if…", "Put back Ridge post"] { tab.click(control) }
+  expect row(tab, "East footing") == ["0 lb", "1,700 lb"] and faults(tab) == []
+}
