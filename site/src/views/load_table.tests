@@ -1,9 +1,11 @@
+import random
 import test_tabs { BrowserTab, css }
 import ../helpers { fits_across, fits_inside, open_with, row }
-import ../rules/examples
-import ../rules/floors { marking, named }
+import ../rules/examples { Row }
+import ../rules/floors { adding, marking, named }
+import ../rules/houses
 import ../rules/sheds { shed }
-import ../rules/sketch { Member, Sketch }
+import ../rules/sketch { Member, Sketch, Status, max_members }
 
 with test_tabs
 
@@ -133,4 +135,86 @@ test "a phone shows what a halt leaves unknown, and only today's figures without
   expect faults(tab) == []
   for control in ["What if…", "Put back Ridge post"] { tab.click(control) }
   expect row(tab, "East footing") == ["0 lb", "1,700 lb"] and faults(tab) == []
+}
+
+// The last is longer than the field allows, as a name in a file may be.
+const names: List<Text> = [
+  "Wall",
+  widest_name,
+  "Downstairs outside wall, west",
+  "🏠".repeat(15),
+  "Ж".repeat(80),
+]
+
+test "a generated house's table shows whole in any window, by touch or with a mouse" {
+  set_time_limit(240s)
+  var kinds_seen = Set<(Int, Bool)>()
+  for seed in 0..12 {
+    var sketch = houses.scribbled(u16(seed)), rng = random.stream(u16(seed), 3)
+    for member in copy sketch.members {
+      pounds = if seed % 3 == 0 and member.kind() != :footing { 1_000_000 } else { member.pounds }
+      status = if seed % 4 == 0 { :existing } else { member.status }
+      sketch.update(Member { ..member, name: names[rng.below(names.size)], pounds, status })
+    }
+
+    tab = open_with(sketch, has_touch_screen: rng.chance(0.5))
+    if rng.chance(0.3) { tab.click("Round figures") }
+    for least in [320, 400, 600, 900, 1100] {
+      show_table(tab, if seed < 4 { least } else { least + rng.below(least / 4) })
+      expect faults(tab) == []
+      kinds_seen.add((tab.count(css("#report th")), has_columns(tab)))
+    }
+
+    tab.close()
+  }
+
+  // Each set of figures has been seen both in columns and on cards.
+  expect kinds_seen.size == 4
+}
+
+test "the longest figures that a sketch can have show whole at every width" {
+  set_time_limit(240s)
+  var sketch = renaming(shed(floor: 1_000_000, wall: 1_000_000), "West wall", widest_name)
+  while sketch.members.size < max_members {
+    sketch = adding(sketch, [("Tank", :heavy_thing, 1_000_000, [(12.0, 8.0)])])
+  }
+
+  (status, figures) = each(
+    (Status.existing, "60 lb | 93,500,060 lb"),
+    (Status.removed, "60 lb | 93,500,060 lb | taken out | −93,500,060"),
+  )
+  tab = open_with(marking(sketch, "Post", status), has_touch_screen: each(false, true))
+
+  // A layout is tightest at the width where it begins, which is a whole number of rems.
+  for width in 320..=1120 by 32 {
+    show_table(tab, width)
+    expect row(tab, "Post").join(" | ") == figures and faults(tab) == []
+  }
+}
+
+test "all the way down the longest table, each row shows whole and has its headings in sight" {
+  set_time_limit(240s)
+  var sketch = Sketch("Posts")
+  for i in 0..max_members / 2 {
+    (x, name) = (F64(i), "{names[i % names.size]} {i}")
+    post: Row = (name, :post, 1_000_000 / (50 - i), [(x, 0.0), (x, 8.0)])
+    sketch = adding(sketch, [post, ("Footing {i}", :footing, 0, [(x, 0.0)])])
+  }
+
+  tab = open_with(marking(sketch, "Wall 0", :removed), has_touch_screen: true)
+  tab.resize(each(320, 1024), 844)
+  tab.click(css("a[href='#report']"))
+  var seen = Set<Text>()
+  for _ in 0..30 {
+    expect faults(tab) == []
+    for name in tab.texts(css("#report td:first-child")) { seen.add(name) }
+    if has_columns(tab) {
+      expect tab.bounding_boxes(css("#report th")).all(it => it.y >= 0.0)
+    }
+
+    if seen.size == max_members { break }
+    tab.press("pagedown")
+  }
+
+  expect seen.size == max_members
 }
