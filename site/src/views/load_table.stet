@@ -1,5 +1,6 @@
 // The load on each wall, post, girder and footing.
 import fields
+import viewport
 import extra/data_table
 import ../rules/comparison
 import ../rules/precision { Precision }
@@ -62,12 +63,24 @@ fn Line.cell(self, field: Str, precision: Precision) -> Text {
 pub view LoadTable() {
   live columns = columns_for(house.sketch.has_changes())
   live table = data_table.table(@lines, line => "{line.id}", @columns, is_paged: false)
+  var is_cramped = false
+
+  // Left to itself, the table would turn into cards in windows that still have room for its
+  // columns. These widths hold the longest figures, and are in rems so as to grow with the
+  // browser's text.
+  task watch_width {
+    restart on viewport.width, house.sketch.has_changes()
+
+    least_rems = if house.sketch.has_changes() { 46 } else { 26 }
+    @is_cramped = Window.matches_media("(width < {least_rems}rem)")
+  }
 
   <data_table.Table
     table={@table}
     label="Loads"
     empty="There are no walls, posts, girders or footings yet."
-    cards={false}
+    class="loads"
+    cards={@is_cramped}
   >
     view cell(line, field) { <span>{line.cell(field, display.precision)}</span> }
   </data_table.Table>

@@ -107,6 +107,23 @@ test "a column's heading sorts by it" {
   expect first_name(tab) == "Downstairs outside wall, east"
 }
 
+test "cards are sorted from a list, and the order lasts when there's room for columns again" {
+  tab = open_with(with_long_names(), has_touch_screen: true)
+  show_table(tab, 390)
+  tab.type(css("#report select"), "Change, ascending")
+  expect first_name(tab) == "Kitchen wall"
+  show_table(tab, 844)
+  expect first_name(tab) == "Kitchen wall" and has_columns(tab)
+}
+
+test "a window with room for three columns but not for five has them until there's a plan" {
+  tab = open_with(examples.farmhouse())
+  show_table(tab, 430)
+  expect has_columns(tab) and faults(tab) == []
+  for control in ["What if…", "Take out Kitchen wall"] { tab.click(control) }
+  expect not has_columns(tab) and faults(tab) == []
+}
+
 test "the printed table has five columns, from a phone or from a wide window" {
   width = each(390, 1360)
   tab = open_with(with_long_names(), has_touch_screen: width == 390)

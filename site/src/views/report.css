@@ -24,10 +24,12 @@ li strong { display: block; margin-top: 0.15rem; font-family: var(--font-heading
 
 @media screen {
   .halves { display: grid; align-items: start; gap: 1.5rem 2.5rem; grid-template-columns: minmax(0, 1fr) }
+  li { overflow-wrap: anywhere }
 }
 
+/* The questions give way to the table when it needs more than its share. */
 @media screen and (min-width: 60rem) {
-  .halves { grid-template-columns: minmax(0, 5fr) minmax(0, 4fr) }
+  .halves { grid-template-columns: minmax(min-content, 5fr) minmax(0, 4fr) }
 }
 
 @media print {
