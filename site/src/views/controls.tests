@@ -1,6 +1,7 @@
 import test_tabs { BrowserTab, css }
 import ../helpers { fits_inside, ledger, open_with }
 import ../rules/examples
+import ../rules/sheds { shed }
 
 with test_tabs
 
@@ -50,5 +51,41 @@ test "on a phone, the walk's controls show whole, and a finger scrubs from end t
     expect ledger(tab)[0] == "37,380 lb"
     slide(tab, 1.0, 0.0)
     expect ledger(tab)[0] == "0 lb"
+  }
+}
+
+test "in any window, every control is whole and full size, and so is each figure beside them" {
+  set_time_limit(240s)
+  (has_touch_screen, least_side) = each((true, 44.0), (false, 32.0))
+  sketch = each(examples.farmhouse(), shed(floor: 1_000_000, wall: 1_000_000))
+  tab = open_with(sketch, has_touch_screen)
+  sizes = button_sizes(tab)
+
+  // Partway through the walk, all three figures are long.
+  tab.type("Step", "{tab.attribute("Step", "max") else panic("the slider has an end")}")
+  tab.click("Back")
+  for i, width in [320, 335, 350, 375, 412, 480, 568, 641, 740, 820, 960, 1024, 1180, 1280, 1920] {
+    tab.resize(width, if i % 2 == 0 { 844 } else { 320 })
+    tab.click(modes[i % modes.size])
+    expect faults(tab, least_side) == [] and button_sizes(tab) == sizes
+    frame = tab.bounding_box(css(".board"))
+    expect tab.bounding_boxes(css(".ledger b")).all(box => fits_inside(box, frame))
+  }
+}
+
+fn button_sizes(tab: BrowserTab) -> List<(F64, F64)> {
+  tab.bounding_boxes(css(".transport button")).map(box => (box.width.round(), box.height.round()))
+}
+
+test "in the narrowest window, every control can be pressed, by a finger or a mouse" {
+  has_touch_screen = each(true, false)
+  tab = open_with(examples.farmhouse(), has_touch_screen)
+  tab.resize(320, 568)
+  for (button, step) in [
+    ("Next step", "1"), ("Skip to the end", "16"), ("Back", "15"), ("Rewind to the start", "0"),
+    ("Play", "1"), ("Pause", "1"), ("Step", "8"),
+  ] {
+    if has_touch_screen { tab.tap(button) } else { tab.click(button) }
+    expect tab.value("Step") == step
   }
 }
