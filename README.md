@@ -61,7 +61,7 @@ These are **only tested**, by houses worked by hand, and most of them by generat
 - That a pinch zooms and never changes the sketch. The fingers are emulated, and it hasn’t been tried on a real phone.
 - That a figure in the diagram is bold only once the load is all known, and is the one in the table.
 - That labels lie inside the drawings. Their widths are estimated on the wide side, and the tests measure them in one font.
-- That the table’s names and figures show whole. The tests measure them in one font, at the browser’s usual size of text. Of a heading on a card, they see only its words and the room that’s left for it.
+- That the table’s names and figures show whole, and so do the walk’s controls. The tests measure them in one font, at the browser’s usual size of text. Of a heading on a card, they see only its words and the room that’s left for it.
 - Which figures the Round figures switch rounds, that it changes nothing else, and that the browser remembers it.
 - That the page gives no verdict. verdicts.tests looks for a list of such words in every panel, at each kind of halt, in plans with members taken out and added, in the copied questions, and in the source of app.stet and the four folders beside it. A verdict in other words would get past it.
 - The buttons and keys that step and rewind, which gains and losses are listed, the questions, the advice beside a halt, saving, and all that’s drawn or shown.
@@ -74,6 +74,7 @@ These are **checked at run time**: a weight or a place as it’s entered, and a 
 - A pinch never changes the sketch. When a second finger lands anywhere on the page, a drag or a half-drawn member is dropped, and no finger moves, stretches or adds anything until all have lifted. A pinch zooms in Sketch as it does in Follow, anywhere on the drawing. It can’t be relied on to zoom if a finger is off the drawing or on one of its zoom buttons.
 - Every name, load and change lies wholly inside the engineer’s diagram, on the screen and printed, and inside the top drawing when that isn’t zoomed. The view makes room for them, and holds its scale and place through a walk or a drag. So a dragged member’s label stops at the edge until it’s let go. In a crowded sketch, labels can still lie on one another, and the table has each load by itself.
 - In a window that’s 320 pixels wide or more, the table of loads shows each member’s whole name with all of its figures, and nothing slides sideways. A name may take several lines, but a figure never does. The columns’ headings stay in sight as the page scrolls, and pressing one sorts by it. In a window under 736 pixels, or under 416 when there’s no plan, each member is a card, with its figures and their headings under its name. Cards are sorted from a *Sort by* list. The printout always has columns.
+- In such a window, the walk’s five buttons and its slider show whole too, with a touch screen or a mouse, and the slider is at least 150 pixels long. What doesn’t fit goes to another line, as the three figures beside them do, so nothing shrinks.
 - A member’s weight is spread evenly along it, and a rafter pair’s along its slopes. That suits roofing better than snow, which lies by the foot across. Use a *heavy thing* for weight in one spot. A new member has a stand-in weight, which is flagged until one is entered. A weight that’s typed counts as entered, whatever its value, on Enter or on leaving the field. Passing through the field without typing enters nothing.
 - Footings are drawn, at or below the ground. A post on bare ground halts the walk.
 - Members touch if they’re within three inches in height, with a slope’s height rounded down to an inch, and a footing reaches a foot to each side. Where two are in reach, the nearer takes the weight. A beam or rafter may be fastened to the side of a wall or post, or partway along a rafter, which raises a question. One beam holds up another only through a post.

@@ -1,5 +1,6 @@
-.transport { display: flex; flex: 1 1 21rem; align-items: center; gap: 0.3rem }
-.transport input { flex: 1; width: 3rem; margin-inline-start: 0.4rem }
+/* The frame hides whatever doesn't fit, so a control goes to the next line, and never shrinks. */
+.transport { display: flex; flex: 1 1 auto; flex-wrap: wrap; align-items: center; gap: 0.3rem }
+.transport input { flex: 1 1 auto; width: 150px; margin-inline-start: 0.4rem }
 
 .ledger { flex: 1 1 19rem }
 .sum { display: flex; align-items: baseline; justify-content: space-between; gap: 0.5rem; color: var(--muted-foreground) }
@@ -12,3 +13,7 @@
 
 .bar { display: flex; height: 0.4rem; margin-top: 0.3rem; overflow: hidden; border-radius: 1rem; background: var(--border) }
 .bar span { background: var(--tone); transition: flex-grow 0.6s }
+
+@media (max-width: 40rem) {
+  .sum { flex-wrap: wrap }
+}
