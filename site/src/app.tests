@@ -1,5 +1,5 @@
 import test_tabs { css, open_tab, wait }
-import ./helpers { ledger, open_barn, reading, step }
+import ./helpers/browser_tabs { ledger, open_barn, reading, step }
 
 with test_tabs
 

@@ -1,7 +1,7 @@
 // A family replaces the farmhouse's kitchen wall with a girder on two posts.
 import test_tabs { BrowserTab, css, open_tab }
-import ./helpers { enter, ledger, open_with, reading }
-import ./rules/floors
+import ./helpers/browser_tabs { enter, ledger, open_with, reading }
+import ./helpers/sample_houses { open_kitchen }
 import ./rules/shape { Kind, Shape }
 
 with test_tabs
@@ -84,7 +84,7 @@ fn inked(shape: Shape) -> List<Area> {
 test "no label crosses a member or another label, in either diagram" {
   set_time_limit(120s)
   (kind, width) = each((Kind.beam, 1400), (Kind.girder, 1400), (Kind.girder, 390))
-  house = floors.open_kitchen(kind)
+  house = open_kitchen(kind)
   tab = open_with(house)
   tab.resize(width, 900)
   tab.click("Skip to the end")

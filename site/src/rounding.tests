@@ -1,9 +1,10 @@
 // A family turns on Round figures.
 import test_tabs { BrowserTab, css, open_tab, wait }
-import ./helpers { enter, ledger, open_with, reading, row, step }
+import ./helpers/browser_tabs { enter, ledger, open_with, reading, row, step }
+import ./helpers/edits { adding, marking }
+import ./helpers/random_houses
+import ./helpers/sample_houses { open_kitchen }
 import ./rules/examples { build }
-import ./rules/floors { adding, marking }
-import ./rules/houses
 import ./rules/questions
 import ./rules/sketch { Sketch }
 
@@ -234,7 +235,7 @@ test "a printout is rounded and says so, and leaves out the switch" {
 }
 
 test "a stretch's total is rounded in the questions, and is to the pound in the fields" {
-  tab = open_rounded(floors.open_kitchen(:girder))
+  tab = open_rounded(open_kitchen(:girder))
   expect text_of(tab, "#questions li").contains(
     "Beam 1 holds up Upper floor from 14 to 24 ft (7,400 lb). With its own weight, its load is 7,700 lb."
   )
@@ -289,7 +290,7 @@ fn unmoved(tab: BrowserTab) -> List<Text> {
 
 test "in a generated house, the switch rounds every weight that it should, and nothing else" {
   set_time_limit(120s)
-  tab = open_with(houses.scribbled(u16(each(0..4))))
+  tab = open_with(random_houses.scribbled(u16(each(0..4))))
   tab.type("Step", "2")
   for panel in ["Follow", "Sketch", "What if…"] {
     tab.click(panel)

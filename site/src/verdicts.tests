@@ -1,10 +1,10 @@
 // The page never declares anything safe.
 import test_tabs { BrowserTab, css, open_tab }
-import ./helpers { open_barn, open_with }
+import ./helpers/browser_tabs { enter, open_barn, open_with }
+import ./helpers/random_houses
 import ./rules/examples { Row, build }
 import ./rules/frame { Frame }
 import ./rules/halts
-import ./rules/houses
 import ./rules/precision { Precision }
 import ./rules/questions { Topic, caution }
 import ./rules/shape { Kind }
@@ -46,7 +46,7 @@ test "nothing is called safe in the questions or the hints for any generated hou
   precision = each(Precision.exact, Precision.rounded)
   var topics = Set<Topic>()
   for seed in 0..200 {
-    sketch = houses.scribbled(u16(seed))
+    sketch = random_houses.scribbled(u16(seed))
     planned = follow_to_end(Frame(sketch, :planned))
     asked = questions.to_ask(sketch, follow_to_end(Frame(sketch, :today)), planned, precision)
     expect_only_caution(questions.as_letter(sketch, asked, precision))
@@ -124,7 +124,7 @@ test "nothing is called safe in a plan with a new member" with test_tabs {
     tab.click(control)
   }
 
-  for (field, feet) in [("Across", "24"), ("Top", "10")] { helpers.enter(tab, field, feet) }
+  for (field, feet) in [("Across", "24"), ("Top", "10")] { enter(tab, field, feet) }
   expect_no_verdict_in_any_panel_or_copy(tab)
   expect (tab.copied() else "").contains("We’d add Post 1, with a load of 2,500 lb.")
 }

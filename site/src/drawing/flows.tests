@@ -1,6 +1,7 @@
-import ../rules/floors
+import ../helpers/random_houses
+import ../helpers/sample_houses { under_a_tank }
+import ../helpers/slope_model { weight_west_of }
 import ../rules/frame { Frame }
-import ../rules/houses
 
 // The loads that are waiting, with those that a beam has handed a girder moved to their middle.
 fn loads_as_piled(walk: Walk) -> List<Load> {
@@ -21,7 +22,7 @@ fn loads_as_piled(walk: Walk) -> List<Load> {
 }
 
 test "a stretch has one pile, and a girder's ribbon runs under its beam" {
-  var walk = Walk(Frame(floors.under_a_tank([8, 16]), :planned))
+  var walk = Walk(Frame(under_a_tank([8, 16]), :planned))
   for _ in 0..2 { walk.advance() }
   expect piles(walk).map(it => (it.at.x, it.pounds)) == [(0, 600), (144, 4800), (288, 600)]
   expect handoffs(walk).map(it => it.to) == piles(walk)
@@ -34,7 +35,7 @@ test "a stretch has one pile, and a girder's ribbon runs under its beam" {
 test "the piles on the drawing are the weight that's waiting, where it was handed down" (
   seed: u16,
 ) {
-  var walk = Walk(Frame(houses.scribbled(seed), :planned))
+  var walk = Walk(Frame(random_houses.scribbled(seed), :planned))
   while not walk.is_over() {
     walk.advance()
     waiting = walk.tallies.filter(tally => tally.stage == :waiting)
@@ -52,7 +53,7 @@ test "the piles on the drawing are the weight that's waiting, where it was hande
 }
 
 test "a rafter pair's ribbon is as wide as the weight that passes each point" (seed: u16) {
-  var walk = Walk(Frame(houses.lopsided(seed), :planned))
+  var walk = Walk(Frame(random_houses.lopsided(seed), :planned))
   walk.advance()
   step = walk.steps.first() else return
   (part, division) = (walk.frame.parts[step.part], step.division)
@@ -60,7 +61,7 @@ test "a rafter pair's ribbon is as wide as the weight that passes each point" (s
   for i in 0..outline.size / 2 by 2 {
     x = part.member.shape.left() + grid * i / 2
     held_up = division.shares[..division.supports.count(support => support.x <= x)].sum()
-    passing = (F64(held_up) - houses.weight_west_of(x, part.member)).abs()
+    passing = (F64(held_up) - weight_west_of(x, part.member)).abs()
     height = part.member.shape.height_at(x) else panic("the ribbon has left its span")
     expect (outline[i].1 - F64(height) - passing).abs() <= 1.0
   }

@@ -1,13 +1,13 @@
+import ../helpers/sample_houses { old_and_new, open_kitchen }
 import ../rules/examples
-import ../rules/floors
 
 test "in the examples, no label lies on a member or on another label" {
   members = each(
     examples.farmhouse(),
     examples.barn(),
-    floors.open_kitchen(:beam),
-    floors.open_kitchen(:girder),
-    floors.old_and_new(),
+    open_kitchen(:beam),
+    open_kitchen(:girder),
+    old_and_new(),
   ).members
   var taken = members.flat_map(member => covered_by(member.shape))
   labels = place(members)

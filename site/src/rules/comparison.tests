@@ -1,6 +1,7 @@
+import ../helpers/random_houses
+import ../helpers/sample_houses { propped }
 import ./examples
 import ./frame { Frame }
-import ./houses
 import ./sketch { Status, Version }
 import ./walk { follow_to_end }
 
@@ -33,12 +34,12 @@ fn expect_compared_as_if_drawn_apart(sketch: Sketch) {
 }
 
 test "a plan is compared with today as if each had been drawn by itself" (seed: u16) {
-  expect_compared_as_if_drawn_apart(houses.scribbled(seed))
+  expect_compared_as_if_drawn_apart(random_houses.scribbled(seed))
 }
 
 test "so is a plan with a new post inside an old one" {
   floor: examples.Row = ("Floor", :beam, 2400, [(0.0, 8.0), (24.0, 8.0)])
-  expect_compared_as_if_drawn_apart(houses.propped(floor, [
+  expect_compared_as_if_drawn_apart(propped(floor, [
     ("Wall", :wall, 0.0, :existing),
     ("Old post", :post, 24.0, :existing),
     ("New post", :post, 24.0, :proposed),
@@ -59,7 +60,7 @@ fn expect_changes_add_up(sketch: Sketch) {
 }
 
 test "the footings' gains and losses add up to what's new less what's taken out" (seed: u16) {
-  expect_changes_add_up(houses.scribbled(seed))
+  expect_changes_add_up(random_houses.scribbled(seed))
 }
 
 test "they add up when a footing is taken out with its wall" {

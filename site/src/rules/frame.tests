@@ -1,5 +1,5 @@
+import ../helpers/random_houses { Seat }
 import ./examples { Row, build }
-import ./houses { Seat }
 import ./shape { Kind }
 
 fn supports_in(sketch: Sketch, name: Str) -> List<Text> {
@@ -97,7 +97,7 @@ test "a wall stands on what's below it, and not on a porch roof that ends at its
 }
 
 test "every member of a generated house rests where its builder meant it to" (seed: u16) {
-  house = houses.built(seed)
+  house = random_houses.built(seed)
   for (version, absent) in [(Version.today, sketch.Status.proposed), (:planned, :removed)] {
     frame = Frame(house.sketch, version)
     present =
@@ -126,7 +126,7 @@ fn joints(sketch: Sketch, place: fn(Int) -> Int) -> List<(Int, Int, Int, Bool)> 
 }
 
 test "a house that's seen from behind is held in the same places" (seed: u16) {
-  front = houses.scribbled(seed)
+  front = random_houses.scribbled(seed)
   var back = copy front
   for member in front.members {
     corners = member.shape.corners.map(at => Point { ..at, x: 720 - at.x }).sorted_by(at => at.x)

@@ -1,8 +1,13 @@
 // What a girder holds, and the loads that come of it. Each half foot's load is split to the nearest
 // pound, with a half going east, which is the few pounds that are added or taken away below.
+import ../helpers/edits { adding, marking, named }
+import ../helpers/sample_houses {
+  end_to_end, floor_on, girder, old_and_new, open_kitchen, outer_walls, overhanging, past_the_end,
+  posts, too_low, under_a_tank,
+}
+import ../helpers/walks { walked }
 import ./examples { Row, build }
 import ./findings
-import ./floors { adding, floor_on, girder, marking, named, posts, under_a_tank, walked }
 import ./frame { Frame }
 import ./rivals
 import ./sketch { Sketch, Status, Version }
@@ -19,8 +24,8 @@ fn halt_in(sketch: Sketch) -> (Text, Reason)? {
 }
 
 test "a girder in place of the kitchen wall carries the upper floor, and a beam doesn't" {
-  expect loads(floors.open_kitchen(:beam), ["Beam 1"]) == [300]
-  house = floors.open_kitchen(:girder)
+  expect loads(open_kitchen(:beam), ["Beam 1"]) == [300]
+  house = open_kitchen(:girder)
   expect loads(house, ["Beam 1", "Post 1", "Post 2"]) == [7740, 5580 - 5, 2340 + 5]
   expect walked(house).at_footings() == 37_420
 }
@@ -45,7 +50,7 @@ test "a girder with one support, or that would tip, halts though its floor reach
 }
 
 test "an overhang pries a floor off part of its girder, and a longer one tips it" {
-  house = floors.overhanging()
+  house = overhanging()
   expect loads(house, ["Girder", "Post 0", "Post 10", "Post 20"]) == [4800, 1000, 1840, 1960]
   expect walked(house).steps[0].division.supports.map(it => it.x)
     == List.filled_by(33, i => 6 * i) + [240]
@@ -54,25 +59,25 @@ test "an overhang pries a floor off part of its girder, and a longer one tips it
 }
 
 test "a new girder takes the weight where it overlaps an old one" {
-  house = floors.old_and_new()
+  house = old_and_new()
   expect loads(house, ["Old"], :today) == [3600]
   expect loads(house, ["Old", "New", "Post 6", "Post 12", "Post 18"])
     == [1750, 1850, 1200, 1200, 1200]
 }
 
 test "where two girders meet, the one that was drawn first takes the weight" {
-  expect loads(floors.end_to_end(), ["First", "Second"]) == [1850, 1750]
+  expect loads(end_to_end(), ["First", "Second"]) == [1850, 1750]
 }
 
 test "a girder isn't drawn first for having the id of a member that was erased" {
   var house =
-    floor_on(floors.walls + posts([6, 12, 18]), [girder(0.0, 1.0), girder(12.0, 18.0, "First")])
+    floor_on(outer_walls + posts([6, 12, 18]), [girder(0.0, 1.0), girder(12.0, 18.0, "First")])
   house.erase(named(house, "Girder").id)
   expect loads(adding(house, [girder(6.0, 12.0, "Second")]), ["First", "Second"]) == [1850, 1750]
 }
 
 test "a girder that's too low, or that only meets a floor's end, doesn't hold it" {
-  house = each(floors.too_low(), floors.past_the_end())
+  house = each(too_low(), past_the_end())
   expect loads(house, ["West wall", "East wall", "Girder"]) == [2400, 2400, 0]
 }
 

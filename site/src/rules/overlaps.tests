@@ -1,8 +1,10 @@
 // Walls, posts and girders that are in one place, from the sketch to the questions.
+import ../helpers/edits { marking }
+import ../helpers/sample_houses {
+  end_to_end, floor_on, girder, old_and_new, outer_walls, past_the_end, posts, propped, too_low,
+}
 import ./examples { Row }
-import ./floors { floor_on, girder, marking, posts }
 import ./frame { Frame }
-import ./houses { Prop, propped }
 import ./questions
 import ./shape { Kind }
 import ./sketch { Member, Sketch, Status, Version }
@@ -10,10 +12,6 @@ import ./walk { follow_to_end }
 import ./words
 
 const beam: Row = ("Beam", :beam, 2400, [(0.0, 8.0), (24.0, 8.0)])
-
-const outer_walls: List<Prop> = [
-  ("West wall", :wall, 0.0, :existing), ("East wall", :wall, 24.0, :existing),
-]
 
 const question = "Post and Middle wall could each hold up Beam at 12 ft. All the weight there is given to Post. How would they really share it?"
 
@@ -160,11 +158,11 @@ test "a wall that passes down nothing today is explained when it's taken out" {
 }
 
 test "girders that overlap are asked about once, and those that meet end to end aren't" {
-  expect letter(floors.old_and_new()).contains(
+  expect letter(old_and_new()).contains(
     ". New and Old could each hold up Floor from 12 to 18 ft (1,850 lb). All the weight there is given to New. How"
   )
-  expect letter(floors.old_and_new()).split_text("could each").list().size == 2
-  expect not letter(floors.end_to_end()).contains("really share")
+  expect letter(old_and_new()).split_text("could each").list().size == 2
+  expect not letter(end_to_end()).contains("really share")
 }
 
 test "one question names all the girders of a lapped joint" {
@@ -185,6 +183,5 @@ test "a girder that passes down nothing today is explained when it's taken out" 
 }
 
 test "a girder that doesn't reach its floor has nothing resting on it" {
-  expect letter(each(floors.too_low(), floors.past_the_end()))
-    .contains("nothing resting on Girder.")
+  expect letter(each(too_low(), past_the_end())).contains("nothing resting on Girder.")
 }

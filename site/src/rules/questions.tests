@@ -1,9 +1,13 @@
 import random
+import ../helpers/edits { adding, marking }
+import ../helpers/random_houses
+import ../helpers/sample_houses {
+  end_to_end, floor_on, girder, old_and_new, open_kitchen, outer_walls, overhanging, past_the_end,
+  posts, propped, shed, under_a_tank,
+}
+import ../helpers/walks { walked }
 import ./examples { build }
-import ./floors { girder, marking, posts, under_a_tank }
 import ./frame { Frame, Part }
-import ./houses
-import ./sheds { shed }
 import ./sketch { Member, Status }
 import ./walk { follow_to_end }
 
@@ -51,7 +55,7 @@ test "taking out a wall asks about its load, the longer span and whatever gains"
 }
 
 // A 40 ft floor on walls at these many feet across.
-fn floor_on(walls: [(Int, Status)]) -> Sketch {
+fn hall_on(walls: [(Int, Status)]) -> Sketch {
   var rows: List<examples.Row> = [("Floor", :beam, 4000, [(0.0, 8.0), (40.0, 8.0)])]
   for (x, _) in walls {
     rows.push(("Wall {x}", :wall, 100, [(F64(x), 0.0), (F64(x), 8.0)]))
@@ -63,7 +67,7 @@ fn floor_on(walls: [(Int, Status)]) -> Sketch {
 }
 
 test "a span that doubles is asked about, though the floor has a longer one elsewhere" {
-  hall = floor_on([(0, :existing), (20, :existing), (30, :removed), (40, :existing)])
+  hall = hall_on([(0, :existing), (20, :existing), (30, :removed), (40, :existing)])
   expect found(hall, :longer_span)
     == "Floor would span 20 ft between Wall 20 and Wall 40, up from 10 ft."
 }
@@ -87,7 +91,7 @@ test "a gap is asked about just if some foot of it is in a shorter gap today" (s
     "Floor would span {gap.1 - gap.0} ft between Wall {gap.0} and Wall {gap.1}, up from {was} ft."
   })
 
-  expect found(floor_on(walls), :longer_span) == expected.join(" ")
+  expect found(hall_on(walls), :longer_span) == expected.join(" ")
 }
 
 fn walls_around(foot: Int, walls: [Int]) -> (Int, Int)? {
@@ -130,14 +134,14 @@ test "each end that overhangs by more than 2 ft is asked about, west first" {
 
 test "a load in one spot, and a fastening, give their places" {
   roof: examples.Row = ("Roof", :rafter_pair, 5200, [(0.0, 8.0), (12.0, 20.0), (24.0, 8.0)])
-  tie = houses.propped(("Tie", :beam, 0, [(0.0, 8.0), (24.0, 8.0)]), [
+  tie = propped(("Tie", :beam, 0, [(0.0, 8.0), (24.0, 8.0)]), [
     ("West wall", :wall, 1.0, :existing),
     ("East wall", :wall, 23.0, :existing),
   ])
-  expect found(floors.adding(tie, [roof]), :midspan)
+  expect found(adding(tie, [roof]), :midspan)
     == "Roof puts 2,600 lb on Tie at 0 ft with nothing right below. Roof puts 2,600 lb on Tie at 24 ft with nothing right below."
   collar: examples.Row = ("Collar", :beam, 200, [(6.0, 14.0), (18.0, 14.0)])
-  expect found(floors.adding(houses.propped(roof, floors.walls), [collar]), :fastening)
+  expect found(adding(propped(roof, outer_walls), [collar]), :fastening)
     == "Collar hangs 100 lb on the side of Roof at 6 ft. Collar hangs 100 lb on the side of Roof at 18 ft."
 }
 
@@ -156,7 +160,7 @@ fn count_supports(part: Part, frame: Frame) -> Int {
 }
 
 test "whatever the walk leaves out or changes is asked about, and nothing else is" (seed: u16) {
-  sketch = houses.scribbled(seed)
+  sketch = random_houses.scribbled(seed)
   walk = follow_to_end(Frame(sketch, :planned))
   said = Map.of(asked(sketch), it => (it.topic, it.findings.join(" ")))
   for member in sketch.members {
@@ -192,8 +196,8 @@ fn starting(questions: [Question], topic: Topic, opening: Str) -> List<Text> {
 test "every long overhang, load in one spot and fastening has a sentence that says where" (
   seed: u16,
 ) {
-  sketch = houses.scribbled(seed)
-  (walk, questions) = (floors.walked(sketch), asked(sketch))
+  sketch = random_houses.scribbled(seed)
+  (walk, questions) = (walked(sketch), asked(sketch))
   parts = walk.frame.parts
   for part in parts.filter(it => it.supports.size >= 2) {
     (name, shape) = (part.member.name, part.member.shape)
@@ -230,14 +234,14 @@ test "every long overhang, load in one spot and fastening has a sentence that sa
 }
 
 test "a stretch isn't a load in one spot, and counts as one support" {
-  expect found(floors.open_kitchen(:girder), :midspan)
+  expect found(open_kitchen(:girder), :midspan)
     == [
       "Water tank puts 600 lb on Attic floor at 18 ft with nothing right below.",
       "Bedroom wall puts 2,600 lb on Upper floor at 13 ft with nothing right below.",
       "Post 1 puts 5,575 lb on Ground floor at 14 ft with nothing right below.",
       "Post 2 puts 2,345 lb on Ground floor at 24 ft with nothing right below.",
     ].join(" ")
-  expect found(floors.overhanging(), :continuous).ends_with("itself for Girder.")
+  expect found(overhanging(), :continuous).ends_with("itself for Girder.")
   expect found(under_a_tank([8, 16]), :continuous).ends_with("itself for Floor.")
 }
 
@@ -248,38 +252,37 @@ test "taking out a girder asks about the spans that it leaves, and not about its
       "Floor would span 8 ft between Post 8 and Post 16, where today it lies on Girder from 6 to 18 ft (4,800 lb).",
       "Floor would span 8 ft between Post 16 and East wall, up from 6 ft.",
     ].join(" ")
-  expect found(marking(floors.end_to_end(), "Second", :removed), :longer_span)
+  expect found(marking(end_to_end(), "Second", :removed), :longer_span)
     == "Floor would span 6 ft between Post 6 and First, where today it lies on Second from 6 to 11.5 ft (1,750 lb)."
 }
 
 test "a floor that's pried off a girder is said to be once, at either end or both" {
   pried = "An overhang pries Floor up off Girder between"
-  expect found(floors.overhanging(), :lifted) == "{pried} 16 and 20 ft."
-  expect found(floors.floor_on(posts([4, 24]), [girder(4.0, 24.0)]), :lifted)
-    == "{pried} 4 and 8 ft."
-  expect found(floors.floor_on(posts([4, 20]), [girder(4.0, 20.0)]), :lifted)
+  expect found(overhanging(), :lifted) == "{pried} 16 and 20 ft."
+  expect found(floor_on(posts([4, 24]), [girder(4.0, 24.0)]), :lifted) == "{pried} 4 and 8 ft."
+  expect found(floor_on(posts([4, 20]), [girder(4.0, 20.0)]), :lifted)
     == "{pried} 4 and 8 ft and between 16 and 20 ft."
-  expect found(floors.floor_on(posts([0, 18, 20]), [girder(0.0, 18.0)]), :lifted)
+  expect found(floor_on(posts([0, 18, 20]), [girder(0.0, 18.0)]), :lifted)
     == "{pried} 16 and 18 ft."
 }
 
 test "a halt names the stretch that a floor would tip up off" {
-  expect found(floors.floor_on(posts([0, 10]), [girder(0.0, 10.0)]), :halted)
+  expect found(floor_on(posts([0, 10]), [girder(0.0, 10.0)]), :halted)
     .ends_with("it would tip up off Girder, which it lies on from 0 to 10 ft.")
 }
 
 test "a beam under a floor is asked about until it's made a girder" {
-  expect found(floors.open_kitchen(:beam), :doubled_beams)
+  expect found(open_kitchen(:beam), :doubled_beams)
     == "Upper floor and Beam 1 are beams that share a stretch from 14 to 24 ft, and neither holds up the other."
-  expect found(floors.open_kitchen(:beam), :girder) == ""
-  expect found(floors.open_kitchen(:girder), :doubled_beams) == ""
-  expect found(floors.open_kitchen(:girder), :girder)
+  expect found(open_kitchen(:beam), :girder) == ""
+  expect found(open_kitchen(:girder), :doubled_beams) == ""
+  expect found(open_kitchen(:girder), :girder)
     == "Beam 1 holds up Upper floor from 14 to 24 ft (7,440 lb). With its own weight, its load is 7,740 lb. Its longest gap is 10 ft, between Post 1 and Post 2."
 }
 
 test "two beams are asked about only if they share half a foot at one height" {
   (left, y, is_asked) = each((23.5, 8.0, true), (24.0, 8.0, false), (6.0, 7.5, false))
-  house = floors.floor_on([], [("Other", :beam, 0, [(left, y), (30.0, y)])])
+  house = floor_on([], [("Other", :beam, 0, [(left, y), (30.0, y)])])
   expect found(house, :doubled_beams).contains("Floor and Other") == is_asked
 }
 
@@ -287,9 +290,9 @@ test "a girder's question gives just what's known" {
   expect found(under_a_tank([13, 14, 17, 18]), :girder)
     == "Girder holds up Floor from 6 to 18 ft (4,800 lb). Its longest gap is 3 ft, between Post 14 and Post 17."
   expect found(under_a_tank([8]), :girder) == "Girder holds up Floor from 6 to 18 ft (4,800 lb)."
-  expect found(floors.past_the_end(), :girder)
+  expect found(past_the_end(), :girder)
     == "Girder holds up nothing. With its own weight, its load is 0 lb. Its longest gap is 6 ft, between East wall and Post 30."
-  expect found(floors.adding(under_a_tank([6, 18]), [girder(6.0, 18.0, "Twin")]), :girder)
+  expect found(adding(under_a_tank([6, 18]), [girder(6.0, 18.0, "Twin")]), :girder)
     .contains("Twin holds up only itself, since another girder in the same place is given")
   expect found(marking(under_a_tank([8]), "Girder", :removed), :girder) == ""
 }
@@ -315,8 +318,8 @@ expect rounded_by_hand("Post 150 (+1,250 lb), 149 lb and 99 lb.")
 
 test "round figures change the weights in the questions, and nothing else" {
   set_time_limit(120s)
-  sketches = List.filled_by(200, seed => houses.scribbled(u16(seed)))
-    + [floors.old_and_new(), marking(floors.end_to_end(), "Second", :removed)]
+  sketches = List.filled_by(200, seed => random_houses.scribbled(u16(seed)))
+    + [old_and_new(), marking(end_to_end(), "Second", :removed)]
   var changed = Set<Topic>()
   for sketch in sketches {
     (exact, rounded) = (asked(sketch), asked(sketch, precision: :rounded))

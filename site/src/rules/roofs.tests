@@ -1,8 +1,10 @@
 // Rafter pairs, from the sketch to the questions.
+import ../helpers/random_houses
+import ../helpers/sample_houses { Prop, propped }
+import ../helpers/slope_model { by_the_inch, weight_west_of }
 import ./examples { Row, build }
 import ./frame { Frame }
 import ./halts
-import ./houses { propped }
 import ./questions
 import ./sketch { Sketch }
 import ./walk { Walk, follow_to_end }
@@ -97,14 +99,14 @@ test "the wall under a pair's steep side gets more than half" {
 }
 
 test "each load in a pair's step weighs what that stretch of its slopes does" (seed: u16) {
-  house = houses.lopsided(seed)
+  house = random_houses.lopsided(seed)
   (walk, roof) = (planned(house), house.members[0])
   step = walk.steps.first() else return
   var so_far = 0
   for split in step.division.splits {
     :stretch(from, to) = split.load.source else panic("nothing rests on the roof")
     so_far += split.load.pounds
-    expect (F64(so_far) - houses.weight_west_of(to, roof)).abs() <= 1.0
+    expect (F64(so_far) - weight_west_of(to, roof)).abs() <= 1.0
     expect 2 * split.load.x == from + to and not (from < roof.shape.corners[1].x < to)
   }
 
@@ -115,9 +117,9 @@ test "each load in a pair's step weighs what that stretch of its slopes does" (s
 test "a pair's shares balance where its weight lies, and it tips if that's past a post" (
   seed: u16,
 ) {
-  walk = planned(houses.lopsided(seed))
+  walk = planned(random_houses.lopsided(seed))
   (roof, supports) = (walk.frame.parts[0].member, walk.frame.parts[0].supports)
-  moment = houses.by_the_inch(roof).sum(((pounds, x)) => pounds * x)
+  moment = by_the_inch(roof).sum(((pounds, x)) => pounds * x)
   to_spare = min(
     moment - F64(roof.pounds * supports[0].x),
     F64(roof.pounds * supports[supports.size - 1].x) - moment,

@@ -1,7 +1,8 @@
 // Footings that are within reach of the top of a wall or a post.
+import ../helpers/edits { marking, named }
+import ../helpers/sample_houses { cellar_house }
+import ../helpers/walks { walked }
 import ./findings
-import ./floors { marking, named, walked }
-import ./sheds { cellar_house }
 import ./sketch { Sketch, Status, Version }
 
 // The loads on Floor, the west and east cellar walls, and Stoop.

@@ -1,5 +1,6 @@
+import ../helpers/random_houses
+import ../helpers/slope_model { by_the_inch }
 import ./examples { Row, build }
-import ./houses
 import ./shape { Kind }
 import ./sketch { Sketch }
 
@@ -152,7 +153,7 @@ fn Walk.share_if_held_at(self, step: Step, x: Int) -> F64 {
   member = @frame.parts[step.part].member
   received = @tallies[step.part].received.map(load => (F64(load.pounds), F64(load.x)))
   var share = 0.0
-  for (pounds, at) in received + houses.by_the_inch(member) {
+  for (pounds, at) in received + by_the_inch(member) {
     side = places.filter(place => (place < x) == (at < F64(x)))
     neighbor = side.min_by(place => (place - x).abs()) else panic("an outer support was let go")
     part = (at - F64(neighbor)) / F64(x - neighbor)
@@ -163,7 +164,7 @@ fn Walk.share_if_held_at(self, step: Step, x: Int) -> F64 {
 }
 
 test "a span lets go of a middle support only if that would have to pull it down" (seed: u16) {
-  walk = walked(houses.scribbled(seed))
+  walk = walked(random_houses.scribbled(seed))
   for step in walk.steps {
     supports = walk.frame.parts[step.part].supports
     rounding = F64(supports.size + walk.tallies[step.part].received.size + 2) / 2.0
@@ -174,7 +175,7 @@ test "a span lets go of a middle support only if that would have to pull it down
 }
 
 test "a halt for a circle names a member whose weight would come back to it" (seed: u16) {
-  walk = walked(houses.scribbled(seed))
+  walk = walked(random_houses.scribbled(seed))
   some(Halt { part, reason: :circle }) = walk.halt else return
   var reached = walk.frame.parts[part].supports.map(support => support.on), next = 0
   while next < reached.size {
@@ -236,7 +237,7 @@ test "the longest girder is worked under the most beams" {
 test "the generated houses have every kind of member, plan and ending" {
   var seen = Map<Text, Int>()
   for seed in 0..200 {
-    sketch = houses.scribbled(u16(seed))
+    sketch = random_houses.scribbled(u16(seed))
     walk = walked(sketch)
     var features: List<Text> = [
       match walk.halt?.reason {

@@ -1,5 +1,5 @@
 import test_tabs { css, open_blank_tab, open_tab, role }
-import ../helpers { ledger, open_barn }
+import ../helpers/browser_tabs { ledger, open_barn, reading }
 
 with test_tabs
 
@@ -61,6 +61,6 @@ test "a sketch that was saved before there were girders opens with the same load
   tab.store(:local, "sketch", `{"title":"Shed","members":[` + members.join(",") + "]}")
   tab.visit("/")
   tab.click("Skip to the end")
-  expect ["Beam", "West", "East"].map(name => helpers.reading(tab, name))
+  expect ["Beam", "West", "East"].map(name => reading(tab, name))
     == ["300 lb", "730 lb", "1,290 lb"]
 }

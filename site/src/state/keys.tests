@@ -1,5 +1,5 @@
 import test_tabs { css }
-import ../helpers { ledger, open_barn }
+import ../helpers/browser_tabs { ledger, open_barn }
 
 with test_tabs
 

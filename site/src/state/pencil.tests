@@ -1,6 +1,7 @@
 import test_tabs { BrowserTab, css, wait }
-import ../helpers { enter, ledger, open_barn, open_with, reading }
-import ../rules/floors
+import ../helpers/browser_tabs { enter, ledger, open_barn, open_with, reading }
+import ../helpers/edits { marking }
+import ../helpers/sample_houses { under_a_tank }
 import ../rules/sketch { Sketch }
 
 with test_tabs
@@ -186,9 +187,7 @@ test "drawing lands under the pointer when zoomed in on a phone" {
 
 test "a girder and its beam can each be picked, even if one is taken out" {
   set_time_limit(120s)
-  tab = open_with(
-    floors.marking(floors.under_a_tank([8, 16]), each("Tank", "Girder", "Floor"), :removed)
-  )
+  tab = open_with(marking(under_a_tank([8, 16]), each("Tank", "Girder", "Floor"), :removed))
   tab.click("Sketch")
   for (height, name) in [(7.6, "Girder"), (8.1, "Floor"), (7.2, "Girder"), (8.2, "Floor")] {
     click_at(tab, (13.0, height))

@@ -1,6 +1,6 @@
 import random { Rng }
 import test_tabs { BrowserTab, css, open_tab }
-import ../helpers { ledger, row }
+import ../helpers/browser_tabs { ledger, row }
 import ../rules/shape { Kind }
 
 with test_tabs

@@ -1,7 +1,7 @@
 import test_tabs { BrowserTab, css }
-import ../helpers { ledger, open_with }
+import ../helpers/browser_tabs { ledger, open_with }
+import ../helpers/random_houses
 import ../rules/frame { Frame }
-import ../rules/houses
 import ../rules/walk { Walk, follow_to_end }
 import ../rules/words { pounds }
 
@@ -31,7 +31,7 @@ fn expect_to_show(tab: BrowserTab, whole: Walk, moves: Int) {
 // The first generated house with a plan whose walk goes a fair way, and then halts or finishes.
 fn seed_for(should_halt: Bool) -> u16 {
   for seed in 0..200 {
-    sketch = houses.scribbled(u16(seed))
+    sketch = random_houses.scribbled(u16(seed))
     whole = follow_to_end(Frame(sketch, :planned))
     is_busy = sketch.has_removals() and whole.at_footings() > 0 and 8 <= whole.steps.size <= 20
     if is_busy and (whole.halt is not none) == should_halt { return u16(seed) }
@@ -42,7 +42,7 @@ fn seed_for(should_halt: Bool) -> u16 {
 
 test "the page shows the same walk going forward, going back and scrubbing" {
   set_time_limit(120s)
-  sketch = houses.scribbled(seed_for(each(false, true)))
+  sketch = random_houses.scribbled(seed_for(each(false, true)))
   whole = follow_to_end(Frame(sketch, :planned))
   tab = open_with(sketch)
   for moves in 1..=whole.moves() {

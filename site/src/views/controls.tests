@@ -1,7 +1,7 @@
 import test_tabs { BrowserTab, css }
-import ../helpers { fits_inside, ledger, open_with }
+import ../helpers/browser_tabs { fits_inside, ledger, open_with }
+import ../helpers/sample_houses { shed }
 import ../rules/examples
-import ../rules/sheds { shed }
 
 with test_tabs
 

@@ -1,8 +1,7 @@
 import test_tabs { css, open_tab }
-import ../helpers { ledger, open_barn, open_with, reading, step }
+import ../helpers/browser_tabs { ledger, open_barn, open_with, reading, step }
+import ../helpers/sample_houses { old_and_new, open_kitchen, overhanging, propped }
 import ../rules/examples
-import ../rules/floors
-import ../rules/houses
 
 with test_tabs
 
@@ -39,7 +38,7 @@ test "overhangs, and loads right over a support, are explained" {
 
 test "a rafter pair's step shows what each side weighs, and how long its slope is" {
   roof: examples.Row = ("Roof", :rafter_pair, 6600, [(0.0, 8.0), (5.0, 20.0), (21.0, 8.0)])
-  tab = open_with(houses.propped(roof, [
+  tab = open_with(propped(roof, [
     ("West wall", :wall, 0.0, :existing),
     ("Post", :post, 5.0, :existing),
     ("East wall", :wall, 21.0, :existing),
@@ -89,7 +88,7 @@ test "the advice beside a halt names a beam that hangs from the roof" {
 }
 
 test "a floor's step hands its girder one total, and the girder's step divides that" {
-  tab = open_with(floors.open_kitchen(:girder))
+  tab = open_with(open_kitchen(:girder))
   tab.press_in("Go to Upper floor", "enter")
   expect tab.texts(css("#step-shares li"))
     == ["To West wall 5,735 lb", "To Beam 1 from 14 to 24 ft 7,440 lb", "To East wall 6,025 lb"]
@@ -101,7 +100,7 @@ test "a floor's step hands its girder one total, and the girder's step divides t
 }
 
 test "a floor's own weight along a girder is one load, even where it's pried off" {
-  tab = open_with(floors.overhanging())
+  tab = open_with(overhanging())
   step(tab, 1)
   expect tab.texts(css("#step-shares li")) == ["To Girder from 0 to 20 ft 4,800 lb"]
   expect tab.texts(css(".working .load"))
@@ -115,7 +114,7 @@ test "a floor's own weight along a girder is one load, even where it's pried off
 }
 
 test "a floor on two girders hands each one total" {
-  tab = open_with(floors.old_and_new())
+  tab = open_with(old_and_new())
   step(tab, 1)
   expect tab.texts(css("#step-shares li"))[1..3]
     == ["To Old from 6 to 11.5 ft 1,750 lb", "To New from 12 to 18 ft 1,850 lb"]

@@ -1,8 +1,8 @@
 import json
 import test_tabs { BrowserTab, css, wait }
-import ../helpers { enter, open_with }
+import ../helpers/browser_tabs { enter, open_with }
+import ../helpers/edits { named }
 import ../rules/examples
-import ../rules/floors { named }
 import ../rules/sketch { Member, Sketch }
 
 with test_tabs

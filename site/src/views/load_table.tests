@@ -1,10 +1,10 @@
 import random
 import test_tabs { BrowserTab, css }
-import ../helpers { fits_across, fits_inside, open_with, row }
+import ../helpers/browser_tabs { fits_across, fits_inside, open_with, row }
+import ../helpers/edits { adding, marking, renaming }
+import ../helpers/random_houses
+import ../helpers/sample_houses { shed }
 import ../rules/examples { Row }
-import ../rules/floors { adding, marking, named }
-import ../rules/houses
-import ../rules/sheds { shed }
 import ../rules/sketch { Member, Sketch, Status, max_members }
 
 with test_tabs
@@ -57,23 +57,17 @@ fn show_table(tab: BrowserTab, width: Int) {
   tab.focus(css("#report [role=region]"))
 }
 
-fn renaming(sketch: Sketch, name: Str, new_name: Str) -> Sketch {
-  var changed = copy sketch
-  changed.update(Member { ..named(sketch, name), name: new_name })
-  changed
-}
-
-fn open_kitchen() -> Sketch { marking(examples.farmhouse(), "Kitchen wall", :removed) }
+fn without_kitchen_wall() -> Sketch { marking(examples.farmhouse(), "Kitchen wall", :removed) }
 
 fn with_long_names() -> Sketch {
-  west = renaming(open_kitchen(), "West wall", "Downstairs outside wall, west")
+  west = renaming(without_kitchen_wall(), "West wall", "Downstairs outside wall, west")
   renaming(west, "East wall", "Downstairs outside wall, east")
 }
 
 fn first_name(tab: BrowserTab) -> Text { tab.texts(css("#report td"))[0] }
 
 test "a phone shows each member with all of its figures" {
-  tab = open_with(open_kitchen(), has_touch_screen: true)
+  tab = open_with(without_kitchen_wall(), has_touch_screen: true)
   show_table(tab, each(320, 360, 390))
   expect row(tab, "East wall") == ["700 lb", "7,475 lb", "10,700 lb", "+3,225"]
   expect row(tab, "Kitchen wall") == ["440 lb", "5,600 lb", "taken out", "−5,600"]
@@ -167,7 +161,7 @@ test "a generated house's table shows whole in any window, by touch or with a mo
   set_time_limit(240s)
   var kinds_seen = Set<(Int, Bool)>()
   for seed in 0..12 {
-    var sketch = houses.scribbled(u16(seed)), rng = random.stream(u16(seed), 3)
+    var sketch = random_houses.scribbled(u16(seed)), rng = random.stream(u16(seed), 3)
     for member in copy sketch.members {
       pounds = if seed % 3 == 0 and member.kind() != :footing { 1_000_000 } else { member.pounds }
       status = if seed % 4 == 0 { :existing } else { member.status }

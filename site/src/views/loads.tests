@@ -1,11 +1,11 @@
 import random
 import test_tabs { BrowserTab, css }
-import ../helpers { open_with, row }
+import ../helpers/browser_tabs { open_with, row }
+import ../helpers/edits { adding, marking }
+import ../helpers/random_houses
+import ../helpers/sample_houses { shed }
 import ../rules/examples
-import ../rules/floors { adding, marking }
-import ../rules/houses
 import ../rules/shape { Point, Shape }
-import ../rules/sheds { shed }
 import ../rules/sketch { Member, Sketch }
 
 with test_tabs
@@ -88,7 +88,7 @@ const names = [
 // A generated house that's sunk in the ground and off to the east or west, with its footings
 // doubled and something on its roof. So there are labels at every edge. Some are long or heavy.
 fn at_the_edges(seed: u16) -> Sketch {
-  var sketch = houses.scribbled(seed), rng = random.stream(seed, 2)
+  var sketch = random_houses.scribbled(seed), rng = random.stream(seed, 2)
   for footing in sketch.members.filter(it => it.kind() == :footing) {
     _ = sketch.add(footing.shape)
   }
@@ -130,7 +130,7 @@ test "each whole load and change in a generated house's diagram is the one in th
   set_time_limit(120s)
   var changes = 0
   for seed in 0..6 {
-    sketch = houses.built(u16(seed)).sketch
+    sketch = random_houses.built(u16(seed)).sketch
     tab = open_with(sketch)
     if seed % 2 == 1 { tab.click("Round figures") }
     for member in sketch.members.filter(it => it.kind().is_receiver() and it.is_in(:planned)) {

@@ -1,8 +1,8 @@
 import test_tabs { BrowserTab, css, open_tab }
-import ../helpers { open_barn, open_with, row }
-import ../rules/floors
+import ../helpers/browser_tabs { open_barn, open_with, row }
+import ../helpers/random_houses
+import ../helpers/sample_houses { old_and_new }
 import ../rules/frame { Frame }
-import ../rules/houses
 import ../rules/walk { follow_to_end }
 
 with test_tabs
@@ -60,7 +60,7 @@ test "a generated house's diagram has a bold figure for each whole load, and for
   set_time_limit(120s)
   var halts = 0
   for seed in 0..12 {
-    sketch = houses.scribbled(u16(seed))
+    sketch = random_houses.scribbled(u16(seed))
     walk = follow_to_end(Frame(sketch, :planned))
     if walk.halt is not none { halts += 1 }
     tab = open_with(sketch)
@@ -97,7 +97,7 @@ test "a printout has the report and its caution, and no controls" {
 }
 
 test "girders are in the table" {
-  tab = open_with(floors.old_and_new())
+  tab = open_with(old_and_new())
   tab.click(css("a[href='#report']"))
   expect row(tab, "Old") == ["0 lb", "3,600 lb", "1,750 lb", "−1,850"]
   expect row(tab, "New") == ["0 lb", "not there", "1,850 lb", "+1,850"]

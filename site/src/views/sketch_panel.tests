@@ -1,8 +1,9 @@
 import test_tabs { BrowserTab, css }
-import ../helpers { enter, ledger, open_barn, reading }
+import ../helpers/browser_tabs { enter, ledger, open_barn, open_with, reading }
+import ../helpers/sample_houses {
+  floor_on, girder, old_and_new, open_kitchen, overhanging, posts, propped, under_a_tank,
+}
 import ../rules/examples
-import ../rules/floors
-import ../rules/houses
 import ../rules/sketch { Sketch }
 
 with test_tabs
@@ -92,7 +93,7 @@ test "a wedge marks each place where a member rests, and goes when it no longer 
 
 test "a wall with a new post inside it isn't said to hold up nothing" {
   floor: examples.Row = ("Floor", :beam, 2400, [(0.0, 8.0), (24.0, 8.0)])
-  tab = helpers.open_with(houses.propped(floor, [
+  tab = open_with(propped(floor, [
     ("West wall", :wall, 0.0, :existing),
     ("East wall", :wall, 24.0, :existing),
     ("Post", :post, 24.0, :proposed),
@@ -143,7 +144,7 @@ fn neighbors(tab: BrowserTab, name: Str) -> Text {
 }
 
 test "the fields of a floor and of its girder name their stretch once" {
-  tab = helpers.open_with(floors.under_a_tank([8, 16]))
+  tab = open_with(under_a_tank([8, 16]))
   expect neighbors(tab, "Floor")
     == "As drawn, it holds up Tank. It rests on West wall at 0 ft, Girder from 6 to 18 ft (4,800 lb) and East wall at 24 ft."
   expect neighbors(tab, "Girder")
@@ -151,18 +152,18 @@ test "the fields of a floor and of its girder name their stretch once" {
 }
 
 test "a stretch has no total in the fields until its floor has been worked" {
-  tab = helpers.open_with(floors.floor_on(floors.posts([0, 10]), [floors.girder(0.0, 10.0)]))
+  tab = open_with(floor_on(posts([0, 10]), [girder(0.0, 10.0)]))
   expect neighbors(tab, "Floor").ends_with("It rests on Girder from 0 to 10 ft.")
 }
 
 test "a girder's fields say where another is given its floor's weight" {
-  expect neighbors(helpers.open_with(floors.old_and_new()), "Old").starts_with(
+  expect neighbors(open_with(old_and_new()), "Old").starts_with(
     "As drawn, it holds up Floor from 6 to 11.5 ft (1,750 lb), and could hold up Floor from 12 to 18 ft, but another girder in the same place is given that weight."
   )
 }
 
 test "the fields of two beams that share a stretch say to make the lower one a girder" {
-  tab = helpers.open_with(floors.open_kitchen(:beam))
+  tab = open_with(open_kitchen(:beam))
   tab.click("Sketch")
   for (name, other) in [("Upper floor", "Beam 1"), ("Beam 1", "Upper floor")] {
     tab.press_in("Select {name}", "enter")
@@ -176,7 +177,7 @@ test "the fields of two beams that share a stretch say to make the lower one a g
 }
 
 test "a stretch has a wedge at each end, and none between" {
-  tab = helpers.open_with(floors.overhanging())
+  tab = open_with(overhanging())
   tab.click("Sketch")
   expect tab.count(css(".wedge[d*=' -96 ']")) == 2 and tab.count(css(".wedge[d*=' -90 ']")) == 3
 }
@@ -187,7 +188,7 @@ fn flags(tab: BrowserTab) -> (Bool, Bool) {
 }
 
 test "a typed weight is entered though it's the same as the stand-in" {
-  tab = helpers.open_with(Sketch("Blank"))
+  tab = open_with(Sketch("Blank"))
   for control in ["Sketch", "Beam", "Or type where it goes"] { tab.click(control) }
   for (field, feet) in [("Right end", "10"), ("Height", "8")] { enter(tab, field, feet) }
   tab.focus("In the plan")

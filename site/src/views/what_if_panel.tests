@@ -1,6 +1,6 @@
 import test_tabs { css, open_tab }
-import ../helpers { ledger, open_barn, open_with, reading }
-import ../rules/floors
+import ../helpers/browser_tabs { ledger, open_barn, open_with, reading }
+import ../helpers/sample_houses { old_and_new, under_a_tank }
 
 with test_tabs
 
@@ -83,7 +83,7 @@ test "the page still works when nothing can be saved" {
 }
 
 test "a girder is taken out and put back like a wall" {
-  tab = open_with(floors.under_a_tank([8, 16]))
+  tab = open_with(under_a_tank([8, 16]))
   tab.click("What if…")
   tab.click("Take out Girder")
   expect tab.texts(css("#shifts li"))[..2]
@@ -96,7 +96,7 @@ test "a girder is taken out and put back like a wall" {
 }
 
 test "girders are among the gains and losses" {
-  tab = open_with(floors.old_and_new())
+  tab = open_with(old_and_new())
   tab.click("What if…")
   expect tab.texts(css("#shifts li")) == ["Old 3,600 → 1,750 lb −1,850", "New 0 → 1,850 lb +1,850"]
 }

@@ -1,7 +1,8 @@
+// Opens the page, works its controls and reads what it shows.
 import json
 import test_tabs { BoundingBox, BrowserTab, css, open_blank_tab }
-import ./rules/examples
-import ./rules/sketch { Sketch }
+import ../rules/examples
+import ../rules/sketch { Sketch }
 
 pub fn open_with(sketch: Sketch, has_touch_screen: Bool = false) -> BrowserTab {
   tab = open_blank_tab()

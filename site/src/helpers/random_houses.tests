@@ -1,9 +1,8 @@
-// Generates houses for the other tests. Places are in inches.
+// Generates houses from a seed. Places are in inches.
 import random { Rng }
-import ./examples { Row, build }
-import ./measures
-import ./shape { Kind, Point, Shape }
-import ./sketch { Id, Member, Sketch, Status }
+import ../rules/shape { Kind, Point, Shape }
+import ../rules/sketch { Id, Member, Sketch, Status }
+import ./sample_houses { propped }
 
 // A place where a member is meant to rest, and what's meant to hold it there.
 pub data Seat { x: Int, on: Id }
@@ -230,30 +229,6 @@ pub fn scribbled(seed: u16) -> Sketch {
   sketch
 }
 
-// A wall or a post, this many feet across.
-pub type Prop = (Text, Kind, F64, Status)
-
-// A span on weightless walls and posts, drawn in the order given. Each rises to it from a footing.
-pub fn propped(span: Row, props: [Prop]) -> Sketch {
-  shape = build("", [span]).members[0].shape
-  var rows: List<Row> = [span]
-  for (name, kind, x, _) in props {
-    height = shape.height_at(measures.snap(x * 12.0)) else panic("a prop isn't under its span")
-    rows.push((name, kind, 0, [(x, 0.0), (x, F64(measures.snap(F64(height))) / 12.0)]))
-  }
-
-  for inches in Set.of(props.map(prop => measures.snap(prop.2 * 12.0))) {
-    rows.push(("Footing", :footing, 0, [(F64(inches) / 12.0, 0.0)]))
-  }
-
-  var sketch = build("", rows)
-  for i, prop in props {
-    sketch.update(Member { ..sketch.members[i + 1], status: prop.3 })
-  }
-
-  sketch
-}
-
 // A rafter pair of any size and pitches, with a post somewhere under each side, and maybe more.
 pub fn lopsided(seed: u16) -> Sketch {
   var rng = random.new(seed)
@@ -271,25 +246,4 @@ pub fn lopsided(seed: u16) -> Sketch {
     ("Roof", :rafter_pair, pounds, corners),
     places.map(x => ("Post", Kind.post, F64(x) / 2.0, Status.existing)),
   )
-}
-
-// How much of a span's weight lies west of x, if each inch along its slopes weighs the same.
-pub fn weight_west_of(x: Int, span: Member) -> F64 {
-  var west = 0.0, whole = 0.0
-  for i in 1..span.shape.corners.size {
-    (a, b) = (span.shape.corners[i - 1], span.shape.corners[i])
-    length = F64(b.x - a.x).hypot(F64(b.y - a.y))
-    west += length * F64(x.clamp(a.x, b.x) - a.x) / F64(b.x - a.x)
-    whole += length
-  }
-
-  F64(span.pounds) * west / whole
-}
-
-// A span's weight an inch at a time, as pounds and where they act.
-pub fn by_the_inch(span: Member) -> List<(F64, F64)> {
-  List.filled_by(span.shape.extent(), i => {
-    x = span.shape.left() + i
-    (weight_west_of(x + 1, span) - weight_west_of(x, span), F64(x) + 0.5)
-  })
 }
