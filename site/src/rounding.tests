@@ -3,7 +3,7 @@ import test_tabs { BrowserTab, css, open_tab, wait }
 import ./helpers/browser_tabs { enter, ledger, open_with, reading, row, step }
 import ./helpers/edits { adding, marking }
 import ./helpers/random_houses
-import ./helpers/sample_houses { open_kitchen }
+import ./helpers/sample_houses { open_kitchen, shed }
 import ./rules/examples { build }
 import ./rules/questions
 import ./rules/sketch { Sketch }
@@ -11,18 +11,6 @@ import ./rules/sketch { Sketch }
 with test_tabs
 
 const switch = "Round figures"
-
-fn shed() -> Sketch {
-  build("Shed", [
-    ("Floor", :beam, 4840, [(0.0, 8.0), (24.0, 8.0)]),
-    ("West wall", :wall, 402, [(0.0, 0.0), (0.0, 8.0)]),
-    ("Post", :post, 60, [(12.0, 0.0), (12.0, 8.0)]),
-    ("East wall", :wall, 402, [(24.0, 0.0), (24.0, 8.0)]),
-    ("West footing", :footing, 0, [(0.0, 0.0)]),
-    ("Post footing", :footing, 0, [(12.0, 0.0)]),
-    ("East footing", :footing, 0, [(24.0, 0.0)]),
-  ])
-}
 
 fn open_rounded(sketch: Sketch) -> BrowserTab {
   tab = open_with(sketch)

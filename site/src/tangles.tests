@@ -2,12 +2,11 @@
 import random
 import ./drawing/flows
 import ./drawing/labels
+import ./helpers/walks { walked }
 import ./rules/bearings
-import ./rules/frame { Frame }
 import ./rules/questions
 import ./rules/shape { Kind, Point, Shape }
 import ./rules/sketch { Sketch }
-import ./rules/walk { follow_to_end }
 
 test "a tangle of strokes is walked, drawn and asked about" (seed: u16) {
   var rng = random.new(seed), sketch = Sketch("Tangle")
@@ -17,7 +16,7 @@ test "a tangle of strokes is walked, drawn and asked about" (seed: u16) {
     _ = sketch.add(Shape.stroked(Kind.all[rng.below(Kind.all.size)], from, to) else continue)
   }
 
-  walk = follow_to_end(Frame(sketch, :planned))
+  walk = walked(sketch)
   waiting = walk.tallies.filter(tally => tally.stage == :waiting)
   expect flows.piles(walk).sum(it => it.pounds) + waiting.sum(it => it.own) == walk.traveling()
   expect flows.ribbons(walk, bearings.largest_share(walk)).size == walk.steps.size

@@ -2,14 +2,13 @@
 import test_tabs { BrowserTab, css, open_tab }
 import ./helpers/browser_tabs { enter, open_barn, open_with }
 import ./helpers/random_houses
+import ./helpers/walks { asked, walked }
 import ./rules/examples { Row, build }
-import ./rules/frame { Frame }
 import ./rules/halts
 import ./rules/precision { Precision }
 import ./rules/questions { Topic, caution }
 import ./rules/shape { Kind }
 import ./rules/sketch { Sketch }
-import ./rules/walk { follow_to_end }
 
 const verdicts: List<Text> = [
   "safe", "sound", "adequate", "strong enough", "fine", " ok", "okay", "stable", "sturdy", "secure",
@@ -47,11 +46,10 @@ test "nothing is called safe in the questions or the hints for any generated hou
   var topics = Set<Topic>()
   for seed in 0..200 {
     sketch = random_houses.scribbled(u16(seed))
-    planned = follow_to_end(Frame(sketch, :planned))
-    asked = questions.to_ask(sketch, follow_to_end(Frame(sketch, :today)), planned, precision)
-    expect_only_caution(questions.as_letter(sketch, asked, precision))
+    (planned, to_ask) = (walked(sketch), asked(sketch, precision))
+    expect_only_caution(questions.as_letter(sketch, to_ask, precision))
     if planned.halt is some(halt) { expect verdicts_in(halts.hint(planned.frame, halt)) == [] }
-    for question in asked { _ = topics.add(question.topic) }
+    for question in to_ask { _ = topics.add(question.topic) }
   }
 
   expect topics.size == Topic.all.size

@@ -1,11 +1,8 @@
 import ../helpers/random_houses
 import ../helpers/sample_houses { propped }
+import ../helpers/walks { walked }
 import ./examples
-import ./frame { Frame }
-import ./sketch { Status, Version }
-import ./walk { follow_to_end }
-
-fn walked(sketch: Sketch, version: Version) -> Walk { follow_to_end(Frame(sketch, version)) }
+import ./sketch { Status }
 
 // A sketch in which the members that are `absent` were never drawn. Only a carrier stays
 // new, since that puts it ahead of another in the same place.

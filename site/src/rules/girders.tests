@@ -5,23 +5,12 @@ import ../helpers/sample_houses {
   end_to_end, floor_on, girder, old_and_new, open_kitchen, outer_walls, overhanging, past_the_end,
   posts, too_low, under_a_tank,
 }
-import ../helpers/walks { walked }
+import ../helpers/walks { halt_in, loads, walked }
 import ./examples { Row, build }
 import ./findings
 import ./frame { Frame }
 import ./rivals
-import ./sketch { Sketch, Status, Version }
-import ./walk { Reason }
-
-fn loads(sketch: Sketch, names: [Text], version: Version = :planned) -> List<Int> {
-  walk = walked(sketch, version)
-  names.filter_map(name => walk.load_on(named(sketch, name).id))
-}
-
-fn halt_in(sketch: Sketch) -> (Text, Reason)? {
-  halted = walked(sketch)
-  halted.halt.map(halt => ("{halted.frame.name_of(halt.part)}", halt.reason))
-}
+import ./sketch { Sketch, Status }
 
 test "a girder in place of the kitchen wall carries the upper floor, and a beam doesn't" {
   expect loads(open_kitchen(:beam), ["Beam 1"]) == [300]

@@ -5,26 +5,13 @@ import ../helpers/sample_houses {
   end_to_end, floor_on, girder, old_and_new, open_kitchen, outer_walls, overhanging, past_the_end,
   posts, propped, shed, under_a_tank,
 }
-import ../helpers/walks { walked }
+import ../helpers/walks { asked, walked }
 import ./examples { build }
 import ./frame { Frame, Part }
 import ./sketch { Member, Status }
-import ./walk { follow_to_end }
-
-fn asked(sketch: Sketch, precision: Precision = :exact) -> List<Question> {
-  (today, planned) = (follow_to_end(Frame(sketch, :today)), follow_to_end(Frame(sketch, :planned)))
-  to_ask(sketch, today, planned, precision)
-}
 
 fn found(sketch: Sketch, topic: Topic) -> Text {
   asked(sketch).filter(it => it.topic == topic).flat_map(it => it.findings).join(" ")
-}
-
-fn barn_with(name: Str, status: Status) -> Sketch {
-  var barn = examples.barn()
-  member = barn.members.first_where(it => it.name == name) else panic("no such member")
-  barn.update(Member { ..member, status })
-  barn
 }
 
 test "the farmhouse raises questions even though all its weight gets down" {
@@ -45,7 +32,7 @@ test "the farmhouse raises questions even though all its weight gets down" {
 }
 
 test "taking out a wall asks about its load, the longer span and whatever gains" {
-  barn = barn_with("Stall wall", :removed)
+  barn = marking(examples.barn(), "Stall wall", :removed)
   expect found(barn, :removal).ends_with("Stall wall, which passes down 2,700 lb today.")
   expect found(barn, :longer_span)
     == "Loft beam would span 24 ft between West wall and East wall, up from 16 ft."
@@ -99,10 +86,10 @@ fn walls_around(foot: Int, walls: [Int]) -> (Int, Int)? {
 }
 
 test "a halt is the first question, whichever house it's in" {
-  planned = barn_with("Ridge post", :removed)
+  planned = marking(examples.barn(), "Ridge post", :removed)
   expect asked(planned)[0].topic == :halted and found(planned, :heaviest) == ""
   expect found(planned, :halted).starts_with("The walk halts with 6,500 lb still traveling. West")
-  today = barn_with("Ridge post", :proposed)
+  today = marking(examples.barn(), "Ridge post", :proposed)
   expect found(today, :halted).starts_with("The walk through today’s house halts. West rafter")
   expect found(today, :proposal) == "We’d add Ridge post, with a load of 1,600 lb."
 }
@@ -161,7 +148,7 @@ fn count_supports(part: Part, frame: Frame) -> Int {
 
 test "whatever the walk leaves out or changes is asked about, and nothing else is" (seed: u16) {
   sketch = random_houses.scribbled(seed)
-  walk = follow_to_end(Frame(sketch, :planned))
+  walk = walked(sketch)
   said = Map.of(asked(sketch), it => (it.topic, it.findings.join(" ")))
   for member in sketch.members {
     part = walk.frame.parts.first_where(it => it.member == member)
@@ -183,7 +170,7 @@ test "whatever the walk leaves out or changes is asked about, and nothing else i
     expect is_asked == step.division.supports.any(support => support.joint == :fastened)
   }
 
-  is_halted = walk.halt is not none or follow_to_end(Frame(sketch, :today)).halt is not none
+  is_halted = walk.halt is not none or walked(sketch, :today).halt is not none
   expect (said.keys()[0] == :halted) == is_halted
 }
 

@@ -2,19 +2,15 @@
 import ../helpers/random_houses
 import ../helpers/sample_houses { Prop, propped }
 import ../helpers/slope_model { by_the_inch, weight_west_of }
+import ../helpers/walks { asked, walked }
 import ./examples { Row, build }
-import ./frame { Frame }
 import ./halts
-import ./questions
 import ./sketch { Sketch }
-import ./walk { Walk, follow_to_end }
+import ./walk { Walk }
 
 const saltbox: Row = ("Roof", :rafter_pair, 6600, [(0.0, 8.0), (5.0, 20.0), (21.0, 8.0)])
 const mirrored_saltbox: Row = ("Roof", :rafter_pair, 6600, [(0.0, 8.0), (16.0, 20.0), (21.0, 8.0)])
 const gable: Row = ("Roof", :rafter_pair, 4800, [(0.0, 8.0), (12.0, 20.0), (24.0, 8.0)])
-
-fn today(sketch: Sketch) -> Walk { follow_to_end(Frame(sketch, :today)) }
-fn planned(sketch: Sketch) -> Walk { follow_to_end(Frame(sketch, :planned)) }
 
 fn why_halted(walk: Walk) -> Text? { walk.halt.map(halt => halts.explain(walk.frame, halt)) }
 
@@ -23,9 +19,7 @@ fn roof_shares(walk: Walk) -> List<Int> {
   walk.steps[0].division.shares
 }
 
-fn findings(sketch: Sketch) -> List<Text> {
-  questions.to_ask(sketch, today(sketch), planned(sketch), :exact).flat_map(it => it.findings)
-}
+fn findings(sketch: Sketch) -> List<Text> { asked(sketch).flat_map(it => it.findings) }
 
 test "taking out the only wall under a pair's west side halts the plan" {
   house = propped(saltbox, [
@@ -33,14 +27,14 @@ test "taking out the only wall under a pair's west side halts the plan" {
     ("Post", :post, each(5.0, 7.0), :existing),
     ("East wall", :wall, 21.0, :existing),
   ])
-  (plan, why) = (planned(house), "Roof has nothing under its west side.")
-  expect why_halted(plan) == why and today(house).is_finished()
+  (plan, why) = (walked(house), "Roof has nothing under its west side.")
+  expect why_halted(plan) == why and walked(house, :today).is_finished()
   expect (plan.at_footings(), plan.traveling()) == (0, 6600)
   expect findings(house)[0] == "The walk halts with 6,600 lb still traveling. {why}"
 }
 
 test "a pair with nothing east of its peak halts, and names that side" {
-  plan = planned(propped(mirrored_saltbox, [
+  plan = walked(propped(mirrored_saltbox, [
     ("Wall", :wall, 0.0, :existing), ("Post", :post, 16.0, :existing),
   ]))
   expect why_halted(plan) == "Roof has nothing under its east side."
@@ -49,7 +43,7 @@ test "a pair with nothing east of its peak halts, and names that side" {
 
 test "a post partway up a side is enough, and the overhang is asked about" {
   house = propped(gable, [("Post", :post, 4.0, :existing), ("Wall", :wall, 24.0, :existing)])
-  expect roof_shares(planned(house)) == [2880, 1920]
+  expect roof_shares(walked(house)) == [2880, 1920]
   expect findings(house).has("Roof reaches 4 ft past Post at its west end.")
 }
 
@@ -77,7 +71,7 @@ test "a pair's halt gives the first reason that's true, however it's held" {
       else => none
     }
 
-    expect why_halted(planned(build("", rows))) == expected
+    expect why_halted(walked(build("", rows))) == expected
   }
 }
 
@@ -87,20 +81,20 @@ test "a saltbox's sides of 13 ft and 20 ft weigh 2,600 lb and 4,000 lb" {
     ("Post", :post, 5.0, :removed),
     ("East wall", :wall, 21.0, :existing),
   ])
-  expect roof_shares(today(house)) == [1300, 3300, 2000]
-  expect roof_shares(planned(house)) == [3814, 2786]
+  expect roof_shares(walked(house, :today)) == [1300, 3300, 2000]
+  expect roof_shares(walked(house)) == [3814, 2786]
 }
 
 test "the wall under a pair's steep side gets more than half" {
   roof: Row = ("Roof", :rafter_pair, 6000, [(0.0, 8.0), (6.0, 16.0), (24.0, 8.0)])
   house = propped(roof, [("West", :wall, 0.0, :existing), ("East", :wall, 24.0, :existing)])
-  shares = roof_shares(planned(house))
+  shares = roof_shares(walked(house))
   expect (shares[0] - 3260).abs() <= 2 and shares.sum() == 6000
 }
 
 test "each load in a pair's step weighs what that stretch of its slopes does" (seed: u16) {
   house = random_houses.lopsided(seed)
-  (walk, roof) = (planned(house), house.members[0])
+  (walk, roof) = (walked(house), house.members[0])
   step = walk.steps.first() else return
   var so_far = 0
   for split in step.division.splits {
@@ -117,7 +111,7 @@ test "each load in a pair's step weighs what that stretch of its slopes does" (s
 test "a pair's shares balance where its weight lies, and it tips if that's past a post" (
   seed: u16,
 ) {
-  walk = planned(random_houses.lopsided(seed))
+  walk = walked(random_houses.lopsided(seed))
   (roof, supports) = (walk.frame.parts[0].member, walk.frame.parts[0].supports)
   moment = by_the_inch(roof).sum(((pounds, x)) => pounds * x)
   to_spare = min(
@@ -147,7 +141,7 @@ test "a pair that just balances halts, and one with a pound to spare is worked" 
     rows.extend([("Post", :post, 0, [(x, 0.0), (x, 14.0)]), ("Footing", :footing, 0, [(x, 0.0)])])
   }
 
-  expect (planned(build("", rows)).halt is not none) == tips
+  expect (walked(build("", rows)).halt is not none) == tips
 }
 
 fn advice(walk: Walk) -> Text { walk.halt.map(halt => halts.hint(walk.frame, halt)) else "" }
@@ -162,7 +156,7 @@ const tie_on_walls: List<Row> = [
 
 test "a roof whose eaves pass over a tie beam halts, and the advice says why" {
   roof: Row = ("Roof", :rafter_pair, 5200, [(-1.0, 7.0), (12.0, 20.0), (25.0, 7.0)])
-  walk = planned(build("", tie_on_walls + [roof]))
+  walk = walked(build("", tie_on_walls + [roof]))
   expect why_halted(walk) == "Nothing in the sketch holds up Roof."
   expect advice(walk).starts_with(
     "Tie is taken to hang from Roof, as a collar does. If Roof really sits on Tie, redraw Roof to end on that beam."
@@ -172,18 +166,18 @@ test "a roof whose eaves pass over a tie beam halts, and the advice says why" {
 test "a girder is taken to hang from a roof just as a beam is" {
   tie: Row = ("Tie", :girder, 0, tie_on_walls[0].3)
   roof: Row = ("Roof", :rafter_pair, 5200, [(-1.0, 7.0), (12.0, 20.0), (25.0, 7.0)])
-  expect advice(planned(build("", [tie, roof] + tie_on_walls[1..]))).starts_with(
+  expect advice(walked(build("", [tie, roof] + tie_on_walls[1..]))).starts_with(
     "Tie is taken to hang from Roof, as a collar does. If Roof really sits on Tie, redraw Roof to end on that girder."
   )
 }
 
 test "a roof that's redrawn to end on its tie beam is walked to the ground" {
-  walk = planned(build("", tie_on_walls + [("Roof", :rafter_pair, 5200, gable.3)]))
+  walk = walked(build("", tie_on_walls + [("Roof", :rafter_pair, 5200, gable.3)]))
   expect walk.is_finished() and walk.load_on(1) == 3800 and walk.load_on(2) == 3800
 }
 
 test "a beam isn't said to hang from a wall that halts" {
-  walk = planned(build("", tie_on_walls[..3]))
+  walk = walked(build("", tie_on_walls[..3]))
   expect advice(walk)
     == "It has to stand on a beam, a wall or a footing. Bare ground doesn’t count."
 }
@@ -220,7 +214,7 @@ test "advice for a roof that lacks a support names just the beams that hang from
     rows += with_post(("Collar", :beam, 0, [(6.0, 14.0), (18.0, 14.0)]), 17.0)
   }
 
-  walk = planned(build("", rows))
+  walk = walked(build("", rows))
   expect (why_halted(walk) else "").starts_with(why)
   (said, tips) = (advice(walk), why.contains("overhang"))
   expect said.contains("Tie") == (has_tie and not tips)

@@ -1,21 +1,15 @@
 // Footings that are within reach of the top of a wall or a post.
-import ../helpers/edits { marking, named }
+import ../helpers/edits { marking }
 import ../helpers/sample_houses { cellar_house }
-import ../helpers/walks { walked }
+import ../helpers/walks { loads, walked }
 import ./findings
-import ./sketch { Sketch, Status, Version }
+import ./sketch { Status, Version }
 
-// The loads on Floor, the west and east cellar walls, and Stoop.
-fn loads(sketch: Sketch, version: Version = :planned) -> List<Int?> {
-  walk = walked(sketch, version: version)
-  ["Floor", "West cellar wall", "East cellar wall", "Stoop"].map(
-    name => walk.load_on(named(sketch, name).id)
-  )
-}
+const members: List<Text> = ["Floor", "West cellar wall", "East cellar wall", "Stoop"]
 
 test "a stoop's footing doesn't take the house off its cellar wall" {
   house = cellar_house(stoop: each(25.0, 24.5))
-  expect loads(house) == [14_000, 10_000, 10_000, 0]
+  expect loads(house, members) == [14_000, 10_000, 10_000, 0]
   expect findings.unloaded(walked(house).frame)
     == ["The sketch shows nothing resting on West wall and East wall."]
 }
@@ -26,11 +20,11 @@ test "a stoop's footing takes the weight in whichever house has no cellar wall t
     (Status.proposed, Version.planned, Version.today),
   )
   house = marking(cellar_house(), "East cellar wall", status)
-  expect loads(house, version: with_wall) == [14_000, 10_000, 10_000, 0]
-  expect loads(house, version: without) == [9400, 10_000, none, 7000]
+  expect loads(house, members, version: with_wall) == [14_000, 10_000, 10_000, 0]
+  expect loads(house, members, version: without) == [9400, 10_000, none, 7000]
 }
 
 test "a footing that's right under a place still comes first" {
-  expect loads(cellar_house(end: 26.0, floor: 5200)) == [14_400, 10_000, 10_000, 400]
-  expect loads(cellar_house(stoop: 24.0)) == [9400, 10_000, 3000, 7000]
+  expect loads(cellar_house(end: 26.0, floor: 5200), members) == [14_400, 10_000, 10_000, 400]
+  expect loads(cellar_house(stoop: 24.0), members) == [9400, 10_000, 3000, 7000]
 }

@@ -1,17 +1,13 @@
 import ../helpers/random_houses
 import ../helpers/slope_model { by_the_inch }
+import ../helpers/walks { halt_in, walked }
 import ./examples { Row, build }
 import ./shape { Kind }
 import ./sketch { Sketch }
 
-fn walked(sketch: Sketch) -> Walk { follow_to_end(Frame(sketch, :planned)) }
-
 fn Walk.name(self, part: Size) -> Text { @frame.name_of(part) }
 
-fn halt_of(rows: [Row]) -> (Text, Reason)? {
-  walk = walked(build("", rows))
-  walk.halt.map(halt => (walk.name(halt.part), halt.reason))
-}
+fn halt_of(rows: [Row]) -> (Text, Reason)? { halt_in(build("", rows)) }
 
 fn post_at(x: F64) -> List<Row> {
   [("Post {x}", :post, 0, [(x, 0.0), (x, 8.0)]), ("Footing {x}", :footing, 0, [(x, 0.0)])]

@@ -1,8 +1,8 @@
 import test_tabs { BrowserTab, css }
 import ../helpers/browser_tabs { ledger, open_with }
 import ../helpers/random_houses
-import ../rules/frame { Frame }
-import ../rules/walk { Walk, follow_to_end }
+import ../helpers/walks { walked }
+import ../rules/walk { Walk }
 import ../rules/words { pounds }
 
 with test_tabs
@@ -32,7 +32,7 @@ fn expect_to_show(tab: BrowserTab, whole: Walk, moves: Int) {
 fn seed_for(should_halt: Bool) -> u16 {
   for seed in 0..200 {
     sketch = random_houses.scribbled(u16(seed))
-    whole = follow_to_end(Frame(sketch, :planned))
+    whole = walked(sketch)
     is_busy = sketch.has_removals() and whole.at_footings() > 0 and 8 <= whole.steps.size <= 20
     if is_busy and (whole.halt is not none) == should_halt { return u16(seed) }
   }
@@ -43,7 +43,7 @@ fn seed_for(should_halt: Bool) -> u16 {
 test "the page shows the same walk going forward, going back and scrubbing" {
   set_time_limit(120s)
   sketch = random_houses.scribbled(seed_for(each(false, true)))
-  whole = follow_to_end(Frame(sketch, :planned))
+  whole = walked(sketch)
   tab = open_with(sketch)
   for moves in 1..=whole.moves() {
     tab.click("Next step")

@@ -2,8 +2,7 @@ import test_tabs { BrowserTab, css, open_tab }
 import ../helpers/browser_tabs { open_barn, open_with, row }
 import ../helpers/random_houses
 import ../helpers/sample_houses { old_and_new }
-import ../rules/frame { Frame }
-import ../rules/walk { follow_to_end }
+import ../helpers/walks { walked }
 
 with test_tabs
 
@@ -61,7 +60,7 @@ test "a generated house's diagram has a bold figure for each whole load, and for
   var halts = 0
   for seed in 0..12 {
     sketch = random_houses.scribbled(u16(seed))
-    walk = follow_to_end(Frame(sketch, :planned))
+    walk = walked(sketch)
     if walk.halt is not none { halts += 1 }
     tab = open_with(sketch)
     for member in sketch.members {
