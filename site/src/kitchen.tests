@@ -1,6 +1,7 @@
 // A family replaces the farmhouse's kitchen wall with a girder on two posts.
 import test_tabs { BrowserTab, css, open_tab }
 import ./helpers/browser_tabs { enter, ledger, open_with, reading }
+import ./helpers/pointers { drag }
 import ./helpers/sample_houses { open_kitchen }
 import ./rules/shape { Kind, Shape }
 
@@ -24,15 +25,12 @@ test "a beam is drawn and made a girder, which outlasts a reload, and Save and O
   tab = open_tab("/")
   for control in ["What if…", "Take out Kitchen wall", "Draw a replacement"] { tab.click(control) }
   for (tool, from, to) in [
-    ("Post", (168.0, -12.0), (168.0, -120.0)),
-    ("Post", (288.0, -12.0), (288.0, -120.0)),
-    ("Beam", (168.0, -120.0), (288.0, -120.0)),
+    ("Post", (14.0, 1.0), (14.0, 10.0)),
+    ("Post", (24.0, 1.0), (24.0, 10.0)),
+    ("Beam", (14.0, 10.0), (24.0, 10.0)),
   ] {
     tab.click(tool)
-    tab.point_at(css("#stage"), from.0, from.1)
-    tab.pointer_down()
-    tab.point_at(css("#stage"), to.0, to.1)
-    tab.pointer_up()
+    drag(tab, from, to)
   }
 
   enter(tab, "Weight in pounds", "300")

@@ -1,27 +1,11 @@
 import test_tabs { BrowserTab, css, wait }
 import ../helpers/browser_tabs { enter, ledger, open_barn, open_with, reading }
 import ../helpers/edits { marking }
+import ../helpers/pointers { Feet, click_at, drag, land, point, slide, start_drag, swipe }
 import ../helpers/sample_houses { under_a_tank }
 import ../rules/sketch { Sketch }
 
 with test_tabs
-
-type Feet = (F64, F64)
-
-fn point(tab: BrowserTab, at: Feet) { tab.point_at(css("#stage"), at.0 * 12.0, at.1 * -12.0) }
-
-fn start_drag(tab: BrowserTab, from: Feet, to: Feet) {
-  point(tab, from)
-  tab.pointer_down()
-  point(tab, to)
-}
-
-fn drag(tab: BrowserTab, from: Feet, to: Feet) {
-  start_drag(tab, from, to)
-  tab.pointer_up()
-}
-
-fn click_at(tab: BrowserTab, at: Feet) { drag(tab, at, at) }
 
 fn sketching_barn() -> BrowserTab {
   tab = open_barn()
@@ -86,12 +70,6 @@ test "a weight that's still being typed is kept when a finger picks the next mem
   expect tab.value("Name") == "Stall wall" and ledger(tab)[2] == "6,750 lb"
 }
 
-fn swipe(tab: BrowserTab, from: Feet, to: Feet) {
-  tab.finger_down(css("#stage"), from.0 * 12.0, from.1 * -12.0)
-  if to != from { tab.finger_move(css("#stage"), to.0 * 12.0, to.1 * -12.0) }
-  tab.finger_up()
-}
-
 test "whatever a finger does to the drawing, a typed entry is kept as if Enter had come first" {
   set_time_limit(120s)
   (field, typed) = each(("Name", "Cow wall"), ("Weight in pounds", "250"), ("Foot", "1"))
@@ -121,8 +99,8 @@ test "whatever a finger does to the drawing, a typed entry is kept as if Enter h
 
 test "a drag that the browser cuts off changes nothing" {
   tab = sketching_barn()
-  tab.finger_down(css("#stage"), 288.0, -60.0)
-  tab.finger_move(css("#stage"), 276.0, -60.0)
+  land(tab, 1, (24.0, 5.0))
+  slide(tab, 1, (23.0, 5.0))
   expect reading(tab, "Stall wall") == "2,780 lb"
   tab.cancel_touch()
   expect reading(tab, "Stall wall") == "2,700 lb" and tab.is_disabled("Undo")

@@ -1,19 +1,10 @@
 import random { Rng }
 import test_tabs { BrowserTab, css, open_tab }
 import ../helpers/browser_tabs { ledger, row }
+import ../helpers/pointers { Feet, land, slide }
 import ../rules/shape { Kind }
 
 with test_tabs
-
-type Feet = (F64, F64)
-
-fn land(tab: BrowserTab, finger: Int, at: Feet) {
-  tab.finger_down(css("#stage"), at.0 * 12.0, at.1 * -12.0, finger: finger)
-}
-
-fn slide(tab: BrowserTab, finger: Int, to: Feet) {
-  tab.finger_move(css("#stage"), to.0 * 12.0, to.1 * -12.0, finger: finger)
-}
 
 // On this phone, 3 ft is about 20 pixels.
 fn spread_and_lift(tab: BrowserTab, west: Feet, east: Feet) {

@@ -32,7 +32,7 @@ fn faults(tab: BrowserTab, least_side: F64) -> List<Text> {
 }
 
 // Drags the slider by a finger, from one part of its length to another.
-fn slide(tab: BrowserTab, from: F64, to: F64) {
+fn scrub(tab: BrowserTab, from: F64, to: F64) {
   box = tab.bounding_box("Step")
   travel = box.width - box.height
   tab.finger_down("Step", box.height / 2.0 + from * travel, box.height / 2.0)
@@ -47,9 +47,9 @@ test "on a phone, the walk's controls show whole, and a finger scrubs from end t
   for mode in modes {
     tab.click(mode)
     expect faults(tab, 44.0) == []
-    slide(tab, 0.0, 1.0)
+    scrub(tab, 0.0, 1.0)
     expect ledger(tab)[0] == "37,380 lb"
-    slide(tab, 1.0, 0.0)
+    scrub(tab, 1.0, 0.0)
     expect ledger(tab)[0] == "0 lb"
   }
 }

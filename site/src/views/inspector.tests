@@ -2,6 +2,7 @@ import json
 import test_tabs { BrowserTab, css, wait }
 import ../helpers/browser_tabs { enter, open_with }
 import ../helpers/edits { named }
+import ../helpers/pointers { Feet, click_at, tap_at }
 import ../rules/examples
 import ../rules/sketch { Member, Sketch }
 
@@ -9,8 +10,8 @@ with test_tabs
 
 const field = "Weight in pounds"
 
-// A way to end an entry. Places are in inches on the drawing.
-type Exit = key(Text) | click(Text) | tap(Text) | click_at(F64, F64) | tap_at(F64, F64)
+// A way to end an entry.
+type Exit = key(Text) | click(Text) | tap(Text) | click_at(Feet) | tap_at(Feet)
 
 const exits: List<Exit> = [
   :key("enter"),
@@ -21,12 +22,12 @@ const exits: List<Exit> = [
   :click("Follow"),
   :click("Make it a girder"),
   :click("Select Stall wall"),
-  :click_at(480.0, -180.0),
+  :click_at((40.0, 15.0)),
   :tap("Done"),
   :tap("Follow"),
   :tap("Make it a girder"),
   :tap("Select Stall wall"),
-  :tap_at(480.0, -180.0),
+  :tap_at((40.0, 15.0)),
 ]
 
 fn leave(tab: BrowserTab, exit: Exit) {
@@ -34,15 +35,8 @@ fn leave(tab: BrowserTab, exit: Exit) {
     :key(key) => tab.press(key)
     :click(target) => tab.click(target)
     :tap(target) => tab.tap(target)
-    :click_at(x, y) => {
-      tab.point_at(css("#stage"), x, y)
-      tab.pointer_down()
-      tab.pointer_up()
-    }
-    :tap_at(x, y) => {
-      tab.finger_down(css("#stage"), x, y)
-      tab.finger_up()
-    }
+    :click_at(at) => click_at(tab, at)
+    :tap_at(at) => tap_at(tab, at)
   }
 }
 

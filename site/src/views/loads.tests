@@ -2,6 +2,7 @@ import random
 import test_tabs { BrowserTab, css }
 import ../helpers/browser_tabs { open_with, row }
 import ../helpers/edits { adding, marking }
+import ../helpers/pointers { point }
 import ../helpers/random_houses
 import ../helpers/sample_houses { shed }
 import ../rules/examples
@@ -155,8 +156,8 @@ test "a member that's dragged to any edge keeps its label in view, and the view 
   tab.resize(390, 844)
   for control in ["Skip to the end", "Sketch"] { tab.click(control) }
   view = tab.attribute(css("#stage"), "viewBox")
-  for (x, y) in [(0.0, -48.0), (180.0, -96.0), (288.0, 4.0)] {
-    tab.point_at(css("#stage"), x, y)
+  for on_a_member in [(0.0, 4.0), (15.0, 8.0), (24.0, -1.0 / 3.0)] {
+    point(tab, on_a_member)
     tab.pointer_down()
     for (across, down) in [(8.0, 150.0), (360.0, 150.0), (180.0, 4.0), (180.0, 345.0)] {
       tab.point_at(css(".window"), across, down)
