@@ -14,6 +14,20 @@ pub fn open_with(sketch: Sketch, has_touch_screen: Bool = false) -> BrowserTab {
 
 pub fn open_barn() -> BrowserTab { open_with(examples.barn()) }
 
+// The barn, walked to its end and open in Sketch.
+pub fn sketching_barn() -> BrowserTab {
+  tab = open_barn()
+  tab.click("Skip to the end")
+  tab.click("Sketch")
+  tab
+}
+
+pub fn editing_in_barn(name: Str) -> BrowserTab {
+  tab = sketching_barn()
+  tab.click("Edit {name}")
+  tab
+}
+
 pub fn step(tab: BrowserTab, count: Int) {
   for _ in 0..count { tab.click("Next step") }
 }

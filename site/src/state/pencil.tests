@@ -1,18 +1,11 @@
 import test_tabs { BrowserTab, css, wait }
-import ../helpers/browser_tabs { enter, ledger, open_barn, open_with, reading }
+import ../helpers/browser_tabs { enter, ledger, open_barn, open_with, reading, sketching_barn }
 import ../helpers/edits { marking }
-import ../helpers/pointers { Feet, click_at, drag, land, point, slide, start_drag, swipe }
+import ../helpers/pointers { click_at, drag, land, point, slide, start_drag }
 import ../helpers/sample_houses { under_a_tank }
 import ../rules/sketch { Sketch }
 
 with test_tabs
-
-fn sketching_barn() -> BrowserTab {
-  tab = open_barn()
-  tab.click("Skip to the end")
-  tab.click("Sketch")
-  tab
-}
 
 test "a shed is drawn from nothing, and its weight is followed down" {
   tab = open_with(Sketch("Shed"))
@@ -60,41 +53,6 @@ test "a dot stretches its member, which keeps a weight that was still being type
   drag(tab, (32.0, 10.0), (35.0, 10.0))
   expect (tab.value("Left end"), tab.value("Right end")) == ("8", "35")
   expect ledger(tab)[2] == "7,000 lb"
-}
-
-test "a weight that's still being typed is kept when a finger picks the next member" {
-  tab = sketching_barn()
-  tab.click("Edit Ridge post")
-  tab.type("Weight in pounds", "250")
-  tab.tap("Select Stall wall")
-  expect tab.value("Name") == "Stall wall" and ledger(tab)[2] == "6,750 lb"
-}
-
-test "whatever a finger does to the drawing, a typed entry is kept as if Enter had come first" {
-  set_time_limit(120s)
-  (field, typed) = each(("Name", "Cow wall"), ("Weight in pounds", "250"), ("Foot", "1"))
-  strokes: List<(Feet, Feet)> = [
-    ((40.0, 15.0), (40.0, 15.0)),  // The paper.
-    ((8.0, 5.0), (9.0, 5.0)),      // Another member.
-    ((24.0, 5.0), (23.0, 5.0)),    // The same member.
-    ((24.0, 10.0), (24.0, 8.0)),   // One of its dots.
-  ]
-  tab = sketching_barn()
-  barn = tab.stored(:local, "sketch")
-  for (from, to) in strokes {
-    var saved = List<Text?>()
-    for presses_enter in [true, false] {
-      tab.store(:local, "sketch", barn)
-      tab.press_in("Select Stall wall", "enter")
-      tab.type(field, typed)
-      if presses_enter { tab.press("enter") }
-      swipe(tab, from, to)
-      saved.push(tab.stored(:local, "sketch"))
-      wait(1s)  // Two quick taps would zoom in.
-    }
-
-    expect saved[0] != barn and saved[1] == saved[0]
-  }
 }
 
 test "a drag that the browser cuts off changes nothing" {

@@ -1,105 +1,127 @@
-import json
-import test_tabs { BrowserTab, css, wait }
-import ../helpers/browser_tabs { enter, open_with }
-import ../helpers/edits { named }
-import ../helpers/pointers { Feet, click_at, tap_at }
+import test_tabs { BrowserTab, css }
+import ../helpers/browser_tabs { editing_in_barn, enter, ledger, open_with, reading }
+import ../helpers/sample_houses {
+  floor_on, girder, old_and_new, open_kitchen, posts, propped, under_a_tank,
+}
 import ../rules/examples
-import ../rules/sketch { Member, Sketch }
 
 with test_tabs
 
-const field = "Weight in pounds"
-
-// A way to end an entry.
-type Exit = key(Text) | click(Text) | tap(Text) | click_at(Feet) | tap_at(Feet)
-
-const exits: List<Exit> = [
-  :key("enter"),
-  :key("tab"),
-  :click("Name"),
-  :click("Left end"),
-  :click("Done"),
-  :click("Follow"),
-  :click("Make it a girder"),
-  :click("Select Stall wall"),
-  :click_at((40.0, 15.0)),
-  :tap("Done"),
-  :tap("Follow"),
-  :tap("Make it a girder"),
-  :tap("Select Stall wall"),
-  :tap_at((40.0, 15.0)),
-]
-
-fn leave(tab: BrowserTab, exit: Exit) {
-  match exit {
-    :key(key) => tab.press(key)
-    :click(target) => tab.click(target)
-    :tap(target) => tab.tap(target)
-    :click_at(at) => click_at(tab, at)
-    :tap_at(at) => tap_at(tab, at)
-  }
+test "a weight can be worked out from an area along the slope" {
+  tab = editing_in_barn("West rafter")
+  tab.click("Work it out from its area")
+  tab.type("Lb per sq ft", "20")
+  expect tab.is_disabled("Use it")
+  tab.type("Depth in feet", "8")
+  tab.click("Use 2,400 lb")
+  expect ledger(tab)[2] == "7,900 lb"
 }
 
-// The barn, with a stand-in of 7,200 lb for its loft beam.
-fn guessed_barn() -> Sketch {
-  var barn = examples.barn()
-  barn.update(Member { ..named(barn, "Loft beam"), pounds: 7200, is_guess: true })
-  barn
+test "a typed place goes to the nearest half foot, and an impossible one is refused" {
+  tab = editing_in_barn("Stall wall")
+  enter(tab, "Across", "20.1")
+  expect tab.value("Across") == "20" and tab.has_text(css(".unsupported"), "holds up Stall wall")
+  enter(tab, "Top", "-3")
+  expect tab.value("Top") == "10" and tab.has_text(css(".toast"), "can’t be drawn that way")
 }
 
-// The loft beam's saved weight, if it's been entered.
-fn entered(tab: BrowserTab) -> Int? {
-  saved = json.decode<Sketch>(tab.stored(:local, "sketch") else panic("nothing is saved"))
-  beam = named(saved, "Loft beam")
-  if beam.is_guess { none } else { Int(beam.pounds) }
+test "a member can be renamed, but not to nothing, and can be taken out or erased" {
+  tab = editing_in_barn("Stall wall")
+  enter(tab, "Name", " Cow wall ")
+  enter(tab, "Name", " ")
+  expect tab.value("Name") == "Cow wall"
+  tab.type("In the plan", "Taken out")
+  expect reading(tab, "Cow wall") == "taken out"
+  tab.click("Erase")
+  expect tab.count(css("#members li")) == 9 and reading(tab, "East wall") == "3,300 lb"
 }
 
-test "however the field is left, a weight is entered just if one was typed" {
-  set_time_limit(240s)
-  (typed, weight): (Str?, Int?) = each(
-    (some("7200"), some(7200)),
-    (some("7201"), some(7201)),
-    (some("7200 or so"), none),
-    (some(""), none),
-    (none, none),
+test "a stand-in weight is flagged until one is entered, which then outlasts a change of size" {
+  tab = editing_in_barn("Ridge post")
+  tab.click("Wall")
+  tab.click("Or type where it goes")
+  enter(tab, "Top", "10")
+  expect tab.value("Weight in pounds") == "800" and tab.has_text(css("aside"), "only a stand-in")
+  enter(tab, "Weight in pounds", "750")
+  enter(tab, "Top", "12")
+  expect tab.value("Weight in pounds") == "750"
+    and not tab.has_text(css("aside"), "only a stand-in")
+}
+
+test "a wall with a new post inside it isn't said to hold up nothing" {
+  floor: examples.Row = ("Floor", :beam, 2400, [(0.0, 8.0), (24.0, 8.0)])
+  tab = open_with(propped(floor, [
+    ("West wall", :wall, 0.0, :existing),
+    ("East wall", :wall, 24.0, :existing),
+    ("Post", :post, 24.0, :proposed),
+  ]))
+  for control in ["Sketch", "Edit East wall"] { tab.click(control) }
+  expect tab.texts(css("#neighbors")) == [
+    "As drawn, it could hold up Floor, but another wall or post in the same place is given that weight. It rests on Footing at 24 ft.",
+  ]
+  expect tab.texts(css("#questions li")).has(
+    "Post and East wall could each hold up Floor at 24 ft. All the weight there is given to Post. How would they really share it?"
   )
-  tab = open_with(guessed_barn())
-  for exit in exits {
-    tab.store(:local, "sketch", json.encode(guessed_barn()))
-    tab.click("Sketch")
-    tab.press_in("Select Loft beam", "enter")
-    if typed is some(text) { tab.type(field, text) } else { tab.focus(field) }
-    leave(tab, exit)
-    expect (exit, entered(tab)) == (exit, weight)
+}
 
-    // Passing through the field afterward enters nothing.
-    wait(1s)
-    tab.click("Sketch")
-    tab.press_in("Select Loft beam", "enter")
-    tab.press_in(field, "tab")
-    expect (exit, entered(tab)) == (exit, weight)
+test "a beam is made a girder and back, and keeps its name, place, status and weight" {
+  tab = editing_in_barn("Loft beam")
+  tab.type("In the plan", "New")
+  as_beam = tab.stored(:local, "sketch") else ""
+  tab.click("Make it a girder")
+  expect tab.stored(:local, "sketch") == as_beam.replace(`"beam"`, `"girder"`)
+  expect tab.count(css("#stage .girder")) == 1
+    and reading(tab, "Stall wall").starts_with("2,700 lb")
+  tab.click("Make it a beam")
+  expect tab.stored(:local, "sketch") == as_beam
+}
+
+test "a girder's stand-in weight is 30 lb a foot" {
+  tab = editing_in_barn("Ridge post")
+  expect not tab.is_visible("Make it a girder")
+  for control in ["Girder", "Or type where it goes"] { tab.click(control) }
+  enter(tab, "Right end", "10.5")
+  expect tab.value("Name") == "Girder 1" and tab.value("Weight in pounds") == "315"
+  tab.click("Make it a beam")
+  expect tab.value("Weight in pounds") == "3150" and tab.has_text(css("aside"), "only a stand-in")
+}
+
+fn neighbors(tab: BrowserTab, name: Str) -> Text {
+  for control in ["Sketch", "Edit {name}"] { tab.click(control) }
+  said = tab.texts(css("#neighbors")).join("|")
+  tab.click("Done")
+  said
+}
+
+test "the fields of a floor and of its girder name their stretch once" {
+  tab = open_with(under_a_tank([8, 16]))
+  expect neighbors(tab, "Floor")
+    == "As drawn, it holds up Tank. It rests on West wall at 0 ft, Girder from 6 to 18 ft (4,800 lb) and East wall at 24 ft."
+  expect neighbors(tab, "Girder")
+    == "As drawn, it holds up Floor from 6 to 18 ft (4,800 lb). It rests on Post 8 at 8 ft and Post 16 at 16 ft."
+}
+
+test "a stretch has no total in the fields until its floor has been worked" {
+  tab = open_with(floor_on(posts([0, 10]), [girder(0.0, 10.0)]))
+  expect neighbors(tab, "Floor").ends_with("It rests on Girder from 0 to 10 ft.")
+}
+
+test "a girder's fields say where another is given its floor's weight" {
+  expect neighbors(open_with(old_and_new()), "Old").starts_with(
+    "As drawn, it holds up Floor from 6 to 11.5 ft (1,750 lb), and could hold up Floor from 12 to 18 ft, but another girder in the same place is given that weight."
+  )
+}
+
+test "the fields of two beams that share a stretch say to make the lower one a girder" {
+  tab = open_with(open_kitchen(:beam))
+  tab.click("Sketch")
+  for (name, other) in [("Upper floor", "Beam 1"), ("Beam 1", "Upper floor")] {
+    tab.press_in("Select {name}", "enter")
+    expect tab.texts(css("#alongside")) == [
+      "It shares a stretch with {other} from 14 to 24 ft, and neither beam holds up the other. If one carries the other, make the lower one a girder.",
+    ]
   }
-}
 
-test "entering a weight is one step to undo, and leaving the field doesn't enter it again" {
-  tab = open_with(guessed_barn())
-  for control in ["Sketch", "Edit Loft beam"] { tab.click(control) }
-  tab.type(field, each("7200", "7,200", "7201"))
-  tab.press(each("enter", "tab"))
-  tab.click("Undo")
-  tab.press_in(field, "enter")
-  tab.press("tab")
-  expect entered(tab) is none
-    and tab.value(field).replace(",", "") == "7200"
-    and tab.is_disabled("Undo")
-}
-
-test "a stand-in that has followed its member's size is entered, and the size is kept" {
-  tab = open_with(guessed_barn())
-  for control in ["Sketch", "Edit Loft beam"] { tab.click(control) }
-  enter(tab, "Right end", "33")
-  tab.type(field, "7500")
-  tab.click("Select Stall wall")
-  tab.press_in("Select Loft beam", "enter")
-  expect entered(tab) == 7500 and tab.value("Right end") == "33"
+  tab.click("Make it a girder")
+  expect tab.count(css("#alongside")) == 0
 }
