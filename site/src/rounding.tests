@@ -1,6 +1,6 @@
 // A family turns on Round figures.
 import test_tabs { BrowserTab, css, open_tab, wait }
-import ./helpers/browser_tabs { enter, ledger, open_with, reading, row, step }
+import ./helpers/browser_tabs { enter, ledger, open_with, questions_in, reading, row, step }
 import ./helpers/edits { adding, marking }
 import ./helpers/random_houses
 import ./helpers/sample_houses { open_kitchen, shed }
@@ -147,7 +147,7 @@ test "What if rounds the loads and the gains of taking out the post" {
   expect tab.texts(css("#candidates .muted")) == ["1,600 lb", "2,500 lb", "1,600 lb"]
   expect readings(tab, "West wall") == ["2,800 lb +1,200", "2,800 lb +1,200"]
   expect row(tab, "Post") == ["60 lb", "2,500 lb", "taken out", "−2,500"]
-  asked = text_of(tab, "#questions li")
+  asked = questions_in(tab)
   expect asked.contains("Post, which passes down 2,500 lb today.")
   expect asked.contains("Floor would span 24 ft between West wall and East wall, up from 12 ft.")
 }
@@ -159,7 +159,7 @@ test "a halt is rounded in What if, and is to the pound in the Follow panel" {
   expect text_of(tab, ".halt b") == "Its 4,800 lb can’t be followed any further."
   expect text_of(tab, "#difference") == "The house itself weighs 500 lb less."
   expect readings(tab, "Floor") == ["4,800 lb, halts here", "4,800 lb, halts here"]
-  expect text_of(tab, "#questions li").starts_with("The walk halts with 5,200 lb still traveling.")
+  expect questions_in(tab).starts_with("The walk halts with 5,200 lb still traveling.")
   tab.click("Follow")
   expect text_of(tab, ".halt b") == "Its 4,840 lb can’t be followed any further."
 }
@@ -171,7 +171,7 @@ test "a gain is worked out to the pound, so one that's too small to move a load 
     == ["Post 2,500 → 2,500 lb +30", "Post footing 2,500 → 2,500 lb +30"]
   expect row(tab, "Post") == ["60 lb", "2,500 lb", "2,500 lb", "+30"]
   expect text_of(tab, "#plan") == "With Box 1,234 lb added"
-  asked = text_of(tab, "#questions li")
+  asked = questions_in(tab)
   expect asked.contains("We’d add Box 1,234 lb, with a load of 30 lb.")
   expect asked.contains("More weight would go to Post (+30 lb) and Post footing (+30 lb).")
 }
@@ -224,7 +224,7 @@ test "a printout is rounded and says so, and leaves out the switch" {
 
 test "a stretch's total is rounded in the questions, and is to the pound in the fields" {
   tab = open_rounded(open_kitchen(:girder))
-  expect text_of(tab, "#questions li").contains(
+  expect questions_in(tab).contains(
     "Beam 1 holds up Upper floor from 14 to 24 ft (7,400 lb). With its own weight, its load is 7,700 lb."
   )
   tab.click("Sketch")

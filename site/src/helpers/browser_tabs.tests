@@ -47,6 +47,8 @@ pub fn row(tab: BrowserTab, name: Str) -> List<Text> {
   cells[start + 1..start + tab.count(css("#report th"))]
 }
 
+pub fn questions_in(tab: BrowserTab) -> Text { tab.texts(css("#questions li")).join("\n") }
+
 pub fn enter(tab: BrowserTab, field: Str, text: Str) {
   tab.type(field, text)
   tab.press("enter")

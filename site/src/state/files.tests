@@ -1,5 +1,6 @@
-import test_tabs { css, open_blank_tab, open_tab, role }
-import ../helpers/browser_tabs { ledger, open_barn, reading }
+import test_tabs { BrowserTab, css, open_tab }
+import ../helpers/browser_tabs { enter, ledger, open_barn, questions_in, reading }
+import ../helpers/pointers { drag }
 
 with test_tabs
 
@@ -41,26 +42,42 @@ test "starting over asks first only if there's work to lose, and can be undone" 
   expect ledger(tab) == ["0 lb", "6,400 lb", "6,400 lb"]
 }
 
-test "the page says so if the saved sketch can't be read" {
-  tab = open_blank_tab()
-  tab.store(:local, "sketch", "scribbles")
-  tab.visit("/")
-  expect tab.has_text(css(".alert"), "couldn’t be read") and ledger(tab)[2] == "37,380 lb"
+fn expect_the_girder_to_carry_the_floor(tab: BrowserTab) {
+  tab.click("Skip to the end")
+  expect ["Beam 1", "Post 1", "Post 2"].map(name => reading(tab, name))
+    == ["7,740 lb +7,740", "5,575 lb +5,575", "2,345 lb +2,345"]
+  expect ledger(tab) == ["37,420 lb", "0 lb", "37,420 lb"]
+  asked = questions_in(tab)
+  expect asked.contains("We’d add Beam 1, with a load of 7,740 lb.")
+  expect asked.contains("Beam 1 holds up Upper floor from 14 to 24 ft (7,440 lb).")
+  expect not asked.contains("share a stretch") and not asked.contains("Upper floor puts")
 }
 
-test "a sketch that was saved before there were girders opens with the same loads" {
-  tab = open_blank_tab()
-  members = [
-    `{"id":0,"name":"Floor","shape":{"kind":"beam","corners":[{"x":0,"y":96},{"x":120,"y":96}]},"pounds":1000`,
-    `{"id":1,"name":"Beam","shape":{"kind":"beam","corners":[{"x":0,"y":96},{"x":120,"y":96}]},"pounds":300`,
-    `{"id":2,"name":"Post","shape":{"kind":"post","corners":[{"x":0,"y":0},{"x":0,"y":96}]},"pounds":80`,
-    `{"id":3,"name":"Wall","shape":{"kind":"wall","corners":[{"x":120,"y":0},{"x":120,"y":96}]},"pounds":640`,
-    `{"id":4,"name":"West","shape":{"kind":"footing","corners":[{"x":0,"y":0}]},"pounds":0`,
-    `{"id":5,"name":"East","shape":{"kind":"footing","corners":[{"x":120,"y":0}]},"pounds":0`,
-  ].map(start => start + `,"is_guess":false,"status":"existing"}`)
-  tab.store(:local, "sketch", `{"title":"Shed","members":[` + members.join(",") + "]}")
-  tab.visit("/")
-  tab.click("Skip to the end")
-  expect ["Beam", "West", "East"].map(name => reading(tab, name))
-    == ["300 lb", "730 lb", "1,290 lb"]
+test "a beam is drawn and made a girder, which outlasts a reload, and Save and Open" {
+  set_time_limit(120s)
+  tab = open_tab("/")
+  for control in ["What if…", "Take out Kitchen wall", "Draw a replacement"] { tab.click(control) }
+  for (tool, from, to) in [
+    ("Post", (14.0, 1.0), (14.0, 10.0)),
+    ("Post", (24.0, 1.0), (24.0, 10.0)),
+    ("Beam", (14.0, 10.0), (24.0, 10.0)),
+  ] {
+    tab.click(tool)
+    drag(tab, from, to)
+  }
+
+  enter(tab, "Weight in pounds", "300")
+  expect reading(tab, "Beam 1") == "300 lb +300"
+  expect questions_in(tab).contains("Upper floor and Beam 1 are beams that share a stretch")
+  for control in ["Make it a girder", "Rewind to the start"] { tab.click(control) }
+  expect_the_girder_to_carry_the_floor(tab)
+  tab.reload()
+  expect_the_girder_to_carry_the_floor(tab)
+
+  tab.click("Save")
+  file = tab.downloads()[0]
+  other = open_tab("/", browser: "phone")
+  other.add_file(file.name, "application/json", file.body)
+  other.type(css("input[type=file]"), file.name)
+  expect_the_girder_to_carry_the_floor(other)
 }

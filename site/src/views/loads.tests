@@ -4,9 +4,9 @@ import ../helpers/browser_tabs { open_with, row }
 import ../helpers/edits { adding, marking }
 import ../helpers/pointers { point }
 import ../helpers/random_houses
-import ../helpers/sample_houses { shed }
+import ../helpers/sample_houses { open_kitchen, shed }
 import ../rules/examples
-import ../rules/shape { Point, Shape }
+import ../rules/shape { Kind, Point, Shape }
 import ../rules/sketch { Member, Sketch }
 
 with test_tabs
@@ -190,4 +190,57 @@ test "a tall house's printed diagram fits on one sheet" {
   tab.resize(980, 740)  // A letter sheet, on its side.
   tab.set_printing(true)
   expect tab.bounding_box(css("figure")).height < 740.0 and cut_off(tab, "#final") == []
+}
+
+// In inches on the sheet.
+data Area { left: F64, right: F64, bottom: F64, top: F64 }
+
+fn Area.crosses(self, other: Area) -> Bool {
+  @left < other.right and other.left < @right and @bottom < other.top and other.bottom < @top
+}
+
+// What a member covers, by the sizes in views/diagram.
+fn inked(shape: Shape) -> List<Area> {
+  (across, down, up) = match shape.kind {
+    :wall => (4.75, 0.0, 0.0)
+    :post => (2.75, 0.0, 0.0)
+    :girder => (0.0, 12.0, 0.0)
+    :footing => (12.0, 9.0, 0.0)
+    :heavy_thing => (8.0, 0.0, 21.0)
+    else => (3.25, 3.25, 3.25)
+  }
+
+  List.filled_by(shape.right() - shape.left() + 1, i => {
+    x = shape.left() + i
+    (low, high) = (shape.height_at(x) else shape.bottom(), shape.height_at(x) else shape.top())
+    Area {
+      left: F64(x) - across,
+      right: F64(x) + across,
+      bottom: F64(low) - down,
+      top: F64(high) + up,
+    }
+  })
+}
+
+test "no label crosses a member or another label, in either diagram" {
+  set_time_limit(120s)
+  (kind, width) = each((Kind.beam, 1400), (Kind.girder, 1400), (Kind.girder, 390))
+  house = open_kitchen(kind)
+  tab = open_with(house)
+  tab.resize(width, 900)
+  tab.click("Skip to the end")
+  for diagram in ["#stage", "#final"] {
+    // The earth is 6,000 inches wide, and the middle of its top is the sheet's zero.
+    earth = tab.bounding_box(css("{diagram} .earth"))
+    (scale, zero) = (6000.0 / earth.width, earth.x + earth.width / 2.0)
+    var taken = house.members.map(it => (it.name, inked(it.shape)))
+    for member in house.members {
+      box = tab.bounding_box(css("{diagram} .caption[data-name='{member.name}']"))
+      (left, top) = ((box.x - zero) * scale, (earth.y - box.y) * scale)
+      label = Area { left, right: left + box.width * scale, bottom: top - box.height * scale, top }
+      crossed = taken.filter(((_, areas)) => areas.any(it => it.crosses(label)))
+      expect crossed.map(((name, _)) => "{member.name} crosses {name}") == []
+      taken.push(("the label of {member.name}", [label]))
+    }
+  }
 }

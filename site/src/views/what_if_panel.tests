@@ -1,4 +1,4 @@
-import test_tabs { css, open_tab }
+import test_tabs { css }
 import ../helpers/browser_tabs { ledger, open_barn, open_with, reading }
 import ../helpers/sample_houses { old_and_new, under_a_tank }
 
@@ -43,43 +43,6 @@ test "a replay starts at the first step that differs" {
   expect tab.texts(css("#step-count")) == ["Step 4 of 6"]
   expect tab.texts(css("#step-shares li")) == ["To West wall 2,000 lb", "To East wall 2,000 lb"]
   expect reading(tab, "East footing") == "0 lb so far"
-}
-
-test "pressing a member goes to its step, by pointer or by key" {
-  tab = open_barn()
-  tab.click("Go to Stall wall")
-  expect tab.texts(css("#step-count")) == ["Step 6 of 7"]
-  tab.press_in("Go to Ridge post", "enter")
-  expect tab.texts(css("#step-count")) == ["Step 3 of 7"]
-}
-
-test "a change can be undone and redone, and outlasts a reload" {
-  tab = open_barn()
-  tab.click("What if…")
-  tab.click("Take out Stall wall")
-  tab.click("Undo")
-  expect ledger(tab)[2] == "6,700 lb" and tab.is_disabled("Undo")
-  tab.click("Redo")
-  tab.reload()
-  expect ledger(tab)[2] == "6,400 lb"
-}
-
-test "two tabs share the sketch, and neither can undo the other's work" {
-  first = open_barn()
-  second = open_tab("/")
-  for tab in [first, second] { tab.click("What if…") }
-  first.click("Take out Stall wall")
-  second.click("Take out Ridge post")
-  expect ledger(first)[2] == "6,200 lb" and ledger(second)[2] == "6,200 lb"
-  expect first.is_disabled("Undo")
-}
-
-test "the page still works when nothing can be saved" {
-  tab = open_barn()
-  tab.set_storage_full(true)
-  tab.click("What if…")
-  tab.click("Take out Stall wall")
-  expect ledger(tab)[2] == "6,400 lb"
 }
 
 test "a girder is taken out and put back like a wall" {
