@@ -1,5 +1,5 @@
 import test_tabs { css, open_tab, wait }
-import ./helpers/browser_tabs { ledger, open_barn, reading, step }
+import ./helpers/browser_tabs { ledger, open_barn, questions_in, reading, step }
 
 with test_tabs
 
@@ -10,6 +10,25 @@ test "the page opens on the farmhouse, drawn to scale" {
   expect reading(tab, "Roof") == "5,400 lb"
   expect ledger(tab) == ["0 lb", "37,380 lb", "37,380 lb"]
   expect tab.is_disabled("Back")
+}
+
+// This is the example in README.md.
+test "the farmhouse is walked to the ground, and its kitchen wall is taken out" {
+  tab = open_tab("/")
+  tab.click("Skip to the end")
+  expect ledger(tab)[0] == "37,380 lb"
+  for control in ["What if…", "Take out Kitchen wall"] { tab.click(control) }
+  shifts = tab.texts(css("#shifts li"))
+  expect shifts.has("West wall 7,965 → 9,900 lb +1,935")
+  expect shifts.has("East wall 7,475 → 10,700 lb +3,225")
+  expect shifts.has("Cellar post 7,860 → 3,660 lb −4,200")
+  expect tab.has_text(css("#difference"), "weighs 440 lb less")
+  expect ledger(tab)[0] == "36,940 lb"
+  expect questions_in(tab).starts_with(
+    "We’d like to take out Kitchen wall, which passes down 5,600 lb today. What has to take its place, and how is the house propped during the work?"
+  )
+  tab.click("Put back Kitchen wall")
+  expect ledger(tab)[0] == "37,380 lb"
 }
 
 test "each step moves weight down, and Back moves it up again" {

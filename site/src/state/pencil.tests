@@ -1,8 +1,9 @@
 import test_tabs { BrowserTab, css, wait }
 import ../helpers/browser_tabs { enter, ledger, open_barn, open_with, reading, sketching_barn }
-import ../helpers/edits { marking }
+import ../helpers/edits { adding, marking, renaming }
 import ../helpers/pointers { click_at, drag, land, point, slide, start_drag }
-import ../helpers/sample_houses { under_a_tank }
+import ../helpers/sample_houses { shed, under_a_tank }
+import ../rules/examples { Row }
 import ../rules/sketch { Sketch }
 
 with test_tabs
@@ -129,4 +130,18 @@ test "a girder and its beam can each be picked, even if one is taken out" {
     click_at(tab, (13.0, height))
     expect tab.value("Name") == name
   }
+}
+
+test "a full sketch takes no more, and has nothing to undo, until a member is erased" {
+  set_time_limit(120s)
+  box: Row = ("Box", :heavy_thing, 10, [(12.0, 8.0)])
+  tab = open_with(renaming(adding(shed(), List.filled(93, box)), "Box", "Spare box"))
+  expect ledger(tab)[2] == "6,634 lb"
+  for control in ["Sketch", "Heavy thing"] { tab.click(control) }
+  click_at(tab, (6.0, 8.0))
+  expect tab.has_text(css(".toast"), "A sketch can have up to 100 members.")
+  expect ledger(tab)[2] == "6,634 lb" and tab.is_disabled("Undo")
+  for control in ["Edit Spare box", "Erase"] { tab.click(control) }
+  click_at(tab, (6.0, 8.0))
+  expect ledger(tab)[2] == "7,124 lb"
 }

@@ -1,7 +1,7 @@
 import test_tabs { BrowserTab, css }
-import ../helpers/browser_tabs { editing_in_barn, enter, ledger, open_with, reading }
+import ../helpers/browser_tabs { editing_in_barn, enter, ledger, open_with, reading, row }
 import ../helpers/sample_houses {
-  floor_on, girder, old_and_new, open_kitchen, posts, propped, under_a_tank,
+  floor_on, girder, old_and_new, open_kitchen, posts, propped, shed, under_a_tank,
 }
 import ../rules/examples
 
@@ -15,6 +15,22 @@ test "a weight can be worked out from an area along the slope" {
   tab.type("Depth in feet", "8")
   tab.click("Use 2,400 lb")
   expect ledger(tab)[2] == "7,900 lb"
+}
+
+test "the depth is kept from one member to the next, and the pounds per square foot aren't" {
+  tab = open_with(shed())
+  for control in ["Sketch", "Edit Floor", "Work it out from its area"] { tab.click(control) }
+  tab.type("Lb per sq ft", "40")
+  tab.type("Depth in feet", "10")
+  for control in ["Use 9,600 lb", "Done", "Edit West wall", "Work it out from its area"] {
+    tab.click(control)
+  }
+
+  expect (tab.value("Depth in feet"), tab.value("Lb per sq ft")) == ("10", "")
+  expect tab.is_disabled("Use it")
+  tab.type("Lb per sq ft", "8")
+  tab.click("Use 640 lb")
+  expect row(tab, "West wall") == ["640 lb", "3,040 lb"]
 }
 
 test "a typed place goes to the nearest half foot, and an impossible one is refused" {

@@ -1,7 +1,8 @@
 import test_tabs { BrowserTab, css, open_tab }
-import ../helpers/browser_tabs { open_barn, open_with, row }
+import ../helpers/browser_tabs { open_barn, open_with, questions_in, row }
+import ../helpers/edits { adding }
 import ../helpers/random_houses
-import ../helpers/sample_houses { old_and_new }
+import ../helpers/sample_houses { old_and_new, shed }
 import ../helpers/walks { walked }
 
 with test_tabs
@@ -100,4 +101,32 @@ test "girders are in the table" {
   tab.click(css("a[href='#report']"))
   expect row(tab, "Old") == ["0 lb", "3,600 lb", "1,750 lb", "−1,850"]
   expect row(tab, "New") == ["0 lb", "not there", "1,850 lb", "+1,850"]
+}
+
+test "a new footing in an old one's place gets no load until the old one is taken out" {
+  tab = open_with(adding(shed(), [("New footing", :footing, 0, [(12.0, 0.0)])], :proposed))
+  expect row(tab, "New footing") == ["0 lb", "not there", "0 lb", "0"]
+  expect row(tab, "Post footing") == ["0 lb", "2,480 lb", "2,480 lb", "0"]
+  for control in ["Sketch", "Edit Post footing"] { tab.click(control) }
+  tab.type("In the plan", "Taken out")
+  expect row(tab, "New footing") == ["0 lb", "not there", "2,480 lb", "+2,480"]
+}
+
+test "a load in one spot is only counted in the stretch's total where its floor lies on a girder" {
+  with_tank = adding(shed(), [("Tank", :heavy_thing, 9000, [(6.0, 8.0)])])
+  expect questions_in(open_with(with_tank))
+    .contains("Tank puts 9,000 lb on Floor at 6 ft with nothing right below.")
+  with_girder = adding(with_tank, [("Girder", :girder, 360, [(0.0, 8.0), (12.0, 8.0)])])
+  said = questions_in(open_with(with_girder))
+  expect not said.contains("Tank")
+  expect said.contains(
+    "Girder holds up Floor from 0 to 12 ft (12,630 lb). With its own weight, its load is 12,990 lb."
+  )
+}
+
+test "a tall wall that's drawn around a post gets none of the floor that sits on the post" {
+  tab = open_with(adding(shed(), [("Tall wall", :wall, 500, [(12.0, 0.0), (12.0, 12.0)])]))
+  expect ["Post", "Tall wall", "Post footing"].map(name => row(tab, name)[1])
+    == ["2,480 lb", "500 lb", "2,980 lb"]
+  expect questions_in(tab).contains("The sketch shows nothing resting on Tall wall.")
 }

@@ -1,6 +1,6 @@
 import test_tabs { css }
-import ../helpers/browser_tabs { ledger, open_barn, open_with, reading }
-import ../helpers/sample_houses { old_and_new, under_a_tank }
+import ../helpers/browser_tabs { enter, ledger, open_barn, open_with, reading, row }
+import ../helpers/sample_houses { old_and_new, shed, under_a_tank }
 
 with test_tabs
 
@@ -62,4 +62,14 @@ test "girders are among the gains and losses" {
   tab = open_with(old_and_new())
   tab.click("What if…")
   expect tab.texts(css("#shifts li")) == ["Old 3,600 → 1,750 lb −1,850", "New 0 → 1,850 lb +1,850"]
+}
+
+test "a wall that's moved while planning moves in today's house too" {
+  tab = open_with(shed())
+  for control in ["What if…", "Take out Post"] { tab.click(control) }
+  expect row(tab, "Post")[1] == "2,480 lb"
+  for control in ["Sketch", "Edit East wall"] { tab.click(control) }
+  enter(tab, "Across", "23")
+  expect row(tab, "Post")[1] == "2,370 lb"
+  expect row(tab, "East wall") == ["402 lb", "1,722 lb", "2,927 lb", "+1,205"]
 }
