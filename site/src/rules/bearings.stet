@@ -1,9 +1,11 @@
 // Where one member rests on another, as people are told of it. The walk has a support at every half
 // foot where a beam lies on a girder, and here those are gathered into one stretch.
-import ./frame { Frame, Joint, Support }
+import ./frame { Frame, Support }
 import ./precision { Precision }
+import ./rivals
 import ./shape { grid }
 import ./sketch { Member }
+import ./touches { Joint }
 import ./walk { Step, Walk }
 import ./words { feet }
 
@@ -131,7 +133,7 @@ pub fn above(walk: Walk, lower: Size, precision: Precision) -> List<Text> {
 // Names each member that this one could hold up, but whose weight there is given to another.
 pub fn passing_over(frame: Frame, lower: Member) -> List<Text> {
   frame.parts.filter_map(part => {
-    given_away = part.supports.filter(it => frame.is_rival(lower, part.member.shape, it))
+    given_away = part.supports.filter(it => rivals.is_rival(frame, lower, part.member.shape, it))
     first = try given_away.first()
     along = if first.joint == :lying { " {location(given_away.map(it => it.x))}" } else { "" }
     "{part.member.name}{along}"

@@ -100,7 +100,7 @@ pub fn girders(walk: Walk, precision: Precision) -> List<Text> {
     above = bearings.above(walk, position, precision)
     held: Text = if not above.is_empty() {
       words.series(above)
-    } else if walk.frame.is_passed_over(part.member) {
+    } else if rivals.is_passed_over(walk.frame, part.member) {
       "only itself, since another girder in the same place is given the weight above it"
     } else {
       "nothing"
@@ -272,7 +272,7 @@ pub fn unloaded(frame: Frame) -> List<Text> {
     position = frame.position_of(part.member.id) else return false
     part.member.kind().is_carrier()
       and not frame.parts.any(other => other.rests_on(position))
-      and not frame.is_passed_over(part.member)
+      and not rivals.is_passed_over(frame, part.member)
   })
 }
 

@@ -1,6 +1,6 @@
 import ../helpers/random_houses { Seat }
 import ./examples { Row, build }
-import ./shape { Kind }
+import ./shape { Kind, Point }
 
 fn supports_in(sketch: Sketch, name: Str) -> List<Text> {
   frame = Frame(sketch, :planned)

@@ -2,7 +2,46 @@
 // up, and beams that run along one another.
 import ./bearings { Run }
 import ./frame { Frame, Support }
-import ./shape { Shape, grid }
+import ./shape { Shape, grid, level_at }
+import ./sketch { Member }
+import ./touches { contact_at, touches_between }
+
+part proofs/rivals
+
+// Whether `other` is a wall, a post or a girder that could hold `upper` as well as this support.
+pub fn is_rival(frame: Frame, other: Member, upper: Shape, support: Support) -> Bool {
+  require support.on < frame.parts.size
+
+  spec chosen = frame.parts[support.on].member
+  spec contact = contact_at(support.x, upper, chosen.shape)
+  claim if contact is not none {
+    result
+      == (other.id != chosen.id
+        and other.kind() is :post | :wall | :girder
+        and contact_at(support.x, upper, other.shape) == contact)
+  }
+
+  lower = other.shape
+  if not lower.kind.is_carrier() or support.x < lower.left() or lower.right() < support.x {
+    return false
+  }
+
+  taker = frame.parts[support.on].member
+  if other.id == taker.id { return false }
+  if lower.kind == :girder {
+    proof girders_touch_alike(support.x, upper, taker.shape, lower)
+    return taker.kind() == :girder
+      and lower.top() == taker.shape.top()
+      and (upper.kind != :beam or upper.lies_on(lower))
+  }
+
+  taker.kind().is_upright() and touches_between(upper, lower) == touches_between(upper, taker.shape)
+}
+
+// Whether `lower` could hold something up whose weight there is given to another.
+pub fn is_passed_over(frame: Frame, lower: Member) -> Bool {
+  frame.parts.any(part => part.supports.any(it => is_rival(frame, lower, part.member.shape, it)))
+}
 
 // A place, or a stretch of a beam, that's over several `holders`. The `takers` are those that are
 // given its weight. Unless it's `even`, some holders are under only part of it.
@@ -46,7 +85,7 @@ pub fn overlaps(frame: Frame) -> List<Overlap> {
 // The member that gives a support, and then its rivals, but for a girder that overlaps none of
 // them.
 fn holders_at(frame: Frame, upper: Shape, support: Support, in_line: [Size]) -> List<Size> {
-  rivals = in_line.filter(other => frame.is_rival(frame.parts[other].member, upper, support))
+  rivals = in_line.filter(other => is_rival(frame, frame.parts[other].member, upper, support))
   all = [support.on] + rivals
   [support.on] + rivals.filter(rival => {
     shape = frame.parts[rival].member.shape
