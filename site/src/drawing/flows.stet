@@ -42,7 +42,7 @@ fn along_span(part: Part, tally: Tally, step: Step, half_width: F64) -> List<(F6
   proved require part.member.kind().is_span()
 
   shape = part.member.shape
-  pieces = own_weight.stretches(part.member, [])
+  pieces = own_weight.pieces(part.member, [])
   var upper = List<(F64, F64)>(), lower = List<(F64, F64)>()
   for from in shape.left()..shape.right() by grid {
     var held_up = -tally.received.filter(load => load.x <= from).sum(load => load.pounds)
@@ -69,7 +69,7 @@ fn along_span(part: Part, tally: Tally, step: Step, half_width: F64) -> List<(F6
 }
 
 fn weight_before(x: Int, load: Load) -> F64 {
-  :stretch(from, to) = load.source else panic("own weight is all in stretches")
+  :piece(from, to) = load.source else panic("own weight is all in pieces")
   F64(load.pounds) * F64(x.clamp(from, to) - from) / F64(to - from)
 }
 

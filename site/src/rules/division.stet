@@ -59,8 +59,8 @@ spec fn moment_handed(supports: [Support], shares: [Int]) -> Int {
   moment_handed(supports[..supports.size - 1], shares) + shares[supports.size - 1] * last.x
 }
 
-// Rounding can do no more than move half a pound from end to end, once for each load and stretch,
-// and once more for the cutting into stretches. A peak makes one more stretch.
+// Rounding can do no more than move half a pound from end to end, once for each load and piece,
+// and once more for the cutting into pieces. A peak makes one more piece.
 spec fn rounding(part: Part, received: [Load]) -> Int {
   shape = part.member.shape
   (received.size + part.supports.size + shape.corners.size) * ((shape.right() - shape.left()) / 2)
@@ -255,7 +255,7 @@ fn divide_among(supports: [Support], part: Part, received: [Load]) -> Division {
   }
 
   places = supports.map(support => support.x)
-  loads = own_weight.stretches(part.member, places) + received
+  loads = own_weight.pieces(part.member, places) + received
   splits = loads.map(load => lever.split(load, places))
 
   // The splits hand on every pound.

@@ -2,8 +2,9 @@
 // Weights are whole pounds, and places are inches across the house.
 part proofs/lever
 
-// A load is either a stretch of a member's own weight, or what another part has handed to it.
-pub type Source = stretch(from: Int, to: Int) | part(Size)
+// A load is either a piece of a member's own weight, from one cut to the next, or what another part
+// has handed to it.
+pub type Source = piece(from: Int, to: Int) | part(Size)
 
 pub data Load { pounds: Int, x: Int, source: Source }
 
@@ -98,16 +99,16 @@ pub fn shares(splits: [Split], count: Size) -> List<Int> {
 }
 
 spec fn start_of(load: Load) -> Int {
-  if load.source is :stretch(from, _) { from } else { load.x }
+  if load.source is :piece(from, _) { from } else { load.x }
 }
 
 spec fn end_of(load: Load) -> Int {
-  if load.source is :stretch(_, to) { to } else { load.x }
+  if load.source is :piece(_, to) { to } else { load.x }
 }
 
-// A stretch crosses no support, acts at its middle, and weighs its part of the whole to within a
+// A piece crosses no support, acts at its middle, and weighs its part of the whole to within a
 // pound.
-spec fn is_fair_stretch(load: Load, pounds: Int, length: Int, supports: [Int]) -> Bool {
+spec fn is_fair_piece(load: Load, pounds: Int, length: Int, supports: [Int]) -> Bool {
   (from, to) = (start_of(load), end_of(load))
   from < to
     and (every x in supports { x <= from or to <= x })
@@ -116,26 +117,26 @@ spec fn is_fair_stretch(load: Load, pounds: Int, length: Int, supports: [Int]) -
     and -length < load.pounds * length - pounds * (to - from) < length
 }
 
-// The stretches cover a member from end to end, with no gap or overlap.
+// The pieces cover a member from end to end, with no gap or overlap.
 pub spec fn is_spread_evenly(
-  stretches: [Load],
+  pieces: [Load],
   pounds: Int,
   left: Int,
   right: Int,
   supports: [Int],
 ) -> Bool {
-  stretches.size > 0
-    and start_of(stretches[0]) == left
-    and (every i in 1..stretches.size { end_of(stretches[i - 1]) == start_of(stretches[i]) })
-    and end_of(stretches[stretches.size - 1]) == right
-    and (every load in stretches { is_fair_stretch(load, pounds, right - left, supports) })
+  pieces.size > 0
+    and start_of(pieces[0]) == left
+    and (every i in 1..pieces.size { end_of(pieces[i - 1]) == start_of(pieces[i]) })
+    and end_of(pieces[pieces.size - 1]) == right
+    and (every load in pieces { is_fair_piece(load, pounds, right - left, supports) })
 }
 
 // Pounds times inches, about the sheet's zero.
 pub spec fn moment_of(loads: [Load]) -> Int { loads.sum(load => load.pounds * load.x) }
 
 // Cuts a weight that's spread evenly from `left` to `right` at each support, and puts each
-// stretch's weight at its middle. The running total is what's rounded, so no pound goes missing.
+// piece's weight at its middle. The running total is what's rounded, so no pound goes missing.
 pub fn spread(pounds: Int, left: Int, right: Int, supports: [Int]) -> List<Load> {
   proved require pounds >= 0 and left < right and is_ascending(supports)
   claim result.sum(load => load.pounds) == pounds
@@ -143,32 +144,32 @@ pub fn spread(pounds: Int, left: Int, right: Int, supports: [Int]) -> List<Load>
   claim result.size <= supports.count(x => left < x < right) + 1
   claim every load in result { left <= load.x <= right }
 
-  // If their middles are whole inches, the stretches balance at the member's middle, but for half a
+  // If their middles are whole inches, the pieces balance at the member's middle, but for half a
   // pound moved from end to end.
   spec is_on_grid = left % 2 == 0 and right % 2 == 0 and every x in supports { x % 2 == 0 }
   claim if is_on_grid {
     (2 * moment_of(result) - pounds * (left + right)).abs() <= right - left
   }
 
-  var stretches = List<Load>(), from = left, placed = 0
+  var pieces = List<Load>(), from = left, placed = 0
   for done, to in supports {
-    invariant stretches.sum(load => load.pounds) == placed
+    invariant pieces.sum(load => load.pounds) == placed
     invariant left <= from < right
-    invariant stretches.size <= supports[..done].count(x => left < x < right)
+    invariant pieces.size <= supports[..done].count(x => left < x < right)
     invariant if is_on_grid {
-      from % 2 == 0 and is_centered(moment_of(stretches), placed, from, pounds, left, right)
+      from % 2 == 0 and is_centered(moment_of(pieces), placed, from, pounds, left, right)
     }
 
     invariant left - right < 2 * (placed * (right - left) - pounds * (from - left)) <= right - left
     invariant every i in 0..done { supports[i] <= from or right <= supports[i] }
-    invariant if stretches.size == 0 {
+    invariant if pieces.size == 0 {
       from == left
     } else {
-      start_of(stretches[0]) == left and end_of(stretches[stretches.size - 1]) == from
+      start_of(pieces[0]) == left and end_of(pieces[pieces.size - 1]) == from
     }
 
-    invariant every i in 1..stretches.size { end_of(stretches[i - 1]) == start_of(stretches[i]) }
-    invariant every load in stretches { is_fair_stretch(load, pounds, right - left, supports) }
+    invariant every i in 1..pieces.size { end_of(pieces[i - 1]) == start_of(pieces[i]) }
+    invariant every load in pieces { is_fair_piece(load, pounds, right - left, supports) }
 
     if to <= from or to >= right { continue }
     so_far = divide_to_nearest(pounds * (to - left), right - left)
@@ -178,25 +179,25 @@ pub fn spread(pounds: Int, left: Int, right: Int, supports: [Int]) -> List<Load>
     prove so_far >= placed
     prove every i in done..supports.size { to <= supports[i] }
     prove every x in supports { x <= from or to <= x }
-    prove is_fair_stretch(stretch(so_far - placed, from, to), pounds, right - left, supports)
+    prove is_fair_piece(piece(so_far - placed, from, to), pounds, right - left, supports)
     proof if is_on_grid {
-      stays_centered(moment_of(stretches), placed, from, so_far, to, pounds, left, right)
+      stays_centered(moment_of(pieces), placed, from, so_far, to, pounds, left, right)
     }
 
-    stretches.push(stretch(so_far - placed, from, to))
+    pieces.push(piece(so_far - placed, from, to))
     (from, placed) = (to, so_far)
   }
 
   prove pounds * (right - left) >= pounds * (from - left)
   prove pounds >= placed
   proof if is_on_grid {
-    ends_centered(moment_of(stretches), placed, from, pounds, left, right)
+    ends_centered(moment_of(pieces), placed, from, pounds, left, right)
   }
 
-  stretches.push(stretch(pounds - placed, from, right))
-  stretches
+  pieces.push(piece(pounds - placed, from, right))
+  pieces
 }
 
-fn stretch(pounds: Int, from: Int, to: Int) -> Load {
-  Load { pounds, x: (from + to) / 2, source: :stretch(from, to) }
+fn piece(pounds: Int, from: Int, to: Int) -> Load {
+  Load { pounds, x: (from + to) / 2, source: :piece(from, to) }
 }

@@ -23,6 +23,6 @@ test "a load on an overhang lifts the next support in" {
 }
 
 test "a spread weight is cut at the supports" {
-  stretches = spread(1200, 0, 144, [24, 96, 144])
-  expect stretches.map(load => (load.pounds, load.x)) == [(200, 12), (600, 60), (400, 120)]
+  pieces = spread(1200, 0, 144, [24, 96, 144])
+  expect pieces.map(load => (load.pounds, load.x)) == [(200, 12), (600, 60), (400, 120)]
 }

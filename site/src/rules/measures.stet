@@ -53,7 +53,7 @@ pub fn length_in_feet(shape: Shape) -> F64 {
   (inches / 12.0).round_to(1)
 }
 
-// The length along a rafter pair's slope of a stretch that's all on one side of its peak.
+// The length along a rafter pair's slope of a piece that's all on one side of its peak.
 pub fn feet_of_slope(shape: Shape, from: Int, to: Int) -> F64? {
   peak = try shape.peak()
   eave = if to <= peak.x { shape.first() } else { shape.last() }

@@ -52,7 +52,7 @@ fn west_part(pair: Member) -> Int {
   })
 }
 
-// Pounds times inches, about the sheet's zero. A straight piece's weight acts at its middle.
+// Pounds times inches, about the sheet's zero. A straight length's weight acts at its middle.
 pub spec fn own_moment(span: Member) -> Int {
   (left, right) = (span.shape.left(), span.shape.right())
   if span.kind() != :rafter_pair { return span.pounds * ((left + right) / 2) }
@@ -76,7 +76,7 @@ pub spec fn is_own_weight(loads: [Load], span: Member, supports: [Int]) -> Bool 
 }
 
 // A span's own weight, cut at each support, and at its peak if it has one.
-pub fn stretches(span: Member, supports: [Int]) -> List<Load> {
+pub fn pieces(span: Member, supports: [Int]) -> List<Load> {
   proved require span.kind().is_span() and is_ascending(supports)
   proved require every x in supports { x % 2 == 0 }
   claim is_own_weight(result, span, supports)

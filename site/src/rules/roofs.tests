@@ -92,13 +92,13 @@ test "the wall under a pair's steep side gets more than half" {
   expect (shares[0] - 3260).abs() <= 2 and shares.sum() == 6000
 }
 
-test "each load in a pair's step weighs what that stretch of its slopes does" (seed: u16) {
+test "each load in a pair's step weighs what that piece of its slopes does" (seed: u16) {
   house = random_houses.lopsided(seed)
   (walk, roof) = (walked(house), house.members[0])
   step = walk.steps.first() else return
   var so_far = 0
   for split in step.division.splits {
-    :stretch(from, to) = split.load.source else panic("nothing rests on the roof")
+    :piece(from, to) = split.load.source else panic("nothing rests on the roof")
     so_far += split.load.pounds
     expect (F64(so_far) - weight_west_of(to, roof)).abs() <= 1.0
     expect 2 * split.load.x == from + to and not (from < roof.shape.corners[1].x < to)

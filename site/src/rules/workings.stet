@@ -7,27 +7,24 @@ import ./walk { Step }
 // The splits of one load, or of all the half feet of a stretch, from left to right.
 pub data Working { splits: List<Split>, is_stretch: Bool }
 
-// A stretch on a girder is known by its beam, and one of a beam's own weight by where it begins.
-type Stretch = from_beam(Size) | own_weight(first_bay: Size)
+// In a girder's step, a stretch has a load from its beam at each half foot. In the beam's step, it
+// has a piece of the beam's own weight between each two. Loads in one group are shown as one.
+type Group = from_beam(Size) | own_pieces(first_bay: Size)
 
 pub fn of(frame: Frame, step: Step) -> List<Working> {
   (shape, supports) = (frame.parts[step.part].member.shape, step.division.supports)
-  var found = List<Working>(), positions = Map<Stretch, Size>()
+  var found = List<Working>(), positions = Map<Group, Size>()
   for split in step.division.splits.sorted_by(it => it.load.x) {
-    stretch: Stretch? = match split.load.source {
+    group: Group? = match split.load.source {
       :part(upper) if frame.parts[upper].member.shape.lies_on(shape) => :from_beam(upper)
       :part(_) => none
-      :stretch(_, _) => own_stretch(split, supports)
+      :piece(_, _) => group_of_piece(split, supports)
     }
 
-    position = if stretch is some(it) {
-      positions.get_or_insert(it, found.size)
-    } else {
-      found.size
-    }
+    position = if group is some(it) { positions.get_or_insert(it, found.size) } else { found.size }
 
     if position == found.size {
-      found.push(Working { splits: [], is_stretch: stretch is not none })
+      found.push(Working { splits: [], is_stretch: group is not none })
     }
 
     found[position].splits.push(split)
@@ -36,14 +33,15 @@ pub fn of(frame: Frame, step: Step) -> List<Working> {
   found
 }
 
-fn own_stretch(split: Split, supports: [Support]) -> Stretch? {
+// A piece is in a group only if there's girder under all of it.
+fn group_of_piece(split: Split, supports: [Support]) -> Group? {
   var bay = split.bay
   if is_on_overhang(split, supports) or not are_along_girders(supports[bay], supports[bay + 1]) {
     return none
   }
 
   while bay > 0 and are_along_girders(supports[bay - 1], supports[bay]) { bay -= 1 }
-  :own_weight(bay)
+  :own_pieces(bay)
 }
 
 pub fn is_on_overhang(split: Split, supports: [Support]) -> Bool {

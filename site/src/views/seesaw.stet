@@ -17,7 +17,7 @@ pub view Working(frame: Frame, shape: Shape, supports: [Support], split: Split) 
     <p class="load">
       <span>
         match load.source {
-          :stretch(from, to) => {
+          :piece(from, to) => {
             "{words.feet(to - from)} of its own weight "
             if measures.feet_of_slope(shape, from, to) is some(feet) { "({feet} ft of slope) " }
           }

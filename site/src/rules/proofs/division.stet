@@ -51,7 +51,7 @@ proof fn shares_have_the_splits_moment(division: Division, count: Int) {
 proof fn lever_rule_keeps_the_balance_point(
   division: Division,
   part: Part,
-  stretches: [Load],
+  pieces: [Load],
   received: [Load],
 ) {
   spec left = part.member.shape.left()
@@ -60,17 +60,16 @@ proof fn lever_rule_keeps_the_balance_point(
 
   require division.supports.size >= 2, lie_along(division.supports, part.member.shape)
   require follows_lever_rule(division, part, received)
-  require division.splits.map(each => each.load) == stretches + received
-  require stretches.size <= part.supports.size + corners - 1
-  require 2 * (moment_of(stretches) - own_moment(part.member)).abs() <= right - left
+  require division.splits.map(each => each.load) == pieces + received
+  require pieces.size <= part.supports.size + corners - 1
+  require 2 * (moment_of(pieces) - own_moment(part.member)).abs() <= right - left
 
   claim keeps_the_balance_point(division, part, received)
 
   splits_keep_their_moment(division.splits, places_of(division.supports), right - left)
   shares_have_the_splits_moment(division, division.supports.size)
   prove left % 2 == 0 and right % 2 == 0 and left < right
-  prove moment_of(division.splits.map(each => each.load))
-    == moment_of(stretches) + moment_of(received)
+  prove moment_of(division.splits.map(each => each.load)) == moment_of(pieces) + moment_of(received)
   prove 2 * rounding(part, received)
     == (received.size + part.supports.size + corners) * (right - left)
   prove (right - left) * (division.splits.size + 1) <= 2 * rounding(part, received)

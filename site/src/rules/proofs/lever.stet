@@ -1,4 +1,4 @@
-// Why the roundings in `spread` don't add up: what one stretch gains, the next one loses.
+// Why the roundings in `spread` don't add up: what one piece gains, the next one loses.
 part of lever
 
 // How far `placed` is from the exact weight up to `at`, times the member's length.
@@ -6,8 +6,8 @@ spec fn excess(placed: Int, at: Int, pounds: Int, left: Int, right: Int) -> Int 
   placed * (right - left) - pounds * (at - left)
 }
 
-// How far the moment of the stretches up to `at` is from the exact one, times twice the member's
-// length. It leaves out the excess at `at`, which the next stretch takes back.
+// How far the moment of the pieces up to `at` is from the exact one, times twice the member's
+// length. It leaves out the excess at `at`, which the next piece takes back.
 spec fn drift(moment: Int, placed: Int, at: Int, pounds: Int, left: Int, right: Int) -> Int {
   2 * moment * (right - left)
     - pounds * (at * at - left * left)
