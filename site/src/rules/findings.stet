@@ -3,6 +3,7 @@ import ./bearings { Bearing }
 import ./comparison
 import ./frame { Frame, Part, Support, are_along_girders }
 import ./halts
+import ./phrases
 import ./precision { Precision }
 import ./rivals { Overlap }
 import ./shape { Kind, Side, grid }
@@ -77,7 +78,7 @@ pub fn longer_spans(today: Walk, planned: Frame, precision: Precision) -> List<T
       } else {
         lost = bearings.gather(lying_today.filter(it => gap.left.x < it.x < gap.right.x))
           .map(it => {
-            "{today.frame.name_of(it.on)} {bearings.stretch(today, position, it.on, precision)}"
+            "{today.frame.name_of(it.on)} {phrases.stretch(today, position, it.on, precision)}"
           })
 
         if lost.is_empty() { continue }
@@ -97,7 +98,7 @@ pub fn girders(walk: Walk, precision: Precision) -> List<Text> {
   var found = List<Text>()
   for position, part in walk.frame.parts {
     if part.member.kind() != :girder { continue }
-    above = bearings.above(walk, position, precision)
+    above = phrases.names_above(walk, position, precision)
     held: Text = if not above.is_empty() {
       words.series(above)
     } else if rivals.is_passed_over(walk.frame, part.member) {
@@ -126,10 +127,8 @@ pub fn doubled_beams(frame: Frame) -> List<Text> {
   for position, part in frame.parts {
     for (other, run) in rivals.beams_along(frame, position) {
       if other < position { continue }
-      both = "{part.member.name} and {frame.name_of(other)}"
-      found.push(
-        "{both} are beams that share a stretch {run.location()}, and neither holds up the other."
-      )
+      (both, along) = ("{part.member.name} and {frame.name_of(other)}", phrases.run_location(run))
+      found.push("{both} are beams that share a stretch {along}, and neither holds up the other.")
     }
   }
 
@@ -195,10 +194,11 @@ fn sharing(overlap: Overlap, walk: Walk, precision: Precision) -> Text {
   takers: List<Text> = overlap.takers.map(it => frame.name_of(it))
   others: List<Text> =
     overlap.holders.filter(it => not overlap.takers.has(it)).map(it => frame.name_of(it))
-  var held = "{frame.name_of(overlap.upper)} {run.location()}"
+  var held = "{frame.name_of(overlap.upper)} {phrases.run_location(run)}"
   if not overlap.is_even { held = "some of {held}" }
   if overlap.is_stretch {
-    held += bearings.total(walk, overlap.upper, precision, it => run.from <= it.x <= run.to)
+    total = bearings.handed_down(walk, overlap.upper, it => run.from <= it.x <= run.to)
+    held = phrases.with_total(held, total, precision)
   }
 
   "{words.series(takers + others)} could each hold up {held}. "
@@ -222,7 +222,11 @@ fn pried_between(pried: Bearing, beam: Part) -> Text {
   words.series(bearings.runs_of(pried.places).map(run => {
     from = if places.has(run.from - grid) { run.from - grid } else { run.from }
     to = if places.has(run.to + grid) { run.to + grid } else { run.to }
-    if from == to { run.location() } else { "between {words.in_feet(from)} and {feet(to)}" }
+    if from == to {
+      phrases.run_location(run)
+    } else {
+      "between {words.in_feet(from)} and {feet(to)}"
+    }
   }))
 }
 

@@ -1,6 +1,6 @@
 // Says why a walk has halted.
-import ./bearings
 import ./frame { Frame }
+import ./phrases
 import ./walk { Halt }
 import ./words
 
@@ -15,7 +15,7 @@ pub fn explain(frame: Frame, halt: Halt) -> Text {
     :lacks(:lifts_off(lower)) => {
       var under: Text = frame.name_of(lower)
       if part.member.shape.lies_on(frame.parts[lower].member.shape) {
-        under += ", which it lies on {bearings.location(part.places_on(lower))}"
+        under += ", which it lies on {phrases.location(part.places_on(lower))}"
       }
 
       "{name} has so much weight on an overhang that it would tip up off {under}."

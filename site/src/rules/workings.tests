@@ -2,6 +2,7 @@ import ../helpers/edits { adding }
 import ../helpers/random_houses
 import ../helpers/sample_houses { floor_on, girder, outer_walls, posts }
 import ../helpers/walks { walked }
+import ./phrases
 import ./sketch { Sketch }
 
 fn expect_each_step_to_add_up(sketch: Sketch) {
@@ -32,6 +33,7 @@ test "a girder with a new one in its middle still gets one share" {
   expect_each_step_to_add_up(house)
   walk = walked(house)
   share = bearings.shares(walk.frame, walk.steps[0])[1]
-  expect share.bearing.with_ends("Girder") == "Girder from 6 to 9.5 ft and from 14.5 to 18 ft"
+  expect phrases.with_ends("Girder", share.bearing)
+    == "Girder from 6 to 9.5 ft and from 14.5 to 18 ft"
   expect share.pounds == 2700
 }

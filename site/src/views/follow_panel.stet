@@ -1,6 +1,7 @@
 // Tells the story of the step that the walk is on.
 import ../rules/bearings
 import ../rules/halts
+import ../rules/phrases
 import ../rules/precision { Precision }
 import ../rules/walk { Halt, Step, Walk }
 import ../rules/words
@@ -74,7 +75,7 @@ view Worked(walk: Walk, step: Step) {
   <ul class="figures" id="step-shares">
     for i, share in bearings.shares(walk.frame, step) key i {
       <li>
-        <span>"To {share.bearing.with_ends(walk.frame.name_of(share.bearing.on))} "</span>
+        <span>"To {phrases.with_ends(walk.frame.name_of(share.bearing.on), share.bearing)} "</span>
         <b class="pile">{words.pounds(share.pounds)}</b>
       </li>
     }

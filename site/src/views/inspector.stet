@@ -1,8 +1,8 @@
 // The fields of the selected member.
 import browser
 import widgets/toasts
-import ../rules/bearings
 import ../rules/measures { Measure }
+import ../rules/phrases
 import ../rules/rivals
 import ../rules/shape { Kind }
 import ../rules/sketch { Member, Pounds, Status }
@@ -145,11 +145,11 @@ view Position(member: Member) {
 view Neighbors(member: Member) {
   frame = house.outcome.frame
   position = frame.position_of(member.id) else return
-  above = bearings.above(house.outcome, position, :exact)
-  passing_over = bearings.passing_over(frame, member)
-  below = bearings.below(house.outcome, position, :exact)
+  above = phrases.names_above(house.outcome, position, :exact)
+  passing_over = phrases.names_passing_over(frame, member)
+  below = phrases.names_below(house.outcome, position, :exact)
   alongside = rivals.beams_along(frame, position)
-    .map(((other, run)) => "{frame.name_of(other)} {run.location()}")
+    .map(((other, run)) => "{frame.name_of(other)} {phrases.run_location(run)}")
 
   <p id="neighbors">
     if passing_over.is_empty() {

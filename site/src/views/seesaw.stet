@@ -1,8 +1,8 @@
 // Shows the lever rule at work on one load.
-import ../rules/bearings
 import ../rules/frame { Frame, Support }
 import ../rules/lever { Split }
 import ../rules/measures
+import ../rules/phrases
 import ../rules/shape { Shape }
 import ../rules/walk { Step }
 import ../rules/words
@@ -54,7 +54,8 @@ pub view StretchWorking(frame: Frame, step: Step, working: workings.Working) {
     <p class="load">
       <span>
         if first.load.source is :part(upper) {
-          "From {frame.name_of(upper)}, {bearings.location(frame.parts[upper].places_on(step.part))} "
+          along = phrases.location(frame.parts[upper].places_on(step.part))
+          "From {frame.name_of(upper)}, {along} "
         } else {
           "{words.feet(supports[last.bay + 1].x - supports[first.bay].x)} of its own weight "
         }
