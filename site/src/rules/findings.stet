@@ -64,34 +64,45 @@ fn gaps_of(part: Part) -> List<Gap> {
   gaps
 }
 
-// Each gap is compared with the gaps and the girders that are in its place today.
-pub fn longer_spans(today: Walk, planned: Frame, precision: Precision) -> List<Text> {
-  var found = List<Text>()
-  for part in planned.parts {
-    position = today.frame.position_of(part.member.id) else continue
-    gaps_today = gaps_of(today.frame.parts[position])
-    lying_today = today.frame.parts[position].supports.filter(it => it.joint == :lying)
-    for gap in gaps_of(part) {
-      outgrown = gaps_today.filter(it => it.overlaps(gap) and it.length() < gap.length())
-      before = if outgrown.map(it => it.length()).max() is some(length) {
-        "up from {feet(length)}"
-      } else {
-        lost = bearings.gather(lying_today.filter(it => gap.left.x < it.x < gap.right.x))
-          .map(it => {
-            "{today.frame.name_of(it.on)} {phrases.stretch(today, position, it.on, precision)}"
-          })
+// What a gap of the plan has grown from: a shorter gap, or girders that the member lies on today.
+type Growth = from_gap(length: Int) | from_girders(List<Bearing>)
 
-        if lost.is_empty() { continue }
-        "where today it lies on {words.series(lost)}"
-      }
+// The gaps of a planned member that have grown since today.
+fn grown_gaps(today: Part, planned: Part) -> List<(Gap, Growth)> {
+  (gaps_today, lying_today) = (gaps_of(today), today.supports.filter(it => it.joint == :lying))
+  gaps_of(planned).filter_map(gap => {
+    outgrown = gaps_today.filter(it => it.overlaps(gap) and it.length() < gap.length())
+    if outgrown.map(it => it.length()).max() is some(length) {
+      return (gap, Growth.from_gap(length))
+    }
 
-      found.push(
-        "{part.member.name} would span {feet(gap.length())} {gap.ends(planned)}, {before}."
-      )
+    lost = bearings.gather(lying_today.filter(it => gap.left.x < it.x < gap.right.x))
+    if lost.is_empty() { none } else { (gap, Growth.from_girders(lost)) }
+  })
+}
+
+// `span` is the member's position in today's frame.
+fn Growth.phrase(self, today: Walk, span: Size, precision: Precision) -> Text {
+  match self {
+    :from_gap(length) => "up from {feet(length)}"
+    :from_girders(lost) => {
+      stretches = lost.map(it => {
+        "{today.frame.name_of(it.on)} {phrases.stretch(today, span, it.on, precision)}"
+      })
+
+      "where today it lies on {words.series(stretches)}"
     }
   }
+}
 
-  found
+pub fn longer_spans(today: Walk, planned: Frame, precision: Precision) -> List<Text> {
+  planned.parts.flat_map(part => {
+    span = today.frame.position_of(part.member.id) else return []
+    grown_gaps(today.frame.parts[span], part).map(((gap, growth)) => {
+      before = growth.phrase(today, span, precision)
+      "{part.member.name} would span {feet(gap.length())} {gap.ends(planned)}, {before}."
+    })
+  })
 }
 
 pub fn girders(walk: Walk, precision: Precision) -> List<Text> {
