@@ -21,11 +21,11 @@ const usual_most = 99_000
 pub data Measured { label: Label, area: Bounds }
 
 // No load or change is more than all the members weigh. The words are those in views/loads.stet.
-pub fn measure(placed: [Label], sketch: Sketch, outcome: Walk) -> List<Measured> {
+pub fn measure(placed: [Label], sketch: Sketch, planned: Walk) -> List<Measured> {
   most = max(sketch.members.sum(member => member.pounds), usual_most)
   load = Precision.rounded.pounds(most)
   change = " {Precision.rounded.signed(most)}"
-  halted = outcome.halt.map(halt => outcome.frame.parts[halt.part].member.id)
+  halted = planned.halt.map(halt => planned.frame.parts[halt.part].member.id)
   placed.map(label => {
     var widths = label.name_lines().map(line => width_of(line, name_size))
     widths.push(width_of(load, reading_size) + width_of(change, change_size))

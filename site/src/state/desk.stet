@@ -48,8 +48,8 @@ pub fn press(member: Member) {
 }
 
 fn go_to_step_of(member: Member) {
-  part = house.outcome.frame.position_of(member.id) else return
-  match house.outcome.tallies[part].stage {
+  part = house.planned.frame.position_of(member.id) else return
+  match house.planned.tallies[part].stage {
     :worked(turn) => playback.go_to(turn + 1)
     else => playback.go_to_end()
   }
@@ -66,7 +66,7 @@ pub fn toggle_removed(member: Member) {
 }
 
 pub fn replay_the_difference() {
-  playback.go_to(comparison.steps_in_common(house.today, house.outcome))
+  playback.go_to(comparison.steps_in_common(house.today, house.planned))
   playback.play()
   switch_to(:follow)
 }

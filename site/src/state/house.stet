@@ -1,14 +1,10 @@
 // The sketch that's being worked on, with its history and its walks.
 import storage
 import extra/undo { History }
-import ../drawing/labels
-import ../drawing/margins
-import ../drawing/paper
-import ../rules/bearings
 import ../rules/examples
 import ../rules/frame { Frame }
 import ../rules/questions
-import ../rules/shape { Bounds, Shape }
+import ../rules/shape { Shape }
 import ../rules/sketch { Id, Member, Sketch }
 import ../rules/walk { follow_to_end }
 import ./display
@@ -18,9 +14,8 @@ var history = History<Sketch>.new(max_steps: 200)
 // Undoing past another tab's change would erase that tab's work.
 live saved = storage.slot("sketch", examples.farmhouse(), on.outside_change: @history.clear())
 
-// A member that's being dragged is walked where it is now, but isn't saved until it's let go. The
-// view stays as it was, or the sheet would slide under the pointer.
-data Drag { id: Id, shape: Shape, view: Bounds }
+// A member that's being dragged is walked where it is now, but isn't saved until it's let go.
+data Drag { id: Id, shape: Shape }
 
 var previewed: Drag? = none
 
@@ -38,16 +33,9 @@ pub live can_redo = @history.can_redo()
 
 // The whole walk through the house as it stands, and with any changes that are being tried.
 pub live today = follow_to_end(Frame(@sketch, :today))
-pub live outcome = follow_to_end(Frame(@sketch, :planned))
+pub live planned = follow_to_end(Frame(@sketch, :planned))
 
-pub live to_ask = questions.to_ask(@sketch, @today, @outcome, display.precision)
-
-live measured = margins.measure(labels.place(@sketch.members), @sketch, @outcome)
-pub live bounds = @previewed?.view else margins.widen(paper.bounds_for(@sketch.members), @measured)
-pub live captions = @measured.map(each => each.kept_inside(@bounds))
-
-// This sets the scale of the drawing's ribbons.
-pub live heaviest = max(bearings.largest_share(@today), bearings.largest_share(@outcome))
+pub live to_ask = questions.to_ask(@sketch, @today, @planned, display.precision)
 
 fn change(make_change: fn(edit Sketch)) {
   var next = copy @saved.value
@@ -66,9 +54,7 @@ pub fn add(shape: Shape) -> Id? {
   id
 }
 
-pub fn preview(moved: (Id, Shape)?) {
-  @previewed = moved.map(((id, shape)) => Drag { id, shape, view: @bounds })
-}
+pub fn preview(moved: (Id, Shape)?) { @previewed = moved.map(((id, shape)) => Drag { id, shape }) }
 
 pub fn keep_preview() {
   drag = @previewed.take() else return

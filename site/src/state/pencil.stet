@@ -6,6 +6,7 @@ import ../rules/shape { Kind, Point, Shape }
 import ../rules/sketch { max_members }
 import ./desk
 import ./house
+import ./layout
 
 // The kind of member that's being drawn, or none to select and move.
 pub var tool: Kind? = none
@@ -37,6 +38,7 @@ pub fn pick(kind: Kind?) {
 pub fn cancel() {
   (@underway, @grabbed, @pointer_id) = (none, none, none)
   house.preview(none)
+  layout.release()
 }
 
 pub fn set_pinching(is_on: Bool) {
@@ -82,6 +84,7 @@ pub fn move(to: Spot, event: PointerEvent) {
   if @pointer_id is some(id) and id != event.id { return }
   @pointer = to
   if @underway is some(drag) and drag.aim is :move(hold) and drag.shape_at(to) is some(shape) {
+    layout.hold_still()
     house.preview((hold.member.id, shape))
   }
 }

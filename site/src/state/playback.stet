@@ -10,11 +10,11 @@ const the_end = Int.max_value()
 var wanted_moves = 0
 var wants_to_play = false
 
-pub live current = follow(house.outcome.frame, @wanted_moves)
+pub live current = follow(house.planned.frame, @wanted_moves)
 pub live is_playing = @wants_to_play and not @current.is_over()
 
 fn move_to(moves: Int) {
-  @wanted_moves = if moves > 0 and moves >= house.outcome.moves() { the_end } else { max(moves, 0) }
+  @wanted_moves = if moves > 0 and moves >= house.planned.moves() { the_end } else { max(moves, 0) }
 }
 
 pub fn go_to(moves: Int) {

@@ -34,7 +34,7 @@ pub view Transport() {
       type="range"
       aria-label="Step"
       min="0"
-      max={house.outcome.moves()}
+      max={house.planned.moves()}
       value={@moves}
       on.input={playback.go_to(value)}
     />
@@ -48,7 +48,7 @@ view PlayButton() {
     class="icon ghost"
     aria-label={label}
     data-tip={label}
-    disabled={house.outcome.moves() == 0}
+    disabled={house.planned.moves() == 0}
     on.click={if playback.is_playing { playback.pause() } else { playback.play() }}
   >
     <Icon name={if playback.is_playing { icons.pause } else { icons.play }}/>

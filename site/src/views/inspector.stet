@@ -143,11 +143,11 @@ view Position(member: Member) {
 
 // Says how the page has read the drawing, so that a member which falls short is noticed.
 view Neighbors(member: Member) {
-  frame = house.outcome.frame
+  frame = house.planned.frame
   position = frame.position_of(member.id) else return
-  above = phrases.names_above(house.outcome, position, :exact)
+  above = phrases.names_above(house.planned, position, :exact)
   passing_over = phrases.names_passing_over(frame, member)
-  below = phrases.names_below(house.outcome, position, :exact)
+  below = phrases.names_below(house.planned, position, :exact)
   alongside = rivals.beams_along(frame, position)
     .map(((other, run)) => "{frame.name_of(other)} {phrases.run_location(run)}")
 

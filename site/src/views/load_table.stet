@@ -20,7 +20,7 @@ data Line {
 
 pub Line is fields.Fields
 
-live lines = comparison.compare_all(house.sketch, house.today, house.outcome)
+live lines = comparison.compare_all(house.sketch, house.today, house.planned)
   .filter(each => each.member.kind().is_receiver())
   .map(each => Line {
     id: each.member.id,

@@ -5,15 +5,16 @@ import ../rules/comparison
 import ../rules/walk { Walk }
 import ../state/display
 import ../state/house
+import ../state/layout
 import ./diagram { Caption }
 
 // Each load that differs from today's says by how much.
 pub view Loads(walk: Walk) {
   <g class="loads">
-    for ribbon in flows.ribbons(walk, house.heaviest) {
+    for ribbon in flows.ribbons(walk, layout.heaviest) {
       <polygon class="ribbon" data-name={ribbon.name} points={ribbon.outline}/>
     }
-    for label in house.captions key label.member.id {
+    for label in layout.captions key label.member.id {
       <Caption label={label}><Reading walk={walk} label={label}/></Caption>
     }
     for pile in flows.piles(walk) key (pile.at.x, pile.at.y, pile.pounds) {

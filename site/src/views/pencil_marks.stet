@@ -12,7 +12,7 @@ pub view PencilMarks() {
   <g class="marks">
     // A wedge under a member shows that the page counts it as resting there. A stretch has one at
     // each end.
-    for part in house.outcome.frame.parts key part.member.id {
+    for part in house.planned.frame.parts key part.member.id {
       for support in bearings.ends(part.supports) key support.x {
         <path
           class="wedge"

@@ -6,6 +6,7 @@ import ../rules/questions
 import ../rules/words
 import ../state/display
 import ../state/house
+import ../state/layout
 import ./diagram { Figure, Sheet }
 import ./load_table { LoadTable }
 import ./loads { Loads }
@@ -55,11 +56,11 @@ pub view Report() {
 }
 
 view FinalDiagram() {
-  (walk, precision) = (house.outcome, display.precision)
+  (walk, precision) = (house.planned, display.precision)
   (settled, traveling) = (walk.at_footings(), walk.traveling())
 
   <figure>
-    <Sheet id="final" bounds={house.bounds} role="img" aria-label="Diagram of loads">
+    <Sheet id="final" bounds={layout.bounds} role="img" aria-label="Diagram of loads">
       <Spotlight walk={walk}/>
       for member in paper.back_to_front(house.sketch.members) {
         <Figure shape={member.shape} status={member.status}/>

@@ -31,10 +31,10 @@ pub view SketchPanel() {
         "While something is taken out, what you draw is marked as new in the plan."
       </small>
     }
-    if house.outcome.halt is some(halt) {
+    if house.planned.halt is some(halt) {
       <p class="unsupported">
-        <b>"{halts.explain(house.outcome.frame, halt)} "</b>
-        {halts.hint(house.outcome.frame, halt)}
+        <b>"{halts.explain(house.planned.frame, halt)} "</b>
+        {halts.hint(house.planned.frame, halt)}
       </p>
     }
   </div>

@@ -7,6 +7,7 @@ import ../rules/sketch { Member }
 import ../rules/walk { Walk }
 import ../state/desk
 import ../state/house
+import ../state/layout
 import ../state/pencil
 import ../state/pinch
 import ../state/playback
@@ -20,17 +21,17 @@ pub view Stage(edit zoom: Zoom) {
     class="stage"
     class.sketching={desk.mode == :sketch}
     class.drawing={pencil.tool is not none}
-    bounds={house.bounds}
+    bounds={layout.bounds}
     role="group"
     aria-label="Cross section"
     on.pointerenter={pencil.arrive(event)}
-    on.pointerdown={pinch.press(event, pencil.press(paper.spot_under(event, house.bounds), event))}
+    on.pointerdown={pinch.press(event, pencil.press(paper.spot_under(event, layout.bounds), event))}
     on.pointermove={
-      pencil.move(paper.spot_under(event, house.bounds), event)
+      pencil.move(paper.spot_under(event, layout.bounds), event)
       if pinch.move(event, @zoom) is some(zoomed) { @zoom = zoomed }
     }
     on.pointerup={
-      pencil.lift(paper.spot_under(event, house.bounds), event)
+      pencil.lift(paper.spot_under(event, layout.bounds), event)
       pinch.lift(event)
     }
     on.pointerleave={pencil.leave()}

@@ -8,7 +8,7 @@ import ../state/house
 import ./follow_panel { Halted }
 
 pub view WhatIfPanel() {
-  live candidates = comparison.compare_all(house.sketch, house.today, house.outcome)
+  live candidates = comparison.compare_all(house.sketch, house.today, house.planned)
     .filter(each => each.member.kind().is_carrier() or each.member.status != :existing)
 
   <div class="stack">
@@ -61,12 +61,12 @@ view Candidate(member: Member, load: Int?) {
 }
 
 view Consequences() {
-  live shifts = comparison.shifts(house.sketch, house.today, house.outcome)
-  live difference = house.outcome.frame.entered() - house.today.frame.entered()
+  live shifts = comparison.shifts(house.sketch, house.today, house.planned)
+  live difference = house.planned.frame.entered() - house.today.frame.entered()
 
   <h2 id="plan">{words.plan(house.sketch)}</h2>
-  if house.outcome.halt is some(halt) {
-    <Halted walk={house.outcome} halt={halt} precision={display.precision}/>
+  if house.planned.halt is some(halt) {
+    <Halted walk={house.planned} halt={halt} precision={display.precision}/>
   } else if house.today.halt is some(halt) {
     <p>
       "Today’s walk halts at {house.today.frame.name_of(halt.part)}, so not everything can be compared."
@@ -80,7 +80,7 @@ view Consequences() {
       amount = display.precision.pounds(@difference.abs())
       "The house itself weighs {amount} {if @difference < 0 { "less" } else { "more" }}. "
     }
-    if house.outcome.halt is none {
+    if house.planned.halt is none {
       "A path down on paper doesn’t mean that the house can bear it."
     }
   </p>
