@@ -1,10 +1,10 @@
 // Keeps every label inside the view. A label is given room for the most that it could say at any
 // step, with round figures or without, so that the view needn't change as it's read.
-import ../rules/precision { Precision }
 import ../rules/shape { Bounds, Point }
 import ../rules/sketch { Sketch }
 import ../rules/walk { Walk }
 import ./labels { Label }
+import ./readings { Wording }
 
 // The largest type sizes in diagram.css and loads.css.
 const name_size = 10
@@ -20,19 +20,24 @@ const usual_most = 99_000
 // A label, and the area that its text stays within.
 pub data Measured { label: Label, area: Bounds }
 
-// No load or change is more than all the members weigh. The words are those in views/loads.stet.
+// No load or change is more than all the members weigh, and only one member can halt the walk.
 pub fn measure(placed: [Label], sketch: Sketch, planned: Walk) -> List<Measured> {
   most = max(sketch.members.sum(member => member.pounds), usual_most)
-  load = Precision.rounded.pounds(most)
-  change = " {Precision.rounded.signed(most)}"
+  longest = readings.longest(most).map(it => (it.progress, width_of_reading(it.wording(:rounded))))
   halted = planned.halt.map(halt => planned.frame.parts[halt.part].member.id)
   placed.map(label => {
     var widths = label.name_lines().map(line => width_of(line, name_size))
-    widths.push(width_of(load, reading_size) + width_of(change, change_size))
-    widths.push(width_of("{load} so far", reading_size))
-    if label.member.id == halted { widths.push(width_of("{load}, halts here", reading_size)) }
+    for (progress, width) in longest {
+      if progress != :halted or label.member.id == halted { widths.push(width) }
+    }
+
     Measured { label, area: label.area_if(widths.max() else panic("a label has a name")) }
   })
+}
+
+fn width_of_reading(wording: Wording) -> Int {
+  width_of(wording.load + (wording.warning else ""), reading_size)
+    + width_of(wording.change else "", change_size)
 }
 
 fn width_of(text: Str, size: Int) -> Int {

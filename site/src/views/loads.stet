@@ -1,7 +1,7 @@
 // The layers of the cross section that show a walk.
 import ../drawing/flows { Pile }
-import ../drawing/labels { Label, line_height }
-import ../rules/comparison
+import ../drawing/labels { line_height }
+import ../drawing/readings { Reading }
 import ../rules/walk { Walk }
 import ../state/display
 import ../state/house
@@ -15,7 +15,9 @@ pub view Loads(walk: Walk) {
       <polygon class="ribbon" data-name={ribbon.name} points={ribbon.outline}/>
     }
     for label in layout.captions key label.member.id {
-      <Caption label={label}><Reading walk={walk} label={label}/></Caption>
+      <Caption label={label}>
+        <Words reading={Reading(label.member, house.today, walk)} is_narrow={label.is_narrow}/>
+      </Caption>
     }
     for pile in flows.piles(walk) key (pile.at.x, pile.at.y, pile.pounds) {
       <g class="pile"><Tag pile={pile}/></g>
@@ -33,35 +35,23 @@ pub view Loads(walk: Walk) {
   </g>
 }
 
-// Only a load that's all known is bold, as the report's caption says. drawing/margins.stet leaves
-// room for the longest of these.
-view Reading(walk: Walk, label: Label) {
-  member = label.member
+// Only a load that's all known is bold, as the report's caption says.
+view Words(reading: Reading, is_narrow: Bool) {
+  wording = reading.wording(display.precision)
 
   // In a narrow label, what follows the load starts a new line.
-  (x, dy): (Int?, Int?) = if label.is_narrow { (0, line_height) } else { (none, none) }
+  (x, dy): (Int?, Int?) = if is_narrow { (0, line_height) } else { (none, none) }
 
-  if walk.frame.position_of(member.id) is some(part) {
-    tally = walk.tallies[part]
-    if walk.load_on(member.id) is some(load) {
-      <tspan class={if tally.stage == :footing { "settled" } else { "carried" }}>
-        {display.precision.pounds(load)}
-      </tspan>
-    } else if tally.stage == :footing {
-      <tspan>"{display.precision.pounds(tally.total())} so far"</tspan>
-    } else if walk.halt?.part == part {
-      <tspan>"{display.precision.pounds(tally.total())}, "</tspan>
-      <tspan class="halted" x={x} dy={dy}>"halts here"</tspan>
-    } else {
-      <tspan>{display.precision.pounds(tally.own)}</tspan>
-    }
-    if comparison.compare(member, house.today, walk).change() is some(change) and change != 0 {
-      <tspan class="change" class.more={change > 0} x={x} dy={dy}>
-        " {display.precision.signed(change)}"
-      </tspan>
-    }
-  } else {
-    <tspan class="gone">"taken out"</tspan>
+  <tspan
+    class.carried={reading.progress == :carried}
+    class.settled={reading.progress == :settled}
+    class.gone={reading.progress == :taken_out}
+  >
+    {wording.load}
+  </tspan>
+  if wording.warning is some(warning) { <tspan class="halted" x={x} dy={dy}>{warning}</tspan> }
+  if wording.change is some(change) {
+    <tspan class="change" class.more={reading.change > 0} x={x} dy={dy}>{change}</tspan>
   }
 }
 
