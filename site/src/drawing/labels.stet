@@ -2,11 +2,10 @@
 // during a walk.
 import ../rules/shape { Bounds, Point, Shape }
 import ../rules/sketch { Member }
+import ./lettering { line_height, usual_width }
 import ./paper
 
-// These match the type sizes in diagram.css.
-const letter_width = 5
-pub const line_height = 11
+// However short its name, a label is given this much room for its load.
 const least_width = 72
 const narrow_width = 44
 
@@ -17,9 +16,7 @@ pub type Anchor = start | middle | end
 pub data Label { member: Member, at: Point, anchor: Anchor, is_narrow: Bool = false }
 
 pub fn Label.name_lines(self) -> List<Text> {
-  if not @is_narrow or letter_width * @member.name.char_count() <= narrow_width {
-    return [@member.name]
-  }
+  if not @is_narrow or usual_width(@member.name) <= narrow_width { return [@member.name] }
 
   @member.name.words().list().map(word => "{word}")
 }
@@ -78,11 +75,17 @@ fn narrow_choices_for(member: Member) -> List<Label> {
   })
 }
 
+// A wall or post in the west half of a house tries its west side first, which is outdoors for an
+// outer wall. The house isn't measured, but is taken to stand about where the farmhouse does.
+const usual_middle = 15 * 12
+
+// This far west, a label on the west side would run off the smallest view in paper.stet.
+const too_far_west = 3 * 12
+
 fn beside(x: Int, y: Int) -> List<(Int, Int, Anchor)> {
-  after = (x + 17, y, Anchor.start)
-  before = (x - 17, y, Anchor.end)
-  is_on_west_side = 3 * 12 < x < 15 * 12
-  if is_on_west_side { [before, after] } else { [after, before] }
+  west = (x - 17, y, Anchor.end)
+  east = (x + 17, y, Anchor.start)
+  if too_far_west < x < usual_middle { [west, east] } else { [east, west] }
 }
 
 fn along(span: Shape, x: Int) -> List<(Int, Int, Anchor)> {
@@ -92,9 +95,9 @@ fn along(span: Shape, x: Int) -> List<(Int, Int, Anchor)> {
 
 fn Label.area(self) -> Bounds {
   width = if @is_narrow {
-    max(letter_width * (@name_lines().map(line => line.char_count()).max() else 0), narrow_width)
+    max(@name_lines().map(line => usual_width(line)).max() else 0, narrow_width)
   } else {
-    max(letter_width * @member.name.char_count(), least_width)
+    max(usual_width(@member.name), least_width)
   }
 
   @area_if(width)

@@ -4,12 +4,8 @@ import ../rules/shape { Bounds, Point }
 import ../rules/sketch { Sketch }
 import ../rules/walk { Walk }
 import ./labels { Label }
-import ./readings { Wording }
-
-// The largest type sizes in diagram.css and loads.css.
-const name_size = 10
-const reading_size = 11
-const change_size = 8
+import ./lettering { most_width, most_width_of_reading }
+import ./readings
 
 // This is left clear at the edges, where the scales are written.
 const gutter = 12
@@ -23,39 +19,17 @@ pub data Measured { label: Label, area: Bounds }
 // No load or change is more than all the members weigh, and only one member can halt the walk.
 pub fn measure(placed: [Label], sketch: Sketch, planned: Walk) -> List<Measured> {
   most = max(sketch.members.sum(member => member.pounds), usual_most)
-  longest = readings.longest(most).map(it => (it.progress, width_of_reading(it.wording(:rounded))))
+  longest =
+    readings.longest(most).map(it => (it.progress, most_width_of_reading(it.wording(:rounded))))
   halted = planned.halt.map(halt => planned.frame.parts[halt.part].member.id)
   placed.map(label => {
-    var widths = label.name_lines().map(line => width_of(line, name_size))
+    var widths = label.name_lines().map(line => most_width(line, :name))
     for (progress, width) in longest {
       if progress != :halted or label.member.id == halted { widths.push(width) }
     }
 
     Measured { label, area: label.area_if(widths.max() else panic("a label has a name")) }
   })
-}
-
-fn width_of_reading(wording: Wording) -> Int {
-  width_of(wording.load + (wording.warning else ""), reading_size)
-    + width_of(wording.change else "", change_size)
-}
-
-fn width_of(text: Str, size: Int) -> Int {
-  var tenths = 0
-  for letter in text.chars { tenths += tenths_of_an_em(letter) }
-  (tenths * size).ceil_div(10)
-}
-
-// The font is the device's own, so these are on the wide side.
-fn tenths_of_an_em(letter: Char) -> Int {
-  match letter {
-    ' ' | ',' | '.' | 'f' | 'i' | 'j' | 'l' | 'r' | 't' => 4
-    'm' | 'w' | 'M' | 'W' | '%' | '@' => 10
-    'a'..='z' => 6
-    '0'..='9' => 7
-    '!'..='~' => 8
-    else => 13
-  }
 }
 
 pub fn widen(view: Bounds, measured: [Measured]) -> Bounds {

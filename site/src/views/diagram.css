@@ -25,19 +25,3 @@ svg { display: block; width: 100%; background: var(--paper); user-select: none }
 .removed .edge { stroke: var(--muted-foreground); stroke-dasharray: 1 3; opacity: 0.6 }
 .removed .body { stroke: none }
 .figure.removed rect { fill: transparent; stroke: var(--muted-foreground); stroke-dasharray: 2 2 }
-
-.caption {
-  pointer-events: none;
-  paint-order: stroke;
-  stroke: var(--halo);
-  stroke-width: 2;
-  stroke-linejoin: round;
-}
-
-.name { font-size: 9px; fill: var(--ink) }
-.reading { font-size: 9px; fill: var(--muted-foreground) }
-
-@media screen and (max-width: 40rem) {
-  .name { font-size: 10px }
-  .reading { font-size: 11px }
-}

@@ -1,5 +1,4 @@
 // The layers of the cross section that don't depend on the walk.
-import ../drawing/labels { Label, line_height }
 import ../drawing/paper { far }
 import ../rules/shape { Bounds, Shape, footing_reach }
 import ../rules/sketch { Status }
@@ -42,23 +41,5 @@ pub view Figure(shape: Shape, status: Status, is_on_girder: Bool = false) {
         <polyline class="body" points={points}/>
       }
     }
-  </g>
-}
-
-// A member's name, with its load under it.
-pub view Caption(label: Label, children: view()) {
-  lines = label.name_lines()
-  baseline = line_height - 2 - label.half_height()
-
-  <g
-    class="caption"
-    data-name={label.member.name}
-    transform="translate({label.at.x} {-label.at.y})"
-    text-anchor={label.anchor.name}
-  >
-    for i, line in lines key i {
-      <text class="name" y={baseline + i * line_height}>"{line} "</text>
-    }
-    <text class="reading" y={baseline + lines.size * line_height}>children()</text>
   </g>
 }

@@ -1,13 +1,6 @@
 .loads { pointer-events: none }
 .ribbon { fill: var(--flow); fill-opacity: 0.82 }
 
-.carried { fill: var(--carried); font-weight: 700 }
-.settled { fill: var(--settled); font-weight: 700 }
-.change { fill: var(--ink); font-size: 8px }
-.change.more { fill: var(--halted); font-weight: 700 }
-.halted { fill: var(--halted); font-weight: 700 }
-.gone { font-style: italic }
-
 .tag rect { fill: var(--traveling); stroke: var(--on-traveling); stroke-width: 0.6 }
 .tag text { fill: var(--on-traveling); font-size: 9px; font-weight: 700 }
 .handoff { opacity: 0 }
