@@ -14,14 +14,8 @@ pub var pointer: Spot? = none
 
 var underway: Gesture? = none
 
-// A member hears a press just before the sheet does, and only the sheet knows where it was.
-var grabbed: Hold? = none
-
 // The pointer that's down. Any other is a stray.
 var pointer_id: Int? = none
-
-// Once a second finger has landed, none of them is the pencil until all have lifted.
-pub var is_pinching = false
 
 // The member that's being drawn, as far as it has got.
 pub live draft = if @underway is some(stroke) and stroke.aim is :draw(_) and @pointer is some(to) {
@@ -36,17 +30,15 @@ pub fn pick(kind: Kind?) {
 }
 
 pub fn cancel() {
-  (@underway, @grabbed, @pointer_id) = (none, none, none)
+  (@underway, @pointer_id) = (none, none)
   house.preview(none)
   layout.release()
 }
 
-pub fn set_pinching(is_on: Bool) {
-  @is_pinching = is_on
-  if is_on {
-    cancel()
-    @pointer = none
-  }
+// Drops the gesture, and the cursor too.
+pub fn put_away() {
+  cancel()
+  @pointer = none
 }
 
 task put_down_between_modes {
@@ -61,12 +53,9 @@ pub fn arrive(event: PointerEvent) {
   if (event.touch or event.pen) and document.active_element is some(field) { field.blur() }
 }
 
-pub fn grab(hold: Hold) { @grabbed = hold }
-
-// Returns whether the press is part of a gesture.
-pub fn press(at: Spot, event: PointerEvent) -> Bool {
-  hold = @grabbed.take()
-  if desk.mode != :sketch or event.button != 0 or (event.touch and @is_pinching) { return false }
+// `hold` is what the press is on, if anything. Returns whether the press is part of a gesture.
+pub fn press(at: Spot, hold: Hold?, event: PointerEvent) -> Bool {
+  if desk.mode != :sketch or event.button != 0 { return false }
   if @pointer_id is some(id) and id != event.id { return true }
   if @tool is some(kind) {
     if @underway is none { @underway = Gesture { aim: :draw(kind), from: at } }
@@ -80,7 +69,6 @@ pub fn press(at: Spot, event: PointerEvent) -> Bool {
 }
 
 pub fn move(to: Spot, event: PointerEvent) {
-  if event.touch and @is_pinching { return }
   if @pointer_id is some(id) and id != event.id { return }
   @pointer = to
   if @underway is some(drag) and drag.aim is :move(hold) and drag.shape_at(to) is some(shape) {

@@ -1,9 +1,7 @@
 // Two fingers, which zoom the drawing and never change the sketch.
-import browser
 import page
 import extra/gestures { Pointers }
 import extra/zoomable/zoom { Extent, Zoom }
-import ./pencil
 
 pub const most_zoom = 4.0
 
@@ -11,14 +9,16 @@ pub const most_zoom = 4.0
 // out to be half of a pinch, that pinch is followed here.
 var fingers = Pointers.new()
 
-// A finger is primary only if no other is down. The second may land anywhere, even off the drawing.
-task watch_for_a_second_finger {
-  document.on_pointerdown(finger => {
-    if finger.pointer_type != "touch" { return }
-    if finger.is_primary { @fingers = Pointers.new() }
-    pencil.set_pinching(not finger.is_primary)
-  }, capture: true)
+// This is on from when a second finger lands until all have lifted and a first lands again.
+pub var is_on = false
+
+// Hears of every finger that lands on the page. One is primary only if no other is down.
+pub fn note_finger(is_primary: Bool) {
+  if is_primary { @fingers = Pointers.new() }
+  @is_on = not is_primary
 }
+
+pub fn includes(event: PointerEvent) -> Bool { event.touch and @is_on }
 
 // Keeps a press from the Zoomable if it's the pencil's, or joins a finger that was.
 pub fn press(event: PointerEvent, is_pencils: Bool) {
@@ -32,7 +32,7 @@ pub fn move(event: PointerEvent, from: Zoom) -> Zoom? {
   if not event.touch { return none }
   at = in_window(event)
   motion = try @fingers.move(at)
-  if not pencil.is_pinching { return none }
+  if not @is_on { return none }
   var zoomed = copy from
   zoomed.follow(motion, Extent(at.width, at.width), Extent(at.height, at.height), most_zoom)
   zoomed

@@ -7,6 +7,7 @@ import ../state/desk
 import ../state/house
 import ../state/pencil
 import ./diagram { Figure }
+import ./grip { Grip }
 
 pub view PencilMarks() {
   <g class="marks">
@@ -27,15 +28,10 @@ pub view PencilMarks() {
   </g>
   if pencil.tool is none and desk.selected is some(member) and member.shape.corners.size > 1 {
     for corner, at in paper.center_line(member.shape) key corner {
-      <g
-        class="handle"
-        transform="translate({at.x} {-at.y})"
-        on.pointerdown={pencil.grab(Hold { member, corner })}
-        on.pointermove={}
-      >
+      <Grip hold={Hold { member, corner }} class="handle" transform="translate({at.x} {-at.y})">
         <circle r="10" fill="transparent"/>
         <circle class="dot" r="4"/>
-      </g>
+      </Grip>
     }
   }
 }

@@ -7,11 +7,12 @@ import ../rules/sketch { Member }
 import ../rules/walk { Walk }
 import ../state/desk
 import ../state/house
+import ../state/input
 import ../state/layout
 import ../state/pencil
-import ../state/pinch
 import ../state/playback
 import ./diagram { Figure, Sheet }
+import ./grip { Grip }
 import ./loads { Loads }
 import ./pencil_marks { PencilMarks }
 
@@ -25,20 +26,11 @@ pub view Stage(edit zoom: Zoom) {
     role="group"
     aria-label="Cross section"
     on.pointerenter={pencil.arrive(event)}
-    on.pointerdown={pinch.press(event, pencil.press(paper.spot_under(event, layout.bounds), event))}
-    on.pointermove={
-      pencil.move(paper.spot_under(event, layout.bounds), event)
-      if pinch.move(event, @zoom) is some(zoomed) { @zoom = zoomed }
-    }
-    on.pointerup={
-      pencil.lift(paper.spot_under(event, layout.bounds), event)
-      pinch.lift(event)
-    }
+    on.pointerdown={input.press(event)}
+    on.pointermove={if input.move(event, @zoom) is some(zoomed) { @zoom = zoomed }}
+    on.pointerup={input.lift(event)}
+    on.pointercancel={input.cancel(event)}
     on.pointerleave={pencil.leave()}
-    on.pointercancel={
-      pencil.cancel()
-      pinch.lift(event)
-    }
   >
     <Spotlight walk={playback.current}/>
     if desk.selected is some(member) { <g class="selected"><Glow shape={member.shape}/></g> }
@@ -52,20 +44,19 @@ view Piece(member: Member) {
   label = desk.press_label(member)
   is_on_girder = house.sketch.members.any(other => member.shape.lies_on(other.shape))
 
-  <g
+  <Grip
+    hold={Hold { member, corner: none }}
     class="piece"
     role="button"
     aria-label={label}
     aria-hidden={label is none}
     tabindex={label.map(_ => 0)}
-    on.pointerdown={pencil.grab(Hold { member, corner: none })}
-    on.pointermove={}
     on.click={desk.press(member)}
     on.keydown.enter={desk.press(member)}
     on.keydown.space.prevent={desk.press(member)}
   >
     <Figure shape={member.shape} status={member.status} is_on_girder={is_on_girder}/>
-  </g>
+  </Grip>
 }
 
 // Lights up the member that the walk has just worked, or has halted at.
