@@ -1,5 +1,4 @@
 // Drawing and dragging on the sheet.
-import browser
 import widgets/toasts
 import ../drawing/gesture { Gesture, Hold, Spot }
 import ../rules/shape { Kind, Point, Shape }
@@ -45,12 +44,6 @@ task put_down_between_modes {
   restart on desk.mode
 
   pick(none)
-}
-
-// A finger's press doesn't end a field's entry, as a mouse's does, and it may take the field away.
-// So the entry is ended as the finger arrives, which is just before that.
-pub fn arrive(event: PointerEvent) {
-  if (event.touch or event.pen) and document.active_element is some(field) { field.blur() }
 }
 
 // `hold` is what the press is on, if anything. Returns whether the press is part of a gesture.

@@ -1,4 +1,3 @@
-// When an entry in a field ends, and is kept.
 import json
 import test_tabs { BrowserTab, css, wait }
 import ../helpers/browser_tabs {

@@ -1,5 +1,4 @@
 // The fields of the selected member.
-import browser
 import widgets/toasts
 import ../rules/measures { Measure }
 import ../rules/phrases
@@ -9,6 +8,7 @@ import ../rules/sketch { Member, Pounds, Status }
 import ../rules/words
 import ../state/desk
 import ../state/house
+import ./entry { WeightField }
 
 pub view Inspector(member: Member) {
   fn rename(name: Str) {
@@ -40,43 +40,10 @@ pub view Inspector(member: Member) {
   </div>
 }
 
-// The weight's field, if that's where an event happened.
-fn weight_field(event: Event) -> HTMLInputElement? {
-  field = try event.target?.as<HTMLInputElement>()
-  if field.id == "weight" { field } else { none }
-}
-
 view Weight(member: Member) {
-  var typed: Text? = none
-
   fn enter(pounds: Pounds) { house.update(Member { ..member, pounds, is_guess: false }) }
 
-  // The browser reports no change if what's typed is just what was there.
-  fn end_entry() {
-    if @typed.take() == "{member.pounds}" { enter(member.pounds) }
-  }
-
-  task watch_the_entry {
-    // With an on.input here, a mouse's press elsewhere would no longer run on.change first.
-    document.on_input(typing => if weight_field(typing) is some(field) { @typed = field.value })
-
-    // A mouse's press on the drawing can take the field away before it has lost the focus.
-    document.on_pointerdown(press => {
-      if press.pointer_type == "mouse" and weight_field(press) is none { end_entry() }
-    }, capture: true)
-  }
-
-  <label>
-    "Weight in pounds"
-    <input
-      id="weight"
-      inputmode="numeric"
-      value={member.pounds}
-      on.change={enter(value)}
-      on.keydown.enter={end_entry()}
-      on.blur={end_entry()}
-    />
-  </label>
+  <WeightField pounds={member.pounds} on.enter={enter(value)}/>
   <small class="muted">
     "Count what’s spread along it, such as roofing, snow or furniture, but not other members. "
     <b class="flag warning">

@@ -12,6 +12,7 @@ import ../state/layout
 import ../state/pencil
 import ../state/playback
 import ./diagram { Figure, Sheet }
+import ./entry
 import ./grip { Grip }
 import ./loads { Loads }
 import ./pencil_marks { PencilMarks }
@@ -25,7 +26,7 @@ pub view Stage(edit zoom: Zoom) {
     bounds={layout.bounds}
     role="group"
     aria-label="Cross section"
-    on.pointerenter={pencil.arrive(event)}
+    on.pointerenter={entry.end_before_a_touch(event)}
     on.pointerdown={input.press(event)}
     on.pointermove={if input.move(event, @zoom) is some(zoomed) { @zoom = zoomed }}
     on.pointerup={input.lift(event)}

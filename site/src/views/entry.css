@@ -1,0 +1,1 @@
+input { width: 100%; min-width: 0 }
