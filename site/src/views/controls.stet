@@ -1,5 +1,6 @@
 // The buttons that move the walk, and the running account of where the weight is.
 import icons { Icon }
+import ../rules/account { Account }
 import ../state/display
 import ../state/house
 import ../state/playback
@@ -56,21 +57,20 @@ view PlayButton() {
 }
 
 pub view Ledger() {
-  live settled = playback.current.at_footings()
-  live traveling = playback.current.traveling()
-  precision = display.precision
+  walk = playback.current
+  account = Account(walk, display.precision)
 
   <div class="ledger" role="group" aria-label="Where the weight is">
     <div class="sum">
-      <p class="settled"><b>{precision.pounds(@settled)}</b><small>"at the footings"</small></p>
+      <p class="settled"><b>{account.at_footings}</b><small>"at the footings"</small></p>
       "+"
-      <p class="traveling"><b>{precision.pounds(@traveling)}</b><small>"still traveling"</small></p>
-      {precision.equals_sign(@settled, @traveling)}
-      <p><b>{precision.pounds(playback.current.frame.entered())}</b><small>"entered"</small></p>
+      <p class="traveling"><b>{account.traveling}</b><small>"still traveling"</small></p>
+      {account.sign}
+      <p><b>{account.entered}</b><small>"entered"</small></p>
     </div>
     <div class="bar">
-      <span class="settled" style.flex-grow={@settled}></span>
-      <span class="traveling" style.flex-grow={@traveling}></span>
+      <span class="settled" style.flex-grow={walk.at_footings()}></span>
+      <span class="traveling" style.flex-grow={walk.traveling()}></span>
     </div>
   </div>
 }

@@ -2,6 +2,7 @@
 import icons { Icon }
 import widgets/toasts
 import ../drawing/paper
+import ../rules/account { Account }
 import ../rules/questions
 import ../rules/words
 import ../state/display
@@ -56,8 +57,8 @@ pub view Report() {
 }
 
 view FinalDiagram() {
-  (walk, precision) = (house.planned, display.precision)
-  (settled, traveling) = (walk.at_footings(), walk.traveling())
+  walk = house.planned
+  account = Account(walk, display.precision)
 
   <figure>
     <Sheet id="final" bounds={layout.bounds} role="img" aria-label="Diagram of loads">
@@ -68,8 +69,8 @@ view FinalDiagram() {
       <Loads walk={walk}/>
     </Sheet>
     <figcaption>
-      "{precision.pounds(settled)} at the footings + {precision.pounds(traveling)} still traveling "
-      "{precision.equals_sign(settled, traveling)} {precision.pounds(walk.frame.entered())} entered. "
+      "{account.at_footings} at the footings + {account.traveling} still traveling "
+      "{account.sign} {account.entered} entered. "
       "A bold figure under a name is all that the member carries, with its own weight. "
       if walk.halt is not none {
         "A plain one may be only part of that, since the walk halts. "
