@@ -9,7 +9,7 @@ import ../rules/workings
 import ../state/desk
 import ../state/files
 import ../state/playback
-import ./seesaw { StretchWorking, Working }
+import ./seesaw { SplitWorking, StretchWorking }
 
 pub view FollowPanel() {
   walk = playback.current
@@ -87,7 +87,7 @@ view Worked(walk: Walk, step: Step) {
         if working.is_stretch {
           <StretchWorking frame={walk.frame} step={step} working={working}/>
         } else {
-          <Working
+          <SplitWorking
             frame={walk.frame}
             shape={part.member.shape}
             supports={step.division.supports}

@@ -6,9 +6,9 @@ import ../rules/phrases
 import ../rules/shape { Shape }
 import ../rules/walk { Step }
 import ../rules/words
-import ../rules/workings
+import ../rules/workings { Working }
 
-pub view Working(frame: Frame, shape: Shape, supports: [Support], split: Split) {
+pub view SplitWorking(frame: Frame, shape: Shape, supports: [Support], split: Split) {
   load = split.load
   left = supports[split.bay]
   right = supports[split.bay + 1]
@@ -46,7 +46,7 @@ pub view Working(frame: Frame, shape: Shape, supports: [Support], split: Split) 
   </li>
 }
 
-pub view StretchWorking(frame: Frame, step: Step, working: workings.Working) {
+pub view StretchWorking(frame: Frame, step: Step, working: Working) {
   supports = step.division.supports
   (first, last) = (working.splits[0], working.splits[working.splits.size - 1])
 
